@@ -1,0 +1,43 @@
+# Notes
+
+## Open questions
+- **What if two testers confirm opposite results on one build?** The brief doesn't say. Here the second confirmation is refused until the first report is reopened, so a build is never both good and bad.
+- **What if a game breaks, works again, and breaks again?** Here only its last confirmed good build counts, so only the latest break is narrowed down.
+- **Is a game that boots but plays badly "working"?** The brief only asks whether it ran, so a report says that it runs or that it doesn't, and the details go in its note.
+- **Should one person be kept from having two accounts?** "Their own report" means their own account's. The author has to choose testers whom they trust.
+
+## Rules that always hold
+Who may do what. Each kind of person may also do all that's listed above them.
+
+| Who | May |
+|-|-|
+| A visitor | See every game, edition, build, report and verdict, with people's names |
+| A player | Report whether an edition ran on a build, and withdraw their own report while it's waiting |
+| A tester | Confirm, reject or reopen other people's reports |
+| The author | List games, editions and builds, delete rejected reports, see email addresses, and give out roles |
+
+- A suggested build always lies strictly between the last confirmed good build and the first confirmed bad one after it.
+- A suggested build is one that the author has listed, and hasn't marked unavailable.
+- Reports about different editions never count toward each other.
+- Only confirmed reports count toward a status or a suggestion.
+- Nobody confirms, rejects or reopens their own report, not even the author.
+- Only a tester or the author gives a verdict, and only in their own name.
+- Nobody reports in someone else's name, and a report can't be edited, so a verdict is always about what the tester read.
+- A report's verdicts are only ever added to, and a confirmed report can't be deleted.
+- An edition is never confirmed both to run and not to run on the same build.
+- A report is always about an edition and a build that are listed.
+- Once an edition has reports, it stays the same game, region and revision.
+- Only the author changes the lists of games, editions and builds.
+- Only the author sees anyone's email address.
+
+## Other rules
+- An edition is **Working** if no confirmed bad build follows its last confirmed good one, and **Regressed** if one does. It's **Not working** if all its confirmed reports are bad, and **Untested** if it has none.
+- Builds are in the order of their numbers, which may have gaps. The suspects for a break are the listed builds after the last good one, up to and including the first bad one.
+- The suggestion is the middle one of the available builds between those two, or the later of the middle two. A report that's waiting doesn't move it.
+- An unavailable build is still a suspect, and can still be reported on.
+- Rejecting or reopening a report takes a reason. A reopened report waits for a verdict again.
+- A player can have one report on an edition and a build, not counting rejected ones, and 50 reports waiting in all.
+- A verdict stands if its tester later loses that role or is disabled.
+- Two games can't share a title, nor two editions of a game a region and a revision, whatever their capitals.
+- An edition or a build that has reports can't be deleted. A game goes with its last edition.
+- Authors can demote or disable each other, but not themselves.
