@@ -20,3 +20,8 @@
 .sign-in-again > .row { order: -1 }
 .sign-in-again::backdrop { background: var(--background) }
 fieldset[name=code] { display: contents }
+
+/* Builds */
+.build-number { font-family: var(--font-code); font-weight: 600; font-variant-numeric: tabular-nums }
+.form-dialog { width: 32rem }
+.row-actions { justify-content: end; flex-wrap: nowrap }

@@ -12,7 +12,7 @@ test "each route keeps users apart" with scenarios {
   access_test.run(play, set_up_users, [
     :shared("/_calls/account/join"),
     :shared("/_calls/reset/*"),
-    :shared("/_calls/builds/list"),
+    :shared("/_calls/builds/list /_calls/builds/newest"),
   ])
 }
 
@@ -32,7 +32,10 @@ test "only the author can tell what someone's email address is" with scenarios {
 }
 
 // A route that's added to one of these files is taken to be the author's, unless it's excepted.
-const only_for_the_author = "/_calls/people/* /_calls/builds/* except /_calls/builds/list"
+const only_for_the_author = """
+  /_calls/people/* /_calls/builds/*
+  except /_calls/builds/list /_calls/builds/newest
+  """
 
 // This is called for each of two users, on one server.
 fn set_up_users(name: Str) -> Customer {

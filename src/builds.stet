@@ -1,5 +1,8 @@
 // The emulator's numbered builds.
-import calls
+import calls { Edit, Seen }
+import fields
+import text_search
+import extra/data_table { Query, ServerPage }
 import server/backend { Staff, User }
 import ./catalog { Build }
 import ./state { State }
@@ -13,6 +16,9 @@ pub data BuildDetails { changes: Changes, download: Link? = none, is_available: 
 
 pub data ListedBuild { key number: BuildNumber, details: BuildDetails }
 
+pub ListedBuild is fields.Fields
+pub BuildDetails is fields.Fields
+
 fn BuildDetails.new(saved: Build) -> BuildDetails {
   BuildDetails {
     changes: saved.changes,
@@ -25,11 +31,19 @@ fn BuildDetails.to_save(self) -> Build {
   Build { changes: @changes, download: @download, is_available: @is_available }
 }
 
-// Gives the newest first.
-export query list(_user: User?, db: State) -> List<ListedBuild> by anyone {
-  db.builds.all()
-    .reversed()
+export query list(_user: User?, db: State, query: Query) -> ServerPage<ListedBuild> by anyone {
+  words = query.search_words()
+  var found = db.builds.all()
     .map(row => ListedBuild { number: row.key(), details: BuildDetails(row.value()) })
+  found.retain(
+    build => words.all(word => text_search.contains("{build.number} {build.details.changes}", word))
+  )
+  if query.order("-number").is_descending { found.reverse() }
+  query.page_of(found)
+}
+
+export query newest(_user: User?, db: State) -> BuildNumber? by anyone {
+  db.builds.all().reversed().limit(1).keys().first()
 }
 
 export mutation add(_: Staff, edit db: State, number: BuildNumber, details: BuildDetails) {
@@ -38,4 +52,23 @@ export mutation add(_: Staff, edit db: State, number: BuildNumber, details: Buil
   }
 
   db.builds.insert(number, details.to_save())
+}
+
+export mutation update(
+  _: Staff,
+  edit db: State,
+  number: BuildNumber,
+  change: Edit<BuildDetails>,
+) -> BuildDetails {
+  saved = db.builds.get(number) else fail calls.not_found("Build {number} has been deleted.")
+  details = change.over(BuildDetails(saved))
+  db.builds.put(number, details.to_save())
+  details
+}
+
+export mutation delete(_: Staff, edit db: State, seen: Seen<ListedBuild>) {
+  number = seen.value.number
+  saved = db.builds.get(number) else return
+  seen.check_unchanged(ListedBuild { number, details: BuildDetails(saved) })
+  db.builds.remove(number)
 }

@@ -1,17 +1,80 @@
-import test_tabs { css, open_tab }
-import server/scenarios { anonymous }
-import ./account { signed_in }
+import test_tabs { BrowserTab, css, open_tab }
+import server/scenarios { TestClient, anonymous }
+import ./account { joined, signed_in }
 import ./main { play }
 
 with scenarios
 
-test "visitors see the builds, newest first, and none is listed twice" with test_tabs {
+pub fn add_build(author: TestClient, number: BuildNumber, changes: Changes = "") {
+  author.send(Server.builds.add(number, BuildDetails { changes }))
+}
+
+fn numbers(tab: BrowserTab) -> List<Text> { tab.texts(css("td .build-number")) }
+
+test "visitors see the builds, newest first, and can search them" with test_tabs {
+  play(() => {
+    tab = open_tab("/builds")
+    expect tab.is_visible("The author hasn't listed any builds yet.")
+
+    author = signed_in("author")
+    add_build(author, 10, "Faster sound")
+    add_build(author, 100, "Save states")
+    add_build(author, 9, "First sound")
+    tab.reload()
+    expect numbers(tab) == ["100", "10", "9"]
+    expect not tab.is_visible("Add a build") and not tab.is_visible("Edit build 9")
+    tab.visit("/builds?search=SOUND&sort=number")
+    expect numbers(tab) == ["9", "10"]
+  })
+}
+
+test "the author adds a build, marks it unavailable, and deletes it" with test_tabs {
   play(() => {
     author = signed_in("author")
-    author.send(Server.builds.add(10, BuildDetails { changes: "Faster sound" }))
-    author.send(Server.builds.add(9, BuildDetails { changes: "First release" }))
-    expect author.send(Server.builds.add(9, BuildDetails { changes: "Again" })) fails e
-      and e.message == "Build 9 is already listed."
-    expect open_tab("/builds").texts(css("main li")) == ["10: Faster sound", "9: First release"]
+    add_build(author, 41)
+    tab = author.open_tab("/builds")
+    tab.click("Add a build")
+    expect tab.value("Number") == "42"
+    tab.type("What changed", "Faster sound")
+    tab.type("Download link", "https://emulator.example/42.zip")
+    tab.click("Add build")
+    expect tab.attribute("Download build 42", "href") == "https://emulator.example/42.zip"
+
+    tab.click("Edit build 42")
+    tab.click("Available to try")
+    tab.click("Save")
+    expect tab.is_visible("Faster sound Unavailable") and not tab.is_visible("Download build 42")
+
+    tab.click("Edit build 42")
+    tab.click("Delete build")
+    tab.click("Delete")
+    expect numbers(tab) == ["41"]
+  })
+}
+
+test "a number that's taken, or a link that isn't https, is explained" with test_tabs {
+  play(() => {
+    author = signed_in("author")
+    add_build(author, 41)
+    tab = author.open_tab("/builds")
+    tab.click("Add a build")
+    tab.type("Number", "41")
+    tab.click("Add build")
+    expect tab.is_visible("Build 41 is already listed.")
+    tab.type("Download link", "javascript:alert(1)")
+    tab.click("Add build")
+    expect tab.is_visible("Enter an address that starts with https://.")
+  })
+}
+
+test "an edit or a deletion from a screen that's out of date is refused" {
+  play(() => {
+    author = signed_in("author")
+    add_build(author, 41, "Newer")
+    details = BuildDetails { changes: "Older" }
+    expect author.send(Server.builds.update(41, Edit.of(details, details))) fails e
+      and e.code == "changed_elsewhere"
+    expect author.send(Server.builds.delete(Seen.of(ListedBuild { number: 41, details }))) fails e
+      and e.code == "changed_elsewhere"
   })
 }

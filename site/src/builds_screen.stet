@@ -1,13 +1,106 @@
-// Every build, newest first.
-import ../../src/builds
+// Every build, newest first. The author adds and edits them here.
+import icons { Icon }
+import extra/data_table { Query }
+import ../../src/account
+import ../../src/builds { ListedBuild }
+import ./build_forms { BuildEditor, NewBuildDialog }
 import ./layout { Shell }
+import ./parts { DownloadLink }
 
-view BuildsScreen() at "/builds" in Shell {
-  live listed = await Server.builds.list()
+view BuildsScreen(
+  edit search: Text = "",
+  edit filter: Text = "",
+  edit sort: Text = "",
+  edit page: Int = 1,
+  edit page_size: Int = 25,
+) at "/builds" in Shell {
+  live viewer = await Server.account.viewer()
+  live newest = await Server.builds.newest()
+  live found = await Server.builds.list(Query {
+    search: @search,
+    filter: @filter,
+    sort: @sort,
+    page: @page,
+    page_size: @page_size,
+  })
+
+  live query = Query {
+    search: @search,
+    filter: @filter,
+    sort: @sort,
+    page: @page,
+    page_size: @page_size,
+  }
+
+  live columns = [
+    data_table.column("number", "Build", width: 110, cell_class: "card-top"),
+    data_table.column("changes", "What changed", sortable: false, cell_class: "wrap"),
+    data_table.actions_column("Actions", width: 200),
+  ]
+  live table = data_table.table(
+    @found.rows,
+    build => "{build.number}",
+    @columns,
+    @query,
+    default_sort: "-number",
+    server_total: @found.total,
+    is_loading: @found.query != @query,
+    on.query: (@search, @filter, @sort, @page, @page_size) = value.parts(),
+  )
+  var is_adding = false
 
   <title>"Builds"</title>
-  <h1>"Builds"</h1>
-  <ul class="list">
-    for build in @listed { <li>"{build.number}: {build.details.changes}"</li> }
-  </ul>
+  <header>
+    <hgroup>
+      <h1>"Builds"</h1><p>"Every numbered build of the emulator, and what changed in it."</p>
+    </hgroup>
+    if @viewer.may_curate {
+      <button class="primary" on.click={@is_adding = true}>
+        <Icon name={icons.plus}/>"Add a build"
+      </button>
+    }
+  </header>
+  if @newest is none {
+    <p class="empty">"The author hasn't listed any builds yet."</p>
+  } else {
+    <data_table.Search table={@table} label="Search builds"/>
+    <data_table.Table table={@table} label="Builds">
+      view cell(build, field) {
+        <BuildCell build={build} field={field} may_curate={@viewer.may_curate}/>
+      }
+    </data_table.Table>
+    <data_table.Footer table={@table}/>
+  }
+  if @is_adding {
+    <NewBuildDialog next_number={(@newest else 0) + 1} on.close={@is_adding = false}/>
+  }
+}
+
+view BuildCell(build: ListedBuild, field: Str, may_curate: Bool) {
+  var is_editing = false
+
+  match field {
+    "number" => <span class="build-number">"{build.number}"</span>
+    "changes" => {
+      {build.details.changes}
+      if not build.details.is_available { " " <span class="badge">"Unavailable"</span> }
+    }
+    else => <div class="row row-actions">
+      if build.details.is_available {
+        <DownloadLink number={build.number} download={build.details.download}/>
+      }
+      if may_curate {
+        <button
+          class="ghost icon small"
+          aria-label="Edit build {build.number}"
+          on.click={@is_editing = true}
+        >
+          <Icon name={icons.pencil}/>
+        </button>
+      }
+      if @is_editing {
+        <BuildEditor build={build} on.close={@is_editing = false}/>
+      }
+    </div>
+  }
 }

@@ -1,0 +1,33 @@
+// Small views that several screens use.
+import icons { Icon }
+import widgets/dialog
+
+// A dialog that holds a form. A stray click outside doesn't close it.
+pub view FormDialog(title: Str, on.close, children: view()) {
+  <dialog.AlertDialog aria-label={title} class="form-dialog" on.close={on.close()}>
+    <div class="stack"><h2>{title}</h2>children()</div>
+  </dialog.AlertDialog>
+}
+
+// The end of such a form. Its children go before the two buttons.
+pub view FormButtons(accept: Str, on.cancel, children: view()) {
+  <footer>
+    children()
+    <button type="button" class="end" on.click={on.cancel()}>"Cancel"</button>
+    <button class="primary">{accept}</button>
+  </footer>
+}
+
+pub view DownloadLink(number: Int, download: Text?) {
+  address = safe_href(download else return) else return
+
+  <a
+    class="button"
+    href={address}
+    rel="noreferrer"
+    target="_blank"
+    aria-label="Download build {number}"
+  >
+    <Icon name={icons.download}/>"Download"
+  </a>
+}
