@@ -8,6 +8,8 @@
 .brand { color: var(--primary-text) }
 .own-name { max-width: 10rem; overflow: hidden; text-overflow: ellipsis }
 .short-form { max-width: 30rem }
+.form-dialog { width: 34rem }
+.field-pair { display: grid; grid-template-columns: repeat(auto-fit, minmax(11rem, 1fr)); gap: 1rem; align-items: start }
 
 /* Signing in */
 .sign-in { width: 100%; max-width: 24rem; margin-inline: auto }
@@ -23,5 +25,10 @@ fieldset[name=code] { display: contents }
 
 /* Builds */
 .build-number { font-family: var(--font-code); font-weight: 600; font-variant-numeric: tabular-nums }
-.form-dialog { width: 32rem }
 .row-actions { justify-content: end; flex-wrap: nowrap }
+
+/* An edition */
+.editions { --gap: 0.5rem }
+.editions a { padding: 0.35rem 0.85rem; border: 1px solid var(--border); border-radius: 2rem; color: inherit; text-decoration: none }
+.editions a:hover { background: var(--muted) }
+.editions a[aria-current] { border-color: var(--ring); background: var(--selected); font-weight: 600 }

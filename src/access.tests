@@ -13,6 +13,7 @@ test "each route keeps users apart" with scenarios {
     :shared("/_calls/account/join"),
     :shared("/_calls/reset/*"),
     :shared("/_calls/builds/list /_calls/builds/newest"),
+    :shared("/_calls/games/edition"),
   ])
 }
 
@@ -33,8 +34,8 @@ test "only the author can tell what someone's email address is" with scenarios {
 
 // A route that's added to one of these files is taken to be the author's, unless it's excepted.
 const only_for_the_author = """
-  /_calls/people/* /_calls/builds/*
-  except /_calls/builds/list /_calls/builds/newest
+  /_calls/people/* /_calls/builds/* /_calls/games/*
+  except /_calls/builds/list /_calls/builds/newest /_calls/games/edition
   """
 
 // This is called for each of two users, on one server.

@@ -1,4 +1,36 @@
 // What the author lists, as it's saved. A form shows the message that follows each `where`.
+import unicode
+import server/store
+import ../share/editions { Region }
+
+// ## Games and editions
+
+pub type Title = Text
+  where not it.is_blank() and it.char_count() <= 120, "Enter a title of up to 120 characters."
+
+pub type Revision = Text where it.char_count() <= 40, "Keep the revision to 40 characters."
+pub type Serial = Text where it.char_count() <= 40, "Keep the serial to 40 characters."
+
+pub data Game { title: Title }
+
+pub data GameIndexes { title: store.Index<Text> }
+
+pub GameIndexes is store.Indexes<Text, Game> {
+  fn add_keys(edit self, _id: Text, game: Game) { @title.add_unique(unicode.name_key(game.title)) }
+}
+
+pub data Edition { game_id: Text, region: Region, revision: Revision, serial: Serial = "" }
+
+pub data EditionIndexes { game: store.Index<Text>, identity: store.Index<(Text, Text, Text)> }
+
+pub EditionIndexes is store.Indexes<Text, Edition> {
+  fn add_keys(edit self, _id: Text, edition: Edition) {
+    @game.add(edition.game_id)
+    @identity.add_unique((edition.game_id, edition.region.name, unicode.name_key(edition.revision)))
+  }
+}
+
+// ## Builds
 
 pub type BuildNumber = Int
   where 1 <= it <= 999_999_999, "Enter a build number from 1 to 999,999,999."

@@ -3,7 +3,7 @@
 import server/members
 import server/saved_state
 import server/store
-import ./catalog { Build, BuildNumber }
+import ./catalog { Build, BuildNumber, Edition, EditionIndexes, Game, GameIndexes }
 import ./roles { Role }
 
 // A form shows the message that follows each `where`.
@@ -13,6 +13,8 @@ pub type UserName = Text
 // Every row here is public. Email addresses and passwords are kept by server/members.
 pub type State {
   pub names: store.Table<Text, UserName> = store.Table(),  // by user id
+  pub games: store.Table<Text, Game, store.InMemory, GameIndexes> = store.Table(),
+  pub editions: store.Table<Text, Edition, store.InMemory, EditionIndexes> = store.Table(),
   pub builds: store.Table<BuildNumber, Build> = store.Table(),
 }
 
@@ -37,15 +39,30 @@ pub State is saved_state.Stored {
   // This runs after every change, whichever mutation, job or sign-up made it. If a rule is broken,
   // nothing is saved. `stet prove` shows that no change can break one that has a `proved require`.
   fn rules(before: State, after: State, edit tx: saved_state.Tx) {
-    State { names, builds } = after
+    State { names, games, editions, builds } = after
     is_author = tx.role >= Role.author.rank()
 
     only_own_name = names.all_changes(before.names, (member_id, _, _) => member_id == tx.user_id)
     tx.guard_rule("only the author can set someone else's name", only_own_name or is_author)
 
-    has_same_catalog = builds.all_changes(before.builds, (_, _, _) => false)
+    has_same_catalog = games.all_changes(before.games, (_, _, _) => false)
+      and editions.all_changes(before.editions, (_, _, _) => false)
+      and builds.all_changes(before.builds, (_, _, _) => false)
     kept_catalog =
       tx.keeps_rule("only the author changes the catalog", is_author or has_same_catalog)
     proved require kept_catalog
+  }
+
+  // These are true of all the rows, so a new release also tests them on the rows that it finds.
+  fn invariants(before: State, after: State, edit checks: saved_state.Checks) {
+    State { games, editions, .. } = after
+
+    has_games = editions.all_new_values(before.editions, it => it.game_id, id => games.has(id))
+      and games.all_changes(
+        before.games,
+        (id, _, _) => games.has(id) or editions.count_by(it => it.game, id) == 0,
+      )
+    kept_games = checks.keeps_rule("an edition's game is listed", has_games)
+    proved require kept_games
   }
 }

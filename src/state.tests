@@ -1,11 +1,17 @@
 // These tests break each rule on purpose. The mutations never do, so nothing else would notice if a
 // rule were weakened or removed.
+import ../share/editions { Region }
 
 fn sample_state() -> State {
   var sample = State {}
   for number in [1, 2, 3] { sample.builds.insert(number, Build { changes: "" }) }
+  sample.games.insert("game", Game { title: "Star Courier" })
+  sample.editions.insert("usa", edition_for(:usa))
+  sample.editions.insert("japan", edition_for(:japan))
   sample
 }
+
+fn edition_for(region: Region) -> Edition { Edition { game_id: "game", region, revision: "" } }
 
 // Returns whether the rules let `user_id` make this edit to the sample.
 fn is_allowed(user_id: Str, role: Role, make_edit: fn(edit State)) -> Bool {
@@ -27,4 +33,12 @@ test "only the author changes the catalog" (role: Role) {
   expect is_allowed("bo", role, db => db.builds.put(each(3, 4), Build { changes: "New" }))
     == is_author
   expect is_allowed("bo", role, db => db.builds.remove(3)) == is_author
+  expect is_allowed("bo", role, db => db.games.put("game", Game { title: "New" })) == is_author
+  expect is_allowed("bo", role, db => db.editions.put("new", edition_for(:world))) == is_author
+}
+
+test "an edition's game is listed" {
+  orphan = Edition { game_id: "missing", region: :usa, revision: "" }
+  expect not is_allowed("bo", :author, db => db.editions.put("new", orphan))
+  expect not is_allowed("bo", :author, db => db.games.remove("game"))
 }

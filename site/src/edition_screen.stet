@@ -1,0 +1,52 @@
+// One edition of a game.
+import icons { Icon }
+import ../../share/editions { edition_name }
+import ../../src/account
+import ../../src/games { GameEditions }
+import ./edition_forms { EditionEditor, NewEditionDialog }
+import ./layout { Shell }
+
+view EditionScreen(id: Text) at "/editions/{id}" in Shell {
+  live viewer = await Server.account.viewer()
+  live game = await Server.games.edition(id)
+  live details = @game.this.details
+  live name = edition_name(@details.region, @details.revision)
+
+  <title>"{@details.title} ({@name})"</title>
+  <header>
+    <hgroup>
+      <h1>{@details.title}</h1>
+      <p>
+        {@name} if not @details.serial.is_blank() { " · {@details.serial}" }
+      </p>
+    </hgroup>
+    if @viewer.may_curate { <AuthorButtons game={@game}/> }
+  </header>
+  if @game.all.size > 1 { <EditionLinks game={@game}/> }
+}
+
+view EditionLinks(game: GameEditions) {
+  <nav class="row editions" aria-label="Editions">
+    for edition in game.all {
+      <a href="/editions/{edition.id}" aria-current={if edition.id == game.this.id { "page" }}>
+        {edition_name(edition.details.region, edition.details.revision)}
+      </a>
+    }
+  </nav>
+}
+
+view AuthorButtons(game: GameEditions) {
+  var is_editing = false
+  var is_adding = false
+
+  <button class="ghost" on.click={@is_editing = true}><Icon name={icons.pencil}/>"Edit"</button>
+  <button class="ghost" on.click={@is_adding = true}>
+    <Icon name={icons.plus}/>"Add an edition"
+  </button>
+  if @is_editing {
+    <EditionEditor edition={game.this} on.close={@is_editing = false}/>
+  }
+  if @is_adding {
+    <NewEditionDialog title={game.this.details.title} on.close={@is_adding = false}/>
+  }
+}

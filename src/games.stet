@@ -1,0 +1,101 @@
+// Games and their editions.
+import calls { Edit, Seen }
+import unicode
+import server/backend { Staff, Tx, User }
+import ../share/editions { Region, edition_name }
+import ./catalog { Edition, Game }
+import ./state { State }
+
+pub type Title = catalog.Title
+pub type Revision = catalog.Revision
+pub type Serial = catalog.Serial
+
+// What the author says about an edition. All of a game's editions share its title.
+pub data EditionDetails {
+  title: Title,
+  region: Region = :usa,
+  revision: Revision = "",
+  serial: Serial = "",
+}
+
+pub data ListedEdition { key id: Text, details: EditionDetails }
+
+pub fn listed(db: State, id: Str) -> ListedEdition {
+  edition = saved_edition(db, id)
+  Edition { region, revision, serial, .. } = edition
+  ListedEdition {
+    id,
+    details: EditionDetails { title: title_of(db, edition), region, revision, serial },
+  }
+}
+
+fn saved_edition(db: State, id: Str) -> Edition {
+  db.editions.get(id)
+    else fail calls.not_found("That edition isn't listed. It may have been deleted.")
+}
+
+pub fn title_of(db: State, edition: Edition) -> Title {
+  db.games.get(edition.game_id)?.title else panic("an edition's game is always listed")
+}
+
+// `all` has each edition of the same game, including this one.
+pub data GameEditions { this: ListedEdition, all: List<ListedEdition> }
+
+export query edition(_user: User?, db: State, id: Text) -> GameEditions by anyone {
+  game_id = saved_edition(db, id).game_id
+  var all = db.editions.all_with_key(it => it.game, game_id).keys().map(other => listed(db, other))
+  all.sort_by(it => (Int(it.details.region), it.details.revision[..]))
+  GameEditions { this: listed(db, id), all }
+}
+
+// Adds the game too, unless there's one with that title. Returns the edition's id.
+export mutation add(_: Staff, edit db: State, edit tx: Tx, details: EditionDetails) -> Text {
+  EditionDetails { title, region, revision, serial } = details
+  game_id = game_titled(db, title) else tx.new_id()
+  if not db.games.has(game_id) { db.games.put(game_id, Game { title }) }
+
+  id = tx.new_id()
+  added = Edition { game_id, region, revision, serial }
+  check_is_distinct(db, id, added)
+  db.editions.insert(id, added)
+  id
+}
+
+export mutation update(
+  _: Staff,
+  edit db: State,
+  id: Text,
+  change: Edit<EditionDetails>,
+) -> EditionDetails {
+  saved = saved_edition(db, id)
+  details = change.over(listed(db, id).details)
+  EditionDetails { title, region, revision, serial } = details
+  if game_titled(db, title) is some(game_id) and game_id != saved.game_id {
+    fail calls.invalid("Another game already has that title.", field: "title")
+  }
+
+  edited = Edition { game_id: saved.game_id, region, revision, serial }
+  check_is_distinct(db, id, edited)
+  db.games.put(saved.game_id, Game { title })
+  db.editions.put(id, edited)
+  details
+}
+
+export mutation delete(_: Staff, edit db: State, seen: Seen<ListedEdition>) {
+  id = seen.value.id
+  saved = db.editions.get(id) else return
+  seen.check_unchanged(listed(db, id))
+  db.editions.remove(id)
+  if db.editions.count_by(it => it.game, saved.game_id) == 0 { db.games.remove(saved.game_id) }
+}
+
+fn game_titled(db: State, title: Str) -> Text? {
+  db.games.find(it => it.title, unicode.name_key(title))?.0
+}
+
+fn check_is_distinct(db: State, id: Str, proposed: Edition) {
+  if db.editions.has_conflict(id, proposed) {
+    name = edition_name(proposed.region, proposed.revision)
+    fail calls.invalid("This game already has that edition: {name}.")
+  }
+}
