@@ -2,8 +2,11 @@ import server/access_test { Customer }
 import server/scenarios { anonymous }
 import server/two_worlds
 import ./account { joined, signed_in }
+import ./builds { BuildDetails }
+import ./games { add_edition }
 import ./main { play }
 import ./people { invited }
+import ./reports { reported }
 
 // This fails if a user can see or change what's another's, or use what's only for the author. It
 // finds each export by itself. What's listed here is meant for everyone.
@@ -13,7 +16,7 @@ test "each route keeps users apart" with scenarios {
     :shared("/_calls/account/join"),
     :shared("/_calls/reset/*"),
     :shared("/_calls/builds/list /_calls/builds/newest"),
-    :shared("/_calls/games/edition"),
+    :shared("/_calls/games/edition /_calls/report_lists/on_edition /_calls/reports/add"),
   ])
 }
 
@@ -44,6 +47,11 @@ fn set_up_users(name: Str) -> Customer {
   expect signed_out.post("/_calls/sign_out", "").status() == 204
   ((tester, _), (leaver, leaver_id)) =
     (invited("tester-{name}", :tester), invited("left-{name}", :tester))
+  build = name.size  // The two names differ in length.
+  author.send(Server.builds.add(build, BuildDetails { changes: "" }))
+  edition_id = add_edition(author, "Game {build}")
+  _ = reported(player, edition_id, build, :good, "Seen by {name}")
+  _ = reported(leaver, edition_id, build, :good)
   Customer {
     people: [player],
     staff: [copy author, copy tester],  // They may act on every player's reports.

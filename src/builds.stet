@@ -70,5 +70,11 @@ export mutation delete(_: Staff, edit db: State, seen: Seen<ListedBuild>) {
   number = seen.value.number
   saved = db.builds.get(number) else return
   seen.check_unchanged(ListedBuild { number, details: BuildDetails(saved) })
+  if db.reports.count_by(it => it.build, number) > 0 {
+    fail calls.invalid(
+      "Build {number} has reports, so it can't be deleted. Mark it unavailable instead."
+    )
+  }
+
   db.builds.remove(number)
 }

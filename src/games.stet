@@ -74,6 +74,12 @@ export mutation update(
     fail calls.invalid("Another game already has that title.", field: "title")
   }
 
+  if (region != saved.region or revision != saved.revision) and has_reports(db, id) {
+    fail calls.invalid(
+      "This edition has reports, so its region and revision can't change. Add another edition instead."
+    )
+  }
+
   edited = Edition { game_id: saved.game_id, region, revision, serial }
   check_is_distinct(db, id, edited)
   db.games.put(saved.game_id, Game { title })
@@ -85,9 +91,15 @@ export mutation delete(_: Staff, edit db: State, seen: Seen<ListedEdition>) {
   id = seen.value.id
   saved = db.editions.get(id) else return
   seen.check_unchanged(listed(db, id))
+  if has_reports(db, id) {
+    fail calls.invalid("This edition has reports, so it can't be deleted.")
+  }
+
   db.editions.remove(id)
   if db.editions.count_by(it => it.game, saved.game_id) == 0 { db.games.remove(saved.game_id) }
 }
+
+fn has_reports(db: State, id: Str) -> Bool { db.reports.count_by(it => it.edition, id) > 0 }
 
 fn game_titled(db: State, title: Str) -> Text? {
   db.games.find(it => it.title, unicode.name_key(title))?.0

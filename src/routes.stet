@@ -6,6 +6,8 @@ import ./account_mail
 import ./builds
 import ./games
 import ./people
+import ./report_lists
+import ./reports
 import ./reset
 import ./state { database }
 
@@ -21,6 +23,8 @@ pub fn add(edit router: backend.Router) {
   builds.add_routes(edit router)
   games.add_routes(edit router)
   people.add_routes(edit router)
+  report_lists.add_routes(edit router)
+  reports.add_routes(edit router)
   reset.add_routes(edit router)
   backend.add_sign_out(edit router, database)
   router.background(() => account_mail.send_codes(database))

@@ -4,7 +4,9 @@ import server/members
 import server/saved_state
 import server/store
 import ./catalog { Build, BuildNumber, Edition, EditionIndexes, Game, GameIndexes }
+import ./report { Report, ReportIndexes }
 import ./roles { Role }
+import ./state_rules
 
 // A form shows the message that follows each `where`.
 pub type UserName = Text
@@ -16,6 +18,7 @@ pub type State {
   pub games: store.Table<Text, Game, store.InMemory, GameIndexes> = store.Table(),
   pub editions: store.Table<Text, Edition, store.InMemory, EditionIndexes> = store.Table(),
   pub builds: store.Table<BuildNumber, Build> = store.Table(),
+  pub reports: store.Table<Text, Report, store.InMemory, ReportIndexes> = store.Table(),
 }
 
 pub State is store.Tables
@@ -39,30 +42,54 @@ pub State is saved_state.Stored {
   // This runs after every change, whichever mutation, job or sign-up made it. If a rule is broken,
   // nothing is saved. `stet prove` shows that no change can break one that has a `proved require`.
   fn rules(before: State, after: State, edit tx: saved_state.Tx) {
-    State { names, games, editions, builds } = after
+    // A new table won't compile until it's listed here, as a reminder to give it a rule.
+    State { names, games: _, editions: _, builds: _, reports: _ } = after
     is_author = tx.role >= Role.author.rank()
 
     only_own_name = names.all_changes(before.names, (member_id, _, _) => member_id == tx.user_id)
     tx.guard_rule("only the author can set someone else's name", only_own_name or is_author)
 
-    has_same_catalog = games.all_changes(before.games, (_, _, _) => false)
-      and editions.all_changes(before.editions, (_, _, _) => false)
-      and builds.all_changes(before.builds, (_, _, _) => false)
-    kept_catalog =
-      tx.keeps_rule("only the author changes the catalog", is_author or has_same_catalog)
+    kept_catalog = tx.keeps_rule(
+      "only the author changes the catalog",
+      is_author or state_rules.catalog_is_unchanged(before, after),
+    )
     proved require kept_catalog
+
+    kept_editions = tx.keeps_rule(
+      "an edition that has reports stays the same edition",
+      state_rules.reported_editions_stay_the_same(before, after),
+    )
+    proved require kept_editions
+
+    kept_findings = tx.keeps_rule(
+      "a report is made in one's own name, and is never edited",
+      state_rules.findings_are_own_and_fixed(before, after, tx.user_id),
+    )
+    proved require kept_findings
+
+    kept_reports = tx.keeps_rule(
+      "a report is only removed by its player",
+      state_rules.removals_are_allowed(before, after, tx.user_id),
+    )
+    proved require kept_reports
   }
 
   // These are true of all the rows, so a new release also tests them on the rows that it finds.
   fn invariants(before: State, after: State, edit checks: saved_state.Checks) {
-    State { games, editions, .. } = after
-
-    has_games = editions.all_new_values(before.editions, it => it.game_id, id => games.has(id))
-      and games.all_changes(
-        before.games,
-        (id, _, _) => games.has(id) or editions.count_by(it => it.game, id) == 0,
-      )
-    kept_games = checks.keeps_rule("an edition's game is listed", has_games)
+    kept_games = checks.keeps_rule(
+      "an edition's game is listed",
+      state_rules.editions_have_games(before, after),
+    )
     proved require kept_games
+
+    kept_subjects = checks.keeps_rule(
+      "a report's edition and build are listed",
+      state_rules.reports_have_editions_and_builds(before, after),
+    )
+    proved require kept_subjects
   }
+}
+
+pub fn State.reports_on(self, edition_id: Str) -> List<Report> {
+  @reports.all_with_key(it => it.edition, edition_id).values()
 }

@@ -1,0 +1,67 @@
+// Lists of reports, a page at a time.
+import server/backend { User }
+import ../share/editions { edition_name }
+import ./access { ReportAction }
+import ./account
+import ./games
+import ./report { Outcome, Report }
+import ./state { State }
+
+pub data ListedReport {
+  key id: Text,
+  edition_id: Text,
+  title: Text,
+  edition: Text,
+  build: Int,
+  outcome: Outcome,
+  note: Text,
+  reporter: Text,
+  at: Moment,
+  actions: List<ReportAction>,
+}
+
+// `number` counts from 1, and is the nearest page to the one that was asked for.
+pub data ReportPage { reports: List<ListedReport>, total: Size, number: Size, page_count: Size }
+
+const page_size = 20
+
+// The latest builds come first, and then the latest reports.
+export query on_edition(
+  user: User?,
+  db: State,
+  edition_id: Text,
+  page: Int,
+) -> ReportPage by anyone {
+  var found = db.reports.all_with_key(it => it.edition, edition_id).to_list().reversed()
+  found.sort_by(((_, saved)) => -saved.finding.build)
+  page_of(db, user, found, page)
+}
+
+export query mine(user: User, db: State, page: Int) -> ReportPage {
+  page_of(db, user, db.reports.all_with_key(it => it.reporter, user.id).to_list().reversed(), page)
+}
+
+fn page_of(db: State, user: User?, found: [(Text, Report)], page: Int) -> ReportPage {
+  page_count = max(1, found.size.ceil_div(page_size))
+  number = page.clamp(1, page_count)
+  shown = found[(number - 1) * page_size..min(number * page_size, found.size)]
+  reports = shown.map(((id, saved)) => listed(db, user, id, saved))
+  ReportPage { reports, total: found.size, number, page_count }
+}
+
+fn listed(db: State, user: User?, id: Str, saved: Report) -> ListedReport {
+  finding = saved.finding
+  edition = games.listed(db, finding.edition_id).details
+  ListedReport {
+    id,
+    edition_id: finding.edition_id,
+    title: edition.title,
+    edition: edition_name(edition.region, edition.revision),
+    build: finding.build,
+    outcome: finding.outcome,
+    note: finding.note,
+    reporter: account.name_of(db, finding.reporter_id),
+    at: finding.at,
+    actions: access.allowed_actions(user, saved),
+  }
+}

@@ -1,0 +1,63 @@
+// What each rule in state.stet means. Each compares the State before a change with the one after,
+// and reads only the rows that changed.
+import ./state { State }
+
+// ## The catalog
+
+pub fn catalog_is_unchanged(before: State, after: State) -> Bool {
+  after.games.all_changes(before.games, (_, _, _) => false)
+    and after.editions.all_changes(before.editions, (_, _, _) => false)
+    and after.builds.all_changes(before.builds, (_, _, _) => false)
+}
+
+pub fn editions_have_games(before: State, after: State) -> Bool {
+  State { games, editions, .. } = after
+  editions.all_new_values(before.editions, it => it.game_id, id => games.has(id))
+    and games.all_changes(
+      before.games,
+      (id, _, _) => games.has(id) or editions.count_by(it => it.game, id) == 0,
+    )
+}
+
+// Otherwise the reports about one edition would come to count toward another.
+pub fn reported_editions_stay_the_same(before: State, after: State) -> Bool {
+  after.editions.all_changes(before.editions, (id, old_edition, new_edition) => {
+    (some(was), some(now)) = (old_edition, new_edition) else return true
+    (was.game_id == now.game_id and was.region == now.region and was.revision == now.revision)
+      or after.reports.count_by(it => it.edition, id) == 0
+  })
+}
+
+// ## Reports
+
+pub fn reports_have_editions_and_builds(before: State, after: State) -> Bool {
+  State { editions, builds, reports, .. } = after
+  reports.all_new_values(before.reports, it => it.finding.edition_id, id => editions.has(id))
+    and reports.all_new_values(before.reports, it => it.finding.build, number => builds.has(number))
+    and editions.all_changes(
+      before.editions,
+      (id, _, _) => editions.has(id) or reports.count_by(it => it.edition, id) == 0,
+    )
+    and builds.all_changes(
+      before.builds,
+      (number, _, _) => builds.has(number) or reports.count_by(it => it.build, number) == 0,
+    )
+}
+
+pub fn findings_are_own_and_fixed(before: State, after: State, user_id: Str) -> Bool {
+  after.reports.all_changes(before.reports, (_, old_report, new_report) => {
+    now = new_report else return true
+    if old_report is some(was) {
+      now.finding == was.finding
+    } else {
+      now.finding.reporter_id == user_id
+    }
+  })
+}
+
+pub fn removals_are_allowed(before: State, after: State, user_id: Str) -> Bool {
+  after.reports.all_changes(before.reports, (_, old_report, new_report) => {
+    (some(removed), none) = (old_report, new_report) else return true
+    removed.finding.reporter_id == user_id
+  })
+}
