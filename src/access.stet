@@ -2,10 +2,11 @@
 // or other people's accounts take `Staff`, which only the author is.
 import calls
 import server/backend { Tx, User }
-import ./report { Report }
+import ./report { Report, Standing }
 import ./roles { Role }
 import ./state { State }
 
+pub fn may_review(rank: Int) -> Bool { rank >= Role.tester.rank() }
 pub fn may_curate(rank: Int) -> Bool { rank >= Role.author.rank() }
 
 // Someone who is signed in. Inside a change they come from its Tx, since the rules go by that.
@@ -14,17 +15,41 @@ pub type Actor { id: Text, rank: Int }
 pub fn reading(user: User) -> Actor { Actor { id: user.id, rank: user.role } }
 pub fn changing(tx: Tx) -> Actor { Actor { id: tx.user_id, rank: tx.role } }
 
-pub type ReportAction = withdraw
+pub type ReportAction = confirm | reject | reopen | withdraw | delete
 
 // Returns why they may not do this to the report, or none if they may.
 fn refusal(actor: Actor, saved: Report, action: ReportAction) -> Str? {
-  report_rules(action, is_own: saved.finding.reporter_id == actor.id)
+  // The rules would all hold if every verdict were refused, so this says just when one isn't.
+  claim if action is :confirm | :reject {
+    (result is none)
+      == (actor.rank >= Role.tester.rank()
+        and actor.id != saved.finding.reporter_id
+        and saved.standing() is :waiting)
+  }
+
+  is_own = saved.finding.reporter_id == actor.id
+  if who_may(action, is_own, may_review(actor.rank), may_curate(actor.rank)) is some(reason) {
+    return reason
+  }
+
+  when_one_may(action, saved.standing())
 }
 
-// The first row that matches wins.
-table report_rules(action: ReportAction, is_own: Bool) -> Str? {
-  :withdraw | false => "You can only withdraw your own report."
-  :withdraw | true  => none
+// In these two tables, the first row that matches wins.
+table who_may(action: ReportAction, is_own: Bool, is_tester: Bool, is_author: Bool) -> Str? {
+  :confirm or :reject or :reopen | _     | false | _     => "Only a tester can give a verdict."
+  :confirm or :reject or :reopen | true  | _     | _     => "Another tester has to give the verdict on your own report."
+  :withdraw                      | false | _     | _     => "You can only withdraw your own report."
+  :delete                        | _     | _     | false => "Only the author can delete a report."
+  _                              | _     | _     | _     => none
+}
+
+table when_one_may(action: ReportAction, standing: Standing) -> Str? {
+  :confirm or :reject or :withdraw | :confirmed             => "A tester has already confirmed this report."
+  :confirm or :reject or :withdraw | :rejected              => "A tester has already rejected this report."
+  :reopen                          | :waiting               => "This report is already waiting for a verdict."
+  :delete                          | :waiting or :confirmed => "Only a rejected report can be deleted."
+  _                                | _                      => none
 }
 
 // The page offers just these, so it offers only what the server would allow.

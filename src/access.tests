@@ -1,12 +1,13 @@
 import server/access_test { Customer }
-import server/scenarios { anonymous }
+import server/scenarios { TestClient, anonymous }
 import server/two_worlds
 import ./account { joined, signed_in }
-import ./builds { BuildDetails }
+import ./builds { add_build }
 import ./games { add_edition }
 import ./main { play }
 import ./people { invited }
-import ./reports { reported }
+import ./reports { reported, reporting, reports_on, star_courier }
+import ./verdicts { as_seen, confirming }
 
 // This fails if a user can see or change what's another's, or use what's only for the author. It
 // finds each export by itself. What's listed here is meant for everyone.
@@ -32,12 +33,13 @@ test "only the author can tell what someone's email address is" with scenarios {
       () => author.post_call(Server.people.invite("Ann", "ann@example.com", :player)),
       () => author.post_call(Server.people.invite("Ann", "amy@example.com", :player)),
     )
+    bo.send(reporting(star_courier(), 1, :good))
   })
 }
 
 // A route that's added to one of these files is taken to be the author's, unless it's excepted.
 const only_for_the_author = """
-  /_calls/people/* /_calls/builds/* /_calls/games/*
+  /_calls/people/* /_calls/builds/* /_calls/games/* /_calls/reports/delete
   except /_calls/builds/list /_calls/builds/newest /_calls/games/edition
   """
 
@@ -47,16 +49,28 @@ fn set_up_users(name: Str) -> Customer {
   expect signed_out.post("/_calls/sign_out", "").status() == 204
   ((tester, _), (leaver, leaver_id)) =
     (invited("tester-{name}", :tester), invited("left-{name}", :tester))
-  build = name.size  // The two names differ in length.
-  author.send(Server.builds.add(build, BuildDetails { changes: "" }))
-  edition_id = add_edition(author, "Game {build}")
-  _ = reported(player, edition_id, build, :good, "Seen by {name}")
-  _ = reported(leaver, edition_id, build, :good)
+  make_reports(name, author, player, leaver)
   Customer {
     people: [player],
     staff: [copy author, copy tester],  // They may act on every player's reports.
-    staff_only: [only_for_the_author],
+    staff_only: ["/_calls/verdicts/* {only_for_the_author}"],
     refused: [(signed_out, "/_calls/account/my_name"), (tester, only_for_the_author)],
     leavers: [(leaver, author.new_call(Server.people.set_disabled(leaver_id, true)))],
   }
+}
+
+// Sends each call about reports once, as an example for the test, and leaves one of each standing.
+fn make_reports(name: Str, author: TestClient, player: TestClient, leaver: TestClient) {
+  first_build = name.size * 10  // The two names differ in length.
+  for build in first_build..first_build + 4 { add_build(author, build) }
+  edition_id = add_edition(author, "Game {first_build}")
+  made = [0, 1, 2, 3].map(i => reported(player, edition_id, first_build + i, :good, "By {name}"))
+  for listed in made[1..] {
+    author.send(Server.verdicts.reject(as_seen(listed), "Not for me."))
+  }
+
+  author.send(Server.reports.delete(made[2].id))
+  author.send(Server.verdicts.reopen(as_seen(reports_on(edition_id)[0]), "It may be right."))
+  leaver.send(confirming(reports_on(edition_id)[0]))
+  _ = reported(leaver, edition_id, first_build, :good)
 }

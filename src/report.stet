@@ -1,4 +1,4 @@
-// A player's report, as it's saved.
+// A player's report and the testers' verdicts on it, as they're saved.
 import server/store
 import ./catalog { BuildNumber }
 
@@ -15,18 +15,49 @@ pub data Finding {
   at: Moment,
 }
 
-pub data Report { finding: Finding }
+pub type Standing = waiting | confirmed | rejected
+
+// A verdict whose standing is `:waiting` reopens the report.
+pub data Verdict { tester_id: Text, standing: Standing, note: Note, at: Moment }
+
+// The verdicts are in the order that they were given.
+pub data Report { finding: Finding, verdicts: List<Verdict> = [] }
+
+pub fn Report.standing(self) -> Standing {
+  // The rules and the code both call this, so only this claim would notice a mistake in it.
+  claim if @verdicts.is_empty() {
+    result is :waiting
+  } else {
+    result == @verdicts[@verdicts.size - 1].standing
+  }
+
+  @verdicts.last()?.standing else :waiting
+}
+
+pub fn Report.is_confirmed(self) -> Bool { @standing() is :confirmed }
 
 pub data ReportIndexes {
   edition: store.Index<Text>,
   build: store.Index<BuildNumber>,
   reporter: store.Index<Text>,
+
+  // These have only the reports with that standing.
+  waiting: store.Index<Text>,                        // by reporter
+  confirmed_good: store.Index<(Text, BuildNumber)>,  // by edition and build
+  confirmed_bad: store.Index<(Text, BuildNumber)>,
 }
 
 pub ReportIndexes is store.Indexes<Text, Report> {
   fn add_keys(edit self, _id: Text, report: Report) {
-    @edition.add(report.finding.edition_id)
-    @build.add(report.finding.build)
-    @reporter.add(report.finding.reporter_id)
+    Finding { reporter_id, edition_id, build, outcome, .. } = report.finding
+    @edition.add(edition_id)
+    @build.add(build)
+    @reporter.add(reporter_id)
+    match (report.standing(), outcome) {
+      (:waiting, _) => @waiting.add(reporter_id)
+      (:confirmed, :good) => @confirmed_good.add((edition_id, build))
+      (:confirmed, :bad) => @confirmed_bad.add((edition_id, build))
+      (:rejected, _) => {}
+    }
   }
 }

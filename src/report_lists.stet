@@ -4,7 +4,7 @@ import ../share/editions { edition_name }
 import ./access { ReportAction }
 import ./account
 import ./games
-import ./report { Outcome, Report }
+import ./report { Outcome, Report, Standing, Verdict }
 import ./state { State }
 
 pub data ListedReport {
@@ -17,8 +17,13 @@ pub data ListedReport {
   note: Text,
   reporter: Text,
   at: Moment,
+  standing: Standing,
+  verdicts: List<ListedVerdict>,
+  is_contradicted: Bool,  // by a confirmed report on the same edition and build
   actions: List<ReportAction>,
 }
+
+pub data ListedVerdict { tester: Text, standing: Standing, note: Text, at: Moment }
 
 // `number` counts from 1, and is the nearest page to the one that was asked for.
 pub data ReportPage { reports: List<ListedReport>, total: Size, number: Size, page_count: Size }
@@ -62,6 +67,14 @@ fn listed(db: State, user: User?, id: Str, saved: Report) -> ListedReport {
     note: finding.note,
     reporter: account.name_of(db, finding.reporter_id),
     at: finding.at,
+    standing: saved.standing(),
+    verdicts: saved.verdicts.map(verdict => listed_verdict(db, verdict)),
+    is_contradicted: db.contradicts(finding),
     actions: access.allowed_actions(user, saved),
   }
+}
+
+fn listed_verdict(db: State, verdict: Verdict) -> ListedVerdict {
+  Verdict { tester_id, standing, note, at } = verdict
+  ListedVerdict { tester: account.name_of(db, tester_id), standing, note, at }
 }

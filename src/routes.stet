@@ -10,6 +10,7 @@ import ./report_lists
 import ./reports
 import ./reset
 import ./state { database }
+import ./verdicts
 
 pub fn config() -> http.Config {
   http.Config {
@@ -26,6 +27,7 @@ pub fn add(edit router: backend.Router) {
   report_lists.add_routes(edit router)
   reports.add_routes(edit router)
   reset.add_routes(edit router)
+  verdicts.add_routes(edit router)
   backend.add_sign_out(edit router, database)
   router.background(() => account_mail.send_codes(database))
   router.background(() => account_mail.send_links(database))

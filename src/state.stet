@@ -4,7 +4,7 @@ import server/members
 import server/saved_state
 import server/store
 import ./catalog { Build, BuildNumber, Edition, EditionIndexes, Game, GameIndexes }
-import ./report { Report, ReportIndexes }
+import ./report { Finding, Report, ReportIndexes }
 import ./roles { Role }
 import ./state_rules
 
@@ -44,6 +44,7 @@ pub State is saved_state.Stored {
   fn rules(before: State, after: State, edit tx: saved_state.Tx) {
     // A new table won't compile until it's listed here, as a reminder to give it a rule.
     State { names, games: _, editions: _, builds: _, reports: _ } = after
+    is_tester = tx.role >= Role.tester.rank()
     is_author = tx.role >= Role.author.rank()
 
     only_own_name = names.all_changes(before.names, (member_id, _, _) => member_id == tx.user_id)
@@ -67,9 +68,21 @@ pub State is saved_state.Stored {
     )
     proved require kept_findings
 
+    kept_independence = tx.keeps_rule(
+      "nobody gives a verdict on their own report",
+      state_rules.verdicts_are_independent(before, after, tx.user_id),
+    )
+    proved require kept_independence
+
+    kept_verdicts = tx.keeps_rule(
+      "verdicts are only added, by a tester in their own name",
+      state_rules.verdicts_are_added_by_testers(before, after, tx.user_id, is_tester),
+    )
+    proved require kept_verdicts
+
     kept_reports = tx.keeps_rule(
-      "a report is only removed by its player",
-      state_rules.removals_are_allowed(before, after, tx.user_id),
+      "a report is only withdrawn by its player while it waits, or deleted by the author once it's rejected",
+      state_rules.removals_are_allowed(before, after, tx.user_id, is_author),
     )
     proved require kept_reports
   }
@@ -87,9 +100,24 @@ pub State is saved_state.Stored {
       state_rules.reports_have_editions_and_builds(before, after),
     )
     proved require kept_subjects
+
+    kept_agreement = checks.keeps_rule(
+      "an edition is never confirmed both good and bad on one build",
+      state_rules.confirmed_reports_agree(before, after),
+    )
+    proved require kept_agreement
   }
 }
 
 pub fn State.reports_on(self, edition_id: Str) -> List<Report> {
   @reports.all_with_key(it => it.edition, edition_id).values()
+}
+
+// Whether a confirmed report on the same edition and build has the opposite outcome.
+pub fn State.contradicts(self, finding: Finding) -> Bool {
+  subject = (finding.edition_id, finding.build)
+  match finding.outcome {
+    :good => @reports.count_by(it => it.confirmed_bad, subject) > 0
+    :bad => @reports.count_by(it => it.confirmed_good, subject) > 0
+  }
 }

@@ -1,17 +1,34 @@
 // These tests break each rule on purpose. The mutations never do, so nothing else would notice if a
 // rule were weakened or removed.
 import ../share/editions { Region }
-import ./report { Finding, Outcome }
+import ./report { Outcome, Standing, Verdict }
 
-// Ann has reported that the USA edition runs on build 1.
+// Ann has three reports that the USA edition runs, on builds 1 to 3, and one has each standing.
+// Cy disagrees with the confirmed one.
 fn sample_state() -> State {
   var sample = State {}
-  for number in [1, 2, 3] { sample.builds.insert(number, Build { changes: "" }) }
+  for number in [1, 2, 3, 4] { sample.builds.insert(number, Build { changes: "" }) }
   sample.games.insert("game", Game { title: "Star Courier" })
   sample.editions.insert("usa", edition_for(:usa))
   sample.editions.insert("japan", edition_for(:japan))
   sample.reports.insert("waiting", report_by("ann"))
+  sample.reports.insert("confirmed", with_verdict(report_by("ann", build: 2), "tess", :confirmed))
+  sample.reports.insert("rejected", with_verdict(report_by("ann", build: 3), "tess", :rejected))
+  sample.reports.insert("contrary", report_by("cy", build: 2, outcome: :bad))
   sample
+}
+
+fn with_verdict(take report: Report, tester_id: Str, standing: Standing) -> Report {
+  report.verdicts.push(Verdict { tester_id, standing, note: "", at: Moment.epoch() })
+  report
+}
+
+// Saves a verdict with none of the mutations' checks.
+fn force_verdict(edit db: State, id: Str, tester_id: Str, standing: Standing) {
+  db.reports.put(
+    id,
+    with_verdict(db.reports.get(id) else panic("not a sample"), tester_id, standing),
+  )
 }
 
 fn report_by(
@@ -44,9 +61,9 @@ test "only the author can set someone else's name" {
 
 test "only the author changes the catalog" (role: Role) {
   is_author = role is :author
-  expect is_allowed("bo", role, db => db.builds.put(each(3, 4), Build { changes: "New" }))
+  expect is_allowed("bo", role, db => db.builds.put(each(4, 5), Build { changes: "New" }))
     == is_author
-  expect is_allowed("bo", role, db => db.builds.remove(3)) == is_author
+  expect is_allowed("bo", role, db => db.builds.remove(4)) == is_author
   expect is_allowed("bo", role, db => db.games.put("game", Game { title: "New" })) == is_author
   expect is_allowed("bo", role, db => db.editions.put("new", edition_for(:world))) == is_author
 }
@@ -86,7 +103,38 @@ test "a report is made in one's own name, and is never edited" (role: Role) {
   expect not is_allowed("ann", role, db => db.reports.put("waiting", edited))
 }
 
-test "a report is only removed by its player" (role: Role) {
+test "a report is only withdrawn while it waits, or deleted once it's rejected" (role: Role) {
   expect is_allowed("ann", role, db => db.reports.remove("waiting"))
   expect not is_allowed("bo", role, db => db.reports.remove("waiting"))
+  expect not is_allowed(each("ann", "bo"), role, db => db.reports.remove("confirmed"))
+  expect is_allowed(each("ann", "bo"), role, db => db.reports.remove("rejected"))
+    == (role is :author)
+}
+
+test "nobody gives a verdict on their own report" (role: Role, standing: Standing) {
+  (id, signed_as) = (each("waiting", "confirmed", "rejected"), each("ann", "tess"))
+  expect not is_allowed("ann", role, db => force_verdict(edit db, id, signed_as, standing))
+  expect not is_allowed(
+    "ann",
+    role,
+    db => db.reports.put("new", with_verdict(report_by("ann"), signed_as, standing)),
+  )
+}
+
+test "verdicts are only added, by a tester in their own name" (role: Role, standing: Standing) {
+  expect is_allowed("bo", role, db => force_verdict(edit db, "waiting", "bo", standing))
+    == (role != :player)
+  expect not is_allowed("bo", role, db => force_verdict(edit db, "waiting", "tess", standing))
+
+  erased = report_by("ann", build: 2)
+  rewritten = with_verdict(with_verdict(erased, "bo", :rejected), "bo", standing)
+  expect not is_allowed("bo", role, db => db.reports.put("confirmed", each(erased, rewritten)))
+}
+
+test "an edition is never confirmed both good and bad on one build" {
+  expect not is_allowed("bo", :tester, db => force_verdict(edit db, "contrary", "bo", :confirmed))
+  expect is_allowed("bo", :tester, db => {
+    force_verdict(edit db, "confirmed", "bo", :waiting)
+    force_verdict(edit db, "contrary", "bo", :confirmed)
+  })
 }

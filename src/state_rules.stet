@@ -55,9 +55,47 @@ pub fn findings_are_own_and_fixed(before: State, after: State, user_id: Str) -> 
   })
 }
 
-pub fn removals_are_allowed(before: State, after: State, user_id: Str) -> Bool {
+pub fn removals_are_allowed(before: State, after: State, user_id: Str, is_author: Bool) -> Bool {
   after.reports.all_changes(before.reports, (_, old_report, new_report) => {
     (some(removed), none) = (old_report, new_report) else return true
-    removed.finding.reporter_id == user_id
+    match removed.standing() {
+      :waiting => removed.finding.reporter_id == user_id
+      :rejected => is_author
+      :confirmed => false
+    }
+  })
+}
+
+// ## Verdicts
+
+pub fn verdicts_are_independent(before: State, after: State, user_id: Str) -> Bool {
+  after.reports.all_changes(before.reports, (_, old_report, new_report) => {
+    now = new_report else return true
+    if now.finding.reporter_id != user_id { return true }
+    if old_report is some(was) { now.verdicts == was.verdicts } else { now.verdicts.is_empty() }
+  })
+}
+
+pub fn verdicts_are_added_by_testers(
+  before: State,
+  after: State,
+  user_id: Str,
+  is_tester: Bool,
+) -> Bool {
+  after.reports.all_changes(before.reports, (_, old_report, new_report) => {
+    now = new_report else return true
+    was = old_report else return now.verdicts.is_empty()
+    count = was.verdicts.size
+    is_tester
+      and now.verdicts.size == count + 1
+      and now.verdicts[..count] == was.verdicts
+      and now.verdicts[count].tester_id == user_id
+  })
+}
+
+pub fn confirmed_reports_agree(before: State, after: State) -> Bool {
+  after.reports.all_changes(before.reports, (_, _, new_report) => {
+    now = new_report else return true
+    not (now.is_confirmed() and after.contradicts(now.finding))
   })
 }
