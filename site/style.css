@@ -32,3 +32,31 @@ fieldset[name=code] { display: contents }
 .editions a { padding: 0.35rem 0.85rem; border: 1px solid var(--border); border-radius: 2rem; color: inherit; text-decoration: none }
 .editions a:hover { background: var(--muted) }
 .editions a[aria-current] { border-color: var(--ring); background: var(--selected); font-weight: 600 }
+
+/* Reports. What's inside `.good` or `.bad` can use that outcome's colors. */
+.good { --ink: var(--success); --soft: var(--success-soft); --mark: var(--success-mark) }
+.bad { --ink: var(--destructive); --soft: var(--destructive-soft); --mark: var(--destructive-fill) }
+
+.outcomes { display: grid; grid-template-columns: 1fr 1fr; gap: 0.5rem }
+.outcomes label { padding: 0.75rem; border: 1px solid var(--input); border-radius: var(--radius); cursor: pointer }
+.outcomes label:has(:checked) { border-color: var(--mark); background: var(--soft); color: var(--ink) }
+
+.reports { margin: 0; padding: 0; list-style: none }
+.report { display: grid; grid-template-columns: auto minmax(0, 1fr) auto; gap: 0.5rem 0.9rem; align-items: start; padding-block: 1rem }
+.report + .report { border-top: 1px solid var(--border) }
+.report h3, .report p { margin: 0 }
+.report h3 { font-size: 1rem }
+.report .game { justify-self: start; font-weight: 600 }
+.report-body { display: grid; gap: 0.25rem; overflow-wrap: anywhere }
+.outcome-mark { display: grid; place-items: center; width: 2rem; height: 2rem; border: 1.5px dashed var(--mark); border-radius: 50%; color: var(--ink) }
+.is-confirmed .outcome-mark { border-style: solid; background: var(--soft) }
+.is-rejected .outcome-mark { border-color: var(--input); color: var(--muted-foreground) }
+.is-rejected h3 { color: var(--muted-foreground); text-decoration: line-through }
+.byline { color: var(--muted-foreground); font-size: 0.875em }
+.note { max-width: 44rem; white-space: pre-line }
+.verdict { margin-top: 0.25rem; padding-inline-start: 0.75rem; border-inline-start: 2px solid var(--border) }
+.summary { padding: 0.75rem 1rem; border-radius: var(--radius); background: var(--selected); overflow-wrap: anywhere }
+
+@media (max-width: 40rem) {
+  .report-actions { grid-column: 2 }
+}

@@ -6,6 +6,7 @@ import ./account_screen
 import ./builds_screen
 import ./edition_screen
 import ./people_screen
+import ./report_screens
 import ./reset_screens
 import ./sign_in { SignInForm }
 

@@ -2,13 +2,19 @@
 import icons { Icon }
 import ../../share/editions { edition_name }
 import ../../src/account
+import ../../src/builds
 import ../../src/games { GameEditions }
+import ../../src/report_lists
 import ./edition_forms { EditionEditor, NewEditionDialog }
 import ./layout { Shell }
+import ./report_form { ReportButton }
+import ./report_list { ReportList }
 
-view EditionScreen(id: Text) at "/editions/{id}" in Shell {
+view EditionScreen(id: Text, edit page: Int = 1) at "/editions/{id}" in Shell {
   live viewer = await Server.account.viewer()
   live game = await Server.games.edition(id)
+  live newest = await Server.builds.newest()
+  live found = await Server.report_lists.on_edition(id, @page)
   live details = @game.this.details
   live name = edition_name(@details.region, @details.revision)
 
@@ -21,8 +27,20 @@ view EditionScreen(id: Text) at "/editions/{id}" in Shell {
       </p>
     </hgroup>
     if @viewer.may_curate { <AuthorButtons game={@game}/> }
+    <ReportButton class="primary" edition={@game.this} build={@newest}>
+      "Report a result"
+    </ReportButton>
   </header>
   if @game.all.size > 1 { <EditionLinks game={@game}/> }
+  <section>
+    <h2>"Reports"</h2>
+    <ReportList
+      found={@found}
+      names_games={false}
+      empty="Nobody has reported on this edition yet."
+      on.page={@page = value}
+    />
+  </section>
 }
 
 view EditionLinks(game: GameEditions) {

@@ -32,14 +32,25 @@ pub view Shell(children: view()) in Layout {
     <header>
       <a class="brand" href="/"><Icon name={icons.gamepad_2}/>"Verdicts"</a>
       <nav aria-label="Main">
-        <a href="/builds" aria-current={if @section == "builds" { "page" }}>
+        <NavLink href="/builds" is_current={@section == "builds"}>
           <Icon name={icons.git_commit_horizontal}/>"Builds"
-        </a>
+        </NavLink>
+        if @viewer.name is not none {
+          <NavLink href="/my-reports" is_current={@section == "my-reports"}>
+            <Icon name={icons.message_square_text}/>"Your reports"
+          </NavLink>
+        }
       </nav>
       <div class="row"><AccountMenu viewer={@viewer}/></div>
     </header>
     <main class="flow">children()</main>
   </div>
+}
+
+view NavLink(is_current: Bool, children: view(), ...a) {
+  <a aria-current={if is_current { "page" }} ...>
+    children()
+  </a>
 }
 
 view AccountMenu(viewer: Viewer) {

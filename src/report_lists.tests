@@ -1,0 +1,121 @@
+// Reporting and giving verdicts, through the page.
+import test_tabs { BrowserTab, css, open_tab }
+import server/scenarios { becomes_true, wait }
+import ./account { joined, signed_in }
+import ./main { play }
+import ./people { invited }
+import ./reports { reported, reports_on, star_courier }
+import ./verdicts { confirming }
+
+with scenarios, test_tabs
+
+fn headlines(tab: BrowserTab) -> List<Text> { tab.texts(css(".report h3, .report .standing")) }
+
+fn fill_in_report(tab: BrowserTab, build: Str, answer: Str) {
+  tab.click("Report a result")
+  tab.type("Build that you tried", build)
+  tab.click(answer)
+}
+
+test "a player reports, is told of a mistake, and withdraws the report" {
+  play(() => {
+    tab = joined("ann").open_tab("/editions/{star_courier()}")
+    expect tab.is_visible("Nobody has reported on this edition yet.")
+    fill_in_report(tab, "7", "No, it didn't")
+    tab.type("What happened", "Black screen")
+    tab.click("Send report")
+    expect tab.is_visible("The author hasn't listed build 7.")
+    tab.type("Build that you tried", "2")
+    tab.click("Send report")
+    expect headlines(tab) == ["Doesn't run on build 2", "Waiting for a tester"]
+
+    tab.click("Your reports")
+    expect tab.is_visible("Star Courier (USA)") and tab.is_visible("Black screen")
+    tab.click("Withdraw ann's report on build 2")
+    tab.click("Withdraw")
+    expect headlines(tab).is_empty()
+  })
+}
+
+test "a visitor reads the reports, and is asked to sign in to make one" {
+  play(() => {
+    usa = star_courier()
+    _ = reported(joined("ann"), usa, 1, :good)
+    tab = open_tab("/editions/{usa}")
+    expect headlines(tab) == ["Runs on build 1", "Waiting for a tester"]
+    expect tab.count(css(".report button")) == 0
+    tab.click("Report a result")
+    expect tab.is_visible("Create an account")
+  })
+}
+
+test "a report is made once, whatever the network does" {
+  play(() => {
+    usa = star_courier()
+    tab = joined("ann").open_tab("/editions/{usa}")
+    fill_in_report(tab, "1", "Yes, it ran")
+    tab.set_network(each(:lost_request(1), :lost_reply(1), :repeat(5s)))
+    tab.click("Send report")
+    wait(45s)
+    expect reports_on(usa).size == 1 and not tab.is_visible("Send report")
+  })
+}
+
+test "a tester rejects, reopens and confirms a report, and its player sees each verdict" {
+  play(() => {
+    (usa, ann) = (star_courier(), joined("ann"))
+    _ = reported(ann, usa, 2, :bad)
+    (anns_tab, tab) =
+      (ann.open_tab("/my-reports"), invited("tess", :tester).0.open_tab("/editions/{usa}"))
+    tab.click("Reject ann's report on build 2")
+    expect tab.is_visible("ann says that Star Courier (USA) doesn't run on build 2.")
+    tab.click("Reject report")
+    expect tab.is_visible("Say why, in up to 1,000 characters.")
+    tab.type("Reason", "It ran for me.")
+    tab.click("Reject report")
+    expect headlines(tab) == ["Doesn't run on build 2", "Rejected"]
+
+    tab.click("Reopen ann's report on build 2")
+    tab.type("Reason", "I had the wrong disc.")
+    tab.click("Reopen report")
+    tab.click("Confirm ann's report on build 2")
+    tab.click("I got the same result")
+    expect becomes_true(15s, () => headlines(anns_tab) == ["Doesn't run on build 2", "Confirmed"])
+    expect anns_tab.texts(css(".verdict-by, .verdict .note")) == [
+      "Rejected by tess",
+      "It ran for me.",
+      "Reopened by tess",
+      "I had the wrong disc.",
+      "Confirmed by tess",
+    ]
+  })
+}
+
+test "a tester is told if another gave a verdict while they were typing theirs" {
+  play(() => {
+    usa = star_courier()
+    made = reported(joined("ann"), usa, 2, :bad)
+    tab = invited("tess", :tester).0.open_tab("/editions/{usa}")
+    tab.click("Reject ann's report on build 2")
+    tab.type("Reason", "It ran for me.")
+    tab.set_network(:late_request(2s))
+    tab.click("Reject report")
+    signed_in("author").send(confirming(made))
+    expect becomes_true(15s, () => tab.is_visible("A tester has already confirmed this report."))
+    expect reports_on(usa)[0].verdicts.size == 1
+  })
+}
+
+test "the author deletes a rejected report" {
+  play(() => {
+    usa = star_courier()
+    _ = reported(joined("mal"), usa, 1, :good, "Buy cheap discs")
+    tab = signed_in("author").open_tab("/editions/{usa}")
+    tab.click("Reject mal's report on build 1")
+    tab.type("Reason", "Spam")
+    tab.click("Reject report")
+    tab.click("Delete mal's report on build 1")
+    tab.click("Delete")
+    expect reports_on(usa).is_empty()
+  })
+}
