@@ -1,0 +1,126 @@
+// Works out an edition's status from its confirmed reports, and which build to try next.
+import ./catalog { BuildNumber }
+import ./report { Outcome }
+import ./state { State }
+
+// `next` is none when no build that could narrow it down is available.
+pub data Regression {
+  last_good: BuildNumber,
+  first_bad: BuildNumber,
+  next: BuildNumber?,
+  tries_left: Int,
+}
+
+pub type Assessment =
+  | untested
+  | working(last_good: BuildNumber)
+  | not_working(last_bad: BuildNumber)
+  | regressed(Regression)
+
+// ## The brief's words
+// These are only for the claims. They go by all the saved rows, and share no index with the code.
+
+spec fn is_confirmed(db: State, edition_id: Str, build: Int, outcome: Outcome) -> Bool {
+  any id: Text {
+    db.reports.row(id) is some(saved)
+      and saved.finding.edition_id == edition_id
+      and saved.finding.build == build
+      and saved.finding.outcome == outcome
+      and saved.standing() is :confirmed
+  }
+}
+
+spec fn is_never(db: State, edition_id: Str, outcome: Outcome) -> Bool {
+  every build: Int { not is_confirmed(db, edition_id, build, outcome) }
+}
+
+spec fn is_last(db: State, edition_id: Str, build: Int, outcome: Outcome) -> Bool {
+  is_confirmed(db, edition_id, build, outcome) and every later: Int {
+    if later > build { not is_confirmed(db, edition_id, later, outcome) }
+  }
+}
+
+spec fn is_first_bad_after(db: State, edition_id: Str, bad: Int, good: Int) -> Bool {
+  good < bad and is_confirmed(db, edition_id, bad, :bad) and every build: Int {
+    if good < build < bad { not is_confirmed(db, edition_id, build, :bad) }
+  }
+}
+
+spec fn is_available(db: State, build: BuildNumber) -> Bool {
+  db.builds.row(build) is some(listed) and listed.is_available
+}
+
+// ## The code
+
+pub fn assess(db: State, edition_id: Str) -> Assessment {
+  // The status is just what this edition's confirmed reports make it, so no other report counts.
+  claim match result {
+    :untested => is_never(db, edition_id, :good) and is_never(db, edition_id, :bad)
+    :not_working(bad) => is_never(db, edition_id, :good) and is_last(db, edition_id, bad, :bad)
+    :working(good) => is_last(db, edition_id, good, :good) and every later: Int {
+      if later > good { not is_confirmed(db, edition_id, later, :bad) }
+    }
+    :regressed(found) => is_last(db, edition_id, found.last_good, :good)
+      and is_first_bad_after(db, edition_id, found.first_bad, found.last_good)
+  }
+
+  // A suggestion lies strictly between those two builds, and there is one whenever there can be.
+  claim if result is :regressed(found) {
+    match found.next {
+      some(next) => found.last_good < next < found.first_bad and is_available(db, next)
+      none => every build: BuildNumber {
+        if found.last_good < build < found.first_bad { not is_available(db, build) }
+      }
+    }
+  }
+
+  // Nobody is sent to try a build whose result is already settled.
+  claim if result is :regressed(found) and found.next is some(next) {
+    every outcome: Outcome { not is_confirmed(db, edition_id, next, outcome) }
+  }
+
+  bad_builds = confirmed_builds(db, edition_id, :bad)
+  last_good = confirmed_builds(db, edition_id, :good).max() else {
+    return if bad_builds.max() is some(last_bad) { :not_working(last_bad) } else { :untested }
+  }
+
+  first_bad = bad_builds.filter(build => build > last_good).min() else return :working(last_good)
+
+  candidates = available_between(db, last_good, first_bad)
+  next = candidates.get(candidates.size / 2)
+  :regressed(Regression { last_good, first_bad, next, tries_left: most_tries(candidates.size) })
+}
+
+pub fn confirmed_builds(db: State, edition_id: Str, outcome: Outcome) -> List<BuildNumber> {
+  claim every build: BuildNumber {
+    result.has(build) == is_confirmed(db, edition_id, build, outcome)
+  }
+
+  db.reports_on(edition_id)
+    .filter(saved => saved.is_confirmed() and saved.finding.outcome == outcome)
+    .map(saved => saved.finding.build)
+}
+
+// In the order of their numbers.
+fn available_between(db: State, low: BuildNumber, high: BuildNumber) -> List<BuildNumber> {
+  claim every build: BuildNumber {
+    result.has(build) == (low < build < high and is_available(db, build))
+  }
+
+  db.builds.all()
+    .after(low)
+    .before(high)
+    .keys()
+    .filter(number => db.builds.get(number)?.is_available == true)
+}
+
+// Trying the middle one of some builds leaves at most half of them.
+fn most_tries(candidates: Size) -> Int {
+  var left = candidates, tries = 0
+  while left > 0 {
+    left /= 2
+    tries += 1
+  }
+
+  tries
+}

@@ -1,0 +1,103 @@
+import ./catalog { Build }
+import ./report { Finding, Report, Standing, Verdict }
+
+fn with_builds(numbers: [BuildNumber], unavailable: [BuildNumber] = []) -> State {
+  var db = State {}
+  for number in numbers {
+    db.builds.put(number, Build { changes: "", is_available: not unavailable.has(number) })
+  }
+
+  db
+}
+
+fn record(
+  edit db: State,
+  build: BuildNumber,
+  outcome: Outcome,
+  standing: Standing = :confirmed,
+  edition_id: Str = "usa",
+) {
+  at = Moment.epoch()
+  finding = Finding { reporter_id: "ann", edition_id, build, outcome, note: "", at }
+  verdicts = [Verdict { tester_id: "tess", standing, note: "", at }]
+  db.reports.insert("{db.reports.size()}", Report { finding, verdicts })
+}
+
+// The builds are 10, 20 and so on up to 90.
+fn assess_after(
+  good: [BuildNumber],
+  bad: [BuildNumber],
+  unavailable: [BuildNumber] = [],
+) -> Assessment {
+  var db = with_builds([10, 20, 30, 40, 50, 60, 70, 80, 90], unavailable)
+  for build in bad { record(edit db, build, :bad) }
+  for build in good { record(edit db, build, :good) }
+  assess(db, "usa")
+}
+
+fn regression(
+  last_good: BuildNumber,
+  first_bad: BuildNumber,
+  next: BuildNumber?,
+  tries_left: Int,
+) -> Assessment {
+  :regressed(Regression { last_good, first_bad, next, tries_left })
+}
+
+test "each status, from reports that come in any order" {
+  expect assess_after([], []) == :untested
+  expect assess_after([], [40, 20]) == :not_working(40)
+  expect assess_after([50, 30], [10, 40]) == :working(50)
+  expect assess_after([10], [90]) == regression(10, 90, 50, 3)
+}
+
+test "of a game that has broken twice, the latest break is narrowed down" {
+  expect assess_after([40, 10], [90, 20, 70]) == regression(40, 70, 60, 2)
+}
+
+test "an unavailable build is never suggested, and nothing is once none is left" {
+  expect assess_after([10], [50], unavailable: [30, 40]) == regression(10, 50, 20, 1)
+  expect assess_after([10], [40], unavailable: [20, 30]) == regression(10, 40, none, 0)
+  expect assess_after([10], [20]) == regression(10, 20, none, 0)
+}
+
+type SmallBuild = Int where 1 <= it <= 40
+data Entry { build: SmallBuild, outcome: Outcome, standing: Standing, is_same_edition: Bool }
+
+test "only an edition's own confirmed reports make a difference" (entries: List<Entry>) {
+  var all = with_builds(List.filled_by(40, i => BuildNumber(i + 1))), only_those = copy all
+  for entry in entries {
+    edition_id = if entry.is_same_edition { "usa" } else { "usa-rev-1" }
+    record(edit all, entry.build, entry.outcome, entry.standing, edition_id)
+    if entry.is_same_edition and entry.standing is :confirmed {
+      record(edit only_those, entry.build, entry.outcome)
+    }
+  }
+
+  expect assess(all, "usa") == assess(only_those, "usa")
+}
+
+test "following the suggestions finds the culprit, in no more tries than were promised" (
+  between: Set<SmallBuild>,
+  pick: u8,
+) {
+  var suspects: List<BuildNumber> = [100]
+  for number in between { suspects.push(number + 1) }
+  culprit = suspects[Int(pick) % suspects.size]
+  var db = with_builds(suspects + [1])
+  record(edit db, 1, :good)
+  record(edit db, 100, :bad)
+
+  var promised = Int.max_value()
+  loop {
+    :regressed(found) = assess(db, "usa") else panic("it's still broken")
+    expect found.tries_left < promised
+    promised = found.tries_left
+    next = found.next else {
+      expect found.first_bad == culprit and promised == 0
+      return
+    }
+
+    record(edit db, next, if next >= culprit { :bad } else { :good })
+  }
+}
