@@ -5,6 +5,13 @@
 
 :root { --font-code: ui-monospace, "SF Mono", Menlo, Consolas, "DejaVu Sans Mono", monospace }
 
+/* An outcome or a status sets three colors for whatever is inside it. */
+.good, .is-working { --ink: var(--success); --soft: var(--success-soft); --mark: var(--success-mark) }
+.bad, .is-not_working { --ink: var(--destructive); --soft: var(--destructive-soft); --mark: var(--destructive-fill) }
+.is-regressed { --ink: var(--warning); --soft: var(--warning-soft); --mark: var(--warning-mark) }
+.is-untested { --ink: var(--muted-foreground); --soft: var(--secondary); --mark: var(--input) }
+.status-badge { background: var(--soft); color: var(--ink) }
+
 .brand { color: var(--primary-text) }
 .own-name { max-width: 10rem; overflow: hidden; text-overflow: ellipsis }
 .short-form { max-width: 30rem }
@@ -23,6 +30,24 @@
 .sign-in-again::backdrop { background: var(--background) }
 fieldset[name=code] { display: contents }
 
+/* The compatibility list */
+.totals { display: grid; grid-template-columns: repeat(4, 1fr); gap: 0.75rem }
+.share-bar { grid-column: 1 / -1; display: flex; gap: 3px; height: 0.7rem }
+.share-bar span { min-width: 0.4rem; border-radius: 3px; background: var(--mark) }
+.total { display: grid; align-content: start; gap: 0.1rem; padding: 0.75rem 1rem; border: 1px solid var(--border); border-radius: var(--radius); text-align: start }
+.total:hover, .total[aria-pressed=true] { border-color: var(--mark); background: var(--soft) }
+.total-label { color: var(--ink); font-weight: 600 }
+.total strong { font: 600 1.9rem / 1.2 var(--font-code) }
+.total small, .evidence { color: var(--muted-foreground) }
+.game { font-weight: 600 }
+
+@media (max-width: 40rem) {
+  .totals { grid-template-columns: 1fr 1fr; gap: 0.5rem }
+  .total { grid-template-columns: 1fr auto; align-items: center; padding: 0.5rem 0.75rem }
+  .total strong { font-size: 1.2rem }
+  .total small { display: none }
+}
+
 /* Builds */
 .build-number { font-family: var(--font-code); font-weight: 600; font-variant-numeric: tabular-nums }
 .row-actions { justify-content: end; flex-wrap: nowrap }
@@ -33,10 +58,7 @@ fieldset[name=code] { display: contents }
 .editions a:hover { background: var(--muted) }
 .editions a[aria-current] { border-color: var(--ring); background: var(--selected); font-weight: 600 }
 
-/* Reports. What's inside `.good` or `.bad` can use that outcome's colors. */
-.good { --ink: var(--success); --soft: var(--success-soft); --mark: var(--success-mark) }
-.bad { --ink: var(--destructive); --soft: var(--destructive-soft); --mark: var(--destructive-fill) }
-
+/* Reports */
 .outcomes { display: grid; grid-template-columns: 1fr 1fr; gap: 0.5rem }
 .outcomes label { padding: 0.75rem; border: 1px solid var(--input); border-radius: var(--radius); cursor: pointer }
 .outcomes label:has(:checked) { border-color: var(--mark); background: var(--soft); color: var(--ink) }
@@ -46,7 +68,7 @@ fieldset[name=code] { display: contents }
 .report + .report { border-top: 1px solid var(--border) }
 .report h3, .report p { margin: 0 }
 .report h3 { font-size: 1rem }
-.report .game { justify-self: start; font-weight: 600 }
+.report .game { justify-self: start }
 .report-body { display: grid; gap: 0.25rem; overflow-wrap: anywhere }
 .outcome-mark { display: grid; place-items: center; width: 2rem; height: 2rem; border: 1.5px dashed var(--mark); border-radius: 50%; color: var(--ink) }
 .is-confirmed .outcome-mark { border-style: solid; background: var(--soft) }

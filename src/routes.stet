@@ -4,6 +4,7 @@ import server/http
 import ./account
 import ./account_mail
 import ./builds
+import ./compatibility
 import ./games
 import ./people
 import ./report_lists
@@ -22,6 +23,7 @@ pub fn config() -> http.Config {
 pub fn add(edit router: backend.Router) {
   account.add_routes(edit router)
   builds.add_routes(edit router)
+  compatibility.add_routes(edit router)
   games.add_routes(edit router)
   people.add_routes(edit router)
   report_lists.add_routes(edit router)

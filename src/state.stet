@@ -110,9 +110,14 @@ pub State is saved_state.Stored {
 }
 
 pub fn State.reports_on(self, edition_id: Str) -> List<Report> {
-  claim every saved in result { saved.finding.edition_id == edition_id and any id: Text { @reports.row(id) == some(saved) } }
+  claim every saved in result {
+    saved.finding.edition_id == edition_id and any id: Text { @reports.row(id) == some(saved) }
+  }
+
   claim every id: Text {
-    if @reports.row(id) is some(saved) and saved.finding.edition_id == edition_id { result.has(saved) }
+    if @reports.row(id) is some(saved) and saved.finding.edition_id == edition_id {
+      result.has(saved)
+    }
   }
 
   @reports.all_with_key(it => it.edition, edition_id).values()

@@ -5,6 +5,7 @@ import ./layout { Shell }
 import ./account_screen
 import ./builds_screen
 import ./edition_screen
+import ./games_screen
 import ./people_screen
 import ./report_screens
 import ./reset_screens

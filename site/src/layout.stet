@@ -32,6 +32,9 @@ pub view Shell(children: view()) in Layout {
     <header>
       <a class="brand" href="/"><Icon name={icons.gamepad_2}/>"Verdicts"</a>
       <nav aria-label="Main">
+        <NavLink href="/" is_current={@section == "" or @section == "editions"}>
+          <Icon name={icons.list_checks}/>"Games"
+        </NavLink>
         <NavLink href="/builds" is_current={@section == "builds"}>
           <Icon name={icons.git_commit_horizontal}/>"Builds"
         </NavLink>

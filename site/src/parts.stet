@@ -1,6 +1,7 @@
 // Small views that several screens use.
 import icons { Icon }
 import widgets/dialog
+import ../../share/status { Status }
 
 // A dialog that holds a form. A stray click outside doesn't close it.
 pub view FormDialog(title: Str, on.close, children: view()) {
@@ -30,4 +31,19 @@ pub view DownloadLink(number: Int, download: Text?) {
   >
     <Icon name={icons.download}/>"Download"
   </a>
+}
+
+pub view StatusBadge(status: Status) {
+  <span class="badge status-badge is-{status.name}">
+    <StatusIcon status={status}/>{status.label}
+  </span>
+}
+
+pub view StatusIcon(status: Status) {
+  match status {
+    :working => <Icon name={icons.circle_check}/>
+    :regressed => <Icon name={icons.trending_down}/>
+    :not_working => <Icon name={icons.circle_x}/>
+    :untested => <Icon name={icons.circle_dashed}/>
+  }
 }

@@ -1,0 +1,80 @@
+// The compatibility list: every edition, with its status.
+import fields
+import text_search
+import extra/data_table { Query, ServerPage }
+import extra/text_order
+import server/backend { User }
+import ../share/editions { Region, edition_name }
+import ../share/status { Status }
+import ./bisect { Assessment }
+import ./games
+import ./state { State }
+
+pub data EditionRow {
+  id: Text,
+  title: Text,
+  edition: Text,
+  region: Region,
+  serial: Text,
+  status: Status,
+  assessment: Assessment,
+}
+
+pub EditionRow is fields.Fields
+
+pub data StatusCount { key status: Status, count: Int }
+
+// The counts are of all the editions, whatever the query narrows the page to.
+pub data Listing { page: ServerPage<EditionRow>, counts: List<StatusCount> }
+
+export query list(_user: User?, db: State, query: Query) -> Listing by anyone {
+  var rows = db.editions.all().keys().map(id => row_for(db, id))
+  counts =
+    Status.all.map(status => StatusCount { status, count: rows.count(row => row.status == status) })
+
+  (words, statuses, regions) =
+    (query.search_words(), query.filter_values("status"), query.filter_values("region"))
+  rows.retain(row => statuses.is_empty() or statuses.has(row.status.name))
+  rows.retain(row => regions.is_empty() or regions.has(row.region.name))
+  rows.retain(
+    row => words.all(word => text_search.contains("{row.title} {row.edition} {row.serial}", word))
+  )
+
+  order = query.order("title")
+  sort_by_name(edit rows)
+  match order.field {
+    "status" => rows.sort_by(row => Int(row.status))
+    "region" => rows.sort_by(row => row.region.label)
+    else => {}
+  }
+
+  if order.is_descending { rows.reverse() }
+  Listing { page: query.page_of(rows), counts }
+}
+
+pub fn row_for(db: State, id: Str) -> EditionRow {
+  details = games.listed(db, id).details
+  assessment = bisect.assess(db, id)
+  EditionRow {
+    id,
+    title: details.title,
+    edition: edition_name(details.region, details.revision),
+    region: details.region,
+    serial: details.serial,
+    status: status_of(assessment),
+    assessment,
+  }
+}
+
+pub table status_of(assessment: Assessment) -> Status {
+  :working(_)     => :working
+  :regressed(_)   => :regressed
+  :not_working(_) => :not_working
+  :untested       => :untested
+}
+
+// Sorts are stable, so a game's editions stay in the order of the first sort.
+fn sort_by_name(edit rows: List<EditionRow>) {
+  rows.sort_by(row => (Int(row.region), row.edition[..]))
+  text_order.sort_by(edit rows, row => row.title.trim())
+}

@@ -1,0 +1,87 @@
+import test_tabs { BrowserTab, css, open_tab }
+import server/scenarios { TestClient, becomes_true }
+import ./account { joined, signed_in }
+import ./games { add_edition }
+import ./main { play }
+import ./report { Outcome }
+import ./reports { reported, star_courier }
+import ./verdicts { as_seen, confirming }
+import ./builds
+
+with scenarios, test_tabs
+
+// Has the player report each result, and the author confirm it.
+pub fn confirm_all(player: TestClient, edition_id: Str, results: [(Int, Outcome)]) {
+  author = signed_in("author")
+  for (build, outcome) in results {
+    author.send(confirming(reported(player, edition_id, build, outcome)))
+  }
+}
+
+// Star Courier's three editions each have another status, and the unconfirmed reports would change
+// two.
+fn list_games() {
+  (usa, author, ann) = (star_courier(9), signed_in("author"), joined("ann"))
+  revised = add_edition(author, "Star Courier", :usa, "Rev 1")
+  confirm_all(ann, usa, [(8, :bad), (2, :good), (6, :bad)])
+  confirm_all(ann, revised, [(1, :bad), (4, :good)])
+  confirm_all(ann, add_edition(author, "Star Courier", :japan), [(3, :bad), (5, :bad)])
+  confirm_all(ann, add_edition(author, "moss knight", :europe), [(9, :good)])
+  _ = reported(ann, add_edition(author, "Éclair Racer"), 9, :good)
+  author.send(Server.verdicts.reject(as_seen(reported(ann, revised, 7, :bad)), "It ran."))
+}
+
+fn names(tab: BrowserTab) -> List<Text> { tab.texts(css("td .game, td .edition-name")) }
+
+test "a visitor sees each edition's own status, and the totals" {
+  play(() => {
+    list_games()
+    tab = open_tab("/")
+    expect tab.texts(css("td .game, td .edition-name, td .badge, td .evidence"))
+        .chunks(4)
+        .map(row => row.join(" | "))
+      == [
+        "Éclair Racer | USA | Untested | Nothing yet",
+        "moss knight | Europe | Working | Runs on build 9",
+        "Star Courier | USA | Regressed | Ran on build 2, but not on 6",
+        "Star Courier | USA, Rev 1 | Working | Runs on build 4",
+        "Star Courier | Japan | Not working | Doesn't run on build 5",
+      ]
+    expect tab.texts(css(".total-label, .total strong"))
+      == ["Working", "2", "Regressed", "1", "Not working", "1", "Untested", "1"]
+    expect not tab.is_visible("Add a game")
+  })
+}
+
+test "the list can be filtered, searched and sorted, and the totals stay" {
+  play(() => {
+    list_games()
+    tab = open_tab("/")
+    tab.click(css(".total.is-working"))
+    expect names(tab) == ["moss knight", "Europe", "Star Courier", "USA, Rev 1"]
+    expect tab.texts(css(".total strong")) == ["2", "1", "1", "1"]
+    tab.visit("/?search=eclair")
+    expect names(tab) == ["Éclair Racer", "USA"]
+    tab.visit("/?filter=region:japan")
+    expect names(tab) == ["Star Courier", "Japan"]
+    tab.visit("/?sort=status")
+    expect tab.texts(css("td .badge"))
+      == ["Working", "Working", "Regressed", "Not working", "Untested"]
+  })
+}
+
+test "the author adds the first game, and a visitor's list follows its status" {
+  play(() => {
+    (visitor, author) = (open_tab("/", browser: "visitor"), signed_in("author"))
+    expect visitor.is_visible("The author hasn't listed any games yet.")
+    tab = author.open_tab("/")
+    tab.click("Add a game")
+    tab.type("Title", "Moss Knight")
+    tab.click("Add to the list")
+    expect becomes_true(15s, () => visitor.texts(css("td .badge")) == ["Untested"])
+
+    builds.add_build(author, 1)
+    confirm_all(joined("ann"), tab.address().cut_last('/').1 else "", [(1, :good)])
+    expect becomes_true(15s, () => visitor.texts(css("td .badge")) == ["Working"])
+  })
+}
