@@ -58,6 +58,37 @@ fieldset[name=code] { display: contents }
 .editions a:hover { background: var(--muted) }
 .editions a[aria-current] { border-color: var(--ring); background: var(--selected); font-weight: 600 }
 
+/* An edition's status, and the search for what broke it */
+.status-panel { display: grid; grid-template-columns: minmax(0, 1fr); gap: 1.25rem; padding: 1.25rem; overflow: hidden }
+.status-panel :is(h2, h3, p, ol) { margin: 0 }
+.status-heading { display: flex; gap: 0.9rem; align-items: center; margin: -1.25rem; padding: 1.1rem 1.25rem; background: var(--soft) }
+.status-heading:not(:last-child) { margin-bottom: 0 }
+.status-heading > svg { flex: none; width: 2.25rem; height: 2.25rem; color: var(--ink) }
+.status-heading h2 { color: var(--ink); font-size: 1.35rem }
+
+.track { display: flex; margin: 0; padding: 0; list-style: none; text-align: center }
+.track small { color: var(--muted-foreground); white-space: nowrap }
+.stop { display: grid; flex: none; justify-items: center; align-content: start; min-width: 3.5rem; margin: 0 }
+.stop.next { --ink: var(--primary-foreground); --soft: var(--primary); --mark: var(--primary) }
+.stop-mark { display: grid; place-items: center; width: 2.5rem; height: 2.5rem; margin-bottom: 0.25rem; border: 2px solid var(--mark); border-radius: 0.6rem; background: var(--soft); color: var(--ink); font: 700 1.2rem var(--font-code) }
+.stretch { flex-basis: 0; min-width: 1.5rem; margin: 0 }
+.ticks { display: flex; justify-content: space-evenly; align-items: center; height: 2.5rem; margin-bottom: 0.25rem; background: linear-gradient(var(--border) 0 0) center / 100% 2px no-repeat }
+.ticks i { flex: 0 1 0.55rem; max-width: 4%; min-width: 2px; height: 1.1rem; border-radius: 2px; background: var(--warning-mark) }
+
+.next-step { display: flex; flex-wrap: wrap; gap: 0.75rem 1.5rem; align-items: center; padding: 0.9rem 1.1rem; border-radius: var(--radius); background: var(--selected) }
+.next-step > :first-child { flex: 1 1 16rem; overflow-wrap: anywhere }
+.next-step h3 { margin: 0; font-size: 1.15rem }
+.next-step p { margin: 0 }
+
+.suspects ol { padding: 0; list-style: none }
+.suspects li { display: flex; gap: 0.9rem; align-items: baseline; margin: 0; padding: 0.3rem 0.6rem; border-radius: 0.4rem; overflow-wrap: anywhere }
+.suspects .build-number { flex: none }
+.suspects .is-next { background: var(--selected) }
+
+.history h3 { color: var(--muted-foreground); font-size: 0.875rem; font-weight: 500 }
+.history ol { --gap: 0.35rem; padding: 0; list-style: none }
+.history li { display: flex; gap: 0.2rem; align-items: center; margin: 0; padding: 0.1rem 0.5rem; border-radius: 0.35rem; background: var(--soft); color: var(--ink); font-size: 0.875rem }
+
 /* Reports */
 .outcomes { display: grid; grid-template-columns: 1fr 1fr; gap: 0.5rem }
 .outcomes label { padding: 0.75rem; border: 1px solid var(--input); border-radius: var(--radius); cursor: pointer }

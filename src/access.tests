@@ -16,7 +16,7 @@ test "each route keeps users apart" with scenarios {
   access_test.run(play, set_up_users, [
     :shared("/_calls/account/join"),
     :shared("/_calls/reset/*"),
-    :shared("/_calls/compatibility/*"),
+    :shared("/_calls/compatibility/* /_calls/regressions/*"),
     :shared("/_calls/builds/list /_calls/builds/newest"),
     :shared("/_calls/games/edition /_calls/report_lists/on_edition /_calls/reports/add"),
   ])

@@ -31,6 +31,11 @@ fn BuildDetails.to_save(self) -> Build {
   Build { changes: @changes, download: @download, is_available: @is_available }
 }
 
+pub fn listed(db: State, number: BuildNumber) -> ListedBuild {
+  saved = db.builds.get(number) else fail calls.not_found("Build {number} has been deleted.")
+  ListedBuild { number, details: BuildDetails(saved) }
+}
+
 export query list(_user: User?, db: State, query: Query) -> ServerPage<ListedBuild> by anyone {
   words = query.search_words()
   var found = db.builds.all()
@@ -60,16 +65,15 @@ export mutation update(
   number: BuildNumber,
   change: Edit<BuildDetails>,
 ) -> BuildDetails {
-  saved = db.builds.get(number) else fail calls.not_found("Build {number} has been deleted.")
-  details = change.over(BuildDetails(saved))
+  details = change.over(listed(db, number).details)
   db.builds.put(number, details.to_save())
   details
 }
 
 export mutation delete(_: Staff, edit db: State, seen: Seen<ListedBuild>) {
   number = seen.value.number
-  saved = db.builds.get(number) else return
-  seen.check_unchanged(ListedBuild { number, details: BuildDetails(saved) })
+  if not db.builds.has(number) { return }
+  seen.check_unchanged(listed(db, number))
   if db.reports.count_by(it => it.build, number) > 0 {
     fail calls.invalid(
       "Build {number} has reports, so it can't be deleted. Mark it unavailable instead."

@@ -4,16 +4,19 @@ import ../../share/editions { edition_name }
 import ../../src/account
 import ../../src/builds
 import ../../src/games { GameEditions }
+import ../../src/regressions
 import ../../src/report_lists
 import ./edition_forms { EditionEditor, NewEditionDialog }
 import ./layout { Shell }
 import ./report_form { ReportButton }
 import ./report_list { ReportList }
+import ./status_panel { StatusPanel }
 
 view EditionScreen(id: Text, edit page: Int = 1) at "/editions/{id}" in Shell {
   live viewer = await Server.account.viewer()
   live game = await Server.games.edition(id)
   live newest = await Server.builds.newest()
+  live progress = await Server.regressions.progress(id)
   live found = await Server.report_lists.on_edition(id, @page)
   live details = @game.this.details
   live name = edition_name(@details.region, @details.revision)
@@ -32,6 +35,7 @@ view EditionScreen(id: Text, edit page: Int = 1) at "/editions/{id}" in Shell {
     </ReportButton>
   </header>
   if @game.all.size > 1 { <EditionLinks game={@game}/> }
+  <StatusPanel edition={@game.this} progress={@progress} newest={@newest}/>
   <section>
     <h2>"Reports"</h2>
     <ReportList

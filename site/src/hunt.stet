@@ -1,0 +1,105 @@
+// The search for the build that broke an edition.
+import icons { Icon }
+import ../../src/games { ListedEdition }
+import ../../src/regressions { Hunt, Suggestion }
+import ./parts { DownloadLink }
+import ./report_form { ReportButton }
+
+pub view HuntDetails(edition: ListedEdition, hunt: Hunt) {
+  <Track hunt={hunt}/>
+  <div class="next-step">
+    <div><h3>{headline(hunt)}</h3><p>{advice(hunt)}</p></div>
+    <div class="row">
+      if hunt.suggestion is some(next) {
+        <DownloadLink number={next.build.number} download={next.build.details.download}/>
+      }
+
+      // This stays drawn when the search ends, so that a form which is open stays too.
+      <ReportButton
+        edition={edition}
+        build={hunt.regression.next}
+        hidden={hunt.regression.next is none}
+      >
+        "Report on this build"
+      </ReportButton>
+    </div>
+  </div>
+}
+
+fn headline(hunt: Hunt) -> Text {
+  if hunt.regression.next is some(next) { return "Try build {next} next" }
+  if hunt.suspect_count == 1 {
+    "Build {hunt.regression.first_bad} broke it"
+  } else {
+    "One of {hunt.suspect_count} builds broke it"
+  }
+}
+
+fn advice(hunt: Hunt) -> Text {
+  next = hunt.suggestion else {
+    if hunt.suspect_count > 1 {
+      return "It can't be narrowed further, since no build in between is available."
+    }
+
+    return hunt.suspects.first()?.details.changes else ""
+  }
+
+  tries = hunt.regression.tries_left.with_noun("more test", "more tests")
+  left = "{hunt.suspect_count.with_commas()} builds are suspects. The search takes at most {tries}."
+  if next.is_reported { "{left} A report on this build is waiting for a tester." } else { left }
+}
+
+// Draws the builds from the last good one to the first bad one, with the suggestion among them.
+view Track(hunt: Hunt) {
+  <ol class="track" aria-label="From the last good build to the first bad one">
+    <Stop kind="good" label="Last good" build={hunt.regression.last_good}>
+      <Icon name={icons.check}/>
+    </Stop>
+    if hunt.suggestion is some(next) {
+      <Stretch count={next.builds_before}/>
+      <Stop kind="next" label="Try next" build={next.build.number}>"?"</Stop>
+      <Stretch count={next.builds_after}/>
+    } else {
+      <Stretch count={hunt.suspect_count - 1}/>
+    }
+    <Stop kind="bad" label="First bad" build={hunt.regression.first_bad}>
+      <Icon name={icons.x}/>
+    </Stop>
+  </ol>
+}
+
+view Stop(kind: Literal, label: Str, build: Int, children: view()) {
+  <li class="stop {kind}">
+    <span class="stop-mark" aria-hidden="true">children()</span>
+    <span class="build-number">"{build}"</span>
+    <small>{label}</small>
+  </li>
+}
+
+const max_ticks = 16
+
+view Stretch(count: Int) {
+  <li class="stretch" style.flex-grow="{count + 1}">
+    <span class="ticks">
+      for _ in 0..min(count, max_ticks) { <i></i> }
+    </span>
+    if count > 0 { <small>{count.with_noun("build", "builds")}</small> }
+  </li>
+}
+
+pub view Suspects(hunt: Hunt) {
+  if hunt.suspects.size > 1 {
+    <details class="suspects" open={hunt.suspects.size <= 8}>
+      <summary>"What changed in the {hunt.suspects.size} suspects"</summary>
+      <ol>
+        for build in hunt.suspects {
+          <li class.is-next={hunt.regression.next == build.number}>
+            <span class="build-number">"{build.number}"</span>
+            <span>{build.details.changes}</span>
+            if not build.details.is_available { <span class="badge">"Unavailable"</span> }
+          </li>
+        }
+      </ol>
+    </details>
+  }
+}

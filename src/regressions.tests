@@ -1,0 +1,105 @@
+import test_tabs { BrowserTab, css, open_tab }
+import server/scenarios { anonymous, becomes_true, kill, start }
+import ./account { joined, signed_in }
+import ./builds { BuildDetails, add_build }
+import ./compatibility { confirm_all }
+import ./main { play }
+import ./reports { reported, reports_on, star_courier }
+import ./verdicts { as_seen, confirming }
+import ./report_lists
+
+with scenarios, test_tabs
+
+fn track(tab: BrowserTab) -> Text {
+  tab.texts(css(".track .build-number, .track small")).join(" ")
+}
+
+fn heading(tab: BrowserTab) -> List<Text> {
+  tab.texts(css(".status-heading h2, .status-heading p"))
+}
+
+fn next_step(tab: BrowserTab) -> List<Text> { tab.texts(css(".next-step h3, .next-step p")) }
+
+test "a player follows the suggestions to the build that broke a game" {
+  play(() => {
+    (usa, ann, author) = (star_courier(9), joined("ann"), signed_in("author"))
+    confirm_all(ann, usa, [(9, :bad), (1, :good), (2, :good)])
+    tab = ann.open_tab("/editions/{usa}")
+    expect heading(tab) == ["Regressed", "It ran on build 2, and doesn't on build 9."]
+    expect track(tab) == "2 Last good 3 builds 6 Try next 2 builds 9 First bad"
+    expect tab.count(css(".ticks i")) == 5
+    expect next_step(tab)
+      == ["Try build 6 next", "7 builds are suspects. The search takes at most 3 more tests."]
+    expect tab.texts(css(".suspects .build-number")) == ["3", "4", "5", "6", "7", "8", "9"]
+
+    for (build, answer) in [(6, "No, it didn't"), (4, "Yes, it ran"), (5, "No, it didn't")] {
+      expect becomes_true(15s, () => tab.is_visible("Try build {build} next"))
+      tab.click("Report on this build")
+      tab.click(answer)
+      tab.click("Send report")
+      expect tab.is_visible("Try build {build} next")
+      expect next_step(tab)[1].ends_with("A report on this build is waiting for a tester.")
+      author.send(confirming(ann.send(Server.report_lists.mine(1)).reports[0]))
+    }
+
+    expect becomes_true(15s, () => next_step(tab) == ["Build 5 broke it", "Change 5"])
+    expect track(tab) == "4 Last good 5 First bad" and not tab.is_visible("Report on this build")
+    expect tab.texts(css(".history li")).join(", ")
+      == "Runs on 1, Runs on 2, Runs on 4, Doesn't run on 5, Doesn't run on 6, Doesn't run on 9"
+  })
+}
+
+test "an edition that hasn't regressed gets no suggestion" {
+  play(() => {
+    (usa, ann) = (star_courier(), joined("ann"))
+    tab = open_tab("/editions/{usa}")
+    expect heading(tab) == ["Untested", "No report on this edition has been confirmed yet."]
+    confirm_all(ann, usa, [(1, :bad)])
+    tab.reload()
+    expect heading(tab)[1]
+      == "It has never been confirmed to run. It doesn't on build 1. Nothing is confirmed since, and the newest is 3."
+    confirm_all(ann, usa, [(3, :good)])
+    confirm_all(joined("bo"), usa, [(3, :good)])
+    tab.reload()
+    expect heading(tab) == ["Working", "It runs on build 3, which is the newest."]
+    expect tab.count(css(".history li")) == 2 and next_step(tab).is_empty()
+  })
+}
+
+test "an unavailable build stays a suspect, and one that's listed late is suggested" {
+  play(() => {
+    (usa, author) = (star_courier(1), signed_in("author"))
+    author.send(Server.builds.add(10, BuildDetails { changes: "", is_available: false }))
+    add_build(author, 20)
+    confirm_all(joined("ann"), usa, [(1, :good), (20, :bad)])
+    tab = open_tab("/editions/{usa}")
+    expect next_step(tab)[0] == "One of 2 builds broke it"
+    expect track(tab) == "1 Last good 1 build 20 First bad"
+    add_build(author, 15)
+    expect becomes_true(15s, () => track(tab) == "1 Last good 1 build 15 Try next 20 First bad")
+  })
+}
+
+test "the build in an open form stays, though the suggestion moves on or ends" {
+  play(() => {
+    (usa, bo) = (star_courier(5), joined("bo"))
+    confirm_all(bo, usa, [(1, :good), (5, :bad)])
+    tab = joined("ann").open_tab("/editions/{usa}")
+    tab.click("Report on this build")
+    confirm_all(bo, usa, [(3, :good), (4, :bad)])
+    expect becomes_true(15s, () => tab.has_text(css("main"), "Build 4 broke it"))
+    expect tab.value("Build that you tried") == "3"
+  })
+}
+
+test "reopening a report widens the search again, and a restart keeps it" {
+  play(() => {
+    usa = star_courier(9)
+    confirm_all(joined("ann"), usa, [(1, :good), (5, :good), (9, :bad)])
+    expect anonymous().send(Server.regressions.progress(usa)).hunt?.regression.next == 7
+    signed_in("author").send(Server.verdicts.reopen(as_seen(reports_on(usa)[1]), "Wrong disc."))
+    kill()
+    start([])
+    expect anonymous().send(Server.regressions.progress(usa)).hunt?.regression.next == 5
+  })
+}
