@@ -50,6 +50,7 @@ fieldset[name=code] { display: contents }
 
 /* Builds */
 .build-number { font-family: var(--font-code); font-weight: 600; font-variant-numeric: tabular-nums }
+.broken { display: block; color: var(--destructive) }
 .row-actions { justify-content: end; flex-wrap: nowrap }
 
 /* An edition */
@@ -88,6 +89,11 @@ fieldset[name=code] { display: contents }
 .history h3 { color: var(--muted-foreground); font-size: 0.875rem; font-weight: 500 }
 .history ol { --gap: 0.35rem; padding: 0; list-style: none }
 .history li { display: flex; gap: 0.2rem; align-items: center; margin: 0; padding: 0.1rem 0.5rem; border-radius: 0.35rem; background: var(--soft); color: var(--ink); font-size: 0.875rem }
+
+.cases { display: grid; grid-template-columns: minmax(0, 1fr); gap: 1rem; padding: 0; list-style: none }
+.case { display: grid; grid-template-columns: minmax(0, 1fr); gap: 1rem; margin: 0 }
+.case h2 { margin: 0; overflow-wrap: anywhere }
+.case h2 small { font-weight: 400 }
 
 /* Reports */
 .outcomes { display: grid; grid-template-columns: 1fr 1fr; gap: 0.5rem }

@@ -5,6 +5,7 @@ import text_search
 import extra/data_table { Query, ServerPage }
 import server/backend { Staff, User }
 import ./catalog { Build }
+import ./regressions { BrokenEdition }
 import ./state { State }
 
 pub type BuildNumber = catalog.BuildNumber
@@ -16,8 +17,9 @@ pub data BuildDetails { changes: Changes, download: Link? = none, is_available: 
 
 pub data ListedBuild { key number: BuildNumber, details: BuildDetails }
 
-pub ListedBuild is fields.Fields
-pub BuildDetails is fields.Fields
+pub data BuildRow { build: ListedBuild, broke: List<BrokenEdition> }
+
+pub BuildRow is fields.Fields
 
 fn BuildDetails.new(saved: Build) -> BuildDetails {
   BuildDetails {
@@ -36,7 +38,7 @@ pub fn listed(db: State, number: BuildNumber) -> ListedBuild {
   ListedBuild { number, details: BuildDetails(saved) }
 }
 
-export query list(_user: User?, db: State, query: Query) -> ServerPage<ListedBuild> by anyone {
+export query list(_user: User?, db: State, query: Query) -> ServerPage<BuildRow> by anyone {
   words = query.search_words()
   var found = db.builds.all()
     .map(row => ListedBuild { number: row.key(), details: BuildDetails(row.value()) })
@@ -44,7 +46,9 @@ export query list(_user: User?, db: State, query: Query) -> ServerPage<ListedBui
     build => words.all(word => text_search.contains("{build.number} {build.details.changes}", word))
   )
   if query.order("-number").is_descending { found.reverse() }
-  query.page_of(found)
+  page = query.page_of(found)
+  rows = page.rows.map(build => BuildRow { build, broke: regressions.broken_by(db, build.number) })
+  ServerPage { rows, total: page.total, query: page.query }
 }
 
 export query newest(_user: User?, db: State) -> BuildNumber? by anyone {

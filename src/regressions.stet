@@ -1,8 +1,10 @@
 // How far the search for each break has come, in the form that the page shows.
 import server/backend { User }
 import ./bisect { Regression }
-import ./builds { ListedBuild }
+import ./builds { BuildNumber, ListedBuild }
 import ./compatibility { EditionRow }
+import ./games { ListedEdition }
+import ./paging { Page }
 import ./report { Outcome }
 import ./state { State }
 
@@ -14,8 +16,7 @@ pub data Suggestion {
   is_reported: Bool,
 }
 
-// The suspects are the listed builds after the last good one, through the first bad one. If there
-// are too many to read, `suspects` is empty.
+// If there are too many suspects to read, `suspects` is empty.
 pub data Hunt {
   regression: Regression,
   suspect_count: Size,
@@ -25,9 +26,13 @@ pub data Hunt {
 
 const max_suspects_listed = 32
 
+fn suspects_of(db: State, regression: Regression) -> List<BuildNumber> {
+  db.builds.all().after(regression.last_good).through(regression.first_bad).keys()
+}
+
 fn hunt_for(db: State, edition_id: Str, regression: Regression) -> Hunt {
-  Regression { last_good, first_bad, next, .. } = regression
-  numbers = db.builds.all().after(last_good).through(first_bad).keys()
+  Regression { first_bad, next, .. } = regression
+  numbers = suspects_of(db, regression)
   suggestion = next.map(number => Suggestion {
     build: builds.listed(db, number),
     builds_before: numbers.count(other => other < number),
@@ -70,4 +75,39 @@ fn history_of(db: State, edition_id: Str) -> List<ConfirmedResult> {
   }
 
   history.sorted_by(it => it.build)
+}
+
+pub data Case { edition: ListedEdition, hunt: Hunt }
+
+// The searches that are closest to their end come first, and those that have ended come last.
+export query list(_user: User?, db: State, page: Int) -> Page<Case> by anyone {
+  var found = List<(Text, Regression)>()
+  for id in db.editions.all().keys() {
+    if bisect.assess(db, id) is :regressed(regression) { found.push((id, regression)) }
+  }
+
+  found.sort_by(((_, regression)) => (regression.next is none, regression.tries_left))
+  paging.page_of(found, page, ((id, regression)) => Case {
+    edition: games.listed(db, id),
+    hunt: hunt_for(db, id, regression),
+  })
+}
+
+pub data BrokenEdition { key id: Text, name: Text }
+
+// The editions that are broken now, and for which this build is the only suspect.
+pub fn broken_by(db: State, build: BuildNumber) -> List<BrokenEdition> {
+  reported = db.reports
+    .all_with_key(it => it.build, build)
+    .values()
+    .filter(saved => saved.finding.outcome is :bad)
+  var broken = List<BrokenEdition>()
+  for id in Set.of(reported.map(saved => saved.finding.edition_id)) {
+    row = compatibility.row_for(db, id)
+    if row.assessment is :regressed(regression) and suspects_of(db, regression) == [build] {
+      broken.push(BrokenEdition { id, name: "{row.title} ({row.edition})" })
+    }
+  }
+
+  broken
 }

@@ -3,6 +3,7 @@ import server/scenarios { anonymous, becomes_true, kill, start }
 import ./account { joined, signed_in }
 import ./builds { BuildDetails, add_build }
 import ./compatibility { confirm_all }
+import ./games { add_edition }
 import ./main { play }
 import ./reports { reported, reports_on, star_courier }
 import ./verdicts { as_seen, confirming }
@@ -39,7 +40,7 @@ test "a player follows the suggestions to the build that broke a game" {
       tab.click("Send report")
       expect tab.is_visible("Try build {build} next")
       expect next_step(tab)[1].ends_with("A report on this build is waiting for a tester.")
-      author.send(confirming(ann.send(Server.report_lists.mine(1)).reports[0]))
+      author.send(confirming(ann.send(Server.report_lists.mine(1)).items[0]))
     }
 
     expect becomes_true(15s, () => next_step(tab) == ["Build 5 broke it", "Change 5"])
@@ -101,5 +102,36 @@ test "reopening a report widens the search again, and a restart keeps it" {
     kill()
     start([])
     expect anonymous().send(Server.regressions.progress(usa)).hunt?.regression.next == 5
+  })
+}
+
+// Moss Knight's break is pinned to build 6. Build 6 is also Tide Pool's first bad one.
+fn break_three_games() {
+  (usa, author, ann) = (star_courier(9), signed_in("author"), joined("ann"))
+  confirm_all(ann, add_edition(author, "Moss Knight"), [(5, :good), (6, :bad), (7, :bad)])
+  confirm_all(ann, add_edition(author, "Moss Knight", :japan), [(6, :bad), (7, :good)])
+  confirm_all(ann, usa, [(1, :good), (9, :bad)])
+  confirm_all(ann, add_edition(author, "Tide Pool"), [(4, :good), (6, :bad)])
+}
+
+test "the regressions are listed with the shortest search first, and the solved ones last" {
+  play(() => {
+    tab = open_tab("/regressions")
+    expect tab.is_visible("No game that ran is known to have broken.")
+    break_three_games()
+    tab.reload()
+    expect tab.texts(css(".case h2")) == ["Tide Pool USA", "Star Courier USA", "Moss Knight USA"]
+    expect tab.texts(css(".case h3"))
+      == ["Try build 5 next", "Try build 5 next", "Build 6 broke it"]
+  })
+}
+
+test "a build is only blamed for the editions of which it's the only suspect" {
+  play(() => {
+    break_three_games()
+    tab = open_tab("/builds")
+    expect tab.texts(css(".broken")) == ["Moss Knight (USA)"]
+    tab.visit("/builds?search=6")
+    expect tab.texts(css("td .build-number, .broken")) == ["6", "Moss Knight (USA)"]
   })
 }

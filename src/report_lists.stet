@@ -4,6 +4,7 @@ import ../share/editions { edition_name }
 import ./access { ReportAction }
 import ./account
 import ./games
+import ./paging { Page }
 import ./report { Outcome, Report, Standing, Verdict }
 import ./state { State }
 
@@ -25,33 +26,24 @@ pub data ListedReport {
 
 pub data ListedVerdict { tester: Text, standing: Standing, note: Text, at: Moment }
 
-// `number` counts from 1, and is the nearest page to the one that was asked for.
-pub data ReportPage { reports: List<ListedReport>, total: Size, number: Size, page_count: Size }
-
-const page_size = 20
-
 // The latest builds come first, and then the latest reports.
 export query on_edition(
   user: User?,
   db: State,
   edition_id: Text,
   page: Int,
-) -> ReportPage by anyone {
+) -> Page<ListedReport> by anyone {
   var found = db.reports.all_with_key(it => it.edition, edition_id).to_list().reversed()
   found.sort_by(((_, saved)) => -saved.finding.build)
   page_of(db, user, found, page)
 }
 
-export query mine(user: User, db: State, page: Int) -> ReportPage {
+export query mine(user: User, db: State, page: Int) -> Page<ListedReport> {
   page_of(db, user, db.reports.all_with_key(it => it.reporter, user.id).to_list().reversed(), page)
 }
 
-fn page_of(db: State, user: User?, found: [(Text, Report)], page: Int) -> ReportPage {
-  page_count = max(1, found.size.ceil_div(page_size))
-  number = page.clamp(1, page_count)
-  shown = found[(number - 1) * page_size..min(number * page_size, found.size)]
-  reports = shown.map(((id, saved)) => listed(db, user, id, saved))
-  ReportPage { reports, total: found.size, number, page_count }
+fn page_of(db: State, user: User?, found: [(Text, Report)], page: Int) -> Page<ListedReport> {
+  paging.page_of(found, page, ((id, saved)) => listed(db, user, id, saved))
 }
 
 fn listed(db: State, user: User?, id: Str, saved: Report) -> ListedReport {

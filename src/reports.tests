@@ -34,11 +34,11 @@ pub fn reported(
   note: Note = "",
 ) -> ListedReport {
   player.send(reporting(edition_id, build, outcome, note))
-  copy player.send(Server.report_lists.mine(1)).reports[0]
+  copy player.send(Server.report_lists.mine(1)).items[0]
 }
 
 pub fn reports_on(edition_id: Str, reader: TestClient = anonymous()) -> List<ListedReport> {
-  reader.send(Server.report_lists.on_edition(edition_id, 1)).reports
+  reader.send(Server.report_lists.on_edition(edition_id, 1)).items
 }
 
 test "a report is listed under its own edition, and only its player can withdraw it" {
@@ -125,9 +125,9 @@ test "the second page of reports starts where the first one ends" {
     (usa, ann) = (star_courier(22), joined("ann"))
     for build in reverse 1..=22 { ann.send(reporting(usa, build, :good)) }
     first = ann.send(Server.report_lists.on_edition(usa, each(1, 0, Int.min_value())))
-    expect (first.total, first.page_count, first.reports.size, first.reports[19].build)
+    expect (first.total, first.page_count, first.items.size, first.items[19].build)
       == (22, 2, 20, 3)
-    expect ann.send(Server.report_lists.on_edition(usa, 99)).reports.map(it => it.build) == [2, 1]
-    expect ann.send(Server.report_lists.mine(2)).reports.map(it => it.build) == [21, 22]
+    expect ann.send(Server.report_lists.on_edition(usa, 99)).items.map(it => it.build) == [2, 1]
+    expect ann.send(Server.report_lists.mine(2)).items.map(it => it.build) == [21, 22]
   })
 }

@@ -7,6 +7,7 @@ import ./builds_screen
 import ./edition_screen
 import ./games_screen
 import ./people_screen
+import ./regressions_screen
 import ./report_screens
 import ./reset_screens
 import ./sign_in { SignInForm }

@@ -2,7 +2,7 @@
 import icons { Icon }
 import extra/data_table { Query }
 import ../../src/account
-import ../../src/builds { ListedBuild }
+import ../../src/builds { BuildRow }
 import ./build_forms { BuildEditor, NewBuildDialog }
 import ./layout { Shell }
 import ./parts { DownloadLink }
@@ -35,11 +35,12 @@ view BuildsScreen(
   live columns = [
     data_table.column("number", "Build", width: 110, cell_class: "card-top"),
     data_table.column("changes", "What changed", sortable: false, cell_class: "wrap"),
+    data_table.column("broke", "What it broke", sortable: false, cell_class: "wrap"),
     data_table.actions_column("Actions", width: 200),
   ]
   live table = data_table.table(
     @found.rows,
-    build => "{build.number}",
+    row => "{row.build.number}",
     @columns,
     @query,
     default_sort: "-number",
@@ -65,8 +66,8 @@ view BuildsScreen(
   } else {
     <data_table.Search table={@table} label="Search builds"/>
     <data_table.Table table={@table} label="Builds">
-      view cell(build, field) {
-        <BuildCell build={build} field={field} may_curate={@viewer.may_curate}/>
+      view cell(row, field) {
+        <BuildCell row={row} field={field} may_curate={@viewer.may_curate}/>
       }
     </data_table.Table>
     <data_table.Footer table={@table}/>
@@ -76,14 +77,19 @@ view BuildsScreen(
   }
 }
 
-view BuildCell(build: ListedBuild, field: Str, may_curate: Bool) {
+view BuildCell(row: BuildRow, field: Str, may_curate: Bool) {
   var is_editing = false
+
+  build = row.build
 
   match field {
     "number" => <span class="build-number">"{build.number}"</span>
     "changes" => {
       {build.details.changes}
       if not build.details.is_available { " " <span class="badge">"Unavailable"</span> }
+    }
+    "broke" => for edition in row.broke {
+      <a class="broken" href="/editions/{edition.id}">{edition.name}</a>
     }
     else => <div class="row row-actions">
       if build.details.is_available {

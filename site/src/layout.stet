@@ -35,6 +35,9 @@ pub view Shell(children: view()) in Layout {
         <NavLink href="/" is_current={@section == "" or @section == "editions"}>
           <Icon name={icons.list_checks}/>"Games"
         </NavLink>
+        <NavLink href="/regressions" is_current={@section == "regressions"}>
+          <Icon name={icons.trending_down}/>"Regressions"
+        </NavLink>
         <NavLink href="/builds" is_current={@section == "builds"}>
           <Icon name={icons.git_commit_horizontal}/>"Builds"
         </NavLink>

@@ -1,5 +1,6 @@
 // Small views that several screens use.
 import icons { Icon }
+import extra/data_table/pagination { Pagination }
 import widgets/dialog
 import ../../share/status { Status }
 
@@ -17,6 +18,12 @@ pub view FormButtons(accept: Str, on.cancel, children: view()) {
     <button type="button" class="end" on.click={on.cancel()}>"Cancel"</button>
     <button class="primary">{accept}</button>
   </footer>
+}
+
+pub view PageLinks(number: Size, count: Size, on.change: Int) {
+  if count > 1 {
+    <Pagination page={number} page_count={count} on.change={on.change(value)}/>
+  }
 }
 
 pub view DownloadLink(number: Int, download: Text?) {

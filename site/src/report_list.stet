@@ -1,20 +1,19 @@
 // A list of reports, each with its verdicts and what this person may do about it.
 import icons { Icon }
-import extra/data_table/pagination { Pagination }
 import widgets/relative_time { RelativeTime }
+import ../../src/paging { Page }
 import ../../src/report { Standing }
-import ../../src/report_lists { ListedReport, ListedVerdict, ReportPage }
+import ../../src/report_lists { ListedReport, ListedVerdict }
+import ./parts { PageLinks }
 import ./report_actions { ReportActions }
 
 // `names_games` is for a list that has reports on several editions.
-pub view ReportList(found: ReportPage, names_games: Bool, empty: Str, on.page: Int) {
+pub view ReportList(found: Page<ListedReport>, names_games: Bool, empty: Str, on.page: Int) {
   if found.total == 0 { <p class="empty">{empty}</p> }
   <ul class="reports">
-    for report in found.reports { <ReportRow report={report} names_game={names_games}/> }
+    for report in found.items { <ReportRow report={report} names_game={names_games}/> }
   </ul>
-  if found.page_count > 1 {
-    <Pagination page={found.number} page_count={found.page_count} on.change={on.page(value)}/>
-  }
+  <PageLinks number={found.number} count={found.page_count} on.change={on.page(value)}/>
 }
 
 view ReportRow(report: ListedReport, names_game: Bool) {
