@@ -111,6 +111,7 @@ fieldset[name=code] { display: contents }
 .is-confirmed .outcome-mark { border-style: solid; background: var(--soft) }
 .is-rejected .outcome-mark { border-color: var(--input); color: var(--muted-foreground) }
 .is-rejected h3 { color: var(--muted-foreground); text-decoration: line-through }
+.queue .standing { display: none }
 .byline { color: var(--muted-foreground); font-size: 0.875em }
 .note { max-width: 44rem; white-space: pre-line }
 .verdict { margin-top: 0.25rem; padding-inline-start: 0.75rem; border-inline-start: 2px solid var(--border) }

@@ -64,3 +64,10 @@ pub fn report(db: State, actor: Actor, id: Str, action: ReportAction) -> Report 
   if refusal(actor, saved, action) is some(reason) { fail calls.forbidden(reason) }
   saved
 }
+
+// The waiting reports, by id, that this tester may give a verdict on.
+pub fn reports_to_review(db: State, user: User) -> List<(Text, Report)> {
+  if not may_review(user.role) { fail calls.forbidden("Only testers have reports to review.") }
+  waiting = db.reports.all_by(it => it.waiting).to_list()
+  waiting.filter(((_, saved)) => refusal(reading(user), saved, :confirm) is none)
+}

@@ -2,7 +2,7 @@ import server/access_test { Customer }
 import server/scenarios { TestClient, anonymous }
 import server/two_worlds
 import ./account { joined, signed_in }
-import ./builds { add_build }
+import ./builds { BuildDetails, add_build }
 import ./games { add_edition }
 import ./main { play }
 import ./people { invited }
@@ -54,7 +54,7 @@ fn set_up_users(name: Str) -> Customer {
   Customer {
     people: [player],
     staff: [copy author, copy tester],  // They may act on every player's reports.
-    staff_only: ["/_calls/verdicts/* {only_for_the_author}"],
+    staff_only: ["/_calls/queue/* /_calls/verdicts/* {only_for_the_author}"],
     refused: [(signed_out, "/_calls/account/my_name"), (tester, only_for_the_author)],
     leavers: [(leaver, author.new_call(Server.people.set_disabled(leaver_id, true)))],
   }
@@ -64,6 +64,10 @@ fn set_up_users(name: Str) -> Customer {
 fn make_reports(name: Str, author: TestClient, player: TestClient, leaver: TestClient) {
   first_build = name.size * 10  // The two names differ in length.
   for build in first_build..first_build + 4 { add_build(author, build) }
+  fixed = BuildDetails { changes: "", download: "https://emulator.example", is_available: false }
+  _ = author.send(
+    Server.builds.update(first_build, calls.Edit.of(BuildDetails { changes: "" }, fixed))
+  )
   edition_id = add_edition(author, "Game {first_build}")
   made = [0, 1, 2, 3].map(i => reported(player, edition_id, first_build + i, :good, "By {name}"))
   for listed in made[1..] {

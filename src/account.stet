@@ -14,7 +14,12 @@ pub fn name_of(db: State, user_id: Str) -> Text { db.names.get(user_id) else "" 
 export query my_name(user: User, db: State) -> Text { name_of(db, user.id) }
 
 // Who is looking at the page, and what it should offer them. A visitor has no name.
-pub data Viewer { name: Text? = none, role: Role = :player, may_curate: Bool = false }
+pub data Viewer {
+  name: Text? = none,
+  role: Role = :player,
+  may_curate: Bool = false,
+  reports_to_review: Size? = none,  // This is none unless they may give verdicts.
+}
 
 export query viewer(user: User?, db: State) -> Viewer by anyone {
   member = user else return Viewer {}
@@ -22,6 +27,11 @@ export query viewer(user: User?, db: State) -> Viewer by anyone {
     name: name_of(db, member.id),
     role: roles.with_rank(member.role),
     may_curate: access.may_curate(member.role),
+    reports_to_review: if access.may_review(member.role) {
+      some(access.reports_to_review(db, member).size)
+    } else {
+      none
+    },
   }
 }
 

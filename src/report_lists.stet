@@ -46,7 +46,7 @@ fn page_of(db: State, user: User?, found: [(Text, Report)], page: Int) -> Page<L
   paging.page_of(found, page, ((id, saved)) => listed(db, user, id, saved))
 }
 
-fn listed(db: State, user: User?, id: Str, saved: Report) -> ListedReport {
+pub fn listed(db: State, user: User?, id: Str, saved: Report) -> ListedReport {
   finding = saved.finding
   edition = games.listed(db, finding.edition_id).details
   ListedReport {

@@ -7,6 +7,7 @@ import ./builds
 import ./compatibility
 import ./games
 import ./people
+import ./queue
 import ./regressions
 import ./report_lists
 import ./reports
@@ -27,6 +28,7 @@ pub fn add(edit router: backend.Router) {
   compatibility.add_routes(edit router)
   games.add_routes(edit router)
   people.add_routes(edit router)
+  queue.add_routes(edit router)
   regressions.add_routes(edit router)
   report_lists.add_routes(edit router)
   reports.add_routes(edit router)

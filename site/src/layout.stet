@@ -41,6 +41,12 @@ pub view Shell(children: view()) in Layout {
         <NavLink href="/builds" is_current={@section == "builds"}>
           <Icon name={icons.git_commit_horizontal}/>"Builds"
         </NavLink>
+        if @viewer.reports_to_review is some(count) {
+          <NavLink href="/review" is_current={@section == "review"}>
+            <Icon name={icons.clipboard_check}/>"Review"
+            if count > 0 { <span class="badge warning">"{count}"</span> }
+          </NavLink>
+        }
         if @viewer.name is not none {
           <NavLink href="/my-reports" is_current={@section == "my-reports"}>
             <Icon name={icons.message_square_text}/>"Your reports"

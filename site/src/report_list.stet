@@ -16,7 +16,8 @@ pub view ReportList(found: Page<ListedReport>, names_games: Bool, empty: Str, on
   <PageLinks number={found.number} count={found.page_count} on.change={on.page(value)}/>
 }
 
-view ReportRow(report: ListedReport, names_game: Bool) {
+// The children go after its badge.
+pub view ReportRow(report: ListedReport, names_game: Bool, children: view()) {
   <li class="report {report.outcome.name} is-{report.standing.name}" tabindex="-1">
     <span class="outcome-mark">
       <Icon name={if report.outcome is :good { icons.check } else { icons.x }}/>
@@ -31,6 +32,7 @@ view ReportRow(report: ListedReport, names_game: Bool) {
           <span class="build-number">"{report.build}"</span>
         </h3>
         <StandingBadge standing={report.standing}/>
+        children()
       </div>
       <p class="byline">"{report.reporter} · " <RelativeTime at={report.at} is_past={true}/></p>
       if not report.note.is_blank() { <p class="note">{report.note}</p> }

@@ -1,7 +1,9 @@
 // The screens that list reports on several editions.
+import ../../src/queue { Priority }
 import ../../src/report_lists
 import ./layout { Shell }
-import ./report_list { ReportList }
+import ./parts { PageLinks }
+import ./report_list { ReportList, ReportRow }
 
 view MyReports(edit page: Int = 1) at "/my-reports" in Shell {
   live found = await Server.report_lists.mine(@page)
@@ -14,4 +16,35 @@ view MyReports(edit page: Int = 1) at "/my-reports" in Shell {
     empty="You haven't reported on anything yet. Open a game that you own, and say how it runs."
     on.page={@page = value}
   />
+}
+
+view ReviewQueue(edit page: Int = 1) at "/review" in Shell {
+  live found = await Server.queue.list(@page)
+
+  <title>"Review"</title>
+  <hgroup>
+    <h1>"Review"</h1>
+    <p>
+      "Repeat each test on the same edition and build. The most useful come first, and your own are left to others."
+    </p>
+  </hgroup>
+  if @found.total == 0 { <p class="empty">"No reports are waiting for you."</p> }
+  <ul class="reports queue">
+    for queued in @found.items key queued.report.id {
+      <ReportRow report={queued.report} names_game={true}>
+        <PriorityBadge priority={queued.priority}/>
+      </ReportRow>
+    }
+  </ul>
+  <PageLinks number={@found.number} count={@found.page_count} on.change={@page = value}/>
+}
+
+view PriorityBadge(priority: Priority) {
+  match priority {
+    :possible_break => <span class="badge priority danger">"Possible break"</span>
+    :narrows_search => <span class="badge priority warning">"Narrows a search"</span>
+    :possible_fix => <span class="badge priority success">"Possible fix"</span>
+    :first_result => <span class="badge priority primary">"First result"</span>
+    :routine => <span class="badge priority">"Routine"</span>
+  }
 }

@@ -1,0 +1,73 @@
+import test_tabs { BrowserTab, css, open_tab }
+import server/scenarios { becomes_true }
+import ./account { joined, signed_in }
+import ./bisect { Regression }
+import ./compatibility { confirm_all }
+import ./games { add_edition }
+import ./main { play }
+import ./people { invited }
+import ./report { Outcome }
+import ./reports { reported, star_courier }
+
+fn priority(assessment: Assessment, build: Int, outcome: Outcome) -> Priority {
+  at = Moment.epoch()
+  priority_of(
+    Finding { reporter_id: "ann", edition_id: "usa", build, outcome, note: "", at },
+    assessment,
+  )
+}
+
+test "a report's priority goes by where it falls among the confirmed builds" {
+  expect priority(:working(5), 6, :bad) is :possible_break
+  expect priority(:working(5), each(4, 5), :bad) is :routine
+  expect priority(:not_working(5), 4, :good) is :possible_break
+  expect priority(:not_working(5), 6, :good) is :possible_fix
+
+  regressed =
+    Assessment.regressed(Regression { last_good: 3, first_bad: 7, next: 5, tries_left: 2 })
+  expect priority(regressed, each(4, 6), each(:good, :bad)) is :narrows_search
+  expect priority(regressed, 8, :good) is :possible_fix
+  expect priority(regressed, each(3, 7, 8), :bad) is :routine
+}
+
+fn queue(tab: BrowserTab) -> List<Text> {
+  tab.texts(css(".report .game, .report .build-number, .priority"))
+    .chunks(3)
+    .map(row => row.join(" | "))
+}
+
+test "a tester's queue has other people's waiting reports, the most useful first"
+    with scenarios, test_tabs {
+  play(() => {
+    (usa, ann, (tess, _)) = (star_courier(9), joined("ann"), invited("tess", :tester))
+    japan = add_edition(signed_in("author"), "Star Courier", :japan)
+    confirm_all(ann, usa, [(2, :good), (8, :bad)])
+    _ = reported(ann, usa, 9, :bad)
+    _ = reported(ann, japan, 5, :bad)
+    _ = reported(joined("bo"), usa, 6, :good)
+    _ = reported(ann, usa, 4, :good)
+    _ = reported(tess, usa, 5, :good)
+
+    tab = tess.open_tab("/review")
+    expect queue(tab) == [
+      "Star Courier (USA) | 6 | Narrows a search",
+      "Star Courier (USA) | 4 | Narrows a search",
+      "Star Courier (Japan) | 5 | First result",
+      "Star Courier (USA) | 9 | Routine",
+    ]
+    expect tab.texts(css("nav .badge")) == ["4"]
+
+    tab.click("Confirm bo's report on build 6")
+    tab.click("I got the same result")
+    expect queue(tab).last() == "Star Courier (USA) | 4 | Routine"
+    expect tab.texts(css("nav .badge")) == ["3"]
+  })
+}
+
+test "a player has no queue, and an empty one says so" with scenarios, test_tabs {
+  play(() => {
+    tab = joined("ann").open_tab("/review")
+    expect tab.is_visible("Only testers have reports to review.") and not tab.is_visible("Review")
+    expect signed_in("author").open_tab("/review").is_visible("No reports are waiting for you.")
+  })
+}
