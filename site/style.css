@@ -12,7 +12,8 @@
 .is-untested { --ink: var(--muted-foreground); --soft: var(--secondary); --mark: var(--input) }
 .status-badge { background: var(--soft); color: var(--ink) }
 
-.brand { color: var(--primary-text) }
+.shell > header { background: #1d1740; color: var(--foreground) }
+h1 { font-family: var(--font-code); overflow-wrap: anywhere }
 .own-name { max-width: 10rem; overflow: hidden; text-overflow: ellipsis }
 .short-form { max-width: 30rem }
 .form-dialog { width: 34rem }
@@ -21,6 +22,7 @@
 /* Signing in */
 .sign-in { width: 100%; max-width: 24rem; margin-inline: auto }
 .sign-in-dialog { width: 26rem }
+.sign-in button { width: 100% }
 .sign-in-dialog .sign-in { max-width: none; padding: 0; border: 0; background: none; box-shadow: none }
 .sign-in-dialog > button { width: 100%; margin-top: 0.5rem }
 .signed-out { visibility: hidden }
@@ -34,11 +36,12 @@ fieldset[name=code] { display: contents }
 .totals { display: grid; grid-template-columns: repeat(4, 1fr); gap: 0.75rem }
 .share-bar { grid-column: 1 / -1; display: flex; gap: 3px; height: 0.7rem }
 .share-bar span { min-width: 0.4rem; border-radius: 3px; background: var(--mark) }
-.total { display: grid; align-content: start; gap: 0.1rem; padding: 0.75rem 1rem; border: 1px solid var(--border); border-radius: var(--radius); text-align: start }
+.total { display: grid; grid-template-columns: 1fr; align-content: start; gap: 0.1rem; padding: 0.75rem 1rem; border: 1px solid var(--border); border-radius: var(--radius); text-align: start }
 .total:hover, .total[aria-pressed=true] { border-color: var(--mark); background: var(--soft) }
 .total-label { color: var(--ink); font-weight: 600 }
 .total strong { font: 600 1.9rem / 1.2 var(--font-code) }
 .total small, .evidence { color: var(--muted-foreground) }
+.evidence strong { color: var(--primary-text) }
 .game { font-weight: 600 }
 
 @media (max-width: 40rem) {
@@ -55,7 +58,8 @@ fieldset[name=code] { display: contents }
 
 /* An edition */
 .editions { --gap: 0.5rem }
-.editions a { padding: 0.35rem 0.85rem; border: 1px solid var(--border); border-radius: 2rem; color: inherit; text-decoration: none }
+.editions a { display: flex; gap: 0.4rem; align-items: center; padding: 0.35rem 0.85rem; border: 1px solid var(--border); border-radius: 2rem; color: inherit; text-decoration: none }
+.editions span { display: flex; color: var(--ink) }
 .editions a:hover { background: var(--muted) }
 .editions a[aria-current] { border-color: var(--ring); background: var(--selected); font-weight: 600 }
 
@@ -68,16 +72,19 @@ fieldset[name=code] { display: contents }
 .status-heading h2 { color: var(--ink); font-size: 1.35rem }
 
 .track { display: flex; margin: 0; padding: 0; list-style: none; text-align: center }
+.track.is-solved { max-width: 12rem }
 .track small { color: var(--muted-foreground); white-space: nowrap }
 .stop { display: grid; flex: none; justify-items: center; align-content: start; min-width: 3.5rem; margin: 0 }
 .stop.next { --ink: var(--primary-foreground); --soft: var(--primary); --mark: var(--primary) }
 .stop-mark { display: grid; place-items: center; width: 2.5rem; height: 2.5rem; margin-bottom: 0.25rem; border: 2px solid var(--mark); border-radius: 0.6rem; background: var(--soft); color: var(--ink); font: 700 1.2rem var(--font-code) }
 .stretch { flex-basis: 0; min-width: 1.5rem; margin: 0 }
 .ticks { display: flex; justify-content: space-evenly; align-items: center; height: 2.5rem; margin-bottom: 0.25rem; background: linear-gradient(var(--border) 0 0) center / 100% 2px no-repeat }
-.ticks i { flex: 0 1 0.55rem; max-width: 4%; min-width: 2px; height: 1.1rem; border-radius: 2px; background: var(--warning-mark) }
+.ticks i { flex: 0 1 0.55rem; max-width: 3%; min-width: 2px; height: 1.1rem; border-radius: 2px; background: var(--warning-mark) }
 
 .next-step { display: flex; flex-wrap: wrap; gap: 0.75rem 1.5rem; align-items: center; padding: 0.9rem 1.1rem; border-radius: var(--radius); background: var(--selected) }
 .next-step > :first-child { flex: 1 1 16rem; overflow-wrap: anywhere }
+.next-step > .row > :is(a, button) { background: var(--card); box-shadow: inset 0 0 0 1px var(--input) }
+.next-step > .row > :is(a, button):hover { background: var(--muted) }
 .next-step h3 { margin: 0; font-size: 1.15rem }
 .next-step p { margin: 0 }
 
@@ -112,6 +119,7 @@ fieldset[name=code] { display: contents }
 .is-rejected .outcome-mark { border-color: var(--input); color: var(--muted-foreground) }
 .is-rejected h3 { color: var(--muted-foreground); text-decoration: line-through }
 .queue .standing { display: none }
+.report .status { white-space: normal }
 .byline { color: var(--muted-foreground); font-size: 0.875em }
 .note { max-width: 44rem; white-space: pre-line }
 .verdict { margin-top: 0.25rem; padding-inline-start: 0.75rem; border-inline-start: 2px solid var(--border) }

@@ -11,7 +11,7 @@ import ./games
 import ./state { State }
 
 pub data EditionRow {
-  id: Text,
+  key id: Text,
   title: Text,
   edition: Text,
   region: Region,

@@ -43,13 +43,18 @@ test "a visitor sees each edition's own status, and the totals" {
       == [
         "Éclair Racer | USA | Untested | Nothing yet",
         "moss knight | Europe | Working | Runs on build 9",
-        "Star Courier | USA | Regressed | Ran on build 2, but not on 6",
+        "Star Courier | USA | Regressed | Ran on build 2, but not on 6. Try 4 next",
         "Star Courier | USA, Rev 1 | Working | Runs on build 4",
         "Star Courier | Japan | Not working | Doesn't run on build 5",
       ]
     expect tab.texts(css(".total-label, .total strong"))
       == ["Working", "2", "Regressed", "1", "Not working", "1", "Untested", "1"]
     expect not tab.is_visible("Add a game")
+
+    tab.visit("/?search=rev")
+    tab.click("Star Courier")
+    expect tab.attribute(css(".editions a:first-child span"), "aria-label") == "Regressed"
+    expect tab.attribute(css(".editions a[aria-current] span"), "aria-label") == "Working"
   })
 }
 

@@ -4,6 +4,7 @@ import unicode
 import server/backend { Staff, Tx, User }
 import ../share/editions { Region, edition_name }
 import ./catalog { Edition, Game }
+import ./compatibility { EditionRow }
 import ./state { State }
 
 pub type Title = catalog.Title
@@ -39,12 +40,15 @@ pub fn title_of(db: State, edition: Edition) -> Title {
 }
 
 // `all` has each edition of the same game, including this one.
-pub data GameEditions { this: ListedEdition, all: List<ListedEdition> }
+pub data GameEditions { this: ListedEdition, all: List<EditionRow> }
 
 export query edition(_user: User?, db: State, id: Text) -> GameEditions by anyone {
   game_id = saved_edition(db, id).game_id
-  var all = db.editions.all_with_key(it => it.game, game_id).keys().map(other => listed(db, other))
-  all.sort_by(it => (Int(it.details.region), it.details.revision[..]))
+  var all = db.editions
+    .all_with_key(it => it.game, game_id)
+    .keys()
+    .map(other => compatibility.row_for(db, other))
+  all.sort_by(it => (Int(it.region), it.edition[..]))
   GameEditions { this: listed(db, id), all }
 }
 

@@ -93,7 +93,7 @@ view BuildCell(row: BuildRow, field: Str, may_curate: Bool) {
     }
     else => <div class="row row-actions">
       if build.details.is_available {
-        <DownloadLink number={build.number} download={build.details.download}/>
+        <DownloadLink number={build.number} download={build.details.download} is_quiet={true}/>
       }
       if may_curate {
         <button

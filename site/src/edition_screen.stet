@@ -8,6 +8,7 @@ import ../../src/regressions
 import ../../src/report_lists
 import ./edition_forms { EditionEditor, NewEditionDialog }
 import ./layout { Shell }
+import ./parts { StatusIcon }
 import ./report_form { ReportButton }
 import ./report_list { ReportList }
 import ./status_panel { StatusPanel }
@@ -51,7 +52,10 @@ view EditionLinks(game: GameEditions) {
   <nav class="row editions" aria-label="Editions">
     for edition in game.all {
       <a href="/editions/{edition.id}" aria-current={if edition.id == game.this.id { "page" }}>
-        {edition_name(edition.details.region, edition.details.revision)}
+        <span class="is-{edition.status.name}" role="img" aria-label={edition.status.label}>
+          <StatusIcon status={edition.status}/>
+        </span>
+        {edition.edition}
       </a>
     }
   </nav>

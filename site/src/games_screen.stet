@@ -113,7 +113,12 @@ view EditionCell(row: EditionRow, field: Str) {
     "title" => <a class="row-link game" href="/editions/{row.id}">{row.title}</a>
     "region" => <span class="edition-name">{row.edition}</span>
     "status" => <StatusBadge status={row.status}/>
-    else => <span class="evidence">{evidence(row.assessment)}</span>
+    else => <span class="evidence">
+      {evidence(row.assessment)}
+      if row.assessment is :regressed(found) and found.next is some(next) {
+        ". " <strong>"Try {next} next"</strong>
+      }
+    </span>
   }
 }
 

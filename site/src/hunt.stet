@@ -51,7 +51,11 @@ fn advice(hunt: Hunt) -> Text {
 
 // Draws the builds from the last good one to the first bad one, with the suggestion among them.
 view Track(hunt: Hunt) {
-  <ol class="track" aria-label="From the last good build to the first bad one">
+  <ol
+    class="track"
+    class.is-solved={hunt.suspect_count == 1}
+    aria-label="From the last good build to the first bad one"
+  >
     <Stop kind="good" label="Last good" build={hunt.regression.last_good}>
       <Icon name={icons.check}/>
     </Stop>
@@ -76,7 +80,7 @@ view Stop(kind: Literal, label: Str, build: Int, children: view()) {
   </li>
 }
 
-const max_ticks = 16
+const max_ticks = 24
 
 view Stretch(count: Int) {
   <li class="stretch" style.flex-grow="{count + 1}">

@@ -29,7 +29,7 @@ pub view Shell(children: view()) in Layout {
   task live { await Server.follow_changes() }
 
   <div class="shell">
-    <header>
+    <header class="dark">
       <a class="brand" href="/"><Icon name={icons.gamepad_2}/>"Verdicts"</a>
       <nav aria-label="Main">
         <NavLink href="/" is_current={@section == "" or @section == "editions"}>
@@ -44,7 +44,7 @@ pub view Shell(children: view()) in Layout {
         if @viewer.reports_to_review is some(count) {
           <NavLink href="/review" is_current={@section == "review"}>
             <Icon name={icons.clipboard_check}/>"Review"
-            if count > 0 { <span class="badge warning">"{count}"</span> }
+            if count > 0 { <span class="badge">"{count}"</span> }
           </NavLink>
         }
         if @viewer.name is not none {

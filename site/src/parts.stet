@@ -26,11 +26,13 @@ pub view PageLinks(number: Size, count: Size, on.change: Int) {
   }
 }
 
-pub view DownloadLink(number: Int, download: Text?) {
+pub view DownloadLink(number: Int, download: Text?, is_quiet: Bool = false) {
   address = safe_href(download else return) else return
 
   <a
     class="button"
+    class.ghost={is_quiet}
+    class.small={is_quiet}
     href={address}
     rel="noreferrer"
     target="_blank"

@@ -11,9 +11,7 @@ view RegressionsScreen(edit page: Int = 1) at "/regressions" in Shell {
   <title>"Regressions"</title>
   <hgroup>
     <h1>"Regressions"</h1>
-    <p>
-      "These games ran once, and have broken since. If you own one, trying the suggested build halves the search."
-    </p>
+    <p>"These games used to run. If you own one, try the suggested build."</p>
   </hgroup>
   if @found.total == 0 {
     <p class="empty">"No game that ran is known to have broken."</p>

@@ -24,9 +24,7 @@ view ReviewQueue(edit page: Int = 1) at "/review" in Shell {
   <title>"Review"</title>
   <hgroup>
     <h1>"Review"</h1>
-    <p>
-      "Repeat each test on the same edition and build. The most useful come first, and your own are left to others."
-    </p>
+    <p>"Repeat each test on the same edition and build. The most useful come first."</p>
   </hgroup>
   if @found.total == 0 { <p class="empty">"No reports are waiting for you."</p> }
   <ul class="reports queue">
