@@ -41,5 +41,5 @@ Who may do what. Each kind of person may also do all that's listed above them.
 - Two games can't share a title, nor two editions of a game a region and a revision, whatever their capitals.
 - An edition or a build that has reports can't be deleted. A game goes with its last edition.
 - Authors can demote or disable each other, but not themselves.
-- A tester's queue leaves out their own reports. It has possible breaks first, then reports that narrow a search, possible fixes, first results and the rest, each oldest first.
+- A tester's queue leaves out their own reports. It has possible breaks first, then reports that narrow a search, those that contradict a confirmed one, possible fixes, first results and the rest, each oldest first.
 - A build is only said to have broken an edition while that's regressed, and it's the only suspect.

@@ -2,13 +2,20 @@
 import server/backend { User }
 import ./access
 import ./bisect { Assessment }
+import ./builds
 import ./paging { Page }
 import ./report { Finding }
 import ./report_lists { ListedReport }
 import ./state { State }
 
 // Why a report matters, from the most urgent to the least.
-pub type Priority = possible_break | narrows_search | possible_fix | first_result | routine
+pub type Priority =
+  | possible_break
+  | narrows_search
+  | dispute
+  | possible_fix
+  | first_result
+  | routine
 
 fn priority_of(finding: Finding, assessment: Assessment) -> Priority {
   build = finding.build
@@ -23,7 +30,7 @@ fn priority_of(finding: Finding, assessment: Assessment) -> Priority {
   }
 }
 
-pub data QueuedReport { report: ListedReport, priority: Priority }
+pub data QueuedReport { report: ListedReport, priority: Priority, download: Text? }
 
 // Within a priority, the oldest comes first.
 export query list(user: User, db: State, page: Int) -> Page<QueuedReport> {
@@ -31,13 +38,20 @@ export query list(user: User, db: State, page: Int) -> Page<QueuedReport> {
   for (id, saved) in access.reports_to_review(db, user) {
     edition_id = saved.finding.edition_id
     assessment = assessments.get(edition_id) else bisect.assess(db, edition_id)
-    ranked.push((priority_of(saved.finding, assessment), id))
+    priority = if db.contradicts(saved.finding) {
+      Priority.dispute
+    } else {
+      priority_of(saved.finding, assessment)
+    }
+
+    ranked.push((priority, id))
     assessments[edition_id] = assessment
   }
 
   ranked.sort_by(((priority, id)) => (Int(priority), id[..]))
   paging.page_of(ranked, page, ((priority, id)) => {
     saved = db.reports.get(id) else panic("it was just listed")
-    QueuedReport { report: report_lists.listed(db, user, id, saved), priority }
+    download = builds.listed(db, saved.finding.build).details.download
+    QueuedReport { report: report_lists.listed(db, user, id, saved), priority, download }
   })
 }

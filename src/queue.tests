@@ -2,6 +2,7 @@ import test_tabs { BrowserTab, css, open_tab }
 import server/scenarios { becomes_true }
 import ./account { joined, signed_in }
 import ./bisect { Regression }
+import ./builds { BuildDetails }
 import ./compatibility { confirm_all }
 import ./games { add_edition }
 import ./main { play }
@@ -69,5 +70,34 @@ test "a player has no queue, and an empty one says so" with scenarios, test_tabs
     tab = joined("ann").open_tab("/review")
     expect tab.is_visible("Only testers have reports to review.") and not tab.is_visible("Review")
     expect signed_in("author").open_tab("/review").is_visible("No reports are waiting for you.")
+  })
+}
+
+test "a tester settles a dispute, with the build to hand" with scenarios, test_tabs {
+  play(() => {
+    (usa, author) = (star_courier(), signed_in("author"))
+    author.send(Server.builds.add(4, BuildDetails {
+      changes: "",
+      download: "https://emulator.example/4",
+    }))
+
+    confirm_all(joined("ann"), usa, [(4, :good)])
+    _ = reported(joined("bo"), usa, 4, :bad)
+
+    tab = author.open_tab("/review")
+    expect queue(tab) == ["Star Courier (USA) | 4 | Disputes a verdict"]
+    expect tab.attribute("Download build 4", "href") == "https://emulator.example/4"
+    tab.click("Star Courier (USA)")
+    tab.click("Confirm bo's report on build 4")
+    tab.click("I got the same result")
+    expect tab.has_text(css("dialog"), "A tester has to reopen that one first.")
+    tab.click("Cancel")
+
+    tab.click("Reopen ann's report on build 4")
+    tab.type("Reason", "It crashes for me too.")
+    tab.click("Reopen report")
+    tab.click("Confirm bo's report on build 4")
+    tab.click("I got the same result")
+    expect tab.texts(css(".status-heading h2")) == ["Not working"]
   })
 }

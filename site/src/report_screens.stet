@@ -2,7 +2,7 @@
 import ../../src/queue { Priority }
 import ../../src/report_lists
 import ./layout { Shell }
-import ./parts { PageLinks }
+import ./parts { DownloadLink, PageLinks }
 import ./report_list { ReportList, ReportRow }
 
 view MyReports(edit page: Int = 1) at "/my-reports" in Shell {
@@ -31,6 +31,7 @@ view ReviewQueue(edit page: Int = 1) at "/review" in Shell {
     for queued in @found.items key queued.report.id {
       <ReportRow report={queued.report} names_game={true}>
         <PriorityBadge priority={queued.priority}/>
+        <DownloadLink number={queued.report.build} download={queued.download} is_quiet={true}/>
       </ReportRow>
     }
   </ul>
@@ -41,6 +42,7 @@ view PriorityBadge(priority: Priority) {
   match priority {
     :possible_break => <span class="badge priority danger">"Possible break"</span>
     :narrows_search => <span class="badge priority warning">"Narrows a search"</span>
+    :dispute => <span class="badge priority warning">"Disputes a verdict"</span>
     :possible_fix => <span class="badge priority success">"Possible fix"</span>
     :first_result => <span class="badge priority primary">"First result"</span>
     :routine => <span class="badge priority">"Routine"</span>
