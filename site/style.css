@@ -17,6 +17,7 @@ h1 { font-family: var(--font-code); overflow-wrap: anywhere }
 .own-name { max-width: 10rem; overflow: hidden; text-overflow: ellipsis }
 .short-form { max-width: 30rem }
 .form-dialog { width: 34rem }
+.pasted { min-height: 10rem; max-height: 40vh; font-family: var(--font-code) }
 .field-pair { display: grid; grid-template-columns: repeat(auto-fit, minmax(11rem, 1fr)); gap: 1rem; align-items: start }
 
 /* Signing in */

@@ -2,12 +2,14 @@ import server/access_test { Customer }
 import server/scenarios { TestClient, anonymous }
 import server/two_worlds
 import ./account { joined, signed_in }
-import ./builds { BuildDetails, add_build }
+import ./builds { BuildDetails }
 import ./games { add_edition }
 import ./main { play }
 import ./people { invited }
 import ./reports { reported, reporting, reports_on, star_courier }
 import ./verdicts { as_seen, confirming }
+import ./pasting
+import ./queue
 
 // This fails if a user can see or change what's another's, or use what's only for the author. It
 // finds each export by itself. What's listed here is meant for everyone.
@@ -35,12 +37,14 @@ test "only the author can tell what someone's email address is" with scenarios {
       () => author.post_call(Server.people.invite("Ann", "amy@example.com", :player)),
     )
     bo.send(reporting(star_courier(), 1, :good))
+    expect bo.send(Server.pasting.add_editions("Moss Knight | USA")) fails e
+      and e.kind is :forbidden
   })
 }
 
 // A route that's added to one of these files is taken to be the author's, unless it's excepted.
 const only_for_the_author = """
-  /_calls/people/* /_calls/builds/* /_calls/games/* /_calls/reports/delete
+  /_calls/people/* /_calls/builds/* /_calls/games/* /_calls/pasting/* /_calls/reports/delete
   except /_calls/builds/list /_calls/builds/newest /_calls/games/edition
   """
 
@@ -62,8 +66,8 @@ fn set_up_users(name: Str) -> Customer {
 
 // Sends each call about reports once, as an example for the test, and leaves one of each standing.
 fn make_reports(name: Str, author: TestClient, player: TestClient, leaver: TestClient) {
-  first_build = name.size * 10  // The two names differ in length.
-  for build in first_build..first_build + 4 { add_build(author, build) }
+  first_build = name.size * 100  // The two names differ in length.
+  _ = author.send(Server.pasting.add_builds([0, 1, 2, 3].map(i => "{first_build + i}").join("\n")))
   fixed = BuildDetails { changes: "", download: "https://emulator.example", is_available: false }
   _ = author.send(
     Server.builds.update(first_build, calls.Edit.of(BuildDetails { changes: "" }, fixed))
@@ -78,4 +82,6 @@ fn make_reports(name: Str, author: TestClient, player: TestClient, leaver: TestC
   author.send(Server.verdicts.reopen(as_seen(reports_on(edition_id)[0]), "It may be right."))
   leaver.send(confirming(reports_on(edition_id)[0]))
   _ = reported(leaver, edition_id, first_build, :good)
+  _ = author.send(Server.queue.list(1))
+  _ = author.send(Server.pasting.add_editions("Game {first_build} | Japan"))
 }

@@ -52,15 +52,19 @@ export query edition(_user: User?, db: State, id: Text) -> GameEditions by anyon
   GameEditions { this: listed(db, id), all }
 }
 
-// Adds the game too, unless there's one with that title. Returns the edition's id.
 export mutation add(_: Staff, edit db: State, edit tx: Tx, details: EditionDetails) -> Text {
+  add_if_new(edit db, edit tx, details) else fail already_listed(details)
+}
+
+// Adds the game too, unless there's one with that title. Returns the edition's id, or none if it
+// was already listed.
+pub fn add_if_new(edit db: State, edit tx: Tx, details: EditionDetails) -> Text? {
   EditionDetails { title, region, revision, serial } = details
   game_id = game_titled(db, title) else tx.new_id()
-  if not db.games.has(game_id) { db.games.put(game_id, Game { title }) }
+  (id, added) = (tx.new_id(), Edition { game_id, region, revision, serial })
+  if db.editions.has_conflict(id, added) { return none }
 
-  id = tx.new_id()
-  added = Edition { game_id, region, revision, serial }
-  check_is_distinct(db, id, added)
+  if not db.games.has(game_id) { db.games.insert(game_id, Game { title }) }
   db.editions.insert(id, added)
   id
 }
@@ -85,7 +89,7 @@ export mutation update(
   }
 
   edited = Edition { game_id: saved.game_id, region, revision, serial }
-  check_is_distinct(db, id, edited)
+  if db.editions.has_conflict(id, edited) { fail already_listed(details) }
   db.games.put(saved.game_id, Game { title })
   db.editions.put(id, edited)
   details
@@ -109,9 +113,8 @@ fn game_titled(db: State, title: Str) -> Text? {
   db.games.find(it => it.title, unicode.name_key(title))?.0
 }
 
-fn check_is_distinct(db: State, id: Str, proposed: Edition) {
-  if db.editions.has_conflict(id, proposed) {
-    name = edition_name(proposed.region, proposed.revision)
-    fail calls.invalid("This game already has that edition: {name}.")
-  }
+fn already_listed(details: EditionDetails) -> calls.CallError {
+  calls.invalid(
+    "This game already has that edition: {edition_name(details.region, details.revision)}."
+  )
 }

@@ -6,6 +6,7 @@ import ../../src/builds { BuildRow }
 import ./build_forms { BuildEditor, NewBuildDialog }
 import ./layout { Shell }
 import ./parts { DownloadLink }
+import ./paste_form { PasteButton }
 
 view BuildsScreen(
   edit search: Text = "",
@@ -56,6 +57,7 @@ view BuildsScreen(
       <h1>"Builds"</h1><p>"Every numbered build of the emulator, and what changed in it."</p>
     </hgroup>
     if @viewer.may_curate {
+      <PasteButton kind={:builds}/>
       <button class="primary" on.click={@is_adding = true}>
         <Icon name={icons.plus}/>"Add a build"
       </button>

@@ -9,6 +9,7 @@ import ../../src/compatibility { EditionRow, StatusCount }
 import ./edition_forms { NewEditionDialog }
 import ./layout { Shell }
 import ./parts { StatusBadge }
+import ./paste_form { PasteButton }
 
 view GamesScreen(
   edit search: Text = "",
@@ -69,6 +70,7 @@ view GamesScreen(
       </p>
     </hgroup>
     if @viewer.may_curate {
+      <PasteButton kind={:editions}/>
       <button class="primary" on.click={@is_adding = true}>
         <Icon name={icons.plus}/>"Add a game"
       </button>

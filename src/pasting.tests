@@ -1,0 +1,53 @@
+import test_tabs { css }
+import server/scenarios
+import ./account { signed_in }
+import ./builds { add_build }
+import ./main { play }
+
+test "a build's line may have tabs, spaces around it, or just a number" {
+  expect read_build(" 142\tFaster  sound ", 1) == (142, Build { changes: "Faster  sound" })
+  expect read_build("7", 1) == (7, Build { changes: "" })
+  expect read_build(each("0 a", "-3", "v12 a", "1.5", "1000000000"), 4) fails e
+    and e.message == "Line 4 doesn't begin with a build number. Nothing was added."
+}
+
+test "an edition's line has bars, or else tabs" (region: Region) {
+  expect read_edition("Moss Knight|{region.label}", 1)
+    == EditionDetails { title: "Moss Knight", region }
+  expect read_edition("A|B\tjapan\t\tMK-2", 1)
+    == EditionDetails { title: "A|B", region: :japan, serial: "MK-2" }
+  expect read_edition(each("Moss Knight", " | USA", "Moss Knight | Mars", "a|usa|b|c|d"), 1) fails _
+}
+
+test "the author pastes builds, and a mistake saves none of them" with scenarios, test_tabs {
+  play(() => {
+    author = signed_in("author")
+    add_build(author, 1, "First")
+    tab = author.open_tab("/builds")
+    tab.click("Paste a list")
+    tab.type("One on each line", "1 Other words\n2 Second\n\nThird")
+    tab.click("Add them")
+    expect tab.is_visible("Line 4 doesn't begin with a build number. Nothing was added.")
+    expect author.send(Server.builds.newest()) == 1
+
+    tab.type("One on each line", "1 Other words\n2 Second\n\n3 Third")
+    tab.click("Add them")
+    expect tab.is_visible("Added 2 builds, and skipped 1 already listed.")
+    expect tab.texts(css("td .build-number")) == ["3", "2", "1"] and tab.is_visible("First")
+  })
+}
+
+test "the author pastes editions, and those of one title join one game" with scenarios, test_tabs {
+  play(() => {
+    tab = signed_in("author").open_tab("/")
+    tab.click("Paste a list")
+    tab.type(
+      "One on each line",
+      "Moss Knight | USA\nMOSS KNIGHT | Japan | Rev 1\nmoss knight | usa",
+    )
+    tab.click("Add them")
+    expect tab.is_visible("Added 2 editions, and skipped 1 already listed.")
+    expect tab.texts(css("td .game, td .edition-name"))
+      == ["Moss Knight", "USA", "Moss Knight", "Japan, Rev 1"]
+  })
+}
