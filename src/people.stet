@@ -3,6 +3,7 @@
 //
 // Nothing here sets a password or an address, since whoever can do that can sign in as anyone, and
 // report in their name. People choose their own passwords, by a link that's mailed to them.
+import fields
 import server/backend { After, Staff, Tx }
 import server/members
 import server/password_reset
@@ -33,17 +34,29 @@ pub data Person {
   is_invited: Bool,
   is_disabled: Bool,
   may_change: Bool,
+
+  // These help the author to choose testers.
+  confirmed_reports: Int,
+  rejected_reports: Int,
 }
 
+pub Person is fields.Fields
+
 export query list(staff: Staff) -> List<Person> {
-  database.members().list().items.map(member => Person {
-    id: member.id,
-    name: account.name_of(database.state(), member.id),
-    email: member.name,
-    role: roles.with_rank(member.role),
-    is_invited: member.invited,
-    is_disabled: member.disabled,
-    may_change: member.id != staff.id,
+  db = database.state()
+  database.members().list().items.map(member => {
+    reports = db.reports.all_with_key(it => it.reporter, member.id).values()
+    Person {
+      id: member.id,
+      name: account.name_of(db, member.id),
+      email: member.name,
+      role: roles.with_rank(member.role),
+      is_invited: member.invited,
+      is_disabled: member.disabled,
+      may_change: member.id != staff.id,
+      confirmed_reports: reports.count(saved => saved.standing() is :confirmed),
+      rejected_reports: reports.count(saved => saved.standing() is :rejected),
+    }
   })
 }
 

@@ -1,10 +1,12 @@
-import test_tabs { open_tab }
+import test_tabs { css, open_tab }
 import server/scenarios { TestClient, anonymous, checkpoint }
 import ./account { mailed_code, signed_in }
 import ./main { play }
 import ./people
+import ./reports { reported, star_courier }
 import ./reset
 import ./roles { Role }
+import ./verdicts { as_seen, confirming }
 
 // Returns someone whom the author has invited, and their account's id.
 pub fn invited(name: Str, role: Role = :player) -> (TestClient, Text) {
@@ -24,6 +26,7 @@ test "the author invites a tester, demotes them, and disables them" with scenari
     (office, since) = (signed_in("author").open_tab("/account"), checkpoint())
     office.click("Menu for The author")
     office.click("People")
+    office.click("Invite someone")
     office.type("Their name", "ann")
     office.type("Their email", "ann@example.com")
     office.type("Their role", "tester")
@@ -32,9 +35,11 @@ test "the author invites a tester, demotes them, and disables them" with scenari
 
     ann = signed_in("ann")
     expect ann.send(Server.account.viewer()).role is :tester
-    office.click("Make ann@example.com player")
+    office.click("Change ann@example.com")
+    office.click("Make player")
     expect ann.send(Server.account.viewer()).role is :player
-    office.click("Disable ann@example.com")
+    office.click("Change ann@example.com")
+    office.click("Disable")
     expect ann.send(Server.account.my_name()) fails e and e.kind is :signed_out
   })
 }
@@ -56,5 +61,32 @@ test "an author can disable another, even the first, but not themselves" with sc
     ann.send(Server.people.set_disabled(id_of(ann, "author"), true))
     expect first.send(Server.people.list()) fails e and e.kind is :signed_out
     expect ann.send(Server.people.set_disabled(ann_id, true)) fails e and e.kind is :forbidden
+  })
+}
+
+test "the author sees each player's record, and is asked before making an author"
+    with scenarios, test_tabs {
+  play(() => {
+    (usa, (ann, _), author) = (star_courier(4), invited("ann"), signed_in("author"))
+    made = [1, 2, 3, 4].map(build => reported(ann, usa, build, :good))
+    for listed in made[..2] { author.send(confirming(listed)) }
+    author.send(Server.verdicts.reject(as_seen(made[2]), "It hangs."))
+
+    tab = author.open_tab("/people")
+    expect tab.texts(css("tbody td"))[..5] == ["ann", "ann@example.com", "player", "2", "1"]
+    tab.click("Change ann@example.com")
+    tab.click("Make author")
+    expect ann.send(Server.account.viewer()).role is :player
+    tab.click("OK")
+    expect ann.send(Server.account.viewer()).role is :author
+  })
+}
+
+test "a tester who has been disabled can't give a verdict" with scenarios {
+  play(() => {
+    (author, (tess, tess_id)) = (signed_in("author"), invited("tess", :tester))
+    made = reported(author, star_courier(), 1, :good)
+    author.send(Server.people.set_disabled(tess_id, true))
+    expect tess.send(confirming(made)) fails e and e.kind is :signed_out
   })
 }
