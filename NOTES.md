@@ -44,3 +44,4 @@ Who may do what. Each kind of person may also do all that's listed above them.
 - A tester's queue leaves out their own reports. It has possible breaks first, then reports that narrow a search, those that contradict a confirmed one, possible fixes, first results and the rest, each oldest first.
 - A build is only said to have broken an edition while that's regressed, and it's the only suspect.
 - A pasted list skips what is already listed, and adds nothing if any line has a mistake.
+- People can change their own names, and two may have the same one.

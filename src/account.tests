@@ -5,6 +5,7 @@ import server/scenarios {
 }
 import ./main { play }
 import ./people { invited }
+import ./reports { reported, reports_on, star_courier }
 
 // `Server.FILE.NAME(…)` makes the call that the page would. A client's `send` sends it and returns
 // the result, or fails as it would on the page. `post_call` returns the whole reply.
@@ -91,5 +92,16 @@ test "nobody joins without the code that was mailed to their address" with scena
     refusal = if anyone_may_join { "That code is wrong" } else { "You need an invitation" }
     expect post_join("bo", code).contains(refusal)
     expect anonymous().send(Server.account.sign_in("bo@example.com", "a-password")) fails _
+  })
+}
+
+test "a new name shows on one's earlier reports" with scenarios, test_tabs {
+  play(() => {
+    (usa, ann) = (star_courier(), joined("ann"))
+    _ = reported(ann, usa, 1, :good)
+    tab = ann.open_tab("/account")
+    tab.type("Name", "Annika")
+    tab.click("Change name")
+    expect tab.is_visible("Menu for Annika") and reports_on(usa)[0].reporter == "Annika"
   })
 }

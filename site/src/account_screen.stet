@@ -1,13 +1,43 @@
 // A user's own account.
+import editing { Draft }
+import widgets/toasts
 import ../../src/account
 import ./layout { Field, Shell }
 
 view AccountScreen() at "/account" in Shell {
   live name = await Server.account.my_name()
-  var is_changed = false
 
   <title>"Your account"</title>
-  <hgroup><h1>"Your account"</h1><p>"You're signed in as {@name}."</p></hgroup>
+  <h1>"Your account"</h1>
+  <NameForm name={@name}/>
+  <PasswordForm/>
+}
+
+view NameForm(name: account.UserName) {
+  var draft = Draft.of(name)
+
+  <form
+    class="card short-form"
+    edits={edit @draft}
+    key={1}
+    on.submit={
+      await Server.account.rename(form)
+      toasts.show("Your name has been changed.", kind: :success)
+    }
+  >
+    <Field
+      label="Name"
+      hint="Everyone sees this beside your reports and verdicts."
+      value={edit @draft}
+      required
+    />
+    <button>"Change name"</button>
+  </form>
+}
+
+view PasswordForm() {
+  var is_changed = false
+
   <form
     class="card short-form"
     on.submit={
@@ -31,7 +61,7 @@ view AccountScreen() at "/account" in Shell {
       required
       autocomplete="new-password"
     />
-    <button class="primary">"Change password"</button>
+    <button>"Change password"</button>
     <p role="status">
       if @is_changed { "Your password has been changed." }
     </p>
