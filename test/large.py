@@ -1,0 +1,117 @@
+#!/usr/bin/env python3
+"""Fills the built server with a whole console's library, and reads each screen's data back.
+
+It prints how long each query takes, and fails on a wrong answer or one that takes seconds.
+"""
+import http.client
+import json
+import os
+import re
+import subprocess
+import tempfile
+import time
+import uuid
+
+BUILDS, GAMES, REPORTED = 5000, 2000, 600
+REGIONS = ["USA", "Europe", "Japan"]
+PASSWORD = "a-long-password"
+
+
+class Client:
+    def __init__(self):
+        self.connection = http.client.HTTPConnection("127.0.0.1", int(os.environ["PORT"]))
+        self.cookie = ""
+
+    def call(self, name, /, **arguments):
+        headers = {
+            "Content-Type": "application/json",
+            "Cookie": self.cookie,
+            "Idempotency-Key": str(uuid.uuid4()),
+            "Origin": os.environ["URL"].rstrip("/"),
+        }
+        self.connection.request("POST", f"/_calls/{name}", json.dumps(arguments), headers)
+        reply = self.connection.getresponse()
+        body = reply.read()
+        assert reply.status < 300, (name, reply.status, body)
+        if cookies := reply.headers.get_all("Set-Cookie"):
+            self.cookie = "; ".join(cookie.split(";")[0] for cookie in cookies)
+        return json.loads(body) if body else None
+
+    def timed(self, name, /, **arguments):
+        start = time.monotonic()
+        result = self.call(name, **arguments)
+        seconds = time.monotonic() - start
+        print(f"{seconds * 1000:6.0f} ms  {name} {arguments}")
+        assert seconds < 3, f"{name} is too slow"
+        return result
+
+
+def wait_for(find):
+    for _ in range(300):
+        try:
+            if found := find():
+                return found
+        except ConnectionError:
+            pass
+        time.sleep(0.1)
+    raise TimeoutError("the server didn't answer")
+
+
+def signed_in(email):
+    client = Client()
+    client.call("account/sign_in", email=email, password=PASSWORD)
+    return client
+
+
+def invited_player(author, log_path):
+    author.call("people/invite", name="Ann", email="ann@example.com", role="player")
+    link = wait_for(lambda: re.search(r"/reset#([\w-]+)", open(log_path).read()))
+    Client().call("reset/set_password", code=link[1], password=PASSWORD)
+    return signed_in("ann@example.com")
+
+
+def fill(author, player):
+    """Every reported edition runs on the first build, and every other one fails on the last."""
+    builds = [f"{number} Change {number}" for number in range(1, BUILDS + 1)]
+    editions = [f"Game {game} | {region}" for game in range(GAMES) for region in REGIONS]
+    author.call("pasting/add_builds", lines="\n".join(builds))
+    author.call("pasting/add_editions", lines="\n".join(editions))
+
+    rows = []
+    for page in range(1, REPORTED // 100 + 1):
+        listing = player.call("compatibility/list", query={"page": page, "page_size": 100})
+        rows += listing["page"]["rows"]
+    for index, row in enumerate(rows):
+        edition = player.call("games/edition", id=row["id"])["this"]
+        for build, outcome in [(1, "good"), (BUILDS, "bad" if index % 2 == 0 else "good")]:
+            player.call("reports/add", edition=edition, build=build, outcome=outcome, note="")
+            made = player.call("report_lists/on_edition", edition_id=row["id"], page=1)["items"][0]
+            author.call("verdicts/confirm", seen={"id": made["id"], "verdict_count": 0}, note="")
+    return rows[0]["id"]
+
+
+def read_back(broken_id):
+    visitor, half = Client(), REPORTED // 2
+    counts = visitor.timed("compatibility/list", query={})["counts"]
+    assert [it["count"] for it in counts] == [half, half, 0, GAMES * 3 - REPORTED], counts
+    found = visitor.timed("compatibility/list", query={"search": "1999 japan", "sort": "status"})
+    assert found["page"]["total"] == 1
+    assert visitor.timed("regressions/list", page=1)["total"] == half
+    assert visitor.timed("builds/list", query={})["total"] == BUILDS
+    regression = visitor.timed("regressions/progress", edition_id=broken_id)["hunt"]["regression"]
+    assert (regression["next"], regression["tries_left"]) == (2501, 13), regression
+
+
+with tempfile.TemporaryDirectory() as folder:
+    log_path = f"{folder}/log"
+    settings = {"ADMIN_EMAIL": "author@example.com", "ADMIN_PASSWORD": PASSWORD, "SMTP": "log"}
+    with open(log_path, "w") as log:
+        server = subprocess.Popen(
+            [os.environ["PROGRAM"]], cwd=folder, env=os.environ | settings, stdout=log, stderr=log
+        )
+    try:
+        author = wait_for(lambda: signed_in("author@example.com"))
+        read_back(fill(author, invited_player(author, log_path)))
+    finally:
+        server.terminate()
+        server.wait()
