@@ -3,13 +3,7 @@ import ./catalog { BuildNumber }
 import ./report { Outcome }
 import ./state { State }
 
-// `next` is none when no build that could narrow it down is available.
-pub data Regression {
-  last_good: BuildNumber,
-  first_bad: BuildNumber,
-  next: BuildNumber?,
-  tries_left: Int,
-}
+pub data Regression { last_good: BuildNumber, first_bad: BuildNumber }
 
 pub type Assessment =
   | untested
@@ -40,9 +34,19 @@ spec fn is_last(db: State, edition_id: Str, build: Int, outcome: Outcome) -> Boo
   }
 }
 
-spec fn is_first_bad_after(db: State, edition_id: Str, bad: Int, good: Int) -> Bool {
-  good < bad and is_confirmed(db, edition_id, bad, :bad) and every build: Int {
-    if good < build < bad { not is_confirmed(db, edition_id, build, :bad) }
+// Whether these are the last confirmed good build, and the first confirmed bad one after it.
+spec fn is_break(db: State, edition_id: Str, good: Int, bad: Int) -> Bool {
+  is_last(db, edition_id, good, :good)
+    and good < bad
+    and is_confirmed(db, edition_id, bad, :bad)
+    and every build: Int {
+      if good < build < bad { not is_confirmed(db, edition_id, build, :bad) }
+    }
+}
+
+spec fn is_inside_break(db: State, edition_id: Str, build: Int) -> Bool {
+  any good: Int {
+    any bad: Int { is_break(db, edition_id, good, bad) and good < build < bad }
   }
 }
 
@@ -60,23 +64,7 @@ pub fn assess(db: State, edition_id: Str) -> Assessment {
     :working(good) => is_last(db, edition_id, good, :good) and every later: Int {
       if later > good { not is_confirmed(db, edition_id, later, :bad) }
     }
-    :regressed(found) => is_last(db, edition_id, found.last_good, :good)
-      and is_first_bad_after(db, edition_id, found.first_bad, found.last_good)
-  }
-
-  // A suggestion lies strictly between those two builds, and there is one whenever there can be.
-  claim if result is :regressed(found) {
-    match found.next {
-      some(next) => found.last_good < next < found.first_bad and is_available(db, next)
-      none => every build: BuildNumber {
-        if found.last_good < build < found.first_bad { not is_available(db, build) }
-      }
-    }
-  }
-
-  // Nobody is sent to try a build whose result is already settled.
-  claim if result is :regressed(found) and found.next is some(next) {
-    every outcome: Outcome { not is_confirmed(db, edition_id, next, outcome) }
+    :regressed(found) => is_break(db, edition_id, found.last_good, found.first_bad)
   }
 
   bad_builds = confirmed_builds(db, edition_id, :bad)
@@ -85,10 +73,35 @@ pub fn assess(db: State, edition_id: Str) -> Assessment {
   }
 
   first_bad = bad_builds.filter(build => build > last_good).min() else return :working(last_good)
+  :regressed(Regression { last_good, first_bad })
+}
 
-  candidates = available_between(db, last_good, first_bad)
-  next = candidates.get(candidates.size / 2)
-  :regressed(Regression { last_good, first_bad, next, tries_left: most_tries(candidates.size) })
+// `tries_left` is the most tests that the search can take, counting this one.
+pub data Advice { next: BuildNumber, tries_left: Int }
+
+// This reads every build in between, so a long list only asks it for the rows that are shown.
+pub fn advise(db: State, edition_id: Str) -> Advice? {
+  // A suggestion lies strictly between the last confirmed good build and the first bad one after
+  // it.
+  claim if result is some(advice) {
+    is_available(db, advice.next) and is_inside_break(db, edition_id, advice.next)
+  }
+
+  // There is one whenever there can be.
+  claim if result is none {
+    every build: BuildNumber {
+      not (is_available(db, build) and is_inside_break(db, edition_id, build))
+    }
+  }
+
+  // Nobody is sent to try a build whose result is already settled.
+  claim if result is some(advice) {
+    every outcome: Outcome { not is_confirmed(db, edition_id, advice.next, outcome) }
+  }
+
+  :regressed(found) = assess(db, edition_id) else return none
+  candidates = available_between(db, found.last_good, found.first_bad)
+  Advice { next: try candidates.get(candidates.size / 2), tries_left: most_tries(candidates.size) }
 }
 
 pub fn confirmed_builds(db: State, edition_id: Str, outcome: Outcome) -> List<BuildNumber> {

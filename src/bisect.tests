@@ -24,41 +24,44 @@ fn record(
 }
 
 // The builds are 10, 20 and so on up to 90.
-fn assess_after(
+fn answer_after(
   good: [BuildNumber],
   bad: [BuildNumber],
   unavailable: [BuildNumber] = [],
-) -> Assessment {
+) -> (Assessment, Advice?) {
   var db = with_builds([10, 20, 30, 40, 50, 60, 70, 80, 90], unavailable)
   for build in bad { record(edit db, build, :bad) }
   for build in good { record(edit db, build, :good) }
-  assess(db, "usa")
+  answer(db)
 }
 
 fn regression(
   last_good: BuildNumber,
   first_bad: BuildNumber,
-  next: BuildNumber?,
-  tries_left: Int,
-) -> Assessment {
-  :regressed(Regression { last_good, first_bad, next, tries_left })
+  advice: Advice?,
+) -> (Assessment, Advice?) {
+  (:regressed(Regression { last_good, first_bad }), advice)
 }
 
+fn answer(db: State) -> (Assessment, Advice?) { (assess(db, "usa"), advise(db, "usa")) }
+
 test "each status, from reports that come in any order" {
-  expect assess_after([], []) == :untested
-  expect assess_after([], [40, 20]) == :not_working(40)
-  expect assess_after([50, 30], [10, 40]) == :working(50)
-  expect assess_after([10], [90]) == regression(10, 90, 50, 3)
+  expect answer_after([], []) == (:untested, none)
+  expect answer_after([], [40, 20]) == (:not_working(40), none)
+  expect answer_after([50, 30], [10, 40]) == (:working(50), none)
+  expect answer_after([10], [90]) == regression(10, 90, Advice { next: 50, tries_left: 3 })
 }
 
 test "of a game that has broken twice, the latest break is narrowed down" {
-  expect assess_after([40, 10], [90, 20, 70]) == regression(40, 70, 60, 2)
+  expect answer_after([40, 10], [90, 20, 70])
+    == regression(40, 70, Advice { next: 60, tries_left: 2 })
 }
 
 test "an unavailable build is never suggested, and nothing is once none is left" {
-  expect assess_after([10], [50], unavailable: [30, 40]) == regression(10, 50, 20, 1)
-  expect assess_after([10], [40], unavailable: [20, 30]) == regression(10, 40, none, 0)
-  expect assess_after([10], [20]) == regression(10, 20, none, 0)
+  expect answer_after([10], [50], unavailable: [30, 40])
+    == regression(10, 50, Advice { next: 20, tries_left: 1 })
+  expect answer_after([10], [40], unavailable: [20, 30]) == regression(10, 40, none)
+  expect answer_after([10], [20]) == regression(10, 20, none)
 }
 
 type SmallBuild = Int where 1 <= it <= 40
@@ -74,7 +77,7 @@ test "only an edition's own confirmed reports make a difference" (entries: List<
     }
   }
 
-  expect assess(all, "usa") == assess(only_those, "usa")
+  expect answer(all) == answer(only_those)
 }
 
 test "following the suggestions finds the culprit, in no more tries than were promised" (
@@ -89,15 +92,12 @@ test "following the suggestions finds the culprit, in no more tries than were pr
   record(edit db, 100, :bad)
 
   var promised = Int.max_value()
-  loop {
-    :regressed(found) = assess(db, "usa") else panic("it's still broken")
-    expect found.tries_left < promised
-    promised = found.tries_left
-    next = found.next else {
-      expect found.first_bad == culprit and promised == 0
-      return
-    }
-
-    record(edit db, next, if next >= culprit { :bad } else { :good })
+  while advise(db, "usa") is some(advice) {
+    expect 1 <= advice.tries_left < promised
+    promised = advice.tries_left
+    record(edit db, advice.next, if advice.next >= culprit { :bad } else { :good })
   }
+
+  :regressed(found) = assess(db, "usa") else panic("it's still broken")
+  expect found.first_bad == culprit and not suspects.any(it => found.last_good < it < culprit)
 }

@@ -18,6 +18,7 @@ pub data EditionRow {
   serial: Text,
   status: Status,
   assessment: Assessment,
+  suggested_build: Int? = none,  // Only `list` fills this in.
 }
 
 pub EditionRow is fields.Fields
@@ -49,7 +50,9 @@ export query list(_user: User?, db: State, query: Query) -> Listing by anyone {
   }
 
   if order.is_descending { rows.reverse() }
-  Listing { page: query.page_of(rows), counts }
+  var page = query.page_of(rows)
+  for edit row in page.rows { row.suggested_build = bisect.advise(db, row.id)?.next }
+  Listing { page, counts }
 }
 
 pub fn row_for(db: State, id: Str) -> EditionRow {

@@ -24,8 +24,7 @@ test "a report's priority goes by where it falls among the confirmed builds" {
   expect priority(:not_working(5), 4, :good) is :possible_break
   expect priority(:not_working(5), 6, :good) is :possible_fix
 
-  regressed =
-    Assessment.regressed(Regression { last_good: 3, first_bad: 7, next: 5, tries_left: 2 })
+  regressed = Assessment.regressed(Regression { last_good: 3, first_bad: 7 })
   expect priority(regressed, each(4, 6), each(:good, :bad)) is :narrows_search
   expect priority(regressed, 8, :good) is :possible_fix
   expect priority(regressed, each(3, 7, 8), :bad) is :routine

@@ -11,6 +11,7 @@ import ./state { State }
 // The counts are of the listed builds on each side of it, up to the confirmed ones.
 pub data Suggestion {
   build: ListedBuild,
+  tries_left: Int,
   builds_before: Size,
   builds_after: Size,
   is_reported: Bool,
@@ -30,15 +31,19 @@ fn suspects_of(db: State, regression: Regression) -> List<BuildNumber> {
   db.builds.all().after(regression.last_good).through(regression.first_bad).keys()
 }
 
+fn count_suspects(db: State, regression: Regression) -> Size {
+  db.builds.all().after(regression.last_good).through(regression.first_bad).count()
+}
+
 fn hunt_for(db: State, edition_id: Str, regression: Regression) -> Hunt {
-  Regression { first_bad, next, .. } = regression
   numbers = suspects_of(db, regression)
-  suggestion = next.map(number => Suggestion {
-    build: builds.listed(db, number),
-    builds_before: numbers.count(other => other < number),
-    builds_after: numbers.count(other => number < other < first_bad),
+  suggestion = bisect.advise(db, edition_id).map(advice => Suggestion {
+    build: builds.listed(db, advice.next),
+    tries_left: advice.tries_left,
+    builds_before: numbers.count(other => other < advice.next),
+    builds_after: numbers.count(other => advice.next < other < regression.first_bad),
     is_reported: db.reports_on(edition_id)
-      .any(saved => saved.finding.build == number and saved.standing() is :waiting),
+      .any(saved => saved.finding.build == advice.next and saved.standing() is :waiting),
   })
 
   suspects = if numbers.size <= max_suspects_listed {
@@ -79,18 +84,26 @@ fn history_of(db: State, edition_id: Str) -> List<ConfirmedResult> {
 
 pub data Case { edition: ListedEdition, hunt: Hunt }
 
-// The searches that are closest to their end come first, and those that have ended come last.
+// The searches that have the fewest suspects come first, and those that have ended come last.
 export query list(_user: User?, db: State, page: Int) -> Page<Case> by anyone {
   var found = List<(Text, Regression)>()
   for id in db.editions.all().keys() {
     if bisect.assess(db, id) is :regressed(regression) { found.push((id, regression)) }
   }
 
-  found.sort_by(((_, regression)) => (regression.next is none, regression.tries_left))
+  found.sort_by(((_, regression)) => (has_ended(db, regression), count_suspects(db, regression)))
   paging.page_of(found, page, ((id, regression)) => Case {
     edition: games.listed(db, id),
     hunt: hunt_for(db, id, regression),
   })
+}
+
+fn has_ended(db: State, regression: Regression) -> Bool {
+  for row in db.builds.all().after(regression.last_good).before(regression.first_bad) {
+    if row.value().is_available { return false }
+  }
+
+  true
 }
 
 pub data BrokenEdition { key id: Text, name: Text }
@@ -104,7 +117,9 @@ pub fn broken_by(db: State, build: BuildNumber) -> List<BrokenEdition> {
   var broken = List<BrokenEdition>()
   for id in Set.of(reported.map(saved => saved.finding.edition_id)) {
     row = compatibility.row_for(db, id)
-    if row.assessment is :regressed(regression) and suspects_of(db, regression) == [build] {
+    if row.assessment is :regressed(regression)
+        and regression.first_bad == build
+        and count_suspects(db, regression) == 1 {
       broken.push(BrokenEdition { id, name: "{row.title} ({row.edition})" })
     }
   }

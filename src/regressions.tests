@@ -97,11 +97,11 @@ test "reopening a report widens the search again, and a restart keeps it" {
   play(() => {
     usa = star_courier(9)
     confirm_all(joined("ann"), usa, [(1, :good), (5, :good), (9, :bad)])
-    expect anonymous().send(Server.regressions.progress(usa)).hunt?.regression.next == 7
+    expect anonymous().send(Server.regressions.progress(usa)).hunt?.suggestion?.build.number == 7
     signed_in("author").send(Server.verdicts.reopen(as_seen(reports_on(usa)[1]), "Wrong disc."))
     kill()
     start([])
-    expect anonymous().send(Server.regressions.progress(usa)).hunt?.regression.next == 5
+    expect anonymous().send(Server.regressions.progress(usa)).hunt?.suggestion?.build.number == 5
   })
 }
 

@@ -98,8 +98,8 @@ def read_back(broken_id):
     assert found["page"]["total"] == 1
     assert visitor.timed("regressions/list", page=1)["total"] == half
     assert visitor.timed("builds/list", query={})["total"] == BUILDS
-    regression = visitor.timed("regressions/progress", edition_id=broken_id)["hunt"]["regression"]
-    assert (regression["next"], regression["tries_left"]) == (2501, 13), regression
+    advice = visitor.timed("regressions/progress", edition_id=broken_id)["hunt"]["suggestion"]
+    assert (advice["build"]["number"], advice["tries_left"]) == (2501, 13), advice
 
 
 with tempfile.TemporaryDirectory() as folder:

@@ -117,7 +117,7 @@ view EditionCell(row: EditionRow, field: Str) {
     "status" => <StatusBadge status={row.status}/>
     else => <span class="evidence">
       {evidence(row.assessment)}
-      if row.assessment is :regressed(found) and found.next is some(next) {
+      if row.suggested_build is some(next) {
         ". " <strong>"Try {next} next"</strong>
       }
     </span>

@@ -17,8 +17,8 @@ pub view HuntDetails(edition: ListedEdition, hunt: Hunt) {
       // This stays drawn when the search ends, so that a form which is open stays too.
       <ReportButton
         edition={edition}
-        build={hunt.regression.next}
-        hidden={hunt.regression.next is none}
+        build={suggested_build(hunt)}
+        hidden={hunt.suggestion is none}
       >
         "Report on this build"
       </ReportButton>
@@ -26,8 +26,10 @@ pub view HuntDetails(edition: ListedEdition, hunt: Hunt) {
   </div>
 }
 
+fn suggested_build(hunt: Hunt) -> Int? { hunt.suggestion?.build.number }
+
 fn headline(hunt: Hunt) -> Text {
-  if hunt.regression.next is some(next) { return "Try build {next} next" }
+  if suggested_build(hunt) is some(next) { return "Try build {next} next" }
   if hunt.suspect_count == 1 {
     "Build {hunt.regression.first_bad} broke it"
   } else {
@@ -44,7 +46,7 @@ fn advice(hunt: Hunt) -> Text {
     return hunt.suspects.first()?.details.changes else ""
   }
 
-  tries = hunt.regression.tries_left.with_noun("more test", "more tests")
+  tries = next.tries_left.with_noun("more test", "more tests")
   left = "{hunt.suspect_count.with_commas()} builds are suspects. The search takes at most {tries}."
   if next.is_reported { "{left} A report on this build is waiting for a tester." } else { left }
 }
@@ -97,7 +99,7 @@ pub view Suspects(hunt: Hunt) {
       <summary>"What changed in the {hunt.suspects.size} suspects"</summary>
       <ol>
         for build in hunt.suspects {
-          <li class.is-next={hunt.regression.next == build.number}>
+          <li class.is-next={suggested_build(hunt) == build.number}>
             <span class="build-number">"{build.number}"</span>
             <span>{build.details.changes}</span>
             if not build.details.is_available { <span class="badge">"Unavailable"</span> }
