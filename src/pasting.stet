@@ -16,6 +16,10 @@ pub data Tally { added: Int = 0, skipped: Int = 0 }
 export mutation add_builds(_: Staff, edit db: State, lines: Lines) -> Tally {
   var tally = Tally {}
   for index, line in lines.lines() {
+    invariant every listed: BuildNumber {
+      if (old db).builds.has(listed) { db.builds.has(listed) }
+    }
+
     if line.is_blank() { continue }
     (number, build) = read_build(line, index + 1)
     if db.builds.has(number) {
@@ -32,12 +36,25 @@ export mutation add_builds(_: Staff, edit db: State, lines: Lines) -> Tally {
 export mutation add_editions(_: Staff, edit db: State, edit tx: Tx, lines: Lines) -> Tally {
   var tally = Tally {}
   for index, line in lines.lines() {
+    invariant only_adds_editions(old db, db)
+
     if line.is_blank() { continue }
     added = games.add_if_new(edit db, edit tx, read_edition(line, index + 1))
     if added is none { tally.skipped += 1 } else { tally.added += 1 }
   }
 
   tally
+}
+
+// The proofs of the rules need this of each step.
+spec fn only_adds_editions(before: State, after: State) -> Bool {
+  every id: Text {
+    keeps_game = if before.games.has(id) { after.games.has(id) }
+    keeps_game and match (before.editions.row(id), after.editions.row(id)) {
+      (none, some(added)) => after.games.has(added.game_id)
+      (was, now) => was == now
+    }
+  }
 }
 
 // Reads a line such as "142 Faster sound".
