@@ -125,6 +125,15 @@ pub fn State.reports_on(self, edition_id: Str) -> List<Report> {
 
 // Whether a confirmed report on the same edition and build has the opposite outcome.
 pub fn State.contradicts(self, finding: Finding) -> Bool {
+  // A rule and the code both call this, so only this claim would notice a mistake in it.
+  claim result == any id: Text {
+    @reports.row(id) is some(other)
+      and other.standing() is :confirmed
+      and other.finding.edition_id == finding.edition_id
+      and other.finding.build == finding.build
+      and other.finding.outcome != finding.outcome
+  }
+
   subject = (finding.edition_id, finding.build)
   match finding.outcome {
     :good => @reports.count_by(it => it.confirmed_bad, subject) > 0
