@@ -1,11 +1,11 @@
 // The emulator's numbered builds.
 import calls { Edit, Seen }
 import fields
-import text_search
 import extra/data_table { Query, ServerPage }
 import server/backend { Staff, User }
 import ./catalog { Build }
 import ./regressions { BrokenEdition }
+import ./searching
 import ./state { State }
 
 pub type BuildNumber = catalog.BuildNumber
@@ -39,12 +39,10 @@ pub fn listed(db: State, number: BuildNumber) -> ListedBuild {
 }
 
 export query list(_user: User?, db: State, query: Query) -> ServerPage<BuildRow> by anyone {
-  words = query.search_words()
+  words = searching.words_of(query)
   var found = db.builds.all()
     .map(row => ListedBuild { number: row.key(), details: BuildDetails(row.value()) })
-  found.retain(
-    build => words.all(word => text_search.contains("{build.number} {build.details.changes}", word))
-  )
+  found.retain(build => searching.has_all("{build.number} {build.details.changes}", words))
   if query.order("-number").is_descending { found.reverse() }
   page = query.page_of(found)
   rows = page.rows.map(build => BuildRow { build, broke: regressions.broken_by(db, build.number) })

@@ -1,6 +1,5 @@
 // The compatibility list: every edition, with its status.
 import fields
-import text_search
 import extra/data_table { Query, ServerPage }
 import extra/text_order
 import server/backend { User }
@@ -8,6 +7,7 @@ import ../share/editions { Region, edition_name }
 import ../share/status { Status }
 import ./bisect { Assessment }
 import ./games
+import ./searching
 import ./state { State }
 
 pub data EditionRow {
@@ -33,23 +33,8 @@ export query list(_user: User?, db: State, query: Query) -> Listing by anyone {
   counts =
     Status.all.map(status => StatusCount { status, count: rows.count(row => row.status == status) })
 
-  (words, statuses, regions) =
-    (query.search_words(), query.filter_values("status"), query.filter_values("region"))
-  rows.retain(row => statuses.is_empty() or statuses.has(row.status.name))
-  rows.retain(row => regions.is_empty() or regions.has(row.region.name))
-  rows.retain(
-    row => words.all(word => text_search.contains("{row.title} {row.edition} {row.serial}", word))
-  )
-
-  order = query.order("title")
-  sort_by_name(edit rows)
-  match order.field {
-    "status" => rows.sort_by(row => Int(row.status))
-    "region" => rows.sort_by(row => row.region.label)
-    else => {}
-  }
-
-  if order.is_descending { rows.reverse() }
+  keep_matching(edit rows, query)
+  put_in_order(edit rows, query)
   var page = query.page_of(rows)
   for edit row in page.rows { row.suggested_build = bisect.advise(db, row.id)?.next }
   Listing { page, counts }
@@ -76,8 +61,25 @@ pub table status_of(assessment: Assessment) -> Status {
   :untested       => :untested
 }
 
-// Sorts are stable, so a game's editions stay in the order of the first sort.
-fn sort_by_name(edit rows: List<EditionRow>) {
+fn keep_matching(edit rows: List<EditionRow>, query: Query) {
+  statuses = Set.of(query.filter_values("status"))
+  regions = Set.of(query.filter_values("region"))
+  words = searching.words_of(query)
+  rows.retain(row => statuses.is_empty() or statuses.has(row.status.name))
+  rows.retain(row => regions.is_empty() or regions.has(row.region.name))
+  rows.retain(row => searching.has_all("{row.title} {row.edition} {row.serial}", words))
+}
+
+// Sorts are stable, so each of these breaks the ties of the next.
+fn put_in_order(edit rows: List<EditionRow>, query: Query) {
+  order = query.order("title")
   rows.sort_by(row => (Int(row.region), row.edition[..]))
   text_order.sort_by(edit rows, row => row.title.trim())
+  match order.field {
+    "status" => rows.sort_by(row => Int(row.status))
+    "region" => rows.sort_by(row => row.region.label)
+    else => {}
+  }
+
+  if order.is_descending { rows.reverse() }
 }

@@ -41,7 +41,7 @@ class Client:
         start = time.monotonic()
         result = self.call(name, **arguments)
         seconds = time.monotonic() - start
-        print(f"{seconds * 1000:6.0f} ms  {name} {arguments}")
+        print(f"{seconds * 1000:6.0f} ms  {name} {str(arguments)[:60]}")
         assert seconds < 3, f"{name} is too slow"
         return result
 
@@ -96,6 +96,8 @@ def read_back(broken_id):
     assert [it["count"] for it in counts] == [half, half, 0, GAMES * 3 - REPORTED], counts
     found = visitor.timed("compatibility/list", query={"search": "1999 japan", "sort": "status"})
     assert found["page"]["total"] == 1
+    found = visitor.timed("compatibility/list", query={"search": "game " * 100_000})
+    assert found["page"]["total"] == GAMES * 3
     assert visitor.timed("regressions/list", page=1)["total"] == half
     assert visitor.timed("builds/list", query={})["total"] == BUILDS
     advice = visitor.timed("regressions/progress", edition_id=broken_id)["hunt"]["suggestion"]
