@@ -12,7 +12,10 @@
 .is-untested { --ink: var(--muted-foreground); --soft: var(--secondary); --mark: var(--input) }
 .status-badge { background: var(--soft); color: var(--ink) }
 
-.shell > header { background: #1d1740; color: var(--foreground) }
+.shell > header {
+  --background: #1d1740; --sidebar: #1d1740; --popover: #282056; --secondary: #372d73; --accent: #43388a; --muted-foreground: #b9b3dc;
+  background: var(--background); color: var(--foreground)
+}
 h1 { font-family: var(--font-code); overflow-wrap: anywhere }
 .own-name { max-width: 10rem; overflow: hidden; text-overflow: ellipsis }
 .short-form { max-width: 30rem }
@@ -55,6 +58,7 @@ fieldset[name=code] { display: contents }
 /* Builds */
 .build-number { font-family: var(--font-code); font-weight: 600; font-variant-numeric: tabular-nums }
 .broken { display: block; color: var(--destructive) }
+.unavailable { margin-inline: 0.4rem 0 }
 .row-actions { justify-content: end; flex-wrap: nowrap }
 
 /* An edition */

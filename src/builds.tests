@@ -1,6 +1,6 @@
 import test_tabs { BrowserTab, css, open_tab }
-import server/scenarios { TestClient, anonymous }
-import ./account { joined, signed_in }
+import server/scenarios { TestClient, becomes_true }
+import ./account { signed_in }
 import ./main { play }
 
 with scenarios
@@ -49,6 +49,8 @@ test "the author adds a build, marks it unavailable, and deletes it" with test_t
     tab.click("Delete build")
     tab.click("Delete")
     expect numbers(tab) == ["41"]
+    add_build(author, 42)
+    expect becomes_true(15s, () => numbers(tab).size == 2) and not tab.is_visible("Delete build")
   })
 }
 

@@ -52,6 +52,7 @@ pub view BuildEditor(build: ListedBuild, on.close) {
               is_destructive: true,
             ) {
               await Server.builds.delete(@decision.seen)
+              await on.close()
             }
           }
         >

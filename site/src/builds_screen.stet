@@ -50,6 +50,7 @@ view BuildsScreen(
     on.query: (@search, @filter, @sort, @page, @page_size) = value.parts(),
   )
   var is_adding = false
+  var edited_number: Int? = none
 
   <title>"Builds"</title>
   <header>
@@ -69,26 +70,32 @@ view BuildsScreen(
     <data_table.Search table={@table} label="Search builds"/>
     <data_table.Table table={@table} label="Builds">
       view cell(row, field) {
-        <BuildCell row={row} field={field} may_curate={@viewer.may_curate}/>
+        <BuildCell
+          row={row}
+          field={field}
+          may_curate={@viewer.may_curate}
+          on.edit={@edited_number = row.build.number}
+        />
       }
     </data_table.Table>
     <data_table.Footer table={@table}/>
+  }
+  if @found.rows.first_where(row => row.build.number == @edited_number) is some(row) {
+    <BuildEditor build={row.build} on.close={@edited_number = none}/>
   }
   if @is_adding {
     <NewBuildDialog next_number={(@newest else 0) + 1} on.close={@is_adding = false}/>
   }
 }
 
-view BuildCell(row: BuildRow, field: Str, may_curate: Bool) {
-  var is_editing = false
-
+view BuildCell(row: BuildRow, field: Str, may_curate: Bool, on.edit) {
   build = row.build
 
   match field {
     "number" => <span class="build-number">"{build.number}"</span>
     "changes" => {
       {build.details.changes}
-      if not build.details.is_available { " " <span class="badge">"Unavailable"</span> }
+      if not build.details.is_available { " " <span class="badge unavailable">"Unavailable"</span> }
     }
     "broke" => for edition in row.broke {
       <a class="broken" href="/editions/{edition.id}">{edition.name}</a>
@@ -101,13 +108,10 @@ view BuildCell(row: BuildRow, field: Str, may_curate: Bool) {
         <button
           class="ghost icon small"
           aria-label="Edit build {build.number}"
-          on.click={@is_editing = true}
+          on.click={on.edit()}
         >
           <Icon name={icons.pencil}/>
         </button>
-      }
-      if @is_editing {
-        <BuildEditor build={build} on.close={@is_editing = false}/>
       }
     </div>
   }

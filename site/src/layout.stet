@@ -24,6 +24,7 @@ view Layout(children: view()) {
 pub view Shell(children: view()) in Layout {
   live viewer = await Server.account.viewer()
   live section = router.segments().first() else ""
+  var is_signing_in = false
 
   // Shows other people's reports and verdicts as they come.
   task live { await Server.follow_changes() }
@@ -53,10 +54,11 @@ pub view Shell(children: view()) in Layout {
           </NavLink>
         }
       </nav>
-      <div class="row"><AccountMenu viewer={@viewer}/></div>
+      <div class="row"><AccountMenu viewer={@viewer} on.sign_in={@is_signing_in = true}/></div>
     </header>
     <main class="flow">children()</main>
   </div>
+  if @is_signing_in { <SignInDialog on.close={@is_signing_in = false}/> }
 }
 
 view NavLink(is_current: Bool, children: view(), ...a) {
@@ -65,9 +67,7 @@ view NavLink(is_current: Bool, children: view(), ...a) {
   </a>
 }
 
-view AccountMenu(viewer: Viewer) {
-  var is_signing_in = false
-
+view AccountMenu(viewer: Viewer, on.sign_in) {
   if viewer.name is some(name) {
     <menus.Menu class="ghost" aria-label="Menu for {name}">
       view label() {
@@ -80,8 +80,7 @@ view AccountMenu(viewer: Viewer) {
       <menus.MenuItem on.click={Server.sign_out("/")}>"Sign out"</menus.MenuItem>
     </menus.Menu>
   } else {
-    <button on.click={@is_signing_in = true}>"Sign in or join"</button>
-    if @is_signing_in { <SignInDialog on.close={@is_signing_in = false}/> }
+    <button on.click={on.sign_in()}>"Sign in or join"</button>
   }
 }
 
