@@ -1,7 +1,7 @@
 import test_tabs { BrowserTab, css, open_tab }
 import server/scenarios { TestClient, becomes_true }
 import ./account { joined, signed_in }
-import ./games { add_edition }
+import ./games { EditionDetails, add_edition }
 import ./main { play }
 import ./report { Outcome }
 import ./reports { reported, star_courier }
@@ -26,7 +26,8 @@ fn list_games() {
   confirm_all(ann, usa, [(8, :bad), (2, :good), (6, :bad)])
   confirm_all(ann, revised, [(1, :bad), (4, :good)])
   confirm_all(ann, add_edition(author, "Star Courier", :japan), [(3, :bad), (5, :bad)])
-  confirm_all(ann, add_edition(author, "moss knight", :europe), [(9, :good)])
+  moss_knight = EditionDetails { title: "moss knight", region: :europe, serial: "MK-07" }
+  confirm_all(ann, author.send(Server.games.add(moss_knight)), [(9, :good)])
   _ = reported(ann, add_edition(author, "Éclair Racer"), 9, :good)
   author.send(Server.verdicts.reject(as_seen(reported(ann, revised, 7, :bad)), "It ran."))
 }
@@ -49,6 +50,8 @@ test "a visitor sees each edition's own status, and the totals" {
       ]
     expect tab.texts(css(".total-label, .total strong"))
       == ["Working", "2", "Regressed", "1", "Not working", "1", "Untested", "1"]
+    shares = Status.all.map(it => tab.attribute(css(".share-bar .is-{it.name}"), "style") else "")
+    expect shares.map(style => style.contains("flex-grow: 2")) == [true, false, false, false]
     expect not tab.is_visible("Add a game")
 
     tab.visit("/?search=rev")
@@ -69,6 +72,10 @@ test "the list can be filtered, searched and sorted, and the totals stay" {
     expect names(tab) == ["Éclair Racer", "USA"]
     tab.visit("/?filter=region:japan")
     expect names(tab) == ["Star Courier", "Japan"]
+    tab.visit("/?search=mk-07")
+    expect names(tab) == ["moss knight", "Europe"]
+    tab.visit("/?sort=-region")
+    expect tab.texts(css("td .edition-name")) == ["USA, Rev 1", "USA", "USA", "Japan", "Europe"]
     tab.visit("/?sort=status")
     expect tab.texts(css("td .badge"))
       == ["Working", "Working", "Regressed", "Not working", "Untested"]

@@ -135,3 +135,29 @@ test "a build is only blamed for the editions of which it's the only suspect" {
     expect tab.texts(css("td .build-number, .broken")) == ["6", "Moss Knight (USA)"]
   })
 }
+
+test "only a waiting report on the suggested build is mentioned beside it" {
+  play(() => {
+    (usa, ann) = (star_courier(5), joined("ann"))
+    confirm_all(ann, usa, [(1, :good), (5, :bad)])
+    _ = reported(ann, usa, 2, :good)
+    signed_in("author")
+      .send(Server.verdicts.reject(as_seen(reported(ann, usa, 3, :bad)), "It ran."))
+    tab = open_tab("/editions/{usa}")
+    expect next_step(tab)
+      == ["Try build 3 next", "4 builds are suspects. The search takes at most 2 more tests."]
+    expect tab.texts(css(".suspects .is-next .build-number")) == ["3"]
+  })
+}
+
+test "a search that has no available build left is listed after those that have" {
+  play(() => {
+    (usa, author, ann) = (star_courier(4), signed_in("author"), joined("ann"))
+    author.send(Server.builds.add(5, BuildDetails { changes: "", is_available: false }))
+    add_build(author, 6)
+    confirm_all(ann, usa, [(4, :good), (6, :bad)])
+    confirm_all(ann, add_edition(author, "Tide Pool"), [(1, :good), (4, :bad)])
+    expect open_tab("/regressions").texts(css(".case h3"))
+      == ["Try build 3 next", "One of 2 builds broke it"]
+  })
+}

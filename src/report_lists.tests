@@ -119,3 +119,14 @@ test "the author deletes a rejected report" {
     expect reports_on(usa).is_empty()
   })
 }
+
+test "an edition's older reports are on the next page" {
+  play(() => {
+    (usa, ann) = (star_courier(21), joined("ann"))
+    for build in 1..=21 { _ = reported(ann, usa, build, :good) }
+    tab = open_tab("/editions/{usa}")
+    expect tab.count(css(".report")) == 20
+    tab.click("Next page")
+    expect headlines(tab) == ["Runs on build 1", "Waiting for a tester"]
+  })
+}
