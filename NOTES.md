@@ -36,11 +36,10 @@ Who may do what. Each kind of person may also do all that's listed above them.
 - The suggestion is the middle one of the available builds between those two, or the later of the middle two. A report that's waiting doesn't move it.
 - An unavailable build is still a suspect, and can still be reported on.
 - Rejecting or reopening a report takes a reason. A reopened report waits for a verdict again.
-- A player can have one report on an edition and a build, not counting rejected ones, and 50 reports waiting in all.
+- A player can't report again on an edition and a build unless their earlier report was rejected or withdrawn, nor report at all while 50 of theirs are waiting.
 - A verdict stands if its tester later loses that role or is disabled.
 - Two games can't share a title, nor two editions of a game a region and a revision, whatever their capitals.
-- An edition or a build that has reports can't be deleted. A game goes with its last edition.
-- Authors can demote or disable each other, but not themselves.
+- An edition's title and serial can always be corrected. An edition or a build that has reports can't be deleted. A game goes with its last edition.
 - A tester's queue leaves out their own reports. It has possible breaks first, then reports that narrow a search, those that contradict a confirmed one, possible fixes, first results and the rest, each oldest first.
 - A build is only said to have broken an edition while that's regressed, and it's the only suspect.
 - A pasted list skips what is already listed, and adds nothing if any line has a mistake.
