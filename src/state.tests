@@ -1,21 +1,32 @@
 // These tests break each rule on purpose. The mutations never do, so nothing else would notice if a
-// rule were weakened or removed.
+// rule were weakened or removed. Each names the rule that it expects to refuse the change, since
+// another that happened to refuse it too would hide a hole in that one.
 import ../share/editions { Region }
 import ./report { Outcome, Standing, Verdict }
 
 // Ann has three reports that the USA edition runs, on builds 1 to 3, and one has each standing.
-// Cy disagrees with the confirmed one.
+// Cy disagrees with the confirmed one, and has the only report on Moss Knight and on build 5.
 fn sample_state() -> State {
   var sample = State {}
-  for number in [1, 2, 3, 4] { sample.builds.insert(number, Build { changes: "" }) }
+  sample.names.insert("ann", "Ann")
+  for number in [1, 2, 3, 4, 5] { sample.builds.insert(number, Build { changes: "" }) }
   sample.games.insert("game", Game { title: "Star Courier" })
+  sample.games.insert("moss", Game { title: "Moss Knight" })
+  sample.games.insert("bare", Game { title: "Tide Pool" })
   sample.editions.insert("usa", edition_for(:usa))
   sample.editions.insert("japan", edition_for(:japan))
+  sample.editions.insert("moss", edition_for(:usa, "moss"))
   sample.reports.insert("waiting", report_by("ann"))
   sample.reports.insert("confirmed", with_verdict(report_by("ann", build: 2), "tess", :confirmed))
   sample.reports.insert("rejected", with_verdict(report_by("ann", build: 3), "tess", :rejected))
   sample.reports.insert("contrary", report_by("cy", build: 2, outcome: :bad))
+  sample.reports.insert("reopened", reopened_report())
   sample
+}
+
+fn reopened_report() -> Report {
+  rejected = with_verdict(report_by("cy", build: 5, edition_id: "moss"), "tess", :rejected)
+  with_verdict(rejected, "tess", :waiting)
 }
 
 fn with_verdict(take report: Report, tester_id: Str, standing: Standing) -> Report {
@@ -42,99 +53,177 @@ fn report_by(
   }
 }
 
-fn edition_for(region: Region) -> Edition { Edition { game_id: "game", region, revision: "" } }
+fn edition_for(region: Region, game_id: Str = "game") -> Edition {
+  Edition { game_id, region, revision: "" }
+}
 
-// Returns whether the rules let `user_id` make this edit to the sample.
-fn is_allowed(user_id: Str, role: Role, make_edit: fn(edit State)) -> Bool {
-  before = sample_state()
+const allowed = "allowed"
+
+// Returns `allowed` if `user_id` may make this edit, and otherwise the first rule that it breaks.
+fn ruling_on(before: State, user_id: Str, role: Role, make_edit: fn(edit State)) -> Text {
   var after = copy before, tx = saved_state.fake_tx(user_id, Moment.epoch(), role.rank())
   make_edit(edit after)
   saved_state.run_rules(before, after, edit tx)
-  tx.broken_rule is none
+  if tx.broken_rule is some(broken) { "{broken.text()}" } else { allowed }
+}
+
+fn ruling(user_id: Str, role: Role, make_edit: fn(edit State)) -> Text {
+  ruling_on(sample_state(), user_id, role, make_edit)
+}
+
+fn allowed_if(condition: Bool, rule: Str) -> Text {
+  if condition { allowed } else { rule }
 }
 
 test "only the author can set someone else's name" {
-  expect is_allowed("ann", :player, db => db.names.put("ann", "Ann"))
-  expect not is_allowed("bo", :tester, db => db.names.put("ann", "Ann"))
-  expect is_allowed("bo", :author, db => db.names.put("ann", "Ann"))
+  (rule, role) = ("only the author can set someone else's name", each(Role.all))
+  expect ruling("ann", role, db => db.names.put("ann", "Annika")) == allowed
+  expected = allowed_if(role is :author, rule)
+  expect ruling("bo", role, db => db.names.put(each("ann", "cy"), "Annika")) == expected
+  expect ruling("bo", role, db => db.names.remove("ann")) == expected
 }
 
-test "only the author changes the catalog" (role: Role) {
-  is_author = role is :author
-  expect is_allowed("bo", role, db => db.builds.put(each(4, 5), Build { changes: "New" }))
-    == is_author
-  expect is_allowed("bo", role, db => db.builds.remove(4)) == is_author
-  expect is_allowed("bo", role, db => db.games.put("game", Game { title: "New" })) == is_author
-  expect is_allowed("bo", role, db => db.editions.put("new", edition_for(:world))) == is_author
+test "only the author changes the catalog" {
+  role = each(Role.all)
+  expected = allowed_if(role is :author, "only the author changes the catalog")
+  expect ruling("bo", role, db => db.builds.put(each(4, 6), Build { changes: "New" })) == expected
+  expect ruling("bo", role, db => db.builds.remove(4)) == expected
+  expect ruling("bo", role, db => db.games.put(each("game", "new"), Game { title: "New" }))
+    == expected
+  expect ruling("bo", role, db => db.games.remove("bare")) == expected
+  expect ruling("bo", role, db => db.editions.put(each("japan", "new"), edition_for(:world)))
+    == expected
+  expect ruling("bo", role, db => db.editions.remove("japan")) == expected
 }
 
 test "an edition's game is listed" {
-  orphan = Edition { game_id: "missing", region: :usa, revision: "" }
-  expect not is_allowed("bo", :author, db => db.editions.put("new", orphan))
-  expect not is_allowed("bo", :author, db => db.games.remove("game"))
+  (rule, orphan) = ("an edition's game is listed", edition_for(:usa, "missing"))
+  expect ruling("bo", :author, db => db.editions.put(each("new", "japan"), orphan)) == rule
+  expect ruling("bo", :author, db => db.games.remove(each("game", "moss"))) == rule
 }
 
 test "an edition that has reports stays the same edition" {
-  expect is_allowed("bo", :author, db => db.editions.put("japan", edition_for(:world)))
-  expect not is_allowed("bo", :author, db => db.editions.put("usa", edition_for(:world)))
-  revised = Edition { ..edition_for(:usa), revision: "Rev 1" }
-  expect not is_allowed("bo", :author, db => db.editions.put("usa", revised))
+  id = each("usa", "moss", "japan")
+  was = sample_state().editions.get(id) else panic("not a sample")
+  changed = each(
+    Edition { ..was, game_id: "bare" },
+    Edition { ..was, region: :world },
+    Edition { ..was, revision: "Rev 1" },
+  )
+  expect ruling("bo", :author, db => db.editions.put(id, changed))
+    == allowed_if(id == "japan", "an edition that has reports stays the same edition")
+  expect ruling("bo", :author, db => db.editions.put(id, Edition { ..was, serial: "SC-1" }))
+    == allowed
 }
 
 test "a report's edition and build are listed" {
-  expect not is_allowed("bo", :player, db => db.reports.put("new", report_by("bo", build: 9)))
-  expect not is_allowed(
-    "bo",
-    :player,
-    db => db.reports.put("new", report_by("bo", edition_id: "mars")),
+  rule = "a report's edition and build are listed"
+  stray = each(report_by("bo", build: 9), report_by("bo", edition_id: "mars"))
+  expect ruling("bo", :player, db => db.reports.put("new", stray)) == rule
+  expect ruling("bo", :author, db => db.builds.remove(each(1, 2, 3, 5))) == rule
+  expect ruling("bo", :author, db => db.editions.remove(each("usa", "moss"))) == rule
+}
+
+test "a report is made in one's own name, and is never edited" {
+  (rule, role) = ("a report is made in one's own name, and is never edited", each(Role.all))
+  expect ruling("bo", role, db => db.reports.put("new", report_by("bo"))) == allowed
+  expect ruling("bo", role, db => db.reports.put("new", report_by("ann", build: 4))) == rule
+
+  was = report_by("ann").finding
+  edited = Report {
+    finding: each(
+      Finding { ..was, reporter_id: "cy" },
+      Finding { ..was, edition_id: "japan" },
+      Finding { ..was, build: 4 },
+      Finding { ..was, outcome: :bad },
+      Finding { ..was, note: "It hangs." },
+      Finding { ..was, at: was.at + 1s },
+    ),
+  }
+
+  user_id = each("ann", "bo")
+  expect ruling(user_id, role, db => db.reports.put("waiting", edited)) == rule
+
+  // With a verdict added, no other rule objects. Ann would have confirmed a report that she made.
+  confirmed = with_verdict(edited, user_id, :confirmed)
+  expect ruling(user_id, role, db => db.reports.put("waiting", confirmed)) == rule
+}
+
+test "a report is only withdrawn while it waits, or deleted once it's rejected" {
+  rule = "a report is only withdrawn by its player while it waits, or deleted by the author once it's rejected"
+  (user_id, role) = (each("ann", "cy", "tess"), each(Role.all))
+  expect ruling(user_id, role, db => db.reports.remove("waiting"))
+    == allowed_if(user_id == "ann", rule)
+  expect ruling(user_id, role, db => db.reports.remove("reopened"))
+    == allowed_if(user_id == "cy", rule)
+  expect ruling(user_id, role, db => db.reports.remove("confirmed")) == rule
+  expect ruling(user_id, role, db => db.reports.remove("rejected"))
+    == allowed_if(role is :author, rule)
+}
+
+test "nobody gives a verdict on their own report" {
+  rule = "nobody gives a verdict on their own report"
+  (role, standing, signed_as) = (each(Role.all), each(Standing.all), each("ann", "tess"))
+  id = each("waiting", "confirmed", "rejected")
+  expect ruling("ann", role, db => force_verdict(edit db, id, signed_as, standing)) == rule
+
+  judged = with_verdict(report_by("ann", build: 4), signed_as, standing)
+  expect ruling("ann", role, db => db.reports.put("new", judged)) == rule
+  overturned = with_verdict(report_by("ann", build: 3), signed_as, :confirmed)
+  expect ruling("ann", role, db => db.reports.put("rejected", overturned)) == rule
+}
+
+const verdicts_rule = "verdicts are only added, by a tester in their own name"
+
+test "a verdict is added by a tester, in their own name, and one at a time" {
+  (role, standing) = (each(Role.all), each(Standing.all))
+  expect ruling("bo", role, db => force_verdict(edit db, "waiting", "bo", standing))
+    == allowed_if(role != :player, verdicts_rule)
+  expect ruling("bo", role, db => force_verdict(edit db, "waiting", "tess", standing))
+    == verdicts_rule
+
+  (first, second) = each(("bo", "tess"), ("tess", "bo"))
+  twice = with_verdict(with_verdict(report_by("ann"), first, :rejected), second, standing)
+  expect ruling("bo", role, db => db.reports.put("waiting", twice)) == verdicts_rule
+}
+
+test "no earlier verdict is erased or altered" {
+  (role, at) = (each(Role.all), each(0, 1))
+  var erased = reopened_report(), altered = reopened_report()
+  was = erased.verdicts.remove(at)
+  expect ruling("bo", role, db => db.reports.put("reopened", erased)) == verdicts_rule
+
+  altered.verdicts[at] = each(
+    Verdict { ..was, tester_id: "bo" },
+    Verdict { ..was, standing: :confirmed },
+    Verdict { ..was, note: "It hangs." },
+    Verdict { ..was, at: was.at + 1s },
   )
-  expect not is_allowed("bo", :author, db => db.builds.remove(1))
-  expect not is_allowed("bo", :author, db => db.editions.remove("usa"))
+  added_to = with_verdict(each(erased, altered), "bo", :rejected)
+  expect ruling("bo", role, db => db.reports.put("reopened", added_to)) == verdicts_rule
 }
 
-test "a report is made in one's own name, and is never edited" (role: Role) {
-  expect is_allowed("bo", role, db => db.reports.put("new", report_by("bo")))
-  expect not is_allowed("bo", role, db => db.reports.put("new", report_by("ann")))
-  edited = each(
-    report_by("ann", build: 2),
-    report_by("ann", outcome: :bad),
-    report_by("ann", edition_id: "japan"),
-  )
-  expect not is_allowed("ann", role, db => db.reports.put("waiting", edited))
-}
-
-test "a report is only withdrawn while it waits, or deleted once it's rejected" (role: Role) {
-  expect is_allowed("ann", role, db => db.reports.remove("waiting"))
-  expect not is_allowed("bo", role, db => db.reports.remove("waiting"))
-  expect not is_allowed(each("ann", "bo"), role, db => db.reports.remove("confirmed"))
-  expect is_allowed(each("ann", "bo"), role, db => db.reports.remove("rejected"))
-    == (role is :author)
-}
-
-test "nobody gives a verdict on their own report" (role: Role, standing: Standing) {
-  (id, signed_as) = (each("waiting", "confirmed", "rejected"), each("ann", "tess"))
-  expect not is_allowed("ann", role, db => force_verdict(edit db, id, signed_as, standing))
-  expect not is_allowed(
-    "ann",
-    role,
-    db => db.reports.put("new", with_verdict(report_by("ann"), signed_as, standing)),
-  )
-}
-
-test "verdicts are only added, by a tester in their own name" (role: Role, standing: Standing) {
-  expect is_allowed("bo", role, db => force_verdict(edit db, "waiting", "bo", standing))
-    == (role != :player)
-  expect not is_allowed("bo", role, db => force_verdict(edit db, "waiting", "tess", standing))
-
-  erased = report_by("ann", build: 2)
-  rewritten = with_verdict(with_verdict(erased, "bo", :rejected), "bo", standing)
-  expect not is_allowed("bo", role, db => db.reports.put("confirmed", each(erased, rewritten)))
+// The rules before this one refuse such a report too, so this asks it directly.
+test "a new report has no verdicts" {
+  before = sample_state()
+  var after = copy before
+  after.reports.put("new", with_verdict(report_by("cy"), "bo", :confirmed))
+  expect not state_rules.verdicts_are_added_by_testers(before, after, "bo", true)
 }
 
 test "an edition is never confirmed both good and bad on one build" {
-  expect not is_allowed("bo", :tester, db => force_verdict(edit db, "contrary", "bo", :confirmed))
-  expect is_allowed("bo", :tester, db => {
-    force_verdict(edit db, "confirmed", "bo", :waiting)
-    force_verdict(edit db, "contrary", "bo", :confirmed)
+  rule = "an edition is never confirmed both good and bad on one build"
+  (first, second) = each((Outcome.good, Outcome.bad), (Outcome.bad, Outcome.good))
+  var before = sample_state()
+  before.reports.put("first", with_verdict(report_by("di", 4, first), "tess", :confirmed))
+  before.reports.put("second", report_by("ed", 4, second))
+  expect ruling_on(before, "bo", :tester, db => force_verdict(edit db, "second", "bo", :confirmed))
+    == rule
+
+  reopening_first = ruling_on(before, "bo", :tester, db => {
+    force_verdict(edit db, "first", "bo", :waiting)
+    force_verdict(edit db, "second", "bo", :confirmed)
   })
+
+  expect reopening_first == allowed
 }
