@@ -82,7 +82,7 @@ export mutation update(
     fail calls.invalid("Another game already has that title.", field: "title")
   }
 
-  if (region != saved.region or revision != saved.revision) and has_reports(db, id) {
+  if (region != saved.region or revision != saved.revision) and db.edition_has_reports(id) {
     fail calls.invalid(
       "This edition has reports, so its region and revision can't change. Add another edition instead."
     )
@@ -99,15 +99,13 @@ export mutation delete(_: Staff, edit db: State, seen: Seen<ListedEdition>) {
   id = seen.value.id
   saved = db.editions.get(id) else return
   seen.check_unchanged(listed(db, id))
-  if has_reports(db, id) {
+  if db.edition_has_reports(id) {
     fail calls.invalid("This edition has reports, so it can't be deleted.")
   }
 
   db.editions.remove(id)
   if db.editions.count_by(it => it.game, saved.game_id) == 0 { db.games.remove(saved.game_id) }
 }
-
-fn has_reports(db: State, id: Str) -> Bool { db.reports.count_by(it => it.edition, id) > 0 }
 
 fn game_titled(db: State, title: Str) -> Text? {
   db.games.find(it => it.title, unicode.name_key(title))?.0

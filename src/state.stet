@@ -85,6 +85,12 @@ pub State is saved_state.Stored {
       state_rules.removals_are_allowed(before, after, tx.user_id, is_author),
     )
     proved require kept_reports
+
+    // Only the tests that break a rule on purpose skip their proofs.
+    if not tx.skips_proof {
+      proved require state_rules.is_one_change(before, after)
+      proved require state_rules.no_report_changes_edition(before, after)
+    }
   }
 
   // These are true of all the rows, so a new release also tests them on the rows that it finds.
@@ -107,6 +113,17 @@ pub State is saved_state.Stored {
     )
     proved require kept_agreement
   }
+}
+
+// ## Lookups
+// Each uses an index, and claims to give what reading every row would.
+
+pub fn State.edition_has_reports(self, edition_id: Str) -> Bool {
+  claim result == any id: Text {
+    @reports.row(id) is some(saved) and saved.finding.edition_id == edition_id
+  }
+
+  @reports.count_by(it => it.edition, edition_id) > 0
 }
 
 pub fn State.reports_on(self, edition_id: Str) -> List<Report> {

@@ -1,10 +1,31 @@
 // What each rule in state.stet means. Each compares the State before a change with the one after,
-// and reads only the rows that changed.
+// and reads only the rows that changed. A weaker rule would be proved for every change too, so each
+// rule about a change claims what it's there to prevent, of all the rows and not just those.
+import ./catalog { BuildNumber, Edition }
 import ./state { State }
+
+// `all_changes` only sees the edits of one change. `State.rules` proves that it's always given one.
+pub spec fn is_one_change(before: State, after: State) -> Bool {
+  after.games.has_same_origin(before.games)
+    and after.editions.has_same_origin(before.editions)
+    and after.builds.has_same_origin(before.builds)
+    and after.reports.has_same_origin(before.reports)
+}
 
 // ## The catalog
 
 pub fn catalog_is_unchanged(before: State, after: State) -> Bool {
+  claim if result and is_one_change(before, after) {
+    every id: Text {
+      after.games.row(id) == before.games.row(id)
+        and after.editions.row(id) == before.editions.row(id)
+    }
+  }
+
+  claim if result and is_one_change(before, after) {
+    every number: BuildNumber { after.builds.row(number) == before.builds.row(number) }
+  }
+
   after.games.all_changes(before.games, (_, _, _) => false)
     and after.editions.all_changes(before.editions, (_, _, _) => false)
     and after.builds.all_changes(before.builds, (_, _, _) => false)
@@ -24,8 +45,20 @@ pub fn reported_editions_stay_the_same(before: State, after: State) -> Bool {
   after.editions.all_changes(before.editions, (id, old_edition, new_edition) => {
     (some(was), some(now)) = (old_edition, new_edition) else return true
     (was.game_id == now.game_id and was.region == now.region and was.revision == now.revision)
-      or after.reports.count_by(it => it.edition, id) == 0
+      or not after.edition_has_reports(id)
   })
+}
+
+// What that rule is for, which `State.rules` proves of each change. All of an edition but its
+// serial is fixed, including any field that's added later.
+pub spec fn no_report_changes_edition(before: State, after: State) -> Bool {
+  every id: Text {
+    if after.reports.row(id) is some(saved)
+        and before.editions.row(saved.finding.edition_id) is some(was)
+        and after.editions.row(saved.finding.edition_id) is some(now) {
+      now == Edition { ..was, serial: now.serial }
+    }
+  }
 }
 
 // ## Reports
@@ -36,7 +69,7 @@ pub fn reports_have_editions_and_builds(before: State, after: State) -> Bool {
     and reports.all_new_values(before.reports, it => it.finding.build, number => builds.has(number))
     and editions.all_changes(
       before.editions,
-      (id, _, _) => editions.has(id) or reports.count_by(it => it.edition, id) == 0,
+      (id, _, _) => editions.has(id) or not after.edition_has_reports(id),
     )
     and builds.all_changes(
       before.builds,
@@ -45,6 +78,16 @@ pub fn reports_have_editions_and_builds(before: State, after: State) -> Bool {
 }
 
 pub fn findings_are_own_and_fixed(before: State, after: State, user_id: Str) -> Bool {
+  claim if result and is_one_change(before, after) {
+    every id: Text {
+      match (before.reports.row(id), after.reports.row(id)) {
+        (some(was), some(now)) => now.finding == was.finding
+        (none, some(added)) => added.finding.reporter_id == user_id
+        (_, none) => true
+      }
+    }
+  }
+
   after.reports.all_changes(before.reports, (_, old_report, new_report) => {
     now = new_report else return true
     if old_report is some(was) {
@@ -56,6 +99,15 @@ pub fn findings_are_own_and_fixed(before: State, after: State, user_id: Str) -> 
 }
 
 pub fn removals_are_allowed(before: State, after: State, user_id: Str, is_author: Bool) -> Bool {
+  claim if result and is_one_change(before, after) {
+    every id: Text {
+      if before.reports.row(id) is some(removed) and after.reports.row(id) is none {
+        (removed.standing() is :waiting and removed.finding.reporter_id == user_id)
+          or (removed.standing() is :rejected and is_author)
+      }
+    }
+  }
+
   after.reports.all_changes(before.reports, (_, old_report, new_report) => {
     (some(removed), none) = (old_report, new_report) else return true
     match removed.standing() {
@@ -69,6 +121,18 @@ pub fn removals_are_allowed(before: State, after: State, user_id: Str, is_author
 // ## Verdicts
 
 pub fn verdicts_are_independent(before: State, after: State, user_id: Str) -> Bool {
+  claim if result and is_one_change(before, after) {
+    every id: Text {
+      if after.reports.row(id) is some(own) and own.finding.reporter_id == user_id {
+        if before.reports.row(id) is some(was) {
+          own.verdicts == was.verdicts
+        } else {
+          own.verdicts.is_empty()
+        }
+      }
+    }
+  }
+
   after.reports.all_changes(before.reports, (_, old_report, new_report) => {
     now = new_report else return true
     if now.finding.reporter_id != user_id { return true }
@@ -82,6 +146,21 @@ pub fn verdicts_are_added_by_testers(
   user_id: Str,
   is_tester: Bool,
 ) -> Bool {
+  claim if result and is_one_change(before, after) {
+    every id: Text {
+      if after.reports.row(id) is some(now) {
+        kept = before.reports.row(id)?.verdicts.size else 0
+        keeps_earlier = if before.reports.row(id) is some(was) {
+          kept <= now.verdicts.size and now.verdicts[..kept] == was.verdicts
+        }
+
+        keeps_earlier and every i in kept..now.verdicts.size {
+          is_tester and now.verdicts[i].tester_id == user_id
+        }
+      }
+    }
+  }
+
   after.reports.all_changes(before.reports, (_, old_report, new_report) => {
     now = new_report else return true
     was = old_report else return now.verdicts.is_empty()
