@@ -76,7 +76,7 @@ export mutation delete(_: Staff, edit db: State, seen: Seen<ListedBuild>) {
   number = seen.value.number
   if not db.builds.has(number) { return }
   seen.check_unchanged(listed(db, number))
-  if db.reports.count_by(it => it.build, number) > 0 {
+  if db.build_has_reports(number) {
     fail calls.invalid(
       "Build {number} has reports, so it can't be deleted. Mark it unavailable instead."
     )

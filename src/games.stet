@@ -104,7 +104,7 @@ export mutation delete(_: Staff, edit db: State, seen: Seen<ListedEdition>) {
   }
 
   db.editions.remove(id)
-  if db.editions.count_by(it => it.game, saved.game_id) == 0 { db.games.remove(saved.game_id) }
+  if not db.game_has_editions(saved.game_id) { db.games.remove(saved.game_id) }
 }
 
 fn game_titled(db: State, title: Str) -> Text? {

@@ -7,6 +7,7 @@ import ./catalog { Build, BuildNumber, Edition, EditionIndexes, Game, GameIndexe
 import ./report { Finding, Report, ReportIndexes }
 import ./roles { Role }
 import ./state_rules
+import ./validity
 
 // A form shows the message that follows each `where`.
 pub type UserName = Text
@@ -112,11 +113,33 @@ pub State is saved_state.Stored {
       state_rules.confirmed_reports_agree(before, after),
     )
     proved require kept_agreement
+
+    // A start has no rows before, and may find any after.
+    has_rows_before = before.editions.size() > 0 or before.reports.size() > 0
+    are_valid = has_rows_before or validity.check_all(after)
+    checks.guard_rule("the saved rows are valid", are_valid)
+    proved require if validity.holds(before) and checks.have_passed() { validity.holds(after) }
   }
 }
 
 // ## Lookups
 // Each uses an index, and claims to give what reading every row would.
+
+pub fn State.game_has_editions(self, game_id: Str) -> Bool {
+  claim result == any id: Text {
+    @editions.row(id) is some(edition) and edition.game_id == game_id
+  }
+
+  @editions.count_by(it => it.game, game_id) > 0
+}
+
+pub fn State.build_has_reports(self, build: BuildNumber) -> Bool {
+  claim result == any id: Text {
+    @reports.row(id) is some(saved) and saved.finding.build == build
+  }
+
+  @reports.count_by(it => it.build, build) > 0
+}
 
 pub fn State.edition_has_reports(self, edition_id: Str) -> Bool {
   claim result == any id: Text {

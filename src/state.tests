@@ -227,3 +227,18 @@ test "an edition is never confirmed both good and bad on one build" {
 
   expect reopening_first == allowed
 }
+
+test "a new release accepts valid rows, and no others" {
+  var found = sample_state()
+  expect validity.check_all(found)
+
+  match each(0..5) {
+    0 => found.games.remove("moss")
+    1 => found.editions.remove("moss")
+    2 => found.builds.remove(5)
+    3 => force_verdict(edit found, "waiting", "ann", :rejected)
+    else => force_verdict(edit found, "contrary", "bo", :confirmed)
+  }
+
+  expect not validity.check_all(found)
+}

@@ -36,7 +36,7 @@ pub fn editions_have_games(before: State, after: State) -> Bool {
   editions.all_new_values(before.editions, it => it.game_id, id => games.has(id))
     and games.all_changes(
       before.games,
-      (id, _, _) => games.has(id) or editions.count_by(it => it.game, id) == 0,
+      (id, _, _) => games.has(id) or not after.game_has_editions(id),
     )
 }
 
@@ -73,7 +73,7 @@ pub fn reports_have_editions_and_builds(before: State, after: State) -> Bool {
     )
     and builds.all_changes(
       before.builds,
-      (number, _, _) => builds.has(number) or reports.count_by(it => it.build, number) == 0,
+      (number, _, _) => builds.has(number) or not after.build_has_reports(number),
     )
 }
 

@@ -1,0 +1,65 @@
+// What's always true of the saved rows. The invariants in state.stet read only what changed, and
+// through indexes. This goes by every row, and uses no index.
+import ./report { Report }
+import ./state { State }
+
+pub spec fn holds(db: State) -> Bool {
+  lists_every_game(db) and every id: Text {
+    if db.reports.row(id) is some(saved) {
+      is_about_what_is_listed(db, saved) and has_no_own_verdict(saved) and has_no_rival(db, saved)
+    }
+  }
+}
+
+pub proof fn holds_at_first() { claim holds(State {}) }
+
+spec fn lists_every_game(db: State) -> Bool {
+  every id: Text {
+    if db.editions.row(id) is some(edition) { db.games.row(edition.game_id) is not none }
+  }
+}
+
+spec fn is_about_what_is_listed(db: State, saved: Report) -> Bool {
+  db.editions.row(saved.finding.edition_id) is not none
+    and db.builds.row(saved.finding.build) is not none
+}
+
+spec fn has_no_own_verdict(saved: Report) -> Bool {
+  every verdict in saved.verdicts { verdict.tester_id != saved.finding.reporter_id }
+}
+
+// No edition is confirmed both good and bad on one build.
+spec fn has_no_rival(db: State, saved: Report) -> Bool {
+  every other_id: Text {
+    if db.reports.row(other_id) is some(other)
+        and saved.standing() is :confirmed
+        and other.standing() is :confirmed
+        and other.finding.edition_id == saved.finding.edition_id
+        and other.finding.build == saved.finding.build {
+      other.finding.outcome == saved.finding.outcome
+    }
+  }
+}
+
+// A new release runs this on the rows that it finds, and doesn't start unless they pass.
+pub fn check_all(db: State) -> Bool {
+  claim if result { holds(db) }
+
+  for row in db.editions.all() {
+    if not db.games.has(row.value().game_id) { return false }
+  }
+
+  for row in db.reports.all() {
+    if not check_report(db, row.value()) { return false }
+  }
+
+  true
+}
+
+fn check_report(db: State, saved: Report) -> Bool {
+  finding = saved.finding
+  db.editions.has(finding.edition_id)
+    and db.builds.has(finding.build)
+    and saved.verdicts.all(verdict => verdict.tester_id != finding.reporter_id)
+    and not (saved.is_confirmed() and db.contradicts(finding))
+}
