@@ -4,6 +4,7 @@
 - **What if two testers confirm opposite results on one build?** The brief doesn't say. Here the second confirmation is refused until the first report is reopened, so a build is never both good and bad.
 - **What if a game breaks, works again, and breaks again?** Here only its last confirmed good build counts, so only the latest break is narrowed down.
 - **Is a game that boots but plays badly "working"?** The brief only asks whether it ran, so a report says that it runs or that it doesn't, and the details go in its note.
+- **What if a tester reopens a rejected report that its player has since made again?** The brief doesn't say. Here that's refused until the later one is rejected or withdrawn. An earlier release allowed it, and any pair that it saved stays until a tester rejects one.
 - **Should one person be kept from having two accounts?** "Their own report" means their own account's. The author has to choose testers whom they trust.
 
 ## Rules that always hold
@@ -25,6 +26,8 @@ Who may do what. Each kind of person may also do all that's listed above them.
 - Nobody reports in someone else's name, and a report can't be edited, so a verdict is always about what the tester read.
 - A report's verdicts are only ever added to, and a confirmed report can't be deleted.
 - An edition is never confirmed both to run and not to run on the same build.
+- A player has at most one report on an edition and a build that's waiting or confirmed, whether it was just made or was reopened.
+- A player makes no report while 50 or more of theirs are waiting. Reopening can take them past 50, since otherwise a player could keep a wrong verdict from being undone.
 - A report is always about an edition and a build that are listed.
 - Once an edition has reports, it stays the same game, region and revision.
 - Only the author changes the lists of games, editions and builds.
@@ -36,7 +39,7 @@ Who may do what. Each kind of person may also do all that's listed above them.
 - The suggestion is the middle one of the available builds between those two, or the later of the middle two. A report that's waiting doesn't move it.
 - An unavailable build is still a suspect, and can still be reported on.
 - Rejecting or reopening a report takes a reason. A reopened report waits for a verdict again.
-- A player can't report again on an edition and a build unless their earlier report was rejected or withdrawn, nor report at all while 50 of theirs are waiting.
+- A player may report again on an edition and a build once their earlier report is rejected or withdrawn.
 - A verdict stands if its tester later loses that role or is disabled.
 - Two games can't share a title, nor two editions of a game a region and a revision, whatever their capitals.
 - An edition's title and serial can always be corrected. An edition or a build that has reports can't be deleted. A game goes with its last edition.

@@ -52,7 +52,8 @@ table when_one_may(action: ReportAction, standing: Standing) -> Str? {
   _                                | _                      => none
 }
 
-// The page offers just these, so it offers only what the server would allow.
+// The page offers just these. A verdict may still be refused because of another report, and is
+// offered so that the tester is told why.
 pub fn allowed_actions(user: User?, saved: Report) -> List<ReportAction> {
   actor = reading(user else return [])
   ReportAction.all.filter(action => refusal(actor, saved, action) is none)

@@ -36,6 +36,13 @@ pub fn Report.standing(self) -> Standing {
 
 pub fn Report.is_confirmed(self) -> Bool { @standing() is :confirmed }
 
+// A report is active if it counts, or may come to count without being reopened.
+pub fn Report.is_active(self) -> Bool { @standing() is :waiting | :confirmed }
+
+// A player can't make a report while this many of theirs are waiting. That keeps one account from
+// burying the testers. A reopening isn't limited, or a player could block it by filling their share.
+pub const max_waiting = 50
+
 pub data ReportIndexes {
   edition: store.Index<Text>,
   build: store.Index<BuildNumber>,
@@ -45,6 +52,8 @@ pub data ReportIndexes {
   waiting: store.Index<Text>,                        // by reporter
   confirmed_good: store.Index<(Text, BuildNumber)>,  // by edition and build
   confirmed_bad: store.Index<(Text, BuildNumber)>,
+
+  active: store.Index<(Text, Text, BuildNumber)>,  // by reporter, edition and build
 }
 
 pub ReportIndexes is store.Indexes<Text, Report> {
@@ -53,6 +62,7 @@ pub ReportIndexes is store.Indexes<Text, Report> {
     @edition.add(edition_id)
     @build.add(build)
     @reporter.add(reporter_id)
+    if report.is_active() { @active.add((reporter_id, edition_id, build)) }
     match (report.standing(), outcome) {
       (:waiting, _) => @waiting.add(reporter_id)
       (:confirmed, :good) => @confirmed_good.add((edition_id, build))

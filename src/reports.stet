@@ -4,15 +4,12 @@ import server/backend { Tx }
 import ./access
 import ./catalog
 import ./games { ListedEdition }
-import ./report { Finding, Report }
+import ./report { Finding, Report, max_waiting }
 import ./state { State }
 
 pub type BuildNumber = catalog.BuildNumber
 pub type Outcome = report.Outcome
 pub type Note = report.Note
-
-// This keeps one account from burying the testers.
-const max_waiting = 50
 
 // This takes the edition as the player saw it, since the author may have corrected it meanwhile.
 export mutation add(
@@ -30,25 +27,18 @@ export mutation add(
   }
 
   finding = Finding { reporter_id: tx.user_id, edition_id, build, outcome, note, at: tx.now }
-  check_is_first(db, finding)
-  if db.reports.count_by(it => it.waiting, tx.user_id) >= max_waiting {
+  if db.count_active(finding) > 0 {
+    fail calls.invalid(
+      "You've already reported on this edition with build {build}.",
+      field: "build",
+    )
+  }
+
+  if db.count_waiting(tx.user_id) >= max_waiting {
     fail calls.invalid("You have {max_waiting} reports waiting. Let the testers catch up first.")
   }
 
   db.reports.insert(tx.new_id(), Report { finding })
-}
-
-// A player whose report was rejected may try again.
-fn check_is_first(db: State, finding: Finding) {
-  for other in db.reports_on(finding.edition_id) {
-    if other.standing() is :rejected { continue }
-    if other.finding.reporter_id == finding.reporter_id and other.finding.build == finding.build {
-      fail calls.invalid(
-        "You've already reported on this edition with build {finding.build}.",
-        field: "build",
-      )
-    }
-  }
 }
 
 export mutation withdraw(edit db: State, edit tx: Tx, id: Text) {

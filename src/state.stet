@@ -87,10 +87,24 @@ pub State is saved_state.Stored {
     )
     proved require kept_reports
 
+    // This isn't an invariant, since an earlier release may have saved such a pair.
+    kept_single = tx.keeps_rule(
+      "a player has one active report on an edition and a build",
+      state_rules.reports_are_not_repeated(before, after),
+    )
+    proved require kept_single
+
+    kept_limit = tx.keeps_rule(
+      "a player makes no report while too many of theirs are waiting",
+      state_rules.new_reports_are_within_limit(before, after),
+    )
+    proved require kept_limit
+
     // Only the tests that break a rule on purpose skip their proofs.
     if not tx.skips_proof {
       proved require state_rules.is_one_change(before, after)
       proved require state_rules.no_report_changes_edition(before, after)
+      proved require if validity.has_no_repeats(before) { validity.has_no_repeats(after) }
     }
   }
 
@@ -161,6 +175,28 @@ pub fn State.reports_on(self, edition_id: Str) -> List<Report> {
   }
 
   @reports.all_with_key(it => it.edition, edition_id).values()
+}
+
+// How many reports by the same player, on the same edition and build, are waiting or confirmed.
+pub fn State.count_active(self, finding: Finding) -> Int {
+  claim (result > 0) == any id: Text {
+    @reports.row(id) is some(other) and validity.repeats(other, finding)
+  }
+
+  @reports.count_by(it => it.active, (finding.reporter_id, finding.edition_id, finding.build))
+}
+
+pub fn State.count_waiting(self, reporter_id: Str) -> Int {
+  spec counted = @reports.rows_with(it => it.waiting, reporter_id)
+  claim result == min(counted.size(), 1 << 50)
+  claim every id: Text {
+    (counted.get(id) is not none)
+      == (@reports.row(id) is some(saved)
+        and saved.finding.reporter_id == reporter_id
+        and saved.standing() is :waiting)
+  }
+
+  @reports.count_by(it => it.waiting, reporter_id)
 }
 
 // Whether a confirmed report on the same edition and build has the opposite outcome.

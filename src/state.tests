@@ -161,6 +161,53 @@ test "a report is only withdrawn while it waits, or deleted once it's rejected" 
     == allowed_if(role is :author, rule)
 }
 
+test "a player has one active report on an edition and a build" {
+  rule = "a player has one active report on an edition and a build"
+  (build, outcome) = (each(1, 2, 3, 4), each(Outcome.all))
+  expect ruling("ann", :player, db => db.reports.put("new", report_by("ann", build, outcome)))
+    == allowed_if(build >= 3, rule)
+  expect ruling(
+    "ann",
+    :player,
+    db => db.reports.put("new", report_by("ann", build, outcome, "japan")),
+  ) == allowed
+  expect ruling("bo", :player, db => db.reports.put("new", report_by("bo", build, outcome)))
+    == allowed
+
+  (again, revived) = (each(Standing.all), each(Standing.all))
+  var before = sample_state()
+  before.reports.put("again", with_verdict(report_by("ann", 3), "tess", again))
+  expect ruling_on(before, "bo", :tester, db => force_verdict(edit db, "rejected", "bo", revived))
+    == allowed_if(again is :rejected or revived is :rejected, rule)
+}
+
+test "a pair of active reports that an earlier release saved can still be given verdicts" {
+  var before = sample_state()
+  before.reports.put("again", with_verdict(report_by("ann", 2), "tess", each(:waiting, :confirmed)))
+  expect validity.check_all(before)
+  standing = each(Standing.all)
+  expect ruling_on(before, "bo", :tester, db => force_verdict(edit db, "again", "bo", standing))
+    == allowed
+}
+
+test "a player makes no report while 50 of theirs are waiting, but a tester may reopen one" {
+  rule = "a player makes no report while too many of theirs are waiting"
+  var before = sample_state()
+  waiting = each(49, 50, 51)  // The sample has one already.
+  for number in 101..100 + waiting {
+    before.builds.insert(number, Build { changes: "" })
+    before.reports.insert("{number}", report_by("ann", number))
+  }
+
+  expect ruling_on(before, "ann", :player, db => db.reports.put("new", report_by("ann", 4)))
+    == allowed_if(waiting < 50, rule)
+  expect ruling_on(before, "cy", :player, db => db.reports.put("new", report_by("cy", 4)))
+    == allowed
+  id = each("confirmed", "rejected")
+  expect ruling_on(before, "bo", :tester, db => force_verdict(edit db, id, "bo", :waiting))
+    == allowed
+}
+
 test "nobody gives a verdict on their own report" {
   rule = "nobody gives a verdict on their own report"
   (role, standing, signed_as) = (each(Role.all), each(Standing.all), each("ann", "tess"))

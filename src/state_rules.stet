@@ -2,6 +2,7 @@
 // and reads only the rows that changed. A weaker rule would be proved for every change too, so each
 // rule about a change claims what it's there to prevent, of all the rows and not just those.
 import ./catalog { BuildNumber, Edition }
+import ./report { max_waiting }
 import ./state { State }
 
 // `all_changes` only sees the edits of one change. `State.rules` proves that it's always given one.
@@ -115,6 +116,22 @@ pub fn removals_are_allowed(before: State, after: State, user_id: Str, is_author
       :rejected => is_author
       :confirmed => false
     }
+  })
+}
+
+// This tests a report as it's made, and as it's reopened after a rejection.
+pub fn reports_are_not_repeated(before: State, after: State) -> Bool {
+  after.reports.all_changes(before.reports, (_, old_report, new_report) => {
+    now = new_report else return true
+    if old_report?.is_active() == true or not now.is_active() { return true }
+    after.count_active(now.finding) <= 1
+  })
+}
+
+pub fn new_reports_are_within_limit(before: State, after: State) -> Bool {
+  after.reports.all_changes(before.reports, (_, old_report, new_report) => {
+    (none, some(added)) = (old_report, new_report) else return true
+    after.count_waiting(added.finding.reporter_id) <= max_waiting
   })
 }
 

@@ -1,6 +1,6 @@
 // What's always true of the saved rows. The invariants in state.stet read only what changed, and
 // through indexes. This goes by every row, and uses no index.
-import ./report { Report }
+import ./report { Finding, Report }
 import ./state { State }
 
 pub spec fn holds(db: State) -> Bool {
@@ -11,7 +11,28 @@ pub spec fn holds(db: State) -> Bool {
   }
 }
 
-pub proof fn holds_at_first() { claim holds(State {}) }
+// This is apart from `holds`, since a new release doesn't ask it of the rows that it finds.
+pub spec fn has_no_repeats(db: State) -> Bool {
+  every id: Text {
+    every other_id: Text {
+      if db.reports.row(id) is some(saved)
+          and saved.standing() is not :rejected
+          and db.reports.row(other_id) is some(other)
+          and repeats(other, saved.finding) {
+        id == other_id
+      }
+    }
+  }
+}
+
+pub spec fn repeats(saved: Report, finding: Finding) -> Bool {
+  saved.standing() is not :rejected
+    and saved.finding.reporter_id == finding.reporter_id
+    and saved.finding.edition_id == finding.edition_id
+    and saved.finding.build == finding.build
+}
+
+pub proof fn holds_at_first() { claim holds(State {}) and has_no_repeats(State {}) }
 
 spec fn lists_every_game(db: State) -> Bool {
   every id: Text {

@@ -31,6 +31,12 @@ export mutation reject(edit db: State, edit tx: Tx, seen: Seen<ReportVersion>, r
 
 export mutation reopen(edit db: State, edit tx: Tx, seen: Seen<ReportVersion>, reason: Reason) {
   saved = report_as_seen(db, tx, seen, :reopen)
+  if saved.standing() is :rejected and db.count_active(saved.finding) > 0 {
+    fail calls.invalid(
+      "This player has another report on this build. A tester has to reject that one first."
+    )
+  }
+
   add_verdict(edit db, tx, seen.value.id, saved, :waiting, reason)
 }
 

@@ -115,6 +115,54 @@ test "a demoted tester's verdicts stand, and they can give no more" {
   })
 }
 
+test "a rejected report isn't reopened while its player has another on that build" {
+  play(() => {
+    (usa, ann, author) = (star_courier(), joined("ann"), signed_in("author"))
+    attempt(author, reported(ann, usa, 1, :good), :reject)
+    second = reported(ann, usa, 1, each(:good, :bad))
+    is_confirmed = each(false, true)
+    if is_confirmed { attempt(author, second, :confirm) }
+    first = copy reports_on(usa)[1]
+    expect attempt(author, first, :reopen) fails e
+      and e.message
+        == "This player has another report on this build. A tester has to reject that one first."
+
+    if is_confirmed { attempt(author, reports_on(usa)[0], :reopen) }
+    attempt(author, reports_on(usa)[0], :reject)
+    attempt(author, first, :reopen)
+    expect reports_on(usa).map(it => it.standing) == [:rejected, :waiting]
+  })
+}
+
+test "if a report is reopened just as its player makes it again, only one of them succeeds" {
+  play(() => {
+    (usa, ann, author) = (star_courier(), joined("ann"), signed_in("author"))
+    attempt(author, reported(ann, usa, 1, :good), :reject)
+    clients = [ann, author]
+    requests = [
+      reporting(usa, 1, :good),
+      Server.verdicts.reopen(as_seen(reports_on(usa)[0]), "It may be."),
+    ]
+    simulate(only: [], () => {
+      replies = tasks.map_index(2, i => clients[i].post_call(requests[i]))
+      expect replies[0].contains("You've already reported")
+        != replies[1].contains("has another report")
+      expect reports_on(usa).count(it => it.standing is :waiting) == 1
+    })
+  })
+}
+
+test "a player can't keep a verdict from being reopened by having 50 reports waiting" {
+  play(() => {
+    (usa, ann, author) = (star_courier(52), joined("ann"), signed_in("author"))
+    attempt(author, reported(ann, usa, 52, :good), each(:confirm, :reject))
+    for build in 1..=50 { ann.send(reporting(usa, build, :good)) }
+    attempt(author, reports_on(usa)[0], :reopen)
+    expect author.send(Server.account.viewer()).reports_to_review == 51
+    expect ann.send(reporting(usa, 51, :good)) fails e and e.message.contains("50 reports waiting")
+  })
+}
+
 test "a player can have 50 reports waiting, and may make a rejected one again" {
   play(() => {
     (usa, ann) = (star_courier(51), joined("ann"))
