@@ -1,4 +1,5 @@
 // Works out an edition's status from its confirmed reports, and which build to try next.
+import ../share/status { Status }
 import ./catalog { BuildNumber }
 import ./report { Outcome }
 import ./state { State }
@@ -54,11 +55,8 @@ spec fn is_available(db: State, build: BuildNumber) -> Bool {
   db.builds.row(build) is some(listed) and listed.is_available
 }
 
-// ## The code
-
-pub fn assess(db: State, edition_id: Str) -> Assessment {
-  // The status is just what this edition's confirmed reports make it, so no other report counts.
-  claim match result {
+pub spec fn is_assessment(db: State, edition_id: Str, assessment: Assessment) -> Bool {
+  match assessment {
     :untested => is_never(db, edition_id, :good) and is_never(db, edition_id, :bad)
     :not_working(bad) => is_never(db, edition_id, :good) and is_last(db, edition_id, bad, :bad)
     :working(good) => is_last(db, edition_id, good, :good) and every later: Int {
@@ -66,6 +64,40 @@ pub fn assess(db: State, edition_id: Str) -> Assessment {
     }
     :regressed(found) => is_break(db, edition_id, found.last_good, found.first_bad)
   }
+}
+
+pub spec fn has_status(db: State, edition_id: Str, status: Status) -> Bool {
+  has_run = not is_never(db, edition_id, :good)
+  has_broken = any good: Int {
+    is_last(db, edition_id, good, :good)
+      and any bad: Int { bad > good and is_confirmed(db, edition_id, bad, :bad) }
+  }
+
+  match status {
+    :untested => not has_run and is_never(db, edition_id, :bad)
+    :not_working => not has_run and not is_never(db, edition_id, :bad)
+    :working => has_run and not has_broken
+    :regressed => has_broken
+  }
+}
+
+// A suggestion is available, and lies strictly between the last confirmed good build and the first
+// bad one after it. There is one whenever there can be.
+pub spec fn is_suggestion(db: State, edition_id: Str, suggested: BuildNumber?) -> Bool {
+  if suggested is some(build) {
+    is_available(db, build) and is_inside_break(db, edition_id, build)
+  } else {
+    every build: BuildNumber {
+      not (is_available(db, build) and is_inside_break(db, edition_id, build))
+    }
+  }
+}
+
+// ## The code
+
+pub fn assess(db: State, edition_id: Str) -> Assessment {
+  // The status is just what this edition's confirmed reports make it, so no other report counts.
+  claim is_assessment(db, edition_id, result)
 
   bad_builds = confirmed_builds(db, edition_id, :bad)
   last_good = confirmed_builds(db, edition_id, :good).max() else {
@@ -81,18 +113,7 @@ pub data Advice { next: BuildNumber, tries_left: Int }
 
 // This reads every build in between, so a long list only asks it for the rows that are shown.
 pub fn advise(db: State, edition_id: Str) -> Advice? {
-  // A suggestion lies strictly between the last confirmed good build and the first bad one after
-  // it.
-  claim if result is some(advice) {
-    is_available(db, advice.next) and is_inside_break(db, edition_id, advice.next)
-  }
-
-  // There is one whenever there can be.
-  claim if result is none {
-    every build: BuildNumber {
-      not (is_available(db, build) and is_inside_break(db, edition_id, build))
-    }
-  }
+  claim is_suggestion(db, edition_id, result?.next)
 
   // Nobody is sent to try a build whose result is already settled.
   claim if result is some(advice) {

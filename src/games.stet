@@ -43,6 +43,11 @@ pub fn title_of(db: State, edition: Edition) -> Title {
 pub data GameEditions { this: ListedEdition, all: List<EditionRow> }
 
 export query edition(_user: User?, db: State, id: Text) -> GameEditions by anyone {
+  claim succeeds == db.editions.has(id)
+  claim if succeeds {
+    result.this.id == id and every row in result.all { compatibility.is_true_row(db, row) }
+  }
+
   game_id = saved_edition(db, id).game_id
   var all = db.editions
     .all_with_key(it => it.game, game_id)

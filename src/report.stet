@@ -40,7 +40,8 @@ pub fn Report.is_confirmed(self) -> Bool { @standing() is :confirmed }
 pub fn Report.is_active(self) -> Bool { @standing() is :waiting | :confirmed }
 
 // A player can't make a report while this many of theirs are waiting. That keeps one account from
-// burying the testers. A reopening isn't limited, or a player could block it by filling their share.
+// burying the testers. A reopening isn't limited, or a player could block it by filling their
+// share.
 pub const max_waiting = 50
 
 pub data ReportIndexes {
