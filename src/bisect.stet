@@ -15,7 +15,7 @@ pub type Assessment =
 // ## The brief's words
 // These are only for the claims. They go by all the saved rows, and share no index with the code.
 
-spec fn is_confirmed(db: State, edition_id: Str, build: Int, outcome: Outcome) -> Bool {
+pub spec fn is_confirmed(db: State, edition_id: Str, build: Int, outcome: Outcome) -> Bool {
   any id: Text {
     db.reports.row(id) is some(saved)
       and saved.finding.edition_id == edition_id
@@ -93,6 +93,16 @@ pub spec fn is_suggestion(db: State, edition_id: Str, suggested: BuildNumber?) -
   }
 }
 
+// Whether the edition is broken now, and was confirmed good on the listed build just before this
+// one.
+pub spec fn is_culprit(db: State, edition_id: Str, build: Int) -> Bool {
+  any good: Int {
+    is_break(db, edition_id, good, build) and every between: BuildNumber {
+      if good < between < build { db.builds.row(between) is none }
+    }
+  }
+}
+
 // ## The code
 
 pub fn assess(db: State, edition_id: Str) -> Assessment {
@@ -123,6 +133,32 @@ pub fn advise(db: State, edition_id: Str) -> Advice? {
   :regressed(found) = assess(db, edition_id) else return none
   candidates = available_between(db, found.last_good, found.first_bad)
   Advice { next: try candidates.get(candidates.size / 2), tries_left: most_tries(candidates.size) }
+}
+
+// The one build that broke this edition, once no other is a suspect.
+pub fn culprit(db: State, edition_id: Str) -> BuildNumber? {
+  claim every build: BuildNumber { (result == some(build)) == is_culprit(db, edition_id, build) }
+
+  // No build is blamed if the edition has been seen to run on it or since, or if there's still
+  // another to try.
+  claim if result is some(blamed) {
+    is_suggestion(db, edition_id, none) and every later: Int {
+      if later >= blamed { not is_confirmed(db, edition_id, later, :good) }
+    }
+  }
+
+  :regressed(found) = assess(db, edition_id) else return none
+  if first_build_after(db, found.last_good) is some(next) and next < found.first_bad { return none }
+  found.first_bad
+}
+
+fn first_build_after(db: State, low: BuildNumber) -> BuildNumber? {
+  claim if result is some(next) { next > low and db.builds.row(next) is not none }
+  claim every build: BuildNumber {
+    if build > low and db.builds.row(build) is not none { result is some(next) and next <= build }
+  }
+
+  db.builds.all().after(low).limit(1).keys().first()
 }
 
 pub fn confirmed_builds(db: State, edition_id: Str, outcome: Outcome) -> List<BuildNumber> {

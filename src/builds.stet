@@ -7,6 +7,7 @@ import ./catalog { Build }
 import ./regressions { BrokenEdition }
 import ./searching
 import ./state { State }
+import ./validity
 
 pub type BuildNumber = catalog.BuildNumber
 pub type Changes = catalog.Changes
@@ -39,6 +40,11 @@ pub fn listed(db: State, number: BuildNumber) -> ListedBuild {
 }
 
 export query list(_user: User?, db: State, query: Query) -> ServerPage<BuildRow> by anyone {
+  claim if validity.holds(db) { succeeds }
+  claim if succeeds {
+    every row in result.rows { regressions.are_broken_by(db, row.build.number, row.broke) }
+  }
+
   words = searching.words_of(query)
   var found = db.builds.all()
     .map(row => ListedBuild { number: row.key(), details: BuildDetails(row.value()) })

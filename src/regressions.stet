@@ -7,6 +7,7 @@ import ./games { ListedEdition }
 import ./paging { Page }
 import ./report { Outcome }
 import ./state { State }
+import ./validity
 
 // The counts are of the listed builds on each side of it, up to the confirmed ones.
 pub data Suggestion {
@@ -23,6 +24,22 @@ pub data Hunt {
   suspect_count: Size,
   suspects: List<ListedBuild>,
   suggestion: Suggestion?,
+  culprit: BuildNumber?,
+}
+
+// Whether this is the edition's own break, with the build to try or to blame, and just its
+// suspects.
+spec fn is_true_hunt(db: State, edition_id: Str, hunt: Hunt) -> Bool {
+  Regression { last_good, first_bad } = hunt.regression
+  bisect.is_assessment(db, edition_id, :regressed(hunt.regression))
+    and bisect.is_suggestion(db, edition_id, hunt.suggestion?.build.number)
+    and every build: BuildNumber {
+      (hunt.culprit == some(build)) == bisect.is_culprit(db, edition_id, build)
+    }
+    and (hunt.suspects.is_empty() or every build: BuildNumber {
+      hunt.suspects.any(it => it.number == build)
+        == (last_good < build <= first_bad and db.builds.row(build) is not none)
+    })
 }
 
 const max_suspects_listed = 32
@@ -36,6 +53,9 @@ fn count_suspects(db: State, regression: Regression) -> Size {
 }
 
 fn hunt_for(db: State, edition_id: Str, regression: Regression) -> Hunt {
+  proved require bisect.is_assessment(db, edition_id, :regressed(regression))
+  claim succeeds and result.regression == regression and is_true_hunt(db, edition_id, result)
+
   numbers = suspects_of(db, regression)
   suggestion = bisect.advise(db, edition_id).map(advice => Suggestion {
     build: builds.listed(db, advice.next),
@@ -52,7 +72,8 @@ fn hunt_for(db: State, edition_id: Str, regression: Regression) -> Hunt {
     []
   }
 
-  Hunt { regression, suspect_count: numbers.size, suspects, suggestion }
+  culprit = bisect.culprit(db, edition_id)
+  Hunt { regression, suspect_count: numbers.size, suspects, suggestion, culprit }
 }
 
 pub data ConfirmedResult { key build: Int, outcome: Outcome }
@@ -61,6 +82,18 @@ pub data ConfirmedResult { key build: Int, outcome: Outcome }
 pub data Progress { edition: EditionRow, history: List<ConfirmedResult>, hunt: Hunt? }
 
 export query progress(_user: User?, db: State, edition_id: Text) -> Progress by anyone {
+  claim succeeds == db.editions.has(edition_id)
+  claim if succeeds {
+    result.edition.id == edition_id and compatibility.is_true_row(db, result.edition)
+  }
+
+  claim if succeeds {
+    (result.hunt is not none) == bisect.has_status(db, edition_id, :regressed)
+  }
+
+  claim if succeeds and result.hunt is some(shown) { is_true_hunt(db, edition_id, shown) }
+  claim if succeeds { is_true_history(db, edition_id, result.history) }
+
   edition = compatibility.row_for(db, edition_id)
   hunt = if edition.assessment is :regressed(regression) {
     some(hunt_for(db, edition_id, regression))
@@ -71,31 +104,69 @@ export query progress(_user: User?, db: State, edition_id: Text) -> Progress by 
   Progress { edition, history: history_of(db, edition_id), hunt }
 }
 
+spec fn is_true_history(db: State, edition_id: Str, history: [ConfirmedResult]) -> Bool {
+  every shown: ConfirmedResult {
+    history.has(shown) == bisect.is_confirmed(db, edition_id, shown.build, shown.outcome)
+  }
+}
+
 fn history_of(db: State, edition_id: Str) -> List<ConfirmedResult> {
-  var history = List<ConfirmedResult>()
-  for outcome in Outcome.all {
-    for build in Set.of(bisect.confirmed_builds(db, edition_id, outcome)) {
-      history.push(ConfirmedResult { build, outcome })
-    }
+  claim is_true_history(db, edition_id, result)
+
+  history = results_of(db, edition_id, :good) + results_of(db, edition_id, :bad)
+  history.sorted_by(it => it.build)
+}
+
+fn results_of(db: State, edition_id: Str, outcome: Outcome) -> List<ConfirmedResult> {
+  claim every shown: ConfirmedResult {
+    result.has(shown)
+      == (shown.outcome == outcome and bisect.is_confirmed(db, edition_id, shown.build, outcome))
   }
 
-  history.sorted_by(it => it.build)
+  var results = List<ConfirmedResult>()
+  for build in Set.of(bisect.confirmed_builds(db, edition_id, outcome)) {
+    results.push(ConfirmedResult { build, outcome })
+  }
+
+  results
 }
 
 pub data Case { edition: ListedEdition, hunt: Hunt }
 
 // The searches that have the fewest suspects come first, and those that have ended come last.
 export query list(_user: User?, db: State, page: Int) -> Page<Case> by anyone {
-  var found = List<(Text, Regression)>()
-  for id in db.editions.all().keys() {
-    if bisect.assess(db, id) is :regressed(regression) { found.push((id, regression)) }
-  }
+  claim succeeds and every shown in result.items { is_true_hunt(db, shown.edition.id, shown.hunt) }
+  claim succeeds
+    and result.total == db.editions.all().keys().count(id => bisect.has_status(db, id, :regressed))
 
+  var found = regressed_editions(db)
   found.sort_by(((_, regression)) => (has_ended(db, regression), count_suspects(db, regression)))
   paging.page_of(found, page, ((id, regression)) => Case {
     edition: games.listed(db, id),
     hunt: hunt_for(db, id, regression),
   })
+}
+
+fn regressed_editions(db: State) -> List<(Text, Regression)> {
+  claim every it in result {
+    db.editions.has(it.0) and bisect.is_assessment(db, it.0, :regressed(it.1))
+  }
+
+  claim result.size == db.editions.all().keys().count(id => bisect.has_status(db, id, :regressed))
+
+  var found = List<(Text, Regression)>()
+  ids = db.editions.all().keys()
+  for at, id in ids {
+    invariant every it in found {
+      db.editions.has(it.0) and bisect.is_assessment(db, it.0, :regressed(it.1))
+    }
+
+    invariant found.size == ids[..at].count(other => bisect.has_status(db, other, :regressed))
+
+    if bisect.assess(db, id) is :regressed(regression) { found.push((id, regression)) }
+  }
+
+  found
 }
 
 fn has_ended(db: State, regression: Regression) -> Bool {
@@ -108,21 +179,38 @@ fn has_ended(db: State, regression: Regression) -> Bool {
 
 pub data BrokenEdition { key id: Text, name: Text }
 
+pub spec fn are_broken_by(db: State, build: BuildNumber, editions: [BrokenEdition]) -> Bool {
+  every id: Text {
+    editions.any(it => it.id == id) == bisect.is_culprit(db, id, build)
+  }
+}
+
 // The editions that are broken now, and for which this build is the only suspect.
 pub fn broken_by(db: State, build: BuildNumber) -> List<BrokenEdition> {
-  reported = db.reports
-    .all_with_key(it => it.build, build)
-    .values()
-    .filter(saved => saved.finding.outcome is :bad)
+  claim if succeeds { are_broken_by(db, build, result) }
+  claim if validity.holds(db) { succeeds }
+
   var broken = List<BrokenEdition>()
-  for id in Set.of(reported.map(saved => saved.finding.edition_id)) {
-    row = compatibility.row_for(db, id)
-    if row.assessment is :regressed(regression)
-        and regression.first_bad == build
-        and count_suspects(db, regression) == 1 {
+  ids = Set.of(editions_confirmed_bad(db, build))
+  for id in ids {
+    invariant every done: Text {
+      broken.any(it => it.id == done)
+        == (ids.has(done) and not _rest.has(done) and bisect.is_culprit(db, done, build))
+    }
+
+    if bisect.culprit(db, id) == some(build) {
+      row = compatibility.row_for(db, id)
       broken.push(BrokenEdition { id, name: "{row.title} ({row.edition})" })
     }
   }
 
   broken
+}
+
+fn editions_confirmed_bad(db: State, build: BuildNumber) -> List<Text> {
+  claim every id: Text { result.has(id) == bisect.is_confirmed(db, id, build, :bad) }
+
+  db.reports_on_build(build)
+    .filter(saved => saved.is_confirmed() and saved.finding.outcome is :bad)
+    .map(saved => saved.finding.edition_id)
 }

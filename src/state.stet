@@ -177,6 +177,18 @@ pub fn State.reports_on(self, edition_id: Str) -> List<Report> {
   @reports.all_with_key(it => it.edition, edition_id).values()
 }
 
+pub fn State.reports_on_build(self, build: BuildNumber) -> List<Report> {
+  claim every saved in result {
+    saved.finding.build == build and any id: Text { @reports.row(id) == some(saved) }
+  }
+
+  claim every id: Text {
+    if @reports.row(id) is some(saved) and saved.finding.build == build { result.has(saved) }
+  }
+
+  @reports.all_with_key(it => it.build, build).values()
+}
+
 // How many reports by the same player, on the same edition and build, are waiting or confirmed.
 pub fn State.count_active(self, finding: Finding) -> Int {
   claim (result > 0) == any id: Text {

@@ -30,8 +30,8 @@ fn suggested_build(hunt: Hunt) -> Int? { hunt.suggestion?.build.number }
 
 fn headline(hunt: Hunt) -> Text {
   if suggested_build(hunt) is some(next) { return "Try build {next} next" }
-  if hunt.suspect_count == 1 {
-    "Build {hunt.regression.first_bad} broke it"
+  if hunt.culprit is some(build) {
+    "Build {build} broke it"
   } else {
     "One of {hunt.suspect_count} builds broke it"
   }
@@ -39,7 +39,7 @@ fn headline(hunt: Hunt) -> Text {
 
 fn advice(hunt: Hunt) -> Text {
   next = hunt.suggestion else {
-    if hunt.suspect_count > 1 {
+    if hunt.culprit is none {
       return "It can't be narrowed further, since no build in between is available."
     }
 
@@ -55,7 +55,7 @@ fn advice(hunt: Hunt) -> Text {
 view Track(hunt: Hunt) {
   <ol
     class="track"
-    class.is-solved={hunt.suspect_count == 1}
+    class.is-solved={hunt.culprit is not none}
     aria-label="From the last good build to the first bad one"
   >
     <Stop kind="good" label="Last good" build={hunt.regression.last_good}>
