@@ -17,15 +17,22 @@ pub fn changing(tx: Tx) -> Actor { Actor { id: tx.user_id, rank: tx.role } }
 
 pub type ReportAction = confirm | reject | reopen | withdraw | delete
 
+// NOTES.md's table, for the claims. The rules would all hold if everything were refused, so this
+// says just when something isn't.
+pub spec fn is_entitled(user_id: Str, rank: Int, saved: Report, action: ReportAction) -> Bool {
+  is_own = saved.finding.reporter_id == user_id
+  may_judge = rank >= Role.tester.rank() and not is_own
+  match action {
+    :confirm | :reject => may_judge and saved.standing() is :waiting
+    :reopen => may_judge and saved.standing() is not :waiting
+    :withdraw => is_own and saved.standing() is :waiting
+    :delete => rank >= Role.author.rank() and saved.standing() is :rejected
+  }
+}
+
 // Returns why they may not do this to the report, or none if they may.
 fn refusal(actor: Actor, saved: Report, action: ReportAction) -> Str? {
-  // The rules would all hold if every verdict were refused, so this says just when one isn't.
-  claim if action is :confirm | :reject {
-    (result is none)
-      == (actor.rank >= Role.tester.rank()
-        and actor.id != saved.finding.reporter_id
-        and saved.standing() is :waiting)
-  }
+  claim (result is none) == is_entitled(actor.id, actor.rank, saved, action)
 
   is_own = saved.finding.reporter_id == actor.id
   if who_may(action, is_own, may_review(actor.rank), may_curate(actor.rank)) is some(reason) {

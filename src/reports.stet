@@ -6,6 +6,7 @@ import ./catalog
 import ./games { ListedEdition }
 import ./report { Finding, Report, max_waiting }
 import ./state { State }
+import ./validity
 
 pub type BuildNumber = catalog.BuildNumber
 pub type Outcome = report.Outcome
@@ -20,6 +21,24 @@ export mutation add(
   outcome: Outcome,
   note: Note,
 ) {
+  spec is_current =
+    games.listed(old db, edition.value.id) returns listed and listed == edition.value
+  spec is_new = not validity.has_active_report(old db, (old tx).user_id, edition.value.id, build)
+  claim succeeds
+    == (is_current
+      and (old db).builds.has(build)
+      and is_new
+      and (old db).count_waiting((old tx).user_id) < 50)
+  claim if succeeds {
+    any id: Text {
+      db.reports.differs_only_at((old db).reports, id)
+        and (old db).reports.row(id) is none
+        and db.reports.row(id) is some(Report { finding: saved, .. })
+        and (saved.edition_id, saved.build, saved.outcome, saved.note)
+          == (edition.value.id, build, outcome, note)
+    }
+  }
+
   edition_id = edition.value.id
   edition.check_unchanged(games.listed(db, edition_id))
   if not db.builds.has(build) {
@@ -41,13 +60,27 @@ export mutation add(
   db.reports.insert(tx.new_id(), Report { finding })
 }
 
+spec fn may_remove(db: State, tx: Tx, id: Str, action: access.ReportAction) -> Bool {
+  db.reports.row(id) is some(saved) and access.is_entitled(tx.user_id, tx.role, saved, action)
+}
+
+spec fn has_removed(before: State, after: State, id: Str) -> Bool {
+  after.reports.differs_only_at(before.reports, id) and after.reports.row(id) is none
+}
+
 export mutation withdraw(edit db: State, edit tx: Tx, id: Text) {
+  claim succeeds == may_remove(old db, old tx, id, :withdraw)
+  claim if succeeds { has_removed(old db, db, id) }
+
   _ = access.report(db, access.changing(tx), id, :withdraw)
   db.reports.remove(id)
 }
 
 // This is for spam, which would otherwise stay on show.
 export mutation delete(edit db: State, edit tx: Tx, id: Text) {
+  claim succeeds == may_remove(old db, old tx, id, :delete)
+  claim if succeeds { has_removed(old db, db, id) }
+
   _ = access.report(db, access.changing(tx), id, :delete)
   db.reports.remove(id)
 }

@@ -10,6 +10,8 @@ pub table Role.rank(self) -> Int {
   :author => 5
 }
 
+claim Role.player.rank() < Role.tester.rank() < Role.author.rank()
+
 pub fn with_rank(rank: Int) -> Role {
   Role.all.filter(role => role.rank() <= rank).max_by(role => role.rank()) else :player
 }

@@ -191,9 +191,8 @@ pub fn State.reports_on_build(self, build: BuildNumber) -> List<Report> {
 
 // How many reports by the same player, on the same edition and build, are waiting or confirmed.
 pub fn State.count_active(self, finding: Finding) -> Int {
-  claim (result > 0) == any id: Text {
-    @reports.row(id) is some(other) and validity.repeats(other, finding)
-  }
+  claim (result > 0)
+    == validity.has_active_report(self, finding.reporter_id, finding.edition_id, finding.build)
 
   @reports.count_by(it => it.active, (finding.reporter_id, finding.edition_id, finding.build))
 }

@@ -1,6 +1,6 @@
 // What's always true of the saved rows. The invariants in state.stet read only what changed, and
 // through indexes. This goes by every row, and uses no index.
-import ./report { Finding, Report }
+import ./report { Report }
 import ./state { State }
 
 pub spec fn holds(db: State) -> Bool {
@@ -18,18 +18,26 @@ pub spec fn has_no_repeats(db: State) -> Bool {
       if db.reports.row(id) is some(saved)
           and saved.standing() is not :rejected
           and db.reports.row(other_id) is some(other)
-          and repeats(other, saved.finding) {
+          and is_active_on(
+            other, saved.finding.reporter_id, saved.finding.edition_id, saved.finding.build,
+          ) {
         id == other_id
       }
     }
   }
 }
 
-pub spec fn repeats(saved: Report, finding: Finding) -> Bool {
+pub spec fn has_active_report(db: State, reporter_id: Str, edition_id: Str, build: Int) -> Bool {
+  any id: Text {
+    db.reports.row(id) is some(saved) and is_active_on(saved, reporter_id, edition_id, build)
+  }
+}
+
+spec fn is_active_on(saved: Report, reporter_id: Str, edition_id: Str, build: Int) -> Bool {
   saved.standing() is not :rejected
-    and saved.finding.reporter_id == finding.reporter_id
-    and saved.finding.edition_id == finding.edition_id
-    and saved.finding.build == finding.build
+    and saved.finding.reporter_id == reporter_id
+    and saved.finding.edition_id == edition_id
+    and saved.finding.build == build
 }
 
 pub proof fn holds_at_first() { claim holds(State {}) and has_no_repeats(State {}) }

@@ -4,6 +4,7 @@ import server/backend { Tx }
 import ./access { ReportAction }
 import ./report { Report, Standing, Verdict }
 import ./state { State }
+import ./validity
 
 pub type Note = report.Note
 
@@ -13,7 +14,28 @@ pub type Reason = Text
 // A report as a tester saw it. Only its verdicts can change, and they're only added to.
 pub data ReportVersion { id: Text, verdict_count: Int }
 
+// Whether the report is as this person saw it, and they may do this to it.
+spec fn is_open_to(db: State, tx: Tx, seen: ReportVersion, action: ReportAction) -> Bool {
+  db.reports.row(seen.id) is some(saved)
+    and saved.verdicts.size == seen.verdict_count
+    and access.is_entitled(tx.user_id, tx.role, saved, action)
+}
+
+// Whether that report, and no other, has gained a verdict, which says this.
+spec fn has_gained(before: State, after: State, id: Str, standing: Standing, note: Note) -> Bool {
+  after.reports.differs_only_at(before.reports, id)
+    and after.reports.row(id) is some(saved)
+    and saved.verdicts.last() is some(verdict)
+    and verdict.standing == standing
+    and verdict.note == note
+}
+
 export mutation confirm(edit db: State, edit tx: Tx, seen: Seen<ReportVersion>, note: Note) {
+  spec is_contradicted =
+    (old db).reports.row(seen.value.id) is some(it) and (old db).contradicts(it.finding)
+  claim succeeds == (is_open_to(old db, old tx, seen.value, :confirm) and not is_contradicted)
+  claim if succeeds { has_gained(old db, db, seen.value.id, :confirmed, note) }
+
   saved = report_as_seen(db, tx, seen, :confirm)
   if db.contradicts(saved.finding) {
     fail calls.invalid(
@@ -25,11 +47,26 @@ export mutation confirm(edit db: State, edit tx: Tx, seen: Seen<ReportVersion>, 
 }
 
 export mutation reject(edit db: State, edit tx: Tx, seen: Seen<ReportVersion>, reason: Reason) {
+  claim succeeds == is_open_to(old db, old tx, seen.value, :reject)
+  claim if succeeds { has_gained(old db, db, seen.value.id, :rejected, reason) }
+
   saved = report_as_seen(db, tx, seen, :reject)
   add_verdict(edit db, tx, seen.value.id, saved, :rejected, reason)
 }
 
 export mutation reopen(edit db: State, edit tx: Tx, seen: Seen<ReportVersion>, reason: Reason) {
+  // Nothing that a player does can keep a confirmed report from being reopened.
+  spec was_made_again = (old db).reports.row(seen.value.id) is some(it)
+    and it.standing() is :rejected
+    and validity.has_active_report(
+      old db,
+      it.finding.reporter_id,
+      it.finding.edition_id,
+      it.finding.build,
+    )
+  claim succeeds == (is_open_to(old db, old tx, seen.value, :reopen) and not was_made_again)
+  claim if succeeds { has_gained(old db, db, seen.value.id, :waiting, reason) }
+
   saved = report_as_seen(db, tx, seen, :reopen)
   if saved.standing() is :rejected and db.count_active(saved.finding) > 0 {
     fail calls.invalid(
