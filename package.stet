@@ -9,6 +9,11 @@ limits src/main.stet
   may edit ($DATA or data) including $MORE_DATA
   // Otherwise a mutation could leave itself out of the proofs of the rules.
   nobody may use saved_state.Tx.skip_proof
+  // An account has its email address. Only signing in and the author's screens may look one up.
+  only src/account, src/people, src/reset, src/routes may use members.Members.get, members.Members.by_name, members.Members.any_by_name
+  only src/people may use members.Members.list, members.set_role
+  // Whoever could set someone's password or address could report or confirm in their name.
+  nobody may use members.set_password, members.set_name, members.allowed_by_app
 
 // The sites that the page may load from or send to. It checks each address against this as it runs (stet doc NEEDS, Pages).
 limits site

@@ -1,15 +1,17 @@
 import server/access_test { Customer }
-import server/scenarios { TestClient, anonymous }
+import server/scenarios { Reply, TestClient, anonymous, checkpoint }
 import server/two_worlds
-import ./account { joined, signed_in }
+import ./account { joined, mailed_code, signed_in }
 import ./builds { BuildDetails }
 import ./games { add_edition }
 import ./main { play }
 import ./people { invited }
+import ./report_lists { ListedReport }
 import ./reports { reported, reporting, reports_on, star_courier }
 import ./verdicts { as_seen, confirming }
 import ./pasting
 import ./queue
+import ./reset
 
 // This fails if a user can see or change what's another's, or use what's only for the author. It
 // finds each export by itself. What's listed here is meant for everyone.
@@ -40,6 +42,43 @@ test "only the author can tell what someone's email address is" with scenarios {
     expect bo.send(Server.pasting.add_editions("Moss Knight | USA")) fails e
       and e.kind is :forbidden
   })
+}
+
+// Above, the address is someone's who has done nothing. Here their name is on reports and a
+// verdict.
+test "a report or a verdict doesn't give away its maker's email address" with scenarios {
+  set_time_limit(5m)
+
+  // An outsider would be given Ann's password from the scene. The test above covers signing in.
+  except_sign_in: [Str] = ["POST /_calls/account/sign_in"]
+  two_worlds.run(play, worlds => {
+    (author, (bo, _), usa) = (signed_in("author"), invited("bo", :tester), star_courier())
+    bos_report = reported(bo, usa, 1, :good)
+    _ = worlds.secretly_either(
+      owner: author,
+      outsiders: [bo, anonymous()],
+      () => take_part_as("ann", author, bos_report),
+      () => take_part_as("amy", author, bos_report),
+    )
+    expect bo.send(Server.verdicts.reject(as_seen(bos_report), "No.")) fails e
+      and e.kind is :forbidden
+    expect bo.send(Server.reports.withdraw(reports_on(usa)[0].id)) fails e and e.kind is :forbidden
+    expect bo.send(confirming(reports_on(usa)[1])) fails e and e.kind is :invalid
+    bo.send(confirming(reports_on(usa)[0]))
+    expect bo.send(Server.pasting.add_editions("Moss Knight | USA")) fails e
+      and e.kind is :forbidden
+  }, except: except_sign_in)
+}
+
+// Ann becomes a tester under this mailbox, confirms a report, disputes it, and makes another.
+fn take_part_as(mailbox: Str, author: TestClient, judged: ListedReport) -> Reply {
+  since = checkpoint()
+  author.send(Server.people.invite("Ann", "{mailbox}@example.com", :tester))
+  anonymous().send(Server.reset.set_password(mailed_code(mailbox, since), "a-password"))
+  ann = signed_in(mailbox)
+  ann.send(confirming(judged))
+  ann.send(reporting(judged.edition_id, 1, :bad))
+  ann.post_call(reporting(judged.edition_id, 3, :bad))
 }
 
 // A route that's added to one of these files is taken to be the author's, unless it's excepted.

@@ -49,7 +49,9 @@ pub State is saved_state.Stored {
     is_author = tx.role >= Role.author.rank()
 
     only_own_name = names.all_changes(before.names, (member_id, _, _) => member_id == tx.user_id)
-    tx.guard_rule("only the author can set someone else's name", only_own_name or is_author)
+    kept_names =
+      tx.keeps_rule("only the author can set someone else's name", only_own_name or is_author)
+    proved require kept_names
 
     kept_catalog = tx.keeps_rule(
       "only the author changes the catalog",
