@@ -1,7 +1,7 @@
 import ./catalog { Build }
 import ./report { Finding, Report, Standing, Verdict }
 
-fn with_builds(numbers: [BuildNumber], unavailable: [BuildNumber] = []) -> State {
+pub fn with_builds(numbers: [BuildNumber], unavailable: [BuildNumber] = []) -> State {
   var db = State {}
   for number in numbers {
     db.builds.put(number, Build { changes: "", is_available: not unavailable.has(number) })
@@ -10,7 +10,7 @@ fn with_builds(numbers: [BuildNumber], unavailable: [BuildNumber] = []) -> State
   db
 }
 
-fn record(
+pub fn record(
   edit db: State,
   build: BuildNumber,
   outcome: Outcome,

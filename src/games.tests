@@ -55,6 +55,11 @@ test "neither an edition nor a title is listed twice, whatever its capitals" {
       Edit.of(EditionDetails { title: "Moss Knight" }, EditionDetails { title: "star courier" })
     expect author.send(Server.games.update(other, renaming)) fails e
       and e.message == "Another game already has that title."
+
+    japan = EditionDetails { title: "Moss Knight", region: :japan }
+    moving = Edit.of(japan, EditionDetails { ..japan, region: :usa })
+    expect author.send(Server.games.update(author.send(Server.games.add(japan)), moving)) fails e
+      and e.message == "This game already has that edition: USA."
   })
 }
 

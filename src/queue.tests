@@ -64,6 +64,31 @@ test "a tester's queue has other people's waiting reports, the most useful first
   })
 }
 
+test "the queue's priorities come in the order that NOTES.md gives, whenever each was reported"
+    with scenarios {
+  play(() => {
+    (usa, author, ann, bo) = (star_courier(9), signed_in("author"), joined("ann"), joined("bo"))
+    (japan, europe) =
+      (add_edition(author, "Star Courier", :japan), add_edition(author, "Star Courier", :europe))
+    confirm_all(ann, usa, [(2, :good), (6, :bad)])
+    confirm_all(ann, europe, [(3, :good)])
+    _ = reported(bo, usa, 1, :good)
+    _ = reported(bo, japan, 5, :good)
+    _ = reported(bo, usa, 8, :good)
+    _ = reported(bo, usa, 2, :bad)
+    _ = reported(bo, usa, 4, :bad)
+    _ = reported(bo, europe, 7, :bad)
+    expect author.send(Server.queue.list(1)).items.map(it => (it.report.build, it.priority)) == [
+      (7, :possible_break),
+      (4, :narrows_search),
+      (2, :dispute),
+      (8, :possible_fix),
+      (5, :first_result),
+      (1, :routine),
+    ]
+  })
+}
+
 test "a player has no queue, and an empty one says so" with scenarios, test_tabs {
   play(() => {
     tab = joined("ann").open_tab("/review")

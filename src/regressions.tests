@@ -161,3 +161,57 @@ test "a search that has no available build left is listed after those that have"
       == ["Try build 3 next", "One of 2 builds broke it"]
   })
 }
+
+test "a build that broke two editions names each of them" {
+  play(() => {
+    (usa, author, ann) = (star_courier(), signed_in("author"), joined("ann"))
+    for id in [usa, add_edition(author, "Star Courier", :japan, "Rev 1")] {
+      confirm_all(ann, id, [(1, :good), (2, :bad)])
+    }
+
+    confirm_all(joined("bo"), usa, [(2, :bad)])
+    expect open_tab("/builds").texts(css(".broken"))
+      == ["Star Courier (USA)", "Star Courier (Japan, Rev 1)"]
+  })
+}
+
+test "up to 32 suspects are listed, and any number are counted" {
+  play(() => {
+    (usa, suspects) = (star_courier(34), each(32, 33))
+    confirm_all(joined("ann"), usa, [(1, :good), (1 + suspects, :bad)])
+    hunt = anonymous().send(Server.regressions.progress(usa)).hunt else panic("it has regressed")
+    expect hunt.suspect_count == suspects
+    expect hunt.suspects.size == if suspects == 32 { 32 } else { 0 }
+  })
+}
+
+type Slot = unlisted | available | unavailable
+type Slots = List<Slot> where it.size <= 20
+
+// The proofs say that the suggestion is inside the break. These figures are only tested.
+test "a search's figures match a plain count of the builds between its ends" (slots: Slots) {
+  first_bad = BuildNumber(slots.size + 3)
+  var listed = List<BuildNumber>(), unavailable = List<BuildNumber>()
+  for at, slot in slots {
+    if slot != :unlisted { listed.push(at + 3) }
+    if slot == :unavailable { unavailable.push(at + 3) }
+  }
+
+  var db = bisect.with_builds([1, 2] + listed + [first_bad, first_bad + 1], unavailable)
+  bisect.record(edit db, 2, :good)
+  bisect.record(edit db, first_bad, :bad)
+  :regressed(regression) = bisect.assess(db, "usa") else panic("it has regressed")
+  hunt = hunt_for(db, "usa", regression)
+  expect hunt.suspect_count == listed.size + 1
+  expect hunt.suspects.map(it => it.number) == listed + [first_bad]
+
+  to_try = listed.filter(number => not unavailable.has(number))
+  expect (hunt.suggestion is none) == to_try.is_empty()
+  next = hunt.suggestion else return
+  earlier = to_try.count(number => number < next.build.number)
+  later = to_try.count(number => number > next.build.number)
+  expect earlier == later or earlier == later + 1
+  expect listed[next.builds_before] == next.build.number
+  expect next.builds_before + 1 + next.builds_after == listed.size
+  expect 2.pow(next.tries_left - 1) <= to_try.size < 2.pow(next.tries_left)
+}

@@ -76,6 +76,8 @@ test "a tester rejects, reopens and confirms a report, and its player sees each 
     expect headlines(tab) == ["Doesn't run on build 2", "Rejected"]
 
     tab.click("Reopen ann's report on build 2")
+    tab.click("Reopen report")
+    expect tab.is_visible("Say why, in up to 1,000 characters.")
     tab.type("Reason", "I had the wrong disc.")
     tab.click("Reopen report")
     tab.click("Confirm ann's report on build 2")

@@ -18,3 +18,4 @@ pub fn has_all(text: Str, words: [Text]) -> Bool {
 expect has_all("Éclair Racer Japan", words_of(Query { search: "japan ECLAIR" }))
 expect not has_all("Éclair Racer Japan", words_of(Query { search: "usa eclair" }))
 expect words_of(Query { search: "a ".repeat(1_000) }).size <= 10
+expect words_of(Query { search: "a b c d e f g h i j k" }).join("") == "abcdefghij"
