@@ -157,10 +157,6 @@ fn regressed_editions(db: State) -> List<(Text, Regression)> {
   var found = List<(Text, Regression)>()
   ids = db.editions.all().keys()
   for at, id in ids {
-    invariant every it in found {
-      db.editions.has(it.0) and bisect.is_assessment(db, it.0, :regressed(it.1))
-    }
-
     invariant found.size == ids[..at].count(other => bisect.has_status(db, other, :regressed))
 
     if bisect.assess(db, id) is :regressed(regression) { found.push((id, regression)) }

@@ -72,7 +72,7 @@ spec fn has_no_rival(db: State, saved: Report) -> Bool {
 
 // A new release runs this on the rows that it finds, and doesn't start unless they pass.
 pub fn check_all(db: State) -> Bool {
-  claim if result { holds(db) }
+  claim result == holds(db)
 
   for row in db.editions.all() {
     if not db.games.has(row.value().game_id) { return false }
