@@ -12,30 +12,44 @@ Open http://127.0.0.1:8081 and sign in as that author. Add or paste some builds 
     stet accept                       # records the saved types, after they change
 
 ## What's proved
-For any saved reports and builds (src/bisect.stet):
-- An edition's status, last good build and first bad build are just what its own confirmed reports make them. No other edition's reports count, and nor do waiting or rejected ones.
-- A suggested build lies strictly between the last confirmed good build and the first confirmed bad one after it. It's listed and available, and has no confirmed result for that edition. There's a suggestion whenever such a build exists.
+**What visitors are told,** for any saved reports and builds. src/bisect.stet defines the words, and each query claims them of its own answer.
+- Each status that's sent, with its last good and first bad build, is just what that edition's own confirmed reports make it. No other edition's reports count, and nor do waiting or rejected ones. The totals by status, the number of regressions and an edition's list of confirmed builds are right too.
+- A suggested build lies strictly between the last confirmed good build and the first confirmed bad one after it. It's listed and available, and has no confirmed result for that edition. The list of games, the list of regressions and an edition's status panel get a suggestion whenever such a build exists.
+- A build is said to have broken an edition just when it's that edition's first bad build, and no build is listed between it and the last good one. That goes for the edition's search and for the list of builds. If a search names its suspects, they're just the listed builds after the last good one, up to the first bad one.
 
-For every change that the server can make (src/state.stet), and checked again as each is saved:
+**What no change can do,** including one that's added later (src/state.stet). These are checked again as each change is saved.
 - Nobody confirms, rejects or reopens a report that their own account made.
 - Only a tester or the author gives a verdict, in their own name, and a report's earlier verdicts are never altered.
 - A report is made in one's own name and is never edited. It's only removed by its player while it waits, or by the author once it's rejected.
-- An edition is never confirmed both good and bad on one build.
-- Only the author changes games, editions and builds.
+- No report is made, or reopened after a rejection, if its player has another on that edition and build that's waiting or confirmed.
+- No report is made while 50 of its player's are waiting.
+- An edition that has reports keeps its game, region and revision.
+- Only the author changes games, editions, builds or someone else's name.
 
-The proofs take the word of Stet's store and of its sign-in.
+**What's always true of the saved rows** (src/validity.stet). Every change is proved to keep these, and a new release doesn't start unless the rows that it finds pass a check, which is proved right.
+- Every report's edition and build are listed, and so is every edition's game.
+- An edition is never confirmed both good and bad on one build.
+- No report has a verdict by the account that made it.
+
+**That valid requests are accepted** (src/reports.stet and src/verdicts.stet). Making, withdrawing, deleting, confirming, rejecting or reopening a report is refused only for the reasons in NOTES.md, or because the screen was out of date. Otherwise it changes that one report, just as was asked.
+
+The proofs stop at what a query returns and at what a mutation hands to the store. They take the word of Stet's store, including its indexes, and of its sign-in, which says who is calling and with what role. They say nothing of a call that panics or runs out of memory.
+
+## What's checked in other ways
+- As each change is saved, the store refuses a second game with the same title, or a second edition with the same region and revision.
+- The compiler holds the code to package.stet. No change can skip the proofs, only src/people.stet can list accounts or set a role, and the code for games, builds and reports can't look up an account.
 
 ## What's only tested
-- That the queries pass those answers on, and that the screens show them. Nothing about the page is proved.
-- That the suggestion is the middle build, and that following it finds the culprit within the promised number of tests.
-- The suspects, the totals, searching, pasting, and the order of the queue.
-- That a report or a verdict which should be accepted is saved as it was sent, and just once, through races, lost replies and crashes.
-- That an edition or a build which has reports stays listed, and that such an edition keeps its region and revision. The rules for these are proved, but the build's rests on an index that's only tested.
-- That only the author can see email addresses or manage accounts. All the app's own tables are public, so none is `Private`.
+- That the screens show the queries' answers. Nothing about the page is proved.
+- Which rows a list has, and in what order: searching, filters, paging, the queue and the lists of reports. Also the names beside a regression or a blamed build, and which buttons a report offers.
+- That the suggestion is the middle build, that following it finds the culprit within the promised number of tests, and the counts of suspects.
+- That the author's valid changes are accepted, including pasted lists.
+- That a report or a verdict is saved just once, through races, lost replies and crashes.
+- That only the author can see email addresses or manage accounts. Two scenes are each played with two different addresses, and no reply to a tester or a visitor may differ. All the app's own tables are public, so none is `Private`.
 - Speed. test/large.py loads 6,000 editions, 5,000 builds and 1,200 confirmed reports. The slowest list then took under a tenth of a second.
 
 ## The code
-- src/ is the server. Start with bisect.stet, then state.stet and state_rules.stet for what's saved and its rules, and access.stet for who may do what.
+- src/ is the server. Start with bisect.stet, then state.stet, state_rules.stet and validity.stet for what's saved and its rules, and access.stet for who may do what.
 - site/src/ is the page, with a file for each screen. share/ has what both sides use.
 - The tables, paging, dialogs, menus, toasts and icons are Stet's own parts. `tabs` isn't used for a game's editions, which are links, since each has its own address. `combobox` isn't used for a build, since players know its number and the form offers one. Reports and regressions are lists and not `data_table`s, since each holds a thread or a drawing.
 
