@@ -31,13 +31,13 @@ Open http://127.0.0.1:8081 and sign in as that author. Add or paste some builds 
 - An edition is never confirmed both good and bad on one build.
 - No report has a verdict by the account that made it.
 
-**That valid requests are accepted** (src/reports.stet and src/verdicts.stet). Making, withdrawing, deleting, confirming, rejecting or reopening a report is refused only for the reasons in NOTES.md, or because the screen was out of date. Otherwise it changes that one report, just as was asked.
+**That valid requests are accepted** (src/reports.stet and src/verdicts.stet). A well-formed request to make, withdraw, delete, confirm, reject or reopen a report is refused only for the reasons in NOTES.md, or because the screen was out of date. Otherwise that report is saved or removed as was asked, and no other is touched.
 
 The proofs stop at what a query returns and at what a mutation hands to the store. They take the word of Stet's store, including its indexes, and of its sign-in, which says who is calling and with what role. They say nothing of a call that panics or runs out of memory.
 
 ## What's checked in other ways
 - As each change is saved, the store refuses a second game with the same title, or a second edition with the same region and revision.
-- The compiler holds the code to package.stet. No change can skip the proofs, only src/people.stet can list accounts or set a role, and the code for games, builds and reports can't look up an account.
+- The compiler holds the code to package.stet. No change can skip the proofs, only src/people.stet can list accounts or set a role, and the code for games, builds and reports can't call the functions that look one up.
 
 ## What's only tested
 - That the screens show the queries' answers. Nothing about the page is proved.
@@ -45,7 +45,7 @@ The proofs stop at what a query returns and at what a mutation hands to the stor
 - That the suggestion is the middle build, that following it finds the culprit within the promised number of tests, and the counts of suspects.
 - That the author's valid changes are accepted, including pasted lists.
 - That a report or a verdict is saved just once, through races, lost replies and crashes.
-- That only the author can see email addresses or manage accounts. Two scenes are each played with two different addresses, and no reply to a tester or a visitor may differ. All the app's own tables are public, so none is `Private`.
+- That only the author can see email addresses or manage accounts. Two scenes are each played with two different addresses, and no reply to a tester or a visitor may differ, unless they have that person's password. All the app's own tables are public, so none is `Private`.
 - Speed. test/large.py loads 6,000 editions, 5,000 builds and 1,200 confirmed reports. The slowest list then took under a tenth of a second.
 
 ## The code
