@@ -98,6 +98,9 @@ def read_back(broken_id):
     assert found["page"]["total"] == 1
     found = visitor.timed("compatibility/list", query={"search": "game " * 100_000})
     assert found["page"]["total"] == GAMES * 3
+    different_words = " ".join(f"{number:x}" for number in range(150_000))
+    found = visitor.timed("compatibility/list", query={"search": different_words})
+    assert found["page"]["total"] == 0
     assert visitor.timed("regressions/list", page=1)["total"] == half
     assert visitor.timed("builds/list", query={})["total"] == BUILDS
     advice = visitor.timed("regressions/progress", edition_id=broken_id)["hunt"]["suggestion"]
