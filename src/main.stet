@@ -4,6 +4,7 @@
 import cores
 import settings
 import system
+import extra/data_table { Query }
 import server/backend
 import server/built_page
 import server/compression
@@ -13,7 +14,13 @@ import server/http
 import server/saved_state
 import ./people
 import ./routes
+import ./searching { max_query_bytes }
 import ./state { database }
+
+// Anyone can send a table's query, and the library takes quadratic time to read each of its texts.
+claim before Query.search_words(query) { query.search.size <= max_query_bytes }
+claim before Query.filter_values(query, _) { query.filter.size <= max_query_bytes }
+claim before Query.order(query, _) { query.sort.size <= max_query_bytes }
 
 fn main() {
   system.private_file_modes()  // so that this machine's other users can't read what it saves

@@ -5,6 +5,9 @@ import extra/data_table { Query }
 // Anyone can send a search, and each of its words is looked for in every row.
 const max_words = 10
 
+// This has room for the longest title or description of a build.
+pub const max_query_bytes = 1_000
+
 pub fn words_of(query: Query) -> List<Text> {
   var words = query.search_words()
   words.truncate(max_words)
