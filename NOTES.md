@@ -47,4 +47,4 @@ Who may do what. Each kind of person may also do all that's listed above them.
 - A build is only said to have broken an edition while that's regressed, and it's the only suspect.
 - A pasted list skips what is already listed, and adds nothing if any line has a mistake.
 - People can change their own names, and two may have the same one.
-- A search uses only its first ten words.
+- A search uses only its first ten words, from its first 1,000 bytes.

@@ -49,7 +49,7 @@ export query list(_user: User?, db: State, query: Query) -> ServerPage<BuildRow>
   var found = db.builds.all()
     .map(row => ListedBuild { number: row.key(), details: BuildDetails(row.value()) })
   found.retain(build => searching.has_all("{build.number} {build.details.changes}", words))
-  if query.order("-number").is_descending { found.reverse() }
+  if searching.order_of(query, "-number").is_descending { found.reverse() }
   page = query.page_of(found)
   rows = page.rows.map(build => BuildRow { build, broke: regressions.broken_by(db, build.number) })
   ServerPage { rows, total: page.total, query: page.query }

@@ -105,8 +105,8 @@ pub table status_of(assessment: Assessment) -> Status {
 fn keep_matching(edit rows: List<EditionRow>, query: Query) {
   claim every row in rows { (old rows).has(row) }
 
-  statuses = Set.of(query.filter_values("status"))
-  regions = Set.of(query.filter_values("region"))
+  statuses = searching.checked_values(query, "status")
+  regions = searching.checked_values(query, "region")
   words = searching.words_of(query)
   rows.retain(row => statuses.is_empty() or statuses.has(row.status.name))
   rows.retain(row => regions.is_empty() or regions.has(row.region.name))
@@ -117,7 +117,7 @@ fn keep_matching(edit rows: List<EditionRow>, query: Query) {
 fn put_in_order(edit rows: List<EditionRow>, query: Query) {
   claim every row in rows { (old rows).has(row) }
 
-  order = query.order("title")
+  order = searching.order_of(query, "title")
   rows.sort_by(row => (Int(row.region), row.edition[..]))
   text_order.sort_by(edit rows, row => row.title.trim())
   match order.field {

@@ -98,9 +98,13 @@ def read_back(broken_id):
     assert found["page"]["total"] == 1
     found = visitor.timed("compatibility/list", query={"search": "game " * 100_000})
     assert found["page"]["total"] == GAMES * 3
-    different_words = " ".join(f"{number:x}" for number in range(150_000))
-    found = visitor.timed("compatibility/list", query={"search": different_words})
+    words = [f"{number:x}" for number in range(150_000)]
+    found = visitor.timed("compatibility/list", query={"search": " ".join(words)})
     assert found["page"]["total"] == 0
+    statuses = ",".join(f"status:{word}" for word in ["working"] + words[:75_000])
+    assert visitor.timed("compatibility/list", query={"filter": statuses})["page"]["total"] == half
+    found = visitor.timed("builds/list", query={"sort": ",".join(["number"] + words)})
+    assert found["rows"][0]["build"]["number"] == 1
     assert visitor.timed("regressions/list", page=1)["total"] == half
     assert visitor.timed("builds/list", query={})["total"] == BUILDS
     advice = visitor.timed("regressions/progress", edition_id=broken_id)["hunt"]["suggestion"]
