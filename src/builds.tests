@@ -80,3 +80,19 @@ test "an edit or a deletion from a screen that's out of date is refused" {
       and e.code == "changed_elsewhere"
   })
 }
+
+test "a new build keeps the number that its form opened with, though another takes that number"
+    with test_tabs {
+  play(() => {
+    author = signed_in("author")
+    add_build(author, 41)
+    tab = author.open_tab("/builds")
+    tab.click("Add a build")
+    tab.type("What changed", "Faster sound")
+    add_build(author, 42, "Faster sound")
+    expect becomes_true(15s, () => numbers(tab) == ["42", "41"])
+    tab.click("Add build")
+    expect author.send(Server.builds.newest()) == 42
+    expect tab.is_visible("Build 42 is already listed.")
+  })
+}
