@@ -1,6 +1,10 @@
 // Scenes run the real main on a simulated network, disk and clock.
-import server/scenarios
-import ./account { joined }  // so that stet eval has it
+import test_tabs
+import server/scenarios { wait }
+import ./account { joined, signed_in }
+import ./builds { add_build }
+import ./compatibility { confirm_all }
+import ./reports { star_courier }
 
 // Starts the server and runs a scene.
 pub fn play(scene: fn()) {
@@ -13,4 +17,38 @@ pub fn play(scene: fn()) {
   ]
 
   scenarios.run(main, settings: settings, scene)
+}
+
+// Each form that opens with a value filled in, and the field that has it.
+table Form    | is_for_builds: Bool | button: Str            | field: Str {
+  new_build   | true                | "Add a build"          | "Number"
+  build       | true                | "Edit build 6"         | "What changed"
+  new_edition | false               | "Add an edition"       | "Title"
+  edition     | false               | "Edit"                 | "Title"
+  report      | false               | "Report a result"      | "Build that you tried"
+  suggested   | false               | "Report on this build" | "Build that you tried"
+}
+
+// None of these changes the build or the edition that a form edits.
+type Meanwhile = one_more_build | search_narrowed | search_ended
+
+test "an open form keeps what it was filled in with, whatever happens around it"
+    with scenarios, test_tabs {
+  play(() => {
+    (usa, author, ann) = (star_courier(9), signed_in("author"), joined("ann"))
+    confirm_all(ann, usa, [(1, :good), (9, :bad)])
+    form = each(Form.all)
+    tab = author.open_tab(if form.is_for_builds { "/builds" } else { "/editions/{usa}" })
+    tab.click(form.button)
+    offered = tab.value(form.field)
+
+    match each(Meanwhile.all) {
+      :one_more_build => add_build(author, 10)
+      :search_narrowed => confirm_all(ann, usa, [(5, :good)])
+      :search_ended => confirm_all(ann, usa, [(8, :good)])
+    }
+
+    wait(15s)
+    expect tab.is_visible(form.field) and tab.value(form.field) == offered
+  })
 }
