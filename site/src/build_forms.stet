@@ -10,6 +10,9 @@ import ./parts { FormButtons, FormDialog }
 pub view NewBuildDialog(next_number: Int, on.close) {
   var draft = Draft<BuildDetails>.blank()
 
+  // Another build can be listed while the form is open, and the number mustn't move with it.
+  var offered_number = next_number
+
   <FormDialog title="Add a build" on.close={on.close()}>
     <form
       edits={edit @draft}
@@ -20,7 +23,7 @@ pub view NewBuildDialog(next_number: Int, on.close) {
         on.close()
       }
     >
-      <Field label="Number" name="number" inputmode="numeric" value="{next_number}" required/>
+      <Field label="Number" name="number" inputmode="numeric" value="{@offered_number}" required/>
       <BuildFields details={edit @draft}/>
       <FormButtons accept="Add build" on.cancel={on.close()}/>
     </form>
