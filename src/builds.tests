@@ -96,3 +96,19 @@ test "a new build keeps the number that its form opened with, though another tak
     expect tab.is_visible("Build 42 is already listed.")
   })
 }
+
+test "a build can still be edited after a newer one has pushed it to the next page" with test_tabs {
+  play(() => {
+    author = signed_in("author")
+    for number in 1..=25 { add_build(author, number) }
+    tab = author.open_tab("/builds")
+    tab.click("Edit build 1")
+    tab.type("What changed", "First sound")
+    add_build(author, 26)
+    expect becomes_true(15s, () => not numbers(tab).has("1"))
+    expect tab.is_visible("Save")
+    tab.click("Save")
+    tab.click("Next page")
+    expect tab.is_visible("First sound") and not tab.is_visible("Save")
+  })
+}
