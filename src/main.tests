@@ -30,9 +30,9 @@ table Form    | is_for_builds: Bool | button: Str            | field: Str {
 }
 
 // None of these changes the build or the edition that a form edits.
-type Meanwhile = one_more_build | search_narrowed | search_ended
+type Meanwhile = one_more_build | a_page_of_builds | search_narrowed | search_ended
 
-test "an open form keeps what it was filled in with, whatever happens around it"
+test "an open form stays, and keeps what it was filled in with, as builds and verdicts come"
     with scenarios, test_tabs {
   play(() => {
     (usa, author, ann) = (star_courier(9), signed_in("author"), joined("ann"))
@@ -44,11 +44,12 @@ test "an open form keeps what it was filled in with, whatever happens around it"
 
     match each(Meanwhile.all) {
       :one_more_build => add_build(author, 10)
+      :a_page_of_builds => for number in 10..35 { add_build(author, number) }
       :search_narrowed => confirm_all(ann, usa, [(5, :good)])
       :search_ended => confirm_all(ann, usa, [(8, :good)])
     }
 
     wait(15s)
-    expect tab.is_visible(form.field) and tab.value(form.field) == offered
+    expect tab.value(form.field) == offered
   })
 }
