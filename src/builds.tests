@@ -112,3 +112,30 @@ test "a build can still be edited after a newer one has pushed it to the next pa
     expect tab.is_visible("First sound") and not tab.is_visible("Save")
   })
 }
+
+test "an editor doesn't undo a change to a build, or bring it back, once its row has gone"
+    with test_tabs {
+  play(() => {
+    author = signed_in("author")
+    for number in 1..=25 { add_build(author, number) }
+    tab = author.open_tab("/builds")
+    tab.click("Edit build 1")
+    tab.type("What changed", "First sound")
+    add_build(author, 26)
+    expect becomes_true(15s, () => not numbers(tab).has("1"))
+
+    (was, now) = (BuildDetails { changes: "" }, BuildDetails { changes: "", is_available: false })
+    is_deleted = each(false, true)
+    if is_deleted {
+      author.send(Server.builds.delete(Seen.of(ListedBuild { number: 1, details: was })))
+    } else {
+      _ = author.send(Server.builds.update(1, Edit.of(was, now)))
+    }
+
+    tab.click("Save")
+    oldest = author.send(Server.builds.list(Query { sort: "number" })).rows[0].build
+    expect oldest.details == if is_deleted { was } else { now }
+    expect oldest.number == if is_deleted { 2 } else { 1 }
+    expect tab.has_text(css("dialog"), if is_deleted { "has been deleted" } else { "has changed" })
+  })
+}

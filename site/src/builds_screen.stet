@@ -2,7 +2,7 @@
 import icons { Icon }
 import extra/data_table { Query }
 import ../../src/account
-import ../../src/builds { BuildRow }
+import ../../src/builds { BuildRow, ListedBuild }
 import ./build_forms { BuildEditor, NewBuildDialog }
 import ./layout { Shell }
 import ./parts { DownloadLink }
@@ -50,7 +50,7 @@ view BuildsScreen(
     on.query: (@search, @filter, @sort, @page, @page_size) = value.parts(),
   )
   var is_adding = false
-  var edited_number: Int? = none
+  var edited: ListedBuild? = none
 
   <title>"Builds"</title>
   <header>
@@ -74,14 +74,16 @@ view BuildsScreen(
           row={row}
           field={field}
           may_curate={@viewer.may_curate}
-          on.edit={@edited_number = row.build.number}
+          on.edit={@edited = row.build}
         />
       }
     </data_table.Table>
     <data_table.Footer table={@table}/>
   }
-  if @found.rows.first_where(row => row.build.number == @edited_number) is some(row) {
-    <BuildEditor build={row.build} on.close={@edited_number = none}/>
+  if @edited is some(opened) {
+    // Its row has any later change, unless newer builds have pushed that off this page.
+    shown = @found.rows.first_where(row => row.build.number == opened.number)
+    <BuildEditor build={shown?.build else opened} on.close={@edited = none}/>
   }
   if @is_adding {
     <NewBuildDialog next_number={(@newest else 0) + 1} on.close={@is_adding = false}/>
