@@ -51,3 +51,12 @@ test "the author pastes editions, and those of one title join one game" with sce
       == ["Moss Knight", "USA", "Moss Knight", "Japan, Rev 1"]
   })
 }
+
+test "a pasted edition that differs only in its spaces is already listed" with scenarios {
+  play(() => {
+    author = signed_in("author")
+    _ = author.send(Server.pasting.add_editions("Moss Knight 2 | USA | Rev 1"))
+    line = each("Moss Knight\u{A0}2 | USA | Rev 1", "Moss Knight 2 | USA | Rev  1")
+    expect author.send(Server.pasting.add_editions(line)) == Tally { skipped: 1 }
+  })
+}
