@@ -1,7 +1,9 @@
 import test_tabs { css, open_tab }
+import extra/data_table { Query }
 import server/scenarios { TestClient }
 import ./account { signed_in }
 import ./main { play }
+import ./pasting
 
 with scenarios
 
@@ -70,5 +72,55 @@ test "a game goes with its last edition, which frees its title" {
     author.send(Server.games.delete(Seen.of(author.send(Server.games.edition(id)).this)))
     again = add_edition(author, "Star Courier")
     expect author.send(Server.games.edition(again)).this.details.title == "Star Courier"
+  })
+}
+
+// A page shows each of these as one space.
+table Gap     | text: Str {
+  plain       | " "
+  doubled     | "  "
+  no_break    | "\u{A0}"
+  ideographic | "\u{3000}"
+  with_hidden | " \u{200B}"
+  with_mark   | "\u{200E} "
+}
+
+data Spelling { before: Gap?, between: Gap, after: Gap?, is_upper: Bool }
+
+fn Spelling.of(self, name: Str) -> Text {
+  cased = if @is_upper { name.upper_ascii() } else { Text(name) }
+  "{@before?.text else ""}{cased.replace(" ", @between.text)}{@after?.text else ""}"
+}
+
+fn edition_count(author: TestClient) -> Int {
+  author.send(Server.compatibility.list(Query {})).page.total
+}
+
+test "names that read alike are one game and one edition, however they're entered" (
+  first: Spelling,
+  second: Spelling,
+) {
+  play(() => {
+    author = signed_in("author")
+    id = add_edition(author, first.of("Moss Knight"), :usa, first.of("Rev 1"))
+    again = EditionDetails { title: second.of("Moss Knight"), revision: second.of("Rev 1") }
+    expect author.send(Server.games.add(again)) fails e and e.message.contains("already has")
+    _ = author.send(Server.pasting.add_editions("{again.title}|USA|{again.revision}"))
+    expect edition_count(author) == 1
+
+    // These two read differently, until they're edited.
+    for details in [
+      EditionDetails { title: "MossKnight", revision: "Rev 1" },
+      EditionDetails { title: again.title, revision: "Rev1" },
+    ] {
+      other = author.send(Server.games.add(details))
+      was = author.send(Server.games.edition(other)).this.details
+      expect author.send(Server.games.update(other, Edit.of(was, again))) fails e
+        and e.message.contains("already has")
+    }
+
+    shown = author.send(Server.games.edition(id))
+    expect edition_count(author) == 3 and shown.all.size == 2
+    expect author.send(Server.games.update(id, Edit.of(shown.this.details, again))) == again
   })
 }
