@@ -41,7 +41,7 @@ Who may do what. Each kind of person may also do all that's listed above them.
 - Rejecting or reopening a report takes a reason. A reopened report waits for a verdict again.
 - A player may report again on an edition and a build once their earlier report is rejected or withdrawn.
 - A verdict stands if its tester later loses that role or is disabled.
-- Two games can't share a title, nor two editions of a game a region and a revision, whatever their capitals.
+- Two games can't share a title, nor two editions of a game a region and a revision, whatever their capitals, extra spaces or invisible characters. Any such pair that an earlier release saved stays.
 - An edition's title and serial can always be corrected. An edition or a build that has reports can't be deleted. A game goes with its last edition.
 - A tester's queue leaves out their own reports. It has possible breaks first, then reports that narrow a search, those that contradict a confirmed one, possible fixes, first results and the rest, each oldest first.
 - A build is only said to have broken an edition while that's regressed, and it's the only suspect.

@@ -11,22 +11,47 @@ pub type Title = Text
 pub type Revision = Text where it.char_count() <= 40, "Keep the revision to 40 characters."
 pub type Serial = Text where it.char_count() <= 40, "Keep the serial to 40 characters."
 
+// Two names have the same key if they read alike: they differ only in their capitals, in the kind
+// and number of their spaces, or in characters that aren't drawn.
+pub fn reading_of(name: Str) -> Text {
+  var spaced = ""
+  for char in name.chars {
+    if unicode.is_default_ignorable(char) { continue }
+    spaced.push_char(if char.is_space() { ' ' } else { char })
+  }
+
+  unicode.name_key(spaced.words().list().join(" "))
+}
+
 pub data Game { title: Title }
 
-pub data GameIndexes { title: store.Index<Text> }
+// Neither table's `reading` is unique, since an earlier release may have saved two that read alike.
+pub data GameIndexes { title: store.Index<Text>, reading: store.Index<Text> }
 
 pub GameIndexes is store.Indexes<Text, Game> {
-  fn add_keys(edit self, _id: Text, game: Game) { @title.add_unique(unicode.name_key(game.title)) }
+  fn add_keys(edit self, _id: Text, game: Game) {
+    @title.add_unique(unicode.name_key(game.title))
+    @reading.add(reading_of(game.title))
+  }
 }
 
 pub data Edition { game_id: Text, region: Region, revision: Revision, serial: Serial = "" }
 
-pub data EditionIndexes { game: store.Index<Text>, identity: store.Index<(Text, Text, Text)> }
+pub fn Edition.reading(self) -> (Text, Text, Text) {
+  (@game_id, @region.name, reading_of(@revision))
+}
+
+pub data EditionIndexes {
+  game: store.Index<Text>,
+  identity: store.Index<(Text, Text, Text)>,
+  reading: store.Index<(Text, Text, Text)>,
+}
 
 pub EditionIndexes is store.Indexes<Text, Edition> {
   fn add_keys(edit self, _id: Text, edition: Edition) {
     @game.add(edition.game_id)
     @identity.add_unique((edition.game_id, edition.region.name, unicode.name_key(edition.revision)))
+    @reading.add(edition.reading())
   }
 }
 

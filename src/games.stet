@@ -67,7 +67,7 @@ pub fn add_if_new(edit db: State, edit tx: Tx, details: EditionDetails) -> Text?
   EditionDetails { title, region, revision, serial } = details
   game_id = game_titled(db, title) else tx.new_id()
   (id, added) = (tx.new_id(), Edition { game_id, region, revision, serial })
-  if db.editions.has_conflict(id, added) { return none }
+  if would_repeat(db, id, added) { return none }
 
   if not db.games.has(game_id) { db.games.insert(game_id, Game { title }) }
   db.editions.insert(id, added)
@@ -94,7 +94,7 @@ export mutation update(
   }
 
   edited = Edition { game_id: saved.game_id, region, revision, serial }
-  if db.editions.has_conflict(id, edited) { fail already_listed(details) }
+  if would_repeat(db, id, edited) { fail already_listed(details) }
   db.games.put(saved.game_id, Game { title })
   db.editions.put(id, edited)
   details
@@ -112,8 +112,18 @@ export mutation delete(_: Staff, edit db: State, seen: Seen<ListedEdition>) {
   if not db.game_has_editions(saved.game_id) { db.games.remove(saved.game_id) }
 }
 
+// If two games' titles read alike, each is still found by its own.
 fn game_titled(db: State, title: Str) -> Text? {
-  db.games.find(it => it.title, unicode.name_key(title))?.0
+  if db.games.find(it => it.title, unicode.name_key(title)) is some((id, _)) { return id }
+  db.games.all_with_key(it => it.reading, catalog.reading_of(title)).keys().first()
+}
+
+// Whether saving this under that id would make it read like another of its game's editions.
+fn would_repeat(db: State, id: Text, edition: Edition) -> Bool {
+  reading = edition.reading()
+  is_renamed = db.editions.get(id)?.reading() != reading
+  db.editions.has_conflict(id, edition)
+    or (is_renamed and db.editions.count_by(it => it.reading, reading) > 0)
 }
 
 fn already_listed(details: EditionDetails) -> calls.CallError {

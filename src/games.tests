@@ -124,3 +124,17 @@ test "names that read alike are one game and one edition, however they're entere
     expect author.send(Server.games.update(id, Edit.of(shown.this.details, again))) == again
   })
 }
+
+test "names that read alike, and that an earlier release saved, stay apart and can be edited" {
+  var db = State {}
+  for id, title in ["Moss Knight", "Moss  Knight"] { db.games.insert("{id}", Game { title }) }
+  plain = Edition { game_id: "1", region: :usa, revision: "Rev 1" }
+  doubled = Edition { ..plain, revision: "Rev  1" }
+  db.editions.insert("plain", plain)
+  db.editions.insert("doubled", doubled)
+
+  expect game_titled(db, "moss knight") == "0" and game_titled(db, "moss  knight") == "1"
+  expect not would_repeat(db, "doubled", Edition { ..doubled, serial: "MK-2" })
+  expect would_repeat(db, "doubled", plain)
+  expect would_repeat(db, "new", Edition { ..plain, revision: "Rev   1" })
+}
