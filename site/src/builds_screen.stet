@@ -81,13 +81,16 @@ view BuildsScreen(
     <data_table.Footer table={@table}/>
   }
   if @edited is some(opened) {
-    // Its row has any later change, unless newer builds have pushed that off this page.
-    shown = @found.rows.first_where(row => row.build.number == opened.number)
-    <BuildEditor build={shown?.build else opened} on.close={@edited = none}/>
+    <BuildEditor build={latest(opened, @found.rows)} on.close={@edited = none}/>
   }
   if @is_adding {
     <NewBuildDialog next_number={(@newest else 0) + 1} on.close={@is_adding = false}/>
   }
+}
+
+// A build's row has any change since its editor opened, unless it has left this page of the list.
+fn latest(opened: ListedBuild, rows: [BuildRow]) -> ListedBuild {
+  rows.first_where(row => row.build.number == opened.number)?.build else opened
 }
 
 view BuildCell(row: BuildRow, field: Str, may_curate: Bool, on.edit) {
