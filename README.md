@@ -12,18 +12,18 @@ Open http://127.0.0.1:8081 and sign in as that author. Add or paste some builds 
     stet accept                       # records the saved types, after they change
 
 ## What's proved
-**What visitors are told,** for any saved reports and builds. src/bisect.stet defines the words, and each query claims them of its own answer.
+**What visitors are told,** for any saved reports and builds (src/bisect.stet, and each query's claims).
 - Each status that's sent, with its last good and first bad build, is just what that edition's own confirmed reports make it. No other edition's reports count, and nor do waiting or rejected ones. The totals by status, the number of regressions and an edition's list of confirmed builds are right too.
 - A suggested build lies strictly between the last confirmed good build and the first confirmed bad one after it. It's listed and available, and has no confirmed result for that edition. The list of games, the list of regressions and an edition's status panel get a suggestion whenever such a build exists.
-- A build is said to have broken an edition just when it's that edition's first bad build, and no build is listed between it and the last good one. That goes for the edition's search and for the list of builds. If a search names its suspects, they're just the listed builds after the last good one, up to the first bad one.
+- A build is said to have broken an edition just when it's that edition's first bad build, and no build is listed between it and the last good one. That goes for the edition's search and for the list of builds. A build that the author hasn't listed, or has deleted, is never a suspect. If a search names its suspects, they're just the listed builds after the last good one, up to the first bad one.
 
 **What no change can do,** including one that's added later (src/state.stet). These are checked again as each change is saved.
 - Nobody confirms, rejects or reopens a report that their own account made.
 - Only a tester or the author gives a verdict, in their own name, and a report's earlier verdicts are never altered.
-- A report is made in one's own name and is never edited. It's only removed by its player while it waits, or by the author once it's rejected.
+- A report is made in one's own name and is never edited. It's only removed by its player while it waits, or by the author once it's rejected. Its verdicts go with it, even if it was confirmed before it was reopened.
 - No report is made, or reopened after a rejection, if its player has another on that edition and build that's waiting or confirmed.
 - No report is made while 50 of its player's are waiting.
-- An edition that has reports keeps its game, region and revision.
+- An edition that has reports keeps its game, region and revision. The author can still change that game's title, and the edition's serial.
 - Only the author changes games, editions, builds or someone else's name.
 
 **What's always true of the saved rows** (src/validity.stet). Every change is proved to keep these, and a new release doesn't start unless the rows that it finds pass a check, which is proved right.
@@ -33,10 +33,12 @@ Open http://127.0.0.1:8081 and sign in as that author. Add or paste some builds 
 
 **That valid requests are accepted** (src/reports.stet and src/verdicts.stet). A well-formed request to make, withdraw, delete, confirm, reject or reopen a report is refused only for the reasons in NOTES.md, or because the screen was out of date. Otherwise that report is saved or removed as was asked, and no other is touched.
 
+**That a long request is cut short** (src/main.stet). The lists of games and builds use at most 1,000 bytes of a search, a filter or a sort order.
+
 The proofs stop at what a query returns and at what a mutation hands to the store. They take the word of Stet's store, including its indexes, and of its sign-in, which says who is calling and with what role. They say nothing of a call that panics or runs out of memory.
 
 ## What's checked in other ways
-- As each change is saved, the store refuses a second game with the same title, or a second edition with the same region and revision.
+- As each change is saved, the store refuses a second game with the same title, or a second edition with the same region and revision, whatever their capitals.
 - The compiler holds the code to package.stet. No change can skip the proofs, only src/people.stet can list accounts or set a role, and the code for games, builds and reports can't call the functions that look one up.
 
 ## What's only tested
@@ -44,6 +46,7 @@ The proofs stop at what a query returns and at what a mutation hands to the stor
 - Which rows a list has, and in what order: searching, filters, paging, the queue and the lists of reports. Also the names beside a regression or a blamed build, and which buttons a report offers.
 - That the suggestion is the middle build, that following it finds the culprit within the promised number of tests, and the counts of suspects.
 - That the author's valid changes are accepted, including pasted lists.
+- That titles or revisions count as the same if they differ only in spacing or invisible characters.
 - That a report or a verdict is saved just once, through races, lost replies and crashes.
 - That only the author can see email addresses or manage accounts. Two scenes are each played with two different addresses, and no reply to a tester or a visitor may differ, unless they have that person's password. All the app's own tables are public, so none is `Private`.
 - Speed. test/large.py loads 6,000 editions, 5,000 builds and 1,200 confirmed reports. The slowest list then took under a tenth of a second.
