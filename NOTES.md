@@ -1,17 +1,9 @@
 # Notes
 
 ## Open questions
-- **Should a build be blamed when the numbers before it aren't listed?** With build 2 good and 5 bad, the app says "Build 5 broke it" if 3 and 4 were never listed, or were deleted. It could add that there's a gap, or refuse to delete a suspect.
-- **Should a game that has reports take any new title?** Here it does, from the form of any of its editions, so Star Courier's confirmed reports can come to show under Moss Knight. It could ask first.
-- **Should the author be able to merge two games?** An edition that was listed under "Star Curier" can't be corrected to "Star Courier" if that's listed too, and once it has reports it can't be deleted either. A merge would move reports to another game.
 - **Should a player be able to withdraw a reopened report?** Here they can, and its verdicts go with it, though the tester was told that they stay on show. A confirmed report has to be reopened before it's rejected, so its player can avoid that rejection.
 - **Should two people be allowed one name?** Here a player can call themselves "The author", and a report shows nothing else about who made it. The author can disable them, but can't change the name.
 - **Is a good report between two confirmed bad builds a possible fix?** With 4 good and 5 and 9 bad, the queue calls "runs on 7" one. Confirming it leaves the edition regressed and starts a new search, so it could rank as a possible break.
-- **What if two testers confirm opposite results on one build?** The brief doesn't say. Here the second confirmation is refused until the first report is reopened, so a build is never both good and bad.
-- **What if a game breaks, works again, and breaks again?** Here only its last confirmed good build counts, so only the latest break is narrowed down.
-- **Is a game that boots but plays badly "working"?** The brief only asks whether it ran, so a report says that it runs or that it doesn't, and the details go in its note.
-- **What if a tester reopens a rejected report that its player has since made again?** The brief doesn't say. Here that's refused until the later one is rejected or withdrawn. An earlier release allowed it, and any pair that it saved stays until a tester rejects one.
-- **Should one person be kept from having two accounts?** "Their own report" means their own account's. A tester with a second address can report from one account and confirm from the other, so the author has to choose testers whom they trust.
 
 ## Rules that always hold
 Who may do what. Each kind of person may also do all that's listed above them.
@@ -27,11 +19,11 @@ Who may do what. Each kind of person may also do all that's listed above them.
 - A suggested build is one that the author has listed, and hasn't marked unavailable.
 - Reports about different editions never count toward each other.
 - Only confirmed reports count toward a status or a suggestion.
-- Nobody confirms, rejects or reopens their own report, not even the author.
+- Nobody confirms, rejects or reopens their own report, not even the author. "Their own" means their own account's, so the author has to choose testers whom they trust not to use a second one.
 - Only a tester or the author gives a verdict, and only in their own name.
 - Nobody reports in someone else's name, and a report can't be edited, so a verdict is always about what the tester read.
 - A report's verdicts are only ever added to, and a confirmed report can't be deleted. A report that's withdrawn or deleted takes its verdicts with it.
-- An edition is never confirmed both to run and not to run on the same build.
+- An edition is never confirmed both to run and not to run on the same build. The second confirmation is refused until the first report is reopened.
 - A player has at most one report on an edition and a build that's waiting or confirmed, whether it was just made or was reopened.
 - A player makes no report while 50 or more of theirs are waiting. Reopening can take them past 50, since otherwise a player could keep a wrong verdict from being undone.
 - A report is always about an edition and a build that are listed.
@@ -40,15 +32,18 @@ Who may do what. Each kind of person may also do all that's listed above them.
 - Only the author sees anyone's email address.
 
 ## Other rules
+- A report says that a game runs or that it doesn't. How well it plays goes in its note.
 - An edition is **Working** if no confirmed bad build follows its last confirmed good one, and **Regressed** if one does. It's **Not working** if all its confirmed reports are bad, and **Untested** if it has none.
-- Builds are in the order of their numbers, which may have gaps. The suspects for a break are the listed builds after the last good one, up to and including the first bad one.
+- Builds are in the order of their numbers, which may have gaps. The suspects for a break are the listed builds after the last good one, up to and including the first bad one. So with 2 good and 5 bad, build 5 is blamed if 3 and 4 aren't listed.
+- If a game breaks, works again and breaks again, only the latest break is narrowed down.
 - The suggestion is the middle one of the available builds between those two, or the later of the middle two. A report that's waiting doesn't move it.
 - An unavailable build is still a suspect, and can still be reported on.
 - Only a waiting report can be confirmed or rejected. Rejecting or reopening a report takes a reason. A reopened report waits for a verdict again.
-- A player may report again on an edition and a build once their earlier report is rejected or withdrawn.
+- A player may report again on an edition and a build once their earlier report is rejected or withdrawn. A rejected report can't be reopened while the one that was made again is waiting or confirmed.
 - A verdict stands if its tester later loses that role or is disabled.
 - Two games can't share a title, nor two editions of a game a region and a revision, whatever their capitals, extra spaces or invisible characters. Any such pair that an earlier release saved stays.
-- An edition's serial can always be corrected, and so can its game's title, unless another game has the new one. An edition or a build that has reports can't be deleted. A game goes with its last edition.
+- An edition's serial can always be corrected, and so can its game's title, even once it has reports, unless another game has the new one. Games aren't merged.
+- An edition or a build that has reports can't be deleted. A game goes with its last edition.
 - A tester's queue leaves out their own reports. It has possible breaks first, then reports that narrow a search, those that contradict a confirmed one, possible fixes, first results and the rest, each oldest first.
 - A build is only said to have broken an edition while that's regressed, and it's the only suspect.
 - A pasted list skips what is already listed, and adds nothing if any line has a mistake.
