@@ -5,7 +5,7 @@ import ./account { joined, signed_in }
 import ./main { play }
 import ./people { invited }
 import ./reports { reported, reports_on, star_courier }
-import ./verdicts { confirming }
+import ./verdicts { as_seen, confirming }
 
 with scenarios, test_tabs
 
@@ -118,6 +118,30 @@ test "the author deletes a rejected report" {
     tab.click("Reject report")
     tab.click("Delete mal's report on build 1")
     tab.click("Delete")
+    expect reports_on(usa).is_empty()
+  })
+}
+
+test "a report that was confirmed and reopened can't be withdrawn, and its verdicts stay on show" {
+  play(() => {
+    (usa, ann, (tom, _)) = (star_courier(12), joined("ann"), invited("tom", :tester))
+    made = reported(ann, usa, 3, :good)
+    tom.send(confirming(made))
+    tom.send(Server.verdicts.reopen(as_seen(reports_on(usa)[0]), "Wrong disc"))
+    expect ann.send(Server.reports.withdraw(made.id)) fails e
+      and e.message == "This report has had a verdict, so it can't be withdrawn."
+
+    _ = reported(ann, usa, 4, :good)
+    tab = ann.open_tab("/my-reports")
+    expect not tab.is_visible("Withdraw ann's report on build 3")
+    tab.click("Withdraw ann's report on build 4")
+    tab.click("Withdraw")
+    expect headlines(tab) == ["Runs on build 3", "Waiting for a tester"]
+    expect tab.texts(css(".verdict-by, .verdict .note"))
+      == ["Confirmed by tom", "Reopened by tom", "Wrong disc"]
+
+    tom.send(Server.verdicts.reject(as_seen(reports_on(usa)[0]), "It hangs."))
+    signed_in("author").send(Server.reports.delete(made.id))
     expect reports_on(usa).is_empty()
   })
 }

@@ -1,5 +1,5 @@
 import tasks
-import server/scenarios { TestClient, anonymous }
+import server/scenarios { TestClient, anonymous, kill, start }
 import ./account { joined, signed_in }
 import ./games { add_edition }
 import ./main { play }
@@ -54,6 +54,20 @@ test "each person is offered just what they may do to a report, and the rest is 
         expect attempt(client, listed, action) fails e and e.kind is :forbidden | :signed_out
       }
     }
+  })
+}
+
+test "a report that was rejected and reopened can't be withdrawn, even after a restart" {
+  play(() => {
+    (usa, bo, (tom, _)) = (star_courier(12), joined("bo"), invited("tom", :tester))
+    made = reported(bo, usa, 6, :good)
+    attempt(tom, made, :reject)
+    attempt(tom, reports_on(usa)[0], :reopen)
+    expect attempt(bo, made, :withdraw) fails e and e.kind is :forbidden
+    kill()
+    start([])
+    expect attempt(bo, made, :withdraw) fails e and e.kind is :forbidden
+    expect reports_on(usa)[0].verdicts.map(it => it.standing) == [:rejected, :waiting]
   })
 }
 
