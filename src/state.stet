@@ -106,6 +106,7 @@ pub State is saved_state.Stored {
     if not tx.skips_proof {
       proved require state_rules.is_one_change(before, after)
       proved require state_rules.no_report_changes_edition(before, after)
+      proved require state_rules.no_verdict_is_lost(before, after, is_author)
       proved require if validity.has_no_repeats(before) { validity.has_no_repeats(after) }
     }
   }

@@ -189,6 +189,18 @@ pub fn verdicts_are_added_by_testers(
   })
 }
 
+// What the rules on verdicts and on removals are for, which `State.rules` proves of each change.
+pub spec fn no_verdict_is_lost(before: State, after: State, is_author: Bool) -> Bool {
+  every id: Text {
+    match (before.reports.row(id), after.reports.row(id)) {
+      (some(was), some(now)) =>
+        was.verdicts.size <= now.verdicts.size and now.verdicts[..was.verdicts.size] == was.verdicts
+      (some(was), none) => was.verdicts.is_empty() or (is_author and was.standing() is :rejected)
+      (none, _) => true
+    }
+  }
+}
+
 pub fn confirmed_reports_agree(before: State, after: State) -> Bool {
   after.reports.all_changes(before.reports, (_, _, new_report) => {
     now = new_report else return true
