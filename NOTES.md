@@ -1,7 +1,6 @@
 # Notes
 
 ## Open questions
-- **Should a player be able to withdraw a reopened report?** Here they can, and its verdicts go with it, though the tester was told that they stay on show. A confirmed report has to be reopened before it's rejected, so its player can avoid that rejection.
 - **Should two people be allowed one name?** Here a player can call themselves "The author", and a report shows nothing else about who made it. The author can disable them, but can't change the name.
 - **Is a good report between two confirmed bad builds a possible fix?** With 4 good and 5 and 9 bad, the queue calls "runs on 7" one. Confirming it leaves the edition regressed and starts a new search, so it could rank as a possible break.
 
@@ -11,7 +10,7 @@ Who may do what. Each kind of person may also do all that's listed above them.
 | Who | May |
 |-|-|
 | A visitor | See every game, edition, build, report and verdict, with people's names |
-| A player | Report whether an edition ran on a build, and withdraw their own report while it's waiting |
+| A player | Report whether an edition ran on a build, and withdraw their own report if it has never had a verdict |
 | A tester | Confirm, reject or reopen other people's reports |
 | The author | List games, editions and builds, delete rejected reports, see email addresses, and give out roles |
 
@@ -22,7 +21,7 @@ Who may do what. Each kind of person may also do all that's listed above them.
 - Nobody confirms, rejects or reopens their own report, not even the author. "Their own" means their own account's, so the author has to choose testers whom they trust not to use a second one.
 - Only a tester or the author gives a verdict, and only in their own name.
 - Nobody reports in someone else's name, and a report can't be edited, so a verdict is always about what the tester read.
-- A report's verdicts are only ever added to, and a confirmed report can't be deleted. A report that's withdrawn or deleted takes its verdicts with it.
+- A report's verdicts are only ever added to, and a confirmed report can't be deleted. Nothing that a player does removes a verdict. Verdicts only go with a rejected report that the author deletes.
 - An edition is never confirmed both to run and not to run on the same build. The second confirmation is refused until the first report is reopened.
 - A player has at most one report on an edition and a build that's waiting or confirmed, whether it was just made or was reopened.
 - A player makes no report while 50 or more of theirs are waiting. Reopening can take them past 50, since otherwise a player could keep a wrong verdict from being undone.

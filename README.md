@@ -20,7 +20,8 @@ Open http://127.0.0.1:8081 and sign in as that author. Add or paste some builds 
 **What no change can do,** including one that's added later (src/state.stet). These are checked again as each change is saved.
 - Nobody confirms, rejects or reopens a report that their own account made.
 - Only a tester or the author gives a verdict, in their own name, and a report's earlier verdicts are never altered.
-- A report is made in one's own name and is never edited. It's only removed by its player while it waits, or by the author once it's rejected. Its verdicts go with it, even if it was confirmed before it was reopened.
+- A report is made in one's own name and is never edited. It's only removed by its player before it has had any verdict, or by the author once it's rejected.
+- Nothing that a player or a tester does removes a verdict. Verdicts only go when the author deletes a rejected report.
 - No report is made, or reopened after a rejection, if its player has another on that edition and build that's waiting or confirmed.
 - No report is made while 50 of its player's are waiting.
 - An edition that has reports keeps its game, region and revision. The author can still change that game's title, and the edition's serial.

@@ -25,7 +25,7 @@ pub spec fn is_entitled(user_id: Str, rank: Int, saved: Report, action: ReportAc
   match action {
     :confirm | :reject => may_judge and saved.standing() is :waiting
     :reopen => may_judge and saved.standing() is not :waiting
-    :withdraw => is_own and saved.standing() is :waiting
+    :withdraw => is_own and saved.verdicts.is_empty()
     :delete => rank >= Role.author.rank() and saved.standing() is :rejected
   }
 }
@@ -39,7 +39,7 @@ fn refusal(actor: Actor, saved: Report, action: ReportAction) -> Str? {
     return reason
   }
 
-  when_one_may(action, saved.standing())
+  when_one_may(action, saved.standing(), not saved.verdicts.is_empty())
 }
 
 // In these two tables, the first row that matches wins.
@@ -51,12 +51,13 @@ table who_may(action: ReportAction, is_own: Bool, is_tester: Bool, is_author: Bo
   _                              | _     | _     | _     => none
 }
 
-table when_one_may(action: ReportAction, standing: Standing) -> Str? {
-  :confirm or :reject or :withdraw | :confirmed             => "A tester has already confirmed this report."
-  :confirm or :reject or :withdraw | :rejected              => "A tester has already rejected this report."
-  :reopen                          | :waiting               => "This report is already waiting for a verdict."
-  :delete                          | :waiting or :confirmed => "Only a rejected report can be deleted."
-  _                                | _                      => none
+table when_one_may(action: ReportAction, standing: Standing, has_verdicts: Bool) -> Str? {
+  :confirm or :reject or :withdraw | :confirmed             | _    => "A tester has already confirmed this report."
+  :confirm or :reject or :withdraw | :rejected              | _    => "A tester has already rejected this report."
+  :withdraw                        | :waiting               | true => "This report has had a verdict, so it can't be withdrawn."
+  :reopen                          | :waiting               | _    => "This report is already waiting for a verdict."
+  :delete                          | :waiting or :confirmed | _    => "Only a rejected report can be deleted."
+  _                                | _                      | _    => none
 }
 
 // The page offers just these. A verdict may still be refused because of another report, and is

@@ -84,7 +84,7 @@ pub State is saved_state.Stored {
     proved require kept_verdicts
 
     kept_reports = tx.keeps_rule(
-      "a report is only withdrawn by its player while it waits, or deleted by the author once it's rejected",
+      "a report is only withdrawn by its player before any verdict, or deleted by the author once it's rejected",
       state_rules.removals_are_allowed(before, after, tx.user_id, is_author),
     )
     proved require kept_reports

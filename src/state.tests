@@ -149,13 +149,12 @@ test "a report is made in one's own name, and is never edited" {
   expect ruling(user_id, role, db => db.reports.put("waiting", confirmed)) == rule
 }
 
-test "a report is only withdrawn while it waits, or deleted once it's rejected" {
-  rule = "a report is only withdrawn by its player while it waits, or deleted by the author once it's rejected"
+test "a report is only withdrawn before any verdict, or deleted once it's rejected" {
+  rule = "a report is only withdrawn by its player before any verdict, or deleted by the author once it's rejected"
   (user_id, role) = (each("ann", "cy", "tess"), each(Role.all))
   expect ruling(user_id, role, db => db.reports.remove("waiting"))
     == allowed_if(user_id == "ann", rule)
-  expect ruling(user_id, role, db => db.reports.remove("reopened"))
-    == allowed_if(user_id == "cy", rule)
+  expect ruling(user_id, role, db => db.reports.remove("reopened")) == rule
   expect ruling(user_id, role, db => db.reports.remove("confirmed")) == rule
   expect ruling(user_id, role, db => db.reports.remove("rejected"))
     == allowed_if(role is :author, rule)

@@ -103,7 +103,7 @@ pub fn removals_are_allowed(before: State, after: State, user_id: Str, is_author
   claim if result and is_one_change(before, after) {
     every id: Text {
       if before.reports.row(id) is some(removed) and after.reports.row(id) is none {
-        (removed.standing() is :waiting and removed.finding.reporter_id == user_id)
+        (removed.verdicts.is_empty() and removed.finding.reporter_id == user_id)
           or (removed.standing() is :rejected and is_author)
       }
     }
@@ -112,7 +112,7 @@ pub fn removals_are_allowed(before: State, after: State, user_id: Str, is_author
   after.reports.all_changes(before.reports, (_, old_report, new_report) => {
     (some(removed), none) = (old_report, new_report) else return true
     match removed.standing() {
-      :waiting => removed.finding.reporter_id == user_id
+      :waiting => removed.verdicts.is_empty() and removed.finding.reporter_id == user_id
       :rejected => is_author
       :confirmed => false
     }
