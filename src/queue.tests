@@ -89,6 +89,38 @@ test "the queue's priorities come in the order that NOTES.md gives, whenever eac
   })
 }
 
+test "a good report is a possible break before a later bad build, and a possible fix after the last"
+    with scenarios, test_tabs {
+  play(() => {
+    (_, bo, (tom, _)) = (star_courier(12), joined("bo"), invited("tom", :tester))
+    moss = add_edition(signed_in("author"), "Moss Knight")
+    confirm_all(joined("ann"), moss, [(4, :good), (5, :bad), (9, :bad)])
+    _ = reported(bo, moss, 10, :good)
+    _ = reported(bo, moss, 9, :good)
+    _ = reported(bo, moss, 6, :bad)
+    _ = reported(bo, moss, 7, :good)
+    tab = tom.open_tab("/review")
+    expect queue(tab) == [
+      "Moss Knight (USA) | 7 | Possible break",
+      "Moss Knight (USA) | 9 | Disputes a verdict",
+      "Moss Knight (USA) | 10 | Possible fix",
+      "Moss Knight (USA) | 6 | Routine",
+    ]
+
+    tab.click("Confirm bo's report on build 7")
+    tab.click("I got the same result")
+    visitor = open_tab("/editions/{moss}", browser: "visitor")
+    expect visitor.texts(css(".status-heading h2, .status-heading p, .next-step h3"))
+      == ["Regressed", "It ran on build 7, and doesn't on build 9.", "Try build 8 next"]
+    expect queue(tab).has("Moss Knight (USA) | 10 | Possible fix")
+
+    tab.click("Confirm bo's report on build 10")
+    tab.click("I got the same result")
+    visitor.reload()
+    expect visitor.texts(css(".status-heading h2")) == ["Working"]
+  })
+}
+
 test "a player has no queue, and an empty one says so" with scenarios, test_tabs {
   play(() => {
     tab = joined("ann").open_tab("/review")
