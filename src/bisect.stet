@@ -81,6 +81,47 @@ pub spec fn has_status(db: State, edition_id: Str, status: Status) -> Bool {
   }
 }
 
+pub spec fn is_broken(db: State, edition_id: Str) -> Bool {
+  has_status(db, edition_id, :regressed) or has_status(db, edition_id, :not_working)
+}
+
+// Whether confirming this result would make a broken edition work. `verdicts.confirm` proves that
+// it does.
+pub spec fn is_fix(db: State, edition_id: Str, build: Int, outcome: Outcome) -> Bool {
+  outcome is :good and is_broken(db, edition_id) and every later: Int {
+    if later >= build { not is_confirmed(db, edition_id, later, :bad) }
+  }
+}
+
+// Whether the edition has this confirmed result besides those that it had, and no other.
+pub spec fn gains_result(
+  before: State,
+  after: State,
+  edition_id: Str,
+  build: Int,
+  outcome: Outcome,
+) -> Bool {
+  every number: Int {
+    every said: Outcome {
+      is_confirmed(after, edition_id, number, said)
+        == (is_confirmed(before, edition_id, number, said) or (number == build and said == outcome))
+    }
+  }
+}
+
+pub proof fn only_a_fix_mends(
+  before: State,
+  after: State,
+  edition_id: Str,
+  build: Int,
+  outcome: Outcome,
+) {
+  require gains_result(before, after, edition_id, build, outcome)
+  require if outcome is :good { not is_confirmed(before, edition_id, build, :bad) }
+  claim is_fix(before, edition_id, build, outcome)
+    == (is_broken(before, edition_id) and has_status(after, edition_id, :working))
+}
+
 // A suggestion is available, and lies strictly between the last confirmed good build and the first
 // bad one after it. There is one whenever there can be.
 pub spec fn is_suggestion(db: State, edition_id: Str, suggested: BuildNumber?) -> Bool {

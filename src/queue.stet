@@ -34,6 +34,13 @@ pub data QueuedReport { report: ListedReport, priority: Priority, download: Text
 
 // Within a priority, the oldest comes first.
 export query list(user: User, db: State, page: Int) -> Page<QueuedReport> {
+  claim if succeeds {
+    every queued in result.items {
+      (queued.priority is :possible_fix)
+        == bisect.is_fix(db, queued.report.edition_id, queued.report.build, queued.report.outcome)
+    }
+  }
+
   var assessments = Map<Text, Assessment>(), ranked = List<(Priority, Text)>()
   for (id, saved) in access.reports_to_review(db, user) {
     edition_id = saved.finding.edition_id

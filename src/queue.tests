@@ -8,7 +8,7 @@ import ./games { add_edition }
 import ./main { play }
 import ./people { invited }
 import ./report { Outcome }
-import ./reports { reported, star_courier }
+import ./reports { reported, reporting, star_courier }
 
 fn priority(assessment: Assessment, build: Int, outcome: Outcome) -> Priority {
   at = Moment.epoch()
@@ -118,6 +118,47 @@ test "a good report is a possible break before a later bad build, and a possible
     tab.click("I got the same result")
     visitor.reload()
     expect visitor.texts(css(".status-heading h2")) == ["Working"]
+  })
+}
+
+// What's confirmed on each build, from 1 up.
+type History = List<Outcome?> where 1 <= it.size <= 6
+
+// This goes by the builds on each side of the report, and not by the edition's status.
+fn plain_priority(history: History, at: Int, outcome: Outcome) -> Priority {
+  if history.all(it => it is none) { return :first_result }
+  if history[at] is some(settled) {
+    return if settled == outcome { :routine } else { :dispute }
+  }
+
+  earlier = history[..at].filter_map(it => it)
+  later = history[at + 1..].filter_map(it => it)
+  if later.has(:good) { return :routine }
+  match (earlier.last(), outcome, later.has(:bad)) {
+    (some(:good), _, true) => :narrows_search
+    (some(:good), :good, false) => :routine
+    (some(:good), :bad, false) | (_, :good, true) => :possible_break
+    (_, :good, false) => :possible_fix
+    (_, :bad, _) => :routine
+  }
+}
+
+test "each report's priority matches a plain model, whatever has been confirmed" (history: History)
+    with scenarios {
+  play(() => {
+    (usa, ann, bo, cy) = (star_courier(history.size), joined("ann"), joined("bo"), joined("cy"))
+    for build in 1..=history.size {
+      if history[build - 1] is some(outcome) { confirm_all(cy, usa, [(build, outcome)]) }
+      ann.send(reporting(usa, build, :good))
+      bo.send(reporting(usa, build, :bad))
+    }
+
+    found = signed_in("author").send(Server.queue.list(1)).items
+    expect found.size == 2 * history.size
+    for queued in found {
+      expect queued.priority
+        == plain_priority(history, queued.report.build - 1, queued.report.outcome)
+    }
   })
 }
 

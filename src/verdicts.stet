@@ -2,7 +2,8 @@
 import calls { Seen }
 import server/backend { Tx }
 import ./access { ReportAction }
-import ./report { Report, Standing, Verdict }
+import ./bisect
+import ./report { Finding, Report, Standing, Verdict }
 import ./state { State }
 import ./validity
 
@@ -36,6 +37,13 @@ export mutation confirm(edit db: State, edit tx: Tx, seen: Seen<ReportVersion>, 
   claim succeeds == (is_open_to(old db, old tx, seen.value, :confirm) and not is_contradicted)
   claim if succeeds { has_gained(old db, db, seen.value.id, :confirmed, note) }
 
+  // The reports that the queue calls possible fixes are just those that make a broken edition work.
+  claim if succeeds and (old db).reports.row(seen.value.id) is some(confirmed) {
+    Finding { edition_id, build, outcome, .. } = confirmed.finding
+    bisect.is_fix(old db, edition_id, build, outcome)
+      == (bisect.is_broken(old db, edition_id) and bisect.has_status(db, edition_id, :working))
+  }
+
   saved = report_as_seen(db, tx, seen, :confirm)
   if db.contradicts(saved.finding) {
     fail calls.invalid(
@@ -43,7 +51,9 @@ export mutation confirm(edit db: State, edit tx: Tx, seen: Seen<ReportVersion>, 
     )
   }
 
+  spec finding = saved.finding
   add_verdict(edit db, tx, seen.value.id, saved, :confirmed, note)
+  proof bisect.only_a_fix_mends(old db, db, finding.edition_id, finding.build, finding.outcome)
 }
 
 export mutation reject(edit db: State, edit tx: Tx, seen: Seen<ReportVersion>, reason: Reason) {
