@@ -2,7 +2,6 @@
 
 ## Open questions
 - **Should two people be allowed one name?** Here a player can call themselves "The author", and a report shows nothing else about who made it. The author can disable them, but can't change the name.
-- **Is a good report between two confirmed bad builds a possible fix?** With 4 good and 5 and 9 bad, the queue calls "runs on 7" one. Confirming it leaves the edition regressed and starts a new search, so it could rank as a possible break.
 
 ## Rules that always hold
 Who may do what. Each kind of person may also do all that's listed above them.
@@ -18,6 +17,7 @@ Who may do what. Each kind of person may also do all that's listed above them.
 - A suggested build is one that the author has listed, and hasn't marked unavailable.
 - Reports about different editions never count toward each other.
 - Only confirmed reports count toward a status or a suggestion.
+- Confirming a "Possible fix" makes its edition Working.
 - Nobody confirms, rejects or reopens their own report, not even the author. "Their own" means their own account's, so the author has to choose testers whom they trust not to use a second one.
 - Only a tester or the author gives a verdict, and only in their own name.
 - Nobody reports in someone else's name, and a report can't be edited, so a verdict is always about what the tester read.
@@ -44,6 +44,7 @@ Who may do what. Each kind of person may also do all that's listed above them.
 - An edition's serial can always be corrected, and so can its game's title, even once it has reports, unless another game has the new one. Games aren't merged.
 - An edition or a build that has reports can't be deleted. A game goes with its last edition.
 - A tester's queue leaves out their own reports. It has possible breaks first, then reports that narrow a search, those that contradict a confirmed one, possible fixes, first results and the rest, each oldest first.
+- On a Regressed or Not working edition, a good report after every confirmed bad build is a possible fix. One that lies after the first bad build and before a later one is a possible break, unless it's a dispute.
 - A build is only said to have broken an edition while that's regressed, and it's the only suspect.
 - A pasted list skips what is already listed, and adds nothing if any line has a mistake.
 - A form for a report or a verdict closes if other people's changes take what it was opened from off the screen. The page then quotes what was typed.

@@ -16,6 +16,7 @@ Open http://127.0.0.1:8081 and sign in as that author. Add or paste some builds 
 - Each status that's sent, with its last good and first bad build, is just what that edition's own confirmed reports make it. No other edition's reports count, and nor do waiting or rejected ones. The totals by status, the number of regressions and an edition's list of confirmed builds are right too.
 - A suggested build lies strictly between the last confirmed good build and the first confirmed bad one after it. It's listed and available, and has no confirmed result for that edition. The list of games, the list of regressions and an edition's status panel get a suggestion whenever such a build exists.
 - A build is said to have broken an edition just when it's that edition's first bad build, and no build is listed between it and the last good one. That goes for the edition's search and for the list of builds. A build that the author hasn't listed, or has deleted, is never a suspect. If a search names its suspects, they're just the listed builds after the last good one, up to the first bad one.
+- The queue calls a report a "Possible fix" just when confirming it would turn a Regressed or Not working edition into a Working one (src/queue.stet and src/verdicts.stet). That's as of the moment when the queue is sent, since another verdict can come first.
 
 **What no change can do,** including one that's added later (src/state.stet). These are checked again as each change is saved.
 - Nobody confirms, rejects or reopens a report that their own account made.
@@ -44,7 +45,7 @@ The proofs stop at what a query returns and at what a mutation hands to the stor
 
 ## What's only tested
 - That the screens show the queries' answers. Nothing about the page is proved.
-- Which rows a list has, and in what order: searching, filters, paging, the queue and the lists of reports. Also the names beside a regression or a blamed build, and which buttons a report offers.
+- Which rows a list has, and in what order: searching, filters, paging, the queue and the lists of reports. Also the queue's other labels, the names beside a regression or a blamed build, and which buttons a report offers.
 - That the suggestion is the middle build, that following it finds the culprit within the promised number of tests, and the counts of suspects.
 - That the author's valid changes are accepted, including pasted lists.
 - That titles or revisions count as the same if they differ only in spacing or invisible characters.

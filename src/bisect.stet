@@ -25,11 +25,11 @@ pub spec fn is_confirmed(db: State, edition_id: Str, build: Int, outcome: Outcom
   }
 }
 
-spec fn is_never(db: State, edition_id: Str, outcome: Outcome) -> Bool {
+pub spec fn is_never(db: State, edition_id: Str, outcome: Outcome) -> Bool {
   every build: Int { not is_confirmed(db, edition_id, build, outcome) }
 }
 
-spec fn is_last(db: State, edition_id: Str, build: Int, outcome: Outcome) -> Bool {
+pub spec fn is_last(db: State, edition_id: Str, build: Int, outcome: Outcome) -> Bool {
   is_confirmed(db, edition_id, build, outcome) and every later: Int {
     if later > build { not is_confirmed(db, edition_id, later, outcome) }
   }

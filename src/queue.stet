@@ -2,7 +2,7 @@
 import server/backend { User }
 import ./access
 import ./bisect { Assessment }
-import ./builds
+import ./builds { BuildNumber }
 import ./paging { Page }
 import ./report { Finding }
 import ./report_lists { ListedReport }
@@ -17,48 +17,93 @@ pub type Priority =
   | first_result
   | routine
 
-fn priority_of(finding: Finding, assessment: Assessment) -> Priority {
+// What's confirmed about an edition, which is looked up once for all its waiting reports.
+data Evidence { assessment: Assessment, last_bad: BuildNumber? }
+
+spec fn is_evidence(db: State, edition_id: Str, evidence: Evidence) -> Bool {
+  bisect.is_assessment(db, edition_id, evidence.assessment) and match evidence.last_bad {
+    some(build) => bisect.is_last(db, edition_id, build, :bad)
+    none => bisect.is_never(db, edition_id, :bad)
+  }
+}
+
+fn evidence_for(db: State, edition_id: Str) -> Evidence {
+  claim is_evidence(db, edition_id, result)
+
+  Evidence {
+    assessment: bisect.assess(db, edition_id),
+    last_bad: bisect.confirmed_builds(db, edition_id, :bad).max(),
+  }
+}
+
+fn priority_of(finding: Finding, evidence: Evidence) -> Priority {
   build = finding.build
-  match (assessment, finding.outcome) {
-    (:untested, _) => :first_result
-    (:working(last_good), :bad) if build > last_good => :possible_break
-    (:not_working(last_bad), :good) if build < last_bad => :possible_break
-    (:not_working(last_bad), :good) if build > last_bad => :possible_fix
-    (:regressed(found), _) if found.last_good < build < found.first_bad => :narrows_search
-    (:regressed(found), :good) if build > found.first_bad => :possible_fix
+  match (evidence.assessment, finding.outcome, evidence.last_bad) {
+    (:untested, _, _) => :first_result
+    (:working(last_good), :bad, _) if build > last_good => :possible_break
+    (:regressed(found), _, _) if build <= found.last_good => :routine
+    (:regressed(found), _, _) if build < found.first_bad => :narrows_search
+    (:regressed(_) | :not_working(_), :good, some(last_bad)) if build < last_bad => :possible_break
+    (:regressed(_) | :not_working(_), :good, some(last_bad)) if build > last_bad => :possible_fix
     else => :routine
   }
 }
 
 pub data QueuedReport { report: ListedReport, priority: Priority, download: Text? }
 
-// Within a priority, the oldest comes first.
+spec fn is_truly_marked(db: State, queued: QueuedReport) -> Bool {
+  ListedReport { edition_id, build, outcome, .. } = queued.report
+  (queued.priority is :possible_fix) == bisect.is_fix(db, edition_id, build, outcome)
+}
+
 export query list(user: User, db: State, page: Int) -> Page<QueuedReport> {
   claim if succeeds {
-    every queued in result.items {
-      (queued.priority is :possible_fix)
-        == bisect.is_fix(db, queued.report.edition_id, queued.report.build, queued.report.outcome)
-    }
+    every queued in result.items { is_truly_marked(db, queued) }
   }
 
-  var assessments = Map<Text, Assessment>(), ranked = List<(Priority, Text)>()
+  paging.page_of(ranked_for(db, user), page, ((priority, id)) => listed(db, user, priority, id))
+}
+
+fn listed(db: State, user: User, priority: Priority, id: Str) -> QueuedReport {
+  proved require marks_just_a_fix(db, priority, id)
+  claim if succeeds { is_truly_marked(db, result) }
+
+  saved = db.reports.get(id) else panic("it was just listed")
+  download = builds.listed(db, saved.finding.build).details.download
+  QueuedReport { report: report_lists.listed(db, user, id, saved), priority, download }
+}
+
+// The id of each report that this tester may judge. Within a priority, the oldest comes first.
+fn ranked_for(db: State, user: User) -> List<(Priority, Text)> {
+  claim if succeeds {
+    every it in result { marks_just_a_fix(db, it.0, it.1) }
+  }
+
+  var known = Map<Text, Evidence>(), ranked = List<(Priority, Text)>()
   for (id, saved) in access.reports_to_review(db, user) {
+    invariant every edition, it in known { is_evidence(db, edition, it) }
+    invariant every it in ranked { marks_just_a_fix(db, it.0, it.1) }
+
     edition_id = saved.finding.edition_id
-    assessment = assessments.get(edition_id) else bisect.assess(db, edition_id)
+    evidence = known.get(edition_id) else evidence_for(db, edition_id)
     priority = if db.contradicts(saved.finding) {
+      prove saved.finding.outcome is :bad
+        or bisect.is_confirmed(db, edition_id, saved.finding.build, :bad)
       Priority.dispute
     } else {
-      priority_of(saved.finding, assessment)
+      priority_of(saved.finding, evidence)
     }
 
+    prove marks_just_a_fix(db, priority, id)
     ranked.push((priority, id))
-    assessments[edition_id] = assessment
+    known[edition_id] = evidence
   }
 
   ranked.sort_by(((priority, id)) => (Int(priority), id[..]))
-  paging.page_of(ranked, page, ((priority, id)) => {
-    saved = db.reports.get(id) else panic("it was just listed")
-    download = builds.listed(db, saved.finding.build).details.download
-    QueuedReport { report: report_lists.listed(db, user, id, saved), priority, download }
-  })
+  ranked
+}
+
+spec fn marks_just_a_fix(db: State, priority: Priority, id: Str) -> Bool {
+  db.reports.row(id)?.finding is some(Finding { edition_id, build, outcome, .. })
+    and (priority is :possible_fix) == bisect.is_fix(db, edition_id, build, outcome)
 }

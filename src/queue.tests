@@ -10,21 +10,28 @@ import ./people { invited }
 import ./report { Outcome }
 import ./reports { reported, reporting, star_courier }
 
-fn priority(assessment: Assessment, build: Int, outcome: Outcome) -> Priority {
+fn priority(evidence: Evidence, build: Int, outcome: Outcome) -> Priority {
   at = Moment.epoch()
   priority_of(
     Finding { reporter_id: "ann", edition_id: "usa", build, outcome, note: "", at },
-    assessment,
+    evidence,
   )
 }
 
 test "a report's priority goes by where it falls among the confirmed builds" {
-  expect priority(:working(5), 6, :bad) is :possible_break
-  expect priority(:working(5), each(4, 5), :bad) is :routine
-  expect priority(:not_working(5), 4, :good) is :possible_break
-  expect priority(:not_working(5), 6, :good) is :possible_fix
+  working = Evidence { assessment: :working(5), last_bad: none }
+  expect priority(working, 6, :bad) is :possible_break
+  expect priority(working, each(4, 5), :bad) is :routine
 
-  regressed = Assessment.regressed(Regression { last_good: 3, first_bad: 7 })
+  not_working = Evidence { assessment: :not_working(5), last_bad: 5 }
+  expect priority(not_working, 4, :good) is :possible_break
+  expect priority(not_working, 6, :good) is :possible_fix
+
+  regressed = Evidence {
+    assessment: :regressed(Regression { last_good: 3, first_bad: 7 }),
+    last_bad: 7,
+  }
+
   expect priority(regressed, each(4, 6), each(:good, :bad)) is :narrows_search
   expect priority(regressed, 8, :good) is :possible_fix
   expect priority(regressed, each(3, 7, 8), :bad) is :routine
