@@ -1,7 +1,9 @@
 // Scenes get their users from `joined`, `signed_in` and `join_by_form`, and from people.tests.
-import test_tabs { BrowserTab, open_tab }
+import tasks
+import test_tabs { BrowserTab, css, open_tab }
 import server/scenarios {
-  Checkpoint, Reply, TestClient, anonymous, as_user, becomes_true, checkpoint, last_as_reply,
+  Checkpoint, Reply, TestClient, anonymous, as_user, becomes_true, checkpoint, last_as_reply, start,
+  wait,
 }
 import ./main { play }
 import ./people { invited }
@@ -16,8 +18,10 @@ pub fn joined(name: Str) -> TestClient {
   as_user(name).with_login(post_join(name, mailed_code(name, since)))
 }
 
-fn post_join(name: Str, code: Text?) -> Reply {
-  anonymous().post_call(Server.account.join(name, "{name}@example.com", "a-password", code))
+fn post_join(name: Str, code: Text?) -> Reply { anonymous().post_call(joining(name, name, code)) }
+
+fn joining(name: Str, mailbox: Str, code: Text?) -> calls.ExportCall<()> {
+  Server.account.join(name, "{mailbox}@example.com", "a-password", code)
 }
 
 // Returns the code in the newest mail to them, which starts with that or with a link that ends in
@@ -103,5 +107,129 @@ test "a new name shows on one's earlier reports" with scenarios, test_tabs {
     tab.type("Name", "Annika")
     tab.click("Change name")
     expect tab.is_visible("Menu for Annika") and reports_on(usa)[0].reporter == "Annika"
+  })
+}
+
+// ## Names
+
+const taken = "Someone else has that name, or one that reads like it."
+const reserved = "Only an author can have that name."
+
+fn name_shown(client: TestClient) -> UserName { client.send(Server.account.my_name()) }
+
+fn renaming(client: TestClient, name: UserName) -> calls.ExportCall<UserName> {
+  Server.account.rename(Edit.of(name_shown(client), name))
+}
+
+fn renamed(client: TestClient, name: UserName) -> UserName { client.send(renaming(client, name)) }
+
+// What's said right after the field that has this label.
+pub fn errors_beside(tab: BrowserTab, label: Str) -> List<Text> {
+  tab.texts(css("label:has([aria-label='{label}']) + .field-error"))
+}
+
+test "a player can't take a tester's name until it's free, but can respell her own"
+    with scenarios, test_tabs {
+  play(() => {
+    (ann, (tom, _)) = (joined("Ann"), invited("tom", :tester))
+    expect renamed(tom, "Tom") == "Tom"
+    tab = ann.open_tab("/account")
+    for name in ["Tom", "tom", " TOM ", "T\u{200B}om"] {
+      tab.type("Name", name)
+      tab.click("Change name")
+      expect name_shown(ann) == "Ann" and errors_beside(tab, "Name") == [taken]
+    }
+
+    expect renamed(ann, "ANN") == "ANN"
+    expect renamed(tom, "Thomas") == "Thomas" and renamed(ann, "Tom") == "Tom"
+  })
+}
+
+test "nobody joins or is invited under someone's name, even once they're disabled"
+    with scenarios, test_tabs {
+  play(() => {
+    (author, (_, bo_id)) = (signed_in("author"), invited("bo"))
+    author.send(Server.people.set_disabled(bo_id, each(false, true)))
+    (office, tab, since) = (author.open_tab("/people"), open_tab("/account"), checkpoint())
+    office.click("Invite someone")
+    office.type("Their name", "Bo")
+    office.type("Their email", "cy@example.com")
+    office.click("Invite")
+    expect errors_beside(office, "Their name") == [taken]
+
+    tab.click("Create an account")
+    tab.type("Email", "cy@example.com")
+    tab.type("Name", "Bo")
+    tab.type("Password", "a-password")
+    tab.click("Join")
+    expect errors_beside(tab, "Name") == [taken]
+
+    wait(30s)
+    expect since.outgoing_calls("MAIL").is_empty() and author.send(Server.people.list()).size == 2
+  })
+}
+
+test "someone whose name is taken while their code is in the mail joins under another"
+    with scenarios, test_tabs {
+  play(() => {
+    (tab, since) = (open_tab("/account"), checkpoint())
+    tab.click("Create an account")
+    tab.type("Email", "cy@example.com")
+    tab.type("Name", "Bo")
+    tab.type("Password", "a-password")
+    tab.click("Join")
+    _ = joined("bo")
+    tab.type("Code", mailed_code("cy", since))
+    tab.click("Join")
+    expect errors_beside(tab, "Name") == [taken]
+    expect signed_in("author").send(Server.people.list()).size == 2
+
+    tab.type("Name", "Cy")
+    tab.click("Join")
+    expect tab.is_visible("Menu for Cy")
+  })
+}
+
+test "of two people who ask for one free name at once, just one gets it" with scenarios {
+  play(() => {
+    (ann, bo, since) = (joined("ann"), joined("bo"), checkpoint())
+    anonymous().send(joining("SAM", "cy", none))
+    requests = [
+      ann.new_call(renaming(ann, "Sam")),
+      each(
+        bo.new_call(renaming(bo, "SAM")),
+        anonymous().new_call(joining("SAM", "cy", mailed_code("cy", since))),
+        signed_in("author").new_call(Server.people.invite("SAM", "di@example.com", :player)),
+      ),
+    ]
+    author = signed_in("author")
+    simulate(only: [], () => {
+      replies = tasks.map_index(2, i => requests[i].send())
+      expect replies.count(reply => reply.contains(taken)) == 1
+      expect author.send(Server.people.list()).count(it => it.name.lower_ascii() == "sam") == 1
+    })
+  })
+}
+
+test "only an author is called The author, even while no account is" with scenarios {
+  play(() => {
+    (author, ann) = (signed_in("author"), joined("ann"))
+    expect renamed(author, "Kai") == "Kai"
+    expect renamed(ann, "the  Author") fails e and e.message == reserved
+    expect anonymous().send(joining("the  Author", "cy", none)) fails e and e.message == reserved
+    inviting = Server.people.invite("The author", "cy@example.com", each(:player, :tester))
+    expect author.send(inviting) fails e and e.message == reserved
+    expect renamed(author, "The author") == "The author"
+  })
+}
+
+test "an author is added at startup though the name is taken, and both can sign in and rename"
+    with scenarios {
+  play(() => {
+    start(["ADMIN_EMAIL=second@example.com"])
+    (first, second) = (signed_in("author"), signed_in("second"))
+    expect name_shown(first) == "The author" and name_shown(second) == "The author"
+    expect renamed(second, "THE AUTHOR") == "THE AUTHOR" and renamed(first, "Kai") == "Kai"
+    expect renamed(first, "The author") fails e and e.message == taken
   })
 }
