@@ -3,7 +3,7 @@
 import server/members
 import server/saved_state
 import server/store
-import ./catalog { Build, BuildNumber, Edition, EditionIndexes, Game, GameIndexes }
+import ./catalog { Build, BuildNumber, Edition, EditionIndexes, Game, GameIndexes, reading_of }
 import ./report { Finding, Report, ReportIndexes }
 import ./roles { Role }
 import ./state_rules
@@ -13,9 +13,20 @@ import ./validity
 pub type UserName = Text
   where not it.is_blank() and it.char_count() <= 100, "Enter a name of up to 100 characters."
 
+// An author who's added at startup gets this name, and only an author may take it.
+pub const author_name: UserName = "The author"
+
+// This isn't unique, since an earlier release or a startup may have saved two that read alike.
+pub data NameIndexes { reading: store.Index<Text> }
+
+pub NameIndexes is store.Indexes<Text, UserName> {
+  fn add_keys(edit self, _user_id: Text, name: UserName) { @reading.add(reading_of(name)) }
+}
+
 // Every row here is public. Email addresses and passwords are kept by server/members.
 pub type State {
-  pub names: store.Table<Text, UserName> = store.Table(),  // by user id
+  // by user id
+  pub names: store.Table<Text, UserName, store.InMemory, NameIndexes> = store.Table(),
   pub games: store.Table<Text, Game, store.InMemory, GameIndexes> = store.Table(),
   pub editions: store.Table<Text, Edition, store.InMemory, EditionIndexes> = store.Table(),
   pub builds: store.Table<BuildNumber, Build> = store.Table(),
@@ -52,6 +63,19 @@ pub State is saved_state.Stored {
     kept_names =
       tx.keeps_rule("only the author can set someone else's name", only_own_name or is_author)
     proved require kept_names
+
+    // This isn't an invariant, since such a pair may already be saved.
+    kept_distinct = tx.keeps_rule(
+      "nobody gets a name that reads like another account's",
+      state_rules.new_names_are_free(before, after, tx.user_id, is_author),
+    )
+    proved require kept_distinct
+
+    kept_reserved = tx.keeps_rule(
+      "only an author gives out the author's name",
+      is_author or state_rules.author_name_is_not_given(before, after),
+    )
+    proved require kept_reserved
 
     kept_catalog = tx.keeps_rule(
       "only the author changes the catalog",
@@ -141,6 +165,15 @@ pub State is saved_state.Stored {
 
 // ## Lookups
 // Each uses an index, and claims to give what reading every row would.
+
+// Whether any account but this user's has a name that reads like this one.
+pub fn State.is_name_taken(self, name: Str, user_id: Str) -> Bool {
+  claim result == any id: Text {
+    id != user_id and @names.row(id) is some(other) and reading_of(other) == reading_of(name)
+  }
+
+  @names.all_with_key(it => it.reading, reading_of(name)).keys().any(id => id != user_id)
+}
 
 pub fn State.game_has_editions(self, game_id: Str) -> Bool {
   claim result == any id: Text {

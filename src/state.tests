@@ -83,6 +83,28 @@ test "only the author can set someone else's name" {
   expect ruling("bo", role, db => db.names.remove("ann")) == expected
 }
 
+test "nobody gets a name that reads like another account's" {
+  (rule, role) = ("nobody gets a name that reads like another account's", each(Role.all))
+  var before = sample_state()
+  before.names.insert("bo", "Bo")
+  expect ruling_on(before, "bo", role, db => db.names.put("bo", " ANN")) == rule
+  expect ruling_on(before, "bo", :author, db => db.names.put("cy", " ANN")) == rule
+  expect ruling_on(before, "cy", role, db => db.names.put("cy", " ANN"))
+    == allowed_if(role is :author, rule)
+  expect ruling_on(before, "bo", :author, db => for id in ["cy", "di"] { db.names.put(id, "Sam") })
+    == rule
+
+  // An earlier release saved this pair.
+  before.names.put("bo", "ann")
+  expect ruling_on(before, "bo", role, db => db.names.put("bo", each("ANN", "Bo"))) == allowed
+}
+
+test "only an author gives out the author's name" {
+  (id, role) = (each("ann", "bo"), each(Role.all))
+  expect ruling(id, role, db => db.names.put(id, "the  Author"))
+    == allowed_if(role is :author, "only an author gives out the author's name")
+}
+
 test "only the author changes the catalog" {
   role = each(Role.all)
   expected = allowed_if(role is :author, "only the author changes the catalog")

@@ -1,9 +1,9 @@
 // What each rule in state.stet means. Each compares the State before a change with the one after,
 // and reads only the rows that changed. A weaker rule would be proved for every change too, so each
 // rule about a change claims what it's there to prevent, of all the rows and not just those.
-import ./catalog { BuildNumber, Edition }
+import ./catalog { BuildNumber, Edition, reading_of }
 import ./report { max_waiting }
-import ./state { State }
+import ./state { State, author_name }
 
 // `all_changes` only sees the edits of one change. `State.rules` proves that it's always given one.
 pub spec fn is_one_change(before: State, after: State) -> Bool {
@@ -11,6 +11,28 @@ pub spec fn is_one_change(before: State, after: State) -> Bool {
     and after.editions.has_same_origin(before.editions)
     and after.builds.has_same_origin(before.builds)
     and after.reports.has_same_origin(before.reports)
+}
+
+// ## Names
+
+// Only at startup does an author give themselves their first name, and that's never refused.
+pub fn new_names_are_free(before: State, after: State, user_id: Str, is_author: Bool) -> Bool {
+  after.names.all_changes(before.names, (id, old_name, new_name) => {
+    name = new_name else return true
+    is_excused = if old_name is some(was) {
+      reading_of(was) == reading_of(name)
+    } else {
+      is_author and id == user_id
+    }
+
+    is_excused or not after.is_name_taken(name, id)
+  })
+}
+
+pub fn author_name_is_not_given(before: State, after: State) -> Bool {
+  after.names.all_changes(before.names, (_, _, new_name) => {
+    reading_of(new_name else return true) != reading_of(author_name)
+  })
 }
 
 // ## The catalog
