@@ -1,7 +1,7 @@
 # Notes
 
 ## Open questions
-- **Should two people be allowed one name?** Here a player can call themselves "The author", and a report shows nothing else about who made it. The author can disable them, but can't change the name.
+- **Should someone who isn't an author keep the name "The author"?** A demoted author keeps it, and so does a player who took it under an earlier release. They can't respell it, and no author can take it until they rename themselves. The author could be allowed to rename them.
 
 ## Rules that always hold
 Who may do what. Each kind of person may also do all that's listed above them.
@@ -28,6 +28,8 @@ Who may do what. Each kind of person may also do all that's listed above them.
 - A report is always about an edition and a build that are listed.
 - Once an edition has reports, it stays the same game, region and revision.
 - Only the author changes the lists of games, editions and builds.
+- Nobody gets a name that reads like another account's by joining, being invited or renaming. Disabled and invited accounts count, and names are compared as titles are.
+- Only an author gets a name that reads like "The author".
 - Only the author sees anyone's email address.
 
 ## Other rules
@@ -48,5 +50,7 @@ Who may do what. Each kind of person may also do all that's listed above them.
 - A build is only said to have broken an edition while that's regressed, and it's the only suspect.
 - A pasted list skips what is already listed, and adds nothing if any line has a mistake.
 - A form for a report or a verdict closes if other people's changes take what it was opened from off the screen. The page then quotes what was typed.
-- People can change their own names, and two may have the same one.
+- People can change or respell their own names. Two that read alike and are already saved stay, and both people can sign in and rename.
+- An author who's added at startup is called "The author", even if that name is taken.
+- A name isn't held while its code to join is in the mail. If it's taken meanwhile, the same code works with another.
 - A search uses only its first ten words, from its first 1,000 bytes.

@@ -27,6 +27,7 @@ Open http://127.0.0.1:8081 and sign in as that author. Add or paste some builds 
 - No report is made while 50 of its player's are waiting.
 - An edition that has reports keeps its game, region and revision. The author can still change that game's title, and the edition's serial.
 - Only the author changes games, editions, builds or someone else's name.
+- Nobody gets a name that reads like another account's, unless they're respelling their own or are an author who's added at startup. Only an author can give anyone a name that reads like "The author". Which names read alike is only tested.
 
 **What's always true of the saved rows** (src/validity.stet). Every change is proved to keep these, and a new release doesn't start unless the rows that it finds pass a check, which is proved right.
 - Every report's edition and build are listed, and so is every edition's game.
@@ -34,6 +35,8 @@ Open http://127.0.0.1:8081 and sign in as that author. Add or paste some builds 
 - No report has a verdict by the account that made it.
 
 **That valid requests are accepted** (src/reports.stet and src/verdicts.stet). A well-formed request to make, withdraw, delete, confirm, reject or reopen a report is refused only for the reasons in NOTES.md, or because the screen was out of date. Otherwise that report is saved or removed as was asked, and no other is touched.
+
+**That a name is refused only if it's taken or is for authors** (`set_name` in src/account.stet).
 
 **That a long request is cut short** (src/main.stet). The lists of games and builds use at most 1,000 bytes of a search, a filter or a sort order.
 
@@ -48,7 +51,8 @@ The proofs stop at what a query returns and at what a mutation hands to the stor
 - Which rows a list has, and in what order: searching, filters, paging, the queue and the lists of reports. Also the queue's other labels, the names beside a regression or a blamed build, and which buttons a report offers.
 - That the suggestion is the middle build, that following it finds the culprit within the promised number of tests, and the counts of suspects.
 - That the author's valid changes are accepted, including pasted lists.
-- That titles or revisions count as the same if they differ only in spacing or invisible characters.
+- That titles, revisions or people's names read alike if they differ only in capitals, spacing or invisible characters. **Look-alike letters from other alphabets aren't caught,** so "Tom" with a Cyrillic o counts as another name. Nor is text that a direction override shows backwards.
+- That an invitation under "The author" is refused unless it's for an author, and that no mail is sent for a refused name.
 - That a report or a verdict is saved just once, through races, lost replies and crashes.
 - That only the author can see email addresses or manage accounts. Two scenes are each played with two different addresses, and no reply to a tester or a visitor may differ, unless they have that person's password. All the app's own tables are public, so none is `Private`.
 - Speed. test/large.py loads 6,000 editions, 5,000 builds and 1,200 confirmed reports. The slowest list then took under a tenth of a second.

@@ -8,6 +8,7 @@ import ./state { State }
 
 pub fn may_review(rank: Int) -> Bool { rank >= Role.tester.rank() }
 pub fn may_curate(rank: Int) -> Bool { rank >= Role.author.rank() }
+pub fn may_be_called_author(rank: Int) -> Bool { rank >= Role.author.rank() }
 
 // Someone who is signed in. Inside a change they come from its Tx, since the rules go by that.
 pub type Actor { id: Text, rank: Int }

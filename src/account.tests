@@ -125,7 +125,7 @@ fn renamed(client: TestClient, name: UserName) -> UserName { client.send(renamin
 
 // What's said right after the field that has this label.
 pub fn errors_beside(tab: BrowserTab, label: Str) -> List<Text> {
-  tab.texts(css("label:has([aria-label='{label}']) + .field-error"))
+  tab.texts(css(":has([aria-label='{label}']) + .field-error"))
 }
 
 test "a player can't take a tester's name until it's free, but can respell her own"
@@ -220,6 +220,9 @@ test "only an author is called The author, even while no account is" with scenar
     inviting = Server.people.invite("The author", "cy@example.com", each(:player, :tester))
     expect author.send(inviting) fails e and e.message == reserved
     expect renamed(author, "The author") == "The author"
+
+    expect renamed(author, "Kai") == "Kai"
+    expect author.send(Server.people.invite("The author", "cy@example.com", :author)) succeeds
   })
 }
 
@@ -232,4 +235,31 @@ test "an author is added at startup though the name is taken, and both can sign 
     expect renamed(second, "THE AUTHOR") == "THE AUTHOR" and renamed(first, "Kai") == "Kai"
     expect renamed(first, "The author") fails e and e.message == taken
   })
+}
+
+test "someone can be invited again under their name, and withdrawing that frees it" with scenarios {
+  play(() => {
+    (author, ann) = (signed_in("author"), joined("ann"))
+    for name in ["cy", "Cy"] {
+      author.send(Server.people.invite(name, "cy@example.com", :player))
+    }
+
+    expect renamed(ann, "cy") fails e and e.message == taken
+    cy = author.send(Server.people.list()).first_where(it => it.name == "Cy")
+      else panic("not listed")
+    author.send(Server.people.withdraw(cy.id))
+    expect renamed(ann, "cy") == "cy"
+  })
+}
+
+test "of the names that an earlier release saved, only a false The author can't be respelled" {
+  var db = State {}
+  for (id, name) in [("ann", "tom"), ("tom", "Tom"), ("bo", "the author")] {
+    db.names.put(id, name)
+  }
+
+  player = Role.player.rank()
+  expect set_name(edit db, each("ann", "tom"), player, each("TOM", "Sam")) succeeds
+  expect set_name(edit db, "bo", player, "The author") fails _
+  expect set_name(edit db, "bo", player, "Bo") succeeds
 }

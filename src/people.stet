@@ -12,17 +12,22 @@ import ./account { UserName }
 import ./account_mail
 import ./roles
 import ./roles { Role }
-import ./state { database, State }
+import ./state { author_name, database, State }
 
 // If the role went to whoever joined first, a stranger could take over a new server. If no author
-// can sign in, a new ADMIN_EMAIL adds another, who can then disable the old ones.
+// can sign in, a new ADMIN_EMAIL adds another, who can then disable the old ones. So their name is
+// never refused, even if it's taken.
 pub fn add_first_author() {
   members.add_admin_from_env_with(
     "ADMIN_EMAIL",
     "ADMIN_PASSWORD",
     database,
     Role.author.rank(),
-    (draft, author) => { draft.state.names.insert(author.id, "The author") },
+    (draft, author) => {
+      // The rules only let an author have this name, and the prover can't see the library's role.
+      if draft.tx.role != Role.author.rank() { panic("this change is the new author's own") }
+      draft.state.names.insert(author.id, author_name)
+    },
   )
 }
 
@@ -74,7 +79,7 @@ Invitation is backend.Change {
   fn save(self, staff: Staff, edit db: State, edit tx: Tx) {
     member = password_reset.invite(edit tx, @email, members.as_staff(staff), database)
     members.set_role(edit tx, member.id, @role.rank(), members.as_staff(staff), database)
-    db.names.put(member.id, @name)
+    account.set_name(edit db, member.id, @role.rank(), @name)
   }
 }
 

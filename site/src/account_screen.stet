@@ -25,12 +25,14 @@ view NameForm(name: account.UserName) {
       toasts.show("Your name has been changed.", kind: :success)
     }
   >
-    <Field
-      label="Name"
-      hint="Everyone sees this beside your reports and verdicts."
-      value={edit @draft}
-      required
-    />
+    <fieldset name="name">
+      <Field
+        label="Name"
+        hint="Everyone sees this beside your reports and verdicts."
+        value={edit @draft}
+        required
+      />
+    </fieldset>
     <button>"Change name"</button>
   </form>
 }
