@@ -1,6 +1,6 @@
 import test_tabs { BrowserTab, css, open_tab }
 import server/scenarios { TestClient, becomes_true }
-import ./account { signed_in }
+import ./account { errors_beside, signed_in }
 import ./main { play }
 
 with scenarios
@@ -66,6 +66,50 @@ test "a number that's taken, or a link that isn't https, is explained" with test
     tab.type("Download link", "javascript:alert(1)")
     tab.click("Add build")
     expect tab.is_visible("Enter an address that starts with https://.")
+  })
+}
+
+const no_button = "That address wouldn't get a Download button. It needs a valid host, and no user name, password or backslash."
+
+fn downloads(client: TestClient) -> List<Link?> {
+  client.send(Server.builds.list(Query {})).rows.map(row => row.build.details.download)
+}
+
+test "an address that would get no button is refused, for a new build or a listed one"
+    with test_tabs {
+  play(() => {
+    author = signed_in("author")
+    add_build(author, 12)
+    tab = author.open_tab("/builds")
+    (opener, saver, number) = each(("Add a build", "Add build", 13), ("Edit build 12", "Save", 12))
+    tab.click(opener)
+    for (address, reason) in [
+      ("https://me:pw@example.com/b.zip", no_button),
+      ("https://me@example.com/b.zip", no_button),
+      ("https://", "Please enter a URL."),  // The browser stops this one itself.
+    ] {
+      tab.type("Download link", address)
+      tab.click(saver)
+      expect downloads(author) == [none] and errors_beside(tab, "Download link") == [reason]
+    }
+
+    tab.type("Download link", "https://example.com/@me/b.zip")
+    tab.click(saver)
+    expect tab.attribute("Download build {number}", "href") == "https://example.com/@me/b.zip"
+  })
+}
+
+test "the server refuses such an address too, if it's sent without the form" {
+  play(() => {
+    (author, was) = (signed_in("author"), BuildDetails { changes: "" })
+    add_build(author, 12)
+    address =
+      Link(each("https://me:pw@example.com/b.zip", "https://me@example.com/b.zip", "https://"))
+    details = BuildDetails { changes: "", download: address }
+    expect author.send(Server.builds.add(13, details)) fails e and e.message == no_button
+    expect author.send(Server.builds.update(12, Edit.of(was, details))) fails e
+      and e.message == no_button
+    expect downloads(author) == [none]
   })
 }
 
