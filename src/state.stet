@@ -83,6 +83,13 @@ pub State is saved_state.Stored {
     )
     proved require kept_catalog
 
+    // This isn't an invariant, since an earlier release may have saved other addresses.
+    kept_downloads = tx.keeps_rule(
+      "a build is only given an address that gets a button",
+      state_rules.new_downloads_get_buttons(before, after),
+    )
+    proved require kept_downloads
+
     kept_editions = tx.keeps_rule(
       "an edition that has reports stays the same edition",
       state_rules.reported_editions_stay_the_same(before, after),

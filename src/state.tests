@@ -118,6 +118,24 @@ test "only the author changes the catalog" {
   expect ruling("bo", role, db => db.editions.remove("japan")) == expected
 }
 
+test "a build is only given an address that gets a button" {
+  rule = "a build is only given an address that gets a button"
+  hidden = Build { changes: "", download: "https://me:pw@example.com/b.zip" }
+  expect ruling("bo", :author, db => db.builds.put(each(4, 6), hidden)) == rule
+
+  // An earlier release saved this one.
+  var before = sample_state()
+  before.builds.put(4, hidden)
+  edited = each(
+    Build { ..hidden, is_available: false },
+    Build { ..hidden, download: "https://example.com/b.zip" },
+    Build { ..hidden, download: none },
+  )
+  expect ruling_on(before, "bo", :author, db => db.builds.put(4, edited)) == allowed
+  moved = Build { ..hidden, download: "https://me@example.com/b.zip" }
+  expect ruling_on(before, "bo", :author, db => db.builds.put(4, moved)) == rule
+}
+
 test "an edition's game is listed" {
   (rule, orphan) = ("an edition's game is listed", edition_for(:usa, "missing"))
   expect ruling("bo", :author, db => db.editions.put(each("new", "japan"), orphan)) == rule

@@ -1,6 +1,6 @@
 // What each rule in state.stet means. Each compares the State before a change with the one after,
-// and reads only the rows that changed. A weaker rule would be proved for every change too, so each
-// rule about a change claims what it's there to prevent, of all the rows and not just those.
+// and reads only the rows that changed. A weaker rule would be proved for every change too, so most
+// rules about a change claim what they're there to prevent, of all the rows and not just those.
 import ./catalog { BuildNumber, Edition, reading_of }
 import ./report { max_waiting }
 import ./state { State, author_name }
@@ -61,6 +61,15 @@ pub fn editions_have_games(before: State, after: State) -> Bool {
       before.games,
       (id, _, _) => games.has(id) or not after.game_has_editions(id),
     )
+}
+
+// The page has a button for just what `safe_href` accepts.
+pub fn new_downloads_get_buttons(before: State, after: State) -> Bool {
+  after.builds.all_new_values(
+    before.builds,
+    it => it.download,
+    download => safe_href(download else return true) is not none,
+  )
 }
 
 // Otherwise the reports about one edition would come to count toward another.
