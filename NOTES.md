@@ -1,6 +1,7 @@
 # Notes
 
 ## Open questions
+- **Should a download address that was saved earlier with a password be hidden?** It gets no button, but visitors are still sent it until the author corrects it. Any such password is already public, so it should be changed.
 - **Should someone who isn't an author keep the name "The author"?** A demoted author keeps it, and so does a player who took it under an earlier release. They can't respell it, and no author can take it until they rename themselves. The author could be allowed to rename them.
 
 ## Rules that always hold
@@ -27,6 +28,7 @@ Who may do what. Each kind of person may also do all that's listed above them.
 - A player makes no report while 50 or more of theirs are waiting. Reopening can take them past 50, since otherwise a player could keep a wrong verdict from being undone.
 - A report is always about an edition and a build that are listed.
 - Once an edition has reports, it stays the same game, region and revision.
+- A build is only given a download address that gets a Download button, so never one with a user name or a password.
 - Only the author changes the lists of games, editions and builds.
 - Nobody gets a name that reads like another account's by joining, being invited or renaming. Disabled and invited accounts count, and names are compared as titles are.
 - Only an author gets a name that reads like "The author".
@@ -39,6 +41,7 @@ Who may do what. Each kind of person may also do all that's listed above them.
 - If a game breaks, works again and breaks again, only the latest break is narrowed down.
 - The suggestion is the middle one of the available builds between those two, or the later of the middle two. A report that's waiting doesn't move it.
 - An unavailable build is still a suspect, and can still be reported on.
+- A build whose saved address gets no button can be corrected, or edited with that address left as it is.
 - Only a waiting report can be confirmed or rejected. Rejecting or reopening a report takes a reason. A reopened report waits for a verdict again.
 - A player may report again on an edition and a build once their earlier report is rejected or withdrawn. A rejected report can't be reopened while the one that was made again is waiting or confirmed.
 - A verdict stands if its tester later loses that role or is disabled.

@@ -26,6 +26,7 @@ Open http://127.0.0.1:8081 and sign in as that author. Add or paste some builds 
 - No report is made, or reopened after a rejection, if its player has another on that edition and build that's waiting or confirmed.
 - No report is made while 50 of its player's are waiting.
 - An edition that has reports keeps its game, region and revision. The author can still change that game's title, and the edition's serial.
+- A build is only given a download address that Stet's `safe_href` accepts. That the page has a button for such an address is only tested.
 - Only the author changes games, editions, builds or someone else's name.
 - Nobody gets a name that reads like another account's, unless they're respelling their own or are an author who's added at startup. Only an author can give anyone a name that reads like "The author". Which names read alike is only tested.
 
@@ -37,6 +38,8 @@ Open http://127.0.0.1:8081 and sign in as that author. Add or paste some builds 
 **That valid requests are accepted** (src/reports.stet and src/verdicts.stet). A well-formed request to make, withdraw, delete, confirm, reject or reopen a report is refused only for the reasons in NOTES.md, or because the screen was out of date. Otherwise that report is saved or removed as was asked, and no other is touched.
 
 **That a name is refused only if it's taken or is for authors** (`set_name` in src/account.stet).
+
+**That an address which was saved earlier never keeps its build from being edited** (`update` in src/builds.stet).
 
 **That a long request is cut short** (src/main.stet). The lists of games and builds use at most 1,000 bytes of a search, a filter or a sort order.
 

@@ -64,6 +64,7 @@ export mutation add(_: Staff, edit db: State, number: BuildNumber, details: Buil
     fail calls.invalid("Build {number} is already listed.", field: "number")
   }
 
+  check_download(details.download)
   db.builds.insert(number, details.to_save())
 }
 
@@ -73,9 +74,29 @@ export mutation update(
   number: BuildNumber,
   change: Edit<BuildDetails>,
 ) -> BuildDetails {
-  details = change.over(listed(db, number).details)
+  // A build's saved address never keeps it from being corrected, or edited in other ways.
+  claim if listed(old db, number) returns saved and change.over(saved.details) returns asked {
+    succeeds
+      == (asked.download == saved.details.download
+        or if asked.download is some(address) { safe_href(address) is not none })
+  }
+
+  was = listed(db, number).details
+  details = change.over(was)
+  if details.download != was.download { check_download(details.download) }
   db.builds.put(number, details.to_save())
   details
+}
+
+// The page only has a button for what `safe_href` accepts. This isn't part of Link's `where`, since
+// an earlier release may have saved other addresses.
+fn check_download(download: Link?) {
+  if download is some(address) and safe_href(address) is none {
+    fail calls.invalid(
+      "That address wouldn't get a Download button. It needs a valid host, and no user name, password or backslash.",
+      field: "download",
+    )
+  }
 }
 
 export mutation delete(_: Staff, edit db: State, seen: Seen<ListedBuild>) {

@@ -17,7 +17,10 @@ export mutation add_builds(_: Staff, edit db: State, lines: Lines) -> Tally {
   var tally = Tally {}
   for index, line in lines.lines() {
     invariant every listed: BuildNumber {
-      if (old db).builds.has(listed) { db.builds.has(listed) }
+      match ((old db).builds.row(listed), db.builds.row(listed)) {
+        (none, some(added)) => added.download is none
+        (was, now) => was == now
+      }
     }
 
     if line.is_blank() { continue }
