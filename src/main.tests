@@ -1,10 +1,11 @@
 // Scenes run the real main on a simulated network, disk and clock.
-import test_tabs
+import test_tabs { css }
 import server/scenarios { wait }
 import ./account { joined, signed_in }
 import ./builds { add_build }
 import ./compatibility { confirm_all }
-import ./reports { star_courier }
+import ./games { add_edition }
+import ./reports { reported, star_courier }
 
 // Starts the server and runs a scene.
 pub fn play(scene: fn()) {
@@ -51,5 +52,22 @@ test "an open form stays, and keeps what it was filled in with, as builds and ve
 
     wait(15s)
     expect tab.value(form.field) == offered
+  })
+}
+
+test "the longest title and revision don't run off the side of a phone" with scenarios, test_tabs {
+  play(() => {
+    (_, author, ann) = (star_courier(12), signed_in("author"), joined("ann"))
+    _ = add_edition(author, "W".repeat(120))
+    id = add_edition(author, "W".repeat(120), :usa, "W".repeat(40))
+    confirm_all(ann, id, [(4, :good), (9, :bad)])
+    _ = reported(ann, id, 7, :good)
+    tab = author.open_tab("/")
+    tab.resize(390, 800)
+    for address in ["/editions/{id}", "/", "/regressions", "/review"] {
+      tab.visit(address)
+      expect tab.has_text(css("main"), "USA, {"W".repeat(40)}")
+      expect not tab.overflows_horizontally(css("html"))
+    }
   })
 }
