@@ -1,10 +1,10 @@
 // Scenes run the real main on a simulated network, disk and clock.
-import test_tabs { css }
+import test_tabs { BrowserTab, css }
 import server/scenarios { wait }
 import ./account { joined, signed_in }
 import ./builds { add_build }
 import ./compatibility { confirm_all }
-import ./games { add_edition }
+import ./games { EditionDetails, add_edition }
 import ./reports { reported, star_courier }
 
 // Starts the server and runs a scene.
@@ -68,6 +68,54 @@ test "the longest title and revision don't run off the side of a phone" with sce
       tab.visit(address)
       expect tab.has_text(css("main"), "USA, {"W".repeat(40)}")
       expect not tab.overflows_horizontally(css("html"))
+    }
+  })
+}
+
+// Whether this text reaches past the window's edge, or out of its paragraph, cell or dialog. Not
+// every box is asked, since a table is meant to be a little wider than what holds it.
+fn overflows(tab: BrowserTab, text: Str, width: Int) -> Bool {
+  tab.bounding_boxes(css("body *", showing: text)).any(box => box.x + box.width > F64(width))
+    or tab.overflows_horizontally(css("html, dialog, h1, h2, p, li, td, nav a", showing: text))
+}
+
+test "every screen and dialog that names an edition wraps its longest names"
+    with scenarios, test_tabs {
+  set_time_limit(2m)
+  play(() => {
+    (_, author, ann) = (star_courier(4), signed_in("author"), joined("ann"))
+    (title, long) = ("W".repeat(120), "W".repeat(40))
+    _ = add_edition(author, title)
+    id = author.send(Server.games.add(EditionDetails {
+      title,
+      region: :australia,
+      revision: long,
+      serial: long,
+    }))
+
+    confirm_all(ann, id, [(1, :good), (2, :bad)])
+    _ = reported(ann, id, 3, :good)
+    _ = reported(author, id, 4, :good)
+
+    // Each screen, with the buttons that open its dialogs.
+    screens: List<(Text, List<Text>)> = [
+      ("/editions/{id}", ["Report a result", "Edit"]),
+      ("/", []),
+      ("/regressions", []),
+      ("/builds", []),
+      ("/review", ["Confirm ann's report on build 3"]),
+      ("/my-reports", ["Withdraw The author's report on build 4"]),
+    ]
+    (tab, width) = (author.open_tab("/"), each(390, 1024, 1280))
+    tab.resize(width, 800)
+    for (address, buttons) in screens {
+      tab.visit(address)
+      expect not overflows(tab, long, width)
+      for button in buttons {
+        tab.click(button)
+        expect not overflows(tab, long, width)
+        tab.click("Cancel")
+      }
     }
   })
 }
