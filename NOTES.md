@@ -56,4 +56,5 @@ Who may do what. Each kind of person may also do all that's listed above them.
 - People can change or respell their own names. Two that read alike and are already saved stay, and both people can sign in and rename.
 - An author who's added at startup is called "The author", even if that name is taken.
 - A name isn't held while its code to join is in the mail. If it's taken meanwhile, the same code works with another.
+- Titles and revisions of any allowed length wrap, on every screen.
 - A search uses only its first ten words, from its first 1,000 bytes.

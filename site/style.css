@@ -16,7 +16,10 @@
   --background: #1d1740; --sidebar: #1d1740; --popover: #282056; --secondary: #372d73; --accent: #43388a; --muted-foreground: #b9b3dc;
   background: var(--background); color: var(--foreground)
 }
-h1 { font-family: var(--font-code); overflow-wrap: anywhere }
+h1 { font-family: var(--font-code) }
+
+/* A title or a revision can be one long word. */
+h1, hgroup, dialog, .editions a, .game, .edition-name, .broken { overflow-wrap: anywhere }
 .own-name { max-width: 10rem; overflow: hidden; text-overflow: ellipsis }
 .short-form { max-width: 30rem }
 .form-dialog { width: 34rem }

@@ -37,10 +37,12 @@ view GamesScreen(
 
   live columns = [
     data_table.column("title", "Game", cell_class: "wrap"),
-    data_table.column("region", "Edition", options: Region.all.map(it => FilterOption {
-      value: it.name,
-      label: it.label,
-    })),
+    data_table.column(
+      "region",
+      "Edition",
+      options: Region.all.map(it => FilterOption { value: it.name, label: it.label }),
+      cell_class: "wrap",
+    ),
     data_table.column(
       "status",
       "Status",
