@@ -2,7 +2,7 @@
 
 ## Open questions
 - **Should a download address that was saved earlier with a password be hidden?** It gets no button, but visitors are still sent it until the author corrects it. Any such password is already public, so it should be changed.
-- **Should someone who isn't an author keep the name "The author"?** A demoted author keeps it, and so does a player who took it under an earlier release. They can't respell it, and no author can take it until they rename themselves. The author could be allowed to rename them.
+- **Should someone who isn't an author keep the name "The author"?** A demoted author keeps it, and so does a player who took it under an earlier release. They can change it but not respell it, and while they have it no author can take it. The author could be allowed to rename them.
 
 ## Rules that always hold
 Who may do what. Each kind of person may also do all that's listed above them.

@@ -37,7 +37,7 @@ Open http://127.0.0.1:8081 and sign in as that author. Add or paste some builds 
 
 **That valid requests are accepted** (src/reports.stet and src/verdicts.stet). A well-formed request to make, withdraw, delete, confirm, reject or reopen a report is refused only for the reasons in NOTES.md, or because the screen was out of date. Otherwise that report is saved or removed as was asked, and no other is touched.
 
-**That a name is refused only if it's taken or is for authors** (`set_name` in src/account.stet).
+**That a name is saved unless it's taken or is only for authors** (`set_name` in src/account.stet). That it's given the right person and role is only tested, and so is the check before a code to join is mailed.
 
 **That an address which was saved earlier never keeps its build from being edited** (`update` in src/builds.stet).
 
