@@ -51,7 +51,7 @@ The proofs stop at what a query returns and at what a mutation hands to the stor
 
 ## What's only tested
 - That the screens show the queries' answers. Nothing about the page is proved.
-- That the longest titles and revisions wrap on each screen, in Chromium at 390, 1,024 and 1,280 pixels.
+- That the longest titles and revisions wrap on each screen, in Chromium at 390, 800, 1,024 and 1,280 pixels. That the top bar fits is tested at ten widths from 390 pixels.
 - Which rows a list has, and in what order: searching, filters, paging, the queue and the lists of reports. Also the queue's other labels, the names beside a regression or a blamed build, and which buttons a report offers.
 - That the suggestion is the middle build, that following it finds the culprit within the promised number of tests, and the counts of suspects.
 - That the author's valid changes are accepted, including pasted lists.

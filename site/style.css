@@ -16,6 +16,15 @@
   --background: #1d1740; --sidebar: #1d1740; --popover: #282056; --secondary: #372d73; --accent: #43388a; --muted-foreground: #b9b3dc;
   background: var(--background); color: var(--foreground)
 }
+
+/* Up to 48rem, the look moves the links to the bottom. Above that, they share the top bar. */
+@media (width > 48rem) {
+  .shell > header > nav { flex-wrap: wrap }
+}
+@media (48rem < width < 68rem) {
+  .shell > header > nav svg, .own-name { display: none }
+}
+
 h1 { font-family: var(--font-code) }
 
 /* A title or a revision can be one long word. */

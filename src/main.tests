@@ -1,11 +1,11 @@
 // Scenes run the real main on a simulated network, disk and clock.
 import test_tabs { BrowserTab, css }
 import server/scenarios { wait }
-import ./account { joined, signed_in }
+import ./account { joined, renamed, signed_in }
 import ./builds { add_build }
 import ./compatibility { confirm_all }
 import ./games { EditionDetails, add_edition }
-import ./reports { reported, star_courier }
+import ./reports { reported, reporting, star_courier }
 
 // Starts the server and runs a scene.
 pub fn play(scene: fn()) {
@@ -106,7 +106,7 @@ test "every screen and dialog that names an edition wraps its longest names"
       ("/review", ["Confirm ann's report on build 3"]),
       ("/my-reports", ["Withdraw The author's report on build 4"]),
     ]
-    (tab, width) = (author.open_tab("/"), each(390, 1024, 1280))
+    (tab, width) = (author.open_tab("/"), each(390, 800, 1024, 1280))
     tab.resize(width, 800)
     for (address, buttons) in screens {
       tab.visit(address)
@@ -116,6 +116,29 @@ test "every screen and dialog that names an edition wraps its longest names"
         expect not overflows(tab, long, width)
         tab.click("Cancel")
       }
+    }
+  })
+}
+
+test "the top bar stays on the screen, with the longest name and a long queue"
+    with scenarios, test_tabs {
+  set_time_limit(2m)
+  play(() => {
+    (usa, author) = (star_courier(50), signed_in("author"))
+    for player in [joined("ann"), joined("bo")] {
+      for build in 1..=50 { player.send(reporting(usa, build, :good)) }
+    }
+
+    _ = renamed(author, "W".repeat(100))
+    tab = author.open_tab("/")
+    expect tab.texts(css("nav .badge")) == ["100"]
+
+    // The layout changes after 768 pixels, and at 1,088.
+    for width in [390, 600, 768, 769, 800, 900, 1024, 1087, 1088, 1280] {
+      tab.resize(width, 800)
+      expect not tab.overflows_horizontally(css("html, .shell > header, .shell > header > nav"))
+      expect tab.bounding_boxes(css(".shell > header :is(a, button)"))
+        .all(box => box.x >= 0.0 and box.x + box.width <= F64(width))
     }
   })
 }
