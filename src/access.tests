@@ -3,11 +3,13 @@ import server/scenarios { Reply, TestClient, anonymous, checkpoint }
 import server/two_worlds
 import ./account { joined, mailed_code, signed_in }
 import ./builds { BuildDetails }
+import ./compatibility { confirm_all }
 import ./games { add_edition }
 import ./main { play }
 import ./people { invited }
 import ./report_lists { ListedReport }
 import ./reports { reported, reporting, reports_on, star_courier }
+import ./steps { Scene, delete_build, moss_knight, stepping }
 import ./verdicts { as_seen, confirming }
 import ./pasting
 import ./queue
@@ -23,6 +25,7 @@ test "each route keeps users apart" with scenarios {
     :shared("/_calls/compatibility/* /_calls/regressions/*"),
     :shared("/_calls/builds/list /_calls/builds/newest"),
     :shared("/_calls/games/edition /_calls/report_lists/on_edition /_calls/reports/add"),
+    :shared_input("/_calls/steps/*", "edition_id"),
   ])
 }
 
@@ -70,6 +73,26 @@ test "a report or a verdict doesn't give away its maker's email address" with sc
   }, except: except_sign_in)
 }
 
+test "nobody else can tell that a person has taken a step" with scenarios {
+  set_time_limit(5m)
+  except_sign_in: [Str] = ["POST /_calls/account/sign_in"]
+  two_worlds.run(play, worlds => {
+    Scene { usa, ann, bo, tom, author } = moss_knight()
+
+    // With her step on 126, this would name the culprit.
+    ann.send(reporting(usa, 127, :bad))
+    _ = worlds.secretly(owner: ann, outsiders: [bo, tom, author, anonymous()], () => {
+      ann.send(stepping(usa, 130, :untestable))
+      ann.post_call(stepping(usa, 126, :good))
+    })
+
+    for outsider in [bo, tom, author, anonymous()] { _ = reports_on(usa, outsider) }
+    bo.send(stepping(usa, 126, :bad))
+    delete_build(author, 130)
+    _ = author.send(Server.pasting.add_editions("Moss Knight | Japan"))
+  }, except: except_sign_in)
+}
+
 // Ann becomes a tester under this mailbox, confirms a report, disputes it, and makes another.
 fn take_part_as(mailbox: Str, author: TestClient, judged: ListedReport) -> Reply {
   since = checkpoint()
@@ -94,6 +117,7 @@ fn set_up_users(name: Str) -> Customer {
   ((tester, _), (leaver, leaver_id)) =
     (invited("tester-{name}", :tester), invited("left-{name}", :tester))
   make_reports(name, author, player, leaver)
+  take_steps(name, author, player)
   Customer {
     people: [player],
     staff: [copy author, copy tester],  // They may act on every player's reports.
@@ -123,4 +147,11 @@ fn make_reports(name: Str, author: TestClient, player: TestClient, leaver: TestC
   _ = reported(leaver, edition_id, first_build, :good)
   _ = author.send(Server.queue.list(1))
   _ = author.send(Server.pasting.add_editions("Game {first_build} | Japan"))
+}
+
+fn take_steps(name: Str, author: TestClient, player: TestClient) {
+  first_build = name.size * 100
+  edition_id = add_edition(author, "Broken game {first_build}")
+  confirm_all(player, edition_id, [(first_build, :good), (first_build + 3, :bad)])
+  player.send(stepping(edition_id, first_build + 1, :good))
 }

@@ -6,6 +6,8 @@ import ./state { State }
 
 pub data Regression { last_good: BuildNumber, first_bad: BuildNumber }
 
+pub fn Regression.surrounds(self, build: Int) -> Bool { @last_good < build < @first_bad }
+
 pub type Assessment =
   | untested
   | working(last_good: BuildNumber)
@@ -45,7 +47,7 @@ spec fn is_break(db: State, edition_id: Str, good: Int, bad: Int) -> Bool {
     }
 }
 
-spec fn is_inside_break(db: State, edition_id: Str, build: Int) -> Bool {
+pub spec fn is_inside_break(db: State, edition_id: Str, build: Int) -> Bool {
   any good: Int {
     any bad: Int { is_break(db, edition_id, good, bad) and good < build < bad }
   }

@@ -7,6 +7,7 @@ import ./catalog { Build }
 import ./regressions { BrokenEdition }
 import ./searching
 import ./state { State }
+import ./steps
 import ./validity
 
 pub type BuildNumber = catalog.BuildNumber
@@ -109,5 +110,6 @@ export mutation delete(_: Staff, edit db: State, seen: Seen<ListedBuild>) {
     )
   }
 
+  steps.remove_on_build(edit db, number)
   db.builds.remove(number)
 }

@@ -6,6 +6,7 @@ import ../share/editions { Region, edition_name }
 import ./catalog { Edition, Game }
 import ./compatibility { EditionRow }
 import ./state { State }
+import ./steps
 
 pub type Title = catalog.Title
 pub type Revision = catalog.Revision
@@ -87,7 +88,8 @@ export mutation update(
     fail calls.invalid("Another game already has that title.", field: "title")
   }
 
-  if (region != saved.region or revision != saved.revision) and db.edition_has_reports(id) {
+  becomes_another = region != saved.region or revision != saved.revision
+  if becomes_another and db.edition_has_reports(id) {
     fail calls.invalid(
       "This edition has reports, so its region and revision can't change. Add another edition instead."
     )
@@ -95,6 +97,7 @@ export mutation update(
 
   edited = Edition { game_id: saved.game_id, region, revision, serial }
   if would_repeat(db, id, edited) { fail already_listed(details) }
+  if becomes_another { steps.remove_on_edition(edit db, id) }
   db.games.put(saved.game_id, Game { title })
   db.editions.put(id, edited)
   details
@@ -108,6 +111,7 @@ export mutation delete(_: Staff, edit db: State, seen: Seen<ListedEdition>) {
     fail calls.invalid("This edition has reports, so it can't be deleted.")
   }
 
+  steps.remove_on_edition(edit db, id)
   db.editions.remove(id)
   if not db.game_has_editions(saved.game_id) { db.games.remove(saved.game_id) }
 }

@@ -39,6 +39,12 @@ export mutation add(
     }
   }
 
+  // Their step on that build goes, and no other.
+  spec replaced = ((old tx).user_id, edition.value.id, build)
+  claim if succeeds {
+    db.steps.differs_only_at((old db).steps, replaced) and db.steps.row(replaced) is none
+  }
+
   edition_id = edition.value.id
   edition.check_unchanged(games.listed(db, edition_id))
   if not db.builds.has(build) {
@@ -57,6 +63,7 @@ export mutation add(
     fail calls.invalid("You have {max_waiting} reports waiting. Let the testers catch up first.")
   }
 
+  db.steps.remove((tx.user_id, edition_id, build))
   db.reports.insert(tx.new_id(), Report { finding })
 }
 

@@ -14,6 +14,7 @@ import ./report_lists
 import ./reports
 import ./reset
 import ./state { database }
+import ./steps
 import ./verdicts
 
 pub fn config() -> http.Config {
@@ -35,6 +36,7 @@ pub fn add(edit router: backend.Router) {
   report_lists.add_routes(edit router)
   reports.add_routes(edit router)
   reset.add_routes(edit router)
+  steps.add_routes(edit router)
   verdicts.add_routes(edit router)
   backend.add_sign_out(edit router, database)
   router.background(() => account_mail.send_codes(database))

@@ -7,6 +7,7 @@ import ./catalog { Build, BuildNumber, Edition, EditionIndexes, Game, GameIndexe
 import ./report { Finding, Report, ReportIndexes }
 import ./roles { Role }
 import ./state_rules
+import ./step { Answer, StepIndexes, StepKey }
 import ./validity
 
 // A form shows the message that follows each `where`.
@@ -23,7 +24,8 @@ pub NameIndexes is store.Indexes<Text, UserName> {
   fn add_keys(edit self, _user_id: Text, name: UserName) { @reading.add(reading_of(name)) }
 }
 
-// Every row here is public. Email addresses and passwords are kept by server/members.
+// Every row here is public, apart from the steps. Email addresses and passwords are kept by
+// server/members.
 pub type State {
   // by user id
   pub names: store.Table<Text, UserName, store.InMemory, NameIndexes> = store.Table(),
@@ -31,6 +33,7 @@ pub type State {
   pub editions: store.Table<Text, Edition, store.InMemory, EditionIndexes> = store.Table(),
   pub builds: store.Table<BuildNumber, Build> = store.Table(),
   pub reports: store.Table<Text, Report, store.InMemory, ReportIndexes> = store.Table(),
+  pub steps: store.Table<StepKey, Answer, store.InMemory, StepIndexes> = store.Table(),
 }
 
 pub State is store.Tables
@@ -55,7 +58,7 @@ pub State is saved_state.Stored {
   // nothing is saved. `stet prove` shows that no change can break one that has a `proved require`.
   fn rules(before: State, after: State, edit tx: saved_state.Tx) {
     // A new table won't compile until it's listed here, as a reminder to give it a rule.
-    State { names, games: _, editions: _, builds: _, reports: _ } = after
+    State { names, games: _, editions: _, builds: _, reports: _, steps: _ } = after
     is_tester = tx.role >= Role.tester.rank()
     is_author = tx.role >= Role.author.rank()
 
@@ -133,6 +136,18 @@ pub State is saved_state.Stored {
     )
     proved require kept_limit
 
+    kept_steps = tx.keeps_rule(
+      "a step is only changed by its person, or goes with its build or edition",
+      state_rules.steps_are_own(before, after, tx.user_id),
+    )
+    proved require kept_steps
+
+    kept_step_limit = tx.keeps_rule(
+      "a person doesn't have too many steps on an edition",
+      state_rules.new_steps_are_within_limit(before, after),
+    )
+    proved require kept_step_limit
+
     // Only the tests that break a rule on purpose skip their proofs.
     if not tx.skips_proof {
       proved require state_rules.is_one_change(before, after)
@@ -161,6 +176,12 @@ pub State is saved_state.Stored {
       state_rules.confirmed_reports_agree(before, after),
     )
     proved require kept_agreement
+
+    kept_step_subjects = checks.keeps_rule(
+      "a step's edition and build are listed",
+      state_rules.steps_have_editions_and_builds(before, after),
+    )
+    proved require kept_step_subjects
 
     // A start has no rows before, and may find any after.
     has_rows_before = before.editions.size() > 0 or before.reports.size() > 0
@@ -204,6 +225,18 @@ pub fn State.edition_has_reports(self, edition_id: Str) -> Bool {
   }
 
   @reports.count_by(it => it.edition, edition_id) > 0
+}
+
+pub fn State.build_has_steps(self, build: BuildNumber) -> Bool {
+  claim result == any key: StepKey { @steps.row(key) is not none and key.2 == build }
+
+  @steps.count_by(it => it.build, build) > 0
+}
+
+pub fn State.edition_has_steps(self, edition_id: Str) -> Bool {
+  claim result == any key: StepKey { @steps.row(key) is not none and key.1 == edition_id }
+
+  @steps.count_by(it => it.edition, edition_id) > 0
 }
 
 pub fn State.reports_on(self, edition_id: Str) -> List<Report> {

@@ -314,6 +314,61 @@ test "an edition is never confirmed both good and bad on one build" {
   expect reopening_first == allowed
 }
 
+// Nobody has reported on that edition or that build.
+fn with_a_step() -> State {
+  var sample = sample_state()
+  sample.steps.insert(("ann", "japan", 4), :good)
+  sample
+}
+
+test "a step is only changed by its person, or goes with its build or edition" {
+  rule = "a step is only changed by its person, or goes with its build or edition"
+  (before, user_id, role) = (with_a_step(), each("ann", "bo"), each(Role.all))
+  expected = allowed_if(user_id == "ann", rule)
+  expect ruling_on(before, user_id, role, db => db.steps.put(("ann", "japan", each(3, 4)), :bad))
+    == expected
+  expect ruling_on(before, user_id, role, db => db.steps.remove(("ann", "japan", 4))) == expected
+
+  change = each(0..4)
+  removing_it = ruling_on(before, "bo", :author, db => {
+    db.steps.remove(("ann", "japan", 4))
+    match change {
+      0 => db.builds.remove(4)
+      1 => db.editions.remove("japan")
+      2 => db.editions.put("japan", edition_for(:world))
+      else => db.editions.put("japan", Edition { ..edition_for(:japan), serial: "SC-1" })
+    }
+  })
+
+  expect removing_it == allowed_if(change < 3, rule)
+}
+
+test "a person has at most 50 steps on an edition" {
+  rule = "a person doesn't have too many steps on an edition"
+  var before = sample_state()
+  count = each(49, 50)
+  for number in 101..=100 + count {
+    before.builds.insert(number, Build { changes: "" })
+    before.steps.insert(("ann", "usa", number), :good)
+  }
+
+  expect ruling_on(before, "ann", :player, db => db.steps.put(("ann", "usa", 4), :bad))
+    == allowed_if(count < 50, rule)
+  for key in [("ann", "usa", 101), ("ann", "japan", 4), ("bo", "usa", 4)] {
+    expect ruling_on(before, key.0, :player, db => db.steps.put(key, :bad)) == allowed
+  }
+}
+
+test "a step's edition and build are listed" {
+  (rule, before) = ("a step's edition and build are listed", with_a_step())
+  stray: StepKey = each(("ann", "mars", 4), ("ann", "japan", 9))
+  expect ruling_on(before, "ann", :player, db => db.steps.put(stray, :good)) == rule
+  expect ruling_on(before, "bo", :author, db => db.builds.remove(4)) == rule
+  expect ruling_on(before, "bo", :author, db => db.editions.remove("japan")) == rule
+  expect ruling_on(before, "bo", :author, db => db.editions.put("japan", edition_for(:world)))
+    == rule
+}
+
 test "a new release accepts valid rows, and no others" {
   var found = sample_state()
   expect validity.check_all(found)

@@ -4,6 +4,7 @@
 import ./catalog { BuildNumber, Edition, reading_of }
 import ./report { max_waiting }
 import ./state { State, author_name }
+import ./step { max_steps }
 
 // `all_changes` only sees the edits of one change. `State.rules` proves that it's always given one.
 pub spec fn is_one_change(before: State, after: State) -> Bool {
@@ -76,9 +77,12 @@ pub fn new_downloads_get_buttons(before: State, after: State) -> Bool {
 pub fn reported_editions_stay_the_same(before: State, after: State) -> Bool {
   after.editions.all_changes(before.editions, (id, old_edition, new_edition) => {
     (some(was), some(now)) = (old_edition, new_edition) else return true
-    (was.game_id == now.game_id and was.region == now.region and was.revision == now.revision)
-      or not after.edition_has_reports(id)
+    is_same_edition(was, now) or not after.edition_has_reports(id)
   })
+}
+
+fn is_same_edition(was: Edition, now: Edition) -> Bool {
+  was.game_id == now.game_id and was.region == now.region and was.revision == now.revision
 }
 
 // What that rule is for, which `State.rules` proves of each change. All of an edition but its
@@ -237,4 +241,42 @@ pub fn confirmed_reports_agree(before: State, after: State) -> Bool {
     now = new_report else return true
     not (now.is_confirmed() and after.contradicts(now.finding))
   })
+}
+
+// ## Steps
+
+pub fn steps_are_own(before: State, after: State, user_id: Str) -> Bool {
+  after.steps.all_changes(before.steps, (key, _, new_answer) => {
+    (person_id, edition_id, build) = key
+    has_gone = not after.builds.has(build) or not stays_listed(before, after, edition_id)
+    person_id == user_id or (new_answer is none and has_gone)
+  })
+}
+
+// An edition that's given another region or revision is no longer the one that was tried.
+fn stays_listed(before: State, after: State, edition_id: Str) -> Bool {
+  now = after.editions.get(edition_id) else return false
+  is_same_edition(before.editions.get(edition_id) else return true, now)
+}
+
+pub fn new_steps_are_within_limit(before: State, after: State) -> Bool {
+  after.steps.all_changes(before.steps, (key, old_answer, _) => {
+    old_answer is not none or after.steps.count_under((key.0, key.1)) <= max_steps
+  })
+}
+
+pub fn steps_have_editions_and_builds(before: State, after: State) -> Bool {
+  State { editions, builds, steps, .. } = after
+  steps.all_changes(
+    before.steps,
+    (key, old_answer, _) => old_answer is not none or (editions.has(key.1) and builds.has(key.2)),
+  )
+    and editions.all_changes(
+      before.editions,
+      (id, _, _) => stays_listed(before, after, id) or not after.edition_has_steps(id),
+    )
+    and builds.all_changes(
+      before.builds,
+      (number, _, _) => builds.has(number) or not after.build_has_steps(number),
+    )
 }

@@ -1,0 +1,96 @@
+// Taking a step in one's own search, and removing steps.
+import calls { Seen }
+import server/backend { Tx, User }
+import ./bisect
+import ./catalog
+import ./games
+import ./state { State }
+import ./step { StepKey, max_steps }
+
+pub type BuildNumber = catalog.BuildNumber
+pub type Answer = step.Answer
+
+pub data ListedStep { key build: BuildNumber, answer: Answer }
+
+// In the order of their builds.
+export query mine(user: User, db: State, edition_id: Text) -> List<ListedStep> {
+  db.steps.all()
+    .under((user.id, edition_id))
+    .to_list()
+    .map(((key, answer)) => ListedStep { build: key.2, answer })
+}
+
+spec fn changes_only_steps(before: State, after: State) -> Bool {
+  identical(after, State { ..before, steps: after.steps })
+}
+
+spec fn has_set(before: State, after: State, key: StepKey, answer: Answer?) -> Bool {
+  changes_only_steps(before, after)
+    and after.steps.differs_only_at(before.steps, key)
+    and after.steps.row(key) == answer
+}
+
+// The build is a Seen so that the page stops a click if a verdict has just moved the next build.
+// It's accepted here whether or not it's still the next one, since it's the one that they tried.
+export mutation add(
+  edit db: State,
+  edit tx: Tx,
+  edition_id: Text,
+  tried: Seen<BuildNumber>,
+  answer: Answer,
+) {
+  spec asked = ((old tx).user_id, edition_id, tried.value)
+  spec has_room =
+    (old db).steps.has(asked) or (old db).steps.count_under(((old tx).user_id, edition_id)) < 50
+  claim succeeds
+    == ((old db).editions.has(edition_id)
+      and (old db).builds.has(tried.value)
+      and bisect.is_inside_break(old db, edition_id, tried.value)
+      and has_room)
+  claim if succeeds { has_set(old db, db, asked, answer) }
+
+  build = tried.value
+  _ = games.listed(db, edition_id)
+  :regressed(confirmed) = bisect.assess(db, edition_id)
+    else fail calls.invalid("This edition isn't Regressed, so there's nothing to search for.")
+  if not db.builds.has(build) {
+    fail calls.invalid("The author hasn't listed build {build}.")
+  }
+
+  if not confirmed.surrounds(build) {
+    fail calls.invalid(
+      "Build {build} isn't between the confirmed builds, {confirmed.last_good} and {confirmed.first_bad}."
+    )
+  }
+
+  key: StepKey = (tx.user_id, edition_id, build)
+  if not db.steps.has(key) and db.steps.count_under((tx.user_id, edition_id)) >= max_steps {
+    fail calls.invalid("You have {max_steps} steps on this edition. Undo one, or start again.")
+  }
+
+  db.steps.put(key, answer)
+}
+
+export mutation undo(edit db: State, edit tx: Tx, edition_id: Text, build: BuildNumber) {
+  claim succeeds and has_set(old db, db, ((old tx).user_id, edition_id, build), none)
+
+  db.steps.remove((tx.user_id, edition_id, build))
+}
+
+export mutation start_again(edit db: State, edit tx: Tx, edition_id: Text) {
+  claim succeeds and changes_only_steps(old db, db) and every key: StepKey {
+    is_cleared = key.0 == (old tx).user_id and key.1 == edition_id
+    db.steps.row(key) == if is_cleared { none } else { (old db).steps.row(key) }
+  }
+
+  _ = db.steps.remove_range(:under((tx.user_id, edition_id)))
+}
+
+// These two remove everyone's steps, and tell the author nothing about them.
+pub fn remove_on_build(edit db: State, build: BuildNumber) {
+  for key in db.steps.all_with_key(it => it.build, build).keys() { db.steps.remove(key) }
+}
+
+pub fn remove_on_edition(edit db: State, edition_id: Str) {
+  for key in db.steps.all_with_key(it => it.edition, edition_id).keys() { db.steps.remove(key) }
+}

@@ -1,0 +1,164 @@
+import tasks
+import server/scenarios { TestClient, anonymous, kill, start }
+import ./account { joined, signed_in }
+import ./builds { BuildDetails, ListedBuild, add_build }
+import ./compatibility { confirm_all }
+import ./games { EditionDetails, add_edition }
+import ./main { play }
+import ./people { invited }
+import ./reports { reported, reports_on }
+import ./verdicts { as_seen }
+import ./pasting
+
+with scenarios
+
+// Ann and Bo are players, and Tom is a tester. `usa` is the id of Moss Knight (USA).
+pub data Scene { usa: Text, ann: TestClient, bo: TestClient, tom: TestClient, author: TestClient }
+
+// Lists builds 100 to 160. Bo's reports confirm that Moss Knight is good on 120 and bad on 140.
+pub fn moss_knight() -> Scene {
+  (author, bo) = (signed_in("author"), joined("bo"))
+  _ = author.send(Server.pasting.add_builds(List.filled_by(61, i => "{100 + i}").join("\n")))
+  usa = add_edition(author, "Moss Knight")
+  confirm_all(bo, usa, [(120, :good), (140, :bad)])
+  Scene { usa, ann: joined("ann"), bo, tom: invited("tom", :tester).0, author }
+}
+
+// Adds an edition that Bo's reports confirm to be good on 120 and bad on `first_bad`.
+pub fn Scene.broken(self, title: Str, first_bad: BuildNumber) -> Text {
+  id = add_edition(@author, title, :europe)
+  confirm_all(@bo, id, [(120, :good), (first_bad, :bad)])
+  id
+}
+
+pub fn stepping(edition_id: Str, build: BuildNumber, answer: Answer) -> calls.ExportCall<()> {
+  Server.steps.add(edition_id, Seen.of(build), answer)
+}
+
+pub fn steps_of(person: TestClient, edition_id: Str) -> List<(Int, Answer)> {
+  person.send(Server.steps.mine(edition_id)).map(it => (Int(it.build), it.answer))
+}
+
+pub fn delete_build(author: TestClient, number: BuildNumber) {
+  listed = ListedBuild { number, details: BuildDetails { changes: "" } }
+  author.send(Server.builds.delete(Seen.of(listed)))
+}
+
+test "steps are saved, replaced and removed for one person on one edition" {
+  play(() => {
+    scene = moss_knight()
+    (Scene { usa, ann, bo, .. }, europe) = (scene, scene.broken("Moss Knight", 140))
+    for (person, id) in [(ann, usa), (ann, europe), (bo, usa)] {
+      for build in [130, 121, 139] { person.send(stepping(id, build, :bad)) }
+    }
+
+    ann.send(stepping(usa, 130, :untestable))
+    ann.send(Server.steps.undo(usa, 139))
+    kill()
+    start([])
+    expect steps_of(ann, usa) == [(121, :bad), (130, :untestable)]
+    ann.send(Server.steps.start_again(usa))
+    expect steps_of(ann, usa).is_empty()
+    for (person, id) in [(ann, europe), (bo, usa)] {
+      expect steps_of(person, id) == [(121, :bad), (130, :bad), (139, :bad)]
+    }
+  })
+}
+
+test "a step needs an account, a Regressed edition, and a listed build inside its break" {
+  play(() => {
+    Scene { usa, ann, bo, author, .. } = moss_knight()
+    for build in [120, 140] {
+      expect ann.send(stepping(usa, build, :good)) fails e
+        and e.message == "Build {build} isn't between the confirmed builds, 120 and 140."
+    }
+
+    delete_build(author, 125)
+    for build in [125, 161] {
+      expect ann.send(stepping(usa, build, :good)) fails e
+        and e.message == "The author hasn't listed build {build}."
+    }
+
+    expect anonymous().send(stepping(usa, 130, :good)) fails e and e.kind is :signed_out
+    expect ann.send(stepping("mars", 130, :good)) fails e and e.kind is :not_found
+    japan = add_edition(author, "Moss Knight", :japan)
+    confirm_all(bo, japan, [(105, :good)])
+    expect ann.send(stepping(japan, 130, :good)) fails e
+      and e.message == "This edition isn't Regressed, so there's nothing to search for."
+    expect steps_of(ann, usa).is_empty()
+  })
+}
+
+test "of three steps that a person takes at once with room for one, one is saved" {
+  play(() => {
+    Scene { usa, ann, bo, author, .. } = moss_knight()
+    wide = add_edition(author, "Tidal Racer")
+    confirm_all(bo, wide, [(100, :good), (160, :bad)])
+    for build in 101..=149 { ann.send(stepping(wide, build, :untestable)) }
+    replies = tasks.map_index(3, i => ann.post_call(stepping(wide, 150 + i, :good)))
+    expect replies.count(reply => reply.contains("You have 50 steps on this edition.")) == 2
+
+    ann.send(stepping(wide, 101, :good))
+    ann.send(stepping(usa, 130, :good))
+    bo.send(stepping(wide, 130, :good))
+    expect steps_of(ann, wide).size == 50 and steps_of(ann, wide)[0] == (101, :good)
+  })
+}
+
+test "making a report removes just that person's step on that edition and build" {
+  play(() => {
+    scene = moss_knight()
+    (Scene { usa, ann, bo, .. }, europe) = (scene, scene.broken("Moss Knight", 140))
+    for (person, id) in [(ann, usa), (ann, europe), (bo, usa)] {
+      for build in [125, 130] { person.send(stepping(id, build, :bad)) }
+    }
+
+    ann.send(Server.reports.withdraw(reported(ann, usa, 130, :good).id))
+    expect steps_of(ann, usa) == [(125, :bad)]
+    expect steps_of(ann, europe).size == 2 and steps_of(bo, usa).size == 2
+  })
+}
+
+test "everyone's steps on a build go with it" {
+  play(() => {
+    scene = moss_knight()
+    (Scene { usa, ann, bo, author, .. }, europe) = (scene, scene.broken("Moss Knight", 140))
+    searches = [(ann, usa), (ann, europe), (bo, usa)]
+    for (person, id) in searches {
+      for build in [125, 130] { person.send(stepping(id, build, :good)) }
+    }
+
+    delete_build(author, 130)
+    add_build(author, 130)
+    for (person, id) in searches { expect steps_of(person, id) == [(125, :good)] }
+  })
+}
+
+type Correction = serial | region | revision | deletion
+
+test "steps go when their edition is deleted or becomes another, and stay otherwise" {
+  play(() => {
+    scene = moss_knight()
+    (Scene { usa, ann, author, .. }, europe) = (scene, scene.broken("Moss Knight", 140))
+    for id in [usa, europe] { ann.send(stepping(id, 130, :good)) }
+    for listed in reports_on(usa) {
+      author.send(Server.verdicts.reopen(as_seen(listed), "Wrong disc."))
+      author.send(Server.verdicts.reject(as_seen(reports_on(usa)[0]), "Wrong disc."))
+      author.send(Server.reports.delete(listed.id))
+    }
+
+    (shown, correction) = (author.send(Server.games.edition(usa)).this, each(Correction.all))
+    if correction is :deletion {
+      author.send(Server.games.delete(Seen.of(shown)))
+    } else {
+      _ = author.send(Server.games.update(usa, calls.Edit.of(shown.details, match correction {
+        :region => EditionDetails { ..shown.details, region: :japan }
+        :revision => EditionDetails { ..shown.details, revision: "Rev 1" }
+        else => EditionDetails { ..shown.details, title: "Moss King", serial: "MK-1" }
+      })))
+    }
+
+    expect steps_of(ann, usa).is_empty() == (correction is not :serial)
+    expect steps_of(ann, europe) == [(130, :good)]
+  })
+}
