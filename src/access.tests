@@ -25,7 +25,7 @@ test "each route keeps users apart" with scenarios {
     :shared("/_calls/compatibility/* /_calls/regressions/*"),
     :shared("/_calls/builds/list /_calls/builds/newest"),
     :shared("/_calls/games/edition /_calls/report_lists/on_edition /_calls/reports/add"),
-    :shared_input("/_calls/steps/*", "edition_id"),
+    :shared_input("/_calls/steps/* /_calls/searches/*", "edition_id"),
   ])
 }
 

@@ -53,7 +53,7 @@ pub spec fn is_inside_break(db: State, edition_id: Str, build: Int) -> Bool {
   }
 }
 
-spec fn is_available(db: State, build: BuildNumber) -> Bool {
+pub spec fn is_available(db: State, build: BuildNumber) -> Bool {
   db.builds.row(build) is some(listed) and listed.is_available
 }
 
@@ -146,6 +146,31 @@ pub spec fn is_culprit(db: State, edition_id: Str, build: Int) -> Bool {
   }
 }
 
+// Whether the first bad build is the only suspect, since no build is listed inside the range.
+pub spec fn has_one_suspect(db: State, range: Regression) -> Bool {
+  every between: BuildNumber {
+    if range.last_good < between < range.first_bad { db.builds.row(between) is none }
+  }
+}
+
+// Like `is_suggestion`, for any range, and leaving some builds out.
+pub spec fn is_next(
+  db: State,
+  range: Regression,
+  skipped: [BuildNumber],
+  next: BuildNumber?,
+) -> Bool {
+  if next is some(build) {
+    is_available(db, build) and range.last_good < build < range.first_bad and not skipped.has(build)
+  } else {
+    every build: BuildNumber {
+      if is_available(db, build) and range.last_good < build < range.first_bad {
+        skipped.has(build)
+      }
+    }
+  }
+}
+
 // ## The code
 
 pub fn assess(db: State, edition_id: Str) -> Assessment {
@@ -174,7 +199,14 @@ pub fn advise(db: State, edition_id: Str) -> Advice? {
   }
 
   :regressed(found) = assess(db, edition_id) else return none
-  candidates = available_between(db, found.last_good, found.first_bad)
+  advise_within(db, found, [])
+}
+
+pub fn advise_within(db: State, range: Regression, skipped: [BuildNumber]) -> Advice? {
+  claim is_next(db, range, skipped, result?.next)
+
+  candidates =
+    available_between(db, range.last_good, range.first_bad).filter(build => not skipped.has(build))
   Advice { next: try candidates.get(candidates.size / 2), tries_left: most_tries(candidates.size) }
 }
 
@@ -191,8 +223,14 @@ pub fn culprit(db: State, edition_id: Str) -> BuildNumber? {
   }
 
   :regressed(found) = assess(db, edition_id) else return none
-  if first_build_after(db, found.last_good) is some(next) and next < found.first_bad { return none }
-  found.first_bad
+  culprit_within(db, found)
+}
+
+pub fn culprit_within(db: State, range: Regression) -> BuildNumber? {
+  claim result == if has_one_suspect(db, range) { some(range.first_bad) } else { none }
+
+  if first_build_after(db, range.last_good) is some(next) and next < range.first_bad { return none }
+  range.first_bad
 }
 
 fn first_build_after(db: State, low: BuildNumber) -> BuildNumber? {

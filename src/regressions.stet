@@ -42,6 +42,17 @@ spec fn is_true_hunt(db: State, edition_id: Str, hunt: Hunt) -> Bool {
     })
 }
 
+// Whether it blames a build just when that's its range's only suspect, and lists no others.
+pub spec fn names_its_suspects(db: State, hunt: Hunt) -> Bool {
+  Regression { last_good, first_bad } = hunt.regression
+  blamed = if bisect.has_one_suspect(db, hunt.regression) { some(first_bad) } else { none }
+  hunt.culprit == blamed
+    and (hunt.suspects.is_empty() or every build: BuildNumber {
+      hunt.suspects.any(it => it.number == build)
+        == (last_good < build <= first_bad and db.builds.row(build) is not none)
+    })
+}
+
 const max_suspects_listed = 32
 
 fn suspects_of(db: State, regression: Regression) -> List<BuildNumber> {
@@ -56,8 +67,21 @@ fn hunt_for(db: State, edition_id: Str, regression: Regression) -> Hunt {
   proved require bisect.is_assessment(db, edition_id, :regressed(regression))
   claim succeeds and result.regression == regression and is_true_hunt(db, edition_id, result)
 
+  hunt_within(db, edition_id, regression, [])
+}
+
+// The range may be a person's own. The skipped builds aren't suggested, but are still suspects.
+pub fn hunt_within(
+  db: State,
+  edition_id: Str,
+  regression: Regression,
+  skipped: [BuildNumber],
+) -> Hunt {
+  claim succeeds and result.regression == regression and names_its_suspects(db, result)
+  claim succeeds and bisect.is_next(db, regression, skipped, result.suggestion?.build.number)
+
   numbers = suspects_of(db, regression)
-  suggestion = bisect.advise(db, edition_id).map(advice => Suggestion {
+  suggestion = bisect.advise_within(db, regression, skipped).map(advice => Suggestion {
     build: builds.listed(db, advice.next),
     tries_left: advice.tries_left,
     builds_before: numbers.count(other => other < advice.next),
@@ -72,7 +96,7 @@ fn hunt_for(db: State, edition_id: Str, regression: Regression) -> Hunt {
     []
   }
 
-  culprit = bisect.culprit(db, edition_id)
+  culprit = bisect.culprit_within(db, regression)
   Hunt { regression, suspect_count: numbers.size, suspects, suggestion, culprit }
 }
 

@@ -13,6 +13,7 @@ import ./regressions
 import ./report_lists
 import ./reports
 import ./reset
+import ./searches
 import ./state { database }
 import ./steps
 import ./verdicts
@@ -36,6 +37,7 @@ pub fn add(edit router: backend.Router) {
   report_lists.add_routes(edit router)
   reports.add_routes(edit router)
   reset.add_routes(edit router)
+  searches.add_routes(edit router)
   steps.add_routes(edit router)
   verdicts.add_routes(edit router)
   backend.add_sign_out(edit router, database)

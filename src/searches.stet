@@ -1,0 +1,61 @@
+// A person's own search, in the form that the page shows.
+import server/backend { User }
+import ./bisect { Regression }
+import ./builds { BuildNumber }
+import ./own_range
+import ./regressions { Hunt }
+import ./state { State }
+import ./validity
+
+// `hunt` is for their own range, and may be the same as the public one.
+pub data Search { confirmed: Regression, hunt: Hunt }
+
+spec fn may_try(
+  db: State,
+  person_id: Str,
+  edition_id: Str,
+  range: Regression,
+  build: BuildNumber,
+) -> Bool {
+  range.last_good < build < range.first_bad
+    and bisect.is_available(db, build)
+    and db.steps.row((person_id, edition_id, build)) != some(:untestable)
+}
+
+spec fn is_true_search(db: State, person_id: Str, edition_id: Str, search: Search) -> Bool {
+  range = search.hunt.regression
+  bisect.is_assessment(db, edition_id, :regressed(search.confirmed))
+    and own_range.is_own_range(db, person_id, edition_id, search.confirmed, range)
+    and regressions.names_its_suspects(db, search.hunt)
+    and if search.hunt.suggestion is some(next) {
+      may_try(db, person_id, edition_id, range, next.build.number)
+    } else {
+      every build: BuildNumber { not may_try(db, person_id, edition_id, range, build) }
+    }
+}
+
+// A visitor has no search, and nor does anyone on an edition that isn't Regressed.
+export query on_edition(user: User?, db: State, edition_id: Text) -> Search? by anyone {
+  claim succeeds
+    and (result is not none) == (user is not none and bisect.has_status(db, edition_id, :regressed))
+  claim if succeeds and user is some(person) and result is some(search) {
+    is_true_search(db, person.id, edition_id, search)
+  }
+
+  // Nobody is sent outside the confirmed range, or to a build that they've already answered for.
+  claim if succeeds and user is some(person) and result?.hunt.suggestion is some(next) {
+    build = next.build.number
+    bisect.is_inside_break(db, edition_id, build)
+      and db.steps.row((person.id, edition_id, build)) is none
+      and not validity.has_active_report(db, person.id, edition_id, build)
+  }
+
+  search_for(db, (try user).id, edition_id)
+}
+
+fn search_for(db: State, person_id: Str, edition_id: Str) -> Search? {
+  :regressed(confirmed) = bisect.assess(db, edition_id) else return none
+  range = own_range.of(db, person_id, edition_id, confirmed)
+  skipped = own_range.answered(db, person_id, edition_id, :untestable)
+  Search { confirmed, hunt: regressions.hunt_within(db, edition_id, range, skipped) }
+}
