@@ -9,7 +9,7 @@
 .good, .is-working { --ink: var(--success); --soft: var(--success-soft); --mark: var(--success-mark) }
 .bad, .is-not_working { --ink: var(--destructive); --soft: var(--destructive-soft); --mark: var(--destructive-fill) }
 .is-regressed { --ink: var(--warning); --soft: var(--warning-soft); --mark: var(--warning-mark) }
-.is-untested { --ink: var(--muted-foreground); --soft: var(--secondary); --mark: var(--input) }
+.untestable, .is-untested { --ink: var(--muted-foreground); --soft: var(--secondary); --mark: var(--input) }
 .status-badge { background: var(--soft); color: var(--ink) }
 
 .shell > header {
@@ -94,6 +94,7 @@ fieldset[name=code] { display: contents }
 .stop { display: grid; flex: none; justify-items: center; align-content: start; min-width: 3.5rem; margin: 0 }
 .stop.next { --ink: var(--primary-foreground); --soft: var(--primary); --mark: var(--primary) }
 .stop-mark { display: grid; place-items: center; width: 2.5rem; height: 2.5rem; margin-bottom: 0.25rem; border: 2px solid var(--mark); border-radius: 0.6rem; background: var(--soft); color: var(--ink); font: 700 1.2rem var(--font-code) }
+.is-unconfirmed .stop-mark { border-style: dashed; background: none }
 .stretch { flex-basis: 0; min-width: 1.5rem; margin: 0 }
 .ticks { display: flex; justify-content: space-evenly; align-items: center; height: 2.5rem; margin-bottom: 0.25rem; background: linear-gradient(var(--border) 0 0) center / 100% 2px no-repeat }
 .ticks i { flex: 0 1 0.55rem; max-width: 3%; min-width: 2px; height: 1.1rem; border-radius: 2px; background: var(--warning-mark) }
@@ -104,6 +105,15 @@ fieldset[name=code] { display: contents }
 .next-step > .row > :is(a, button):hover { background: var(--muted) }
 .next-step h3 { margin: 0; font-size: 1.15rem }
 .next-step p { margin: 0 }
+
+.answers { flex-basis: 100% }
+.answers svg { color: var(--ink) }
+
+.own-search { --gap: 0.75rem }
+.own-search h3 { font-size: 1rem }
+.steps { --gap: 0.35rem; padding: 0; list-style: none }
+.steps li { display: flex; gap: 0.35rem; align-items: center; margin: 0; padding-inline-start: 0.5rem; border: 1px dashed var(--mark); border-radius: var(--radius); font-size: 0.875rem }
+.steps svg { color: var(--ink) }
 
 .suspects ol { padding: 0; list-style: none }
 .suspects li { display: flex; gap: 0.9rem; align-items: baseline; margin: 0; padding: 0.3rem 0.6rem; border-radius: 0.4rem; overflow-wrap: anywhere }

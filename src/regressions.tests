@@ -11,7 +11,7 @@ import ./report_lists
 
 with scenarios, test_tabs
 
-fn track(tab: BrowserTab) -> Text {
+pub fn track(tab: BrowserTab) -> Text {
   tab.texts(css(".track .build-number, .track small")).join(" ")
 }
 
@@ -19,13 +19,14 @@ fn heading(tab: BrowserTab) -> List<Text> {
   tab.texts(css(".status-heading h2, .status-heading p"))
 }
 
-fn next_step(tab: BrowserTab) -> List<Text> { tab.texts(css(".next-step h3, .next-step p")) }
+pub fn next_step(tab: BrowserTab) -> List<Text> { tab.texts(css(".next-step h3, .next-step p")) }
 
 test "a player follows the suggestions to the build that broke a game" {
   play(() => {
     (usa, ann, author) = (star_courier(9), joined("ann"), signed_in("author"))
     confirm_all(ann, usa, [(9, :bad), (1, :good), (2, :good)])
     tab = ann.open_tab("/editions/{usa}")
+    visitor = open_tab("/editions/{usa}", browser: "visitor")
     expect heading(tab) == ["Regressed", "It ran on build 2, and doesn't on build 9."]
     expect track(tab) == "2 Last good 3 builds 6 Try next 2 builds 9 First bad"
     expect tab.count(css(".ticks i")) == 5
@@ -38,8 +39,10 @@ test "a player follows the suggestions to the build that broke a game" {
       tab.click("Report on this build")
       tab.click(answer)
       tab.click("Send report")
-      expect tab.is_visible("Try build {build} next")
-      expect next_step(tab)[1].ends_with("A report on this build is waiting for a tester.")
+      expect not tab.is_visible("Try build {build} next")
+      visitor.reload()
+      expect visitor.is_visible("Try build {build} next")
+      expect next_step(visitor)[1].ends_with("A report on this build is waiting for a tester.")
       author.send(confirming(ann.send(Server.report_lists.mine(1)).items[0]))
     }
 

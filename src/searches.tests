@@ -1,5 +1,175 @@
+import calls
+import test_tabs { BrowserTab, css, open_tab, role }
+import server/scenarios { TestClient, anonymous, becomes_true, kill, start, wait }
+import ./builds { BuildDetails, add_build }
+import ./main { play }
+import ./regressions { next_step, track }
+import ./reports { reported, reports_on }
+import ./steps { Scene, delete_build, moss_knight, stepping, steps_of }
+import ./verdicts { as_seen, confirming }
 import ./report { Finding, Outcome, Report, Standing, Verdict }
 import ./step { Answer }
+import ./queue
+
+with scenarios, test_tabs
+
+// The build that the edition's page offers this person.
+pub fn offered(reader: TestClient, edition_id: Str) -> Int? {
+  public = reader.send(Server.regressions.progress(edition_id)).hunt
+  hunt = reader.send(Server.searches.on_edition(edition_id))?.hunt else try public
+  hunt.suggestion?.build.number
+}
+
+// Leaves the five steps that point to build 127.
+pub fn search_to_127(person: TestClient, edition_id: Str) {
+  for build in [130, 125, 128, 127, 126] {
+    expect offered(person, edition_id) == build
+    person.send(stepping(edition_id, build, if build < 127 { :good } else { :bad }))
+  }
+}
+
+// Clicks an answer, once the build has been offered and there's been time to try it.
+pub fn answer(tab: BrowserTab, build: Int, button: Str) {
+  expect becomes_true(15s, () => tab.is_visible("Try build {build} next"))
+  wait(1s)
+  tab.click(button)
+}
+
+fn summary(tab: BrowserTab) -> Text { tab.texts(css(".own-search p")).join(" ") }
+
+test "a player searches alone, and nobody else's suggestion moves" {
+  play(() => {
+    Scene { usa, ann, bo, tom, .. } = moss_knight()
+    tab = ann.open_tab("/editions/{usa}")
+    expect next_step(tab)
+      == ["Try build 130 next", "20 builds are suspects. The search takes at most 5 more tests."]
+    expect summary(tab) == "Your range is 120 to 140. Both ends are confirmed."
+    expect not tab.is_visible("Start again")
+
+    answer(tab, 130, "It didn't")
+    expect next_step(tab)
+      == ["Try build 125 next", "10 builds are suspects. The search takes at most 4 more tests."]
+    expect summary(tab) == "Your range is 120 to 130. It rests on results that are unconfirmed."
+    expect track(tab) == "120 Last good 4 builds 125 Try next 4 builds 130 First bad Unconfirmed"
+    expect tab.count(css(".suspects li")) == 10
+
+    for build in [125, 128, 127, 126] {
+      answer(tab, build, if build < 127 { "It ran" } else { "It didn't" })
+      expect offered(bo, usa) == 130 and offered(anonymous(), usa) == 130
+      expect tom.send(Server.queue.list(1)).total == 0
+    }
+
+    expect tab.is_visible("Your search points to build 127")
+      and not tab.is_visible(role(:button, "It ran"))
+    kill()
+    start([])
+    tab.reload()
+    expect tab.is_visible("Your search points to build 127") and tab.is_visible("Report a result")
+    expect tab.texts(css(".step")).join(", ")
+      == "Ran on 125, Ran on 126, Didn't run on 127, Didn't run on 128, Didn't run on 130"
+    expect tab.is_visible("It ran on build 120, and doesn't on build 140.")
+
+    tab.visit("/regressions")
+    expect tab.is_visible("Try build 130 next") and not tab.is_visible(role(:button, "It ran"))
+    tab.visit("/")
+    expect tab.has_text(css(".evidence"), "130")
+    visitor = open_tab("/editions/{usa}", browser: "visitor")
+    expect visitor.is_visible("Try build 130 next")
+    expect not visitor.is_visible(role(:button, "It ran")) and not visitor.is_visible("Your search")
+  })
+}
+
+test "a build that she can't test is left out until she undoes that, and stays a suspect" {
+  play(() => {
+    scene = moss_knight()
+    details = BuildDetails { changes: "", download: "https://emulator.example/131" }
+    _ = scene.author.send(
+      Server.builds.update(131, calls.Edit.of(BuildDetails { changes: "" }, details))
+    )
+    tab = scene.ann.open_tab("/editions/{scene.usa}")
+    answer(tab, 130, "Can't test it")
+    expect next_step(tab)
+      == ["Try build 131 next", "20 builds are suspects. The search takes at most 5 more tests."]
+    expect tab.attribute("Download build 131", "href") == "https://emulator.example/131"
+    wait(1s)
+    tab.click("Undo your step on build 130")
+    expect tab.is_visible("Try build 130 next")
+
+    tab.visit("/editions/{scene.broken("Tidal Racer", 124)}")
+    answer(tab, 122, "Can't test it")
+    answer(tab, 123, "It didn't")
+    answer(tab, 121, "It ran")
+    expect next_step(tab) == ["2 suspects remain", "No build in between is left for you to try."]
+  })
+}
+
+test "her range follows the verdicts, and a waiting report counts only for its player" {
+  play(() => {
+    Scene { usa, ann, bo, tom, .. } = moss_knight()
+    ann.send(stepping(usa, 130, :bad))
+    ann.send(stepping(usa, 125, :good))
+    expect offered(ann, usa) == 128
+    tom.send(confirming(reported(bo, usa, 132, :good)))
+    expect offered(ann, usa) == 136
+    tom.send(Server.verdicts.reopen(as_seen(reports_on(usa)[1]), "Wrong disc."))
+    expect [ann, bo, anonymous()].map(it => offered(it, usa)) == [128, 136, 130]
+
+    bo.send(stepping(usa, 132, :bad))
+    expect offered(bo, usa) == 136
+  })
+}
+
+test "starting again leaves her search on another edition" {
+  play(() => {
+    scene = moss_knight()
+    (Scene { usa, ann, .. }, europe) = (scene, scene.broken("Moss Knight", 140))
+    search_to_127(ann, usa)
+    tab = ann.open_tab("/editions/{europe}")
+    answer(tab, 130, "It ran")
+    tab.visit("/editions/{usa}")
+    tab.click("Start again")
+    tab.click("Remove my steps")
+    expect tab.is_visible("Try build 130 next") and tab.count(css(".step")) == 0
+    expect offered(ann, europe) == 135
+  })
+}
+
+test "her search follows the author's deleting a build, and listing it again" {
+  play(() => {
+    Scene { usa, ann, author, .. } = moss_knight()
+    ann.send(stepping(usa, 130, :good))
+    tab = ann.open_tab("/editions/{usa}")
+    expect tab.is_visible("Try build 135 next")
+    delete_build(author, 130)
+    expect becomes_true(15s, () => tab.is_visible("Try build 131 next"))
+    expect next_step(tab)[1].starts_with("19 builds are suspects.") and tab.count(css(".step")) == 0
+    add_build(author, 130)
+    expect becomes_true(15s, () => tab.is_visible("Try build 130 next"))
+  })
+}
+
+test "an answer isn't saved for a build that a verdict has put in the place of the one she tried" {
+  play(() => {
+    Scene { usa, ann, bo, tom, .. } = moss_knight()
+    tab = ann.open_tab("/editions/{usa}")
+    tom.send(confirming(reported(bo, usa, 132, :good)))
+    answer(tab, 136, "It ran")
+    expect steps_of(ann, usa).is_empty() and tab.count(css("[role=alert]", showing: "changed")) == 1
+    answer(tab, 136, "It didn't")
+    expect steps_of(ann, usa) == [(136, :bad)]
+  })
+}
+
+test "one press saves one step, whatever the mouse or the network does" {
+  play(() => {
+    Scene { usa, ann, .. } = moss_knight()
+    tab = ann.open_tab("/editions/{usa}")
+    tab.set_network(each(:ok, :lost_request(1), :lost_reply(1), :repeat(5s)))
+    tab.double_click("It ran")
+    wait(45s)
+    expect steps_of(ann, usa) == [(130, :good)] and tab.is_visible("Try build 135 next")
+  })
+}
 
 type Slot = unlisted | available | unavailable
 type Whose = hers | bos | on_another_edition

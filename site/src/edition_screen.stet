@@ -6,6 +6,7 @@ import ../../src/builds
 import ../../src/games { GameEditions }
 import ../../src/regressions
 import ../../src/report_lists
+import ../../src/searches
 import ./edition_forms { EditionEditor, NewEditionDialog }
 import ./layout { Shell }
 import ./parts { StatusIcon }
@@ -18,6 +19,7 @@ view EditionScreen(id: Text, edit page: Int = 1) at "/editions/{id}" in Shell {
   live game = await Server.games.edition(id)
   live newest = await Server.builds.newest()
   live progress = await Server.regressions.progress(id)
+  live search = await Server.searches.on_edition(id)
   live found = await Server.report_lists.on_edition(id, @page)
   live details = @game.this.details
   live name = edition_name(@details.region, @details.revision)
@@ -36,7 +38,7 @@ view EditionScreen(id: Text, edit page: Int = 1) at "/editions/{id}" in Shell {
     </ReportButton>
   </header>
   if @game.all.size > 1 { <EditionLinks game={@game}/> }
-  <StatusPanel edition={@game.this} progress={@progress} newest={@newest}/>
+  <StatusPanel edition={@game.this} progress={@progress} search={@search} newest={@newest}/>
   <section>
     <h2>"Reports"</h2>
     <ReportList

@@ -1,14 +1,20 @@
 // The search for the build that broke an edition.
 import icons { Icon }
+import ../../src/bisect { Regression }
 import ../../src/games { ListedEdition }
 import ../../src/regressions { Hunt, Suggestion }
+import ./own_search { AnswerButtons }
 import ./parts { DownloadLink }
 import ./report_form { ReportButton }
 
-pub view HuntDetails(edition: ListedEdition, hunt: Hunt) {
-  <Track hunt={hunt}/>
+// For a person's own search, `confirmed` is the range that it started from.
+pub view HuntDetails(edition: ListedEdition, hunt: Hunt, confirmed: Regression? = none) {
+  <Track hunt={hunt} confirmed={confirmed else hunt.regression}/>
   <div class="next-step">
-    <div><h3>{headline(hunt)}</h3><p>{advice(hunt)}</p></div>
+    <div aria-live={if confirmed is not none { "polite" }}>
+      <h3>{headline(hunt, confirmed)}</h3>
+      <p>{advice(hunt, confirmed is not none)}</p>
+    </div>
     <div class="row">
       if hunt.suggestion is some(next) {
         <DownloadLink number={next.build.number} download={next.build.details.download}/>
@@ -23,23 +29,28 @@ pub view HuntDetails(edition: ListedEdition, hunt: Hunt) {
         "Report on this build"
       </ReportButton>
     </div>
+    if confirmed is not none and hunt.suggestion is some(next) {
+      <AnswerButtons edition_id={edition.id} build={next.build.number}/>
+    }
   </div>
 }
 
 fn suggested_build(hunt: Hunt) -> Int? { hunt.suggestion?.build.number }
 
-fn headline(hunt: Hunt) -> Text {
+fn headline(hunt: Hunt, confirmed: Regression?) -> Text {
   if suggested_build(hunt) is some(next) { return "Try build {next} next" }
-  if hunt.culprit is some(build) {
-    "Build {build} broke it"
-  } else {
-    "One of {hunt.suspect_count} builds broke it"
+  match (hunt.culprit, confirmed) {
+    (some(build), some(range)) if range != hunt.regression => "Your search points to build {build}"
+    (some(build), _) => "Build {build} broke it"
+    (none, some(_)) => "{hunt.suspect_count.with_commas()} suspects remain"
+    (none, none) => "One of {hunt.suspect_count} builds broke it"
   }
 }
 
-fn advice(hunt: Hunt) -> Text {
+fn advice(hunt: Hunt, is_own: Bool) -> Text {
   next = hunt.suggestion else {
     if hunt.culprit is none {
+      if is_own { return "No build in between is left for you to try." }
       return "It can't be narrowed further, since no build in between is available."
     }
 
@@ -52,13 +63,15 @@ fn advice(hunt: Hunt) -> Text {
 }
 
 // Draws the builds from the last good one to the first bad one, with the suggestion among them.
-view Track(hunt: Hunt) {
+view Track(hunt: Hunt, confirmed: Regression) {
+  live range = hunt.regression
+
   <ol
     class="track"
     class.is-solved={hunt.culprit is not none}
     aria-label="From the last good build to the first bad one"
   >
-    <Stop kind="good" label="Last good" build={hunt.regression.last_good}>
+    <Stop kind="good" label="Last good" build={@range.last_good} is_unconfirmed={@range.last_good != confirmed.last_good}>
       <Icon name={icons.check}/>
     </Stop>
     if hunt.suggestion is some(next) {
@@ -68,17 +81,18 @@ view Track(hunt: Hunt) {
     } else {
       <Stretch count={hunt.suspect_count - 1}/>
     }
-    <Stop kind="bad" label="First bad" build={hunt.regression.first_bad}>
+    <Stop kind="bad" label="First bad" build={@range.first_bad} is_unconfirmed={@range.first_bad != confirmed.first_bad}>
       <Icon name={icons.x}/>
     </Stop>
   </ol>
 }
 
-view Stop(kind: Literal, label: Str, build: Int, children: view()) {
-  <li class="stop {kind}">
+view Stop(kind: Literal, label: Str, build: Int, children: view(), is_unconfirmed: Bool = false) {
+  <li class="stop {kind}" class.is-unconfirmed={is_unconfirmed}>
     <span class="stop-mark" aria-hidden="true">children()</span>
     <span class="build-number">"{build}"</span>
     <small>{label}</small>
+    if is_unconfirmed { <small>"Unconfirmed"</small> }
   </li>
 }
 

@@ -2,10 +2,13 @@
 import icons { Icon }
 import ../../src/games { ListedEdition }
 import ../../src/regressions { ConfirmedResult, Progress }
+import ../../src/searches { Search }
 import ./hunt { HuntDetails, Suspects }
+import ./own_search { OwnSearch }
 import ./parts { StatusIcon }
 
-pub view StatusPanel(edition: ListedEdition, progress: Progress, newest: Int?) {
+// A person's own search takes the place of the public one.
+pub view StatusPanel(edition: ListedEdition, progress: Progress, search: Search?, newest: Int?) {
   live status = progress.edition.status
 
   <div class="card status-panel">
@@ -13,8 +16,10 @@ pub view StatusPanel(edition: ListedEdition, progress: Progress, newest: Int?) {
       <StatusIcon status={@status}/>
       <div><h2>{@status.label}</h2><p>{explanation(progress, newest)}</p></div>
     </div>
-    if progress.hunt is some(hunt) {
-      <HuntDetails edition={edition} hunt={hunt}/>
+    if progress.hunt is some(public_hunt) {
+      hunt = search?.hunt else public_hunt
+      <HuntDetails edition={edition} hunt={hunt} confirmed={search?.confirmed}/>
+      if search is some(own) { <OwnSearch edition={edition} search={own}/> }
       <Suspects hunt={hunt}/>
     }
     if not progress.history.is_empty() { <History results={progress.history}/> }

@@ -1,0 +1,97 @@
+// A person's own search: the buttons that answer its next build, and their steps.
+import calls
+import icons { Icon }
+import widgets/dialog
+import ../../src/games { ListedEdition }
+import ../../src/searches { Search }
+import ../../src/step { Answer }
+import ../../src/steps { BuildNumber, ListedStep }
+
+pub view AnswerButtons(edition_id: Str, build: BuildNumber) {
+  // A verdict can move the next build while they're away trying this one.
+  live decision = calls.deciding_on(build)
+
+  <div class="row answers" role="group" aria-label="Your result on build {build}">
+    for answer in Answer.all key answer {
+      <button
+        class={answer.name}
+        on.click={await Server.steps.add(edition_id, @decision.seen, answer)}
+      >
+        <AnswerIcon answer={answer}/>{button_text(answer)}
+      </button>
+    }
+  </div>
+}
+
+table button_text(answer: Answer) -> Str {
+  :good       => "It ran"
+  :bad        => "It didn't"
+  :untestable => "Can't test it"
+}
+
+table step_text(answer: Answer) -> Str {
+  :good       => "Ran on"
+  :bad        => "Didn't run on"
+  :untestable => "Can't test"
+}
+
+view AnswerIcon(answer: Answer) {
+  match answer {
+    :good => <Icon name={icons.check}/>
+    :bad => <Icon name={icons.x}/>
+    :untestable => <Icon name={icons.ban}/>
+  }
+}
+
+pub view OwnSearch(edition: ListedEdition, search: Search) {
+  live taken = Server.steps.mine(edition.id)
+
+  fn start_again() {
+    if await dialog.confirm(
+      "Start again?",
+      detail: "This removes all of your steps on this edition. Your reports stay.",
+      accept: "Remove my steps",
+      is_destructive: true,
+    ) {
+      await Server.steps.start_again(edition.id)
+    }
+  }
+
+  <div class="stack own-search">
+    <div><h3>"Your search"</h3><p>{summary(search)}</p></div>
+    if @taken is some(taken) and not taken.is_empty() {
+      <ol class="row steps" aria-label="Your steps">
+        for step in taken { <StepRow edition_id={edition.id} step={step}/> }
+      </ol>
+      <div class="row">
+        <button class="ghost" on.click={await start_again()}>"Start again"</button>
+        <small class="muted">"Only you see your steps."</small>
+      </div>
+    }
+  </div>
+}
+
+fn summary(search: Search) -> Text {
+  range = search.hunt.regression
+  ends = "Your range is {range.last_good} to {range.first_bad}."
+  if range != search.confirmed { return "{ends} It rests on results that are unconfirmed." }
+  if search.hunt.culprit is some(build) {
+    "Your search points to build {build}, and the testers have confirmed it."
+  } else {
+    "{ends} Both ends are confirmed."
+  }
+}
+
+view StepRow(edition_id: Str, step: ListedStep) {
+  <li class={step.answer.name}>
+    <AnswerIcon answer={step.answer}/>
+    <span class="step">"{step_text(step.answer)} " <span class="build-number">"{step.build}"</span></span>
+    <button
+      class="small ghost"
+      aria-label="Undo your step on build {step.build}"
+      on.click={await Server.steps.undo(edition_id, step.build)}
+    >
+      "Undo"
+    </button>
+  </li>
+}
