@@ -134,6 +134,9 @@ fieldset[name=code] { display: contents }
 .outcomes label { padding: 0.75rem; border: 1px solid var(--input); border-radius: var(--radius); cursor: pointer }
 .outcomes label:has(:checked) { border-color: var(--mark); background: var(--soft); color: var(--ink) }
 
+.ready h2 { margin: 0 0 0.5rem; font-size: 1rem }
+.ready ul, .summary p { margin: 0 }
+
 .reports { margin: 0; padding: 0; list-style: none }
 .report { display: grid; grid-template-columns: auto minmax(0, 1fr) auto; gap: 0.5rem 0.9rem; align-items: start; padding-block: 1rem }
 .report + .report { border-top: 1px solid var(--border) }

@@ -9,6 +9,7 @@ import ./main { play }
 import ./people { invited }
 import ./report_lists { ListedReport }
 import ./reports { reported, reporting, reports_on, star_courier }
+import ./sending { sending_now }
 import ./steps { Scene, delete_build, moss_knight, stepping }
 import ./verdicts { as_seen, confirming }
 import ./pasting
@@ -26,6 +27,7 @@ test "each route keeps users apart" with scenarios {
     :shared("/_calls/builds/list /_calls/builds/newest"),
     :shared("/_calls/games/edition /_calls/report_lists/on_edition /_calls/reports/add"),
     :shared_input("/_calls/steps/* /_calls/searches/*", "edition_id"),
+    :shared_input("/_calls/sending/send", "id"),
   ])
 }
 
@@ -41,7 +43,9 @@ test "only the author can tell what someone's email address is" with scenarios {
       () => author.post_call(Server.people.invite("Ann", "ann@example.com", :player)),
       () => author.post_call(Server.people.invite("Ann", "amy@example.com", :player)),
     )
-    bo.send(reporting(star_courier(), 1, :good))
+    usa = star_courier()
+    bo.send(reporting(usa, 1, :good))
+    expect bo.send(sending_now(bo, usa)) fails e and e.kind is :invalid
     expect bo.send(Server.pasting.add_editions("Moss Knight | USA")) fails e
       and e.kind is :forbidden
   })
@@ -68,6 +72,7 @@ test "a report or a verdict doesn't give away its maker's email address" with sc
     expect bo.send(Server.reports.withdraw(reports_on(usa)[0].id)) fails e and e.kind is :forbidden
     expect bo.send(confirming(reports_on(usa)[1])) fails e and e.kind is :invalid
     bo.send(confirming(reports_on(usa)[0]))
+    expect bo.send(sending_now(bo, usa)) fails e and e.kind is :invalid
     expect bo.send(Server.pasting.add_editions("Moss Knight | USA")) fails e
       and e.kind is :forbidden
   }, except: except_sign_in)
@@ -88,6 +93,7 @@ test "nobody else can tell that a person has taken a step" with scenarios {
 
     for outsider in [bo, tom, author, anonymous()] { _ = reports_on(usa, outsider) }
     bo.send(stepping(usa, 126, :bad))
+    bo.send(sending_now(bo, usa))
     delete_build(author, 130)
     _ = author.send(Server.pasting.add_editions("Moss Knight | Japan"))
   }, except: except_sign_in)
@@ -154,4 +160,6 @@ fn take_steps(name: Str, author: TestClient, player: TestClient) {
   edition_id = add_edition(author, "Broken game {first_build}")
   confirm_all(player, edition_id, [(first_build, :good), (first_build + 3, :bad)])
   player.send(stepping(edition_id, first_build + 1, :good))
+  player.send(sending_now(player, edition_id))
+  player.send(stepping(edition_id, first_build + 2, :bad))
 }

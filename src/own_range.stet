@@ -8,6 +8,13 @@ import ./step { Answer }
 // That an edition ran on a build, or that it didn't.
 pub data Trial { key build: BuildNumber, outcome: Outcome }
 
+// The ends of a person's range that rest on steps.
+pub data Unsent { good: BuildNumber? = none, bad: BuildNumber? = none }
+
+pub fn Unsent.count(self) -> Int {
+  (if @good is none { 0 } else { 1 }) + (if @bad is none { 0 } else { 1 })
+}
+
 // ## The ticket's words
 // These are only for the claims. They name just one person's rows, on just one edition.
 
@@ -67,6 +74,16 @@ pub fn of(db: State, person_id: Str, edition_id: Str, confirmed: Regression) -> 
   claim is_own_range(db, person_id, edition_id, confirmed, result)
 
   narrow(confirmed, reported(db, person_id, edition_id) + stepped(db, person_id, edition_id))
+}
+
+pub fn unsent(db: State, person_id: Str, edition_id: Str) -> Unsent {
+  :regressed(confirmed) = bisect.assess(db, edition_id) else return Unsent {}
+  Regression { last_good, first_bad } = of(db, person_id, edition_id, confirmed)
+  steps = stepped(db, person_id, edition_id).filter(it => confirmed.surrounds(it.build))
+  Unsent {
+    good: if steps.has(Trial { build: last_good, outcome: :good }) { last_good } else { none },
+    bad: if steps.has(Trial { build: first_bad, outcome: :bad }) { first_bad } else { none },
+  }
 }
 
 fn narrow(confirmed: Regression, trials: [Trial]) -> Regression {

@@ -45,8 +45,19 @@ export mutation add(
     db.steps.differs_only_at((old db).steps, replaced) and db.steps.row(replaced) is none
   }
 
-  edition_id = edition.value.id
-  edition.check_unchanged(games.listed(db, edition_id))
+  edition.check_unchanged(games.listed(db, edition.value.id))
+  make(edit db, edit tx, edition.value.id, build, outcome, note)
+}
+
+// The caller has looked up the edition.
+pub fn make(
+  edit db: State,
+  edit tx: Tx,
+  edition_id: Str,
+  build: BuildNumber,
+  outcome: Outcome,
+  note: Note,
+) {
   if not db.builds.has(build) {
     fail calls.invalid("The author hasn't listed build {build}.", field: "build")
   }

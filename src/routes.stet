@@ -14,6 +14,7 @@ import ./report_lists
 import ./reports
 import ./reset
 import ./searches
+import ./sending
 import ./state { database }
 import ./steps
 import ./verdicts
@@ -38,6 +39,7 @@ pub fn add(edit router: backend.Router) {
   reports.add_routes(edit router)
   reset.add_routes(edit router)
   searches.add_routes(edit router)
+  sending.add_routes(edit router)
   steps.add_routes(edit router)
   verdicts.add_routes(edit router)
   backend.add_sign_out(edit router, database)

@@ -2,13 +2,13 @@
 import server/backend { User }
 import ./bisect { Regression }
 import ./builds { BuildNumber }
-import ./own_range
+import ./own_range { Unsent }
 import ./regressions { Hunt }
 import ./state { State }
 import ./validity
 
 // `hunt` is for their own range, and may be the same as the public one.
-pub data Search { confirmed: Regression, hunt: Hunt }
+pub data Search { confirmed: Regression, hunt: Hunt, unsent: Unsent }
 
 spec fn may_try(
   db: State,
@@ -57,5 +57,9 @@ fn search_for(db: State, person_id: Str, edition_id: Str) -> Search? {
   :regressed(confirmed) = bisect.assess(db, edition_id) else return none
   range = own_range.of(db, person_id, edition_id, confirmed)
   skipped = own_range.answered(db, person_id, edition_id, :untestable)
-  Search { confirmed, hunt: regressions.hunt_within(db, edition_id, range, skipped) }
+  Search {
+    confirmed,
+    hunt: regressions.hunt_within(db, edition_id, range, skipped),
+    unsent: own_range.unsent(db, person_id, edition_id),
+  }
 }

@@ -243,7 +243,10 @@ test "a person's search matches a plain model, whatever else is saved" (
   })
 
   db = state_with(slots, steps, reports)
-  hunt = search_for(db, "cy", "usa")?.hunt else panic("it has regressed")
+  Search { hunt, unsent, .. } = search_for(db, "cy", "usa") else panic("it has regressed")
+  on_steps = inside.filter(build => plain_answer([], reports, build) is none)
+  expect unsent.good == on_steps.first_where(build => build == good)
+  expect unsent.bad == on_steps.first_where(build => build == bad)
   expect (hunt.regression.last_good, hunt.regression.first_bad) == (good, bad)
   expect hunt.suspect_count == between.size + 1
   expect (hunt.culprit is not none) == between.is_empty()

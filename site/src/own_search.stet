@@ -4,8 +4,10 @@ import icons { Icon }
 import widgets/dialog
 import ../../src/games { ListedEdition }
 import ../../src/searches { Search }
+import ../../src/sending { Offer }
 import ../../src/step { Answer }
 import ../../src/steps { BuildNumber, ListedStep }
+import ./send_form { SendButton }
 
 pub view AnswerButtons(edition_id: Str, build: BuildNumber) {
   // A verdict can move the next build while they're away trying this one.
@@ -44,7 +46,8 @@ view AnswerIcon(answer: Answer) {
 }
 
 pub view OwnSearch(edition: ListedEdition, search: Search) {
-  live taken = Server.steps.mine(edition.id)
+  live found = Server.steps.mine(edition.id)
+  live taken = @found else []
 
   fn start_again() {
     if await dialog.confirm(
@@ -59,15 +62,18 @@ pub view OwnSearch(edition: ListedEdition, search: Search) {
 
   <div class="stack own-search">
     <div><h3>"Your search"</h3><p>{summary(search)}</p></div>
-    if @taken is some(taken) and not taken.is_empty() {
+    if not @taken.is_empty() {
       <ol class="row steps" aria-label="Your steps">
-        for step in taken { <StepRow edition_id={edition.id} step={step}/> }
+        for step in @taken { <StepRow edition_id={edition.id} step={step}/> }
       </ol>
-      <div class="row">
-        <button class="ghost" on.click={await start_again()}>"Start again"</button>
-        <small class="muted">"Only you see your steps."</small>
-      </div>
     }
+    <div class="row">
+      <SendButton offer={Offer { edition, unsent: search.unsent }}/>
+      if not @taken.is_empty() {
+        <button class="ghost" on.click={await start_again()}>"Start again"</button>
+      }
+      <small class="muted">"Your answers are saved as steps, which only you see."</small>
+    </div>
   </div>
 }
 

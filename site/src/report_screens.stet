@@ -1,15 +1,25 @@
 // The screens that list reports on several editions.
 import ../../src/queue { Priority }
 import ../../src/report_lists
+import ../../src/sending
 import ./layout { Shell }
 import ./parts { DownloadLink, PageLinks }
 import ./report_list { ReportList, ReportRow }
 
 view MyReports(edit page: Int = 1) at "/my-reports" in Shell {
   live found = await Server.report_lists.mine(@page)
+  live ready = await Server.sending.ready()
 
   <title>"Your reports"</title>
   <hgroup><h1>"Your reports"</h1><p>"Each one counts once a tester has repeated it."</p></hgroup>
+  if not @ready.is_empty() {
+    <div class="card ready">
+      <h2>"Searches with results to send"</h2>
+      <ul>
+        for edition in @ready { <li><a class="game" href="/editions/{edition.id}">{edition.name}</a></li> }
+      </ul>
+    </div>
+  }
   <ReportList
     found={@found}
     names_games={true}

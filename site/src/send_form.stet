@@ -1,0 +1,41 @@
+// The form that sends the ends of a person's range to the testers.
+import calls
+import widgets/toasts
+import ../../share/editions { edition_name }
+import ../../src/sending { Offer }
+import ./parts { FormButtons, FormDialog }
+
+// This stays drawn when there's nothing to send, so that a form which is open stays too.
+pub view SendButton(offer: Offer) {
+  var is_open = false
+
+  <button hidden={is_empty(offer)} on.click={@is_open = true}>"Send to the testers"</button>
+  if @is_open { <SendDialog offer={offer} on.close={@is_open = false}/> }
+}
+
+fn is_empty(offer: Offer) -> Bool { offer.unsent.good is none and offer.unsent.bad is none }
+
+view SendDialog(offer: Offer, on.close) {
+  live details = offer.edition.details
+  live decision = calls.deciding_on(offer)
+
+  <FormDialog title="Send to the testers?" on.close={on.close()}>
+    <div class="summary">
+      <strong>"{@details.title} ({edition_name(@details.region, @details.revision)})"</strong>
+      if offer.unsent.good is some(build) { <p>"Runs on build {build}"</p> }
+      if offer.unsent.bad is some(build) { <p>"Doesn't run on build {build}"</p> }
+      if is_empty(offer) { <p>"Your search no longer has anything to send."</p> }
+    </div>
+    <form
+      on.submit={
+        await Server.sending.send(@decision.seen, form)
+        toasts.show("Thank you. The testers have your results.", kind: :success)
+        on.close()
+      }
+    >
+      <p class="muted">"Each result becomes a report in your name, which anyone can see."</p>
+      <div><label>"Note, if any" <textarea name="note" rows="3"></textarea></label></div>
+      <FormButtons accept="Send" on.cancel={on.close()}/>
+    </form>
+  </FormDialog>
+}

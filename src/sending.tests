@@ -1,0 +1,154 @@
+import tasks
+import test_tabs { css }
+import server/scenarios { TestClient, becomes_true, kill, start }
+import ./games { EditionDetails, add_edition }
+import ./main { play }
+import ./report { Outcome }
+import ./reports { reported, reporting, reports_on }
+import ./searches { offered, search_to_127 }
+import ./steps { Scene, moss_knight, stepping, steps_of }
+import ./verdicts { as_seen, confirming }
+import ./report_lists
+
+with scenarios, test_tabs
+
+// The call that the page would make, as things are now.
+pub fn sending_now(person: TestClient, edition_id: Str) -> calls.ExportCall<()> {
+  edition = person.send(Server.games.edition(edition_id)).this
+  unsent = person.send(Server.searches.on_edition(edition_id))?.unsent else Unsent {}
+  Server.sending.send(Seen.of(Offer { edition, unsent }), "")
+}
+
+// The oldest comes first.
+fn waiting_on(person: TestClient, edition_id: Str) -> List<(Int, Outcome)> {
+  person.send(Server.report_lists.mine(1)).items
+    .filter(it => it.edition_id == edition_id and it.standing is :waiting)
+    .map(it => (it.build, it.outcome))
+    .reversed()
+}
+
+test "a player follows the link to her search, and sends its two ends with one note" {
+  play(() => {
+    scene = moss_knight()
+    Scene { usa, ann, bo, .. } = scene
+    ann.send(stepping(scene.broken("Tidal Racer", 124), 122, :untestable))
+    tab = ann.open_tab("/editions/{usa}")
+    expect not tab.is_visible("Send to the testers")
+    search_to_127(ann, usa)
+    expect bo.send(Server.sending.ready()).is_empty()
+    tab.visit("/my-reports")
+    expect tab.texts(css(".ready a")) == ["Moss Knight (USA)"]
+
+    tab.click("Moss Knight (USA)")
+    tab.click("Send to the testers")
+    expect tab.texts(css(".summary p")) == ["Runs on build 126", "Doesn't run on build 127"]
+    tab.type("Note, if any", "It hangs at the title.")
+    tab.click("Send")
+    expect waiting_on(ann, usa) == [(126, :good), (127, :bad)]
+    expect tab.texts(css(".report .note")) == ["It hangs at the title.", "It hangs at the title."]
+    expect steps_of(ann, usa) == [(125, :good), (128, :bad), (130, :bad)]
+    expect tab.is_visible("Your search points to build 127")
+    expect not tab.is_visible("Send to the testers")
+    expect ann.send(sending_now(ann, usa)) fails e
+      and e.message == "Your search has nothing to send."
+    tab.click("Your reports")
+    expect tab.count(css(".ready")) == 0
+  })
+}
+
+test "an end that's confirmed, or rests on a waiting report, isn't sent" {
+  play(() => {
+    Scene { usa, ann, .. } = moss_knight()
+    ann.send(stepping(usa, 130, :bad))
+    ann.send(sending_now(ann, usa))
+    expect waiting_on(ann, usa) == [(130, :bad)]
+    ann.send(stepping(usa, 130, each(:good, :bad)))
+    ann.send(stepping(usa, 125, :good))
+    ann.send(sending_now(ann, usa))
+    expect waiting_on(ann, usa) == [(130, :bad), (125, :good)]
+  })
+}
+
+test "once a verdict has passed her steps, she has nothing to send and can't send what she saw" {
+  play(() => {
+    Scene { usa, ann, bo, tom, .. } = moss_knight()
+    ann.send(stepping(usa, 130, :bad))
+    ann.send(stepping(usa, 125, :good))
+    as_shown = sending_now(ann, usa)
+    tom.send(confirming(reported(bo, usa, 132, :good)))
+    expect offered(ann, usa) == 136 and ann.send(Server.sending.ready()).is_empty()
+    expect ann.send(as_shown) fails e and e.code == "changed_elsewhere"
+    expect waiting_on(ann, usa).is_empty()
+
+    tom.send(Server.verdicts.reopen(as_seen(reports_on(usa)[1]), "Wrong disc."))
+    ann.send(as_shown)
+    expect waiting_on(ann, usa) == [(125, :good), (130, :bad)]
+  })
+}
+
+test "an open form keeps its note when a verdict changes what it would send, and stops one press" {
+  play(() => {
+    Scene { usa, ann, bo, tom, .. } = moss_knight()
+    search_to_127(ann, usa)
+    tab = ann.open_tab("/editions/{usa}")
+    tab.click("Send to the testers")
+    tab.type("Note, if any", "It hangs.")
+    tom.send(confirming(reported(bo, usa, 126, :good)))
+    expect becomes_true(15s, () => tab.texts(css(".summary p")) == ["Doesn't run on build 127"])
+    tab.click("Send")
+    expect waiting_on(ann, usa).is_empty() and tab.value("Note, if any") == "It hangs."
+    test_tabs.wait(1s)
+    tab.click("Send")
+    expect waiting_on(ann, usa) == [(127, :bad)]
+  })
+}
+
+test "with room for one more waiting report, neither of two is made" {
+  play(() => {
+    Scene { usa, ann, author, .. } = moss_knight()
+    other = add_edition(author, "Tidal Racer")
+    for build in 101..=149 { ann.send(reporting(other, build, :good)) }
+    search_to_127(ann, usa)
+    tab = ann.open_tab("/editions/{usa}")
+    tab.click("Send to the testers")
+    tab.click("Send")
+    expect tab.has_text(
+      css("dialog"),
+      "You have 49 reports waiting, and this would take you past 50.",
+    )
+    expect waiting_on(ann, usa).is_empty() and steps_of(ann, usa).size == 5
+
+    ann.send(Server.reports.withdraw(reports_on(other)[0].id))
+    ann.send(sending_now(ann, usa))
+    expect waiting_on(ann, usa) == [(126, :good), (127, :bad)]
+  })
+}
+
+test "if she sends twice and undoes a step all at once, both reports are made once or neither is" {
+  play(() => {
+    Scene { usa, ann, .. } = moss_knight()
+    search_to_127(ann, usa)
+    (call, undoer) = (sending_now(ann, usa), each(0..3))
+    replies = tasks.map_index(3, i => {
+      ann.post_call(if i == undoer { Server.steps.undo(usa, 127) } else { call })
+    })
+
+    was_sent = replies.count(reply => reply.contains("changed_elsewhere")) == 1
+    expect waiting_on(ann, usa).size == if was_sent { 2 } else { 0 }
+    expect steps_of(ann, usa).size == if was_sent { 3 } else { 4 }
+  })
+}
+
+test "both reports are saved or neither is, even if the server crashes or its disk fails" {
+  play(() => {
+    Scene { usa, ann, .. } = moss_knight()
+    search_to_127(ann, usa)
+    (same_call, call) = (ann.with_header("idempotency-key", "k1"), sending_now(ann, usa))
+    _ = simulate(() => same_call.post_call(call))
+    kill()
+    start([])
+    expect (waiting_on(ann, usa).size, steps_of(ann, usa).size) is (0, 5) | (2, 3)
+    same_call.send(call)
+    expect waiting_on(ann, usa) == [(126, :good), (127, :bad)]
+  })
+}
