@@ -1,7 +1,7 @@
 // Narrows an edition's confirmed range by what one person has found, and no tester has confirmed.
 import ./bisect { Regression }
 import ./catalog { BuildNumber }
-import ./report { Outcome }
+import ./report { Finding, Outcome }
 import ./state { State }
 import ./step { Answer }
 
@@ -67,6 +67,19 @@ pub spec fn is_own_range(
   })
 }
 
+// Whether the player's waiting reports alone leave one suspect, and this one moved an end there.
+pub spec fn is_naming_culprit(db: State, person_id: Str, edition_id: Str, trial: Trial) -> Bool {
+  any confirmed: Regression {
+    any range: Regression {
+      bisect.is_assessment(db, edition_id, :regressed(confirmed))
+        and is_narrowed(confirmed, range, it => has_waiting(db, person_id, edition_id, it))
+        and bisect.has_one_suspect(db, range)
+        and confirmed.last_good < trial.build < confirmed.first_bad
+        and trial.build == if trial.outcome is :good { range.last_good } else { range.first_bad }
+    }
+  }
+}
+
 // ## The code
 
 pub fn of(db: State, person_id: Str, edition_id: Str, confirmed: Regression) -> Regression {
@@ -84,6 +97,15 @@ pub fn unsent(db: State, person_id: Str, edition_id: Str) -> Unsent {
     good: if steps.has(Trial { build: last_good, outcome: :good }) { last_good } else { none },
     bad: if steps.has(Trial { build: first_bad, outcome: :bad }) { first_bad } else { none },
   }
+}
+
+// This never reads a step, since testers are shown the answer.
+pub fn names_culprit(db: State, finding: Finding, confirmed: Regression) -> Bool {
+  Finding { reporter_id, edition_id, build, outcome, .. } = finding
+  if not confirmed.surrounds(build) { return false }
+  range = narrow(confirmed, reported(db, reporter_id, edition_id))
+  end = if outcome is :good { range.last_good } else { range.first_bad }
+  build == end and bisect.culprit_within(db, range) is not none
 }
 
 fn narrow(confirmed: Regression, trials: [Trial]) -> Regression {

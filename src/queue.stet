@@ -3,6 +3,7 @@ import server/backend { User }
 import ./access
 import ./bisect { Assessment }
 import ./builds { BuildNumber }
+import ./own_range
 import ./paging { Page }
 import ./report { Finding }
 import ./report_lists { ListedReport }
@@ -10,6 +11,7 @@ import ./state { State }
 
 // Why a report matters, from the most urgent to the least.
 pub type Priority =
+  | names_culprit
   | possible_break
   | narrows_search
   | dispute
@@ -90,6 +92,9 @@ fn ranked_for(db: State, user: User) -> List<(Priority, Text)> {
       prove saved.finding.outcome is :bad
         or bisect.is_confirmed(db, edition_id, saved.finding.build, :bad)
       Priority.dispute
+    } else if evidence.assessment is :regressed(confirmed)
+        and own_range.names_culprit(db, saved.finding, confirmed) {
+      Priority.names_culprit
     } else {
       priority_of(saved.finding, evidence)
     }

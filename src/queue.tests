@@ -1,5 +1,5 @@
 import test_tabs { BrowserTab, css, open_tab }
-import server/scenarios { becomes_true }
+import server/scenarios { TestClient, anonymous, becomes_true }
 import ./account { joined, signed_in }
 import ./bisect { Regression }
 import ./builds { BuildDetails }
@@ -8,7 +8,12 @@ import ./games { add_edition }
 import ./main { play }
 import ./people { invited }
 import ./report { Outcome }
-import ./reports { reported, reporting, star_courier }
+import ./reports { reported, reporting, reports_on, star_courier }
+import ./searches { offered, search_to_127 }
+import ./sending { sending_now }
+import ./step { Answer }
+import ./steps { Scene, moss_knight, stepping }
+import ./verdicts { as_seen, confirming }
 
 fn priority(evidence: Evidence, build: Int, outcome: Outcome) -> Priority {
   at = Moment.epoch()
@@ -131,7 +136,9 @@ test "a good report is a possible break before a later bad build, and a possible
 // What's confirmed on each build, from 1 up.
 type History = List<Outcome?> where 1 <= it.size <= 6
 
-// This goes by the builds on each side of the report, and not by the edition's status.
+// This goes by the builds on each side of the report, and not by the edition's status. The report's
+// player has said the same of every build, so theirs names the culprit if it's beside the other
+// end.
 fn plain_priority(history: History, at: Int, outcome: Outcome) -> Priority {
   if history.all(it => it is none) { return :first_result }
   if history[at] is some(settled) {
@@ -142,6 +149,8 @@ fn plain_priority(history: History, at: Int, outcome: Outcome) -> Priority {
   later = history[at + 1..].filter_map(it => it)
   if later.has(:good) { return :routine }
   match (earlier.last(), outcome, later.has(:bad)) {
+    (some(:good), :good, true) if history[at + 1] is not none => :names_culprit
+    (some(:good), :bad, true) if history[at - 1] is not none => :names_culprit
     (some(:good), _, true) => :narrows_search
     (some(:good), :good, false) => :routine
     (some(:good), :bad, false) | (_, :good, true) => :possible_break
@@ -166,6 +175,79 @@ test "each report's priority matches a plain model, whatever has been confirmed"
       expect queued.priority
         == plain_priority(history, queued.report.build - 1, queued.report.outcome)
     }
+  })
+}
+
+fn marks(tester: TestClient) -> List<(Int, Priority)> {
+  tester.send(Server.queue.list(1)).items.map(it => (it.report.build, it.priority))
+}
+
+test "reports that name the culprit come first, and confirming them in either order blames it"
+    with scenarios, test_tabs {
+  play(() => {
+    Scene { usa, ann, bo, tom, author } = moss_knight()
+    japan = add_edition(author, "Moss Knight", :japan)
+    confirm_all(bo, japan, [(105, :good)])
+    search_to_127(ann, usa)
+    _ = reported(bo, japan, 160, :bad)
+    ann.send(sending_now(ann, usa))
+    tab = tom.open_tab("/review")
+    expect queue(tab) == [
+      "Moss Knight (USA) | 126 | Names the culprit",
+      "Moss Knight (USA) | 127 | Names the culprit",
+      "Moss Knight (Japan) | 160 | Possible break",
+    ]
+
+    (first, offered_then, second) = each((127, 124, 126), (126, 133, 127))
+    tab.click("Confirm ann's report on build {first}")
+    tab.click("I got the same result")
+    expect offered(anonymous(), usa) == offered_then
+    expect queue(tab)[0] == "Moss Knight (USA) | {second} | Names the culprit"
+    tab.click("Confirm ann's report on build {second}")
+    tab.click("I got the same result")
+    expect open_tab("/editions/{usa}", browser: "visitor").is_visible("Build 127 broke it")
+    expect ann.open_tab("/editions/{usa}").texts(css(".next-step h3, .own-search p")) == [
+      "Build 127 broke it",
+      "Your search points to build 127, and the testers have confirmed it.",
+    ]
+
+    _ = reported(bo, usa, 127, :bad)
+    expect marks(tom) == [(160, :possible_break), (127, :routine)]
+  })
+}
+
+test "when one end is rejected, her search goes on from her steps" with scenarios {
+  play(() => {
+    Scene { usa, ann, tom, .. } = moss_knight()
+    search_to_127(ann, usa)
+    ann.send(sending_now(ann, usa))
+    tom.send(Server.verdicts.reject(as_seen(reports_on(usa)[2]), "It hangs for me."))
+    expect marks(tom) == [(127, :narrows_search)]
+    expect ann.send(Server.searches.on_edition(usa))?.hunt.regression
+      == Regression { last_good: 125, first_bad: 127 }
+    expect offered(ann, usa) == 126
+
+    ann.send(stepping(usa, 126, :bad))
+    expect marks(tom) == [(127, :narrows_search)]
+    ann.send(sending_now(ann, usa))
+    expect marks(tom) == [(125, :names_culprit), (126, :names_culprit), (127, :narrows_search)]
+  })
+}
+
+test "no report names the culprit while a build is between them, or if they aren't one search's"
+    with scenarios {
+  play(() => {
+    scene = moss_knight()
+    (Scene { usa, ann, bo, tom, .. }, tidal) = (scene, scene.broken("Tidal Racer", 124))
+    for (build, answer) in [(122, Answer.untestable), (123, :bad), (121, :good)] {
+      ann.send(stepping(tidal, build, answer))
+    }
+
+    ann.send(sending_now(ann, tidal))
+    expect marks(tom) == [(121, :narrows_search), (123, :narrows_search)]
+    ann.send(reporting(usa, 122, :good))
+    bo.send(reporting(usa, 123, :bad))
+    expect marks(tom).map(it => it.1) == List.filled(4, Priority.narrows_search)
   })
 }
 

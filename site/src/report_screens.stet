@@ -50,6 +50,7 @@ view ReviewQueue(edit page: Int = 1) at "/review" in Shell {
 
 view PriorityBadge(priority: Priority) {
   match priority {
+    :names_culprit => <span class="badge priority danger">"Names the culprit"</span>
     :possible_break => <span class="badge priority danger">"Possible break"</span>
     :narrows_search => <span class="badge priority warning">"Narrows a search"</span>
     :dispute => <span class="badge priority warning">"Disputes a verdict"</span>
