@@ -43,9 +43,8 @@ test "only the author can tell what someone's email address is" with scenarios {
       () => author.post_call(Server.people.invite("Ann", "ann@example.com", :player)),
       () => author.post_call(Server.people.invite("Ann", "amy@example.com", :player)),
     )
-    usa = star_courier()
-    bo.send(reporting(usa, 1, :good))
-    expect bo.send(sending_now(bo, usa)) fails e and e.kind is :invalid
+    bo.send(reporting(star_courier(), 1, :good))
+    take_steps(1, author, bo)
     expect bo.send(Server.pasting.add_editions("Moss Knight | USA")) fails e
       and e.kind is :forbidden
   })
@@ -72,7 +71,7 @@ test "a report or a verdict doesn't give away its maker's email address" with sc
     expect bo.send(Server.reports.withdraw(reports_on(usa)[0].id)) fails e and e.kind is :forbidden
     expect bo.send(confirming(reports_on(usa)[1])) fails e and e.kind is :invalid
     bo.send(confirming(reports_on(usa)[0]))
-    expect bo.send(sending_now(bo, usa)) fails e and e.kind is :invalid
+    take_steps(1, author, bo)
     expect bo.send(Server.pasting.add_editions("Moss Knight | USA")) fails e
       and e.kind is :forbidden
   }, except: except_sign_in)
@@ -123,7 +122,7 @@ fn set_up_users(name: Str) -> Customer {
   ((tester, _), (leaver, leaver_id)) =
     (invited("tester-{name}", :tester), invited("left-{name}", :tester))
   make_reports(name, author, player, leaver)
-  take_steps(name, author, player)
+  take_steps(name.size * 100, author, player)
   Customer {
     people: [player],
     staff: [copy author, copy tester],  // They may act on every player's reports.
@@ -155,11 +154,11 @@ fn make_reports(name: Str, author: TestClient, player: TestClient, leaver: TestC
   _ = author.send(Server.pasting.add_editions("Game {first_build} | Japan"))
 }
 
-fn take_steps(name: Str, author: TestClient, player: TestClient) {
-  first_build = name.size * 100
+// Searches three builds, sends the result, and leaves a step that its report outranks.
+fn take_steps(first_build: Int, author: TestClient, player: TestClient) {
   edition_id = add_edition(author, "Broken game {first_build}")
-  confirm_all(player, edition_id, [(first_build, :good), (first_build + 3, :bad)])
+  confirm_all(player, edition_id, [(first_build, :good), (first_build + 2, :bad)])
   player.send(stepping(edition_id, first_build + 1, :good))
   player.send(sending_now(player, edition_id))
-  player.send(stepping(edition_id, first_build + 2, :bad))
+  player.send(stepping(edition_id, first_build + 1, :bad))
 }
