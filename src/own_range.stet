@@ -1,7 +1,7 @@
 // Narrows an edition's confirmed range by what one person has found, and no tester has confirmed.
-import ./bisect { Regression }
+import ./bisect { Assessment, Regression }
 import ./catalog { BuildNumber }
-import ./report { Finding, Outcome }
+import ./report { Outcome }
 import ./state { State }
 import ./step { Answer }
 
@@ -100,12 +100,12 @@ pub fn unsent(db: State, person_id: Str, edition_id: Str) -> Unsent {
 }
 
 // This never reads a step, since testers are shown the answer.
-pub fn names_culprit(db: State, finding: Finding, confirmed: Regression) -> Bool {
-  Finding { reporter_id, edition_id, build, outcome, .. } = finding
-  if not confirmed.surrounds(build) { return false }
-  range = narrow(confirmed, reported(db, reporter_id, edition_id))
-  end = if outcome is :good { range.last_good } else { range.first_bad }
-  build == end and bisect.culprit_within(db, range) is not none
+pub fn naming_culprit(db: State, person_id: Str, edition_id: Str, assessment: Assessment) -> List<Trial> {
+  :regressed(confirmed) = assessment else return []
+  range = narrow(confirmed, reported(db, person_id, edition_id))
+  if bisect.culprit_within(db, range) is none { return [] }
+  [Trial { build: range.last_good, outcome: :good }, Trial { build: range.first_bad, outcome: :bad }]
+    .filter(end => confirmed.surrounds(end.build))
 }
 
 fn narrow(confirmed: Regression, trials: [Trial]) -> Regression {

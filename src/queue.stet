@@ -3,7 +3,7 @@ import server/backend { User }
 import ./access
 import ./bisect { Assessment }
 import ./builds { BuildNumber }
-import ./own_range
+import ./own_range { Trial }
 import ./paging { Page }
 import ./report { Finding }
 import ./report_lists { ListedReport }
@@ -82,18 +82,19 @@ fn ranked_for(db: State, user: User) -> List<(Priority, Text)> {
   }
 
   var known = Map<Text, Evidence>(), ranked = List<(Priority, Text)>()
+  var naming = Map<(Text, Text), List<Trial>>()  // by player and edition
   for (id, saved) in access.reports_to_review(db, user) {
     invariant every edition, it in known { is_evidence(db, edition, it) }
     invariant every it in ranked { marks_just_a_fix(db, it.0, it.1) }
 
-    edition_id = saved.finding.edition_id
+    Finding { reporter_id, edition_id, build, outcome, .. } = saved.finding
     evidence = known.get(edition_id) else evidence_for(db, edition_id)
+    ends = naming.get((reporter_id, edition_id))
+      else own_range.naming_culprit(db, reporter_id, edition_id, evidence.assessment)
     priority = if db.contradicts(saved.finding) {
-      prove saved.finding.outcome is :bad
-        or bisect.is_confirmed(db, edition_id, saved.finding.build, :bad)
+      prove outcome is :bad or bisect.is_confirmed(db, edition_id, build, :bad)
       Priority.dispute
-    } else if evidence.assessment is :regressed(confirmed)
-        and own_range.names_culprit(db, saved.finding, confirmed) {
+    } else if ends.has(Trial { build, outcome }) {
       Priority.names_culprit
     } else {
       priority_of(saved.finding, evidence)
@@ -102,6 +103,7 @@ fn ranked_for(db: State, user: User) -> List<(Priority, Text)> {
     prove marks_just_a_fix(db, priority, id)
     ranked.push((priority, id))
     known[edition_id] = evidence
+    naming[(reporter_id, edition_id)] = ends
   }
 
   ranked.sort_by(((priority, id)) => (Int(priority), id[..]))

@@ -87,7 +87,7 @@ def fill(author, player):
             player.call("reports/add", edition=edition, build=build, outcome=outcome, note="")
             made = player.call("report_lists/on_edition", edition_id=row["id"], page=1)["items"][0]
             author.call("verdicts/confirm", seen={"id": made["id"], "verdict_count": 0}, note="")
-    return rows[0]["id"]
+    return [row["id"] for row in rows[::2]]
 
 
 def read_back(broken_id):
@@ -111,6 +111,35 @@ def read_back(broken_id):
     assert (advice["build"]["number"], advice["tries_left"]) == (2501, 13), advice
 
 
+def search(author, player, broken_ids):
+    """The player takes as many steps as she may on one edition, and one on each of the others."""
+    first, *others = broken_ids
+    for edition_id in others:
+        player.call("steps/add", edition_id=edition_id, tried=2501, answer="good")
+    for build in range(2, 39):
+        player.call("steps/add", edition_id=first, tried=build, answer="untestable")
+    while advice := player.call("searches/on_edition", edition_id=first)["hunt"].get("suggestion"):
+        build = advice["build"]["number"]
+        answer = "good" if build < 3456 else "bad"
+        player.call("steps/add", edition_id=first, tried=build, answer=answer)
+    assert len(player.timed("steps/mine", edition_id=first)) == 50
+    assert len(player.timed("sending/ready")) == len(broken_ids)
+    assert player.timed("searches/on_edition", edition_id=others[0])["hunt"]["suspect_count"] == 2499
+
+    edition = player.call("games/edition", id=first)["this"]
+    for build in range(2, 50):
+        player.call("reports/add", edition=edition, build=build, outcome="good", note="n" * 1000)
+    offer = {"edition": edition, "unsent": {"good": 3455, "bad": 3456}}
+    player.timed("sending/send", seen=offer, note="n" * 1000)
+    queued = author.timed("queue/list", page=1)["items"]
+    named = [it["report"]["build"] for it in queued if it["priority"] == "names_culprit"]
+    assert named == [3455, 3456], named
+
+    details = {"changes": "Change 2501", "download": None, "is_available": True}
+    author.timed("builds/delete", seen={"number": 2501, "details": details})
+    assert player.call("sending/ready") == []
+
+
 with tempfile.TemporaryDirectory() as folder:
     log_path = f"{folder}/log"
     settings = {"ADMIN_EMAIL": "author@example.com", "ADMIN_PASSWORD": PASSWORD, "SMTP": "log"}
@@ -120,7 +149,10 @@ with tempfile.TemporaryDirectory() as folder:
         )
     try:
         author = wait_for(lambda: signed_in("author@example.com"))
-        read_back(fill(author, invited_player(author, log_path)))
+        player = invited_player(author, log_path)
+        broken_ids = fill(author, player)
+        read_back(broken_ids[0])
+        search(author, player, broken_ids)
     finally:
         server.terminate()
         server.wait()
