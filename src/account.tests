@@ -121,7 +121,9 @@ fn renaming(client: TestClient, name: UserName) -> calls.ExportCall<UserName> {
   Server.account.rename(Edit.of(name_shown(client), name))
 }
 
-pub fn renamed(client: TestClient, name: UserName) -> UserName { client.send(renaming(client, name)) }
+pub fn renamed(client: TestClient, name: UserName) -> UserName {
+  client.send(renaming(client, name))
+}
 
 // What's said right after the field that has this label.
 pub fn errors_beside(tab: BrowserTab, label: Str) -> List<Text> {

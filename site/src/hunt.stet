@@ -71,7 +71,12 @@ view Track(hunt: Hunt, confirmed: Regression) {
     class.is-solved={hunt.culprit is not none}
     aria-label="From the last good build to the first bad one"
   >
-    <Stop kind="good" label="Last good" build={@range.last_good} is_unconfirmed={@range.last_good != confirmed.last_good}>
+    <Stop
+      kind="good"
+      label="Last good"
+      build={@range.last_good}
+      is_unconfirmed={@range.last_good != confirmed.last_good}
+    >
       <Icon name={icons.check}/>
     </Stop>
     if hunt.suggestion is some(next) {
@@ -81,7 +86,12 @@ view Track(hunt: Hunt, confirmed: Regression) {
     } else {
       <Stretch count={hunt.suspect_count - 1}/>
     }
-    <Stop kind="bad" label="First bad" build={@range.first_bad} is_unconfirmed={@range.first_bad != confirmed.first_bad}>
+    <Stop
+      kind="bad"
+      label="First bad"
+      build={@range.first_bad}
+      is_unconfirmed={@range.first_bad != confirmed.first_bad}
+    >
       <Icon name={icons.x}/>
     </Stop>
   </ol>

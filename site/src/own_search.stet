@@ -91,7 +91,9 @@ fn summary(search: Search) -> Text {
 view StepRow(edition_id: Str, step: ListedStep) {
   <li class={step.answer.name}>
     <AnswerIcon answer={step.answer}/>
-    <span class="step">"{step_text(step.answer)} " <span class="build-number">"{step.build}"</span></span>
+    <span class="step">
+      "{step_text(step.answer)} " <span class="build-number">"{step.build}"</span>
+    </span>
     <button
       class="small ghost"
       aria-label="Undo your step on build {step.build}"

@@ -16,7 +16,9 @@ view MyReports(edit page: Int = 1) at "/my-reports" in Shell {
     <div class="card ready">
       <h2>"Searches with results to send"</h2>
       <ul>
-        for edition in @ready { <li><a class="game" href="/editions/{edition.id}">{edition.name}</a></li> }
+        for edition in @ready {
+          <li><a class="game" href="/editions/{edition.id}">{edition.name}</a></li>
+        }
       </ul>
     </div>
   }
