@@ -101,6 +101,11 @@ fn check_download(download: Link?) {
 }
 
 export mutation delete(_: Staff, edit db: State, seen: Seen<ListedBuild>) {
+  // Only a report keeps a build from being deleted, and a step never does.
+  claim if listed(old db, seen.value.number) returns saved and saved == seen.value {
+    succeeds == not (old db).build_has_reports(saved.number)
+  }
+
   number = seen.value.number
   if not db.builds.has(number) { return }
   seen.check_unchanged(listed(db, number))

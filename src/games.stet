@@ -104,6 +104,11 @@ export mutation update(
 }
 
 export mutation delete(_: Staff, edit db: State, seen: Seen<ListedEdition>) {
+  // Only a report keeps an edition from being deleted, and a step never does.
+  claim if listed(old db, seen.value.id) returns shown and shown == seen.value {
+    succeeds == not (old db).edition_has_reports(shown.id)
+  }
+
   id = seen.value.id
   saved = db.editions.get(id) else return
   seen.check_unchanged(listed(db, id))

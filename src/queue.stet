@@ -56,6 +56,7 @@ pub data QueuedReport { report: ListedReport, priority: Priority, download: Text
 spec fn is_truly_marked(db: State, queued: QueuedReport) -> Bool {
   ListedReport { edition_id, build, outcome, .. } = queued.report
   (queued.priority is :possible_fix) == bisect.is_fix(db, edition_id, build, outcome)
+    and marks_just_a_culprit(db, queued.priority, queued.report.id)
 }
 
 export query list(user: User, db: State, page: Int) -> Page<QueuedReport> {
@@ -67,7 +68,7 @@ export query list(user: User, db: State, page: Int) -> Page<QueuedReport> {
 }
 
 fn listed(db: State, user: User, priority: Priority, id: Str) -> QueuedReport {
-  proved require marks_just_a_fix(db, priority, id)
+  proved require marks_just_a_fix(db, priority, id) and marks_just_a_culprit(db, priority, id)
   claim if succeeds { is_truly_marked(db, result) }
 
   saved = db.reports.get(id) else panic("it was just listed")
@@ -78,14 +79,21 @@ fn listed(db: State, user: User, priority: Priority, id: Str) -> QueuedReport {
 // The id of each report that this tester may judge. Within a priority, the oldest comes first.
 fn ranked_for(db: State, user: User) -> List<(Priority, Text)> {
   claim if succeeds {
-    every it in result { marks_just_a_fix(db, it.0, it.1) }
+    every it in result {
+      marks_just_a_fix(db, it.0, it.1) and marks_just_a_culprit(db, it.0, it.1)
+    }
   }
 
   var known = Map<Text, Evidence>(), ranked = List<(Priority, Text)>()
   var naming = Map<(Text, Text), List<Trial>>()  // by player and edition
   for (id, saved) in access.reports_to_review(db, user) {
     invariant every edition, it in known { is_evidence(db, edition, it) }
+    invariant every search, it in naming {
+      own_range.are_naming_culprit(db, search.0, search.1, it)
+    }
+
     invariant every it in ranked { marks_just_a_fix(db, it.0, it.1) }
+    invariant every it in ranked { marks_just_a_culprit(db, it.0, it.1) }
 
     Finding { reporter_id, edition_id, build, outcome, .. } = saved.finding
     evidence = known.get(edition_id) else evidence_for(db, edition_id)
@@ -113,4 +121,10 @@ fn ranked_for(db: State, user: User) -> List<(Priority, Text)> {
 spec fn marks_just_a_fix(db: State, priority: Priority, id: Str) -> Bool {
   db.reports.row(id)?.finding is some(Finding { edition_id, build, outcome, .. })
     and (priority is :possible_fix) == bisect.is_fix(db, edition_id, build, outcome)
+}
+
+spec fn marks_just_a_culprit(db: State, priority: Priority, id: Str) -> Bool {
+  db.reports.row(id)?.finding is some(Finding { reporter_id, edition_id, build, outcome, .. })
+    and (priority is :names_culprit)
+      == own_range.is_naming_culprit(db, reporter_id, edition_id, Trial { build, outcome })
 }

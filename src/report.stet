@@ -51,6 +51,7 @@ pub data ReportIndexes {
 
   // These have only the reports with that standing.
   waiting: store.Index<Text>,                        // by reporter
+  waiting_on: store.Index<(Text, Text)>,             // by reporter and edition
   confirmed_good: store.Index<(Text, BuildNumber)>,  // by edition and build
   confirmed_bad: store.Index<(Text, BuildNumber)>,
 
@@ -65,7 +66,10 @@ pub ReportIndexes is store.Indexes<Text, Report> {
     @reporter.add(reporter_id)
     if report.is_active() { @active.add((reporter_id, edition_id, build)) }
     match (report.standing(), outcome) {
-      (:waiting, _) => @waiting.add(reporter_id)
+      (:waiting, _) => {
+        @waiting.add(reporter_id)
+        @waiting_on.add((reporter_id, edition_id))
+      }
       (:confirmed, :good) => @confirmed_good.add((edition_id, build))
       (:confirmed, :bad) => @confirmed_bad.add((edition_id, build))
       (:rejected, _) => {}

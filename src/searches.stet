@@ -26,12 +26,20 @@ spec fn is_true_search(db: State, person_id: Str, edition_id: Str, search: Searc
   range = search.hunt.regression
   bisect.is_assessment(db, edition_id, :regressed(search.confirmed))
     and own_range.is_own_range(db, person_id, edition_id, search.confirmed, range)
+    and own_range.is_unsent(db, person_id, edition_id, search.unsent)
     and regressions.names_its_suspects(db, search.hunt)
     and if search.hunt.suggestion is some(next) {
       may_try(db, person_id, edition_id, range, next.build.number)
     } else {
       every build: BuildNumber { not may_try(db, person_id, edition_id, range, build) }
     }
+}
+
+// Nobody is sent outside the confirmed range, or to a build that they've already answered for.
+spec fn is_worth_trying(db: State, person_id: Str, edition_id: Str, build: BuildNumber) -> Bool {
+  bisect.is_inside_break(db, edition_id, build)
+    and db.steps.row((person_id, edition_id, build)) is none
+    and not validity.has_active_report(db, person_id, edition_id, build)
 }
 
 // A visitor has no search, and nor does anyone on an edition that isn't Regressed.
@@ -42,20 +50,31 @@ export query on_edition(user: User?, db: State, edition_id: Text) -> Search? by 
     is_true_search(db, person.id, edition_id, search)
   }
 
-  // Nobody is sent outside the confirmed range, or to a build that they've already answered for.
   claim if succeeds and user is some(person) and result?.hunt.suggestion is some(next) {
-    build = next.build.number
-    bisect.is_inside_break(db, edition_id, build)
-      and db.steps.row((person.id, edition_id, build)) is none
-      and not validity.has_active_report(db, person.id, edition_id, build)
+    is_worth_trying(db, person.id, edition_id, next.build.number)
   }
 
   search_for(db, (try user).id, edition_id)
 }
 
 fn search_for(db: State, person_id: Str, edition_id: Str) -> Search? {
+  claim succeeds and (result is not none) == bisect.has_status(db, edition_id, :regressed)
+  claim if succeeds and result is some(search) { is_true_search(db, person_id, edition_id, search) }
+
+  claim if succeeds and result?.hunt.suggestion is some(next) {
+    is_worth_trying(db, person_id, edition_id, next.build.number)
+  }
+
   :regressed(confirmed) = bisect.assess(db, edition_id) else return none
   range = own_range.of(db, person_id, edition_id, confirmed)
+  prove every build: BuildNumber {
+    if may_try(db, person_id, edition_id, range, build) {
+      is_worth_trying(db, person_id, edition_id, build)
+    }
+  } by {
+    own_range.nothing_is_known_inside(db, person_id, edition_id, confirmed, range, build)
+  }
+
   skipped = own_range.answered(db, person_id, edition_id, :untestable)
   Search {
     confirmed,

@@ -2,21 +2,51 @@
 import calls { Seen }
 import server/backend { Tx, User }
 import ../share/editions { edition_name }
-import ./bisect
 import ./games { ListedEdition }
-import ./own_range { Unsent }
-import ./report { max_waiting }
+import ./own_range { Trial, Unsent }
+import ./report { Report, max_waiting }
 import ./reports
 import ./state { State }
+import ./validity
 
 pub type Note = report.Note
 
 // The reports that a person was shown, and is about to make.
 pub data Offer { edition: ListedEdition, unsent: Unsent }
 
+// Whether the reports that were there stay, and the new ones are just what was offered.
+spec fn has_sent(before: State, after: State, person_id: Str, offer: Offer, note: Note) -> Bool {
+  has_each = every trial: Trial {
+    if offer.unsent.has(trial) {
+      own_range.has_waiting(after, person_id, offer.edition.id, trial)
+    }
+  }
+
+  has_each and every id: Text {
+    if before.reports.row(id) is none and after.reports.row(id) is some(Report { finding, .. }) {
+      (finding.reporter_id, finding.edition_id, finding.note) == (person_id, offer.edition.id, note)
+        and offer.unsent.has(Trial { build: finding.build, outcome: finding.outcome })
+    } else {
+      after.reports.row(id) == before.reports.row(id)
+    }
+  }
+}
+
 export mutation send(edit db: State, edit tx: Tx, seen: Seen<Offer>, note: Note) {
+  spec offer = seen.value
+  spec person_id = (old tx).user_id
+  spec is_current = games.listed(old db, offer.edition.id) returns listed
+    and listed == offer.edition
+    and own_range.is_unsent(old db, person_id, offer.edition.id, offer.unsent)
+  spec may_send = is_current
+    and offer.unsent != Unsent {}
+    and (old db).count_waiting(person_id) + offer.unsent.count() <= 50
+  claim if succeeds { may_send and has_sent(old db, db, person_id, offer, note) }
+  claim if may_send and validity.holds(old db) { succeeds }
+
   edition_id = seen.value.edition.id
   unsent = own_range.unsent(db, tx.user_id, edition_id)
+  proof own_range.only_one_is_unsent(db, person_id, edition_id, offer.unsent, unsent)
   seen.check_unchanged(
     Offer { edition: games.listed(db, edition_id), unsent },
     message: "What you'd send has changed since you were shown it, so nothing was sent.",
@@ -36,6 +66,12 @@ export mutation send(edit db: State, edit tx: Tx, seen: Seen<Offer>, note: Note)
 
   if unsent.bad is some(build) {
     reports.make(edit db, edit tx, edition_id, build, :bad, note)
+  }
+
+  prove every trial: Trial {
+    if unsent.has(trial) {
+      db.reports.count_by(it => it.active, (person_id, edition_id, trial.build)) <= 1
+    }
   }
 }
 

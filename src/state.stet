@@ -184,9 +184,14 @@ pub State is saved_state.Stored {
     proved require kept_step_subjects
 
     // A start has no rows before, and may find any after.
-    has_rows_before = before.editions.size() > 0 or before.reports.size() > 0
+    has_rows_before =
+      before.editions.size() > 0 or before.reports.size() > 0 or before.steps.size() > 0
     are_valid = has_rows_before or validity.check_all(after)
     checks.guard_rule("the saved rows are valid", are_valid)
+
+    // The first of these is only a step toward the second.
+    proved require if checks.have_passed() { has_rows_before or validity.holds(after) }
+
     proved require if validity.holds(before) and checks.have_passed() { validity.holds(after) }
   }
 }

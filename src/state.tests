@@ -373,11 +373,13 @@ test "a new release accepts valid rows, and no others" {
   var found = sample_state()
   expect validity.check_all(found)
 
-  match each(0..5) {
+  match each(0..7) {
     0 => found.games.remove("moss")
     1 => found.editions.remove("moss")
     2 => found.builds.remove(5)
     3 => force_verdict(edit found, "waiting", "ann", :rejected)
+    4 => found.steps.put(("ann", "mars", 4), :good)
+    5 => found.steps.put(("ann", "usa", 9), :good)
     else => force_verdict(edit found, "contrary", "bo", :confirmed)
   }
 

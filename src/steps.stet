@@ -14,10 +14,14 @@ pub data ListedStep { key build: BuildNumber, answer: Answer }
 
 // In the order of their builds.
 export query mine(user: User, db: State, edition_id: Text) -> List<ListedStep> {
-  db.steps.all()
-    .under((user.id, edition_id))
-    .to_list()
-    .map(((key, answer)) => ListedStep { build: key.2, answer })
+  claim succeeds and every step: ListedStep {
+    result.has(step) == (db.steps.row((user.id, edition_id, step.build)) == some(step.answer))
+  }
+
+  db.steps.keys_in(:under((user.id, edition_id)))
+    .map(key => key.2)
+    .filter_map(build => db.steps.get((user.id, edition_id, build))
+      .map(answer => ListedStep { build, answer }))
 }
 
 spec fn changes_only_steps(before: State, after: State) -> Bool {
@@ -28,6 +32,12 @@ spec fn has_set(before: State, after: State, key: StepKey, answer: Answer?) -> B
   changes_only_steps(before, after)
     and after.steps.differs_only_at(before.steps, key)
     and after.steps.row(key) == answer
+}
+
+spec fn has_removed(before: State, after: State, goes: fn(StepKey) -> Bool) -> Bool {
+  changes_only_steps(before, after) and every key: StepKey {
+    after.steps.row(key) == if goes(key) { none } else { before.steps.row(key) }
+  }
 }
 
 // The build is a Seen so that the page stops a click if a verdict has just moved the next build.
@@ -78,19 +88,33 @@ export mutation undo(edit db: State, edit tx: Tx, edition_id: Text, build: Build
 }
 
 export mutation start_again(edit db: State, edit tx: Tx, edition_id: Text) {
-  claim succeeds and changes_only_steps(old db, db) and every key: StepKey {
-    is_cleared = key.0 == (old tx).user_id and key.1 == edition_id
-    db.steps.row(key) == if is_cleared { none } else { (old db).steps.row(key) }
-  }
+  spec person_id = (old tx).user_id
+  claim succeeds and has_removed(old db, db, key => key.0 == person_id and key.1 == edition_id)
 
   _ = db.steps.remove_range(:under((tx.user_id, edition_id)))
 }
 
 // These two remove everyone's steps, and tell the author nothing about them.
 pub fn remove_on_build(edit db: State, build: BuildNumber) {
-  for key in db.steps.all_with_key(it => it.build, build).keys() { db.steps.remove(key) }
+  claim has_removed(old db, db, key => key.2 == build) and db.steps.has_same_origin((old db).steps)
+
+  remove_each(edit db, db.steps.all_with_key(it => it.build, build).keys())
 }
 
 pub fn remove_on_edition(edit db: State, edition_id: Str) {
-  for key in db.steps.all_with_key(it => it.edition, edition_id).keys() { db.steps.remove(key) }
+  claim has_removed(old db, db, key => key.1 == edition_id)
+    and db.steps.has_same_origin((old db).steps)
+
+  remove_each(edit db, db.steps.all_with_key(it => it.edition, edition_id).keys())
+}
+
+fn remove_each(edit db: State, keys: [StepKey]) {
+  claim has_removed(old db, db, key => keys.has(key)) and db.steps.has_same_origin((old db).steps)
+
+  for at, key in keys {
+    invariant has_removed(old db, db, done => keys[..at].has(done))
+    invariant db.steps.has_same_origin((old db).steps)
+
+    db.steps.remove(key)
+  }
 }

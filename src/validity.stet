@@ -2,9 +2,10 @@
 // through indexes. This goes by every row, and uses no index.
 import ./report { Report }
 import ./state { State }
+import ./step { StepKey }
 
 pub spec fn holds(db: State) -> Bool {
-  lists_every_game(db) and every id: Text {
+  lists_every_game(db) and lists_every_step(db) and every id: Text {
     if db.reports.row(id) is some(saved) {
       is_about_what_is_listed(db, saved) and has_no_own_verdict(saved) and has_no_rival(db, saved)
     }
@@ -48,6 +49,14 @@ spec fn lists_every_game(db: State) -> Bool {
   }
 }
 
+spec fn lists_every_step(db: State) -> Bool {
+  every key: StepKey {
+    if db.steps.row(key) is not none {
+      db.editions.row(key.1) is not none and db.builds.row(key.2) is not none
+    }
+  }
+}
+
 spec fn is_about_what_is_listed(db: State, saved: Report) -> Bool {
   db.editions.row(saved.finding.edition_id) is not none
     and db.builds.row(saved.finding.build) is not none
@@ -80,6 +89,10 @@ pub fn check_all(db: State) -> Bool {
 
   for row in db.reports.all() {
     if not check_report(db, row.value()) { return false }
+  }
+
+  for row in db.steps.all() {
+    if not (db.editions.has(row.key().1) and db.builds.has(row.key().2)) { return false }
   }
 
   true

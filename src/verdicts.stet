@@ -3,6 +3,7 @@ import calls { Seen }
 import server/backend { Tx }
 import ./access { ReportAction }
 import ./bisect
+import ./own_range { Trial }
 import ./report { Finding, Report, Standing, Verdict }
 import ./state { State }
 import ./validity
@@ -44,6 +45,18 @@ export mutation confirm(edit db: State, edit tx: Tx, seen: Seen<ReportVersion>, 
       == (bisect.is_broken(old db, edition_id) and bisect.has_status(db, edition_id, :working))
   }
 
+  // Confirming a player's reports that name the culprit leaves one suspect, and none is refused.
+  claim if (old db).reports.row(seen.value.id) is some(named) {
+    Finding { reporter_id, edition_id, build, outcome, .. } = named.finding
+    trial = Trial { build, outcome }
+    if own_range.is_naming_culprit(old db, reporter_id, edition_id, trial) {
+      not is_contradicted
+        and if succeeds {
+          own_range.is_nearer_culprit(old db, db, reporter_id, edition_id, trial)
+        }
+    }
+  }
+
   saved = report_as_seen(db, tx, seen, :confirm)
   if db.contradicts(saved.finding) {
     fail calls.invalid(
@@ -54,6 +67,13 @@ export mutation confirm(edit db: State, edit tx: Tx, seen: Seen<ReportVersion>, 
   spec finding = saved.finding
   add_verdict(edit db, tx, seen.value.id, saved, :confirmed, note)
   proof bisect.only_a_fix_mends(old db, db, finding.edition_id, finding.build, finding.outcome)
+  proof own_range.confirming_gets_nearer(
+    old db,
+    db,
+    finding.reporter_id,
+    finding.edition_id,
+    Trial { build: finding.build, outcome: finding.outcome },
+  )
 }
 
 export mutation reject(edit db: State, edit tx: Tx, seen: Seen<ReportVersion>, reason: Reason) {
