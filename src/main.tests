@@ -6,6 +6,8 @@ import ./builds { add_build }
 import ./compatibility { confirm_all }
 import ./games { EditionDetails, add_edition }
 import ./reports { reported, reporting, star_courier }
+import ./step { Answer }
+import ./steps { Scene, moss_knight, stepping }
 
 // Starts the server and runs a scene.
 pub fn play(scene: fn()) {
@@ -116,6 +118,32 @@ test "every screen and dialog that names an edition wraps its longest names"
         expect not overflows(tab, long, width)
         tab.click("Cancel")
       }
+    }
+  })
+}
+
+test "a person's own search, its form and the link to it stay on the screen"
+    with scenarios, test_tabs {
+  set_time_limit(2m)
+  play(() => {
+    (scene, title) = (moss_knight(), "W".repeat(120))
+    (Scene { ann, author, .. }, id) = (scene, scene.broken(title, 160))
+    person = if each(true, false) { ann } else { author }
+    for (build, answer) in [(130, Answer.good), (150, :bad), (140, :untestable)] {
+      person.send(stepping(id, build, answer))
+    }
+
+    tab = person.open_tab("/")
+    for width in [390, 800] {
+      tab.resize(width, 800)
+      tab.visit("/my-reports")
+      expect not overflows(tab, title, width)
+      tab.click("{title} (Europe)")
+      expect tab.count(css(".step")) == 3
+      expect not tab.overflows_horizontally(css("html, .status-panel, .track, .next-step, .steps"))
+      tab.click("Send to the testers")
+      expect not overflows(tab, title, width)
+      tab.click("Cancel")
     }
   })
 }

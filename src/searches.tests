@@ -160,6 +160,28 @@ test "an answer isn't saved for a build that a verdict has put in the place of t
   })
 }
 
+test "her own undoing, reporting and starting again don't stop her next answer" {
+  play(() => {
+    Scene { usa, ann, .. } = moss_knight()
+    tab = ann.open_tab("/editions/{usa}")
+    answer(tab, 130, "It ran")
+    wait(1s)
+    tab.click("Undo your step on build 130")
+    answer(tab, 130, "It didn't")
+    wait(1s)
+    tab.click("Report on this build")
+    tab.click("Yes, it ran")
+    tab.click("Send report")
+    answer(tab, 128, "It didn't")
+    expect steps_of(ann, usa) == [(128, :bad), (130, :bad)]
+    wait(1s)
+    tab.click("Start again")
+    tab.click("Remove my steps")
+    answer(tab, 133, "It ran")
+    expect steps_of(ann, usa) == [(133, :good)]
+  })
+}
+
 test "one press saves one step, whatever the mouse or the network does" {
   play(() => {
     Scene { usa, ann, .. } = moss_knight()
