@@ -1,6 +1,6 @@
 # Verdicts
 
-A compatibility list for a console emulator. The author lists game editions and numbered builds, players report whether an edition ran on a build, and trusted testers repeat each test and confirm or reject it. Visitors see every edition's status. When a working game breaks, the app narrows down the builds responsible and suggests the next one to try. NOTES.md has the rules.
+A compatibility list for a console emulator. The author lists game editions and numbered builds, players report whether an edition ran on a build, and trusted testers repeat each test and confirm or reject it. Visitors see every edition's status. When a working game breaks, the app narrows down the builds responsible and suggests the next one to try. Anyone who's signed in can finish that search alone, in steps that only they see, and send the testers just its last two results. NOTES.md has the rules.
 
 ## Starting it
     ADMIN_EMAIL=you@example.com ADMIN_PASSWORD=a-long-password stet run --watch
@@ -14,9 +14,18 @@ Open http://127.0.0.1:8081 and sign in as that author. Add or paste some builds 
 ## What's proved
 **What visitors are told,** for any saved reports and builds (src/bisect.stet, and each query's claims).
 - Each status that's sent, with its last good and first bad build, is just what that edition's own confirmed reports make it. No other edition's reports count, and nor do waiting or rejected ones. The totals by status, the number of regressions and an edition's list of confirmed builds are right too.
-- A suggested build lies strictly between the last confirmed good build and the first confirmed bad one after it. It's listed and available, and has no confirmed result for that edition. The list of games, the list of regressions and an edition's status panel get a suggestion whenever such a build exists.
+- A publicly suggested build lies strictly between the last confirmed good build and the first confirmed bad one after it. It's listed and available, and has no confirmed result for that edition. The list of games, the list of regressions and an edition's status panel get a suggestion whenever such a build exists.
 - A build is said to have broken an edition just when it's that edition's first bad build, and no build is listed between it and the last good one. That goes for the edition's search and for the list of builds. A build that the author hasn't listed, or has deleted, is never a suspect. If a search names its suspects, they're just the listed builds after the last good one, up to the first bad one.
 - The queue calls a report a "Possible fix" just when confirming it would turn a Regressed or Not working edition into a Working one (src/queue.stet and src/verdicts.stet). That's as of the moment when the queue is sent, since another verdict can come first.
+- The queue marks a report "Names the culprit" just when its player's waiting reports alone leave one suspect, and it moved an end of that range (src/own_range.stet). No confirmed report contradicts one. Confirming it leaves that player's others on the edition marked, and confirming the last leaves the edition with one suspect. That's if nothing else changes in between, such as a build being listed.
+
+**A person's own search,** for any saved steps, reports and builds (src/own_range.stet, searches.stet, steps.stet and sending.stet).
+- Their range is just what their own steps and waiting reports on that edition make of the confirmed range, and lies within it.
+- Their next build lies strictly inside their range. It's available, and they have no step on it and no report that's waiting or confirmed. They get one whenever an available build that they haven't said they can't test is left there.
+- Their search points to a build just when that's the only suspect in their range. The steps that they're sent are just their own on that edition.
+- A step is accepted just when its build is listed and strictly inside the confirmed range, and it replaces another or they have fewer than 50 there. Taking a step, undoing one and starting again change only that person's steps on that edition. Making a report removes their step on that build, and no other.
+- Sending is accepted just when the ends that rest on steps are as they were shown, there's at least one, and it leaves them no more than 50 waiting. It then makes a report of each with the note, and touches no other.
+- A step never keeps the author from deleting a build or an edition.
 
 **What no change can do,** including one that's added later (src/state.stet). These are checked again as each change is saved.
 - Nobody confirms, rejects or reopens a report that their own account made.
@@ -24,6 +33,7 @@ Open http://127.0.0.1:8081 and sign in as that author. Add or paste some builds 
 - A report is made in one's own name and is never edited. It's only removed by its player before it has had any verdict, or by the author once it's rejected.
 - Nothing that a player or a tester does removes a verdict. Verdicts only go when the author deletes a rejected report.
 - No report is made, or reopened after a rejection, if its player has another on that edition and build that's waiting or confirmed.
+- Only its own person takes, changes or removes a step, unless it goes with its build or edition. Nobody gets a 51st on an edition. An edition that's given another region or revision keeps no steps.
 - No report is made while 50 of its player's are waiting.
 - An edition that has reports keeps its game, region and revision. The author can still change that game's title, and the edition's serial.
 - A build is only given a download address that Stet's `safe_href` accepts. That the page has a button for such an address is only tested.
@@ -31,7 +41,7 @@ Open http://127.0.0.1:8081 and sign in as that author. Add or paste some builds 
 - Nobody gets a name that reads like another account's, unless they're respelling their own or are an author who's added at startup. Only an author can give anyone a name that reads like "The author". Which names read alike is only tested.
 
 **What's always true of the saved rows** (src/validity.stet). Every change is proved to keep these, and a new release doesn't start unless the rows that it finds pass a check, which is proved right.
-- Every report's edition and build are listed, and so is every edition's game.
+- Every report's edition and build are listed, and so are every step's, and every edition's game.
 - An edition is never confirmed both good and bad on one build.
 - No report has a verdict by the account that made it.
 
@@ -52,19 +62,20 @@ The proofs stop at what a query returns and at what a mutation hands to the stor
 ## What's only tested
 - That the screens show the queries' answers. Nothing about the page is proved.
 - That the longest titles and revisions wrap on each screen, in Chromium at 390, 800, 1,024 and 1,280 pixels. That the top bar fits is tested at ten widths from 390 pixels.
-- Which rows a list has, and in what order: searching, filters, paging, the queue and the lists of reports. Also the queue's other labels, the names beside a regression or a blamed build, and which buttons a report offers.
-- That the suggestion is the middle build, that following it finds the culprit within the promised number of tests, and the counts of suspects.
+- Which rows a list has, and in what order: searching, filters, paging, the queue and the lists of reports. Also the queue's other labels, the links to searches that have something to send, that the good end is sent first, the names beside a regression or a blamed build, and which buttons a report offers.
+- That the public suggestion and a person's next build are the middle ones, that following the suggestion finds the culprit within the promised number of tests, and the counts of suspects.
 - That the author's valid changes are accepted, including pasted lists.
 - That titles, revisions or people's names read alike if they differ only in capitals, spacing or invisible characters. **Look-alike letters from other alphabets aren't caught,** so "Tom" with a Cyrillic o counts as another name. Nor is text that a direction override shows backwards.
 - That an invitation under "The author" is refused unless it's for an author, and that no mail is sent for a refused name.
-- That a report or a verdict is saved just once, through races, lost replies and crashes.
-- That only the author can see email addresses or manage accounts. Two scenes are each played with two different addresses, and no reply to a tester or a visitor may differ, unless they have that person's password. All the app's own tables are public, so none is `Private`.
-- Speed. test/large.py loads 6,000 editions, 5,000 builds and 1,200 confirmed reports. The slowest list then took under a tenth of a second.
+- That a report or a verdict is saved just once, and that sending saves both reports or neither, through races, lost replies and crashes.
+- That only the author can see email addresses or manage accounts. Two scenes are each played with two different addresses, and no reply to a tester or a visitor may differ, unless they have that person's password.
+- **That nobody else can tell what steps a person has taken.** A scene is played with two steps and without them, and no reply to another player, a tester, the author or a visitor may differ. It calls every query, including any that's added later. The steps aren't `Private` rows, since their keys, which that doesn't hide, would give most of a search away. The app's other tables are public.
+- Speed. test/large.py loads 6,000 editions, 5,000 builds and 1,200 confirmed reports, and has a player search 300 editions, with 50 steps on one. The slowest list then took under a tenth of a second.
 
 ## The code
-- src/ is the server. Start with bisect.stet, then state.stet, state_rules.stet and validity.stet for what's saved and its rules, and access.stet for who may do what.
+- src/ is the server. Start with bisect.stet and own_range.stet, then state.stet, state_rules.stet and validity.stet for what's saved and its rules, and access.stet for who may do what.
 - site/src/ is the page, with a file for each screen. share/ has what both sides use.
-- The tables, paging, dialogs, menus, toasts and icons are Stet's own parts. `tabs` isn't used for a game's editions, which are links, since each has its own address. `combobox` isn't used for a build, since players know its number and the form offers one. Reports and regressions are lists and not `data_table`s, since each holds a thread or a drawing.
+- The tables, paging, dialogs, menus, toasts and icons are Stet's own parts. `tabs` isn't used for a game's editions, which are links, since each has its own address. `combobox` isn't used for a build, since players know its number and the form offers one. Reports and regressions are lists and not `data_table`s, since each holds a thread or a drawing. A person's steps are a row of chips, with nothing to sort or filter.
 
 ## Putting it online
 Stet's pages are experimental.
