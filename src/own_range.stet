@@ -173,6 +173,12 @@ pub fn unsent(db: State, person_id: Str, edition_id: Str) -> Unsent {
   :regressed(confirmed) = bisect.assess(db, edition_id) else return Unsent {}
   Regression { last_good, first_bad } = of(db, person_id, edition_id, confirmed)
   steps = stepped(db, person_id, edition_id).filter(it => confirmed.surrounds(it.build))
+  prove every it in steps {
+    not validity.has_active_report(db, person_id, edition_id, it.build)
+  } by {
+    is_unreported(db, person_id, edition_id, confirmed, it.build)
+  }
+
   Unsent {
     good: if steps.has(Trial { build: last_good, outcome: :good }) { last_good } else { none },
     bad: if steps.has(Trial { build: first_bad, outcome: :bad }) { first_bad } else { none },
@@ -282,6 +288,22 @@ pub proof fn nothing_is_known_inside(
     and not has_waiting(db, person_id, edition_id, bad)
   prove not has_stepped(db, person_id, edition_id, good)
     and not has_stepped(db, person_id, edition_id, bad)
+  is_unreported(db, person_id, edition_id, confirmed, build)
+}
+
+// Nothing is confirmed inside the confirmed range, so only a waiting report can be active there.
+proof fn is_unreported(
+  db: State,
+  person_id: Str,
+  edition_id: Str,
+  confirmed: Regression,
+  build: BuildNumber,
+) {
+  require bisect.is_assessment(db, edition_id, :regressed(confirmed)) and confirmed.surrounds(build)
+  require not has_waiting(db, person_id, edition_id, Trial { build, outcome: :good })
+  require not has_waiting(db, person_id, edition_id, Trial { build, outcome: :bad })
+  claim not validity.has_active_report(db, person_id, edition_id, build)
+
   prove not bisect.is_confirmed(db, edition_id, build, :good)
     and not bisect.is_confirmed(db, edition_id, build, :bad)
 }

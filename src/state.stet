@@ -189,8 +189,11 @@ pub State is saved_state.Stored {
     are_valid = has_rows_before or validity.check_all(after)
     checks.guard_rule("the saved rows are valid", are_valid)
 
-    // The first of these is only a step toward the second.
-    proved require if checks.have_passed() { has_rows_before or validity.holds(after) }
+    // The change is already refused here. Saying so keeps the last line's proof short.
+    if not are_valid {
+      proved require not checks.have_passed()
+      return
+    }
 
     proved require if validity.holds(before) and checks.have_passed() { validity.holds(after) }
   }
