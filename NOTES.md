@@ -1,7 +1,7 @@
 # Notes
 
 ## Open questions
-None.
+- Should a tester's own matching report be confirmed with the rest? The ticket makes no exception for it, but nobody confirms their own report. So it isn't listed in their form, and waits for another tester.
 
 ## Rules that always hold
 Who may do what. Each kind of person may also do all that's listed above them.
@@ -25,6 +25,8 @@ Who may do what. Each kind of person may also do all that's listed above them.
 - Confirming a "Possible fix" makes its edition Working.
 - Nobody confirms, rejects or reopens their own report, not even the author. "Their own" means their own account's, so the author has to choose testers whom they trust not to use a second one.
 - Only a tester or the author gives a verdict, and only in their own name.
+- A confirmation never changes a report that doesn't match the chosen one, or that its form didn't list. Reports **match** if they have the same edition, build and result.
+- The verdicts of one confirmation are saved together, or not at all, and never twice.
 - Nobody reports in someone else's name, and a report can't be edited, so a verdict is always about what the tester read.
 - A report's verdicts are only ever added to, and a confirmed report can't be deleted. Nothing that a player does removes a verdict. Verdicts only go with a rejected report that the author deletes.
 - An edition is never confirmed both to run and not to run on the same build. The second confirmation is refused until the first report is reopened.
@@ -65,6 +67,13 @@ Who may do what. Each kind of person may also do all that's listed above them.
 - Titles and revisions of any allowed length wrap, on every screen. The top bar stays within the screen at every width from 390 pixels.
 - A search uses only its first ten words, from its first 1,000 bytes.
 
+Confirming matching reports together:
+- The form for confirming lists the other waiting reports that match, including reopened ones but not the tester's own. They're in the order that they were made, each with its player's name and note. With none, the form says nothing of them.
+- That list is read as the form opens, and doesn't change while it's open, so that nothing is confirmed unread. A matching report that's made or reopened later keeps waiting.
+- Confirming gives the chosen report and each listed one its own verdict, in that person's name and with the same note. They're told how many were confirmed, counting the chosen one.
+- A listed report that has since been withdrawn or had a verdict is passed over, even if it's waiting again. If the chosen one is refused, none is confirmed.
+- Rejecting and reopening apply to one report at a time. So a result counts until each report that confirmed it is reopened.
+
 A person's own search:
 - On a Regressed edition's page, anyone who's signed in has their own search, in place of the public suggestion. The lists of games, regressions and builds show everyone the public one.
 - A **step** says that a build ran, that it didn't, or that they can't test it. It isn't a report. It's refused unless its build is listed and lies strictly between the last confirmed good build and the first bad one. A second step on a build replaces the first, even when they have 50.
@@ -76,5 +85,6 @@ A person's own search:
 - When no build is left, they're told the build that their search points to, or how many suspects remain. If the testers have confirmed the culprit, the page says that too.
 - Undo removes one step. "Start again" asks first, and removes all of their steps on that edition, but none of their reports.
 - **Sending** makes an ordinary report of each end of their range that rests on a step, the good one first, with one optional note for both. It makes all of those or none. It's only offered when there's such an end, and "Your reports" links to each edition where there is.
+- "Send to the testers" is the most prominent button in the search's panel once no build is left to try, even if several suspects remain. Until then it's a plain one.
 - Sending is refused if it would leave them with more than 50 waiting, or if what it would send has changed since they were shown it. As for any report, that includes the edition's title and serial.
 - If the author changes an edition's region or revision, which takes its having no reports, it's another edition, so its steps go.
