@@ -75,9 +75,11 @@ pub fn report(db: State, actor: Actor, id: Str, action: ReportAction) -> Report 
   saved
 }
 
+pub fn may_confirm(actor: Actor, saved: Report) -> Bool { refusal(actor, saved, :confirm) is none }
+
 // The waiting reports, by id, that this tester may give a verdict on.
 pub fn reports_to_review(db: State, user: User) -> List<(Text, Report)> {
   if not may_review(user.role) { fail calls.forbidden("Only testers have reports to review.") }
   waiting = db.reports.all_by(it => it.waiting).to_list()
-  waiting.filter(((_, saved)) => refusal(reading(user), saved, :confirm) is none)
+  waiting.filter(((_, saved)) => may_confirm(reading(user), saved))
 }

@@ -70,7 +70,7 @@ test "a report or a verdict doesn't give away its maker's email address" with sc
       and e.kind is :forbidden
     expect bo.send(Server.reports.withdraw(reports_on(usa)[0].id)) fails e and e.kind is :forbidden
     expect bo.send(confirming(reports_on(usa)[1])) fails e and e.kind is :invalid
-    bo.send(confirming(reports_on(usa)[0]))
+    expect bo.send(confirming(reports_on(usa)[0])) == 1
     take_steps(1, author, bo)
     expect bo.send(Server.pasting.add_editions("Moss Knight | USA")) fails e
       and e.kind is :forbidden
@@ -104,7 +104,7 @@ fn take_part_as(mailbox: Str, author: TestClient, judged: ListedReport) -> Reply
   author.send(Server.people.invite("Ann", "{mailbox}@example.com", :tester))
   anonymous().send(Server.reset.set_password(mailed_code(mailbox, since), "a-password"))
   ann = signed_in(mailbox)
-  ann.send(confirming(judged))
+  expect ann.send(confirming(judged)) == 1
   ann.send(reporting(judged.edition_id, 1, :bad))
   ann.post_call(reporting(judged.edition_id, 3, :bad))
 }
@@ -148,7 +148,7 @@ fn make_reports(name: Str, author: TestClient, player: TestClient, leaver: TestC
 
   author.send(Server.reports.delete(made[2].id))
   author.send(Server.verdicts.reopen(as_seen(reports_on(edition_id)[0]), "It may be right."))
-  leaver.send(confirming(reports_on(edition_id)[0]))
+  expect leaver.send(confirming(reports_on(edition_id)[0])) == 1
   _ = reported(leaver, edition_id, first_build, :good)
   _ = author.send(Server.queue.list(1))
   _ = author.send(Server.pasting.add_editions("Game {first_build} | Japan"))

@@ -14,7 +14,7 @@ with scenarios, test_tabs
 pub fn confirm_all(player: TestClient, edition_id: Str, results: [(Int, Outcome)]) {
   author = signed_in("author")
   for (build, outcome) in results {
-    author.send(confirming(reported(player, edition_id, build, outcome)))
+    expect author.send(confirming(reported(player, edition_id, build, outcome))) == 1
   }
 }
 

@@ -69,7 +69,7 @@ test "the author sees each player's record, and is asked before making an author
   play(() => {
     (usa, (ann, _), author) = (star_courier(4), invited("ann"), signed_in("author"))
     made = [1, 2, 3, 4].map(build => reported(ann, usa, build, :good))
-    for listed in made[..2] { author.send(confirming(listed)) }
+    for listed in made[..2] { expect author.send(confirming(listed)) == 1 }
     author.send(Server.verdicts.reject(as_seen(made[2]), "It hangs."))
 
     tab = author.open_tab("/people")

@@ -43,7 +43,7 @@ test "a player follows the suggestions to the build that broke a game" {
       visitor.reload()
       expect visitor.is_visible("Try build {build} next")
       expect next_step(visitor)[1].ends_with("A report on this build is waiting for a tester.")
-      author.send(confirming(ann.send(Server.report_lists.mine(1)).items[0]))
+      expect author.send(confirming(ann.send(Server.report_lists.mine(1)).items[0])) == 1
     }
 
     expect becomes_true(15s, () => next_step(tab) == ["Build 5 broke it", "Change 5"])

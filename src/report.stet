@@ -15,6 +15,11 @@ pub data Finding {
   at: Moment,
 }
 
+// One repeated test settles all the reports that match.
+pub fn Finding.matches(self, other: Finding) -> Bool {
+  @edition_id == other.edition_id and @build == other.build and @outcome == other.outcome
+}
+
 pub type Standing = waiting | confirmed | rejected
 
 // A verdict whose standing is `:waiting` reopens the report.

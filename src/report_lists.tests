@@ -102,7 +102,7 @@ test "a tester is told if another gave a verdict while they were typing theirs" 
     tab.type("Reason", "It ran for me.")
     tab.set_network(:late_request(2s))
     tab.click("Reject report")
-    signed_in("author").send(confirming(made))
+    expect signed_in("author").send(confirming(made)) == 1
     expect becomes_true(15s, () => tab.is_visible("A tester has already confirmed this report."))
     expect reports_on(usa)[0].verdicts.size == 1
   })
@@ -126,7 +126,7 @@ test "a report that was confirmed and reopened can't be withdrawn, and its verdi
   play(() => {
     (usa, ann, (tom, _)) = (star_courier(12), joined("ann"), invited("tom", :tester))
     made = reported(ann, usa, 3, :good)
-    tom.send(confirming(made))
+    expect tom.send(confirming(made)) == 1
     tom.send(Server.verdicts.reopen(as_seen(reports_on(usa)[0]), "Wrong disc"))
     expect ann.send(Server.reports.withdraw(made.id)) fails e
       and e.message == "This report has had a verdict, so it can't be withdrawn."

@@ -109,7 +109,7 @@ test "her range follows the verdicts, and a waiting report counts only for its p
     ann.send(stepping(usa, 130, :bad))
     ann.send(stepping(usa, 125, :good))
     expect offered(ann, usa) == 128
-    tom.send(confirming(reported(bo, usa, 132, :good)))
+    expect tom.send(confirming(reported(bo, usa, 132, :good))) == 1
     expect offered(ann, usa) == 136
     tom.send(Server.verdicts.reopen(as_seen(reports_on(usa)[1]), "Wrong disc."))
     expect [ann, bo, anonymous()].map(it => offered(it, usa)) == [128, 136, 130]
@@ -152,7 +152,7 @@ test "an answer isn't saved for a build that a verdict has put in the place of t
   play(() => {
     Scene { usa, ann, bo, tom, .. } = moss_knight()
     tab = ann.open_tab("/editions/{usa}")
-    tom.send(confirming(reported(bo, usa, 132, :good)))
+    expect tom.send(confirming(reported(bo, usa, 132, :good))) == 1
     answer(tab, 136, "It ran")
     expect steps_of(ann, usa).is_empty() and tab.count(css("[role=alert]", showing: "changed")) == 1
     answer(tab, 136, "It didn't")

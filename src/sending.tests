@@ -75,7 +75,7 @@ test "once a verdict has passed her steps, she has nothing to send and can't sen
     ann.send(stepping(usa, 130, :bad))
     ann.send(stepping(usa, 125, :good))
     as_shown = sending_now(ann, usa)
-    tom.send(confirming(reported(bo, usa, 132, :good)))
+    expect tom.send(confirming(reported(bo, usa, 132, :good))) == 1
     expect offered(ann, usa) == 136 and ann.send(Server.sending.ready()).is_empty()
     expect ann.send(as_shown) fails e and e.code == "changed_elsewhere"
     expect waiting_on(ann, usa).is_empty()
@@ -93,7 +93,7 @@ test "an open form keeps its note when a verdict changes what it would send, and
     tab = ann.open_tab("/editions/{usa}")
     tab.click("Send to the testers")
     tab.type("Note, if any", "It hangs.")
-    tom.send(confirming(reported(bo, usa, 126, :good)))
+    expect tom.send(confirming(reported(bo, usa, 126, :good))) == 1
     expect becomes_true(15s, () => tab.texts(css(".summary p")) == ["Doesn't run on build 127"])
     tab.click("Send")
     expect waiting_on(ann, usa).is_empty() and tab.value("Note, if any") == "It hangs."

@@ -32,11 +32,48 @@ spec fn has_gained(before: State, after: State, id: Str, standing: Standing, not
     and verdict.note == note
 }
 
-export mutation confirm(edit db: State, edit tx: Tx, seen: Seen<ReportVersion>, note: Note) {
+// Whether both reports are saved, with the same edition, build and result.
+spec fn are_matching(db: State, id: Str, other_id: Str) -> Bool {
+  db.reports.row(id)?.finding is some(one)
+    and db.reports.row(other_id)?.finding is some(other)
+    and (one.edition_id, one.build, one.outcome) == (other.edition_id, other.build, other.outcome)
+}
+
+// Whether this report matches the chosen one, was listed as it still is, and is theirs to confirm.
+spec fn goes_with(db: State, tx: Tx, chosen_id: Str, listed: [ReportVersion], id: Str) -> Bool {
+  are_matching(db, chosen_id, id)
+    and any version in listed { version.id == id and is_open_to(db, tx, version, :confirm) }
+}
+
+// Whether that report has just one more verdict, which is this person's confirmation.
+spec fn is_confirmed_once(before: State, after: State, tx: Tx, id: Str, note: Note) -> Bool {
+  before.reports.row(id) is some(was)
+    and after.reports.row(id) is some(now)
+    and now.finding == was.finding
+    and now.verdicts
+      == was.verdicts + [Verdict { tester_id: tx.user_id, standing: :confirmed, note, at: tx.now }]
+}
+
+// `listed` is the matching reports that the form showed. Returns how many were confirmed in all.
+export mutation confirm(
+  edit db: State,
+  edit tx: Tx,
+  seen: Seen<ReportVersion>,
+  listed: List<ReportVersion>,
+  note: Note,
+) -> Int {
   spec is_contradicted =
     (old db).reports.row(seen.value.id) is some(it) and (old db).contradicts(it.finding)
   claim succeeds == (is_open_to(old db, old tx, seen.value, :confirm) and not is_contradicted)
-  claim if succeeds { has_gained(old db, db, seen.value.id, :confirmed, note) }
+  claim if succeeds {
+    every id: Text {
+      if id == seen.value.id or goes_with(old db, old tx, seen.value.id, listed, id) {
+        is_confirmed_once(old db, db, old tx, id, note)
+      } else {
+        db.reports.row(id) == (old db).reports.row(id)
+      }
+    }
+  }
 
   // The reports that the queue calls possible fixes are just those that make a broken edition work.
   claim if succeeds and (old db).reports.row(seen.value.id) is some(confirmed) {
@@ -64,8 +101,19 @@ export mutation confirm(edit db: State, edit tx: Tx, seen: Seen<ReportVersion>, 
     )
   }
 
-  spec finding = saved.finding
+  finding = saved.finding
   add_verdict(edit db, tx, seen.value.id, saved, :confirmed, note)
+  var count = 1
+  for version in listed {
+    other = db.reports.get(version.id) else continue
+    if other.verdicts.size == version.verdict_count
+        and other.finding.matches(finding)
+        and access.may_confirm(access.changing(tx), other) {
+      add_verdict(edit db, tx, version.id, other, :confirmed, note)
+      count += 1
+    }
+  }
+
   proof bisect.only_a_fix_mends(old db, db, finding.edition_id, finding.build, finding.outcome)
   proof own_range.confirming_gets_nearer(
     old db,
@@ -74,6 +122,7 @@ export mutation confirm(edit db: State, edit tx: Tx, seen: Seen<ReportVersion>, 
     finding.edition_id,
     Trial { build: finding.build, outcome: finding.outcome },
   )
+  count
 }
 
 export mutation reject(edit db: State, edit tx: Tx, seen: Seen<ReportVersion>, reason: Reason) {

@@ -6,25 +6,32 @@ import ./main { play }
 import ./people { invited }
 import ./report_lists { ListedReport }
 import ./reports { reported, reporting, reports_on, star_courier }
+import ./steps { Scene, moss_knight }
 
 with scenarios
 
-pub fn as_seen(listed: ListedReport) -> Seen<ReportVersion> {
-  Seen.of(ReportVersion { id: listed.id, verdict_count: listed.verdicts.size })
+fn version_of(listed: ListedReport) -> ReportVersion {
+  ReportVersion { id: listed.id, verdict_count: listed.verdicts.size }
 }
 
-pub fn confirming(listed: ListedReport) -> calls.ExportCall<()> {
-  Server.verdicts.confirm(as_seen(listed), "")
+pub fn as_seen(listed: ListedReport) -> Seen<ReportVersion> { Seen.of(version_of(listed)) }
+
+// The call from a form that listed `others`.
+pub fn confirming(chosen: ListedReport, others: [ListedReport] = []) -> calls.ExportCall<Int> {
+  Server.verdicts.confirm(as_seen(chosen), others.map(version_of), "")
 }
 
-fn attempt(client: TestClient, listed: ListedReport, action: ReportAction) {
-  client.send(match action {
-    :confirm => confirming(listed)
-    :reject => Server.verdicts.reject(as_seen(listed), "It ran for me.")
-    :reopen => Server.verdicts.reopen(as_seen(listed), "Worth another look.")
-    :withdraw => Server.reports.withdraw(listed.id)
-    :delete => Server.reports.delete(listed.id)
-  })
+pub fn attempt(client: TestClient, listed: ListedReport, action: ReportAction) {
+  match action {
+    :confirm => {
+      count = client.send(confirming(listed))
+      expect count == 1
+    }
+    :reject => client.send(Server.verdicts.reject(as_seen(listed), "It ran for me."))
+    :reopen => client.send(Server.verdicts.reopen(as_seen(listed), "Worth another look."))
+    :withdraw => client.send(Server.reports.withdraw(listed.id))
+    :delete => client.send(Server.reports.delete(listed.id))
+  }
 }
 
 // What each person may do to Ann's report, as NOTES.md has it. Ann is a tester too.
@@ -94,14 +101,16 @@ test "of two testers who confirm opposite reports at once, one succeeds" {
 test "the opposite can be confirmed on another build or edition, or after a reopening" {
   play(() => {
     (usa, author, ann, bo) = (star_courier(), signed_in("author"), joined("ann"), joined("bo"))
-    author.send(confirming(reported(ann, usa, 3, :good)))
-    author.send(confirming(reported(bo, add_edition(author, "Star Courier", :japan), 3, :bad)))
-    author.send(confirming(reported(bo, usa, 2, :bad)))
+    expect author.send(confirming(reported(ann, usa, 3, :good))) == 1
+    expect author.send(
+      confirming(reported(bo, add_edition(author, "Star Courier", :japan), 3, :bad))
+    ) == 1
+    expect author.send(confirming(reported(bo, usa, 2, :bad))) == 1
 
     contrary = reported(bo, usa, 3, :bad)
     expect contrary.is_contradicted
     attempt(author, reports_on(usa)[1], :reopen)
-    author.send(confirming(contrary))
+    expect author.send(confirming(contrary)) == 1
     expect reports_on(usa).map(it => it.standing) == [:confirmed, :waiting, :confirmed]
   })
 }
@@ -121,7 +130,7 @@ test "a late verdict is refused, even if the report has been reopened since" {
 test "a demoted tester's verdicts stand, and they can give no more" {
   play(() => {
     (usa, ann, (tess, tess_id)) = (star_courier(), joined("ann"), invited("tess", :tester))
-    tess.send(confirming(reported(ann, usa, 1, :good)))
+    expect tess.send(confirming(reported(ann, usa, 1, :good))) == 1
     signed_in("author").send(Server.people.set_role(tess_id, :player))
     expect tess.send(confirming(reported(ann, usa, 2, :good))) fails e
       and e.message == "Only a tester can give a verdict."
@@ -184,5 +193,115 @@ test "a player can have 50 reports waiting, and may make a rejected one again" {
     expect ann.send(reporting(usa, 51, :good)) fails e and e.message.contains("50 reports waiting")
     attempt(signed_in("author"), reports_on(usa)[0], :reject)
     ann.send(reporting(usa, 50, :bad))
+  })
+}
+
+// That report, as it is now.
+pub fn current(made: ListedReport) -> ListedReport {
+  copy (reports_on(made.edition_id).first_where(it => it.id == made.id) else panic("it has gone"))
+}
+
+// What each verdict on each of these reports said.
+pub fn histories(made: [ListedReport]) -> List<List<Standing>> {
+  made.map(it => current(it).verdicts.map(verdict => verdict.standing))
+}
+
+// Ann, Bo and Cy each report that Star Courier runs on build 2.
+fn three_that_match(usa: Str) -> List<ListedReport> {
+  ["ann", "bo", "cy"].map(name => reported(joined(name), usa, 2, :good))
+}
+
+test "whatever a caller lists, only other people's waiting matches are confirmed, and only once" {
+  play(() => {
+    (usa, author, (tom, _), di) =
+      (star_courier(), signed_in("author"), invited("tom", :tester), joined("di"))
+    made = three_that_match(usa)
+    attempt(author, reported(di, usa, 2, :good), :reject)
+    strays = [
+      copy reports_on(usa)[0],
+      reported(di, usa, 2, :bad),
+      reported(di, usa, 3, :good),
+      reported(di, add_edition(author, "Star Courier", :japan), 2, :good),
+      reported(tom, usa, 2, :good),
+    ]
+
+    expect tom.send(confirming(made[0], strays + [made[0], made[1], made[1]])) == 2
+    expect histories(made) == [[:confirmed], [:confirmed], []]
+    expect histories(strays) == [[:rejected], [], [], [], []]
+
+    // Another tester may confirm Tom's, and passes over those that are confirmed already.
+    expect author.send(confirming(made[2], (made + strays).map(current))) == 2
+    expect histories(made) == [[:confirmed], [:confirmed], [:confirmed]]
+    expect histories(strays) == [[:rejected], [], [], [], [:confirmed]]
+  })
+}
+
+type Obstacle = own | demoted | withdrawn | confirmed | rejected | reopened
+
+test "if the chosen report is refused, none of those that match it is confirmed" {
+  play(() => {
+    (usa, author, (tom, tom_id), di) =
+      (star_courier(), signed_in("author"), invited("tom", :tester), joined("di"))
+    (others, obstacle) = (three_that_match(usa), each(Obstacle.all))
+    chosen = reported(if obstacle is :own { tom } else { di }, usa, 2, :good)
+    match obstacle {
+      :own => {}
+      :demoted => author.send(Server.people.set_role(tom_id, :player))
+      :withdrawn => attempt(di, chosen, :withdraw)
+      :confirmed => attempt(author, chosen, :confirm)
+      :rejected | :reopened => attempt(author, chosen, :reject)
+    }
+
+    if obstacle is :reopened { attempt(author, current(chosen), :reopen) }
+    expect tom.send(confirming(chosen, others)) fails e and match obstacle {
+      :withdrawn => e.kind is :not_found
+      :reopened => e.code == "changed_elsewhere"
+      else => e.kind is :forbidden
+    }
+
+    expect histories(others) == [[], [], []]
+  })
+}
+
+test "matching reports that dispute a confirmed one are refused, and a later match waits" {
+  play(() => {
+    Scene { usa, ann, bo, tom, .. } = moss_knight()
+    attempt(tom, reported(joined("di"), usa, 130, :good), :confirm)
+    disputes = [reported(ann, usa, 130, :bad), reported(bo, usa, 130, :bad)]
+    for i, chosen in disputes {
+      expect tom.send(confirming(chosen, [disputes[1 - i]])) fails e
+        and e.message.starts_with("A confirmed report on this build says the opposite.")
+    }
+
+    expect histories(disputes + [reported(joined("cy"), usa, 130, :good)]) == [[], [], []]
+  })
+}
+
+test "if two testers confirm the same reports at once, each report gets one verdict" {
+  play(() => {
+    (usa, testers) = (star_courier(), [invited("tom", :tester).0, invited("una", :tester).0])
+    made = three_that_match(usa)
+    requests = [confirming(made[0], [made[1], made[2]]), confirming(made[1], [made[0], made[2]])]
+    simulate(only: [], () => {
+      replies = tasks.map_index(2, i => testers[i].post_call(requests[i]))
+      expect replies.count(reply => reply.contains("already confirmed")) == 1
+      winner = if replies[0].contains("already confirmed") { "una" } else { "tom" }
+      expect reports_on(usa).map(it => it.verdicts.map(verdict => copy verdict.tester))
+        == [[winner], [winner], [winner]]
+    })
+  })
+}
+
+test "a confirmation's verdicts are all saved once or none is, if the server or its disk fails" {
+  play(() => {
+    made = three_that_match(star_courier())
+    same_call = signed_in("author").with_header("idempotency-key", "k1")
+    call = confirming(made[0], made[1..])
+    _ = simulate(() => same_call.post_call(call))
+    kill()
+    start([])
+    expect histories(made).count(it => it.is_empty()) is 0 | 3
+    expect same_call.send(call) == 3
+    expect histories(made) == [[:confirmed], [:confirmed], [:confirmed]]
   })
 }

@@ -86,7 +86,8 @@ def fill(author, player):
         for build, outcome in [(1, "good"), (BUILDS, "bad" if index % 2 == 0 else "good")]:
             player.call("reports/add", edition=edition, build=build, outcome=outcome, note="")
             made = player.call("report_lists/on_edition", edition_id=row["id"], page=1)["items"][0]
-            author.call("verdicts/confirm", seen={"id": made["id"], "verdict_count": 0}, note="")
+            seen = {"id": made["id"], "verdict_count": 0}
+            author.call("verdicts/confirm", seen=seen, listed=[], note="")
     return [row["id"] for row in rows[::2]]
 
 

@@ -68,7 +68,7 @@ pub view ReportActions(report: ListedReport) {
       match action {
         :confirm => <form
           on.submit={
-            await Server.verdicts.confirm(@decision.seen, form)
+            _ = await Server.verdicts.confirm(@decision.seen, [], form)
             finish("The report is confirmed.")
           }
         >
