@@ -155,6 +155,13 @@ fieldset[name=code] { display: contents }
 .verdict { margin-top: 0.25rem; padding-inline-start: 0.75rem; border-inline-start: 2px solid var(--border) }
 .summary { padding: 0.75rem 1rem; border-radius: var(--radius); background: var(--selected); overflow-wrap: anywhere }
 
+/* The list scrolls by itself, so that the form's buttons stay in reach. */
+.matching h3 { margin: 0 0 0.5rem; font-size: 1rem }
+.matching ul { max-height: 30vh; margin: 0; padding: 0; overflow-y: auto; border: 1px solid var(--border); border-radius: var(--radius); list-style: none }
+.matching li { margin: 0; padding: 0.5rem 1rem }
+.matching li + li { border-top: 1px solid var(--border) }
+.matching p { margin: 0 }
+
 @media (max-width: 40rem) {
   .report-actions { grid-column: 2 }
 }

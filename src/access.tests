@@ -12,6 +12,7 @@ import ./reports { reported, reporting, reports_on, star_courier }
 import ./sending { sending_now }
 import ./steps { Scene, delete_build, moss_knight, stepping }
 import ./verdicts { as_seen, confirming }
+import ./matching
 import ./pasting
 import ./queue
 import ./reset
@@ -70,7 +71,10 @@ test "a report or a verdict doesn't give away its maker's email address" with sc
       and e.kind is :forbidden
     expect bo.send(Server.reports.withdraw(reports_on(usa)[0].id)) fails e and e.kind is :forbidden
     expect bo.send(confirming(reports_on(usa)[1])) fails e and e.kind is :invalid
-    expect bo.send(confirming(reports_on(usa)[0])) == 1
+    _ = reported(author, usa, 3, :bad)
+    expect bo.send(Server.matching.list(reports_on(usa)[0].id)).map(it => it.reporter[..])
+      == ["Ann"]
+    expect bo.send(confirming(reports_on(usa)[0], [reports_on(usa)[1]])) == 2
     take_steps(1, author, bo)
     expect bo.send(Server.pasting.add_editions("Moss Knight | USA")) fails e
       and e.kind is :forbidden
@@ -126,7 +130,7 @@ fn set_up_users(name: Str) -> Customer {
   Customer {
     people: [player],
     staff: [copy author, copy tester],  // They may act on every player's reports.
-    staff_only: ["/_calls/queue/* /_calls/verdicts/* {only_for_the_author}"],
+    staff_only: ["/_calls/queue/* /_calls/matching/* /_calls/verdicts/* {only_for_the_author}"],
     refused: [(signed_out, "/_calls/account/my_name"), (tester, only_for_the_author)],
     leavers: [(leaver, author.new_call(Server.people.set_disabled(leaver_id, true)))],
   }
@@ -148,6 +152,8 @@ fn make_reports(name: Str, author: TestClient, player: TestClient, leaver: TestC
 
   author.send(Server.reports.delete(made[2].id))
   author.send(Server.verdicts.reopen(as_seen(reports_on(edition_id)[0]), "It may be right."))
+  _ = reported(author, edition_id, first_build + 3, :good, "By {name}'s author")
+  expect leaver.send(Server.matching.list(reports_on(edition_id)[0].id)).size == 1
   expect leaver.send(confirming(reports_on(edition_id)[0])) == 1
   _ = reported(leaver, edition_id, first_build, :good)
   _ = author.send(Server.queue.list(1))

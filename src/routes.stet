@@ -6,6 +6,7 @@ import ./account_mail
 import ./builds
 import ./compatibility
 import ./games
+import ./matching
 import ./pasting
 import ./people
 import ./queue
@@ -31,6 +32,7 @@ pub fn add(edit router: backend.Router) {
   builds.add_routes(edit router)
   compatibility.add_routes(edit router)
   games.add_routes(edit router)
+  matching.add_routes(edit router)
   pasting.add_routes(edit router)
   people.add_routes(edit router)
   queue.add_routes(edit router)

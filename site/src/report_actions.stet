@@ -3,6 +3,7 @@ import calls
 import widgets/dialog
 import widgets/toasts
 import ../../src/access { ReportAction }
+import ../../src/matching { MatchingReport }
 import ../../src/report_lists { ListedReport }
 import ../../src/reports
 import ../../src/verdicts { ReportVersion }
@@ -26,8 +27,16 @@ pub view ReportActions(report: ListedReport) {
     calls.deciding_on(ReportVersion { id: report.id, verdict_count: report.verdicts.size })
   var open: ReportAction? = none
 
+  // This doesn't follow other people's changes, or a report could be confirmed unread.
+  var matches: List<MatchingReport> = []
+
   fn begin(action: ReportAction) {
-    if action is not :withdraw | :delete {
+    if action is :confirm {
+      @matches = await Server.matching.list(report.id)
+
+      // They may have opened another of its forms while that was on its way.
+      if @open is none { @open = action }
+    } else if action is not :withdraw | :delete {
       @open = action
     } else if await dialog.confirm(
       "{verb(action)} this report?",
@@ -68,14 +77,16 @@ pub view ReportActions(report: ListedReport) {
       match action {
         :confirm => <form
           on.submit={
-            _ = await Server.verdicts.confirm(@decision.seen, [], form)
-            finish("The report is confirmed.")
+            listed = @matches.map(it => copy it.version)
+            count = await Server.verdicts.confirm(@decision.seen, listed, form)
+            finish("{count.with_noun("report was", "reports were")} confirmed.")
           }
         >
+          if not @matches.is_empty() { <MatchingReports matches={@matches}/> }
           <p class="muted">
             "Only confirm it if you've tried that edition on that build, and got the same result."
           </p>
-          <div><label>"Note, if any" <textarea name="note" rows="2"></textarea></label></div>
+          <div><label>"Note, if any" <textarea name="note" rows="2" autofocus></textarea></label></div>
           <FormButtons accept="I got the same result" on.cancel={@open = none}/>
         </form>
         :reject => <form
@@ -105,6 +116,22 @@ pub view ReportActions(report: ListedReport) {
       }
     </FormDialog>
   }
+}
+
+view MatchingReports(matches: List<MatchingReport>) {
+  <div class="matching">
+    <h3>
+      "{matches.size.with_noun("matching report", "matching reports")} will be confirmed with it"
+    </h3>
+    <ul tabindex="0" aria-label="Matching reports">
+      for other in matches key other.version.id {
+        <li>
+          <strong>{other.reporter}</strong>
+          if not other.note.is_blank() { <p class="note">{other.note}</p> }
+        </li>
+      }
+    </ul>
+  </div>
 }
 
 view ReasonField() {
