@@ -5,7 +5,7 @@ import ./games { EditionDetails, add_edition }
 import ./main { play }
 import ./report { Outcome }
 import ./reports { reported, reporting, reports_on }
-import ./searches { offered, search_to_127 }
+import ./searches { answer, offered, search_to_127 }
 import ./steps { Scene, moss_knight, stepping, steps_of }
 import ./verdicts { as_seen, confirming }
 import ./report_lists
@@ -53,6 +53,29 @@ test "a player follows the link to her search, and sends its two ends with one n
       and e.message == "Your search has nothing to send."
     tab.click("Your reports")
     expect tab.count(css(".ready")) == 0
+  })
+}
+
+test "sending stands out once her search has no build left, and not before" {
+  play(() => {
+    scene = moss_knight()
+    (tab, prominent) = (scene.ann.open_tab("/editions/{scene.usa}"), css(".status-panel .primary"))
+    for build in [130, 125, 128, 127, 126] {
+      expect tab.count(prominent) == 0 and tab.is_visible("Send to the testers") == (build != 130)
+      answer(tab, build, if build < 127 { "It ran" } else { "It didn't" })
+    }
+
+    expect tab.is_visible("Your search points to build 127")
+    expect tab.texts(prominent) == ["Send to the testers"]
+
+    // A search can also run out of builds with several suspects left.
+    tab.visit("/editions/{scene.broken("Tidal Racer", 123)}")
+    answer(tab, 122, "Can't test it")
+    answer(tab, 121, "It ran")
+    expect tab.is_visible("2 suspects remain") and tab.texts(prominent) == ["Send to the testers"]
+    test_tabs.wait(1s)
+    tab.click("Undo your step on build 122")
+    expect tab.count(prominent) == 0 and tab.is_visible("Send to the testers")
   })
 }
 

@@ -68,7 +68,10 @@ pub view OwnSearch(edition: ListedEdition, search: Search) {
       </ol>
     }
     <div class="row">
-      <SendButton offer={Offer { edition, unsent: search.unsent }}/>
+      <SendButton
+        offer={Offer { edition, unsent: search.unsent }}
+        is_next_step={search.hunt.suggestion is none}
+      />
       if not @taken.is_empty() {
         <button class="ghost" on.click={await start_again()}>"Start again"</button>
       }

@@ -6,10 +6,12 @@ import ../../src/sending { Offer }
 import ./parts { FormButtons, FormDialog }
 
 // This stays drawn when there's nothing to send, so that a form which is open stays too.
-pub view SendButton(offer: Offer) {
+pub view SendButton(offer: Offer, is_next_step: Bool) {
   var is_open = false
 
-  <button hidden={is_empty(offer)} on.click={@is_open = true}>"Send to the testers"</button>
+  <button class.primary={is_next_step} hidden={is_empty(offer)} on.click={@is_open = true}>
+    "Send to the testers"
+  </button>
   if @is_open { <SendDialog offer={offer} on.close={@is_open = false}/> }
 }
 
