@@ -32,16 +32,15 @@ spec fn has_gained(before: State, after: State, id: Str, standing: Standing, not
     and verdict.note == note
 }
 
-// Whether both reports are saved, with the same edition, build and result.
-spec fn are_matching(db: State, id: Str, other_id: Str) -> Bool {
-  db.reports.row(id)?.finding is some(one)
-    and db.reports.row(other_id)?.finding is some(other)
-    and (one.edition_id, one.build, one.outcome) == (other.edition_id, other.build, other.outcome)
+// Whether that report has the same edition, build and result as the chosen one.
+pub spec fn is_match(db: State, chosen: Finding, id: Str) -> Bool {
+  db.reports.row(id)?.finding is some(Finding { edition_id, build, outcome, .. })
+    and (edition_id, build, outcome) == (chosen.edition_id, chosen.build, chosen.outcome)
 }
 
-// Whether this report matches the chosen one, was listed as it still is, and is theirs to confirm.
-spec fn goes_with(db: State, tx: Tx, chosen_id: Str, listed: [ReportVersion], id: Str) -> Bool {
-  are_matching(db, chosen_id, id)
+// Whether that report is a match, was listed as it still is, and is this person's to confirm.
+spec fn goes_with(db: State, tx: Tx, chosen: Finding, listed: [ReportVersion], id: Str) -> Bool {
+  is_match(db, chosen, id)
     and any version in listed { version.id == id and is_open_to(db, tx, version, :confirm) }
 }
 
@@ -65,14 +64,25 @@ export mutation confirm(
   spec is_contradicted =
     (old db).reports.row(seen.value.id) is some(it) and (old db).contradicts(it.finding)
   claim succeeds == (is_open_to(old db, old tx, seen.value, :confirm) and not is_contradicted)
-  claim if succeeds {
+  claim if succeeds and (old db).reports.row(seen.value.id) is some(chosen) {
     every id: Text {
-      if id == seen.value.id or goes_with(old db, old tx, seen.value.id, listed, id) {
+      if id == seen.value.id or goes_with(old db, old tx, chosen.finding, listed, id) {
         is_confirmed_once(old db, db, old tx, id, note)
       } else {
         db.reports.row(id) == (old db).reports.row(id)
       }
     }
+  }
+
+  // The tester is told how many verdicts were saved.
+  claim if succeeds {
+    result == db.reports.sum_change((old db).reports, it => it.verdicts.size)
+  }
+
+  // Whatever is listed, the one repeated test adds its own result to what counts, and nothing else.
+  claim if succeeds and (old db).reports.row(seen.value.id) is some(chosen) {
+    Finding { edition_id, build, outcome, .. } = chosen.finding
+    bisect.gains_result(old db, db, edition_id, build, outcome)
   }
 
   // The reports that the queue calls possible fixes are just those that make a broken edition work.
@@ -83,14 +93,17 @@ export mutation confirm(
   }
 
   // Confirming a player's reports that name the culprit leaves one suspect, and none is refused.
+  // That goes for each player whose report matches, and not just the chosen one's.
   claim if (old db).reports.row(seen.value.id) is some(named) {
-    Finding { reporter_id, edition_id, build, outcome, .. } = named.finding
+    Finding { edition_id, build, outcome, .. } = named.finding
     trial = Trial { build, outcome }
-    if own_range.is_naming_culprit(old db, reporter_id, edition_id, trial) {
-      not is_contradicted
-        and if succeeds {
-          own_range.is_nearer_culprit(old db, db, reporter_id, edition_id, trial)
-        }
+    every player_id: Text {
+      if own_range.is_naming_culprit(old db, player_id, edition_id, trial) {
+        not is_contradicted
+          and if succeeds {
+            own_range.is_nearer_culprit(old db, db, player_id, edition_id, trial)
+          }
+      }
     }
   }
 
@@ -103,25 +116,66 @@ export mutation confirm(
 
   finding = saved.finding
   add_verdict(edit db, tx, seen.value.id, saved, :confirmed, note)
-  var count = 1
-  for version in listed {
-    other = db.reports.get(version.id) else continue
-    if other.verdicts.size == version.verdict_count
-        and other.finding.matches(finding)
-        and access.may_confirm(access.changing(tx), other) {
-      add_verdict(edit db, tx, version.id, other, :confirmed, note)
+  count = 1 + confirm_matches(edit db, tx, finding, listed, note)
+  proof bisect.only_a_fix_mends(old db, db, finding.edition_id, finding.build, finding.outcome)
+  spec settled = Trial { build: finding.build, outcome: finding.outcome }
+  prove every player_id: Text {
+    if own_range.is_naming_culprit(old db, player_id, finding.edition_id, settled) {
+      own_range.is_nearer_culprit(old db, db, player_id, finding.edition_id, settled)
+    }
+  } by {
+    own_range.confirming_gets_nearer(old db, db, player_id, finding.edition_id, settled)
+  }
+
+  count
+}
+
+// Whether just the listed reports that go with the chosen one have changed, each by one verdict.
+spec fn has_confirmed_matches(
+  before: State,
+  after: State,
+  tx: Tx,
+  chosen: Finding,
+  listed: [ReportVersion],
+  note: Note,
+) -> Bool {
+  identical(after, State { ..before, reports: after.reports })
+    and after.reports.has_same_origin(before.reports)
+    and every id: Text {
+      if goes_with(before, tx, chosen, listed, id) {
+        is_confirmed_once(before, after, tx, id, note)
+      } else {
+        after.reports.row(id) == before.reports.row(id)
+      }
+    }
+}
+
+// The list comes from the browser, so this passes over whatever shouldn't be on it, or no longer
+// is.
+fn confirm_matches(
+  edit db: State,
+  tx: Tx,
+  chosen: Finding,
+  listed: [ReportVersion],
+  note: Note,
+) -> Int {
+  claim has_confirmed_matches(old db, db, tx, chosen, listed, note)
+  claim result == db.reports.sum_change((old db).reports, it => it.verdicts.size)
+
+  var count = 0
+  for done, version in listed {
+    invariant has_confirmed_matches(old db, db, tx, chosen, listed[..done], note)
+    invariant count == db.reports.sum_change((old db).reports, it => it.verdicts.size)
+
+    saved = db.reports.get(version.id) else continue
+    if saved.verdicts.size == version.verdict_count
+        and saved.finding.matches(chosen)
+        and access.may_confirm(access.changing(tx), saved) {
+      add_verdict(edit db, tx, version.id, saved, :confirmed, note)
       count += 1
     }
   }
 
-  proof bisect.only_a_fix_mends(old db, db, finding.edition_id, finding.build, finding.outcome)
-  proof own_range.confirming_gets_nearer(
-    old db,
-    db,
-    finding.reporter_id,
-    finding.edition_id,
-    Trial { build: finding.build, outcome: finding.outcome },
-  )
   count
 }
 

@@ -86,7 +86,9 @@ pub view ReportActions(report: ListedReport) {
           <p class="muted">
             "Only confirm it if you've tried that edition on that build, and got the same result."
           </p>
-          <div><label>"Note, if any" <textarea name="note" rows="2" autofocus></textarea></label></div>
+          <div>
+            <label>"Note, if any" <textarea name="note" rows="2" autofocus></textarea></label>
+          </div>
           <FormButtons accept="I got the same result" on.cancel={@open = none}/>
         </form>
         :reject => <form
