@@ -158,6 +158,34 @@ test "the list is in the order that they were made, and is read afresh each time
   })
 }
 
+test "if the report has a verdict just as Confirm is pressed, they're told, and get no form" {
+  play(() => {
+    Scene { usa, ann, bo, tom, author } = moss_knight()
+    made = all_run_on_130(usa, [ann, bo])
+    tab = tom.open_tab("/editions/{usa}")
+    tab.set_network(:late_request(2s), only: "/_calls/matching/list")
+    tab.click("Confirm ann's report on build 130")
+    attempt(author, made[0], :reject)
+    expect becomes_true(15s, () => tab.is_visible("A tester has already rejected this report."))
+    wait(5s)
+    expect not tab.is_visible("I got the same result") and histories(made) == [[:rejected], []]
+  })
+}
+
+test "a list that comes late doesn't replace a form that was opened meanwhile" {
+  play(() => {
+    Scene { usa, ann, bo, tom, .. } = moss_knight()
+    _ = all_run_on_130(usa, [ann, bo])
+    tab = tom.open_tab("/review")
+    tab.set_network(:late_reply(2s), only: "/_calls/matching/list")
+    tab.click("Confirm ann's report on build 130")
+    tab.click("Reject ann's report on build 130")
+    tab.type("Reason", "It hangs.")
+    wait(10s)
+    expect tab.value("Reason") == "It hangs."
+  })
+}
+
 test "each report gets one verdict and the count is right, whatever the network does" {
   play(() => {
     Scene { usa, ann, bo, tom, .. } = moss_knight()

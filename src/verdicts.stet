@@ -150,8 +150,7 @@ spec fn has_confirmed_matches(
     }
 }
 
-// The list comes from the browser, so this passes over whatever shouldn't be on it, or no longer
-// is.
+// The list comes from the browser, so this passes over any report that doesn't belong on it now.
 fn confirm_matches(
   edit db: State,
   tx: Tx,

@@ -12,7 +12,7 @@ import tempfile
 import time
 import uuid
 
-BUILDS, GAMES, REPORTED = 5000, 2000, 600
+BUILDS, GAMES, REPORTED, CROWD = 5000, 2000, 600, 200
 REGIONS = ["USA", "Europe", "Japan"]
 PASSWORD = "a-long-password"
 
@@ -47,13 +47,13 @@ class Client:
 
 
 def wait_for(find):
-    for _ in range(300):
+    for _ in range(3000):
         try:
             if found := find():
                 return found
         except ConnectionError:
             pass
-        time.sleep(0.1)
+        time.sleep(0.01)
     raise TimeoutError("the server didn't answer")
 
 
@@ -63,11 +63,12 @@ def signed_in(email):
     return client
 
 
-def invited_player(author, log_path):
-    author.call("people/invite", name="Ann", email="ann@example.com", role="player")
-    link = wait_for(lambda: re.search(r"/reset#([\w-]+)", open(log_path).read()))
+def invited_player(author, log_path, name):
+    since = len(open(log_path).read())
+    author.call("people/invite", name=name, email=f"{name}@example.com", role="player")
+    link = wait_for(lambda: re.search(r"/reset#([\w-]+)", open(log_path).read()[since:]))
     Client().call("reset/set_password", code=link[1], password=PASSWORD)
-    return signed_in("ann@example.com")
+    return signed_in(f"{name}@example.com")
 
 
 def fill(author, player):
@@ -141,6 +142,22 @@ def search(author, player, broken_ids):
     assert player.call("sending/ready") == []
 
 
+def confirm_together(author, log_path, edition_id):
+    """A crowd makes the same report with the longest note, and one confirmation settles it."""
+    edition = author.call("games/edition", id=edition_id)["this"]
+    names, note = [f"player{number}" for number in range(CROWD)], "🎮" * 1000
+    for name in names:
+        player = invited_player(author, log_path, name)
+        player.call("reports/add", edition=edition, build=4000, outcome="bad", note=note)
+    seen = {"id": player.call("report_lists/mine", page=1)["items"][0]["id"], "verdict_count": 0}
+    matches = author.timed("matching/list", id=seen["id"])
+    assert [it["reporter"] for it in matches] == names[:-1]
+    listed = [it["version"] for it in matches]
+    assert author.timed("verdicts/confirm", seen=seen, listed=listed, note=note) == CROWD
+    hunt = Client().timed("regressions/progress", edition_id=edition_id)["hunt"]
+    assert hunt["regression"] == {"last_good": 1, "first_bad": 4000}, hunt
+
+
 with tempfile.TemporaryDirectory() as folder:
     log_path = f"{folder}/log"
     settings = {"ADMIN_EMAIL": "author@example.com", "ADMIN_PASSWORD": PASSWORD, "SMTP": "log"}
@@ -150,10 +167,11 @@ with tempfile.TemporaryDirectory() as folder:
         )
     try:
         author = wait_for(lambda: signed_in("author@example.com"))
-        player = invited_player(author, log_path)
+        player = invited_player(author, log_path, "ann")
         broken_ids = fill(author, player)
         read_back(broken_ids[0])
         search(author, player, broken_ids)
+        confirm_together(author, log_path, broken_ids[1])
     finally:
         server.terminate()
         server.wait()
