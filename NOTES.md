@@ -69,7 +69,7 @@ Who may do what. Each kind of person may also do all that's listed above them.
 
 Confirming matching reports together:
 - The form for confirming lists the other waiting reports that match, including reopened ones but not the tester's own. They're in the order that they were made, each with its player's name and note. With none, the form says nothing of them.
-- That list is read as the form opens, and doesn't change while it's open, so that nothing is confirmed unread. A matching report that's made or reopened later keeps waiting.
+- That list is read as the form opens, and doesn't change while it's open, so that nothing is confirmed unread. A matching report that's made or reopened later keeps waiting. If the chosen report has just been withdrawn, confirmed or rejected, they're told so, and the form doesn't open.
 - Confirming gives the chosen report and each listed one its own verdict, in that person's name and with the same note. They're told how many were confirmed, counting the chosen one.
 - A listed report that has since been withdrawn or had a verdict is passed over, even if it's waiting again. If the chosen one is refused, none is confirmed.
 - Rejecting and reopening apply to one report at a time. So a result counts until each report that confirmed it is reopened.

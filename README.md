@@ -1,6 +1,6 @@
 # Verdicts
 
-A compatibility list for a console emulator. The author lists game editions and numbered builds, players report whether an edition ran on a build, and trusted testers repeat each test and confirm or reject it. Visitors see every edition's status. When a working game breaks, the app narrows down the builds responsible and suggests the next one to try. Anyone who's signed in can finish that search alone, in steps that only they see, and send the testers just its last two results. NOTES.md has the rules.
+A compatibility list for a console emulator. The author lists game editions and numbered builds, players report whether an edition ran on a build, and trusted testers repeat each test and confirm or reject it. One confirmation settles the waiting reports that say the same. Visitors see every edition's status. When a working game breaks, the app narrows down the builds responsible and suggests the next one to try. Anyone who's signed in can finish that search alone, in steps that only they see, and send the testers just its last two results. NOTES.md has the rules.
 
 ## Starting it
     ADMIN_EMAIL=you@example.com ADMIN_PASSWORD=a-long-password stet run --watch
@@ -17,7 +17,7 @@ Open http://127.0.0.1:8081 and sign in as that author. Add or paste some builds 
 - A publicly suggested build lies strictly between the last confirmed good build and the first confirmed bad one after it. It's listed and available, and has no confirmed result for that edition. The list of games, the list of regressions and an edition's status panel get a suggestion whenever such a build exists.
 - A build is said to have broken an edition just when it's that edition's first bad build, and no build is listed between it and the last good one. That goes for the edition's search and for the list of builds. A build that the author hasn't listed, or has deleted, is never a suspect. If a search names its suspects, they're just the listed builds after the last good one, up to the first bad one.
 - The queue calls a report a "Possible fix" just when confirming it would turn a Regressed or Not working edition into a Working one (src/queue.stet and src/verdicts.stet). That's as of the moment when the queue is sent, since another verdict can come first.
-- The queue marks a report "Names the culprit" just when its player's waiting reports alone leave one suspect, and it moved an end of that range (src/own_range.stet). No confirmed report contradicts one. Confirming it leaves that player's others on the edition marked, and confirming the last leaves the edition with one suspect. That's if nothing else changes in between, such as a build being listed.
+- The queue marks a report "Names the culprit" just when its player's waiting reports alone leave one suspect, and it moved an end of that range (src/own_range.stet). No confirmed report contradicts one. Confirming it leaves that player's others on the edition marked, and confirming the last leaves the edition with one suspect, including when it's confirmed along with another player's. That's if nothing else changes in between, such as a build being listed.
 
 **A person's own search,** for any saved steps, reports and builds (src/own_range.stet, searches.stet, steps.stet and sending.stet).
 - Their range is just what their own steps and waiting reports on that edition make of the confirmed range, and lies within it.
@@ -26,6 +26,12 @@ Open http://127.0.0.1:8081 and sign in as that author. Add or paste some builds 
 - A step is accepted just when its build is listed and strictly inside the confirmed range, and it replaces another or they have fewer than 50 there. Taking a step, undoing one and starting again change only that person's steps on that edition. Making a report removes their step on that build, and no other.
 - Sending is accepted just when the ends that rest on steps are as they were shown, there's at least one, and it leaves them no more than 50 waiting. It then makes a report of each with the note, and touches no other.
 - A step never keeps the author from deleting a build or an edition.
+
+**Confirming matching reports together,** for any saved reports and whatever list the browser sends (src/matching.stet and src/verdicts.stet).
+- The list that's sent for the form has every other waiting report with the same edition, build and result, apart from the tester's own, and no others. Each has its own note. Their order and the names are only tested.
+- A confirmation changes just the chosen report, and the listed ones that match it, are still waiting, have had no verdict since they were listed, and aren't the tester's own.
+- Each of those gains exactly one verdict, in that person's name and with their note. The number that's returned is how many did.
+- Nothing on the list can get a confirmation refused. That the page sends just what its form showed is only tested.
 
 **What no change can do,** including one that's added later (src/state.stet). These are checked again as each change is saved.
 - Nobody confirms, rejects or reopens a report that their own account made.
@@ -45,7 +51,7 @@ Open http://127.0.0.1:8081 and sign in as that author. Add or paste some builds 
 - An edition is never confirmed both good and bad on one build.
 - No report has a verdict by the account that made it.
 
-**That valid requests are accepted** (src/reports.stet and src/verdicts.stet). A well-formed request to make, withdraw, delete, confirm, reject or reopen a report is refused only for the reasons in NOTES.md, or because the screen was out of date. Otherwise that report is saved or removed as was asked, and no other is touched.
+**That valid requests are accepted** (src/reports.stet and src/verdicts.stet). A well-formed request to make, withdraw, delete, confirm, reject or reopen a report is refused only for the reasons in NOTES.md, or because the screen was out of date. Otherwise that report is saved or removed as was asked, and no other is touched, apart from the matches that are confirmed with it.
 
 **That a name is saved unless it's taken or is only for authors** (`set_name` in src/account.stet). That it's given the right person and role is only tested, and so is the check before a code to join is mailed.
 
@@ -61,21 +67,21 @@ The proofs stop at what a query returns and at what a mutation hands to the stor
 
 ## What's only tested
 - That the screens show the queries' answers. Nothing about the page is proved.
-- That the longest titles and revisions wrap on each screen, in Chromium at 390, 800, 1,024 and 1,280 pixels. That the top bar fits is tested at ten widths from 390 pixels.
+- That the longest titles and revisions wrap on each screen, in Chromium at 390, 800, 1,024 and 1,280 pixels. That the top bar fits is tested at ten widths from 390 pixels, and the form for confirming sixty reports with the longest notes at 390.
 - Which rows a list has, and in what order: searching, filters, paging, the queue and the lists of reports. Also the queue's other labels, the links to searches that have something to send, that the good end is sent first, the names beside a regression or a blamed build, and which buttons a report offers.
 - That the public suggestion and a person's next build are the middle ones, that following the suggestion finds the culprit within the promised number of tests, and the counts of suspects.
 - That the author's valid changes are accepted, including pasted lists.
 - That titles, revisions or people's names read alike if they differ only in capitals, spacing or invisible characters. **Look-alike letters from other alphabets aren't caught,** so "Tom" with a Cyrillic o counts as another name. Nor is text that a direction override shows backwards.
 - That an invitation under "The author" is refused unless it's for an author, and that no mail is sent for a refused name.
-- That a report or a verdict is saved just once, and that sending saves both reports or neither, through races, lost replies and crashes.
+- That a report or a verdict is saved just once, that sending saves both reports or neither, and that a confirmation saves all its verdicts or none, through races, lost replies and crashes. Also that a refused confirmation saves none.
 - That only the author can see email addresses or manage accounts. Two scenes are each played with two different addresses, and no reply to a tester or a visitor may differ, unless they have that person's password.
 - **That nobody else can tell what steps a person has taken.** A scene is played with two steps and without them, and no reply to another player, a tester, the author or a visitor may differ. It calls every query, including any that's added later. The steps aren't `Private` rows, since their keys, which that doesn't hide, would give most of a search away. The app's other tables are public.
-- Speed. test/large.py loads 6,000 editions, 5,000 builds and 1,200 confirmed reports, and has a player search 300 editions, with 50 steps on one. The slowest list then took under a tenth of a second.
+- Speed. test/large.py loads 6,000 editions, 5,000 builds and 1,200 confirmed reports, and has a player search 300 editions, with 50 steps on one. It then confirms 200 matching reports at once. That and the slowest list each took under a tenth of a second.
 
 ## The code
 - src/ is the server. Start with bisect.stet and own_range.stet, then state.stet, state_rules.stet and validity.stet for what's saved and its rules, and access.stet for who may do what.
 - site/src/ is the page, with a file for each screen. share/ has what both sides use.
-- The tables, paging, dialogs, menus, toasts and icons are Stet's own parts. `tabs` isn't used for a game's editions, which are links, since each has its own address. `combobox` isn't used for a build, since players know its number and the form offers one. Reports and regressions are lists and not `data_table`s, since each holds a thread or a drawing. A person's steps are a row of chips, with nothing to sort or filter.
+- The tables, paging, dialogs, menus, toasts and icons are Stet's own parts. `tabs` isn't used for a game's editions, which are links, since each has its own address. `combobox` isn't used for a build, since players know its number and the form offers one. Reports and regressions are lists and not `data_table`s, since each holds a thread or a drawing. A person's steps are a row of chips, and the matching reports in the form for confirming are a plain list, with nothing to sort or filter.
 
 ## Putting it online
 Stet's pages are experimental.
