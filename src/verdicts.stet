@@ -164,6 +164,8 @@ fn confirm_matches(
   var count = 0
   for done, version in listed {
     invariant has_confirmed_matches(old db, db, tx, chosen, listed[..done], note)
+
+    // A report that's listed twice is no longer waiting the second time, so it counts once.
     invariant count == db.reports.sum_change((old db).reports, it => it.verdicts.size)
 
     saved = db.reports.get(version.id) else continue
