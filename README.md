@@ -12,25 +12,33 @@ Open http://127.0.0.1:8081 and sign in as that author. Add or paste some builds 
     stet accept                       # records the saved types, after they change
 
 ## What's proved
+These are all about the server. Nothing about the page is proved, so a request is taken as the page sent it.
+
 **What visitors are told,** for any saved reports and builds (src/bisect.stet, and each query's claims).
-- Each status that's sent, with its last good and first bad build, is just what that edition's own confirmed reports make it. No other edition's reports count, and nor do waiting or rejected ones. The totals by status, the number of regressions and an edition's list of confirmed builds are right too.
-- A publicly suggested build lies strictly between the last confirmed good build and the first confirmed bad one after it. It's listed and available, and has no confirmed result for that edition. The list of games, the list of regressions and an edition's status panel get a suggestion whenever such a build exists.
-- A build is said to have broken an edition just when it's that edition's first bad build, and no build is listed between it and the last good one. That goes for the edition's search and for the list of builds. A build that the author hasn't listed, or has deleted, is never a suspect. If a search names its suspects, they're just the listed builds after the last good one, up to the first bad one.
-- The queue calls a report a "Possible fix" just when confirming it would turn a Regressed or Not working edition into a Working one (src/queue.stet and src/verdicts.stet). That's as of the moment when the queue is sent, since another verdict can come first.
-- The queue marks a report "Names the culprit" just when its player's waiting reports alone leave one suspect, and it moved an end of that range (src/own_range.stet). No confirmed report contradicts one. Confirming it leaves that player's others on the edition marked, and confirming the last leaves the edition with one suspect, including when it's confirmed along with another player's. That's if nothing else changes in between, such as a build being listed.
+- An edition's status, last good build and first bad build come from its own confirmed reports alone. No other edition's reports count, and nor do waiting or rejected ones. The totals by status, the number of regressions and an edition's list of confirmed builds are right too.
+- A publicly suggested build lies strictly between the last confirmed good build and the first confirmed bad one after it. It's listed and available, and has no confirmed result for that edition. Whenever there's such a build, one is suggested.
+- The suspects that a search names are the listed builds after the last good one, up to and including the first bad one. A build that the author hasn't listed, or has deleted, is never a suspect.
+- A build is said to have broken an edition just when it's the only suspect. That goes for the edition's search and for the list of builds.
+
+**Two of the queue's labels** (src/queue.stet, own_range.stet and verdicts.stet). Each is true when the queue is sent. Another verdict or a newly listed build can change that.
+- A report is a "Possible fix" just when confirming it would turn a Regressed or Not working edition into a Working one.
+- A report "Names the culprit" just when its player's waiting reports alone narrow the search to one suspect, and it's one of the one or two that do so. No confirmed report contradicts it.
+- Confirming all of one player's "Names the culprit" reports on an edition, in either order, leaves it with one suspect. That holds when they're confirmed along with another player's too.
 
 **A person's own search,** for any saved steps, reports and builds (src/own_range.stet, searches.stet, steps.stet and sending.stet).
-- Their range is just what their own steps and waiting reports on that edition make of the confirmed range, and lies within it.
-- Their next build lies strictly inside their range. It's available, and they have no step on it and no report that's waiting or confirmed. They get one whenever an available build that they haven't said they can't test is left there.
-- Their search points to a build just when that's the only suspect in their range. The steps that they're sent are just their own on that edition.
-- A step is accepted just when its build is listed and strictly inside the confirmed range, and it replaces another or they have fewer than 50 there. Taking a step, undoing one and starting again change only that person's steps on that edition. Making a report removes their step on that build, and no other.
-- Sending is accepted just when the ends that rest on steps are as they were shown, there's at least one, and it leaves them no more than 50 waiting. It then makes a report of each with the note, and touches no other.
+- Their range lies within the confirmed one. It's narrowed by their own steps and waiting reports on that edition, as NOTES.md says, and by nothing else.
+- Their next build lies strictly inside their range. It's available, and they have no step on it and no report that's waiting or confirmed. They get one whenever their range has an available build left, apart from those that they can't test.
+- Their search points to a build just when that's the only suspect in their range. Their list of steps has all of their own on that edition, and no others.
+- A step is accepted just when its build is listed and strictly inside the confirmed range, and it wouldn't be their 51st on that edition.
+- Taking a step, undoing one and starting again change only that person's steps on that edition.
+- Making a report removes their step on that build, and no other. That's proved for the report form, and only tested for "Send to the testers".
+- Sending makes a report, with their note, of each end of their range that rests on a step, and touches no other report. It's accepted just when there's such an end, the ends and the edition are still as they were shown, and it leaves them no more than 50 waiting.
 - A step never keeps the author from deleting a build or an edition.
 
 **Confirming matching reports together,** for any saved reports and whatever list the browser sends (src/matching.stet and src/verdicts.stet).
 - The list that's sent for the form has every other waiting report with the same edition, build and result, apart from the tester's own, and no others. Each has its own note. Their order and the names are only tested.
-- A confirmation changes just the chosen report, and the listed ones that match it, are still waiting, have had no verdict since they were listed, and aren't the tester's own.
-- Each of those gains exactly one verdict, in that person's name and with their note. The number that's returned is how many did.
+- A confirmation changes the chosen report and the listed ones that match it, and no others. It passes over any that's the tester's own, isn't waiting, or has had a verdict since it was listed.
+- Each report that it confirms gains exactly one verdict, in the tester's name and with their note. The count that the tester is sent is right.
 - Nothing on the list can get a confirmation refused. That the page sends just what its form showed is only tested.
 
 **What no change can do,** including one that's added later (src/state.stet). These are checked again as each change is saved.
@@ -44,7 +52,7 @@ Open http://127.0.0.1:8081 and sign in as that author. Add or paste some builds 
 - An edition that has reports keeps its game, region and revision. The author can still change that game's title, and the edition's serial.
 - A build is only given a download address that Stet's `safe_href` accepts. That the page has a button for such an address is only tested.
 - Only the author changes games, editions, builds or someone else's name.
-- Nobody gets a name that reads like another account's, unless they're respelling their own or are an author who's added at startup. Only an author can give anyone a name that reads like "The author". Which names read alike is only tested.
+- Nobody gets a name that reads like another account's, unless they're respelling their own or are an author who's added at startup. Only an author can give anyone a name that reads like "The author". Which names read alike is only tested, and some look-alikes get through (see below).
 
 **What's always true of the saved rows** (src/validity.stet). Every change is proved to keep these, and a new release doesn't start unless the rows that it finds pass a check, which is proved right.
 - Every report's edition and build are listed, and so are every step's, and every edition's game.
@@ -57,7 +65,7 @@ Open http://127.0.0.1:8081 and sign in as that author. Add or paste some builds 
 
 **That an address which was saved earlier never keeps its build from being edited** (`update` in src/builds.stet).
 
-**That a long request is cut short** (src/main.stet). The lists of games and builds use at most 1,000 bytes of a search, a filter or a sort order.
+**That a long search is cut short** (src/main.stet). The lists of games and builds use at most 1,000 bytes of a search, a filter or a sort order.
 
 The proofs stop at what a query returns and at what a mutation hands to the store. They take the word of Stet's store, including its indexes, and of its sign-in, which says who is calling and with what role. They say nothing of a call that panics or runs out of memory.
 
@@ -66,12 +74,13 @@ The proofs stop at what a query returns and at what a mutation hands to the stor
 - The compiler holds the code to package.stet. No change can skip the proofs, only src/people.stet can list accounts or set a role, and the code for games, builds and reports can't call the functions that look one up.
 
 ## What's only tested
-- That the screens show the queries' answers. Nothing about the page is proved.
+- That the screens show the queries' answers, and that a click is saved for the build that the person meant. REVIEWS.md has cases where it isn't.
+- What a report's row says, such as its player, its note, its verdicts and whether it's confirmed. Also the download and the list of changes beside a suggested build.
 - That the longest titles and revisions wrap on each screen, in Chromium at 390, 800, 1,024 and 1,280 pixels. That the top bar fits is tested at ten widths from 390 pixels, and the form for confirming sixty reports with the longest notes at 390.
 - Which rows a list has, and in what order: searching, filters, paging, the queue and the lists of reports. Also the queue's other labels, the links to searches that have something to send, that the good end is sent first, the names beside a regression or a blamed build, and which buttons a report offers.
 - That the public suggestion and a person's next build are the middle ones, that following the suggestion finds the culprit within the promised number of tests, and the counts of suspects.
 - That the author's valid changes are accepted, including pasted lists.
-- That titles, revisions or people's names read alike if they differ only in capitals, spacing or invisible characters. **Look-alike letters from other alphabets aren't caught,** so "Tom" with a Cyrillic o counts as another name. Nor is text that a direction override shows backwards.
+- That titles, revisions or people's names read alike if they differ only in capitals, spacing or invisible characters. **Look-alike letters from other alphabets aren't caught,** so "Tom" with a Cyrillic o counts as another name. Nor is text that a direction override shows backwards, and nor are a few blank characters that REVIEWS.md lists.
 - That an invitation under "The author" is refused unless it's for an author, and that no mail is sent for a refused name.
 - That a report or a verdict is saved just once, that sending saves both reports or neither, and that a confirmation saves all its verdicts or none, through races, lost replies and crashes. Also that a refused confirmation saves none.
 - That only the author can see email addresses or manage accounts. Two scenes are each played with two different addresses, and no reply to a tester or a visitor may differ, unless they have that person's password.
