@@ -66,7 +66,8 @@ def signed_in(email):
 def invited_player(author, log_path, name):
     since = len(open(log_path).read())
     author.call("people/invite", name=name, email=f"{name}@example.com", role="player")
-    link = wait_for(lambda: re.search(r"/reset#([\w-]+)", open(log_path).read()[since:]))
+    # A read can catch the log partway through a line, so wait for the quote that ends the link.
+    link = wait_for(lambda: re.search(r'/reset#([\w-]+)"', open(log_path).read()[since:]))
     Client().call("reset/set_password", code=link[1], password=PASSWORD)
     return signed_in(f"{name}@example.com")
 
