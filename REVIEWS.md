@@ -44,3 +44,48 @@ The owner has already settled these three, which are as NOTES.md says.
 - Deleting a suspect that nobody has tried can blame another. With 121 good and 123 bad, deleting 122 gives "Build 123 broke it".
 - Retitling a game takes its confirmed reports with it, even to the title of a quite different game.
 - A tester can confirm a report that they made from a second account.
+
+## 2027-01-09, a second review, at 1c284d3
+The program hasn't changed since the review above, so its bugs still stand, and aren't repeated here.
+
+### What was tried
+- **Saved data:** starting on the first release's data (203070a), with repeated reports and names and titles that read alike. Going back to that release, two servers on one folder, and each data file cut short, emptied, altered or removed. The server either kept every report, or refused to start and said why.
+- **Accounts and mail:** two authors demoting each other at once, 150 times. Repeated and disabled invitations, sessions that end under an open form, and a relay that refuses, stalls or is down across a restart. No good mail was lost.
+- **Lists:** pastes from spreadsheets, searches and sorts of odd titles, markup in titles, and extreme page numbers. With 20,000 builds and 6,000 regressed editions, each list took under 0.2 seconds. It took 3 to 4 with the largest page that can be asked for, or with 19,000 builds unavailable.
+- **The page, in Chromium on the built server and by `stet eval`:** rows that move under an open form, Back and reloads, hidden and offline tabs, two editors on one edition, odd numbers and notes, and 30 runs of random steps.
+- **Not tried:** the Dockerfile and backups. README.md's `stet deploy docker` and `--verify` need Stet's extra tools, which weren't installed, and which it doesn't mention. The rest of `stet release` passed.
+
+### Bugs, worst first
+All were seen in Chromium. The first three start from `moss_knight()`, as above. None is in the server's answers.
+
+**5. "Report on this build" isn't stopped when the build has moved, so a public report is made on a build that the player didn't try.**
+- Input: Ann opens the edition's page, is offered 130, and goes to try it. Tom confirms Bo's "runs on 132". She comes back to the open page, and clicks "Report on this build", "Yes, it ran" and "Send report".
+- Right answer: she's stopped and told, as she is if she clicks "It ran" beside it. NOTES.md says that if something else moves a person's next build while the page is open, "their next click is stopped and they're told, so that an answer isn't saved for a build that they didn't try".
+- What it did: the form opened with "Build that you tried" filled in as 136, and nothing said that this had changed. It saved "Runs on build 136" in her name, and her range became 136 to 140.
+- Also seen: the same under Regressions, where that button is the only way to answer.
+
+**6. A look at another screen, or a reload, loses the warning that the next build has moved.**
+- Input: Ann is offered 130, and Tom confirms "runs on 132" while her page is open. She comes back, clicks Builds, goes Back, and clicks "It ran".
+- Right answer: the click is stopped, by the same rule. The build moved while the page was open, and this is her first answer since. It is stopped if she stays on the page, or if the verdict comes during a minute that she spends under Builds.
+- What it did: it saved "Ran on 136", with no warning. Unlike bug 1, this takes just one ordinary verdict.
+- Also seen: the same if she reloads in place of that, or if the verdict comes during six minutes under Builds. The owner may mean the rule not to cover those two.
+
+**7. The queue turns its own page, and closes the tester's form, once its last page has been emptied.**
+- Input: Ann reports that it doesn't run on each of 141 to 160, and then that it runs on 101. Tom goes to the queue's page 2, confirms its one report, and is shown page 1. He clicks Reject on the first report there, on 141, and starts typing. Bo reports that it runs on 102.
+- Right answer: Tom stays on page 1, in his form. Bo's report goes last in the queue, and none of the twenty that Tom is looking at has moved.
+- What it did: the screen jumped to page 2, with only Bo's report. His form closed, and his reason was quoted in a notice. This isn't the gap above, where a row is pushed to the next page.
+
+**8. On a phone, the drawing of a search prints its counts over its build numbers.**
+- Input: builds 202701000 to 202701299, with an edition confirmed good on the first and bad on the last. Open Regressions at 390 pixels wide.
+- Right answer: each number can be read, since builds may go up to 999,999,999.
+- What it did: "149 builds" and "148 builds" ran on from the numbers before them, and over the first digit of the next build and of the first bad one. With builds 1000 to 4999, and steps on 1010 and 4900, "1,944 builds" runs into "2955" on the edition's page.
+
+### Gaps for the owner to decide
+Each was tried, and no rule forbids it.
+- **A disabled author can get back in by an invitation that she sent earlier.** Bea, an author, invites her second address as an author, and is then disabled. The link still works, and the new account can disable the first author. The invitation is listed under People meanwhile, and can be withdrawn there.
+- **One account can still bury the queue.** A note of "x", 998 line breaks and "y" is 20,000 pixels tall. Fifty such reports made the queue's first page 400,000 pixels long, and they stay when their player is disabled. Each then has to be rejected, with a reason, and deleted.
+- **The author can't change anyone's name,** so a false one stays beside its reports. One more kind gets past the check: "The author" in mathematical sans-serif letters (from U+1D5A0), which Chromium draws almost the same. A name of 100 Ws also pushes every other column of People out of sight at 1,024 pixels.
+- **A second press of "It ran" can answer for the next build.** With the reply 1.5 seconds late, Ann presses again just as it arrives. That saves "Ran on 135", which had been on the screen for a twentieth of a second. Two presses 0.6 seconds apart do the same on a fast connection.
+- **A pasted line is skipped as "already listed" even if it says something else.** Of "Tidal Racer | USA | | TR-001" and "Tidal Racer | USA | | TR-001GH", only the first disc is listed. Of "161 Fix sound" and "161 New timer", the second change is dropped. The author gets a count, but isn't told which lines.
+- **Searching for "Moss Knight (USA)" finds nothing,** though that's how the queue and the forms name the edition. "Moss Knight USA" finds it.
+- **Someone who's been invited, and tries to join instead, is told that someone else has their name.** The invitation holds it, and they aren't pointed to that.
