@@ -1,0 +1,120 @@
+// Whether a click is stopped when the build that a person was offered has moved. Each scene starts
+// with Ann being offered 130.
+import test_tabs { BrowserTab, css, open_tab }
+import server/scenarios { becomes_true, wait }
+import ./main { play }
+import ./report { Outcome }
+import ./reports { reported, reports_on }
+import ./searches { answer }
+import ./steps { Scene, moss_knight, steps_of }
+import ./verdicts { as_seen, confirming }
+
+with scenarios, test_tabs
+
+const report_button = "Report on this build"
+
+// Tom confirms a new report of Bo's.
+fn confirm(scene: Scene, build: Int, outcome: Outcome) {
+  expect scene.tom.send(confirming(reported(scene.bo, scene.usa, build, outcome))) == 1
+}
+
+fn reopen(scene: Scene, build: Int) {
+  listed = reports_on(scene.usa).first_where(it => it.build == build) else panic("not reported")
+  scene.tom.send(Server.verdicts.reopen(as_seen(listed), "Wrong disc."))
+}
+
+fn report_by_hand(tab: BrowserTab, build: Int, outcome: Outcome) {
+  tab.click("Report a result")
+  tab.type("Build that you tried", "{build}")
+  tab.click(if outcome is :good { "Yes, it ran" } else { "No, it didn't" })
+  tab.click("Send report")
+}
+
+fn warning(tab: BrowserTab) -> Text { tab.texts(css("[role=alert]")).join("") }
+
+fn is_stopped(tab: BrowserTab, was: Int, now: Int) -> Bool {
+  tab.count(css("dialog[open]")) == 0 and warning(tab).contains("was {was}, and is now {now}.")
+}
+
+test "a report's form doesn't open on a build that has moved until she's been told" {
+  play(() => {
+    scene = moss_knight()
+    (address, is_visitor) = (each("/editions/{scene.usa}", "/regressions"), each(false, true))
+    tab = if is_visitor { open_tab(address) } else { scene.ann.open_tab(address) }
+    confirm(scene, 132, :good)
+    answer(tab, 136, report_button)
+    expect is_stopped(tab, 130, 136)
+    answer(tab, 136, report_button)
+    expect warning(tab) == ""
+    if is_visitor {
+      expect tab.is_visible("Create an account")
+    } else {
+      expect tab.value("Build that you tried") == "136"
+    }
+  })
+}
+
+type Detour = builds | reload | an_hour_under_builds
+
+test "a look at another screen, or a reload, doesn't lose the warning" {
+  play(() => {
+    scene = moss_knight()
+    (tab, detour) = (scene.ann.open_tab("/editions/{scene.usa}"), each(Detour.all))
+    if detour is :an_hour_under_builds { tab.click("Builds") }
+    confirm(scene, 132, :good)
+    wait(if detour is :an_hour_under_builds { 1h } else { 15s })
+    if detour is :builds { tab.click("Builds") }
+    if detour is :reload { tab.reload() } else { tab.back() }
+
+    answer(tab, 136, "It ran")
+    expect steps_of(scene.ann, scene.usa).is_empty() and is_stopped(tab, 130, 136)
+    answer(tab, 136, "It ran")
+    expect steps_of(scene.ann, scene.usa) == [(136, :good)] and tab.is_visible("Try build 138 next")
+  })
+}
+
+test "the warning outlasts a time when the edition isn't Regressed" {
+  play(() => {
+    scene = moss_knight()
+    (tab, (first_bad, next)) =
+      (scene.ann.open_tab("/editions/{scene.usa}"), each((150, 135), (155, 150)))
+    if first_bad == 150 { reopen(scene, 140) } else { confirm(scene, 145, :good) }
+    wait(1m)
+    confirm(scene, first_bad, :bad)
+    wait(5m)
+    answer(tab, next, "It didn't")
+    expect steps_of(scene.ann, scene.usa).is_empty() and is_stopped(tab, 130, next)
+  })
+}
+
+test "a report of her own on another build doesn't lose the warning" {
+  play(() => {
+    scene = moss_knight()
+    tab = scene.ann.open_tab("/editions/{scene.usa}")
+    answer(tab, 130, "It ran")
+    expect tab.is_visible("Try build 135 next")
+    confirm(scene, 133, :bad)
+    wait(30m)
+    report_by_hand(tab, 160, :bad)
+    answer(tab, 132, "It ran")
+    expect steps_of(scene.ann, scene.usa) == [(130, :good)] and is_stopped(tab, 135, 132)
+  })
+}
+
+test "her own steps, and a verdict that leaves her build alone, stop nothing" {
+  play(() => {
+    scene = moss_knight()
+    tab = scene.ann.open_tab("/editions/{scene.usa}")
+    answer(tab, 130, "It didn't")
+    confirm(scene, 110, :good)
+    tab.click("Regressions")
+    expect tab.is_visible("Try build 130 next")
+    tab.back()
+    tab.reload()
+    answer(tab, 125, "It ran")
+    answer(tab, 128, "Undo your step on build 125")
+    answer(tab, 125, "It didn't")
+    expect tab.is_visible("Try build 123 next")
+    expect steps_of(scene.ann, scene.usa) == [(125, :bad), (130, :bad)]
+  })
+}
