@@ -1,13 +1,16 @@
 // Whether a click is stopped when the build that a person was offered has moved. Each scene starts
 // with Ann being offered 130.
+import calls
 import test_tabs { BrowserTab, css, open_tab }
 import server/scenarios { becomes_true, wait }
+import ./builds { BuildDetails }
 import ./main { play }
 import ./report { Outcome }
 import ./reports { reported, reports_on }
-import ./searches { answer }
+import ./searches { answer, offered }
+import ./step { Answer }
 import ./steps { Scene, moss_knight, steps_of }
-import ./verdicts { as_seen, confirming }
+import ./verdicts { as_seen, attempt, confirming }
 
 with scenarios, test_tabs
 
@@ -116,5 +119,113 @@ test "her own steps, and a verdict that leaves her build alone, stop nothing" {
     answer(tab, 125, "It didn't")
     expect tab.is_visible("Try build 123 next")
     expect steps_of(scene.ann, scene.usa) == [(125, :bad), (130, :bad)]
+  })
+}
+
+// ## Any history
+
+type Place = Int where 115 <= it <= 145
+
+// What she does herself that may move her build, and needs no warning.
+type OwnChange = report(Place, Outcome) | undo | start_again
+
+type Event =
+  | own(OwnChange)
+  | verdict(Place, Outcome)
+  | reopening
+  | rejection_of_hers
+  | build_lost
+  | look_at_builds
+  | look_at_regressions
+  | reload
+  | long_wait
+
+type Events = List<Event> where it.size <= 4
+
+// What happens while she tries a build, and her answer. With none, she clicks to report on it.
+data Round { events: Events, said: Answer? }
+
+type Rounds = List<Round> where it.size == 6
+
+table label_of(said: Answer?) -> Str {
+  some(:good)       => "It ran"
+  some(:bad)        => "It didn't"
+  some(:untestable) => "Can't test it"
+  none              => "Report on this build"
+}
+
+// An event that isn't possible just now does nothing.
+fn let_happen(scene: Scene, tab: BrowserTab, event: Event) {
+  Scene { usa, ann, tom, author, .. } = scene
+  listed = reports_on(usa)
+  match event {
+    :own(:report(build, outcome)) => if not listed.any(it => it.build == build) {
+      report_by_hand(tab, build, outcome)
+    }
+    :own(:undo) => if tab.is_visible("Start again") {
+      tab.click("Undo your step on build {steps_of(ann, usa)[0].0}")
+    }
+    :own(:start_again) => if tab.is_visible("Start again") {
+      tab.click("Start again")
+      tab.click("Remove my steps")
+    }
+    :verdict(build, outcome) => if not listed.any(it => it.build == build) {
+      confirm(scene, build, outcome)
+    }
+    :reopening => if listed.first_where(it => it.standing is :confirmed) is some(found) {
+      attempt(tom, found, :reopen)
+    }
+    :rejection_of_hers => if listed.first_where(
+      it => it.reporter == "ann" and it.standing is :waiting
+    ) is some(found) {
+      attempt(tom, found, :reject)
+    }
+    :build_lost => if offered(ann, usa) is some(build) {
+      lost = BuildDetails { changes: "", is_available: false }
+      _ = author.send(
+        Server.builds.update(build, calls.Edit.of(BuildDetails { changes: "" }, lost))
+      )
+    }
+    :look_at_builds | :look_at_regressions => {
+      tab.click(if event is :look_at_builds { "Builds" } else { "Regressions" })
+      tab.back()
+    }
+    :reload => tab.reload()
+    :long_wait => wait(11m, jumps: 5)
+  }
+
+  wait(3s)
+}
+
+test "whatever has happened, a click counts just when it's for the build that she knows of" (
+  rounds: Rounds,
+) {
+  set_time_limit(3m)
+  play(() => {
+    scene = moss_knight()
+    (Scene { usa, ann, .. }, tab) = (scene, scene.ann.open_tab("/editions/{scene.usa}"))
+    var known: Int? = 130
+    for Round { events, said } in rounds {
+      for event in events {
+        was_in_step = known == offered(ann, usa)
+        let_happen(scene, tab, event)
+        if known is none or (was_in_step and event is :own(_)) { known = offered(ann, usa) }
+      }
+
+      (some(tried), some(shown)) = (known, offered(ann, usa)) else continue
+      steps = steps_of(ann, usa)
+      answer(tab, shown, label_of(said))
+      if tried != shown {
+        expect steps_of(ann, usa) == steps and is_stopped(tab, tried, shown)
+      } else if said is some(given) {
+        expect steps_of(ann, usa).has((tried, given)) and warning(tab) == ""
+      } else {
+        expect tab.value("Build that you tried") == "{tried}"
+        tab.click("Cancel")
+      }
+
+      known = offered(ann, usa)
+      wait(1s)
+    }
   })
 }
