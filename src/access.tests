@@ -44,7 +44,7 @@ test "only the author can tell what someone's email address is" with scenarios {
       () => author.post_call(Server.people.invite("Ann", "ann@example.com", :player)),
       () => author.post_call(Server.people.invite("Ann", "amy@example.com", :player)),
     )
-    bo.send(reporting(star_courier(), 1, :good))
+    _ = bo.send(reporting(star_courier(), 1, :good))
     take_steps(1, author, bo)
     expect bo.send(Server.pasting.add_editions("Moss Knight | USA")) fails e
       and e.kind is :forbidden
@@ -88,14 +88,14 @@ test "nobody else can tell that a person has taken a step" with scenarios {
     Scene { usa, ann, bo, tom, author } = moss_knight()
 
     // With her step on 126, this would name the culprit.
-    ann.send(reporting(usa, 127, :bad))
+    _ = ann.send(reporting(usa, 127, :bad))
     _ = worlds.secretly(owner: ann, outsiders: [bo, tom, author, anonymous()], () => {
-      ann.send(stepping(usa, 130, :untestable))
+      _ = ann.send(stepping(usa, 130, :untestable))
       ann.post_call(stepping(usa, 126, :good))
     })
 
     for outsider in [bo, tom, author, anonymous()] { _ = reports_on(usa, outsider) }
-    bo.send(stepping(usa, 126, :bad))
+    _ = bo.send(stepping(usa, 126, :bad))
     bo.send(sending_now(bo, usa))
     delete_build(author, 130)
     _ = author.send(Server.pasting.add_editions("Moss Knight | Japan"))
@@ -109,7 +109,7 @@ fn take_part_as(mailbox: Str, author: TestClient, judged: ListedReport) -> Reply
   anonymous().send(Server.reset.set_password(mailed_code(mailbox, since), "a-password"))
   ann = signed_in(mailbox)
   expect ann.send(confirming(judged)) == 1
-  ann.send(reporting(judged.edition_id, 1, :bad))
+  _ = ann.send(reporting(judged.edition_id, 1, :bad))
   ann.post_call(reporting(judged.edition_id, 3, :bad))
 }
 
@@ -164,7 +164,7 @@ fn make_reports(name: Str, author: TestClient, player: TestClient, leaver: TestC
 fn take_steps(first_build: Int, author: TestClient, player: TestClient) {
   edition_id = add_edition(author, "Broken game {first_build}")
   confirm_all(player, edition_id, [(first_build, :good), (first_build + 2, :bad)])
-  player.send(stepping(edition_id, first_build + 1, :good))
+  _ = player.send(stepping(edition_id, first_build + 1, :good))
   player.send(sending_now(player, edition_id))
-  player.send(stepping(edition_id, first_build + 1, :bad))
+  _ = player.send(stepping(edition_id, first_build + 1, :bad))
 }

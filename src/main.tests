@@ -130,7 +130,7 @@ test "a person's own search, its form and the link to it stay on the screen"
     (Scene { ann, author, .. }, id) = (scene, scene.broken(title, 160))
     person = if each(true, false) { ann } else { author }
     for (build, answer) in [(130, Answer.good), (150, :bad), (140, :untestable)] {
-      person.send(stepping(id, build, answer))
+      _ = person.send(stepping(id, build, answer))
     }
 
     tab = person.open_tab("/")
@@ -154,7 +154,7 @@ test "the top bar stays on the screen, with the longest name and a long queue"
   play(() => {
     (usa, author) = (star_courier(50), signed_in("author"))
     for player in [joined("ann"), joined("bo")] {
-      for build in 1..=50 { player.send(reporting(usa, build, :good)) }
+      for build in 1..=50 { _ = player.send(reporting(usa, build, :good)) }
     }
 
     _ = renamed(author, "W".repeat(100))

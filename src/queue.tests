@@ -165,8 +165,8 @@ test "each report's priority matches a plain model, whatever has been confirmed"
     (usa, ann, bo, cy) = (star_courier(history.size), joined("ann"), joined("bo"), joined("cy"))
     for build in 1..=history.size {
       if history[build - 1] is some(outcome) { confirm_all(cy, usa, [(build, outcome)]) }
-      ann.send(reporting(usa, build, :good))
-      bo.send(reporting(usa, build, :bad))
+      _ = ann.send(reporting(usa, build, :good))
+      _ = bo.send(reporting(usa, build, :bad))
     }
 
     found = signed_in("author").send(Server.queue.list(1)).items
@@ -227,7 +227,7 @@ test "when one end is rejected, her search goes on from her steps" with scenario
       == Regression { last_good: 125, first_bad: 127 }
     expect offered(ann, usa) == 126
 
-    ann.send(stepping(usa, 126, :bad))
+    _ = ann.send(stepping(usa, 126, :bad))
     expect marks(tom) == [(127, :narrows_search)]
     ann.send(sending_now(ann, usa))
     expect marks(tom) == [(125, :names_culprit), (126, :names_culprit), (127, :narrows_search)]
@@ -240,13 +240,13 @@ test "no report names the culprit while a build is between them, or if they aren
     scene = moss_knight()
     (Scene { usa, ann, bo, tom, .. }, tidal) = (scene, scene.broken("Tidal Racer", 124))
     for (build, answer) in [(122, Answer.untestable), (123, :bad), (121, :good)] {
-      ann.send(stepping(tidal, build, answer))
+      _ = ann.send(stepping(tidal, build, answer))
     }
 
     ann.send(sending_now(ann, tidal))
     expect marks(tom) == [(121, :narrows_search), (123, :narrows_search)]
-    ann.send(reporting(usa, 122, :good))
-    bo.send(reporting(usa, 123, :bad))
+    _ = ann.send(reporting(usa, 122, :good))
+    _ = bo.send(reporting(usa, 123, :bad))
     expect marks(tom).map(it => it.1) == List.filled(4, Priority.narrows_search)
   })
 }

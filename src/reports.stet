@@ -5,6 +5,7 @@ import ./access
 import ./catalog
 import ./games { ListedEdition }
 import ./report { Finding, Report, max_waiting }
+import ./searches { OwnMove }
 import ./state { State }
 import ./validity
 
@@ -20,7 +21,7 @@ export mutation add(
   build: BuildNumber,
   outcome: Outcome,
   note: Note,
-) {
+) -> OwnMove {
   spec is_current =
     games.listed(old db, edition.value.id) returns listed and listed == edition.value
   spec is_new = not validity.has_active_report(old db, (old tx).user_id, edition.value.id, build)
@@ -46,7 +47,9 @@ export mutation add(
   }
 
   edition.check_unchanged(games.listed(db, edition.value.id))
+  was = searches.next_build(db, tx.user_id, edition.value.id)
   make(edit db, edit tx, edition.value.id, build, outcome, note)
+  searches.move_from(db, tx.user_id, edition.value.id, was)
 }
 
 // The caller has looked up the edition.

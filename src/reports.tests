@@ -20,7 +20,7 @@ pub fn reporting(
   build: BuildNumber,
   outcome: Outcome,
   note: Note = "",
-) -> calls.ExportCall<()> {
+) -> calls.ExportCall<OwnMove> {
   seen = Seen.of(anonymous().send(Server.games.edition(edition_id)).this)
   Server.reports.add(seen, build, outcome, note)
 }
@@ -33,7 +33,7 @@ pub fn reported(
   outcome: Outcome,
   note: Note = "",
 ) -> ListedReport {
-  player.send(reporting(edition_id, build, outcome, note))
+  _ = player.send(reporting(edition_id, build, outcome, note))
   copy player.send(Server.report_lists.mine(1)).items[0]
 }
 
@@ -89,7 +89,7 @@ test "a report is saved once, even if the server crashes or its disk fails" {
     _ = simulate(() => same_call.post_call(call))
     kill()
     start([])
-    same_call.send(call)
+    _ = same_call.send(call)
     expect reports_on(usa).size == 1
   })
 }
@@ -123,7 +123,7 @@ test "an edition that has reports keeps its region and revision, and it and the 
 test "the second page of reports starts where the first one ends" {
   play(() => {
     (usa, ann) = (star_courier(22), joined("ann"))
-    for build in reverse 1..=22 { ann.send(reporting(usa, build, :good)) }
+    for build in reverse 1..=22 { _ = ann.send(reporting(usa, build, :good)) }
     first = ann.send(Server.report_lists.on_edition(usa, each(1, 0, Int.min_value())))
     expect (first.total, first.page_count, first.items.size, first.items[19].build)
       == (22, 2, 20, 3)

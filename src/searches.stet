@@ -57,6 +57,23 @@ export query on_edition(user: User?, db: State, edition_id: Text) -> Search? by 
   search_for(db, (try user).id, edition_id)
 }
 
+// What a person's own change did to their next build. The page can't tell that from its queries,
+// which may bring someone else's change at the same moment.
+pub data OwnMove { person_id: Text, edition_id: Text, was: BuildNumber?, now: BuildNumber? }
+
+pub fn next_build(db: State, person_id: Str, edition_id: Str) -> BuildNumber? {
+  claim succeeds
+
+  search_for(db, person_id, edition_id)?.hunt.suggestion?.build.number
+}
+
+// `was` is their next build from just before the change.
+pub fn move_from(db: State, person_id: Str, edition_id: Str, was: BuildNumber?) -> OwnMove {
+  claim succeeds
+
+  OwnMove { person_id, edition_id, was, now: next_build(db, person_id, edition_id) }
+}
+
 fn search_for(db: State, person_id: Str, edition_id: Str) -> Search? {
   claim succeeds and (result is not none) == bisect.has_status(db, edition_id, :regressed)
   claim if succeeds and result is some(search) { is_true_search(db, person_id, edition_id, search) }

@@ -4,7 +4,7 @@ import server/scenarios { TestClient, anonymous, becomes_true, kill, start, wait
 import ./builds { BuildDetails, add_build }
 import ./main { play }
 import ./regressions { next_step, track }
-import ./reports { reported, reports_on }
+import ./reports { reported, reporting, reports_on }
 import ./steps { Scene, delete_build, moss_knight, stepping, steps_of }
 import ./verdicts { as_seen, confirming }
 import ./report { Finding, Outcome, Report, Standing, Verdict }
@@ -24,7 +24,7 @@ pub fn offered(reader: TestClient, edition_id: Str) -> Int? {
 pub fn search_to_127(person: TestClient, edition_id: Str) {
   for build in [130, 125, 128, 127, 126] {
     expect offered(person, edition_id) == build
-    person.send(stepping(edition_id, build, if build < 127 { :good } else { :bad }))
+    _ = person.send(stepping(edition_id, build, if build < 127 { :good } else { :bad }))
   }
 }
 
@@ -106,15 +106,15 @@ test "a build that she can't test is left out until she undoes that, and stays a
 test "her range follows the verdicts, and a waiting report counts only for its player" {
   play(() => {
     Scene { usa, ann, bo, tom, .. } = moss_knight()
-    ann.send(stepping(usa, 130, :bad))
-    ann.send(stepping(usa, 125, :good))
+    _ = ann.send(stepping(usa, 130, :bad))
+    _ = ann.send(stepping(usa, 125, :good))
     expect offered(ann, usa) == 128
     expect tom.send(confirming(reported(bo, usa, 132, :good))) == 1
     expect offered(ann, usa) == 136
     tom.send(Server.verdicts.reopen(as_seen(reports_on(usa)[1]), "Wrong disc."))
     expect [ann, bo, anonymous()].map(it => offered(it, usa)) == [128, 136, 130]
 
-    bo.send(stepping(usa, 132, :bad))
+    _ = bo.send(stepping(usa, 132, :bad))
     expect offered(bo, usa) == 136
   })
 }
@@ -137,7 +137,7 @@ test "starting again leaves her search on another edition" {
 test "her search follows the author's deleting a build, and listing it again" {
   play(() => {
     Scene { usa, ann, author, .. } = moss_knight()
-    ann.send(stepping(usa, 130, :good))
+    _ = ann.send(stepping(usa, 130, :good))
     tab = ann.open_tab("/editions/{usa}")
     expect tab.is_visible("Try build 135 next")
     delete_build(author, 130)
@@ -190,6 +190,19 @@ test "one press saves one step, whatever the mouse or the network does" {
     tab.double_click("It ran")
     wait(45s)
     expect steps_of(ann, usa) == [(130, :good)] and tab.is_visible("Try build 135 next")
+  })
+}
+
+test "each change of her own says where her next build was just before it, and where it is now" {
+  play(() => {
+    Scene { usa, ann, bo, tom, .. } = moss_knight()
+    expect ann.send(stepping(usa, 130, :bad)) is OwnMove { was: some(130), now: some(125), .. }
+    expect ann.send(stepping(usa, 121, :bad)) is OwnMove { was: some(125), now: none, .. }
+    expect ann.send(Server.steps.undo(usa, 121)) is OwnMove { was: none, now: some(125), .. }
+    expect tom.send(confirming(reported(bo, usa, 126, :good))) == 1
+    expect ann.send(reporting(usa, 160, :bad)) is OwnMove { was: some(128), now: some(128), .. }
+    expect ann.send(reporting(usa, 128, :good)) is OwnMove { was: some(128), now: some(129), .. }
+    expect ann.send(Server.steps.start_again(usa)) is OwnMove { was: some(129), now: some(134), .. }
   })
 }
 

@@ -31,7 +31,7 @@ test "a player follows the link to her search, and sends its two ends with one n
   play(() => {
     scene = moss_knight()
     Scene { usa, ann, bo, .. } = scene
-    ann.send(stepping(scene.broken("Tidal Racer", 124), 122, :untestable))
+    _ = ann.send(stepping(scene.broken("Tidal Racer", 124), 122, :untestable))
     tab = ann.open_tab("/editions/{usa}")
     expect not tab.is_visible("Send to the testers")
     search_to_127(ann, usa)
@@ -82,11 +82,11 @@ test "sending stands out once her search has no build left, and not before" {
 test "an end that's confirmed, or rests on a waiting report, isn't sent" {
   play(() => {
     Scene { usa, ann, .. } = moss_knight()
-    ann.send(stepping(usa, 130, :bad))
+    _ = ann.send(stepping(usa, 130, :bad))
     ann.send(sending_now(ann, usa))
     expect waiting_on(ann, usa) == [(130, :bad)]
-    ann.send(stepping(usa, 130, each(:good, :bad)))
-    ann.send(stepping(usa, 125, :good))
+    _ = ann.send(stepping(usa, 130, each(:good, :bad)))
+    _ = ann.send(stepping(usa, 125, :good))
     ann.send(sending_now(ann, usa))
     expect waiting_on(ann, usa) == [(130, :bad), (125, :good)]
   })
@@ -95,8 +95,8 @@ test "an end that's confirmed, or rests on a waiting report, isn't sent" {
 test "once a verdict has passed her steps, she has nothing to send and can't send what she saw" {
   play(() => {
     Scene { usa, ann, bo, tom, .. } = moss_knight()
-    ann.send(stepping(usa, 130, :bad))
-    ann.send(stepping(usa, 125, :good))
+    _ = ann.send(stepping(usa, 130, :bad))
+    _ = ann.send(stepping(usa, 125, :good))
     as_shown = sending_now(ann, usa)
     expect tom.send(confirming(reported(bo, usa, 132, :good))) == 1
     expect offered(ann, usa) == 136 and ann.send(Server.sending.ready()).is_empty()
@@ -130,7 +130,7 @@ test "with room for one more waiting report, neither of two is made" {
   play(() => {
     Scene { usa, ann, author, .. } = moss_knight()
     other = add_edition(author, "Tidal Racer")
-    for build in 101..=149 { ann.send(reporting(other, build, :good)) }
+    for build in 101..=149 { _ = ann.send(reporting(other, build, :good)) }
     search_to_127(ann, usa)
     tab = ann.open_tab("/editions/{usa}")
     tab.click("Send to the testers")
@@ -153,7 +153,7 @@ test "if she sends twice and undoes a step all at once, both reports are made on
     search_to_127(ann, usa)
     (call, undoer) = (sending_now(ann, usa), each(0..3))
     replies = tasks.map_index(3, i => {
-      ann.post_call(if i == undoer { Server.steps.undo(usa, 127) } else { call })
+      if i == undoer { ann.post_call(Server.steps.undo(usa, 127)) } else { ann.post_call(call) }
     })
 
     was_sent = replies.count(reply => reply.contains("changed_elsewhere")) == 1

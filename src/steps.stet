@@ -4,6 +4,7 @@ import server/backend { Tx, User }
 import ./bisect
 import ./catalog
 import ./games
+import ./searches { OwnMove }
 import ./state { State }
 import ./step { StepKey, max_steps }
 
@@ -48,7 +49,7 @@ export mutation add(
   edition_id: Text,
   tried: Seen<BuildNumber>,
   answer: Answer,
-) {
+) -> OwnMove {
   spec asked = ((old tx).user_id, edition_id, tried.value)
   spec has_room =
     (old db).steps.has(asked) or (old db).steps.count_under(((old tx).user_id, edition_id)) < 50
@@ -78,20 +79,26 @@ export mutation add(
     fail calls.invalid("You have {max_steps} steps on this edition. Undo one, or start again.")
   }
 
+  was = searches.next_build(db, tx.user_id, edition_id)
   db.steps.put(key, answer)
+  searches.move_from(db, tx.user_id, edition_id, was)
 }
 
-export mutation undo(edit db: State, edit tx: Tx, edition_id: Text, build: BuildNumber) {
+export mutation undo(edit db: State, edit tx: Tx, edition_id: Text, build: BuildNumber) -> OwnMove {
   claim succeeds and has_set(old db, db, ((old tx).user_id, edition_id, build), none)
 
+  was = searches.next_build(db, tx.user_id, edition_id)
   db.steps.remove((tx.user_id, edition_id, build))
+  searches.move_from(db, tx.user_id, edition_id, was)
 }
 
-export mutation start_again(edit db: State, edit tx: Tx, edition_id: Text) {
+export mutation start_again(edit db: State, edit tx: Tx, edition_id: Text) -> OwnMove {
   spec person_id = (old tx).user_id
   claim succeeds and has_removed(old db, db, key => key.0 == person_id and key.1 == edition_id)
 
+  was = searches.next_build(db, tx.user_id, edition_id)
   _ = db.steps.remove_range(:under((tx.user_id, edition_id)))
+  searches.move_from(db, tx.user_id, edition_id, was)
 }
 
 // These two remove everyone's steps, and tell the author nothing about them.

@@ -31,7 +31,7 @@ pub fn Scene.broken(self, title: Str, first_bad: BuildNumber) -> Text {
   id
 }
 
-pub fn stepping(edition_id: Str, build: BuildNumber, answer: Answer) -> calls.ExportCall<()> {
+pub fn stepping(edition_id: Str, build: BuildNumber, answer: Answer) -> calls.ExportCall<OwnMove> {
   Server.steps.add(edition_id, Seen.of(build), answer)
 }
 
@@ -49,15 +49,15 @@ test "steps are saved, replaced and removed for one person on one edition" {
     scene = moss_knight()
     (Scene { usa, ann, bo, .. }, europe) = (scene, scene.broken("Moss Knight", 140))
     for (person, id) in [(ann, usa), (ann, europe), (bo, usa)] {
-      for build in [130, 121, 139] { person.send(stepping(id, build, :bad)) }
+      for build in [130, 121, 139] { _ = person.send(stepping(id, build, :bad)) }
     }
 
-    ann.send(stepping(usa, 130, :untestable))
-    ann.send(Server.steps.undo(usa, 139))
+    _ = ann.send(stepping(usa, 130, :untestable))
+    _ = ann.send(Server.steps.undo(usa, 139))
     kill()
     start([])
     expect steps_of(ann, usa) == [(121, :bad), (130, :untestable)]
-    ann.send(Server.steps.start_again(usa))
+    _ = ann.send(Server.steps.start_again(usa))
     expect steps_of(ann, usa).is_empty()
     for (person, id) in [(ann, europe), (bo, usa)] {
       expect steps_of(person, id) == [(121, :bad), (130, :bad), (139, :bad)]
@@ -94,13 +94,13 @@ test "of three steps that a person takes at once with room for one, one is saved
     Scene { usa, ann, bo, author, .. } = moss_knight()
     wide = add_edition(author, "Tidal Racer")
     confirm_all(bo, wide, [(100, :good), (160, :bad)])
-    for build in 101..=149 { ann.send(stepping(wide, build, :untestable)) }
+    for build in 101..=149 { _ = ann.send(stepping(wide, build, :untestable)) }
     replies = tasks.map_index(3, i => ann.post_call(stepping(wide, 150 + i, :good)))
     expect replies.count(reply => reply.contains("You have 50 steps on this edition.")) == 2
 
-    ann.send(stepping(wide, 101, :good))
-    ann.send(stepping(usa, 130, :good))
-    bo.send(stepping(wide, 130, :good))
+    _ = ann.send(stepping(wide, 101, :good))
+    _ = ann.send(stepping(usa, 130, :good))
+    _ = bo.send(stepping(wide, 130, :good))
     expect steps_of(ann, wide).size == 50 and steps_of(ann, wide)[0] == (101, :good)
   })
 }
@@ -110,7 +110,7 @@ test "making a report removes just that person's step on that edition and build"
     scene = moss_knight()
     (Scene { usa, ann, bo, .. }, europe) = (scene, scene.broken("Moss Knight", 140))
     for (person, id) in [(ann, usa), (ann, europe), (bo, usa)] {
-      for build in [125, 130] { person.send(stepping(id, build, :bad)) }
+      for build in [125, 130] { _ = person.send(stepping(id, build, :bad)) }
     }
 
     ann.send(Server.reports.withdraw(reported(ann, usa, 130, :good).id))
@@ -125,7 +125,7 @@ test "everyone's steps on a build go with it" {
     (Scene { usa, ann, bo, author, .. }, europe) = (scene, scene.broken("Moss Knight", 140))
     searches = [(ann, usa), (ann, europe), (bo, usa)]
     for (person, id) in searches {
-      for build in [125, 130] { person.send(stepping(id, build, :good)) }
+      for build in [125, 130] { _ = person.send(stepping(id, build, :good)) }
     }
 
     delete_build(author, 130)
@@ -140,7 +140,7 @@ test "steps go when their edition is deleted or becomes another, and stay otherw
   play(() => {
     scene = moss_knight()
     (Scene { usa, ann, author, .. }, europe) = (scene, scene.broken("Moss Knight", 140))
-    for id in [usa, europe] { ann.send(stepping(id, 130, :good)) }
+    for id in [usa, europe] { _ = ann.send(stepping(id, 130, :good)) }
     for listed in reports_on(usa) {
       author.send(Server.verdicts.reopen(as_seen(listed), "Wrong disc."))
       author.send(Server.verdicts.reject(as_seen(reports_on(usa)[0]), "Wrong disc."))

@@ -161,13 +161,12 @@ test "if a report is reopened just as its player makes it again, only one of the
   play(() => {
     (usa, ann, author) = (star_courier(), joined("ann"), signed_in("author"))
     attempt(author, reported(ann, usa, 1, :good), :reject)
-    clients = [ann, author]
     requests = [
-      reporting(usa, 1, :good),
-      Server.verdicts.reopen(as_seen(reports_on(usa)[0]), "It may be."),
+      ann.new_call(reporting(usa, 1, :good)),
+      author.new_call(Server.verdicts.reopen(as_seen(reports_on(usa)[0]), "It may be.")),
     ]
     simulate(only: [], () => {
-      replies = tasks.map_index(2, i => clients[i].post_call(requests[i]))
+      replies = tasks.map_index(2, i => requests[i].send())
       expect replies[0].contains("You've already reported")
         != replies[1].contains("has another report")
       expect reports_on(usa).count(it => it.standing is :waiting) == 1
@@ -179,7 +178,7 @@ test "a player can't keep a verdict from being reopened by having 50 reports wai
   play(() => {
     (usa, ann, author) = (star_courier(52), joined("ann"), signed_in("author"))
     attempt(author, reported(ann, usa, 52, :good), each(:confirm, :reject))
-    for build in 1..=50 { ann.send(reporting(usa, build, :good)) }
+    for build in 1..=50 { _ = ann.send(reporting(usa, build, :good)) }
     attempt(author, reports_on(usa)[0], :reopen)
     expect author.send(Server.account.viewer()).reports_to_review == 51
     expect ann.send(reporting(usa, 51, :good)) fails e and e.message.contains("50 reports waiting")
@@ -189,10 +188,10 @@ test "a player can't keep a verdict from being reopened by having 50 reports wai
 test "a player can have 50 reports waiting, and may make a rejected one again" {
   play(() => {
     (usa, ann) = (star_courier(51), joined("ann"))
-    for build in 1..=50 { ann.send(reporting(usa, build, :good)) }
+    for build in 1..=50 { _ = ann.send(reporting(usa, build, :good)) }
     expect ann.send(reporting(usa, 51, :good)) fails e and e.message.contains("50 reports waiting")
     attempt(signed_in("author"), reports_on(usa)[0], :reject)
-    ann.send(reporting(usa, 50, :bad))
+    _ = ann.send(reporting(usa, 50, :bad))
   })
 }
 

@@ -17,7 +17,7 @@ pub view AnswerButtons(edition_id: Str, build: BuildNumber) {
     for answer in Answer.all key answer {
       <button
         class={answer.name}
-        on.click={await Server.steps.add(edition_id, @decision.seen, answer)}
+        on.click={_ = await Server.steps.add(edition_id, @decision.seen, answer)}
       >
         <AnswerIcon answer={answer}/>{button_text(answer)}
       </button>
@@ -56,7 +56,7 @@ pub view OwnSearch(edition: ListedEdition, search: Search) {
       accept: "Remove my steps",
       is_destructive: true,
     ) {
-      await Server.steps.start_again(edition.id)
+      _ = await Server.steps.start_again(edition.id)
     }
   }
 
@@ -100,7 +100,7 @@ view StepRow(edition_id: Str, step: ListedStep) {
     <button
       class="small ghost"
       aria-label="Undo your step on build {step.build}"
-      on.click={await Server.steps.undo(edition_id, step.build)}
+      on.click={_ = await Server.steps.undo(edition_id, step.build)}
     >
       "Undo"
     </button>

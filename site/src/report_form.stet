@@ -48,7 +48,7 @@ view ReportDialog(edition: ListedEdition, build: Int?, on.close) {
     </p>
     <form
       on.submit={
-        await Server.reports.add(@decision.seen, form)
+        _ = await Server.reports.add(@decision.seen, form)
         toasts.show("Thank you. Your report will count once a tester confirms it.", kind: :success)
         on.close()
       }
