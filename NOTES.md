@@ -18,6 +18,7 @@ Who may do what. Each kind of person may also do all that's listed above them.
 - Reports about different editions never count toward each other.
 - Only confirmed reports count toward a status or the public suggestion.
 - A person's next build lies strictly inside their own range, which lies within the confirmed one.
+- In one tab, nothing is saved or filled in for a build that took the place of the one that a person was offered, unless they moved it themselves or have been told.
 - A step changes nothing that anyone else is shown, and nothing on another edition.
 - Only its own person takes or undoes a step. Steps never keep the author from deleting a build or an edition, and they go with it.
 - A person has at most 50 steps on an edition, and one on each build.
@@ -81,10 +82,14 @@ A person's own search:
 - Other steps are kept but ignored, and count toward the 50. While an edition isn't Regressed, its steps are kept but aren't shown.
 - Making a report removes their step on that edition and build, and withdrawing the report doesn't bring it back. A waiting report outranks a step.
 - **Their next build** is the middle one, or the later of the middle two, of the available builds strictly inside their range. Those that they can't test are left out, and are still suspects.
-- If something else moves their next build while the page is open, their next click is stopped and they're told, so that an answer isn't saved for a build that they didn't try.
 - When no build is left, they're told the build that their search points to, or how many suspects remain. If the testers have confirmed the culprit, the page says that too.
 - Undo removes one step. "Start again" asks first, and removes all of their steps on that edition, but none of their reports.
 - **Sending** makes an ordinary report of each end of their range that rests on a step, the good one first, with one optional note for both. It makes all of those or none. It's only offered when there's such an end, and "Your reports" links to each edition where there is.
 - "Send to the testers" is the most prominent button in the search's panel once no build is left to try, even if several suspects remain. Until then it's a plain one.
 - Sending is refused if it would leave them with more than 50 waiting, or if what it would send has changed since they were shown it. As for any report, that includes the edition's title and serial.
 - If the author changes an edition's region or revision, which takes its having no reports, it's another edition, so its steps go.
+
+When the build that someone was offered moves:
+- Their next click on "It ran", "It didn't", "Can't test it" or "Report on this build" is stopped, even a visitor's. Nothing is saved, no form opens, and they're told the old build and the new. The click after that goes through, unless the build has moved again. A double click counts as one.
+- Only their own step, undo, report or starting again, in that tab, moves it with no warning. So one comes after a verdict that they gave, a report that they withdrew, or what they did in another tab. A change of their own doesn't cancel a warning that's already due.
+- A build that has moved and come back stops nothing.

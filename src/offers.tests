@@ -57,6 +57,48 @@ test "a report's form doesn't open on a build that has moved until she's been to
   })
 }
 
+test "one warning serves all four buttons, until the build moves again" {
+  play(() => {
+    scene = moss_knight()
+    tab = scene.ann.open_tab("/editions/{scene.usa}")
+    confirm(scene, 132, :good)
+    answer(tab, 136, each("It ran", "It didn't", "Can't test it"))
+    expect is_stopped(tab, 130, 136)
+    confirm(scene, 134, :good)
+    answer(tab, 137, "It ran")
+    expect steps_of(scene.ann, scene.usa).is_empty() and is_stopped(tab, 136, 137)
+    tab.reload()
+    answer(tab, 137, report_button)
+    expect tab.value("Build that you tried") == "137"
+  })
+}
+
+test "a double click doesn't get past the warning" {
+  play(() => {
+    scene = moss_knight()
+    tab = scene.ann.open_tab("/editions/{scene.usa}")
+    confirm(scene, 132, :good)
+    wait(15s)
+    tab.double_click(each("It ran", report_button))
+    expect steps_of(scene.ann, scene.usa).is_empty() and is_stopped(tab, 130, 136)
+  })
+}
+
+test "a new tab starts afresh, and a tab that can store nothing still warns" {
+  play(() => {
+    scene = moss_knight()
+    tab = scene.ann.open_tab("/builds")
+    tab.set_storage_full(each(false, true))
+    tab.visit("/editions/{scene.usa}")
+    confirm(scene, 132, :good)
+    new_tab = scene.ann.open_tab("/editions/{scene.usa}")
+    answer(new_tab, 136, report_button)
+    expect new_tab.value("Build that you tried") == "136"
+    answer(tab, 136, "It ran")
+    expect is_stopped(tab, 130, 136)
+  })
+}
+
 type Detour = builds | reload | an_hour_under_builds
 
 test "a look at another screen, or a reload, doesn't lose the warning" {
@@ -101,6 +143,19 @@ test "a report of her own on another build doesn't lose the warning" {
     report_by_hand(tab, 160, :bad)
     answer(tab, 132, "It ran")
     expect steps_of(scene.ann, scene.usa) == [(130, :good)] and is_stopped(tab, 135, 132)
+  })
+}
+
+test "a verdict that arrives with the reply to her own report isn't taken for her doing" {
+  play(() => {
+    scene = moss_knight()
+    tab = scene.ann.open_tab("/editions/{scene.usa}")
+    tab.set_network(each(:late_request(1500ms), :late_reply(1500ms), :lost_reply(1)))
+    report_by_hand(tab, 160, :bad)
+    confirm(scene, 132, :good)
+    wait(1m)
+    answer(tab, 136, "It ran")
+    expect steps_of(scene.ann, scene.usa).is_empty() and is_stopped(tab, 130, 136)
   })
 }
 

@@ -8,7 +8,7 @@ import ./state { State }
 import ./validity
 
 // `hunt` is for their own range, and may be the same as the public one.
-pub data Search { confirmed: Regression, hunt: Hunt, unsent: Unsent }
+pub data Search { person_id: Text, confirmed: Regression, hunt: Hunt, unsent: Unsent }
 
 spec fn may_try(
   db: State,
@@ -94,6 +94,7 @@ fn search_for(db: State, person_id: Str, edition_id: Str) -> Search? {
 
   skipped = own_range.answered(db, person_id, edition_id, :untestable)
   Search {
+    person_id,
     confirmed,
     hunt: regressions.hunt_within(db, edition_id, range, skipped),
     unsent: own_range.unsent(db, person_id, edition_id),

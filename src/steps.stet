@@ -1,5 +1,5 @@
 // Taking a step in one's own search, and removing steps.
-import calls { Seen }
+import calls
 import server/backend { Tx, User }
 import ./bisect
 import ./catalog
@@ -41,40 +41,38 @@ spec fn has_removed(before: State, after: State, goes: fn(StepKey) -> Bool) -> B
   }
 }
 
-// The build is a Seen so that the page stops a click if a verdict has just moved the next build.
-// It's accepted here whether or not it's still the next one, since it's the one that they tried.
+// A build is accepted whether or not it's still the next one, since it's the one that they tried.
 export mutation add(
   edit db: State,
   edit tx: Tx,
   edition_id: Text,
-  tried: Seen<BuildNumber>,
+  tried: BuildNumber,
   answer: Answer,
 ) -> OwnMove {
-  spec asked = ((old tx).user_id, edition_id, tried.value)
+  spec asked = ((old tx).user_id, edition_id, tried)
   spec has_room =
     (old db).steps.has(asked) or (old db).steps.count_under(((old tx).user_id, edition_id)) < 50
   claim succeeds
     == ((old db).editions.has(edition_id)
-      and (old db).builds.has(tried.value)
-      and bisect.is_inside_break(old db, edition_id, tried.value)
+      and (old db).builds.has(tried)
+      and bisect.is_inside_break(old db, edition_id, tried)
       and has_room)
   claim if succeeds { has_set(old db, db, asked, answer) }
 
-  build = tried.value
   _ = games.listed(db, edition_id)
   :regressed(confirmed) = bisect.assess(db, edition_id)
     else fail calls.invalid("This edition isn't Regressed, so there's nothing to search for.")
-  if not db.builds.has(build) {
-    fail calls.invalid("The author hasn't listed build {build}.")
+  if not db.builds.has(tried) {
+    fail calls.invalid("The author hasn't listed build {tried}.")
   }
 
-  if not confirmed.surrounds(build) {
+  if not confirmed.surrounds(tried) {
     fail calls.invalid(
-      "Build {build} isn't between the confirmed builds, {confirmed.last_good} and {confirmed.first_bad}."
+      "Build {tried} isn't between the confirmed builds, {confirmed.last_good} and {confirmed.first_bad}."
     )
   }
 
-  key: StepKey = (tx.user_id, edition_id, build)
+  key: StepKey = (tx.user_id, edition_id, tried)
   if not db.steps.has(key) and db.steps.count_under((tx.user_id, edition_id)) >= max_steps {
     fail calls.invalid("You have {max_steps} steps on this edition. Undo one, or start again.")
   }

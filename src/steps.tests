@@ -1,3 +1,4 @@
+import calls { Seen }
 import tasks
 import server/scenarios { TestClient, anonymous, kill, start }
 import ./account { joined, signed_in }
@@ -32,7 +33,7 @@ pub fn Scene.broken(self, title: Str, first_bad: BuildNumber) -> Text {
 }
 
 pub fn stepping(edition_id: Str, build: BuildNumber, answer: Answer) -> calls.ExportCall<OwnMove> {
-  Server.steps.add(edition_id, Seen.of(build), answer)
+  Server.steps.add(edition_id, build, answer)
 }
 
 pub fn steps_of(person: TestClient, edition_id: Str) -> List<(Int, Answer)> {

@@ -3,12 +3,23 @@ import icons { Icon }
 import ../../src/bisect { Regression }
 import ../../src/games { ListedEdition }
 import ../../src/regressions { Hunt, Suggestion }
+import ../../src/searches { Search }
+import ./offers { NoteOffer, Offer }
 import ./own_search { AnswerButtons }
 import ./parts { DownloadLink }
 import ./report_form { ReportButton }
 
-// For a person's own search, `confirmed` is the range that it started from.
-pub view HuntDetails(edition: ListedEdition, hunt: Hunt, confirmed: Regression? = none) {
+// A person's own search takes the place of the public one.
+pub view HuntDetails(edition: ListedEdition, public_hunt: Hunt, search: Search? = none) {
+  hunt = search?.hunt else public_hunt
+  confirmed = search?.confirmed
+  offer = Offer {
+    edition_id: edition.id,
+    build: suggested_build(hunt),
+    person_id: search?.person_id,
+  }
+
+  <NoteOffer offer={offer}/>
   <Track hunt={hunt} confirmed={confirmed else hunt.regression}/>
   <div class="next-step">
     <div aria-live={if confirmed is not none { "polite" }}>
@@ -23,14 +34,15 @@ pub view HuntDetails(edition: ListedEdition, hunt: Hunt, confirmed: Regression? 
       // This stays drawn when the search ends, so that a form which is open stays too.
       <ReportButton
         edition={edition}
-        build={suggested_build(hunt)}
+        build={offer.build}
+        offer={offer}
         hidden={hunt.suggestion is none}
       >
         "Report on this build"
       </ReportButton>
     </div>
     if confirmed is not none and hunt.suggestion is some(next) {
-      <AnswerButtons edition_id={edition.id} build={next.build.number}/>
+      <AnswerButtons offer={offer} build={next.build.number}/>
     }
   </div>
 }

@@ -1,5 +1,4 @@
 // A person's own search: the buttons that answer its next build, and their steps.
-import calls
 import icons { Icon }
 import widgets/dialog
 import ../../src/games { ListedEdition }
@@ -7,17 +6,18 @@ import ../../src/searches { Search }
 import ../../src/sending { Offer }
 import ../../src/step { Answer }
 import ../../src/steps { BuildNumber, ListedStep }
+import ./offers
 import ./send_form { SendButton }
 
-pub view AnswerButtons(edition_id: Str, build: BuildNumber) {
-  // A verdict can move the next build while they're away trying this one.
-  live decision = calls.deciding_on(build)
-
+pub view AnswerButtons(offer: offers.Offer, build: BuildNumber) {
   <div class="row answers" role="group" aria-label="Your result on build {build}">
     for answer in Answer.all key answer {
       <button
         class={answer.name}
-        on.click={_ = await Server.steps.add(edition_id, @decision.seen, answer)}
+        on.click={
+          offers.check(offer, event)
+          offers.follow(await Server.steps.add(offer.edition_id, build, answer))
+        }
       >
         <AnswerIcon answer={answer}/>{button_text(answer)}
       </button>
@@ -56,7 +56,7 @@ pub view OwnSearch(edition: ListedEdition, search: Search) {
       accept: "Remove my steps",
       is_destructive: true,
     ) {
-      _ = await Server.steps.start_again(edition.id)
+      offers.follow(await Server.steps.start_again(edition.id))
     }
   }
 
@@ -100,7 +100,7 @@ view StepRow(edition_id: Str, step: ListedStep) {
     <button
       class="small ghost"
       aria-label="Undo your step on build {step.build}"
-      on.click={_ = await Server.steps.undo(edition_id, step.build)}
+      on.click={offers.follow(await Server.steps.undo(edition_id, step.build))}
     >
       "Undo"
     </button>

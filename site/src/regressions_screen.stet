@@ -30,6 +30,6 @@ view CaseCard(case: Case) {
       <a href="/editions/{case.edition.id}">{@details.title}</a>
       " " <small class="muted">{edition_name(@details.region, @details.revision)}</small>
     </h2>
-    <HuntDetails edition={case.edition} hunt={case.hunt}/>
+    <HuntDetails edition={case.edition} public_hunt={case.hunt}/>
   </li>
 }

@@ -6,11 +6,19 @@ import ../../src/account
 import ../../src/games { ListedEdition }
 import ../../src/reports
 import ./layout { Field }
+import ./offers { Offer }
 import ./parts { FormButtons, FormDialog }
 import ./sign_in { SignInDialog }
 
-// Opens the form with `build` filled in. A visitor is asked to sign in first.
-pub view ReportButton(edition: ListedEdition, build: Int?, children: view(), ...button) {
+// Opens the form with `build` filled in. A visitor is asked to sign in first. Pass `offer` if
+// that's the build that they were asked to try.
+pub view ReportButton(
+  edition: ListedEdition,
+  build: Int?,
+  offer: Offer? = none,
+  children: view(),
+  ...button,
+) {
   live viewer = Server.account.viewer()
   var is_open = false
 
@@ -19,6 +27,7 @@ pub view ReportButton(edition: ListedEdition, build: Int?, children: view(), ...
 
   <button
     on.click={
+      if offer is some(shown) { offers.check(shown, event) }
       @offered_build = build
       @is_open = true
     }
@@ -48,7 +57,7 @@ view ReportDialog(edition: ListedEdition, build: Int?, on.close) {
     </p>
     <form
       on.submit={
-        _ = await Server.reports.add(@decision.seen, form)
+        offers.follow(await Server.reports.add(@decision.seen, form))
         toasts.show("Thank you. Your report will count once a tester confirms it.", kind: :success)
         on.close()
       }

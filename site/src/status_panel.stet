@@ -7,7 +7,6 @@ import ./hunt { HuntDetails, Suspects }
 import ./own_search { OwnSearch }
 import ./parts { StatusIcon }
 
-// A person's own search takes the place of the public one.
 pub view StatusPanel(edition: ListedEdition, progress: Progress, search: Search?, newest: Int?) {
   live status = progress.edition.status
 
@@ -17,10 +16,9 @@ pub view StatusPanel(edition: ListedEdition, progress: Progress, search: Search?
       <div><h2>{@status.label}</h2><p>{explanation(progress, newest)}</p></div>
     </div>
     if progress.hunt is some(public_hunt) {
-      hunt = search?.hunt else public_hunt
-      <HuntDetails edition={edition} hunt={hunt} confirmed={search?.confirmed}/>
+      <HuntDetails edition={edition} public_hunt={public_hunt} search={search}/>
       if search is some(own) { <OwnSearch edition={edition} search={own}/> }
-      <Suspects hunt={hunt}/>
+      <Suspects hunt={search?.hunt else public_hunt}/>
     }
     if not progress.history.is_empty() { <History results={progress.history}/> }
   </div>
