@@ -3,6 +3,7 @@
 import calls
 import test_tabs { BrowserTab, css, open_tab }
 import server/scenarios { becomes_true, wait }
+import ./account { sign_in_by_form }
 import ./builds { BuildDetails }
 import ./main { play }
 import ./report { Outcome }
@@ -177,6 +178,103 @@ test "her own steps, and a verdict that leaves her build alone, stop nothing" {
   })
 }
 
+test "a build that has come back is stopped too, since she may have tried the one in between" {
+  play(() => {
+    scene = moss_knight()
+    tab = scene.ann.open_tab("/editions/{scene.usa}")
+    confirm(scene, 132, :good)
+    wait(1h)
+    reopen(scene, 132)
+    answer(tab, 130, "It ran")
+    expect steps_of(scene.ann, scene.usa).is_empty() and is_stopped(tab, 136, 130)
+  })
+}
+
+// ## From one screen to another
+
+test "a build that one screen offered is warned of on the next, and only once" {
+  play(() => {
+    scene = moss_knight()
+    screens: List<Text> = ["/editions/{scene.usa}", "/regressions"]
+    tab = scene.ann.open_tab(each("/", screens[0], screens[1]))
+    confirm(scene, 132, :good)
+    first = each(0, 1)
+    tab.visit(screens[first])
+    answer(tab, 136, report_button)
+    expect is_stopped(tab, 130, 136) and warning(tab).split_text("130").list().size == 2
+    tab.visit(screens[1 - first])
+    answer(tab, 136, report_button)
+    expect tab.value("Build that you tried") == "136"
+  })
+}
+
+test "going Back to a screen that had the old build doesn't repeat the warning" {
+  play(() => {
+    scene = moss_knight()
+    (address, link) =
+      each(("/editions/{scene.usa}", "Regressions"), ("/regressions", "Moss Knight"))
+    tab = scene.ann.open_tab(address)
+    tab.click(link)
+    confirm(scene, 132, :good)
+    answer(tab, 136, report_button)
+    expect is_stopped(tab, 130, 136)
+    tab.back()
+    wait(5s)
+    answer(tab, 136, report_button)
+    expect tab.value("Build that you tried") == "136"
+  })
+}
+
+test "under Regressions she's told that her own build has moved, but not the other way round" {
+  play(() => {
+    scene = moss_knight()
+    tab = scene.ann.open_tab("/regressions")
+    tab.click("Moss Knight")
+    answer(tab, 130, "It didn't")
+    confirm(scene, 135, :bad)
+    wait(15s)
+    answer(tab, 125, "It ran")
+    expect steps_of(scene.ann, scene.usa) == [(125, :good), (130, :bad)]
+
+    confirm(scene, 127, :bad)
+    tab.click("Regressions")
+    answer(tab, 124, report_button)
+    expect is_stopped(tab, 130, 124) and is_stopped(tab, 128, 126)
+    answer(tab, 124, report_button)
+    expect tab.value("Build that you tried") == "124"
+  })
+}
+
+test "the warning outlasts signing in and out, and nobody is told of another's build" {
+  play(() => {
+    scene = moss_knight()
+    (address, tab) = ("/editions/{scene.usa}", open_tab("/editions/{scene.usa}"))
+    tab.click(report_button)
+    confirm(scene, 132, :good)
+    sign_in_by_form(tab, "ann", "a-password")
+    answer(tab, 136, "It ran")
+    expect is_stopped(tab, 130, 136)
+    answer(tab, 136, "It ran")
+    expect tab.is_visible("Try build 138 next")
+
+    switch_account(tab, "ann", "bo", address)
+    answer(tab, 136, "Can't test it")
+    expect steps_of(scene.bo, scene.usa) == [(136, :untestable)]
+    confirm(scene, 138, :bad)
+    switch_account(tab, "bo", "ann", address)
+    answer(tab, 137, "It ran")
+    expect is_stopped(tab, 138, 137)
+  })
+}
+
+fn switch_account(tab: BrowserTab, from: Str, to: Str, address: Str) {
+  tab.click("Menu for {from}")
+  tab.click("Sign out")
+  tab.visit(address)
+  tab.click("Sign in or join")
+  sign_in_by_form(tab, to, "a-password")
+}
+
 // ## Any history
 
 type Place = Int where 115 <= it <= 145
@@ -259,27 +357,30 @@ test "whatever has happened, a click counts just when it's for the build that sh
   play(() => {
     scene = moss_knight()
     (Scene { usa, ann, .. }, tab) = (scene, scene.ann.open_tab("/editions/{scene.usa}"))
-    var known: Int? = 130
+
+    // The builds that she may be trying.
+    var known: List<Int> = [130]
     for Round { events, said } in rounds {
       for event in events {
-        was_in_step = known == offered(ann, usa)
+        before = offered(ann, usa)
         let_happen(scene, tab, event)
-        if known is none or (was_in_step and event is :own(_)) { known = offered(ann, usa) }
+        if event is :own(_) { known.retain(build => build != before) }
+        if offered(ann, usa) is some(build) { known.push(build) }
       }
 
-      (some(tried), some(shown)) = (known, offered(ann, usa)) else continue
+      shown = offered(ann, usa) else continue
       steps = steps_of(ann, usa)
       answer(tab, shown, label_of(said))
-      if tried != shown {
+      if known.first_where(build => build != shown) is some(tried) {
         expect steps_of(ann, usa) == steps and is_stopped(tab, tried, shown)
       } else if said is some(given) {
-        expect steps_of(ann, usa).has((tried, given)) and warning(tab) == ""
+        expect steps_of(ann, usa).has((shown, given)) and warning(tab) == ""
       } else {
-        expect tab.value("Build that you tried") == "{tried}"
+        expect tab.value("Build that you tried") == "{shown}"
         tab.click("Cancel")
       }
 
-      known = offered(ann, usa)
+      known = if offered(ann, usa) is some(build) { [build] } else { [] }
       wait(1s)
     }
   })

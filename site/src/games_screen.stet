@@ -8,6 +8,7 @@ import ../../src/bisect { Assessment }
 import ../../src/compatibility { EditionRow, StatusCount }
 import ./edition_forms { NewEditionDialog }
 import ./layout { Shell }
+import ./offers { NoteOffer, Offer }
 import ./parts { StatusBadge }
 import ./paste_form { PasteButton }
 
@@ -121,6 +122,7 @@ view EditionCell(row: EditionRow, field: Str) {
       {evidence(row.assessment)}
       if row.suggested_build is some(next) {
         ". " <strong>"Try {next} next"</strong>
+        <NoteOffer offer={Offer { edition_id: row.id, public: next }}/>
       }
     </span>
   }

@@ -15,8 +15,8 @@ pub view HuntDetails(edition: ListedEdition, public_hunt: Hunt, search: Search? 
   confirmed = search?.confirmed
   offer = Offer {
     edition_id: edition.id,
-    build: suggested_build(hunt),
-    person_id: search?.person_id,
+    public: suggested_build(public_hunt),
+    own: search.map(offers.own_offer),
   }
 
   <NoteOffer offer={offer}/>
@@ -34,7 +34,7 @@ pub view HuntDetails(edition: ListedEdition, public_hunt: Hunt, search: Search? 
       // This stays drawn when the search ends, so that a form which is open stays too.
       <ReportButton
         edition={edition}
-        build={offer.build}
+        build={offer.build()}
         offer={offer}
         hidden={hunt.suggestion is none}
       >

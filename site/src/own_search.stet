@@ -15,7 +15,7 @@ pub view AnswerButtons(offer: offers.Offer, build: BuildNumber) {
       <button
         class={answer.name}
         on.click={
-          offers.check(offer, event)
+          await offers.check(offer, event)
           offers.follow(await Server.steps.add(offer.edition_id, build, answer))
         }
       >

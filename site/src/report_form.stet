@@ -27,8 +27,8 @@ pub view ReportButton(
 
   <button
     on.click={
-      if offer is some(shown) { offers.check(shown, event) }
       @offered_build = build
+      if offer is some(shown) { await offers.check(shown, event) }
       @is_open = true
     }
     ...
