@@ -1,5 +1,5 @@
 import test_tabs { css, open_tab }
-import server/scenarios { TestClient, anonymous, checkpoint }
+import server/scenarios { TestClient, anonymous, checkpoint, kill, start }
 import ./account { mailed_code, signed_in }
 import ./main { play }
 import ./people
@@ -88,5 +88,57 @@ test "a tester who has been disabled can't give a verdict" with scenarios {
     made = reported(author, star_courier(), 1, :good)
     author.send(Server.people.set_disabled(tess_id, true))
     expect tess.send(confirming(made)) fails e and e.kind is :signed_out
+  })
+}
+
+// ## When an author goes
+
+// Returns the code in the invitation's link.
+fn invitation(author: TestClient, name: Str, role: Role) -> Text {
+  since = checkpoint()
+  author.send(Server.people.invite(name, "{name}@example.com", role))
+  mailed_code(name, since)
+}
+
+fn is_accepted(code: Str) -> Bool {
+  anonymous().send(Server.reset.set_password(code, "a-password")) catch _ { return false }
+  true
+}
+
+fn still_invited(author: TestClient) -> List<Text> {
+  author.send(Server.people.list()).filter(it => it.is_invited).map(it => copy it.name)
+}
+
+test "disabling or demoting an author withdraws the invitations to be a tester or an author"
+    with scenarios, test_tabs {
+  play(() => {
+    (author, (bea, bea_id), _) =
+      (signed_in("author"), invited("bea", :author), invited("tom", :tester))
+    codes = [
+      invitation(bea, "bea2", :author),
+      invitation(bea, "tess", :tester),
+      invitation(author, "uma", :tester),
+    ]
+    (pats_code, tab) = (invitation(bea, "pat", :player), author.open_tab("/people"))
+    tab.click("Change tom@example.com")
+    tab.click("Disable")
+    expect still_invited(author) == ["bea2", "tess", "uma", "pat"]
+    expect tab.count(css(".withdrawn")) == 0
+
+    tab.click("Change bea@example.com")
+    tab.click(each("Disable", "Make tester", "Make player"))
+    expect not codes.any(is_accepted)
+    expect tab.texts(css(".withdrawn li")) == [
+      "bea2 (bea2@example.com), as author",
+      "tess (tess@example.com), as tester",
+      "uma (uma@example.com), as tester",
+    ]
+
+    kill()
+    start([])
+    author.send(Server.people.set_disabled(bea_id, false))
+    new_code = invitation(author, "uma", :tester)
+    expect not codes.any(is_accepted) and is_accepted(pats_code) and is_accepted(new_code)
+    expect signed_in("uma").send(Server.account.viewer()).role is :tester
   })
 }
