@@ -142,3 +142,72 @@ test "disabling or demoting an author withdraws the invitations to be a tester o
     expect signed_in("uma").send(Server.account.viewer()).role is :tester
   })
 }
+
+type Who = bea | cy | di | ed
+type Change = invite(Role) | accept | give(Role) | disable | enable
+type Changes = List<(Who, Change)> where it.size <= 16
+
+data Account { name: Text, role: Role, is_invited: Bool = true, is_disabled: Bool = false }
+
+// What a change does to one account, from the ticket's words.
+fn changed(account: Account, change: Change) -> Account {
+  match change {
+    :invite(role) | :give(role) => Account { ..account, role }
+    :accept => Account { ..account, is_invited: false }
+    :disable | :enable => Account { ..account, is_disabled: change is :disable }
+  }
+}
+
+fn is_author_going(was: Account, now: Account) -> Bool {
+  was.role is :author
+    and not was.is_invited
+    and (now.role is not :author or (now.is_disabled and not was.is_disabled))
+}
+
+test "whatever is done to accounts, no staff invitation outlasts an author, and nothing else goes" (
+  changes: Changes,
+) with scenarios {
+  set_time_limit(2m)
+  play(() => {
+    (author, _) = (signed_in("author"), invited("bea", :author))
+    var model: List<Account> = [Account { name: "bea", role: :author, is_invited: false }]
+    var codes = Map<Text, Text>(), dead_codes = List<Text>()
+    for (who, change) in changes + [(:bea, :disable)] {
+      name = who.name
+      if not model.any(it => it.name == name) {
+        codes[name] = invitation(author, name, :tester)
+        model.push(Account { name, role: :tester })
+      }
+
+      at = model.find_where(it => it.name == name) else panic("just added")
+      (was, id) = (copy model[at], id_of(author, name))
+      match change {
+        :invite(role) => {
+          if was.is_disabled or not was.is_invited { continue }
+          codes[name] = invitation(author, name, role)
+        }
+        :accept => if not is_accepted(codes.get(name) else continue) { continue }
+        :give(role) => author.send(Server.people.set_role(id, role))
+        :disable | :enable => author.send(Server.people.set_disabled(id, change is :disable))
+      }
+
+      model[at] = changed(was, change)
+      if is_author_going(was, model[at]) {
+        gone = model.filter(it => it.is_invited and it.role is not :player)
+        dead_codes += gone.filter_map(it => codes.swap_remove(it.name))
+        model.retain(it => not gone.has(it))
+      }
+
+      listed = author.send(Server.people.list())[1..].map(it => Account {
+        name: it.name,
+        role: it.role,
+        is_invited: it.is_invited,
+        is_disabled: it.is_disabled,
+      })
+
+      expect listed == model
+    }
+
+    expect not dead_codes.any(is_accepted)
+  })
+}
