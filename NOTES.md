@@ -39,6 +39,7 @@ Who may do what. Each kind of person may also do all that's listed above them.
 - Only the author changes the lists of games, editions and builds.
 - Nobody gets a name that reads like another account's by joining, being invited or renaming. Disabled and invited accounts count, and names are compared as titles are.
 - Only an author gets a name that reads like "The author".
+- Once an author is disabled or demoted, no invitation from before then makes anyone a tester or an author.
 - Only the author sees anyone's email address.
 
 ## Other rules
@@ -62,6 +63,8 @@ Who may do what. Each kind of person may also do all that's listed above them.
 - A pasted list skips what is already listed, and adds nothing if any line has a mistake.
 - A form for a report or a verdict closes if other people's changes take what it was opened from off the screen. The page then quotes what was typed.
 - People can change or respell their own names. Two that read alike and are already saved stay, and both people can sign in and rename.
+- Disabling or demoting an author withdraws every unused invitation to be a tester or an author, whoever sent it, even a disabled or expired one. Whoever made the change is shown each one's name, address and role under People, until they dismiss that or reload. Invitations to be a player stay.
+- Changing someone who's only invited withdraws nothing, and nor does disabling an author who's already disabled.
 - An author who's added at startup is called "The author", even if that name is taken.
 - Whoever has the name "The author" keeps it until they change it, even if they aren't an author. They can't respell it then, and no author can take it meanwhile.
 - A name isn't held while its code to join is in the mail. If it's taken meanwhile, the same code works with another.

@@ -11,7 +11,7 @@ limits src/main.stet
   nobody may use saved_state.Tx.skip_proof
   // An account has its email address. Only signing in and the author's screens may look one up.
   only src/account, src/people, src/reset, src/routes may use members.Members.get, members.Members.by_name, members.Members.any_by_name
-  only src/people may use members.Members.list, members.set_role
+  only src/people may use members.Members.list, members.set_role, members.disable
   // Whoever could set someone's password or address could report or confirm in their name.
   nobody may use members.set_password, members.set_name, members.allowed_by_app
 

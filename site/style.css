@@ -48,6 +48,10 @@ h1, hgroup, dialog, .editions a, .game, .edition-name, .broken { overflow-wrap: 
 .sign-in-again::backdrop { background: var(--background) }
 fieldset[name=code] { display: contents }
 
+/* People */
+.withdrawn { overflow-wrap: anywhere; background: var(--warning-soft) }
+.withdrawn h2 { margin: 0 0 0.5rem; font-size: 1rem }
+
 /* The compatibility list */
 .totals { display: grid; grid-template-columns: repeat(4, 1fr); gap: 0.75rem }
 .share-bar { grid-column: 1 / -1; display: flex; gap: 3px; height: 0.7rem }

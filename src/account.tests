@@ -151,7 +151,7 @@ test "nobody joins or is invited under someone's name, even once they're disable
     with scenarios, test_tabs {
   play(() => {
     (author, (_, bo_id)) = (signed_in("author"), invited("bo"))
-    author.send(Server.people.set_disabled(bo_id, each(false, true)))
+    _ = author.send(Server.people.set_disabled(bo_id, each(false, true)))
     (office, tab, since) = (author.open_tab("/people"), open_tab("/account"), checkpoint())
     office.click("Invite someone")
     office.type("Their name", "Bo")

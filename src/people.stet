@@ -7,6 +7,7 @@ import fields
 import server/backend { After, Staff, Tx }
 import server/members
 import server/password_reset
+import ./access
 import ./account
 import ./account { UserName }
 import ./account_mail
@@ -73,7 +74,7 @@ export mutation invite(_: Staff, name: UserName, email: Text, role: Role) -> Aft
   After(Invitation { name, email, role })
 }
 
-data Invitation { name: UserName, email: Text, role: Role }
+pub data Invitation { name: UserName, email: Text, role: Role }
 
 Invitation is backend.Change {
   fn save(self, staff: Staff, edit db: State, edit tx: Tx) {
@@ -83,27 +84,62 @@ Invitation is backend.Change {
   }
 }
 
-// Removes someone who hasn't accepted, which ends their link and frees their address.
 export mutation withdraw(staff: Staff, edit db: State, edit tx: Tx, id: Text) {
+  remove_invitee(staff, edit db, edit tx, id)
+}
+
+// Removes someone who hasn't accepted, which ends their link and frees their name and address.
+fn remove_invitee(staff: Staff, edit db: State, edit tx: Tx, id: Str) {
   members.withdraw_invitation(edit tx, id, members.as_staff(staff), database)
   db.names.remove(id)
 }
 
-export mutation set_role(staff: Staff, edit _db: State, edit tx: Tx, id: Text, role: Role) {
+export mutation set_role(
+  staff: Staff,
+  edit db: State,
+  edit tx: Tx,
+  id: Text,
+  role: Role,
+) -> List<Invitation> {
+  is_demoted = author_with(tx, id) is not none and role is not :author
   members.set_role(edit tx, id, role.rank(), members.as_staff(staff), database)
+  if is_demoted { withdraw_staff_invitations(staff, edit db, edit tx) } else { [] }
 }
 
 // For someone who has left. They're signed out and can't sign in, and their rows stay.
 export mutation set_disabled(
   staff: Staff,
-  edit _db: State,
+  edit db: State,
   edit tx: Tx,
   id: Text,
   is_disabled: Bool,
-) {
-  if is_disabled {
-    members.disable(edit tx, id, members.as_staff(staff), database)
-  } else {
+) -> List<Invitation> {
+  if not is_disabled {
     members.enable(edit tx, id, members.as_staff(staff), database)
+    return []
   }
+
+  is_author_going = author_with(tx, id)?.disabled == false
+  members.disable(edit tx, id, members.as_staff(staff), database)
+  if is_author_going { withdraw_staff_invitations(staff, edit db, edit tx) } else { [] }
+}
+
+// Someone who's only invited doesn't count, since they can't have invited anyone.
+fn author_with(tx: Tx, id: Str) -> members.Member? {
+  member = try tx.members.get(id)
+  if access.may_curate(member.role) and not member.invited { member } else { none }
+}
+
+// An author who goes could come back by one of these. It doesn't matter who sent it, since they may
+// have changed its role. Returns them, so that the honest ones can be sent again.
+fn withdraw_staff_invitations(staff: Staff, edit db: State, edit tx: Tx) -> List<Invitation> {
+  var withdrawn = List<Invitation>()
+  for member in tx.members.list().items {
+    if not (member.invited and access.may_review(member.role)) { continue }
+    name = db.names.get(member.id) else panic("every account has a name")
+    withdrawn.push(Invitation { name, email: member.name, role: roles.with_rank(member.role) })
+    remove_invitee(staff, edit db, edit tx, member.id)
+  }
+
+  withdrawn
 }

@@ -1,3 +1,4 @@
+import tasks
 import test_tabs { css, open_tab }
 import server/scenarios { TestClient, anonymous, checkpoint, kill, start }
 import ./account { mailed_code, signed_in }
@@ -58,7 +59,7 @@ test "a tester can't list, invite, promote or disable anyone" with scenarios {
 test "an author can disable another, even the first, but not themselves" with scenarios {
   play(() => {
     ((ann, ann_id), first) = (invited("ann", :author), signed_in("author"))
-    ann.send(Server.people.set_disabled(id_of(ann, "author"), true))
+    _ = ann.send(Server.people.set_disabled(id_of(ann, "author"), true))
     expect first.send(Server.people.list()) fails e and e.kind is :signed_out
     expect ann.send(Server.people.set_disabled(ann_id, true)) fails e and e.kind is :forbidden
   })
@@ -86,7 +87,7 @@ test "a tester who has been disabled can't give a verdict" with scenarios {
   play(() => {
     (author, (tess, tess_id)) = (signed_in("author"), invited("tess", :tester))
     made = reported(author, star_courier(), 1, :good)
-    author.send(Server.people.set_disabled(tess_id, true))
+    _ = author.send(Server.people.set_disabled(tess_id, true))
     expect tess.send(confirming(made)) fails e and e.kind is :signed_out
   })
 }
@@ -136,10 +137,45 @@ test "disabling or demoting an author withdraws the invitations to be a tester o
 
     kill()
     start([])
-    author.send(Server.people.set_disabled(bea_id, false))
+    _ = author.send(Server.people.set_disabled(bea_id, false))
     new_code = invitation(author, "uma", :tester)
     expect not codes.any(is_accepted) and is_accepted(pats_code) and is_accepted(new_code)
     expect signed_in("uma").send(Server.account.viewer()).role is :tester
+  })
+}
+
+test "changing someone who's only invited, or an author who keeps the role, withdraws nothing"
+    with scenarios {
+  play(() => {
+    (author, (_, bea_id)) = (signed_in("author"), invited("bea", :author))
+    (_, code) = (invitation(author, "cy", :author), invitation(author, "di", :author))
+    change = each(
+      Server.people.set_disabled(id_of(author, "cy"), true),
+      Server.people.set_role(id_of(author, "cy"), :player),
+      Server.people.set_role(bea_id, :author),
+    )
+    expect author.send(change).is_empty() and is_accepted(code)
+  })
+}
+
+test "an invitation that an author sends or has accepted just as she goes doesn't linger"
+    with scenarios {
+  play(() => {
+    (author, (bea, bea_id)) = (signed_in("author"), invited("bea", :author))
+    code = invitation(bea, "bea2", :author)
+    requests = [
+      author.new_call(
+        each(Server.people.set_disabled(bea_id, true), Server.people.set_role(bea_id, :tester))
+      ),
+      bea.new_call(Server.people.invite("bea3", "bea3@example.com", :author)),
+      anonymous().new_call(Server.reset.set_password(code, "a-password")),
+    ]
+    simulate(only: [], () => {
+      replies = tasks.map_index(3, i => requests[i].send())
+      expect still_invited(author).is_empty()
+      has_joined = author.send(Server.people.list()).any(it => it.name == "bea2")
+      expect has_joined != replies[0].contains("bea2")
+    })
   })
 }
 
@@ -181,22 +217,23 @@ test "whatever is done to accounts, no staff invitation outlasts an author, and 
 
       at = model.find_where(it => it.name == name) else panic("just added")
       (was, id) = (copy model[at], id_of(author, name))
+      var told = List<Invitation>()
       match change {
         :invite(role) => {
           if was.is_disabled or not was.is_invited { continue }
           codes[name] = invitation(author, name, role)
         }
         :accept => if not is_accepted(codes.get(name) else continue) { continue }
-        :give(role) => author.send(Server.people.set_role(id, role))
-        :disable | :enable => author.send(Server.people.set_disabled(id, change is :disable))
+        :give(role) => told = author.send(Server.people.set_role(id, role))
+        :disable | :enable => told = author.send(Server.people.set_disabled(id, change is :disable))
       }
 
       model[at] = changed(was, change)
-      if is_author_going(was, model[at]) {
-        gone = model.filter(it => it.is_invited and it.role is not :player)
-        dead_codes += gone.filter_map(it => codes.swap_remove(it.name))
-        model.retain(it => not gone.has(it))
-      }
+      is_going = is_author_going(was, model[at])
+      gone = model.filter(it => is_going and it.is_invited and it.role is not :player)
+      expect told.map(it => (it.name[..], it.role)) == gone.map(it => (it.name[..], it.role))
+      dead_codes += gone.filter_map(it => codes.swap_remove(it.name))
+      model.retain(it => not gone.has(it))
 
       listed = author.send(Server.people.list())[1..].map(it => Account {
         name: it.name,

@@ -131,7 +131,7 @@ test "a demoted tester's verdicts stand, and they can give no more" {
   play(() => {
     (usa, ann, (tess, tess_id)) = (star_courier(), joined("ann"), invited("tess", :tester))
     expect tess.send(confirming(reported(ann, usa, 1, :good))) == 1
-    signed_in("author").send(Server.people.set_role(tess_id, :player))
+    _ = signed_in("author").send(Server.people.set_role(tess_id, :player))
     expect tess.send(confirming(reported(ann, usa, 2, :good))) fails e
       and e.message == "Only a tester can give a verdict."
     expect reports_on(usa).map(it => it.standing) == [:waiting, :confirmed]
@@ -245,7 +245,7 @@ test "if the chosen report is refused, none of those that match it is confirmed"
     chosen = reported(if obstacle is :own { tom } else { di }, usa, 2, :good)
     match obstacle {
       :own => {}
-      :demoted => author.send(Server.people.set_role(tom_id, :player))
+      :demoted => _ = author.send(Server.people.set_role(tom_id, :player))
       :withdrawn => attempt(di, chosen, :withdraw)
       :confirmed => attempt(author, chosen, :confirm)
       :rejected | :reopened => attempt(author, chosen, :reject)

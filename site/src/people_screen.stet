@@ -3,10 +3,13 @@ import icons { Icon }
 import extra/data_table
 import widgets/dialog
 import widgets/menus
-import ../../src/people { Person }
+import ../../src/people { Invitation, Person }
 import ../../src/roles { Role }
 import ./layout { Field, Shell }
 import ./parts { FormButtons, FormDialog }
+
+// The invitations that went with an author. They stay on show while they're being sent again.
+var withdrawn = List<Invitation>()
 
 view PeopleScreen() at "/people" in Shell {
   live everyone = await Server.people.list()
@@ -30,6 +33,7 @@ view PeopleScreen() at "/people" in Shell {
       <Icon name={icons.plus}/>"Invite someone"
     </button>
   </header>
+  if not @withdrawn.is_empty() { <WithdrawnInvitations/> }
   <data_table.DataTable table={@table} label="People">
     view cell(person, field) {
       match field {
@@ -40,6 +44,22 @@ view PeopleScreen() at "/people" in Shell {
     }
   </data_table.DataTable>
   if @is_inviting { <InviteDialog on.close={@is_inviting = false}/> }
+}
+
+view WithdrawnInvitations() {
+  // The focus brings this into view, since the row that they changed may be far below.
+  <div class="card withdrawn" role="alert" tabindex="-1" key={@withdrawn.size} autofocus>
+    <h2>"These invitations were withdrawn"</h2>
+    <p>
+      "When an author is disabled or demoted, every unused invitation to be a tester or an author goes. Send again any that you still want."
+    </p>
+    <ul>
+      for i, invitation in @withdrawn key i {
+        <li>"{invitation.name} ({invitation.email}), as {invitation.role.name}"</li>
+      }
+    </ul>
+    <button on.click={@withdrawn = []}>"Dismiss"</button>
+  </div>
 }
 
 view RoleBadges(person: Person) {
@@ -54,8 +74,14 @@ view PersonMenu(person: Person) {
   fn give(role: Role) {
     if role != :author
         or await dialog.confirm("Make {person.name} an author?", detail: author_warning) {
-      await Server.people.set_role(person.id, role)
+      gone = await Server.people.set_role(person.id, role)
+      @withdrawn += gone
     }
+  }
+
+  fn set_disabled(is_disabled: Bool) {
+    gone = await Server.people.set_disabled(person.id, is_disabled)
+    @withdrawn += gone
   }
 
   <menus.Menu class="ghost icon small" aria-label="Change {person.email}">
@@ -63,7 +89,7 @@ view PersonMenu(person: Person) {
     for role in Role.all if role != person.role {
       <menus.MenuItem on.click={await give(role)}>"Make {role.name}"</menus.MenuItem>
     }
-    <menus.MenuItem on.click={await Server.people.set_disabled(person.id, not person.is_disabled)}>
+    <menus.MenuItem on.click={await set_disabled(not person.is_disabled)}>
       if person.is_disabled { "Enable" } else { "Disable" }
     </menus.MenuItem>
     if person.is_invited {
