@@ -171,6 +171,66 @@ test "nobody joins or is invited under someone's name, even once they're disable
   })
 }
 
+const odd = "A name can only have letters, digits, punctuation, keyboard symbols and ordinary spaces. This one has another character, which may be invisible."
+
+const odd_names: List<Text> = [
+  "tom\u{FFFC}",
+  "tom\u{FFF9}",
+  "tom\u{2800}",
+  "to\u{200A}m",
+  "The author\u{FFFC}",
+  "ann\u{202E}",
+  "ann\u{FE0F}",
+  "\u{3164}",
+]
+
+test "a player can't take a name with a character that can't be seen, but can use any alphabet"
+    with scenarios, test_tabs {
+  play(() => {
+    (ann, _) = (joined("ann"), invited("tom", :tester))
+    tab = ann.open_tab("/account")
+    for name in odd_names {
+      tab.type("Name", name)
+      tab.click("Change name")
+      expect name_shown(ann) == "ann" and errors_beside(tab, "Name") == [odd]
+    }
+
+    for name in ["Zoë O’Neil-Díaz", "Zoe\u{308}", "山田 太郎", "अनु", "xX_ann+99_Xx"] {
+      expect renamed(ann, name) == name
+    }
+  })
+}
+
+test "nobody joins or is invited under a name with a character that can't be seen"
+    with scenarios, test_tabs {
+  play(() => {
+    (author, since) = (signed_in("author"), checkpoint())
+    (office, tab) = (author.open_tab("/people"), open_tab("/account"))
+    office.click("Invite someone")
+    office.type("Their email", "cy@example.com")
+    tab.click("Create an account")
+    tab.type("Email", "cy@example.com")
+    tab.type("Password", "a-password")
+    for name in odd_names {
+      office.type("Their name", name)
+      office.click("Invite")
+      tab.type("Name", name)
+      tab.click("Join")
+      expect errors_beside(office, "Their name") == [odd] and errors_beside(tab, "Name") == [odd]
+      expect anonymous().send(joining(name, "cy", "")) fails _
+    }
+
+    wait(30s)
+    expect since.outgoing_calls("MAIL").is_empty()
+
+    // Nor can the name be swapped once the code has come.
+    anonymous().send(joining("cy", "cy", none))
+    swapped = joining(odd_names[0], "cy", mailed_code("cy", since))
+    expect anonymous().send(swapped) fails e and e.message == odd
+    expect author.send(Server.people.list()).size == 1
+  })
+}
+
 test "someone whose name is taken while their code is in the mail joins under another"
     with scenarios, test_tabs {
   play(() => {
