@@ -74,6 +74,13 @@ pub State is saved_state.Stored {
     )
     proved require kept_distinct
 
+    // Nor is this, since an earlier release may have saved other names.
+    kept_plain = tx.keeps_rule(
+      "nobody gets a name with an odd or invisible character",
+      state_rules.new_names_are_plain(before, after),
+    )
+    proved require kept_plain
+
     kept_reserved = tx.keeps_rule(
       "only an author gives out the author's name",
       is_author or state_rules.author_name_is_not_given(before, after),

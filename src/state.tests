@@ -99,6 +99,18 @@ test "nobody gets a name that reads like another account's" {
   expect ruling_on(before, "bo", role, db => db.names.put("bo", each("ANN", "Bo"))) == allowed
 }
 
+test "nobody gets a name with an odd or invisible character" {
+  (rule, role) = ("nobody gets a name with an odd or invisible character", each(Role.all))
+  id = each("ann", "bo")
+  expect ruling(id, role, db => db.names.put(id, "tom\u{FFFC}")) == rule
+
+  // An earlier release saved this one.
+  var before = sample_state()
+  before.names.insert("cy", "tom\u{FFFC}")
+  expect ruling_on(before, id, role, db => db.names.put(id, "tom")) == allowed
+  expect ruling_on(before, "cy", role, db => db.names.put("cy", "Cy")) == allowed
+}
+
 test "only an author gives out the author's name" {
   (id, role) = (each("ann", "bo"), each(Role.all))
   expect ruling(id, role, db => db.names.put(id, "the  Author"))

@@ -2,6 +2,7 @@
 // and reads only the rows that changed. A weaker rule would be proved for every change too, so most
 // rules about a change claim what they're there to prevent, of all the rows and not just those.
 import ./catalog { BuildNumber, Edition, reading_of }
+import ./names
 import ./report { max_waiting }
 import ./state { State, author_name }
 import ./step { max_steps }
@@ -28,6 +29,13 @@ pub fn new_names_are_free(before: State, after: State, user_id: Str, is_author: 
 
     is_excused or not after.is_name_taken(name, id)
   })
+}
+
+pub fn new_names_are_plain(before: State, after: State) -> Bool {
+  after.names.all_changes(
+    before.names,
+    (_, _, new_name) => names.is_plain(new_name else return true),
+  )
 }
 
 pub fn author_name_is_not_given(before: State, after: State) -> Bool {
