@@ -1,7 +1,7 @@
 # Notes
 
 ## Open questions
-- Should a tester's own matching report be confirmed with the rest? The ticket makes no exception for it, but nobody confirms their own report. So it isn't listed in their form, and waits for another tester.
+- Should invitations be withdrawn for an author who was disabled or demoted before that did so? They aren't, since nothing says which came first. People lists them, and each can be withdrawn there.
 
 ## Rules that always hold
 Who may do what. Each kind of person may also do all that's listed above them.
@@ -38,6 +38,7 @@ Who may do what. Each kind of person may also do all that's listed above them.
 - A build is only given a download address that gets a Download button, so never one with a user name or a password.
 - Only the author changes the lists of games, editions and builds.
 - Nobody gets a name that reads like another account's by joining, being invited or renaming. Disabled and invited accounts count, and names are compared as titles are.
+- Nobody gets a name with a character that can't be seen, other than an ordinary space.
 - Only an author gets a name that reads like "The author".
 - Once an author is disabled or demoted, no invitation from before then makes anyone a tester or an author.
 - Only the author sees anyone's email address.
@@ -62,6 +63,7 @@ Who may do what. Each kind of person may also do all that's listed above them.
 - A build is only said to have broken an edition while that's regressed, and it's the only suspect.
 - A pasted list skips what is already listed, and adds nothing if any line has a mistake.
 - A form for a report or a verdict closes if other people's changes take what it was opened from off the screen. The page then quotes what was typed.
+- A new name may have only letters of any alphabet with their marks, decimal digits, punctuation, ASCII's symbols and ordinary spaces, and none that's invisible. So `£`, `€`, emoji, zero-width joiners and a mark that doesn't follow a letter are refused. That goes for joining, inviting and renaming, but not for titles. A name that's already saved stays until its person changes it.
 - People can change or respell their own names. Two that read alike and are already saved stay, and both people can sign in and rename.
 - Disabling or demoting an author withdraws every unused invitation to be a tester or an author, whoever sent it, even a disabled or expired one. Whoever made the change is shown each one's name, address and role under People, until they dismiss that or reload. Invitations to be a player stay.
 - Changing someone who's only invited withdraws nothing, and nor does disabling an author who's already disabled.
@@ -72,7 +74,7 @@ Who may do what. Each kind of person may also do all that's listed above them.
 - A search uses only its first ten words, from its first 1,000 bytes.
 
 Confirming matching reports together:
-- The form for confirming lists the other waiting reports that match, including reopened ones but not the tester's own. They're in the order that they were made, each with its player's name and note. With none, the form says nothing of them.
+- The form for confirming lists the other waiting reports that match, including reopened ones but not the tester's own, which waits for another tester. They're in the order that they were made, each with its player's name and note. With none, the form says nothing of them.
 - That list is read as the form opens, and doesn't change while it's open, so that nothing is confirmed unread. A matching report that's made or reopened later keeps waiting. If the chosen report has just been withdrawn, confirmed or rejected, they're told so, and the form doesn't open.
 - Confirming gives the chosen report and each listed one its own verdict, in that person's name and with the same note. They're told how many were confirmed, counting the chosen one.
 - A listed report that has since been withdrawn or had a verdict is passed over, even if it's waiting again. If the chosen one is refused, none is confirmed.

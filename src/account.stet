@@ -6,6 +6,7 @@ import ../share/joining { anyone_may_join }
 import ./access
 import ./account_mail
 import ./catalog { reading_of }
+import ./names
 import ./roles { Role }
 import ./state { author_name, database, State }
 
@@ -20,7 +21,9 @@ pub fn set_name(edit db: State, user_id: Str, rank: Int, name: UserName) {
     (old db).names.row(user_id) is some(was) and reading_of(was) == reading_of(name)
   spec is_reserved = reading_of(name) == reading_of("The author") and rank < Role.author.rank()
   claim succeeds
-    == (not is_reserved and (is_respelled or not (old db).is_name_taken(name, user_id)))
+    == (names.is_plain(name)
+      and not is_reserved
+      and (is_respelled or not (old db).is_name_taken(name, user_id)))
   claim if succeeds { db.names.row(user_id) == some(name) }
 
   // If two accounts' names read alike, they already did.
@@ -46,9 +49,15 @@ fn check_name(db: State, user_id: Str, rank: Int, name: Str) {
     fail bad_name("Only an author can have that name.")
   }
 
-  if db.names.get(user_id) is some(was) and reading_of(was) == reading { return }
-  if db.is_name_taken(name, user_id) {
+  is_respelled = db.names.get(user_id) is some(was) and reading_of(was) == reading
+  if not is_respelled and db.is_name_taken(name, user_id) {
     fail bad_name("Someone else has that name, or one that reads like it.")
+  }
+
+  if not names.is_plain(name) {
+    fail bad_name(
+      "A name can only have letters, digits, punctuation, keyboard symbols and ordinary spaces. This one has another character, which may be invisible."
+    )
   }
 }
 

@@ -325,3 +325,13 @@ test "of the names that an earlier release saved, only a false The author can't 
   expect set_name(edit db, "bo", player, "The author") fails _
   expect set_name(edit db, "bo", player, "Bo") succeeds
 }
+
+test "an odd name that an earlier release saved can be changed, but not to another odd one" {
+  var db = State {}
+  for (id, name) in [("bo", "tom\u{FFFC}"), ("tom", "tom")] { db.names.put(id, name) }
+
+  player = Role.player.rank()
+  expect set_name(edit db, "bo", player, "TOM\u{FFFC}") fails _
+  expect set_name(edit db, "tom", player, "Tom") succeeds
+  expect set_name(edit db, "bo", player, "Bo") succeeds
+}

@@ -11,6 +11,7 @@ import ./access
 import ./account
 import ./account { UserName }
 import ./account_mail
+import ./names
 import ./roles
 import ./roles { Role }
 import ./state { author_name, database, State }
@@ -27,6 +28,9 @@ pub fn add_first_author() {
     (draft, author) => {
       // The rules only let an author have this name, and the prover can't see the library's role.
       if draft.tx.role != Role.author.rank() { panic("this change is the new author's own") }
+
+      // Nor can it work out the kinds of that name's characters.
+      if not names.is_plain(author_name) { panic("that name has only letters and a space") }
       draft.state.names.insert(author.id, author_name)
     },
   )
