@@ -139,6 +139,13 @@ fn author_with(tx: Tx, id: Str) -> members.Member? {
 fn withdraw_staff_invitations(staff: Staff, edit db: State, edit tx: Tx) -> List<Invitation> {
   var withdrawn = List<Invitation>()
   for member in tx.members.list().items {
+    // The loop only removes names, which keeps the rules on them.
+    invariant identical(db, State { ..old db, names: db.names })
+    invariant db.names.has_same_origin((old db).names)
+    invariant every id: Text {
+      db.names.row(id) is none or db.names.row(id) == (old db).names.row(id)
+    }
+
     if not (member.invited and access.may_review(member.role)) { continue }
     name = db.names.get(member.id) else panic("every account has a name")
     withdrawn.push(Invitation { name, email: member.name, role: roles.with_rank(member.role) })
