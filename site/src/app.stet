@@ -1,16 +1,21 @@
 // The page. Each screen is a view with an address, in one of the files that's imported here.
 import calls { CallError }
 import site
+import ../../src/steps
 import ./layout { Shell }
 import ./account_screen
 import ./builds_screen
 import ./edition_screen
 import ./games_screen
+import ./offers
 import ./people_screen
 import ./regressions_screen
 import ./report_screens
 import ./reset_screens
 import ./sign_in { SignInForm }
+
+// No answer is sent unless the click was checked against the builds that this tab has offered.
+claim before Server.steps.add(_, _, _) { offers.check returned _ }
 
 const config = site.Config {}
 

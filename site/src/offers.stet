@@ -33,6 +33,11 @@ fn Offered.builds_for(edit self, offer: Offer) -> edit List<Int> {
   @own.get_or_insert(own.person_id, moved)
 }
 
+spec fn Offered.may_be_trying(self, offer: Offer) -> [Int] {
+  own = offer.own else return @public
+  @own.get(own.person_id) else @public.filter(build => build != offer.public)
+}
+
 fn Offered.add(edit self, offer: Offer) {
   edit builds = @builds_for(offer)
   if offer.build() is some(build) and not builds.has(build) { builds.push(build) }
@@ -50,6 +55,11 @@ fn Offered.follow(edit self, move: OwnMove) {
 // Returns what they have to be told before a click on this offer counts, and takes it as told.
 // Beside the public suggestion, that includes a move of their own next build, which is `elsewhere`.
 fn Offered.warn(edit self, offer: Offer, elsewhere: OwnOffer?) -> List<Text> {
+  // A click only goes through if there's no other build that they may have tried.
+  claim if result.is_empty() and offer.build() is some(shown) {
+    every build in (old self).may_be_trying(offer) { build == shown }
+  }
+
   now = offer.build() else return []
   earlier = replace(edit @builds_for(offer), [now]).filter(build => build != now)
   var warnings = List<Text>()
