@@ -144,6 +144,25 @@ test "disabling or demoting an author withdraws the invitations to be a tester o
   })
 }
 
+test "the withdrawn invitations fit a phone, and stay until they're dismissed"
+    with scenarios, test_tabs {
+  play(() => {
+    (author, _) = (signed_in("author"), invited("bea", :author))
+    author.send(Server.people.invite("W".repeat(100), "{"w".repeat(60)}@example.com", :tester))
+    tab = author.open_tab("/people")
+    tab.resize(390, 800)
+    tab.click("Change bea@example.com")
+    tab.click("Disable")
+    expect tab.is_focused(css(".withdrawn"))
+    expect not tab.overflows_horizontally(css("html, .withdrawn"))
+    tab.click("Builds")
+    tab.back()
+    expect tab.count(css(".withdrawn li")) == 1
+    tab.click("Dismiss")
+    expect tab.count(css(".withdrawn")) == 0
+  })
+}
+
 test "changing someone who's only invited, or an author who keeps the role, withdraws nothing"
     with scenarios {
   play(() => {

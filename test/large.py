@@ -63,9 +63,9 @@ def signed_in(email):
     return client
 
 
-def invited_player(author, log_path, name):
+def invited(author, log_path, name, role="player"):
     since = len(open(log_path).read())
-    author.call("people/invite", name=name, email=f"{name}@example.com", role="player")
+    author.call("people/invite", name=name, email=f"{name}@example.com", role=role)
     # A read can catch the log partway through a line, so wait for the quote that ends the link.
     link = wait_for(lambda: re.search(r'/reset#([\w-]+)"', open(log_path).read()[since:]))
     Client().call("reset/set_password", code=link[1], password=PASSWORD)
@@ -125,6 +125,9 @@ def search(author, player, broken_ids):
         build = advice["build"]["number"]
         answer = "good" if build < 3456 else "bad"
         player.call("steps/add", edition_id=first, tried=build, answer=answer)
+    move = player.timed("steps/undo", edition_id=others[0], build=2501)
+    assert (move["was"], move["now"]) == (3751, 2501), move
+    player.timed("steps/add", edition_id=others[0], tried=2501, answer="good")
     assert len(player.timed("steps/mine", edition_id=first)) == 50
     assert len(player.timed("sending/ready")) == len(broken_ids)
     assert player.timed("searches/on_edition", edition_id=others[0])["hunt"]["suspect_count"] == 2499
@@ -148,7 +151,7 @@ def confirm_together(author, log_path, edition_id):
     edition = author.call("games/edition", id=edition_id)["this"]
     names, note = [f"player{number}" for number in range(CROWD)], "🎮" * 1000
     for name in names:
-        player = invited_player(author, log_path, name)
+        player = invited(author, log_path, name)
         player.call("reports/add", edition=edition, build=4000, outcome="bad", note=note)
     seen = {"id": player.call("report_lists/mine", page=1)["items"][0]["id"], "verdict_count": 0}
     matches = author.timed("matching/list", id=seen["id"])
@@ -157,6 +160,22 @@ def confirm_together(author, log_path, edition_id):
     assert author.timed("verdicts/confirm", seen=seen, listed=listed, note=note) == CROWD
     hunt = Client().timed("regressions/progress", edition_id=edition_id)["hunt"]
     assert hunt["regression"] == {"last_good": 1, "first_bad": 4000}, hunt
+
+
+def disable_author(author, log_path):
+    """An author leaves a crowd of invitations under the longest names, and half of them go."""
+    bea = invited(author, log_path, "bea", "author")
+    names = [f"{number:03}" + "𠀀" * 97 for number in range(2 * CROWD)]
+    for number, name in enumerate(names):
+        role = ["author", "player", "tester", "player"][number % 4]
+        bea.call("people/invite", name=name, email=f"guest{number}@example.com", role=role)
+    bea_id = next(it["id"] for it in author.call("people/list") if it["name"] == "bea")
+    withdrawn = author.timed("people/set_disabled", id=bea_id, is_disabled=True)
+    left = [it for it in author.timed("people/list") if it["is_invited"]]
+
+    # Accounts that are made in the same millisecond come in any order.
+    assert sorted(it["name"] for it in withdrawn) == names[::2]
+    assert sorted(it["name"] for it in left) == names[1::2]
 
 
 with tempfile.TemporaryDirectory() as folder:
@@ -168,11 +187,12 @@ with tempfile.TemporaryDirectory() as folder:
         )
     try:
         author = wait_for(lambda: signed_in("author@example.com"))
-        player = invited_player(author, log_path, "ann")
+        player = invited(author, log_path, "ann")
         broken_ids = fill(author, player)
         read_back(broken_ids[0])
         search(author, player, broken_ids)
         confirm_together(author, log_path, broken_ids[1])
+        disable_author(author, log_path)
     finally:
         server.terminate()
         server.wait()
