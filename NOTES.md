@@ -97,5 +97,5 @@ A person's own search:
 When the build that someone was offered moves:
 - Their next click on "It ran", "It didn't", "Can't test it" or "Report on this build" is stopped, even a visitor's. Nothing is saved, no form opens, and they're told the old build and the new. The click after that goes through, unless the build has moved again. A double click counts as one.
 - Only their own step, undo, report or starting again, in that tab, moves it with no warning. So one comes after a verdict that they gave, a report that they withdrew, or what they did in another tab. A change of their own doesn't cancel a warning that's already due.
-- A build is offered by the edition's page, Regressions and the list of games, and the warning follows them from one to another, and through signing in and out. Once they've seen their own search, a move of the public suggestion alone doesn't stop them there.
+- A build is offered by the edition's page, Regressions and the list of games, and the warning follows them from one to another, and through signing in and out. Once they've seen their own search, only a move of that search's build stops them there.
 - A build that has moved and come back is stopped too, if the one in between was on their screen for two seconds, since they may have tried that.
