@@ -109,10 +109,11 @@ pub view NoteOffer(offer: Offer) {
   task note {
     restart on offer
 
-    // A screen shows its old build for a moment after Back, and that's no new offer.
+    // The first build counts at once. A later one has to stay a while, since a screen shows its old
+    // build for a moment after Back, and that's no new offer.
     var offered = recall(offer.edition_id)
     if not offered.builds_for(offer).is_empty() {
-      remember(offer.edition_id, offered)
+      remember(offer.edition_id, offered)  // It may have just taken over the public ones.
       await sleep(2s)
       offered = recall(offer.edition_id)
     }
