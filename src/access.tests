@@ -125,8 +125,10 @@ fn set_up_users(name: Str) -> Customer {
   expect signed_out.post("/_calls/sign_out", "").status() == 204
   ((tester, _), (leaver, leaver_id)) =
     (invited("tester-{name}", :tester), invited("left-{name}", :tester))
-  make_reports(name, author, player, leaver)
-  take_steps(name.size * 100, author, player)
+  first_build = name.size * 100  // The two names differ in length.
+  _ = author.send(Server.pasting.add_builds([0, 1, 2, 3].map(i => "{first_build + i}").join("\n")))
+  take_steps(first_build, author, player)
+  make_reports(name, first_build, author, player, leaver)
   Customer {
     people: [player],
     staff: [copy author, copy tester],  // They may act on every player's reports.
@@ -137,13 +139,13 @@ fn set_up_users(name: Str) -> Customer {
 }
 
 // Sends each call about reports once, as an example for the test, and leaves one of each standing.
-fn make_reports(name: Str, author: TestClient, player: TestClient, leaver: TestClient) {
-  first_build = name.size * 100  // The two names differ in length.
-  _ = author.send(Server.pasting.add_builds([0, 1, 2, 3].map(i => "{first_build + i}").join("\n")))
-  fixed = BuildDetails { changes: "", download: "https://emulator.example", is_available: false }
-  _ = author.send(
-    Server.builds.update(first_build, calls.Edit.of(BuildDetails { changes: "" }, fixed))
-  )
+fn make_reports(
+  name: Str,
+  first_build: Int,
+  author: TestClient,
+  player: TestClient,
+  leaver: TestClient,
+) {
   edition_id = add_edition(author, "Game {first_build}")
   made = [0, 1, 2, 3].map(i => reported(player, edition_id, first_build + i, :good, "By {name}"))
   for listed in made[1..] {
@@ -156,6 +158,10 @@ fn make_reports(name: Str, author: TestClient, player: TestClient, leaver: TestC
   expect leaver.send(Server.matching.list(reports_on(edition_id)[0].id)).size == 1
   expect leaver.send(confirming(reports_on(edition_id)[0])) == 1
   _ = reported(leaver, edition_id, first_build, :good)
+  fixed = BuildDetails { changes: "", download: "https://emulator.example", is_available: false }
+  _ = author.send(
+    Server.builds.update(first_build, calls.Edit.of(BuildDetails { changes: "" }, fixed))
+  )
   _ = author.send(Server.queue.list(1))
   _ = author.send(Server.pasting.add_editions("Game {first_build} | Japan"))
 }
