@@ -1,21 +1,20 @@
 import server/access_test { Customer }
-import server/scenarios { Reply, TestClient, anonymous, checkpoint }
+import server/scenarios { Reply, TestClient, anonymous }
 import server/two_worlds
-import ./account { joined, mailed_code, signed_in }
 import ./builds { BuildDetails }
 import ./compatibility { confirm_all }
 import ./games { add_edition }
 import ./main { play }
-import ./people { invited }
+import ./matching
+import ./pasting
+import ./people
+import ./queue
 import ./report_lists { ListedReport }
 import ./reports { reported, reporting, reports_on, star_courier }
 import ./sending { sending_now }
 import ./steps { Scene, delete_build, moss_knight, stepping }
 import ./verdicts { as_seen, confirming }
-import ./matching
-import ./pasting
-import ./queue
-import ./reset
+import ./helpers/accounts { invited, joined, signed_in }
 
 // This fails if a user can see or change what's another's, or use what's only for the author. It
 // finds each export by itself. What's listed here is meant for everyone.
@@ -64,8 +63,8 @@ test "a report or a verdict doesn't give away its maker's email address" with sc
     _ = worlds.secretly_either(
       owner: author,
       outsiders: [bo, anonymous()],
-      () => take_part_as("ann", author, bos_report),
-      () => take_part_as("amy", author, bos_report),
+      () => take_part_as("ann", bos_report),
+      () => take_part_as("amy", bos_report),
     )
     expect bo.send(Server.verdicts.reject(as_seen(bos_report), "No.")) fails e
       and e.kind is :forbidden
@@ -103,11 +102,8 @@ test "nobody else can tell that a person has taken a step" with scenarios {
 }
 
 // Ann becomes a tester under this mailbox, confirms a report, disputes it, and makes another.
-fn take_part_as(mailbox: Str, author: TestClient, judged: ListedReport) -> Reply {
-  since = checkpoint()
-  author.send(Server.people.invite("Ann", "{mailbox}@example.com", :tester))
-  anonymous().send(Server.reset.set_password(mailed_code(mailbox, since), "a-password"))
-  ann = signed_in(mailbox)
+fn take_part_as(mailbox: Str, judged: ListedReport) -> Reply {
+  (ann, _) = invited(mailbox, :tester, called: "Ann")
   expect ann.send(confirming(judged)) == 1
   _ = ann.send(reporting(judged.edition_id, 1, :bad))
   ann.post_call(reporting(judged.edition_id, 3, :bad))

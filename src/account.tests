@@ -1,42 +1,11 @@
-// Scenes get their users from `joined`, `signed_in` and `join_by_form`, and from people.tests.
 import tasks
 import test_tabs { BrowserTab, css, open_tab }
-import server/scenarios {
-  Checkpoint, Reply, TestClient, anonymous, as_user, becomes_true, checkpoint, last_as_reply, start,
-  wait,
-}
+import server/scenarios { anonymous, checkpoint, start, wait }
 import ./main { play }
-import ./people { invited }
+import ./people
 import ./reports { reported, reports_on, star_courier }
-
-// `Server.FILE.NAME(…)` makes the call that the page would. A client's `send` sends it and returns
-// the result, or fails as it would on the page. `post_call` returns the whole reply.
-pub fn joined(name: Str) -> TestClient {
-  if not anyone_may_join { return invited(name).0 }
-  since = checkpoint()
-  _ = post_join(name, none)
-  as_user(name).with_login(post_join(name, mailed_code(name, since)))
-}
-
-fn post_join(name: Str, code: Text?) -> Reply { anonymous().post_call(joining(name, name, code)) }
-
-fn joining(name: Str, mailbox: Str, code: Text?) -> calls.ExportCall<()> {
-  Server.account.join(name, "{mailbox}@example.com", "a-password", code)
-}
-
-// Returns the code in the newest mail to them, which starts with that or with a link that ends in
-// it.
-pub fn mailed_code(name: Str, since: Checkpoint) -> Text {
-  to_them: Text = "MAIL {name.lower_ascii()}@example.com"
-  expect becomes_true(20s, () => not since.outgoing_calls(to_them).is_empty())
-  line = copy last_as_reply(since.outgoing_calls(to_them)).body.lines()[0]
-  Text(line.cut('#').1 else line)
-}
-
-// The settings in `play` add the author, who is `signed_in("author")`.
-pub fn signed_in(name: Str) -> TestClient {
-  signing_in = Server.account.sign_in("{name}@example.com", "a-password")
-  as_user(name).with_login(anonymous().post_call(signing_in))
+import ./helpers/accounts {
+  invited, joined, joining, mailed_code, name_shown, post_join, renamed, renaming, signed_in,
 }
 
 pub fn join_by_form(tab: BrowserTab, name: Str) {
@@ -114,16 +83,6 @@ test "a new name shows on one's earlier reports" with scenarios, test_tabs {
 
 const taken = "Someone else has that name, or one that reads like it."
 const reserved = "Only an author can have that name."
-
-fn name_shown(client: TestClient) -> UserName { client.send(Server.account.my_name()) }
-
-fn renaming(client: TestClient, name: UserName) -> calls.ExportCall<UserName> {
-  Server.account.rename(Edit.of(name_shown(client), name))
-}
-
-pub fn renamed(client: TestClient, name: UserName) -> UserName {
-  client.send(renaming(client, name))
-}
 
 // What's said right after the field that has this label.
 pub fn errors_beside(tab: BrowserTab, label: Str) -> List<Text> {

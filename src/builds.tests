@@ -1,7 +1,8 @@
 import test_tabs { BrowserTab, css, open_tab }
 import server/scenarios { TestClient, becomes_true }
-import ./account { errors_beside, signed_in }
+import ./account { errors_beside }
 import ./main { play }
+import ./helpers/accounts { signed_in }
 
 with scenarios
 

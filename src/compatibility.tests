@@ -1,12 +1,12 @@
 import test_tabs { BrowserTab, css, open_tab }
 import server/scenarios { TestClient, becomes_true }
-import ./account { joined, signed_in }
+import ./builds
 import ./games { EditionDetails, add_edition }
 import ./main { play }
 import ./report { Outcome }
 import ./reports { reported, star_courier }
 import ./verdicts { as_seen, confirming }
-import ./builds
+import ./helpers/accounts { joined, signed_in }
 
 with scenarios, test_tabs
 

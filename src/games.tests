@@ -1,9 +1,9 @@
 import test_tabs { css, open_tab }
 import extra/data_table { Query }
 import server/scenarios { TestClient }
-import ./account { signed_in }
 import ./main { play }
 import ./pasting
+import ./helpers/accounts { signed_in }
 
 with scenarios
 

@@ -1,13 +1,13 @@
 // Scenes run the real main on a simulated network, disk and clock.
 import test_tabs { BrowserTab, css }
 import server/scenarios { wait }
-import ./account { joined, renamed, signed_in }
 import ./builds { add_build }
 import ./compatibility { confirm_all }
 import ./games { EditionDetails, add_edition }
 import ./reports { reported, reporting, star_courier }
 import ./step { Answer }
 import ./steps { Scene, moss_knight, stepping }
+import ./helpers/accounts { joined, renamed, signed_in }
 
 // Starts the server and runs a scene.
 pub fn play(scene: fn()) {

@@ -1,17 +1,16 @@
 // Confirming matching reports together, through the page.
 import test_tabs { BrowserTab, css, open_tab }
 import server/scenarios { TestClient, anonymous, becomes_true, kill, start, wait }
-import ./account { joined }
 import ./games { add_edition }
 import ./main { play }
-import ./people { invited }
+import ./queue
 import ./report_lists { ListedReport }
 import ./reports { reported, reports_on }
 import ./searches { offered, search_to_127 }
 import ./sending { sending_now }
 import ./steps { Scene, moss_knight }
 import ./verdicts { attempt, current, histories }
-import ./queue
+import ./helpers/accounts { invited, joined, renamed }
 
 with scenarios, test_tabs
 
@@ -206,7 +205,7 @@ test "sixty reports with the longest notes fit a phone, and are confirmed at onc
     Scene { usa, tom, .. } = moss_knight()
     for number in 1..=60 {
       player = joined("player{number}")
-      if number == 2 { _ = account.renamed(player, "W".repeat(100)) }
+      if number == 2 { _ = renamed(player, "W".repeat(100)) }
       _ = reported(player, usa, 130, :bad, "W".repeat(1_000))
     }
 

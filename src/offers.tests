@@ -2,7 +2,7 @@
 // with Ann being offered 130.
 import calls
 import test_tabs { BrowserTab, css, open_tab }
-import server/scenarios { becomes_true, wait }
+import server/scenarios { wait }
 import ./account { sign_in_by_form }
 import ./builds { BuildDetails }
 import ./main { play }

@@ -1,26 +1,13 @@
 import tasks
-import test_tabs { css, open_tab }
+import test_tabs { css }
 import server/scenarios { TestClient, anonymous, checkpoint, kill, start }
-import ./account { mailed_code, signed_in }
 import ./main { play }
 import ./people
 import ./reports { reported, star_courier }
 import ./reset
 import ./roles { Role }
 import ./verdicts { as_seen, confirming }
-
-// Returns someone whom the author has invited, and their account's id.
-pub fn invited(name: Str, role: Role = :player) -> (TestClient, Text) {
-  (author, since) = (signed_in("author"), checkpoint())
-  author.send(Server.people.invite(name, "{name}@example.com", role))
-  anonymous().send(Server.reset.set_password(mailed_code(name, since), "a-password"))
-  (signed_in(name), id_of(author, name))
-}
-
-fn id_of(author: TestClient, name: Str) -> Text {
-  everyone = author.send(Server.people.list())
-  copy (everyone.first_where(it => it.email == "{name}@example.com") else panic("not listed")).id
-}
+import ./helpers/accounts { id_of, invitation, invited, is_accepted, mailed_code, signed_in }
 
 test "the author invites a tester, demotes them, and disables them" with scenarios, test_tabs {
   play(() => {
@@ -93,18 +80,6 @@ test "a tester who has been disabled can't give a verdict" with scenarios {
 }
 
 // ## When an author goes
-
-// Returns the code in the invitation's link.
-fn invitation(author: TestClient, name: Str, role: Role) -> Text {
-  since = checkpoint()
-  author.send(Server.people.invite(name, "{name}@example.com", role))
-  mailed_code(name, since)
-}
-
-fn is_accepted(code: Str) -> Bool {
-  anonymous().send(Server.reset.set_password(code, "a-password")) catch _ { return false }
-  true
-}
 
 fn still_invited(author: TestClient) -> List<Text> {
   author.send(Server.people.list()).filter(it => it.is_invited).map(it => copy it.name)

@@ -1,19 +1,18 @@
 import test_tabs { BrowserTab, css, open_tab }
-import server/scenarios { TestClient, anonymous, becomes_true }
-import ./account { joined, signed_in }
+import server/scenarios { TestClient, anonymous }
 import ./bisect { Regression }
 import ./builds { BuildDetails }
 import ./compatibility { confirm_all }
 import ./games { add_edition }
 import ./main { play }
-import ./people { invited }
 import ./report { Outcome }
 import ./reports { reported, reporting, reports_on, star_courier }
 import ./searches { offered, search_to_127 }
 import ./sending { sending_now }
 import ./step { Answer }
 import ./steps { Scene, moss_knight, stepping }
-import ./verdicts { as_seen, confirming }
+import ./verdicts { as_seen }
+import ./helpers/accounts { invited, joined, signed_in }
 
 fn priority(evidence: Evidence, build: Int, outcome: Outcome) -> Priority {
   at = Moment.epoch()

@@ -1,13 +1,13 @@
 import test_tabs { BrowserTab, css, open_tab }
 import server/scenarios { anonymous, becomes_true, kill, start }
-import ./account { joined, signed_in }
 import ./builds { BuildDetails, add_build }
 import ./compatibility { confirm_all }
 import ./games { add_edition }
 import ./main { play }
+import ./report_lists
 import ./reports { reported, reports_on, star_courier }
 import ./verdicts { as_seen, confirming }
-import ./report_lists
+import ./helpers/accounts { joined, signed_in }
 
 with scenarios, test_tabs
 

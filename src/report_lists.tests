@@ -1,11 +1,10 @@
 // Reporting and giving verdicts, through the page.
 import test_tabs { BrowserTab, css, open_tab }
 import server/scenarios { becomes_true, wait }
-import ./account { joined, signed_in }
 import ./main { play }
-import ./people { invited }
 import ./reports { reported, reports_on, star_courier }
 import ./verdicts { as_seen, confirming }
+import ./helpers/accounts { invited, joined, signed_in }
 
 with scenarios, test_tabs
 

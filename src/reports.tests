@@ -1,10 +1,10 @@
 import tasks
 import server/scenarios { TestClient, anonymous, kill, start }
-import ./account { joined, signed_in }
 import ./builds { add_build }
 import ./games { EditionDetails, add_edition }
 import ./main { play }
 import ./report_lists { ListedReport }
+import ./helpers/accounts { joined, signed_in }
 
 with scenarios
 

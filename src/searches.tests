@@ -3,13 +3,13 @@ import test_tabs { BrowserTab, css, open_tab, role }
 import server/scenarios { TestClient, anonymous, becomes_true, kill, start, wait }
 import ./builds { BuildDetails, add_build }
 import ./main { play }
+import ./queue
 import ./regressions { next_step, track }
+import ./report { Finding, Outcome, Report, Standing, Verdict }
 import ./reports { reported, reporting, reports_on }
+import ./step { Answer }
 import ./steps { Scene, delete_build, moss_knight, stepping, steps_of }
 import ./verdicts { as_seen, confirming }
-import ./report { Finding, Outcome, Report, Standing, Verdict }
-import ./step { Answer }
-import ./queue
 
 with scenarios, test_tabs
 

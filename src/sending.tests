@@ -1,14 +1,14 @@
 import tasks
 import test_tabs { css }
 import server/scenarios { TestClient, becomes_true, kill, start }
-import ./games { EditionDetails, add_edition }
+import ./games { add_edition }
 import ./main { play }
 import ./report { Outcome }
+import ./report_lists
 import ./reports { reported, reporting, reports_on }
 import ./searches { answer, offered, search_to_127 }
 import ./steps { Scene, moss_knight, stepping, steps_of }
 import ./verdicts { as_seen, confirming }
-import ./report_lists
 
 with scenarios, test_tabs
 

@@ -1,15 +1,14 @@
 import calls { Seen }
 import tasks
 import server/scenarios { TestClient, anonymous, kill, start }
-import ./account { joined, signed_in }
 import ./builds { BuildDetails, ListedBuild, add_build }
 import ./compatibility { confirm_all }
 import ./games { EditionDetails, add_edition }
 import ./main { play }
-import ./people { invited }
+import ./pasting
 import ./reports { reported, reports_on }
 import ./verdicts { as_seen }
-import ./pasting
+import ./helpers/accounts { invited, joined, signed_in }
 
 with scenarios
 

@@ -1,12 +1,13 @@
 import tasks
 import server/scenarios { TestClient, anonymous, kill, start }
-import ./account { joined, signed_in }
+import ./account
 import ./games { add_edition }
 import ./main { play }
-import ./people { invited }
+import ./people
 import ./report_lists { ListedReport }
 import ./reports { reported, reporting, reports_on, star_courier }
 import ./steps { Scene, moss_knight }
+import ./helpers/accounts { invited, joined, signed_in }
 
 with scenarios
 
