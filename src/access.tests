@@ -2,19 +2,18 @@ import server/access_test { Customer }
 import server/scenarios { Reply, TestClient, anonymous }
 import server/two_worlds
 import ./builds { BuildDetails }
-import ./compatibility { confirm_all }
-import ./games { add_edition }
 import ./main { play }
 import ./matching
 import ./pasting
 import ./people
 import ./queue
 import ./report_lists { ListedReport }
-import ./reports { reported, reporting, reports_on, star_courier }
-import ./sending { sending_now }
-import ./steps { Scene, delete_build, moss_knight, stepping }
-import ./verdicts { as_seen, confirming }
+import ./reports
+import ./verdicts
 import ./helpers/accounts { invited, joined, signed_in }
+import ./helpers/own_searches { sending_now, stepping }
+import ./helpers/results { as_seen, confirm_all, confirming, reported, reporting, reports_on }
+import ./helpers/scenes { Scene, add_edition, delete_build, moss_knight, star_courier }
 
 // This fails if a user can see or change what's another's, or use what's only for the author. It
 // finds each export by itself. What's listed here is meant for everyone.

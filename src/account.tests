@@ -1,14 +1,16 @@
 import tasks
-import test_tabs { BrowserTab, css, open_tab }
+import test_tabs { BrowserTab, open_tab }
 import server/scenarios { anonymous, checkpoint, start, wait }
 import ./main { play }
 import ./people
-import ./reports { reported, reports_on, star_courier }
 import ./helpers/accounts {
   invited, joined, joining, mailed_code, name_shown, post_join, renamed, renaming, signed_in,
 }
+import ./helpers/results { reported, reports_on }
+import ./helpers/scenes { star_courier }
+import ./helpers/tabs { errors_beside, sign_in_by_form }
 
-pub fn join_by_form(tab: BrowserTab, name: Str) {
+fn join_by_form(tab: BrowserTab, name: Str) {
   if not anyone_may_join {
     _ = invited(name)
     return sign_in_by_form(tab, name, "a-password")
@@ -22,12 +24,6 @@ pub fn join_by_form(tab: BrowserTab, name: Str) {
   tab.click("Join")
   tab.type("Code", mailed_code(name, since))
   tab.click("Join")
-}
-
-pub fn sign_in_by_form(tab: BrowserTab, name: Str, password: Str) {
-  tab.type("Email", "{name}@example.com")
-  tab.type("Password", password)
-  tab.click("Sign in")
 }
 
 test "signing in takes the right password, which its owner can change" with scenarios, test_tabs {
@@ -83,11 +79,6 @@ test "a new name shows on one's earlier reports" with scenarios, test_tabs {
 
 const taken = "Someone else has that name, or one that reads like it."
 const reserved = "Only an author can have that name."
-
-// What's said right after the field that has this label.
-pub fn errors_beside(tab: BrowserTab, label: Str) -> List<Text> {
-  tab.texts(css(":has([aria-label='{label}']) + .field-error"))
-}
 
 test "a player can't take a tester's name until it's free, but can respell her own"
     with scenarios, test_tabs {

@@ -1,27 +1,5 @@
-import ./catalog { Build }
-import ./report { Finding, Report, Standing, Verdict }
-
-pub fn with_builds(numbers: [BuildNumber], unavailable: [BuildNumber] = []) -> State {
-  var db = State {}
-  for number in numbers {
-    db.builds.put(number, Build { changes: "", is_available: not unavailable.has(number) })
-  }
-
-  db
-}
-
-pub fn record(
-  edit db: State,
-  build: BuildNumber,
-  outcome: Outcome,
-  standing: Standing = :confirmed,
-  edition_id: Str = "usa",
-) {
-  at = Moment.epoch()
-  finding = Finding { reporter_id: "ann", edition_id, build, outcome, note: "", at }
-  verdicts = [Verdict { tester_id: "tess", standing, note: "", at }]
-  db.reports.insert("{db.reports.size()}", Report { finding, verdicts })
-}
+import ./report { Standing }
+import ./helpers/states { record, with_builds }
 
 // The builds are 10, 20 and so on up to 90.
 fn answer_after(

@@ -1,14 +1,11 @@
 import test_tabs { BrowserTab, css, open_tab }
 import server/scenarios { TestClient, becomes_true }
-import ./account { errors_beside }
 import ./main { play }
 import ./helpers/accounts { signed_in }
+import ./helpers/scenes { add_build }
+import ./helpers/tabs { errors_beside }
 
 with scenarios
-
-pub fn add_build(author: TestClient, number: BuildNumber, changes: Changes = "") {
-  author.send(Server.builds.add(number, BuildDetails { changes }))
-}
 
 fn numbers(tab: BrowserTab) -> List<Text> { tab.texts(css("td .build-number")) }
 

@@ -1,22 +1,13 @@
 import test_tabs { BrowserTab, css, open_tab }
-import server/scenarios { TestClient, becomes_true }
-import ./builds
-import ./games { EditionDetails, add_edition }
+import server/scenarios { becomes_true }
+import ./games { EditionDetails }
 import ./main { play }
-import ./report { Outcome }
-import ./reports { reported, star_courier }
-import ./verdicts { as_seen, confirming }
+import ./verdicts
 import ./helpers/accounts { joined, signed_in }
+import ./helpers/results { as_seen, confirm_all, reported }
+import ./helpers/scenes { add_build, add_edition, star_courier }
 
 with scenarios, test_tabs
-
-// Has the player report each result, and the author confirm it.
-pub fn confirm_all(player: TestClient, edition_id: Str, results: [(Int, Outcome)]) {
-  author = signed_in("author")
-  for (build, outcome) in results {
-    expect author.send(confirming(reported(player, edition_id, build, outcome))) == 1
-  }
-}
 
 // Star Courier's three editions each have another status, and the unconfirmed reports would change
 // two.
@@ -92,7 +83,7 @@ test "the author adds the first game, and a visitor's list follows its status" {
     tab.click("Add to the list")
     expect becomes_true(15s, () => visitor.texts(css("td .badge")) == ["Untested"])
 
-    builds.add_build(author, 1)
+    add_build(author, 1)
     confirm_all(joined("ann"), tab.address().cut_last('/').1 else "", [(1, :good)])
     expect becomes_true(15s, () => visitor.texts(css("td .badge")) == ["Working"])
   })

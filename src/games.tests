@@ -4,17 +4,9 @@ import server/scenarios { TestClient }
 import ./main { play }
 import ./pasting
 import ./helpers/accounts { signed_in }
+import ./helpers/scenes { add_edition }
 
 with scenarios
-
-pub fn add_edition(
-  author: TestClient,
-  title: Title,
-  region: Region = :usa,
-  revision: Revision = "",
-) -> Text {
-  author.send(Server.games.add(EditionDetails { title, region, revision }))
-}
 
 test "the author adds an edition, renames its game, and deletes it" with test_tabs {
   play(() => {

@@ -1,13 +1,12 @@
 // Scenes run the real main on a simulated network, disk and clock.
 import test_tabs { BrowserTab, css }
 import server/scenarios { wait }
-import ./builds { add_build }
-import ./compatibility { confirm_all }
-import ./games { EditionDetails, add_edition }
-import ./reports { reported, reporting, star_courier }
+import ./games { EditionDetails }
 import ./step { Answer }
-import ./steps { Scene, moss_knight, stepping }
 import ./helpers/accounts { joined, renamed, signed_in }
+import ./helpers/own_searches { stepping }
+import ./helpers/results { confirm_all, reported, reporting }
+import ./helpers/scenes { Scene, add_build, add_edition, moss_knight, star_courier }
 
 // Starts the server and runs a scene.
 pub fn play(scene: fn()) {

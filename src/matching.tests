@@ -1,16 +1,13 @@
 // Confirming matching reports together, through the page.
 import test_tabs { BrowserTab, css, open_tab }
 import server/scenarios { TestClient, anonymous, becomes_true, kill, start, wait }
-import ./games { add_edition }
 import ./main { play }
 import ./queue
 import ./report_lists { ListedReport }
-import ./reports { reported, reports_on }
-import ./searches { offered, search_to_127 }
-import ./sending { sending_now }
-import ./steps { Scene, moss_knight }
-import ./verdicts { attempt, current, histories }
 import ./helpers/accounts { invited, joined, renamed }
+import ./helpers/own_searches { offered, search_to_127, sending_now }
+import ./helpers/results { attempt, current, histories, reported, reports_on }
+import ./helpers/scenes { Scene, add_edition, moss_knight }
 
 with scenarios, test_tabs
 

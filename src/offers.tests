@@ -3,15 +3,15 @@
 import calls
 import test_tabs { BrowserTab, css, open_tab }
 import server/scenarios { wait }
-import ./account { sign_in_by_form }
 import ./builds { BuildDetails }
 import ./main { play }
 import ./report { Outcome }
-import ./reports { reported, reports_on }
-import ./searches { answer, offered }
 import ./step { Answer }
-import ./steps { Scene, moss_knight, steps_of }
-import ./verdicts { as_seen, attempt, confirming }
+import ./verdicts
+import ./helpers/own_searches { offered, steps_of }
+import ./helpers/results { as_seen, attempt, confirming, reported, reports_on }
+import ./helpers/scenes { Scene, moss_knight }
+import ./helpers/tabs { answer, sign_in_by_form }
 
 with scenarios, test_tabs
 

@@ -1,8 +1,9 @@
 import test_tabs { css }
 import server/scenarios
-import ./builds { add_build }
+import ./builds
 import ./main { play }
 import ./helpers/accounts { signed_in }
+import ./helpers/scenes { add_build }
 
 test "a build's line may have tabs, spaces around it, or just a number" {
   expect read_build(" 142\tFaster  sound ", 1) == (142, Build { changes: "Faster  sound" })

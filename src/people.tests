@@ -3,11 +3,12 @@ import test_tabs { css }
 import server/scenarios { TestClient, anonymous, checkpoint, kill, start }
 import ./main { play }
 import ./people
-import ./reports { reported, star_courier }
 import ./reset
 import ./roles { Role }
-import ./verdicts { as_seen, confirming }
+import ./verdicts
 import ./helpers/accounts { id_of, invitation, invited, is_accepted, mailed_code, signed_in }
+import ./helpers/results { as_seen, confirming, reported }
+import ./helpers/scenes { star_courier }
 
 test "the author invites a tester, demotes them, and disables them" with scenarios, test_tabs {
   play(() => {

@@ -2,17 +2,15 @@ import test_tabs { BrowserTab, css, open_tab }
 import server/scenarios { TestClient, anonymous }
 import ./bisect { Regression }
 import ./builds { BuildDetails }
-import ./compatibility { confirm_all }
-import ./games { add_edition }
 import ./main { play }
 import ./report { Outcome }
-import ./reports { reported, reporting, reports_on, star_courier }
-import ./searches { offered, search_to_127 }
-import ./sending { sending_now }
+import ./searches
 import ./step { Answer }
-import ./steps { Scene, moss_knight, stepping }
-import ./verdicts { as_seen }
+import ./verdicts
 import ./helpers/accounts { invited, joined, signed_in }
+import ./helpers/own_searches { offered, search_to_127, sending_now, stepping }
+import ./helpers/results { as_seen, confirm_all, reported, reporting, reports_on }
+import ./helpers/scenes { Scene, add_edition, moss_knight, star_courier }
 
 fn priority(evidence: Evidence, build: Int, outcome: Outcome) -> Priority {
   at = Moment.epoch()

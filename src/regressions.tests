@@ -1,25 +1,20 @@
 import test_tabs { BrowserTab, css, open_tab }
 import server/scenarios { anonymous, becomes_true, kill, start }
-import ./builds { BuildDetails, add_build }
-import ./compatibility { confirm_all }
-import ./games { add_edition }
+import ./builds { BuildDetails }
 import ./main { play }
 import ./report_lists
-import ./reports { reported, reports_on, star_courier }
-import ./verdicts { as_seen, confirming }
+import ./verdicts
 import ./helpers/accounts { joined, signed_in }
+import ./helpers/results { as_seen, confirm_all, confirming, reported, reports_on }
+import ./helpers/scenes { add_build, add_edition, star_courier }
+import ./helpers/states { record, with_builds }
+import ./helpers/tabs { next_step, track }
 
 with scenarios, test_tabs
-
-pub fn track(tab: BrowserTab) -> Text {
-  tab.texts(css(".track .build-number, .track small")).join(" ")
-}
 
 fn heading(tab: BrowserTab) -> List<Text> {
   tab.texts(css(".status-heading h2, .status-heading p"))
 }
-
-pub fn next_step(tab: BrowserTab) -> List<Text> { tab.texts(css(".next-step h3, .next-step p")) }
 
 test "a player follows the suggestions to the build that broke a game" {
   play(() => {
@@ -200,9 +195,9 @@ test "a search's figures match a plain count of the builds between its ends" (sl
     if slot == :unavailable { unavailable.push(at + 3) }
   }
 
-  var db = bisect.with_builds([1, 2] + listed + [first_bad, first_bad + 1], unavailable)
-  bisect.record(edit db, 2, :good)
-  bisect.record(edit db, first_bad, :bad)
+  var db = with_builds([1, 2] + listed + [first_bad, first_bad + 1], unavailable)
+  record(edit db, 2, :good)
+  record(edit db, first_bad, :bad)
   :regressed(regression) = bisect.assess(db, "usa") else panic("it has regressed")
   hunt = hunt_for(db, "usa", regression)
   expect hunt.suspect_count == listed.size + 1

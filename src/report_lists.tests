@@ -2,9 +2,11 @@
 import test_tabs { BrowserTab, css, open_tab }
 import server/scenarios { becomes_true, wait }
 import ./main { play }
-import ./reports { reported, reports_on, star_courier }
-import ./verdicts { as_seen, confirming }
+import ./reports
+import ./verdicts
 import ./helpers/accounts { invited, joined, signed_in }
+import ./helpers/results { as_seen, confirming, reported, reports_on }
+import ./helpers/scenes { star_courier }
 
 with scenarios, test_tabs
 

@@ -1,45 +1,14 @@
 import tasks
-import server/scenarios { TestClient, anonymous, kill, start }
-import ./builds { add_build }
-import ./games { EditionDetails, add_edition }
+import server/scenarios { anonymous, kill, start }
+import ./builds
+import ./games { EditionDetails }
 import ./main { play }
-import ./report_lists { ListedReport }
+import ./report_lists
 import ./helpers/accounts { joined, signed_in }
+import ./helpers/results { reported, reporting, reports_on }
+import ./helpers/scenes { add_edition, star_courier }
 
 with scenarios
-
-// Lists the builds from 1 to `last_build`, and returns the id of Star Courier's USA edition.
-pub fn star_courier(last_build: BuildNumber = 3) -> Text {
-  author = signed_in("author")
-  for number in 1..=last_build { add_build(author, number, "Change {number}") }
-  add_edition(author, "Star Courier")
-}
-
-pub fn reporting(
-  edition_id: Str,
-  build: BuildNumber,
-  outcome: Outcome,
-  note: Note = "",
-) -> calls.ExportCall<OwnMove> {
-  seen = Seen.of(anonymous().send(Server.games.edition(edition_id)).this)
-  Server.reports.add(seen, build, outcome, note)
-}
-
-// Makes a report, and returns it as its player sees it.
-pub fn reported(
-  player: TestClient,
-  edition_id: Str,
-  build: BuildNumber,
-  outcome: Outcome,
-  note: Note = "",
-) -> ListedReport {
-  _ = player.send(reporting(edition_id, build, outcome, note))
-  copy player.send(Server.report_lists.mine(1)).items[0]
-}
-
-pub fn reports_on(edition_id: Str, reader: TestClient = anonymous()) -> List<ListedReport> {
-  reader.send(Server.report_lists.on_edition(edition_id, 1)).items
-}
 
 test "a report is listed under its own edition, and only its player can withdraw it" {
   play(() => {

@@ -1,39 +1,20 @@
 import calls
 import test_tabs { BrowserTab, css, open_tab, role }
-import server/scenarios { TestClient, anonymous, becomes_true, kill, start, wait }
-import ./builds { BuildDetails, add_build }
+import server/scenarios { anonymous, becomes_true, kill, start, wait }
+import ./builds { BuildDetails }
 import ./main { play }
 import ./queue
-import ./regressions { next_step, track }
 import ./report { Finding, Outcome, Report, Standing, Verdict }
-import ./reports { reported, reporting, reports_on }
 import ./step { Answer }
-import ./steps { Scene, delete_build, moss_knight, stepping, steps_of }
-import ./verdicts { as_seen, confirming }
+import ./steps
+import ./verdicts
+import ./helpers/own_searches { offered, search_to_127, stepping, steps_of }
+import ./helpers/results { as_seen, confirming, reported, reporting, reports_on }
+import ./helpers/scenes { Scene, add_build, delete_build, moss_knight }
+import ./helpers/states { record, with_builds }
+import ./helpers/tabs { answer, next_step, track }
 
 with scenarios, test_tabs
-
-// The build that the edition's page offers this person.
-pub fn offered(reader: TestClient, edition_id: Str) -> Int? {
-  public = reader.send(Server.regressions.progress(edition_id)).hunt
-  hunt = reader.send(Server.searches.on_edition(edition_id))?.hunt else try public
-  hunt.suggestion?.build.number
-}
-
-// Leaves the five steps that point to build 127.
-pub fn search_to_127(person: TestClient, edition_id: Str) {
-  for build in [130, 125, 128, 127, 126] {
-    expect offered(person, edition_id) == build
-    _ = person.send(stepping(edition_id, build, if build < 127 { :good } else { :bad }))
-  }
-}
-
-// Clicks an answer, once the build has been offered and there's been time to try it.
-pub fn answer(tab: BrowserTab, build: Int, button: Str) {
-  expect becomes_true(15s, () => tab.is_visible("Try build {build} next"))
-  wait(1s)
-  tab.click(button)
-}
 
 fn summary(tab: BrowserTab) -> Text { tab.texts(css(".own-search p")).join(" ") }
 
@@ -227,13 +208,13 @@ table edition_of(whose: Whose) -> Str {
 // The USA edition is confirmed good on 2 and bad on 11.
 fn state_with(slots: Slots, steps: [Said], reports: [Filed]) -> State {
   numbers = List.filled_by(12, i => BuildNumber(i + 1))
-  var db = bisect.with_builds(
+  var db = with_builds(
     numbers.filter(build => slots[build - 1] != :unlisted) + [2, 11],
     numbers.filter(build => slots[build - 1] == :unavailable),
   )
 
-  bisect.record(edit db, 2, :good)
-  bisect.record(edit db, 11, :bad)
+  record(edit db, 2, :good)
+  record(edit db, 11, :bad)
   for Said { whose, build, answer } in steps {
     if db.builds.has(build) {
       db.steps.put((person_of(whose), edition_of(whose), build), answer)

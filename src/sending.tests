@@ -1,23 +1,17 @@
 import tasks
 import test_tabs { css }
 import server/scenarios { TestClient, becomes_true, kill, start }
-import ./games { add_edition }
 import ./main { play }
 import ./report { Outcome }
 import ./report_lists
-import ./reports { reported, reporting, reports_on }
-import ./searches { answer, offered, search_to_127 }
-import ./steps { Scene, moss_knight, stepping, steps_of }
-import ./verdicts { as_seen, confirming }
+import ./steps
+import ./verdicts
+import ./helpers/own_searches { offered, search_to_127, sending_now, stepping, steps_of }
+import ./helpers/results { as_seen, confirming, reported, reporting, reports_on }
+import ./helpers/scenes { Scene, add_edition, moss_knight }
+import ./helpers/tabs { answer }
 
 with scenarios, test_tabs
-
-// The call that the page would make, as things are now.
-pub fn sending_now(person: TestClient, edition_id: Str) -> calls.ExportCall<()> {
-  edition = person.send(Server.games.edition(edition_id)).this
-  unsent = person.send(Server.searches.on_edition(edition_id))?.unsent else Unsent {}
-  Server.sending.send(Seen.of(Offer { edition, unsent }), "")
-}
 
 // The oldest comes first.
 fn waiting_on(person: TestClient, edition_id: Str) -> List<(Int, Outcome)> {

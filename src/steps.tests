@@ -1,48 +1,15 @@
 import calls { Seen }
 import tasks
-import server/scenarios { TestClient, anonymous, kill, start }
-import ./builds { BuildDetails, ListedBuild, add_build }
-import ./compatibility { confirm_all }
-import ./games { EditionDetails, add_edition }
+import server/scenarios { anonymous, kill, start }
+import ./games { EditionDetails }
 import ./main { play }
-import ./pasting
-import ./reports { reported, reports_on }
-import ./verdicts { as_seen }
-import ./helpers/accounts { invited, joined, signed_in }
+import ./reports
+import ./verdicts
+import ./helpers/own_searches { stepping, steps_of }
+import ./helpers/results { as_seen, confirm_all, reported, reports_on }
+import ./helpers/scenes { Scene, add_build, add_edition, delete_build, moss_knight }
 
 with scenarios
-
-// Ann and Bo are players, and Tom is a tester. `usa` is the id of Moss Knight (USA).
-pub data Scene { usa: Text, ann: TestClient, bo: TestClient, tom: TestClient, author: TestClient }
-
-// Lists builds 100 to 160. Bo's reports confirm that Moss Knight is good on 120 and bad on 140.
-pub fn moss_knight() -> Scene {
-  (author, bo) = (signed_in("author"), joined("bo"))
-  _ = author.send(Server.pasting.add_builds(List.filled_by(61, i => "{100 + i}").join("\n")))
-  usa = add_edition(author, "Moss Knight")
-  confirm_all(bo, usa, [(120, :good), (140, :bad)])
-  Scene { usa, ann: joined("ann"), bo, tom: invited("tom", :tester).0, author }
-}
-
-// Adds an edition that Bo's reports confirm to be good on 120 and bad on `first_bad`.
-pub fn Scene.broken(self, title: Str, first_bad: BuildNumber) -> Text {
-  id = add_edition(@author, title, :europe)
-  confirm_all(@bo, id, [(120, :good), (first_bad, :bad)])
-  id
-}
-
-pub fn stepping(edition_id: Str, build: BuildNumber, answer: Answer) -> calls.ExportCall<OwnMove> {
-  Server.steps.add(edition_id, build, answer)
-}
-
-pub fn steps_of(person: TestClient, edition_id: Str) -> List<(Int, Answer)> {
-  person.send(Server.steps.mine(edition_id)).map(it => (Int(it.build), it.answer))
-}
-
-pub fn delete_build(author: TestClient, number: BuildNumber) {
-  listed = ListedBuild { number, details: BuildDetails { changes: "" } }
-  author.send(Server.builds.delete(Seen.of(listed)))
-}
 
 test "steps are saved, replaced and removed for one person on one edition" {
   play(() => {

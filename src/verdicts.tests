@@ -1,39 +1,16 @@
 import tasks
-import server/scenarios { TestClient, anonymous, kill, start }
+import server/scenarios { anonymous, kill, start }
 import ./account
-import ./games { add_edition }
 import ./main { play }
 import ./people
 import ./report_lists { ListedReport }
-import ./reports { reported, reporting, reports_on, star_courier }
-import ./steps { Scene, moss_knight }
 import ./helpers/accounts { invited, joined, signed_in }
+import ./helpers/results {
+  as_seen, attempt, confirming, current, histories, reported, reporting, reports_on,
+}
+import ./helpers/scenes { Scene, add_edition, moss_knight, star_courier }
 
 with scenarios
-
-fn version_of(listed: ListedReport) -> ReportVersion {
-  ReportVersion { id: listed.id, verdict_count: listed.verdicts.size }
-}
-
-pub fn as_seen(listed: ListedReport) -> Seen<ReportVersion> { Seen.of(version_of(listed)) }
-
-// The call from a form that listed `others`.
-pub fn confirming(chosen: ListedReport, others: [ListedReport] = []) -> calls.ExportCall<Int> {
-  Server.verdicts.confirm(as_seen(chosen), others.map(version_of), "")
-}
-
-pub fn attempt(client: TestClient, listed: ListedReport, action: ReportAction) {
-  match action {
-    :confirm => {
-      count = client.send(confirming(listed))
-      expect count == 1
-    }
-    :reject => client.send(Server.verdicts.reject(as_seen(listed), "It ran for me."))
-    :reopen => client.send(Server.verdicts.reopen(as_seen(listed), "Worth another look."))
-    :withdraw => client.send(Server.reports.withdraw(listed.id))
-    :delete => client.send(Server.reports.delete(listed.id))
-  }
-}
 
 // What each person may do to Ann's report, as NOTES.md has it. Ann is a tester too.
 table expected_actions(name: Str, standing: Standing) -> List<ReportAction> {
@@ -194,16 +171,6 @@ test "a player can have 50 reports waiting, and may make a rejected one again" {
     attempt(signed_in("author"), reports_on(usa)[0], :reject)
     _ = ann.send(reporting(usa, 50, :bad))
   })
-}
-
-// That report, as it is now.
-pub fn current(made: ListedReport) -> ListedReport {
-  copy (reports_on(made.edition_id).first_where(it => it.id == made.id) else panic("it has gone"))
-}
-
-// What each verdict on each of these reports said.
-pub fn histories(made: [ListedReport]) -> List<List<Standing>> {
-  made.map(it => current(it).verdicts.map(verdict => verdict.standing))
 }
 
 // Ann, Bo and Cy each report that Star Courier runs on build 2.
