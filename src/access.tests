@@ -12,7 +12,9 @@ import ./reports
 import ./verdicts
 import ./helpers/accounts { invited, joined, signed_in }
 import ./helpers/own_searches { sending_now, stepping }
-import ./helpers/results { as_seen, confirm_all, confirming, reported, reporting, reports_on }
+import ./helpers/results {
+  act_on, as_seen, confirming, get_confirmed, reported, reporting, reports_on,
+}
 import ./helpers/scenes { Scene, add_edition, delete_build, moss_knight, star_courier }
 
 // This fails if a user can see or change what's another's, or use what's only for the author. It
@@ -103,7 +105,7 @@ test "nobody else can tell that a person has taken a step" with scenarios {
 // Ann becomes a tester under this mailbox, confirms a report, disputes it, and makes another.
 fn take_part_as(mailbox: Str, judged: ListedReport) -> Reply {
   (ann, _) = invited(mailbox, :tester, called: "Ann")
-  expect ann.send(confirming(judged)) == 1
+  act_on(ann, judged, :confirm)
   _ = ann.send(reporting(judged.edition_id, 1, :bad))
   ann.post_call(reporting(judged.edition_id, 3, :bad))
 }
@@ -143,15 +145,13 @@ fn make_reports(
 ) {
   edition_id = add_edition(author, "Game {first_build}")
   made = [0, 1, 2, 3].map(i => reported(player, edition_id, first_build + i, :good, "By {name}"))
-  for listed in made[1..] {
-    author.send(Server.verdicts.reject(as_seen(listed), "Not for me."))
-  }
+  for listed in made[1..] { act_on(author, listed, :reject) }
 
   author.send(Server.reports.delete(made[2].id))
-  author.send(Server.verdicts.reopen(as_seen(reports_on(edition_id)[0]), "It may be right."))
+  act_on(author, reports_on(edition_id)[0], :reopen)
   _ = reported(author, edition_id, first_build + 3, :good, "By {name}'s author")
   expect leaver.send(Server.matching.list(reports_on(edition_id)[0].id)).size == 1
-  expect leaver.send(confirming(reports_on(edition_id)[0])) == 1
+  act_on(leaver, reports_on(edition_id)[0], :confirm)
   _ = reported(leaver, edition_id, first_build, :good)
   fixed = BuildDetails { changes: "", download: "https://emulator.example", is_available: false }
   _ = author.send(
@@ -164,7 +164,7 @@ fn make_reports(
 // Searches three builds, sends the result, and leaves a step that its report outranks.
 fn take_steps(first_build: Int, author: TestClient, player: TestClient) {
   edition_id = add_edition(author, "Broken game {first_build}")
-  confirm_all(player, edition_id, [(first_build, :good), (first_build + 2, :bad)])
+  get_confirmed(player, edition_id, [(first_build, :good), (first_build + 2, :bad)])
   _ = player.send(stepping(edition_id, first_build + 1, :good))
   player.send(sending_now(player, edition_id))
   _ = player.send(stepping(edition_id, first_build + 1, :bad))

@@ -2,9 +2,8 @@ import test_tabs { BrowserTab, css, open_tab }
 import server/scenarios { becomes_true }
 import ./games { EditionDetails }
 import ./main { play }
-import ./verdicts
 import ./helpers/accounts { joined, signed_in }
-import ./helpers/results { as_seen, confirm_all, reported }
+import ./helpers/results { act_on, get_confirmed, reported }
 import ./helpers/scenes { add_build, add_edition, star_courier }
 
 with scenarios, test_tabs
@@ -14,13 +13,13 @@ with scenarios, test_tabs
 fn list_games() {
   (usa, author, ann) = (star_courier(9), signed_in("author"), joined("ann"))
   revised = add_edition(author, "Star Courier", :usa, "Rev 1")
-  confirm_all(ann, usa, [(8, :bad), (2, :good), (6, :bad)])
-  confirm_all(ann, revised, [(1, :bad), (4, :good)])
-  confirm_all(ann, add_edition(author, "Star Courier", :japan), [(3, :bad), (5, :bad)])
+  get_confirmed(ann, usa, [(8, :bad), (2, :good), (6, :bad)])
+  get_confirmed(ann, revised, [(1, :bad), (4, :good)])
+  get_confirmed(ann, add_edition(author, "Star Courier", :japan), [(3, :bad), (5, :bad)])
   moss_knight = EditionDetails { title: "moss knight", region: :europe, serial: "MK-07" }
-  confirm_all(ann, author.send(Server.games.add(moss_knight)), [(9, :good)])
+  get_confirmed(ann, author.send(Server.games.add(moss_knight)), [(9, :good)])
   _ = reported(ann, add_edition(author, "Éclair Racer"), 9, :good)
-  author.send(Server.verdicts.reject(as_seen(reported(ann, revised, 7, :bad)), "It ran."))
+  act_on(author, reported(ann, revised, 7, :bad), :reject)
 }
 
 fn names(tab: BrowserTab) -> List<Text> { tab.texts(css("td .game, td .edition-name")) }
@@ -84,7 +83,7 @@ test "the author adds the first game, and a visitor's list follows its status" {
     expect becomes_true(15s, () => visitor.texts(css("td .badge")) == ["Untested"])
 
     add_build(author, 1)
-    confirm_all(joined("ann"), tab.address().cut_last('/').1 else "", [(1, :good)])
+    get_confirmed(joined("ann"), tab.address().cut_last('/').1 else "", [(1, :good)])
     expect becomes_true(15s, () => visitor.texts(css("td .badge")) == ["Working"])
   })
 }

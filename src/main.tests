@@ -5,7 +5,7 @@ import ./games { EditionDetails }
 import ./step { Answer }
 import ./helpers/accounts { joined, renamed, signed_in }
 import ./helpers/own_searches { stepping }
-import ./helpers/results { confirm_all, reported, reporting }
+import ./helpers/results { get_confirmed, reported, reporting }
 import ./helpers/scenes { Scene, add_build, add_edition, moss_knight, star_courier }
 
 // Starts the server and runs a scene.
@@ -38,7 +38,7 @@ test "an open form stays, and keeps what it was filled in with, as builds and ve
     with scenarios, test_tabs {
   play(() => {
     (usa, author, ann) = (star_courier(9), signed_in("author"), joined("ann"))
-    confirm_all(ann, usa, [(1, :good), (9, :bad)])
+    get_confirmed(ann, usa, [(1, :good), (9, :bad)])
     form = each(Form.all)
     tab = author.open_tab(if form.is_for_builds { "/builds" } else { "/editions/{usa}" })
     tab.click(form.button)
@@ -47,8 +47,8 @@ test "an open form stays, and keeps what it was filled in with, as builds and ve
     match each(Meanwhile.all) {
       :one_more_build => add_build(author, 10)
       :a_page_of_builds => for number in 10..35 { add_build(author, number) }
-      :search_narrowed => confirm_all(ann, usa, [(5, :good)])
-      :search_ended => confirm_all(ann, usa, [(8, :good)])
+      :search_narrowed => get_confirmed(ann, usa, [(5, :good)])
+      :search_ended => get_confirmed(ann, usa, [(8, :good)])
     }
 
     wait(15s)
@@ -61,7 +61,7 @@ test "the longest title and revision don't run off the side of a phone" with sce
     (_, author, ann) = (star_courier(12), signed_in("author"), joined("ann"))
     _ = add_edition(author, "W".repeat(120))
     id = add_edition(author, "W".repeat(120), :usa, "W".repeat(40))
-    confirm_all(ann, id, [(4, :good), (9, :bad)])
+    get_confirmed(ann, id, [(4, :good), (9, :bad)])
     _ = reported(ann, id, 7, :good)
     tab = author.open_tab("/")
     tab.resize(390, 800)
@@ -94,7 +94,7 @@ test "every screen and dialog that names an edition wraps its longest names"
       serial: long,
     }))
 
-    confirm_all(ann, id, [(1, :good), (2, :bad)])
+    get_confirmed(ann, id, [(1, :good), (2, :bad)])
     _ = reported(ann, id, 3, :good)
     _ = reported(author, id, 4, :good)
 

@@ -6,7 +6,7 @@ import ./queue
 import ./report_lists { ListedReport }
 import ./helpers/accounts { invited, joined, renamed }
 import ./helpers/own_searches { offered, search_to_127, sending_now }
-import ./helpers/results { attempt, current, histories, reported, reports_on }
+import ./helpers/results { act_on, current, histories, reported, reports_on }
 import ./helpers/scenes { Scene, add_edition, moss_knight }
 
 with scenarios, test_tabs
@@ -14,7 +14,8 @@ with scenarios, test_tabs
 // The names and notes that the form lists.
 fn listed(tab: BrowserTab) -> List<Text> { tab.texts(css(".matching li > *")) }
 
-fn confirm(tab: BrowserTab, told: Str) {
+// Sends the form for confirming, which closes with this message.
+fn send_confirmation(tab: BrowserTab, told: Str) {
   tab.click("I got the same result")
   expect tab.is_visible(told) and not tab.is_visible("I got the same result")
 }
@@ -37,7 +38,7 @@ test "three players send the same search, and two confirmations settle it" {
     expect listed(tab) == ["bo", "cy"]
     expect tab.is_visible("2 matching reports will be confirmed with it")
     tab.type("Note, if any", "Same black screen")
-    confirm(tab, "3 reports were confirmed.")
+    send_confirmation(tab, "3 reports were confirmed.")
     settled = reports_on(usa).filter(it => it.build == 127)
     expect settled.map(it => it.verdicts.map(v => "{v.standing.name} by {v.tester}: {v.note}"))
       == List.filled(3, ["confirmed by tom: Same black screen"])
@@ -46,7 +47,7 @@ test "three players send the same search, and two confirmations settle it" {
 
     tab.click("Confirm cy's report on build 126")
     expect listed(tab) == ["ann", "bo"] and tab.value("Note, if any") == ""
-    confirm(tab, "3 reports were confirmed.")
+    send_confirmation(tab, "3 reports were confirmed.")
     expect tab.is_visible("No reports are waiting for you.")
     visitor = open_tab("/editions/{usa}", browser: "visitor")
     expect visitor.is_visible("Build 127 broke it")
@@ -71,7 +72,7 @@ test "a report with another result, build or edition isn't listed, and nor is th
     tab = tom.open_tab("/review")
     tab.click("Confirm ann's report on build 130")
     expect tab.count(css(".matching")) == 0
-    confirm(tab, "1 report was confirmed.")
+    send_confirmation(tab, "1 report was confirmed.")
     expect histories(others) == [[], [], [], []]
   })
 }
@@ -80,24 +81,24 @@ test "a rejected report stays so, and reopened ones are confirmed together again
   play(() => {
     Scene { usa, ann, bo, tom, author } = moss_knight()
     made = all_run_on_130(usa, [ann, bo, joined("cy")])
-    attempt(tom, made[1], :reject)
+    act_on(tom, made[1], :reject)
     expect histories(made) == [[], [:rejected], []]
     tab = author.open_tab("/editions/{usa}")
     tab.click("Confirm ann's report on build 130")
     expect listed(tab) == ["cy"] and tab.is_visible("1 matching report will be confirmed with it")
-    confirm(tab, "2 reports were confirmed.")
+    send_confirmation(tab, "2 reports were confirmed.")
     expect histories(made) == [[:confirmed], [:rejected], [:confirmed]]
     expect offered(anonymous(), usa) == 135
 
     (una, _) = invited("una", :tester)
-    attempt(una, current(made[0]), :reopen)
+    act_on(una, current(made[0]), :reopen)
     expect current(made[2]).standing is :confirmed and offered(anonymous(), usa) == 135
-    attempt(una, current(made[2]), :reopen)
+    act_on(una, current(made[2]), :reopen)
     expect offered(anonymous(), usa) == 130
     unas_tab = una.open_tab("/editions/{usa}")
     unas_tab.click("Confirm cy's report on build 130")
     expect listed(unas_tab) == ["ann"]
-    confirm(unas_tab, "2 reports were confirmed.")
+    send_confirmation(unas_tab, "2 reports were confirmed.")
     expect histories(made)
       == [[:confirmed, :waiting, :confirmed], [:rejected], [:confirmed, :waiting, :confirmed]]
     expect offered(anonymous(), usa) == 135
@@ -119,9 +120,9 @@ test "reports that change or come once the form is open keep waiting" {
       tab.click("I got the same result")
     }
 
-    attempt(bo, made[1], :withdraw)
-    attempt(una, made[2], :reject)
-    attempt(una, current(made[2]), :reopen)
+    act_on(bo, made[1], :withdraw)
+    act_on(una, made[2], :reject)
+    act_on(una, current(made[2]), :reopen)
     dis = reported(di, usa, 130, :good)
     if not is_on_its_way {
       wait(15s)
@@ -146,8 +147,8 @@ test "the list is in the order that they were made, and is read afresh each time
     tab.click("Cancel")
 
     _ = reported(bo, usa, 130, :good, "No sound")
-    attempt(tom, oldest, :reject)
-    attempt(tom, current(oldest), :reopen)
+    act_on(tom, oldest, :reject)
+    act_on(tom, current(oldest), :reopen)
     wait(15s)
     tab.click("Confirm ann's report on build 130")
     expect listed(tab) == ["cy", "Slow, but it runs", "bo", "No sound"]
@@ -161,7 +162,7 @@ test "if the report has a verdict just as Confirm is pressed, they're told, and 
     tab = tom.open_tab("/editions/{usa}")
     tab.set_network(:late_request(2s), only: "/_calls/matching/list")
     tab.click("Confirm ann's report on build 130")
-    attempt(author, made[0], :reject)
+    act_on(author, made[0], :reject)
     expect becomes_true(15s, () => tab.is_visible("A tester has already rejected this report."))
     wait(5s)
     expect not tab.is_visible("I got the same result") and histories(made) == [[:rejected], []]
@@ -217,7 +218,7 @@ test "sixty reports with the longest notes fit a phone, and are confirmed at onc
       expect box.y >= 0.0 and box.y + box.height <= 800.0
     }
 
-    confirm(tab, "60 reports were confirmed.")
+    send_confirmation(tab, "60 reports were confirmed.")
     expect tom.send(Server.queue.list(1)).total == 0 and offered(anonymous(), usa) == 125
   })
 }

@@ -7,25 +7,14 @@ import ./builds { BuildDetails }
 import ./main { play }
 import ./report { Outcome }
 import ./step { Answer }
-import ./verdicts
 import ./helpers/own_searches { offered, steps_of }
-import ./helpers/results { as_seen, attempt, confirming, reported, reports_on }
+import ./helpers/results { act_on, get_confirmed, report_on, reports_on }
 import ./helpers/scenes { Scene, moss_knight }
 import ./helpers/tabs { answer, sign_in_by_form }
 
 with scenarios, test_tabs
 
 const report_button = "Report on this build"
-
-// Tom confirms a new report of Bo's.
-fn confirm(scene: Scene, build: Int, outcome: Outcome) {
-  expect scene.tom.send(confirming(reported(scene.bo, scene.usa, build, outcome))) == 1
-}
-
-fn reopen(scene: Scene, build: Int) {
-  listed = reports_on(scene.usa).first_where(it => it.build == build) else panic("not reported")
-  scene.tom.send(Server.verdicts.reopen(as_seen(listed), "Wrong disc."))
-}
 
 fn report_by_hand(tab: BrowserTab, build: Int, outcome: Outcome) {
   tab.click("Report a result")
@@ -42,10 +31,10 @@ fn is_stopped(tab: BrowserTab, was: Int, now: Int) -> Bool {
 
 test "a report's form doesn't open on a build that has moved until she's been told" {
   play(() => {
-    scene = moss_knight()
-    (address, is_visitor) = (each("/editions/{scene.usa}", "/regressions"), each(false, true))
-    tab = if is_visitor { open_tab(address) } else { scene.ann.open_tab(address) }
-    confirm(scene, 132, :good)
+    Scene { usa, ann, bo, tom, .. } = moss_knight()
+    (address, is_visitor) = (each("/editions/{usa}", "/regressions"), each(false, true))
+    tab = if is_visitor { open_tab(address) } else { ann.open_tab(address) }
+    get_confirmed(bo, usa, [(132, :good)], tester: tom)
     answer(tab, 136, report_button)
     expect is_stopped(tab, 130, 136)
     answer(tab, 136, report_button)
@@ -60,14 +49,14 @@ test "a report's form doesn't open on a build that has moved until she's been to
 
 test "one warning serves all four buttons, until the build moves again" {
   play(() => {
-    scene = moss_knight()
-    tab = scene.ann.open_tab("/editions/{scene.usa}")
-    confirm(scene, 132, :good)
+    Scene { usa, ann, bo, tom, .. } = moss_knight()
+    tab = ann.open_tab("/editions/{usa}")
+    get_confirmed(bo, usa, [(132, :good)], tester: tom)
     answer(tab, 136, each("It ran", "It didn't", "Can't test it"))
     expect is_stopped(tab, 130, 136)
-    confirm(scene, 134, :good)
+    get_confirmed(bo, usa, [(134, :good)], tester: tom)
     answer(tab, 137, "It ran")
-    expect steps_of(scene.ann, scene.usa).is_empty() and is_stopped(tab, 136, 137)
+    expect steps_of(ann, usa).is_empty() and is_stopped(tab, 136, 137)
     tab.reload()
     answer(tab, 137, report_button)
     expect tab.value("Build that you tried") == "137"
@@ -76,23 +65,23 @@ test "one warning serves all four buttons, until the build moves again" {
 
 test "a double click doesn't get past the warning" {
   play(() => {
-    scene = moss_knight()
-    tab = scene.ann.open_tab("/editions/{scene.usa}")
-    confirm(scene, 132, :good)
+    Scene { usa, ann, bo, tom, .. } = moss_knight()
+    tab = ann.open_tab("/editions/{usa}")
+    get_confirmed(bo, usa, [(132, :good)], tester: tom)
     wait(15s)
     tab.double_click(each("It ran", report_button))
-    expect steps_of(scene.ann, scene.usa).is_empty() and is_stopped(tab, 130, 136)
+    expect steps_of(ann, usa).is_empty() and is_stopped(tab, 130, 136)
   })
 }
 
 test "a new tab starts afresh, and a tab that can store nothing still warns" {
   play(() => {
-    scene = moss_knight()
-    tab = scene.ann.open_tab("/builds")
+    Scene { usa, ann, bo, tom, .. } = moss_knight()
+    tab = ann.open_tab("/builds")
     tab.set_storage_full(each(false, true))
-    tab.visit("/editions/{scene.usa}")
-    confirm(scene, 132, :good)
-    new_tab = scene.ann.open_tab("/editions/{scene.usa}")
+    tab.visit("/editions/{usa}")
+    get_confirmed(bo, usa, [(132, :good)], tester: tom)
+    new_tab = ann.open_tab("/editions/{usa}")
     answer(new_tab, 136, report_button)
     expect new_tab.value("Build that you tried") == "136"
     answer(tab, 136, "It ran")
@@ -104,68 +93,72 @@ type Detour = builds | reload | an_hour_under_builds
 
 test "a look at another screen, or a reload, doesn't lose the warning" {
   play(() => {
-    scene = moss_knight()
-    (tab, detour) = (scene.ann.open_tab("/editions/{scene.usa}"), each(Detour.all))
+    Scene { usa, ann, bo, tom, .. } = moss_knight()
+    (tab, detour) = (ann.open_tab("/editions/{usa}"), each(Detour.all))
     if detour is :an_hour_under_builds { tab.click("Builds") }
-    confirm(scene, 132, :good)
+    get_confirmed(bo, usa, [(132, :good)], tester: tom)
     wait(if detour is :an_hour_under_builds { 1h } else { 15s })
     if detour is :builds { tab.click("Builds") }
     if detour is :reload { tab.reload() } else { tab.back() }
 
     answer(tab, 136, "It ran")
-    expect steps_of(scene.ann, scene.usa).is_empty() and is_stopped(tab, 130, 136)
+    expect steps_of(ann, usa).is_empty() and is_stopped(tab, 130, 136)
     answer(tab, 136, "It ran")
-    expect steps_of(scene.ann, scene.usa) == [(136, :good)] and tab.is_visible("Try build 138 next")
+    expect steps_of(ann, usa) == [(136, :good)] and tab.is_visible("Try build 138 next")
   })
 }
 
 test "the warning outlasts a time when the edition isn't Regressed" {
   play(() => {
-    scene = moss_knight()
-    (tab, (first_bad, next)) =
-      (scene.ann.open_tab("/editions/{scene.usa}"), each((150, 135), (155, 150)))
-    if first_bad == 150 { reopen(scene, 140) } else { confirm(scene, 145, :good) }
+    Scene { usa, ann, bo, tom, .. } = moss_knight()
+    (tab, (first_bad, next)) = (ann.open_tab("/editions/{usa}"), each((150, 135), (155, 150)))
+    if first_bad == 150 {
+      act_on(tom, report_on(usa, 140), :reopen)
+    } else {
+      get_confirmed(bo, usa, [(145, :good)], tester: tom)
+    }
+
     wait(1m)
-    confirm(scene, first_bad, :bad)
+    get_confirmed(bo, usa, [(first_bad, :bad)], tester: tom)
     wait(5m)
     answer(tab, next, "It didn't")
-    expect steps_of(scene.ann, scene.usa).is_empty() and is_stopped(tab, 130, next)
+    expect steps_of(ann, usa).is_empty() and is_stopped(tab, 130, next)
   })
 }
 
 test "a report of her own on another build doesn't lose the warning" {
   play(() => {
-    scene = moss_knight()
-    tab = scene.ann.open_tab("/editions/{scene.usa}")
+    Scene { usa, ann, bo, tom, .. } = moss_knight()
+    tab = ann.open_tab("/editions/{usa}")
     answer(tab, 130, "It ran")
     expect tab.is_visible("Try build 135 next")
-    confirm(scene, 133, :bad)
+    get_confirmed(bo, usa, [(133, :bad)], tester: tom)
     wait(30m)
     report_by_hand(tab, 160, :bad)
     answer(tab, 132, "It ran")
-    expect steps_of(scene.ann, scene.usa) == [(130, :good)] and is_stopped(tab, 135, 132)
+    expect steps_of(ann, usa) == [(130, :good)] and is_stopped(tab, 135, 132)
   })
 }
 
 test "a verdict that arrives with the reply to her own report isn't taken for her doing" {
   play(() => {
-    scene = moss_knight()
-    tab = scene.ann.open_tab("/editions/{scene.usa}")
+    Scene { usa, ann, bo, tom, .. } = moss_knight()
+    tab = ann.open_tab("/editions/{usa}")
     tab.set_network(each(:late_request(1500ms), :late_reply(1500ms), :lost_reply(1)))
     report_by_hand(tab, 160, :bad)
-    confirm(scene, 132, :good)
+    get_confirmed(bo, usa, [(132, :good)], tester: tom)
     wait(1m)
     answer(tab, 136, "It ran")
-    expect steps_of(scene.ann, scene.usa).is_empty() and is_stopped(tab, 130, 136)
+    expect steps_of(ann, usa).is_empty() and is_stopped(tab, 130, 136)
   })
 }
 
 test "her own steps, and a verdict that leaves her build alone, stop nothing" {
   play(() => {
-    scene = moss_knight()
-    tab = scene.ann.open_tab("/editions/{scene.usa}")
+    Scene { usa, ann, bo, tom, .. } = moss_knight()
+    tab = ann.open_tab("/editions/{usa}")
     answer(tab, 130, "It didn't")
-    confirm(scene, 110, :good)
+    get_confirmed(bo, usa, [(110, :good)], tester: tom)
     tab.click("Regressions")
     expect tab.is_visible("Try build 130 next")
     tab.back()
@@ -174,19 +167,19 @@ test "her own steps, and a verdict that leaves her build alone, stop nothing" {
     answer(tab, 128, "Undo your step on build 125")
     answer(tab, 125, "It didn't")
     expect tab.is_visible("Try build 123 next")
-    expect steps_of(scene.ann, scene.usa) == [(125, :bad), (130, :bad)]
+    expect steps_of(ann, usa) == [(125, :bad), (130, :bad)]
   })
 }
 
 test "a build that has come back is stopped too, since she may have tried the one in between" {
   play(() => {
-    scene = moss_knight()
-    tab = scene.ann.open_tab("/editions/{scene.usa}")
-    confirm(scene, 132, :good)
+    Scene { usa, ann, bo, tom, .. } = moss_knight()
+    tab = ann.open_tab("/editions/{usa}")
+    get_confirmed(bo, usa, [(132, :good)], tester: tom)
     wait(1h)
-    reopen(scene, 132)
+    act_on(tom, report_on(usa, 132), :reopen)
     answer(tab, 130, "It ran")
-    expect steps_of(scene.ann, scene.usa).is_empty() and is_stopped(tab, 136, 130)
+    expect steps_of(ann, usa).is_empty() and is_stopped(tab, 136, 130)
   })
 }
 
@@ -194,10 +187,10 @@ test "a build that has come back is stopped too, since she may have tried the on
 
 test "a build that one screen offered is warned of on the next, and only once" {
   play(() => {
-    scene = moss_knight()
-    screens: List<Text> = ["/editions/{scene.usa}", "/regressions"]
-    tab = scene.ann.open_tab(each("/", screens[0], screens[1]))
-    confirm(scene, 132, :good)
+    Scene { usa, ann, bo, tom, .. } = moss_knight()
+    screens: List<Text> = ["/editions/{usa}", "/regressions"]
+    tab = ann.open_tab(each("/", screens[0], screens[1]))
+    get_confirmed(bo, usa, [(132, :good)], tester: tom)
     first = each(0, 1)
     tab.visit(screens[first])
     answer(tab, 136, report_button)
@@ -210,12 +203,11 @@ test "a build that one screen offered is warned of on the next, and only once" {
 
 test "going Back to a screen that had the old build doesn't repeat the warning" {
   play(() => {
-    scene = moss_knight()
-    (address, link) =
-      each(("/editions/{scene.usa}", "Regressions"), ("/regressions", "Moss Knight"))
-    tab = scene.ann.open_tab(address)
+    Scene { usa, ann, bo, tom, .. } = moss_knight()
+    (address, link) = each(("/editions/{usa}", "Regressions"), ("/regressions", "Moss Knight"))
+    tab = ann.open_tab(address)
     tab.click(link)
-    confirm(scene, 132, :good)
+    get_confirmed(bo, usa, [(132, :good)], tester: tom)
     answer(tab, 136, report_button)
     expect is_stopped(tab, 130, 136)
     tab.back()
@@ -227,16 +219,16 @@ test "going Back to a screen that had the old build doesn't repeat the warning" 
 
 test "under Regressions she's told that her own build has moved, but not the other way round" {
   play(() => {
-    scene = moss_knight()
-    tab = scene.ann.open_tab("/regressions")
+    Scene { usa, ann, bo, tom, .. } = moss_knight()
+    tab = ann.open_tab("/regressions")
     tab.click("Moss Knight")
     answer(tab, 130, "It didn't")
-    confirm(scene, 135, :bad)
+    get_confirmed(bo, usa, [(135, :bad)], tester: tom)
     wait(15s)
     answer(tab, 125, "It ran")
-    expect steps_of(scene.ann, scene.usa) == [(125, :good), (130, :bad)]
+    expect steps_of(ann, usa) == [(125, :good), (130, :bad)]
 
-    confirm(scene, 127, :bad)
+    get_confirmed(bo, usa, [(127, :bad)], tester: tom)
     tab.click("Regressions")
     answer(tab, 124, report_button)
     expect is_stopped(tab, 130, 124) and is_stopped(tab, 128, 126)
@@ -247,10 +239,10 @@ test "under Regressions she's told that her own build has moved, but not the oth
 
 test "the warning outlasts signing in and out, and nobody is told of another's build" {
   play(() => {
-    scene = moss_knight()
-    (address, tab) = ("/editions/{scene.usa}", open_tab("/editions/{scene.usa}"))
+    Scene { usa, bo, tom, .. } = moss_knight()
+    (address, tab) = ("/editions/{usa}", open_tab("/editions/{usa}"))
     tab.click(report_button)
-    confirm(scene, 132, :good)
+    get_confirmed(bo, usa, [(132, :good)], tester: tom)
     sign_in_by_form(tab, "ann", "a-password")
     answer(tab, 136, "It ran")
     expect is_stopped(tab, 130, 136)
@@ -259,8 +251,8 @@ test "the warning outlasts signing in and out, and nobody is told of another's b
 
     switch_account(tab, "ann", "bo", address)
     answer(tab, 136, "Can't test it")
-    expect steps_of(scene.bo, scene.usa) == [(136, :untestable)]
-    confirm(scene, 138, :bad)
+    expect steps_of(bo, usa) == [(136, :untestable)]
+    get_confirmed(bo, usa, [(138, :bad)], tester: tom)
     switch_account(tab, "bo", "ann", address)
     answer(tab, 137, "It ran")
     expect is_stopped(tab, 138, 137)
@@ -309,7 +301,7 @@ table label_of(said: Answer?) -> Str {
 
 // An event that isn't possible just now does nothing.
 fn let_happen(scene: Scene, tab: BrowserTab, event: Event) {
-  Scene { usa, ann, tom, author, .. } = scene
+  Scene { usa, ann, bo, tom, author } = scene
   listed = reports_on(usa)
   match event {
     :own(:report(build, outcome)) => if not listed.any(it => it.build == build) {
@@ -323,15 +315,15 @@ fn let_happen(scene: Scene, tab: BrowserTab, event: Event) {
       tab.click("Remove my steps")
     }
     :verdict(build, outcome) => if not listed.any(it => it.build == build) {
-      confirm(scene, build, outcome)
+      get_confirmed(bo, usa, [(build, outcome)], tester: tom)
     }
     :reopening => if listed.first_where(it => it.standing is :confirmed) is some(found) {
-      attempt(tom, found, :reopen)
+      act_on(tom, found, :reopen)
     }
     :rejection_of_hers => if listed.first_where(
       it => it.reporter == "ann" and it.standing is :waiting
     ) is some(found) {
-      attempt(tom, found, :reject)
+      act_on(tom, found, :reject)
     }
     :build_lost => if offered(ann, usa) is some(build) {
       lost = BuildDetails { changes: "", is_available: false }

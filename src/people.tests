@@ -5,9 +5,8 @@ import ./main { play }
 import ./people
 import ./reset
 import ./roles { Role }
-import ./verdicts
 import ./helpers/accounts { id_of, invitation, invited, is_accepted, mailed_code, signed_in }
-import ./helpers/results { as_seen, confirming, reported }
+import ./helpers/results { act_on, confirming, reported }
 import ./helpers/scenes { star_courier }
 
 test "the author invites a tester, demotes them, and disables them" with scenarios, test_tabs {
@@ -58,8 +57,8 @@ test "the author sees each player's record, and is asked before making an author
   play(() => {
     (usa, (ann, _), author) = (star_courier(4), invited("ann"), signed_in("author"))
     made = [1, 2, 3, 4].map(build => reported(ann, usa, build, :good))
-    for listed in made[..2] { expect author.send(confirming(listed)) == 1 }
-    author.send(Server.verdicts.reject(as_seen(made[2]), "It hangs."))
+    for listed in made[..2] { act_on(author, listed, :confirm) }
+    act_on(author, made[2], :reject)
 
     tab = author.open_tab("/people")
     expect tab.texts(css("tbody td"))[..5] == ["ann", "ann@example.com", "player", "2", "1"]

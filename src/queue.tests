@@ -6,10 +6,9 @@ import ./main { play }
 import ./report { Outcome }
 import ./searches
 import ./step { Answer }
-import ./verdicts
 import ./helpers/accounts { invited, joined, signed_in }
 import ./helpers/own_searches { offered, search_to_127, sending_now, stepping }
-import ./helpers/results { as_seen, confirm_all, reported, reporting, reports_on }
+import ./helpers/results { act_on, get_confirmed, reported, reporting, reports_on }
 import ./helpers/scenes { Scene, add_edition, moss_knight, star_courier }
 
 fn priority(evidence: Evidence, build: Int, outcome: Outcome) -> Priority {
@@ -50,7 +49,7 @@ test "a tester's queue has other people's waiting reports, the most useful first
   play(() => {
     (usa, ann, (tess, _)) = (star_courier(9), joined("ann"), invited("tess", :tester))
     japan = add_edition(signed_in("author"), "Star Courier", :japan)
-    confirm_all(ann, usa, [(2, :good), (8, :bad)])
+    get_confirmed(ann, usa, [(2, :good), (8, :bad)])
     _ = reported(ann, usa, 9, :bad)
     _ = reported(ann, japan, 5, :bad)
     _ = reported(joined("bo"), usa, 6, :good)
@@ -79,8 +78,8 @@ test "the queue's priorities come in the order that NOTES.md gives, whenever eac
     (usa, author, ann, bo) = (star_courier(9), signed_in("author"), joined("ann"), joined("bo"))
     (japan, europe) =
       (add_edition(author, "Star Courier", :japan), add_edition(author, "Star Courier", :europe))
-    confirm_all(ann, usa, [(2, :good), (6, :bad)])
-    confirm_all(ann, europe, [(3, :good)])
+    get_confirmed(ann, usa, [(2, :good), (6, :bad)])
+    get_confirmed(ann, europe, [(3, :good)])
     _ = reported(bo, usa, 1, :good)
     _ = reported(bo, japan, 5, :good)
     _ = reported(bo, usa, 8, :good)
@@ -103,7 +102,7 @@ test "a good report is a possible break before a later bad build, and a possible
   play(() => {
     (_, bo, (tom, _)) = (star_courier(12), joined("bo"), invited("tom", :tester))
     moss = add_edition(signed_in("author"), "Moss Knight")
-    confirm_all(joined("ann"), moss, [(4, :good), (5, :bad), (9, :bad)])
+    get_confirmed(joined("ann"), moss, [(4, :good), (5, :bad), (9, :bad)])
     _ = reported(bo, moss, 10, :good)
     _ = reported(bo, moss, 9, :good)
     _ = reported(bo, moss, 6, :bad)
@@ -161,7 +160,7 @@ test "each report's priority matches a plain model, whatever has been confirmed"
   play(() => {
     (usa, ann, bo, cy) = (star_courier(history.size), joined("ann"), joined("bo"), joined("cy"))
     for build in 1..=history.size {
-      if history[build - 1] is some(outcome) { confirm_all(cy, usa, [(build, outcome)]) }
+      if history[build - 1] is some(outcome) { get_confirmed(cy, usa, [(build, outcome)]) }
       _ = ann.send(reporting(usa, build, :good))
       _ = bo.send(reporting(usa, build, :bad))
     }
@@ -184,7 +183,7 @@ test "reports that name the culprit come first, and confirming them in either or
   play(() => {
     Scene { usa, ann, bo, tom, author } = moss_knight()
     japan = add_edition(author, "Moss Knight", :japan)
-    confirm_all(bo, japan, [(105, :good)])
+    get_confirmed(bo, japan, [(105, :good)])
     search_to_127(ann, usa)
     _ = reported(bo, japan, 160, :bad)
     ann.send(sending_now(ann, usa))
@@ -218,7 +217,7 @@ test "when one end is rejected, her search goes on from her steps" with scenario
     Scene { usa, ann, tom, .. } = moss_knight()
     search_to_127(ann, usa)
     ann.send(sending_now(ann, usa))
-    tom.send(Server.verdicts.reject(as_seen(reports_on(usa)[2]), "It hangs for me."))
+    act_on(tom, reports_on(usa)[2], :reject)
     expect marks(tom) == [(127, :narrows_search)]
     expect ann.send(Server.searches.on_edition(usa))?.hunt.regression
       == Regression { last_good: 125, first_bad: 127 }
@@ -264,7 +263,7 @@ test "a tester settles a dispute, with the build to hand" with scenarios, test_t
       download: "https://emulator.example/4",
     }))
 
-    confirm_all(joined("ann"), usa, [(4, :good)])
+    get_confirmed(joined("ann"), usa, [(4, :good)])
     _ = reported(joined("bo"), usa, 4, :bad)
 
     tab = author.open_tab("/review")

@@ -2,10 +2,8 @@ import test_tabs { BrowserTab, css, open_tab }
 import server/scenarios { anonymous, becomes_true, kill, start }
 import ./builds { BuildDetails }
 import ./main { play }
-import ./report_lists
-import ./verdicts
 import ./helpers/accounts { joined, signed_in }
-import ./helpers/results { as_seen, confirm_all, confirming, reported, reports_on }
+import ./helpers/results { act_on, get_confirmed, report_on, reported, reports_on }
 import ./helpers/scenes { add_build, add_edition, star_courier }
 import ./helpers/states { record, with_builds }
 import ./helpers/tabs { next_step, track }
@@ -19,7 +17,7 @@ fn heading(tab: BrowserTab) -> List<Text> {
 test "a player follows the suggestions to the build that broke a game" {
   play(() => {
     (usa, ann, author) = (star_courier(9), joined("ann"), signed_in("author"))
-    confirm_all(ann, usa, [(9, :bad), (1, :good), (2, :good)])
+    get_confirmed(ann, usa, [(9, :bad), (1, :good), (2, :good)])
     tab = ann.open_tab("/editions/{usa}")
     visitor = open_tab("/editions/{usa}", browser: "visitor")
     expect heading(tab) == ["Regressed", "It ran on build 2, and doesn't on build 9."]
@@ -38,7 +36,7 @@ test "a player follows the suggestions to the build that broke a game" {
       visitor.reload()
       expect visitor.is_visible("Try build {build} next")
       expect next_step(visitor)[1].ends_with("A report on this build is waiting for a tester.")
-      expect author.send(confirming(ann.send(Server.report_lists.mine(1)).items[0])) == 1
+      act_on(author, report_on(usa, build), :confirm)
     }
 
     expect becomes_true(15s, () => next_step(tab) == ["Build 5 broke it", "Change 5"])
@@ -53,12 +51,12 @@ test "an edition that hasn't regressed gets no suggestion" {
     (usa, ann) = (star_courier(), joined("ann"))
     tab = open_tab("/editions/{usa}")
     expect heading(tab) == ["Untested", "No report on this edition has been confirmed yet."]
-    confirm_all(ann, usa, [(1, :bad)])
+    get_confirmed(ann, usa, [(1, :bad)])
     tab.reload()
     expect heading(tab)[1]
       == "It has never been confirmed to run. It doesn't on build 1. Nothing is confirmed since, and the newest is 3."
-    confirm_all(ann, usa, [(3, :good)])
-    confirm_all(joined("bo"), usa, [(3, :good)])
+    get_confirmed(ann, usa, [(3, :good)])
+    get_confirmed(joined("bo"), usa, [(3, :good)])
     tab.reload()
     expect heading(tab) == ["Working", "It runs on build 3, which is the newest."]
     expect tab.count(css(".history li")) == 2 and next_step(tab).is_empty()
@@ -70,7 +68,7 @@ test "an unavailable build stays a suspect, and one that's listed late is sugges
     (usa, author) = (star_courier(1), signed_in("author"))
     author.send(Server.builds.add(10, BuildDetails { changes: "", is_available: false }))
     add_build(author, 20)
-    confirm_all(joined("ann"), usa, [(1, :good), (20, :bad)])
+    get_confirmed(joined("ann"), usa, [(1, :good), (20, :bad)])
     tab = open_tab("/editions/{usa}")
     expect next_step(tab)[0] == "One of 2 builds broke it"
     expect track(tab) == "1 Last good 1 build 20 First bad"
@@ -82,10 +80,10 @@ test "an unavailable build stays a suspect, and one that's listed late is sugges
 test "the build in an open form stays, though the suggestion moves on or ends" {
   play(() => {
     (usa, bo) = (star_courier(5), joined("bo"))
-    confirm_all(bo, usa, [(1, :good), (5, :bad)])
+    get_confirmed(bo, usa, [(1, :good), (5, :bad)])
     tab = joined("ann").open_tab("/editions/{usa}")
     tab.click("Report on this build")
-    confirm_all(bo, usa, [(3, :good), (4, :bad)])
+    get_confirmed(bo, usa, [(3, :good), (4, :bad)])
     expect becomes_true(15s, () => tab.has_text(css("main"), "Build 4 broke it"))
     expect tab.value("Build that you tried") == "3"
   })
@@ -94,9 +92,9 @@ test "the build in an open form stays, though the suggestion moves on or ends" {
 test "reopening a report widens the search again, and a restart keeps it" {
   play(() => {
     usa = star_courier(9)
-    confirm_all(joined("ann"), usa, [(1, :good), (5, :good), (9, :bad)])
+    get_confirmed(joined("ann"), usa, [(1, :good), (5, :good), (9, :bad)])
     expect anonymous().send(Server.regressions.progress(usa)).hunt?.suggestion?.build.number == 7
-    signed_in("author").send(Server.verdicts.reopen(as_seen(reports_on(usa)[1]), "Wrong disc."))
+    act_on(signed_in("author"), reports_on(usa)[1], :reopen)
     kill()
     start([])
     expect anonymous().send(Server.regressions.progress(usa)).hunt?.suggestion?.build.number == 5
@@ -106,10 +104,10 @@ test "reopening a report widens the search again, and a restart keeps it" {
 // Moss Knight's break is pinned to build 6. Build 6 is also Tide Pool's first bad one.
 fn break_three_games() {
   (usa, author, ann) = (star_courier(9), signed_in("author"), joined("ann"))
-  confirm_all(ann, add_edition(author, "Moss Knight"), [(5, :good), (6, :bad), (7, :bad)])
-  confirm_all(ann, add_edition(author, "Moss Knight", :japan), [(6, :bad), (7, :good)])
-  confirm_all(ann, usa, [(1, :good), (9, :bad)])
-  confirm_all(ann, add_edition(author, "Tide Pool"), [(4, :good), (6, :bad)])
+  get_confirmed(ann, add_edition(author, "Moss Knight"), [(5, :good), (6, :bad), (7, :bad)])
+  get_confirmed(ann, add_edition(author, "Moss Knight", :japan), [(6, :bad), (7, :good)])
+  get_confirmed(ann, usa, [(1, :good), (9, :bad)])
+  get_confirmed(ann, add_edition(author, "Tide Pool"), [(4, :good), (6, :bad)])
 }
 
 test "the regressions are listed with the shortest search first, and the solved ones last" {
@@ -137,10 +135,9 @@ test "a build is only blamed for the editions of which it's the only suspect" {
 test "only a waiting report on the suggested build is mentioned beside it" {
   play(() => {
     (usa, ann) = (star_courier(5), joined("ann"))
-    confirm_all(ann, usa, [(1, :good), (5, :bad)])
+    get_confirmed(ann, usa, [(1, :good), (5, :bad)])
     _ = reported(ann, usa, 2, :good)
-    signed_in("author")
-      .send(Server.verdicts.reject(as_seen(reported(ann, usa, 3, :bad)), "It ran."))
+    act_on(signed_in("author"), reported(ann, usa, 3, :bad), :reject)
     tab = open_tab("/editions/{usa}")
     expect next_step(tab)
       == ["Try build 3 next", "4 builds are suspects. The search takes at most 2 more tests."]
@@ -153,8 +150,8 @@ test "a search that has no available build left is listed after those that have"
     (usa, author, ann) = (star_courier(4), signed_in("author"), joined("ann"))
     author.send(Server.builds.add(5, BuildDetails { changes: "", is_available: false }))
     add_build(author, 6)
-    confirm_all(ann, usa, [(4, :good), (6, :bad)])
-    confirm_all(ann, add_edition(author, "Tide Pool"), [(1, :good), (4, :bad)])
+    get_confirmed(ann, usa, [(4, :good), (6, :bad)])
+    get_confirmed(ann, add_edition(author, "Tide Pool"), [(1, :good), (4, :bad)])
     expect open_tab("/regressions").texts(css(".case h3"))
       == ["Try build 3 next", "One of 2 builds broke it"]
   })
@@ -164,10 +161,10 @@ test "a build that broke two editions names each of them" {
   play(() => {
     (usa, author, ann) = (star_courier(), signed_in("author"), joined("ann"))
     for id in [usa, add_edition(author, "Star Courier", :japan, "Rev 1")] {
-      confirm_all(ann, id, [(1, :good), (2, :bad)])
+      get_confirmed(ann, id, [(1, :good), (2, :bad)])
     }
 
-    confirm_all(joined("bo"), usa, [(2, :bad)])
+    get_confirmed(joined("bo"), usa, [(2, :bad)])
     expect open_tab("/builds").texts(css(".broken"))
       == ["Star Courier (USA)", "Star Courier (Japan, Rev 1)"]
   })
@@ -176,7 +173,7 @@ test "a build that broke two editions names each of them" {
 test "up to 32 suspects are listed, and any number are counted" {
   play(() => {
     (usa, suspects) = (star_courier(34), each(32, 33))
-    confirm_all(joined("ann"), usa, [(1, :good), (1 + suspects, :bad)])
+    get_confirmed(joined("ann"), usa, [(1, :good), (1 + suspects, :bad)])
     hunt = anonymous().send(Server.regressions.progress(usa)).hunt else panic("it has regressed")
     expect hunt.suspect_count == suspects
     expect hunt.suspects.size == if suspects == 32 { 32 } else { 0 }

@@ -3,9 +3,8 @@ import test_tabs { BrowserTab, css, open_tab }
 import server/scenarios { becomes_true, wait }
 import ./main { play }
 import ./reports
-import ./verdicts
 import ./helpers/accounts { invited, joined, signed_in }
-import ./helpers/results { as_seen, confirming, reported, reports_on }
+import ./helpers/results { act_on, current, reported, reports_on }
 import ./helpers/scenes { star_courier }
 
 with scenarios, test_tabs
@@ -103,7 +102,7 @@ test "a tester is told if another gave a verdict while they were typing theirs" 
     tab.type("Reason", "It ran for me.")
     tab.set_network(:late_request(2s))
     tab.click("Reject report")
-    expect signed_in("author").send(confirming(made)) == 1
+    act_on(signed_in("author"), made, :confirm)
     expect becomes_true(15s, () => tab.is_visible("A tester has already confirmed this report."))
     expect reports_on(usa)[0].verdicts.size == 1
   })
@@ -127,8 +126,8 @@ test "a report that was confirmed and reopened can't be withdrawn, and its verdi
   play(() => {
     (usa, ann, (tom, _)) = (star_courier(12), joined("ann"), invited("tom", :tester))
     made = reported(ann, usa, 3, :good)
-    expect tom.send(confirming(made)) == 1
-    tom.send(Server.verdicts.reopen(as_seen(reports_on(usa)[0]), "Wrong disc"))
+    act_on(tom, made, :confirm)
+    act_on(tom, current(made), :reopen, "Wrong disc")
     expect ann.send(Server.reports.withdraw(made.id)) fails e
       and e.message == "This report has had a verdict, so it can't be withdrawn."
 
@@ -141,7 +140,7 @@ test "a report that was confirmed and reopened can't be withdrawn, and its verdi
     expect tab.texts(css(".verdict-by, .verdict .note"))
       == ["Confirmed by tom", "Reopened by tom", "Wrong disc"]
 
-    tom.send(Server.verdicts.reject(as_seen(reports_on(usa)[0]), "It hangs."))
+    act_on(tom, reports_on(usa)[0], :reject)
     signed_in("author").send(Server.reports.delete(made.id))
     expect reports_on(usa).is_empty()
   })

@@ -7,9 +7,8 @@ import ./queue
 import ./report { Finding, Outcome, Report, Standing, Verdict }
 import ./step { Answer }
 import ./steps
-import ./verdicts
 import ./helpers/own_searches { offered, search_to_127, stepping, steps_of }
-import ./helpers/results { as_seen, confirming, reported, reporting, reports_on }
+import ./helpers/results { act_on, get_confirmed, reporting, reports_on }
 import ./helpers/scenes { Scene, add_build, delete_build, moss_knight }
 import ./helpers/states { record, with_builds }
 import ./helpers/tabs { answer, next_step, track }
@@ -90,9 +89,9 @@ test "her range follows the verdicts, and a waiting report counts only for its p
     _ = ann.send(stepping(usa, 130, :bad))
     _ = ann.send(stepping(usa, 125, :good))
     expect offered(ann, usa) == 128
-    expect tom.send(confirming(reported(bo, usa, 132, :good))) == 1
+    get_confirmed(bo, usa, [(132, :good)], tester: tom)
     expect offered(ann, usa) == 136
-    tom.send(Server.verdicts.reopen(as_seen(reports_on(usa)[1]), "Wrong disc."))
+    act_on(tom, reports_on(usa)[1], :reopen)
     expect [ann, bo, anonymous()].map(it => offered(it, usa)) == [128, 136, 130]
 
     _ = bo.send(stepping(usa, 132, :bad))
@@ -133,7 +132,7 @@ test "an answer isn't saved for a build that a verdict has put in the place of t
   play(() => {
     Scene { usa, ann, bo, tom, .. } = moss_knight()
     tab = ann.open_tab("/editions/{usa}")
-    expect tom.send(confirming(reported(bo, usa, 132, :good))) == 1
+    get_confirmed(bo, usa, [(132, :good)], tester: tom)
     answer(tab, 136, "It ran")
     expect steps_of(ann, usa).is_empty() and tab.count(css("[role=alert]", showing: "changed")) == 1
     answer(tab, 136, "It didn't")
@@ -180,7 +179,7 @@ test "each change of her own says where her next build was just before it, and w
     expect ann.send(stepping(usa, 130, :bad)) is OwnMove { was: some(130), now: some(125), .. }
     expect ann.send(stepping(usa, 121, :bad)) is OwnMove { was: some(125), now: none, .. }
     expect ann.send(Server.steps.undo(usa, 121)) is OwnMove { was: none, now: some(125), .. }
-    expect tom.send(confirming(reported(bo, usa, 126, :good))) == 1
+    get_confirmed(bo, usa, [(126, :good)], tester: tom)
     expect ann.send(reporting(usa, 160, :bad)) is OwnMove { was: some(128), now: some(128), .. }
     expect ann.send(reporting(usa, 128, :good)) is OwnMove { was: some(128), now: some(129), .. }
     expect ann.send(Server.steps.start_again(usa)) is OwnMove { was: some(129), now: some(134), .. }

@@ -5,9 +5,8 @@ import ./main { play }
 import ./report { Outcome }
 import ./report_lists
 import ./steps
-import ./verdicts
 import ./helpers/own_searches { offered, search_to_127, sending_now, stepping, steps_of }
-import ./helpers/results { as_seen, confirming, reported, reporting, reports_on }
+import ./helpers/results { act_on, get_confirmed, reporting, reports_on }
 import ./helpers/scenes { Scene, add_edition, moss_knight }
 import ./helpers/tabs { answer }
 
@@ -92,12 +91,12 @@ test "once a verdict has passed her steps, she has nothing to send and can't sen
     _ = ann.send(stepping(usa, 130, :bad))
     _ = ann.send(stepping(usa, 125, :good))
     as_shown = sending_now(ann, usa)
-    expect tom.send(confirming(reported(bo, usa, 132, :good))) == 1
+    get_confirmed(bo, usa, [(132, :good)], tester: tom)
     expect offered(ann, usa) == 136 and ann.send(Server.sending.ready()).is_empty()
     expect ann.send(as_shown) fails e and e.code == "changed_elsewhere"
     expect waiting_on(ann, usa).is_empty()
 
-    tom.send(Server.verdicts.reopen(as_seen(reports_on(usa)[1]), "Wrong disc."))
+    act_on(tom, reports_on(usa)[1], :reopen)
     ann.send(as_shown)
     expect waiting_on(ann, usa) == [(125, :good), (130, :bad)]
   })
@@ -110,7 +109,7 @@ test "an open form keeps its note when a verdict changes what it would send, and
     tab = ann.open_tab("/editions/{usa}")
     tab.click("Send to the testers")
     tab.type("Note, if any", "It hangs.")
-    expect tom.send(confirming(reported(bo, usa, 126, :good))) == 1
+    get_confirmed(bo, usa, [(126, :good)], tester: tom)
     expect becomes_true(15s, () => tab.texts(css(".summary p")) == ["Doesn't run on build 127"])
     tab.click("Send")
     expect waiting_on(ann, usa).is_empty() and tab.value("Note, if any") == "It hangs."

@@ -4,9 +4,8 @@ import server/scenarios { anonymous, kill, start }
 import ./games { EditionDetails }
 import ./main { play }
 import ./reports
-import ./verdicts
 import ./helpers/own_searches { stepping, steps_of }
-import ./helpers/results { as_seen, confirm_all, reported, reports_on }
+import ./helpers/results { act_on, get_confirmed, reported, reports_on }
 import ./helpers/scenes { Scene, add_build, add_edition, delete_build, moss_knight }
 
 with scenarios
@@ -49,7 +48,7 @@ test "a step needs an account, a Regressed edition, and a listed build inside it
     expect anonymous().send(stepping(usa, 130, :good)) fails e and e.kind is :signed_out
     expect ann.send(stepping("mars", 130, :good)) fails e and e.kind is :not_found
     japan = add_edition(author, "Moss Knight", :japan)
-    confirm_all(bo, japan, [(105, :good)])
+    get_confirmed(bo, japan, [(105, :good)])
     expect ann.send(stepping(japan, 130, :good)) fails e
       and e.message == "This edition isn't Regressed, so there's nothing to search for."
     expect steps_of(ann, usa).is_empty()
@@ -60,7 +59,7 @@ test "of three steps that a person takes at once with room for one, one is saved
   play(() => {
     Scene { usa, ann, bo, author, .. } = moss_knight()
     wide = add_edition(author, "Tidal Racer")
-    confirm_all(bo, wide, [(100, :good), (160, :bad)])
+    get_confirmed(bo, wide, [(100, :good), (160, :bad)])
     for build in 101..=149 { _ = ann.send(stepping(wide, build, :untestable)) }
     replies = tasks.map_index(3, i => ann.post_call(stepping(wide, 150 + i, :good)))
     expect replies.count(reply => reply.contains("You have 50 steps on this edition.")) == 2
@@ -109,8 +108,8 @@ test "steps go when their edition is deleted or becomes another, and stay otherw
     (Scene { usa, ann, author, .. }, europe) = (scene, scene.broken("Moss Knight", 140))
     for id in [usa, europe] { _ = ann.send(stepping(id, 130, :good)) }
     for listed in reports_on(usa) {
-      author.send(Server.verdicts.reopen(as_seen(listed), "Wrong disc."))
-      author.send(Server.verdicts.reject(as_seen(reports_on(usa)[0]), "Wrong disc."))
+      act_on(author, listed, :reopen)
+      act_on(author, reports_on(usa)[0], :reject)
       author.send(Server.reports.delete(listed.id))
     }
 

@@ -6,7 +6,7 @@ import ./people
 import ./report_lists { ListedReport }
 import ./helpers/accounts { invited, joined, signed_in }
 import ./helpers/results {
-  as_seen, attempt, confirming, current, histories, reported, reporting, reports_on,
+  act_on, as_seen, confirming, current, get_confirmed, histories, reported, reporting, reports_on,
 }
 import ./helpers/scenes { Scene, add_edition, moss_knight, star_courier }
 
@@ -28,7 +28,7 @@ test "each person is offered just what they may do to a report, and the rest is 
     first = reported(ann, usa, 1, :bad)
     standing = each(Standing.waiting, Standing.confirmed, Standing.rejected)
     if standing != :waiting {
-      attempt(tess, first, if standing is :confirmed { :confirm } else { :reject })
+      act_on(tess, first, if standing is :confirmed { :confirm } else { :reject })
     }
 
     for name in ["ann", "bo", "tess", "author", "visitor"] {
@@ -36,7 +36,7 @@ test "each person is offered just what they may do to a report, and the rest is 
       listed = copy reports_on(usa, client)[0]
       expect listed.standing == standing and listed.actions == expected_actions(name, standing)
       for action in ReportAction.all.filter(it => not listed.actions.has(it)) {
-        expect attempt(client, listed, action) fails e and e.kind is :forbidden | :signed_out
+        expect act_on(client, listed, action) fails e and e.kind is :forbidden | :signed_out
       }
     }
   })
@@ -46,12 +46,12 @@ test "a report that was rejected and reopened can't be withdrawn, even after a r
   play(() => {
     (usa, bo, (tom, _)) = (star_courier(12), joined("bo"), invited("tom", :tester))
     made = reported(bo, usa, 6, :good)
-    attempt(tom, made, :reject)
-    attempt(tom, reports_on(usa)[0], :reopen)
-    expect attempt(bo, made, :withdraw) fails e and e.kind is :forbidden
+    act_on(tom, made, :reject)
+    act_on(tom, reports_on(usa)[0], :reopen)
+    expect act_on(bo, made, :withdraw) fails e and e.kind is :forbidden
     kill()
     start([])
-    expect attempt(bo, made, :withdraw) fails e and e.kind is :forbidden
+    expect act_on(bo, made, :withdraw) fails e and e.kind is :forbidden
     expect reports_on(usa)[0].verdicts.map(it => it.standing) == [:rejected, :waiting]
   })
 }
@@ -79,16 +79,14 @@ test "of two testers who confirm opposite reports at once, one succeeds" {
 test "the opposite can be confirmed on another build or edition, or after a reopening" {
   play(() => {
     (usa, author, ann, bo) = (star_courier(), signed_in("author"), joined("ann"), joined("bo"))
-    expect author.send(confirming(reported(ann, usa, 3, :good))) == 1
-    expect author.send(
-      confirming(reported(bo, add_edition(author, "Star Courier", :japan), 3, :bad))
-    ) == 1
-    expect author.send(confirming(reported(bo, usa, 2, :bad))) == 1
+    get_confirmed(ann, usa, [(3, :good)])
+    get_confirmed(bo, add_edition(author, "Star Courier", :japan), [(3, :bad)])
+    get_confirmed(bo, usa, [(2, :bad)])
 
     contrary = reported(bo, usa, 3, :bad)
     expect contrary.is_contradicted
-    attempt(author, reports_on(usa)[1], :reopen)
-    expect author.send(confirming(contrary)) == 1
+    act_on(author, reports_on(usa)[1], :reopen)
+    act_on(author, contrary, :confirm)
     expect reports_on(usa).map(it => it.standing) == [:confirmed, :waiting, :confirmed]
   })
 }
@@ -97,10 +95,10 @@ test "a late verdict is refused, even if the report has been reopened since" {
   play(() => {
     (usa, author, (tess, _)) = (star_courier(), signed_in("author"), invited("tess", :tester))
     as_it_was = reported(joined("ann"), usa, 1, :good)
-    attempt(author, as_it_was, :reject)
+    act_on(author, as_it_was, :reject)
     expect tess.send(confirming(as_it_was)) fails e
       and e.message == "A tester has already rejected this report."
-    attempt(author, reports_on(usa)[0], :reopen)
+    act_on(author, reports_on(usa)[0], :reopen)
     expect tess.send(confirming(as_it_was)) fails e and e.code == "changed_elsewhere"
   })
 }
@@ -108,7 +106,7 @@ test "a late verdict is refused, even if the report has been reopened since" {
 test "a demoted tester's verdicts stand, and they can give no more" {
   play(() => {
     (usa, ann, (tess, tess_id)) = (star_courier(), joined("ann"), invited("tess", :tester))
-    expect tess.send(confirming(reported(ann, usa, 1, :good))) == 1
+    get_confirmed(ann, usa, [(1, :good)], tester: tess)
     _ = signed_in("author").send(Server.people.set_role(tess_id, :player))
     expect tess.send(confirming(reported(ann, usa, 2, :good))) fails e
       and e.message == "Only a tester can give a verdict."
@@ -119,18 +117,18 @@ test "a demoted tester's verdicts stand, and they can give no more" {
 test "a rejected report isn't reopened while its player has another on that build" {
   play(() => {
     (usa, ann, author) = (star_courier(), joined("ann"), signed_in("author"))
-    attempt(author, reported(ann, usa, 1, :good), :reject)
+    act_on(author, reported(ann, usa, 1, :good), :reject)
     second = reported(ann, usa, 1, each(:good, :bad))
     is_confirmed = each(false, true)
-    if is_confirmed { attempt(author, second, :confirm) }
+    if is_confirmed { act_on(author, second, :confirm) }
     first = copy reports_on(usa)[1]
-    expect attempt(author, first, :reopen) fails e
+    expect act_on(author, first, :reopen) fails e
       and e.message
         == "This player has another report on this build. A tester has to reject that one first."
 
-    if is_confirmed { attempt(author, reports_on(usa)[0], :reopen) }
-    attempt(author, reports_on(usa)[0], :reject)
-    attempt(author, first, :reopen)
+    if is_confirmed { act_on(author, reports_on(usa)[0], :reopen) }
+    act_on(author, reports_on(usa)[0], :reject)
+    act_on(author, first, :reopen)
     expect reports_on(usa).map(it => it.standing) == [:rejected, :waiting]
   })
 }
@@ -138,7 +136,7 @@ test "a rejected report isn't reopened while its player has another on that buil
 test "if a report is reopened just as its player makes it again, only one of them succeeds" {
   play(() => {
     (usa, ann, author) = (star_courier(), joined("ann"), signed_in("author"))
-    attempt(author, reported(ann, usa, 1, :good), :reject)
+    act_on(author, reported(ann, usa, 1, :good), :reject)
     requests = [
       ann.new_call(reporting(usa, 1, :good)),
       author.new_call(Server.verdicts.reopen(as_seen(reports_on(usa)[0]), "It may be.")),
@@ -155,9 +153,9 @@ test "if a report is reopened just as its player makes it again, only one of the
 test "a player can't keep a verdict from being reopened by having 50 reports waiting" {
   play(() => {
     (usa, ann, author) = (star_courier(52), joined("ann"), signed_in("author"))
-    attempt(author, reported(ann, usa, 52, :good), each(:confirm, :reject))
+    act_on(author, reported(ann, usa, 52, :good), each(:confirm, :reject))
     for build in 1..=50 { _ = ann.send(reporting(usa, build, :good)) }
-    attempt(author, reports_on(usa)[0], :reopen)
+    act_on(author, reports_on(usa)[0], :reopen)
     expect author.send(Server.account.viewer()).reports_to_review == 51
     expect ann.send(reporting(usa, 51, :good)) fails e and e.message.contains("50 reports waiting")
   })
@@ -168,7 +166,7 @@ test "a player can have 50 reports waiting, and may make a rejected one again" {
     (usa, ann) = (star_courier(51), joined("ann"))
     for build in 1..=50 { _ = ann.send(reporting(usa, build, :good)) }
     expect ann.send(reporting(usa, 51, :good)) fails e and e.message.contains("50 reports waiting")
-    attempt(signed_in("author"), reports_on(usa)[0], :reject)
+    act_on(signed_in("author"), reports_on(usa)[0], :reject)
     _ = ann.send(reporting(usa, 50, :bad))
   })
 }
@@ -183,7 +181,7 @@ test "whatever a caller lists, only other people's waiting matches are confirmed
     (usa, author, (tom, _), di) =
       (star_courier(), signed_in("author"), invited("tom", :tester), joined("di"))
     made = three_that_match(usa)
-    attempt(author, reported(di, usa, 2, :good), :reject)
+    act_on(author, reported(di, usa, 2, :good), :reject)
     strays = [
       copy reports_on(usa)[0],
       reported(di, usa, 2, :bad),
@@ -214,12 +212,12 @@ test "if the chosen report is refused, none of those that match it is confirmed"
     match obstacle {
       :own => {}
       :demoted => _ = author.send(Server.people.set_role(tom_id, :player))
-      :withdrawn => attempt(di, chosen, :withdraw)
-      :confirmed => attempt(author, chosen, :confirm)
-      :rejected | :reopened => attempt(author, chosen, :reject)
+      :withdrawn => act_on(di, chosen, :withdraw)
+      :confirmed => act_on(author, chosen, :confirm)
+      :rejected | :reopened => act_on(author, chosen, :reject)
     }
 
-    if obstacle is :reopened { attempt(author, current(chosen), :reopen) }
+    if obstacle is :reopened { act_on(author, current(chosen), :reopen) }
     expect tom.send(confirming(chosen, others)) fails e and match obstacle {
       :withdrawn => e.kind is :not_found
       :reopened => e.code == "changed_elsewhere"
@@ -233,7 +231,7 @@ test "if the chosen report is refused, none of those that match it is confirmed"
 test "matching reports that dispute a confirmed one are refused, and a later match waits" {
   play(() => {
     Scene { usa, ann, bo, tom, .. } = moss_knight()
-    attempt(tom, reported(joined("di"), usa, 130, :good), :confirm)
+    get_confirmed(joined("di"), usa, [(130, :good)], tester: tom)
     disputes = [reported(ann, usa, 130, :bad), reported(bo, usa, 130, :bad)]
     for i, chosen in disputes {
       expect tom.send(confirming(chosen, [disputes[1 - i]])) fails e

@@ -8,7 +8,7 @@ import ../report { Note, Outcome, Standing }
 import ../report_lists { ListedReport }
 import ../reports
 import ../searches { OwnMove }
-import ../verdicts { ReportVersion }
+import ../verdicts { Reason, ReportVersion }
 import ./accounts { signed_in }
 
 pub fn reporting(
@@ -37,6 +37,14 @@ pub fn reports_on(edition_id: Str, reader: TestClient = anonymous()) -> List<Lis
   reader.send(Server.report_lists.on_edition(edition_id, 1)).items
 }
 
+// The one report on that build. If there are several, name its player.
+pub fn report_on(edition_id: Str, build: Int, player: Str? = none) -> ListedReport {
+  found = reports_on(edition_id)
+    .filter(it => it.build == build and (player is none or player == it.reporter))
+  [only] = found else panic("there isn't just one such report")
+  only
+}
+
 // That report, as it is now.
 pub fn current(made: ListedReport) -> ListedReport {
   copy (reports_on(made.edition_id).first_where(it => it.id == made.id) else panic("it has gone"))
@@ -53,28 +61,39 @@ fn version_of(listed: ListedReport) -> ReportVersion {
 
 pub fn as_seen(listed: ListedReport) -> Seen<ReportVersion> { Seen.of(version_of(listed)) }
 
-// The call from a form that listed `others`.
+// The call from a form that listed `others`, for a test of matches, a race or a refusal.
 pub fn confirming(chosen: ListedReport, others: [ListedReport] = []) -> calls.ExportCall<Int> {
   Server.verdicts.confirm(as_seen(chosen), others.map(version_of), "")
 }
 
-pub fn attempt(client: TestClient, listed: ListedReport, action: ReportAction) {
+// Does this to a report, as it was when it was listed.
+pub fn act_on(
+  client: TestClient,
+  listed: ListedReport,
+  action: ReportAction,
+  reason: Reason = "Worth another look.",
+) {
   match action {
     :confirm => {
       count = client.send(confirming(listed))
       expect count == 1
     }
-    :reject => client.send(Server.verdicts.reject(as_seen(listed), "It ran for me."))
-    :reopen => client.send(Server.verdicts.reopen(as_seen(listed), "Worth another look."))
+    :reject => client.send(Server.verdicts.reject(as_seen(listed), reason))
+    :reopen => client.send(Server.verdicts.reopen(as_seen(listed), reason))
     :withdraw => client.send(Server.reports.withdraw(listed.id))
     :delete => client.send(Server.reports.delete(listed.id))
   }
 }
 
-// Has the player report each result, and the author confirm it.
-pub fn confirm_all(player: TestClient, edition_id: Str, results: [(Int, Outcome)]) {
-  author = signed_in("author")
+// The player reports each result, and the tester confirms it. With no tester, the author does.
+pub fn get_confirmed(
+  player: TestClient,
+  edition_id: Str,
+  results: [(Int, Outcome)],
+  tester: TestClient? = none,
+) {
+  confirmer = tester else signed_in("author")
   for (build, outcome) in results {
-    expect author.send(confirming(reported(player, edition_id, build, outcome))) == 1
+    act_on(confirmer, reported(player, edition_id, build, outcome), :confirm)
   }
 }

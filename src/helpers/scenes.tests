@@ -6,7 +6,7 @@ import ../builds { BuildDetails, BuildNumber, Changes, ListedBuild }
 import ../games { EditionDetails, Revision, Title }
 import ../pasting
 import ./accounts { invited, joined, signed_in }
-import ./results { confirm_all }
+import ./results { get_confirmed }
 
 // Lists the builds from 1 to `last_build`, and returns the id of Star Courier's USA edition.
 pub fn star_courier(last_build: BuildNumber = 3) -> Text {
@@ -23,14 +23,14 @@ pub fn moss_knight() -> Scene {
   (author, bo) = (signed_in("author"), joined("bo"))
   _ = author.send(Server.pasting.add_builds(List.filled_by(61, i => "{100 + i}").join("\n")))
   usa = add_edition(author, "Moss Knight")
-  confirm_all(bo, usa, [(120, :good), (140, :bad)])
+  get_confirmed(bo, usa, [(120, :good), (140, :bad)])
   Scene { usa, ann: joined("ann"), bo, tom: invited("tom", :tester).0, author }
 }
 
 // Adds an edition that Bo's reports confirm to be good on 120 and bad on `first_bad`.
 pub fn Scene.broken(self, title: Str, first_bad: BuildNumber) -> Text {
   id = add_edition(@author, title, :europe)
-  confirm_all(@bo, id, [(120, :good), (first_bad, :bad)])
+  get_confirmed(@bo, id, [(120, :good), (first_bad, :bad)])
   id
 }
 
