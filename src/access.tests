@@ -13,7 +13,7 @@ import ./verdicts
 import ./helpers/accounts { invited, joined, signed_in }
 import ./helpers/own_searches { sending_now, stepping }
 import ./helpers/results {
-  act_on, as_seen, confirming, get_confirmed, reported, reporting, reports_on,
+  act_on, as_seen, confirming, get_confirmed, report_on, reported, reporting, reports_on,
 }
 import ./helpers/scenes { Scene, add_edition, delete_build, moss_knight, star_courier }
 
@@ -69,12 +69,12 @@ test "a report or a verdict doesn't give away its maker's email address" with sc
     )
     expect bo.send(Server.verdicts.reject(as_seen(bos_report), "No.")) fails e
       and e.kind is :forbidden
-    expect bo.send(Server.reports.withdraw(reports_on(usa)[0].id)) fails e and e.kind is :forbidden
-    expect bo.send(confirming(reports_on(usa)[1])) fails e and e.kind is :invalid
-    _ = reported(author, usa, 3, :bad)
-    expect bo.send(Server.matching.list(reports_on(usa)[0].id)).map(it => it.reporter[..])
-      == ["Ann"]
-    expect bo.send(confirming(reports_on(usa)[0], [reports_on(usa)[1]])) == 2
+    (anns_dispute, anns_other) = (report_on(usa, 1, "Ann"), report_on(usa, 3, "Ann"))
+    expect bo.send(Server.reports.withdraw(anns_other.id)) fails e and e.kind is :forbidden
+    expect bo.send(confirming(anns_dispute)) fails e and e.kind is :invalid
+    authors = reported(author, usa, 3, :bad)
+    expect bo.send(Server.matching.list(authors.id)).map(it => it.reporter[..]) == ["Ann"]
+    expect bo.send(confirming(authors, [anns_other])) == 2
     take_steps(1, author, bo)
     expect bo.send(Server.pasting.add_editions("Moss Knight | USA")) fails e
       and e.kind is :forbidden
@@ -144,14 +144,19 @@ fn make_reports(
   leaver: TestClient,
 ) {
   edition_id = add_edition(author, "Game {first_build}")
-  made = [0, 1, 2, 3].map(i => reported(player, edition_id, first_build + i, :good, "By {name}"))
-  for listed in made[1..] { act_on(author, listed, :reject) }
+  for i in 0..=3 {
+    _ = reported(player, edition_id, first_build + i, :good, "By {name}")
+  }
 
-  author.send(Server.reports.delete(made[2].id))
-  act_on(author, reports_on(edition_id)[0], :reopen)
-  _ = reported(author, edition_id, first_build + 3, :good, "By {name}'s author")
-  expect leaver.send(Server.matching.list(reports_on(edition_id)[0].id)).size == 1
-  act_on(leaver, reports_on(edition_id)[0], :confirm)
+  for i in 1..=3 {
+    act_on(author, report_on(edition_id, first_build + i), :reject)
+  }
+
+  act_on(author, report_on(edition_id, first_build + 2), :delete)
+  act_on(author, report_on(edition_id, first_build + 3), :reopen)
+  authors = reported(author, edition_id, first_build + 3, :good, "By {name}'s author")
+  expect leaver.send(Server.matching.list(authors.id)).size == 1
+  act_on(leaver, authors, :confirm)
   _ = reported(leaver, edition_id, first_build, :good)
   fixed = BuildDetails { changes: "", download: "https://emulator.example", is_available: false }
   _ = author.send(

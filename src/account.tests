@@ -6,7 +6,7 @@ import ./people
 import ./helpers/accounts {
   invited, joined, joining, mailed_code, name_shown, post_join, renamed, renaming, signed_in,
 }
-import ./helpers/results { reported, reports_on }
+import ./helpers/results { report_on, reported }
 import ./helpers/scenes { star_courier }
 import ./helpers/tabs { errors_beside, sign_in_by_form }
 
@@ -71,7 +71,7 @@ test "a new name shows on one's earlier reports" with scenarios, test_tabs {
     tab = ann.open_tab("/account")
     tab.type("Name", "Annika")
     tab.click("Change name")
-    expect tab.is_visible("Menu for Annika") and reports_on(usa)[0].reporter == "Annika"
+    expect tab.is_visible("Menu for Annika") and report_on(usa, 1).reporter == "Annika"
   })
 }
 

@@ -6,7 +6,7 @@ import ./queue
 import ./report_lists { ListedReport }
 import ./helpers/accounts { invited, joined, renamed }
 import ./helpers/own_searches { offered, search_to_127, sending_now }
-import ./helpers/results { act_on, current, histories, reported, reports_on }
+import ./helpers/results { act_on, current, histories, report_on, reported, reports_on }
 import ./helpers/scenes { Scene, add_edition, moss_knight }
 
 with scenarios, test_tabs
@@ -81,7 +81,7 @@ test "a rejected report stays so, and reopened ones are confirmed together again
   play(() => {
     Scene { usa, ann, bo, tom, author } = moss_knight()
     made = all_run_on_130(usa, [ann, bo, joined("cy")])
-    act_on(tom, made[1], :reject)
+    act_on(tom, report_on(usa, 130, "bo"), :reject)
     expect histories(made) == [[], [:rejected], []]
     tab = author.open_tab("/editions/{usa}")
     tab.click("Confirm ann's report on build 130")
@@ -91,9 +91,9 @@ test "a rejected report stays so, and reopened ones are confirmed together again
     expect offered(anonymous(), usa) == 135
 
     (una, _) = invited("una", :tester)
-    act_on(una, current(made[0]), :reopen)
-    expect current(made[2]).standing is :confirmed and offered(anonymous(), usa) == 135
-    act_on(una, current(made[2]), :reopen)
+    act_on(una, report_on(usa, 130, "ann"), :reopen)
+    expect report_on(usa, 130, "cy").standing is :confirmed and offered(anonymous(), usa) == 135
+    act_on(una, report_on(usa, 130, "cy"), :reopen)
     expect offered(anonymous(), usa) == 130
     unas_tab = una.open_tab("/editions/{usa}")
     unas_tab.click("Confirm cy's report on build 130")
@@ -109,7 +109,7 @@ test "reports that change or come once the form is open keep waiting" {
   play(() => {
     (Scene { usa, ann, bo, tom, .. }, (una, _), di) =
       (moss_knight(), invited("una", :tester), joined("di"))
-    made = all_run_on_130(usa, [ann, bo, joined("cy")])
+    [anns, bos, cys] = all_run_on_130(usa, [ann, bo, joined("cy")]) else panic("each made one")
     tab = tom.open_tab(if each(true, false) { "/review" } else { "/editions/{usa}" })
     tab.click("Confirm ann's report on build 130")
     expect listed(tab) == ["bo", "cy"]
@@ -120,9 +120,9 @@ test "reports that change or come once the form is open keep waiting" {
       tab.click("I got the same result")
     }
 
-    act_on(bo, made[1], :withdraw)
-    act_on(una, made[2], :reject)
-    act_on(una, current(made[2]), :reopen)
+    act_on(bo, bos, :withdraw)
+    act_on(una, cys, :reject)
+    act_on(una, current(cys), :reopen)
     dis = reported(di, usa, 130, :good)
     if not is_on_its_way {
       wait(15s)
@@ -132,7 +132,7 @@ test "reports that change or come once the form is open keep waiting" {
 
     expect becomes_true(15s, () => tab.is_visible("1 report was confirmed."))
     wait(15s)  // The page may have sent it again, and the late one has yet to arrive.
-    expect histories([made[0], made[2], dis]) == [[:confirmed], [:rejected, :waiting], []]
+    expect histories([anns, cys, dis]) == [[:confirmed], [:rejected, :waiting], []]
   })
 }
 
@@ -162,7 +162,7 @@ test "if the report has a verdict just as Confirm is pressed, they're told, and 
     tab = tom.open_tab("/editions/{usa}")
     tab.set_network(:late_request(2s), only: "/_calls/matching/list")
     tab.click("Confirm ann's report on build 130")
-    act_on(author, made[0], :reject)
+    act_on(author, report_on(usa, 130, "ann"), :reject)
     expect becomes_true(15s, () => tab.is_visible("A tester has already rejected this report."))
     wait(5s)
     expect not tab.is_visible("I got the same result") and histories(made) == [[:rejected], []]

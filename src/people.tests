@@ -6,7 +6,7 @@ import ./people
 import ./reset
 import ./roles { Role }
 import ./helpers/accounts { id_of, invitation, invited, is_accepted, mailed_code, signed_in }
-import ./helpers/results { act_on, confirming, reported }
+import ./helpers/results { act_on, confirming, get_confirmed, reported }
 import ./helpers/scenes { star_courier }
 
 test "the author invites a tester, demotes them, and disables them" with scenarios, test_tabs {
@@ -56,9 +56,9 @@ test "the author sees each player's record, and is asked before making an author
     with scenarios, test_tabs {
   play(() => {
     (usa, (ann, _), author) = (star_courier(4), invited("ann"), signed_in("author"))
-    made = [1, 2, 3, 4].map(build => reported(ann, usa, build, :good))
-    for listed in made[..2] { act_on(author, listed, :confirm) }
-    act_on(author, made[2], :reject)
+    get_confirmed(ann, usa, [(1, :good), (2, :good)])
+    act_on(author, reported(ann, usa, 3, :good), :reject)
+    _ = reported(ann, usa, 4, :good)
 
     tab = author.open_tab("/people")
     expect tab.texts(css("tbody td"))[..5] == ["ann", "ann@example.com", "player", "2", "1"]

@@ -8,7 +8,7 @@ import ./searches
 import ./step { Answer }
 import ./helpers/accounts { invited, joined, signed_in }
 import ./helpers/own_searches { offered, search_to_127, sending_now, stepping }
-import ./helpers/results { act_on, get_confirmed, reported, reporting, reports_on }
+import ./helpers/results { act_on, get_confirmed, report_on, reported, reporting }
 import ./helpers/scenes { Scene, add_edition, moss_knight, star_courier }
 
 fn priority(evidence: Evidence, build: Int, outcome: Outcome) -> Priority {
@@ -217,7 +217,7 @@ test "when one end is rejected, her search goes on from her steps" with scenario
     Scene { usa, ann, tom, .. } = moss_knight()
     search_to_127(ann, usa)
     ann.send(sending_now(ann, usa))
-    act_on(tom, reports_on(usa)[2], :reject)
+    act_on(tom, report_on(usa, 126), :reject)
     expect marks(tom) == [(127, :narrows_search)]
     expect ann.send(Server.searches.on_edition(usa))?.hunt.regression
       == Regression { last_good: 125, first_bad: 127 }

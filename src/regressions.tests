@@ -3,7 +3,7 @@ import server/scenarios { anonymous, becomes_true, kill, start }
 import ./builds { BuildDetails }
 import ./main { play }
 import ./helpers/accounts { joined, signed_in }
-import ./helpers/results { act_on, get_confirmed, report_on, reported, reports_on }
+import ./helpers/results { act_on, get_confirmed, report_on, reported }
 import ./helpers/scenes { add_build, add_edition, star_courier }
 import ./helpers/states { record, with_builds }
 import ./helpers/tabs { next_step, track }
@@ -94,7 +94,7 @@ test "reopening a report widens the search again, and a restart keeps it" {
     usa = star_courier(9)
     get_confirmed(joined("ann"), usa, [(1, :good), (5, :good), (9, :bad)])
     expect anonymous().send(Server.regressions.progress(usa)).hunt?.suggestion?.build.number == 7
-    act_on(signed_in("author"), reports_on(usa)[1], :reopen)
+    act_on(signed_in("author"), report_on(usa, 5), :reopen)
     kill()
     start([])
     expect anonymous().send(Server.regressions.progress(usa)).hunt?.suggestion?.build.number == 5

@@ -104,7 +104,7 @@ test "a tester is told if another gave a verdict while they were typing theirs" 
     tab.click("Reject report")
     act_on(signed_in("author"), made, :confirm)
     expect becomes_true(15s, () => tab.is_visible("A tester has already confirmed this report."))
-    expect reports_on(usa)[0].verdicts.size == 1
+    expect current(made).verdicts.size == 1
   })
 }
 
@@ -140,7 +140,7 @@ test "a report that was confirmed and reopened can't be withdrawn, and its verdi
     expect tab.texts(css(".verdict-by, .verdict .note"))
       == ["Confirmed by tom", "Reopened by tom", "Wrong disc"]
 
-    act_on(tom, reports_on(usa)[0], :reject)
+    act_on(tom, current(made), :reject)
     signed_in("author").send(Server.reports.delete(made.id))
     expect reports_on(usa).is_empty()
   })

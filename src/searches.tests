@@ -8,7 +8,7 @@ import ./report { Finding, Outcome, Report, Standing, Verdict }
 import ./step { Answer }
 import ./steps
 import ./helpers/own_searches { offered, search_to_127, stepping, steps_of }
-import ./helpers/results { act_on, get_confirmed, reporting, reports_on }
+import ./helpers/results { act_on, get_confirmed, report_on, reporting }
 import ./helpers/scenes { Scene, add_build, delete_build, moss_knight }
 import ./helpers/states { record, with_builds }
 import ./helpers/tabs { answer, next_step, track }
@@ -91,7 +91,7 @@ test "her range follows the verdicts, and a waiting report counts only for its p
     expect offered(ann, usa) == 128
     get_confirmed(bo, usa, [(132, :good)], tester: tom)
     expect offered(ann, usa) == 136
-    act_on(tom, reports_on(usa)[1], :reopen)
+    act_on(tom, report_on(usa, 132), :reopen)
     expect [ann, bo, anonymous()].map(it => offered(it, usa)) == [128, 136, 130]
 
     _ = bo.send(stepping(usa, 132, :bad))

@@ -6,7 +6,7 @@ import ./report { Outcome }
 import ./report_lists
 import ./steps
 import ./helpers/own_searches { offered, search_to_127, sending_now, stepping, steps_of }
-import ./helpers/results { act_on, get_confirmed, reporting, reports_on }
+import ./helpers/results { act_on, get_confirmed, report_on, reporting }
 import ./helpers/scenes { Scene, add_edition, moss_knight }
 import ./helpers/tabs { answer }
 
@@ -96,7 +96,7 @@ test "once a verdict has passed her steps, she has nothing to send and can't sen
     expect ann.send(as_shown) fails e and e.code == "changed_elsewhere"
     expect waiting_on(ann, usa).is_empty()
 
-    act_on(tom, reports_on(usa)[1], :reopen)
+    act_on(tom, report_on(usa, 132), :reopen)
     ann.send(as_shown)
     expect waiting_on(ann, usa) == [(125, :good), (130, :bad)]
   })
@@ -134,7 +134,7 @@ test "with room for one more waiting report, neither of two is made" {
     )
     expect waiting_on(ann, usa).is_empty() and steps_of(ann, usa).size == 5
 
-    ann.send(Server.reports.withdraw(reports_on(other)[0].id))
+    act_on(ann, report_on(other, 149), :withdraw)
     ann.send(sending_now(ann, usa))
     expect waiting_on(ann, usa) == [(126, :good), (127, :bad)]
   })

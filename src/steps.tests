@@ -5,7 +5,7 @@ import ./games { EditionDetails }
 import ./main { play }
 import ./reports
 import ./helpers/own_searches { stepping, steps_of }
-import ./helpers/results { act_on, get_confirmed, reported, reports_on }
+import ./helpers/results { act_on, current, get_confirmed, reported, reports_on }
 import ./helpers/scenes { Scene, add_build, add_edition, delete_build, moss_knight }
 
 with scenarios
@@ -109,8 +109,8 @@ test "steps go when their edition is deleted or becomes another, and stay otherw
     for id in [usa, europe] { _ = ann.send(stepping(id, 130, :good)) }
     for listed in reports_on(usa) {
       act_on(author, listed, :reopen)
-      act_on(author, reports_on(usa)[0], :reject)
-      author.send(Server.reports.delete(listed.id))
+      act_on(author, current(listed), :reject)
+      act_on(author, listed, :delete)
     }
 
     (shown, correction) = (author.send(Server.games.edition(usa)).this, each(Correction.all))

@@ -6,7 +6,8 @@ import ./people
 import ./report_lists { ListedReport }
 import ./helpers/accounts { invited, joined, signed_in }
 import ./helpers/results {
-  act_on, as_seen, confirming, current, get_confirmed, histories, reported, reporting, reports_on,
+  act_on, as_seen, confirming, current, get_confirmed, histories, report_on, reported, reporting,
+  reports_on,
 }
 import ./helpers/scenes { Scene, add_edition, moss_knight, star_courier }
 
@@ -33,7 +34,7 @@ test "each person is offered just what they may do to a report, and the rest is 
 
     for name in ["ann", "bo", "tess", "author", "visitor"] {
       client = if name == "visitor" { anonymous() } else { signed_in(name) }
-      listed = copy reports_on(usa, client)[0]
+      [listed] = reports_on(usa, client) else panic("there's just Ann's")
       expect listed.standing == standing and listed.actions == expected_actions(name, standing)
       for action in ReportAction.all.filter(it => not listed.actions.has(it)) {
         expect act_on(client, listed, action) fails e and e.kind is :forbidden | :signed_out
@@ -47,12 +48,12 @@ test "a report that was rejected and reopened can't be withdrawn, even after a r
     (usa, bo, (tom, _)) = (star_courier(12), joined("bo"), invited("tom", :tester))
     made = reported(bo, usa, 6, :good)
     act_on(tom, made, :reject)
-    act_on(tom, reports_on(usa)[0], :reopen)
+    act_on(tom, current(made), :reopen)
     expect act_on(bo, made, :withdraw) fails e and e.kind is :forbidden
     kill()
     start([])
     expect act_on(bo, made, :withdraw) fails e and e.kind is :forbidden
-    expect reports_on(usa)[0].verdicts.map(it => it.standing) == [:rejected, :waiting]
+    expect histories([made]) == [[:rejected, :waiting]]
   })
 }
 
@@ -85,7 +86,7 @@ test "the opposite can be confirmed on another build or edition, or after a reop
 
     contrary = reported(bo, usa, 3, :bad)
     expect contrary.is_contradicted
-    act_on(author, reports_on(usa)[1], :reopen)
+    act_on(author, report_on(usa, 3, "ann"), :reopen)
     act_on(author, contrary, :confirm)
     expect reports_on(usa).map(it => it.standing) == [:confirmed, :waiting, :confirmed]
   })
@@ -98,7 +99,7 @@ test "a late verdict is refused, even if the report has been reopened since" {
     act_on(author, as_it_was, :reject)
     expect tess.send(confirming(as_it_was)) fails e
       and e.message == "A tester has already rejected this report."
-    act_on(author, reports_on(usa)[0], :reopen)
+    act_on(author, current(as_it_was), :reopen)
     expect tess.send(confirming(as_it_was)) fails e and e.code == "changed_elsewhere"
   })
 }
@@ -117,18 +118,18 @@ test "a demoted tester's verdicts stand, and they can give no more" {
 test "a rejected report isn't reopened while its player has another on that build" {
   play(() => {
     (usa, ann, author) = (star_courier(), joined("ann"), signed_in("author"))
-    act_on(author, reported(ann, usa, 1, :good), :reject)
+    first = reported(ann, usa, 1, :good)
+    act_on(author, first, :reject)
     second = reported(ann, usa, 1, each(:good, :bad))
     is_confirmed = each(false, true)
     if is_confirmed { act_on(author, second, :confirm) }
-    first = copy reports_on(usa)[1]
-    expect act_on(author, first, :reopen) fails e
+    expect act_on(author, current(first), :reopen) fails e
       and e.message
         == "This player has another report on this build. A tester has to reject that one first."
 
-    if is_confirmed { act_on(author, reports_on(usa)[0], :reopen) }
-    act_on(author, reports_on(usa)[0], :reject)
-    act_on(author, first, :reopen)
+    if is_confirmed { act_on(author, current(second), :reopen) }
+    act_on(author, current(second), :reject)
+    act_on(author, current(first), :reopen)
     expect reports_on(usa).map(it => it.standing) == [:rejected, :waiting]
   })
 }
@@ -139,7 +140,7 @@ test "if a report is reopened just as its player makes it again, only one of the
     act_on(author, reported(ann, usa, 1, :good), :reject)
     requests = [
       ann.new_call(reporting(usa, 1, :good)),
-      author.new_call(Server.verdicts.reopen(as_seen(reports_on(usa)[0]), "It may be.")),
+      author.new_call(Server.verdicts.reopen(as_seen(report_on(usa, 1)), "It may be.")),
     ]
     simulate(only: [], () => {
       replies = tasks.map_index(2, i => requests[i].send())
@@ -155,7 +156,7 @@ test "a player can't keep a verdict from being reopened by having 50 reports wai
     (usa, ann, author) = (star_courier(52), joined("ann"), signed_in("author"))
     act_on(author, reported(ann, usa, 52, :good), each(:confirm, :reject))
     for build in 1..=50 { _ = ann.send(reporting(usa, build, :good)) }
-    act_on(author, reports_on(usa)[0], :reopen)
+    act_on(author, report_on(usa, 52), :reopen)
     expect author.send(Server.account.viewer()).reports_to_review == 51
     expect ann.send(reporting(usa, 51, :good)) fails e and e.message.contains("50 reports waiting")
   })
@@ -166,7 +167,7 @@ test "a player can have 50 reports waiting, and may make a rejected one again" {
     (usa, ann) = (star_courier(51), joined("ann"))
     for build in 1..=50 { _ = ann.send(reporting(usa, build, :good)) }
     expect ann.send(reporting(usa, 51, :good)) fails e and e.message.contains("50 reports waiting")
-    act_on(signed_in("author"), reports_on(usa)[0], :reject)
+    act_on(signed_in("author"), report_on(usa, 50), :reject)
     _ = ann.send(reporting(usa, 50, :bad))
   })
 }
@@ -181,21 +182,22 @@ test "whatever a caller lists, only other people's waiting matches are confirmed
     (usa, author, (tom, _), di) =
       (star_courier(), signed_in("author"), invited("tom", :tester), joined("di"))
     made = three_that_match(usa)
+    [anns, bos, cys] = made else panic("each made one")
     act_on(author, reported(di, usa, 2, :good), :reject)
     strays = [
-      copy reports_on(usa)[0],
+      report_on(usa, 2, "di"),
       reported(di, usa, 2, :bad),
       reported(di, usa, 3, :good),
       reported(di, add_edition(author, "Star Courier", :japan), 2, :good),
       reported(tom, usa, 2, :good),
     ]
 
-    expect tom.send(confirming(made[0], strays + [made[0], made[1], made[1]])) == 2
+    expect tom.send(confirming(anns, strays + [anns, bos, bos])) == 2
     expect histories(made) == [[:confirmed], [:confirmed], []]
     expect histories(strays) == [[:rejected], [], [], [], []]
 
     // Another tester may confirm Tom's, and passes over those that are confirmed already.
-    expect author.send(confirming(made[2], (made + strays).map(current))) == 2
+    expect author.send(confirming(cys, (made + strays).map(current))) == 2
     expect histories(made) == [[:confirmed], [:confirmed], [:confirmed]]
     expect histories(strays) == [[:rejected], [], [], [], [:confirmed]]
   })
@@ -245,8 +247,8 @@ test "matching reports that dispute a confirmed one are refused, and a later mat
 test "if two testers confirm the same reports at once, each report gets one verdict" {
   play(() => {
     (usa, testers) = (star_courier(), [invited("tom", :tester).0, invited("una", :tester).0])
-    made = three_that_match(usa)
-    requests = [confirming(made[0], [made[1], made[2]]), confirming(made[1], [made[0], made[2]])]
+    [anns, bos, cys] = three_that_match(usa) else panic("each made one")
+    requests = [confirming(anns, [bos, cys]), confirming(bos, [anns, cys])]
     simulate(only: [], () => {
       replies = tasks.map_index(2, i => testers[i].post_call(requests[i]))
       expect replies.count(reply => reply.contains("already confirmed")) == 1
@@ -260,8 +262,9 @@ test "if two testers confirm the same reports at once, each report gets one verd
 test "a confirmation's verdicts are all saved once or none is, if the server or its disk fails" {
   play(() => {
     made = three_that_match(star_courier())
+    [anns, bos, cys] = made else panic("each made one")
     same_call = signed_in("author").with_header("idempotency-key", "k1")
-    call = confirming(made[0], made[1..])
+    call = confirming(anns, [bos, cys])
     _ = simulate(() => same_call.post_call(call))
     kill()
     start([])
