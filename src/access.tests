@@ -9,9 +9,10 @@ import ./people
 import ./queue
 import ./report_lists { ListedReport }
 import ./reports
+import ./steps
 import ./verdicts
 import ./helpers/accounts { invited, joined, signed_in }
-import ./helpers/own_searches { sending_now, stepping }
+import ./helpers/own_searches { sending_now }
 import ./helpers/results {
   act_on, as_seen, confirming, get_confirmed, report_on, reported, reporting, reports_on,
 }
@@ -90,12 +91,12 @@ test "nobody else can tell that a person has taken a step" with scenarios {
     // With her step on 126, this would name the culprit.
     _ = ann.send(reporting(usa, 127, :bad))
     _ = worlds.secretly(owner: ann, outsiders: [bo, tom, author, anonymous()], () => {
-      _ = ann.send(stepping(usa, 130, :untestable))
-      ann.post_call(stepping(usa, 126, :good))
+      _ = ann.send(Server.steps.add(usa, 130, :untestable))
+      ann.post_call(Server.steps.add(usa, 126, :good))
     })
 
     for outsider in [bo, tom, author, anonymous()] { _ = reports_on(usa, outsider) }
-    _ = bo.send(stepping(usa, 126, :bad))
+    _ = bo.send(Server.steps.add(usa, 126, :bad))
     bo.send(sending_now(bo, usa))
     delete_build(author, 130)
     _ = author.send(Server.pasting.add_editions("Moss Knight | Japan"))
@@ -170,7 +171,7 @@ fn make_reports(
 fn take_steps(first_build: Int, author: TestClient, player: TestClient) {
   edition_id = add_edition(author, "Broken game {first_build}")
   get_confirmed(player, edition_id, [(first_build, :good), (first_build + 2, :bad)])
-  _ = player.send(stepping(edition_id, first_build + 1, :good))
+  _ = player.send(Server.steps.add(edition_id, first_build + 1, :good))
   player.send(sending_now(player, edition_id))
-  _ = player.send(stepping(edition_id, first_build + 1, :bad))
+  _ = player.send(Server.steps.add(edition_id, first_build + 1, :bad))
 }

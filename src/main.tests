@@ -3,8 +3,8 @@ import test_tabs { BrowserTab, css }
 import server/scenarios { wait }
 import ./games { EditionDetails }
 import ./step { Answer }
+import ./steps
 import ./helpers/accounts { joined, renamed, signed_in }
-import ./helpers/own_searches { stepping }
 import ./helpers/results { get_confirmed, reported, reporting }
 import ./helpers/scenes { Scene, add_build, add_edition, moss_knight, star_courier }
 
@@ -129,7 +129,7 @@ test "a person's own search, its form and the link to it stay on the screen"
     (Scene { ann, author, .. }, id) = (scene, scene.broken(title, 160))
     person = if each(true, false) { ann } else { author }
     for (build, answer) in [(130, Answer.good), (150, :bad), (140, :untestable)] {
-      _ = person.send(stepping(id, build, answer))
+      _ = person.send(Server.steps.add(id, build, answer))
     }
 
     tab = person.open_tab("/")

@@ -10,23 +10,28 @@ import ./step { Answer }
 import ./helpers/own_searches { offered, steps_of }
 import ./helpers/results { act_on, get_confirmed, report_on, reports_on }
 import ./helpers/scenes { Scene, moss_knight }
-import ./helpers/tabs { answer, sign_in_by_form }
+import ./helpers/tabs { click_when_offered, fill_in_report, sign_in_by_form }
 
 with scenarios, test_tabs
 
 const report_button = "Report on this build"
 
-fn report_by_hand(tab: BrowserTab, build: Int, outcome: Outcome) {
-  tab.click("Report a result")
-  tab.type("Build that you tried", "{build}")
-  tab.click(if outcome is :good { "Yes, it ran" } else { "No, it didn't" })
-  tab.click("Send report")
-}
-
 fn warning(tab: BrowserTab) -> Text { tab.texts(css("[role=alert]")).join("") }
 
 fn is_stopped(tab: BrowserTab, was: Int, now: Int) -> Bool {
   tab.count(css("dialog[open]")) == 0 and warning(tab).contains("was {was}, and is now {now}.")
+}
+
+test "an answer isn't saved for a build that a verdict has put in the place of the one she tried" {
+  play(() => {
+    Scene { usa, ann, bo, tom, .. } = moss_knight()
+    tab = ann.open_tab("/editions/{usa}")
+    get_confirmed(bo, usa, [(132, :good)], tester: tom)
+    click_when_offered(tab, 136, "It ran")
+    expect steps_of(ann, usa).is_empty() and tab.count(css("[role=alert]", showing: "changed")) == 1
+    click_when_offered(tab, 136, "It didn't")
+    expect steps_of(ann, usa) == [(136, :bad)]
+  })
 }
 
 test "a report's form doesn't open on a build that has moved until she's been told" {
@@ -35,9 +40,9 @@ test "a report's form doesn't open on a build that has moved until she's been to
     (address, is_visitor) = (each("/editions/{usa}", "/regressions"), each(false, true))
     tab = if is_visitor { open_tab(address) } else { ann.open_tab(address) }
     get_confirmed(bo, usa, [(132, :good)], tester: tom)
-    answer(tab, 136, report_button)
+    click_when_offered(tab, 136, report_button)
     expect is_stopped(tab, 130, 136)
-    answer(tab, 136, report_button)
+    click_when_offered(tab, 136, report_button)
     expect warning(tab) == ""
     if is_visitor {
       expect tab.is_visible("Create an account")
@@ -52,13 +57,13 @@ test "one warning serves all four buttons, until the build moves again" {
     Scene { usa, ann, bo, tom, .. } = moss_knight()
     tab = ann.open_tab("/editions/{usa}")
     get_confirmed(bo, usa, [(132, :good)], tester: tom)
-    answer(tab, 136, each("It ran", "It didn't", "Can't test it"))
+    click_when_offered(tab, 136, each("It ran", "It didn't", "Can't test it"))
     expect is_stopped(tab, 130, 136)
     get_confirmed(bo, usa, [(134, :good)], tester: tom)
-    answer(tab, 137, "It ran")
+    click_when_offered(tab, 137, "It ran")
     expect steps_of(ann, usa).is_empty() and is_stopped(tab, 136, 137)
     tab.reload()
-    answer(tab, 137, report_button)
+    click_when_offered(tab, 137, report_button)
     expect tab.value("Build that you tried") == "137"
   })
 }
@@ -82,9 +87,9 @@ test "a new tab starts afresh, and a tab that can store nothing still warns" {
     tab.visit("/editions/{usa}")
     get_confirmed(bo, usa, [(132, :good)], tester: tom)
     new_tab = ann.open_tab("/editions/{usa}")
-    answer(new_tab, 136, report_button)
+    click_when_offered(new_tab, 136, report_button)
     expect new_tab.value("Build that you tried") == "136"
-    answer(tab, 136, "It ran")
+    click_when_offered(tab, 136, "It ran")
     expect is_stopped(tab, 130, 136)
   })
 }
@@ -101,9 +106,9 @@ test "a look at another screen, or a reload, doesn't lose the warning" {
     if detour is :builds { tab.click("Builds") }
     if detour is :reload { tab.reload() } else { tab.back() }
 
-    answer(tab, 136, "It ran")
+    click_when_offered(tab, 136, "It ran")
     expect steps_of(ann, usa).is_empty() and is_stopped(tab, 130, 136)
-    answer(tab, 136, "It ran")
+    click_when_offered(tab, 136, "It ran")
     expect steps_of(ann, usa) == [(136, :good)] and tab.is_visible("Try build 138 next")
   })
 }
@@ -121,7 +126,7 @@ test "the warning outlasts a time when the edition isn't Regressed" {
     wait(1m)
     get_confirmed(bo, usa, [(first_bad, :bad)], tester: tom)
     wait(5m)
-    answer(tab, next, "It didn't")
+    click_when_offered(tab, next, "It didn't")
     expect steps_of(ann, usa).is_empty() and is_stopped(tab, 130, next)
   })
 }
@@ -130,12 +135,13 @@ test "a report of her own on another build doesn't lose the warning" {
   play(() => {
     Scene { usa, ann, bo, tom, .. } = moss_knight()
     tab = ann.open_tab("/editions/{usa}")
-    answer(tab, 130, "It ran")
+    click_when_offered(tab, 130, "It ran")
     expect tab.is_visible("Try build 135 next")
     get_confirmed(bo, usa, [(133, :bad)], tester: tom)
     wait(30m)
-    report_by_hand(tab, 160, :bad)
-    answer(tab, 132, "It ran")
+    fill_in_report(tab, 160, :bad)
+    tab.click("Send report")
+    click_when_offered(tab, 132, "It ran")
     expect steps_of(ann, usa) == [(130, :good)] and is_stopped(tab, 135, 132)
   })
 }
@@ -145,10 +151,11 @@ test "a verdict that arrives with the reply to her own report isn't taken for he
     Scene { usa, ann, bo, tom, .. } = moss_knight()
     tab = ann.open_tab("/editions/{usa}")
     tab.set_network(each(:late_request(1500ms), :late_reply(1500ms), :lost_reply(1)))
-    report_by_hand(tab, 160, :bad)
+    fill_in_report(tab, 160, :bad)
+    tab.click("Send report")
     get_confirmed(bo, usa, [(132, :good)], tester: tom)
     wait(1m)
-    answer(tab, 136, "It ran")
+    click_when_offered(tab, 136, "It ran")
     expect steps_of(ann, usa).is_empty() and is_stopped(tab, 130, 136)
   })
 }
@@ -157,17 +164,39 @@ test "her own steps, and a verdict that leaves her build alone, stop nothing" {
   play(() => {
     Scene { usa, ann, bo, tom, .. } = moss_knight()
     tab = ann.open_tab("/editions/{usa}")
-    answer(tab, 130, "It didn't")
+    click_when_offered(tab, 130, "It didn't")
     get_confirmed(bo, usa, [(110, :good)], tester: tom)
     tab.click("Regressions")
     expect tab.is_visible("Try build 130 next")
     tab.back()
     tab.reload()
-    answer(tab, 125, "It ran")
-    answer(tab, 128, "Undo your step on build 125")
-    answer(tab, 125, "It didn't")
+    click_when_offered(tab, 125, "It ran")
+    click_when_offered(tab, 128, "Undo your step on build 125")
+    click_when_offered(tab, 125, "It didn't")
     expect tab.is_visible("Try build 123 next")
     expect steps_of(ann, usa) == [(125, :bad), (130, :bad)]
+  })
+}
+
+test "her own undoing, reporting and starting again don't stop her next answer" {
+  play(() => {
+    Scene { usa, ann, .. } = moss_knight()
+    tab = ann.open_tab("/editions/{usa}")
+    click_when_offered(tab, 130, "It ran")
+    wait(1s)
+    tab.click("Undo your step on build 130")
+    click_when_offered(tab, 130, "It didn't")
+    wait(1s)
+    tab.click("Report on this build")
+    tab.click("Yes, it ran")
+    tab.click("Send report")
+    click_when_offered(tab, 128, "It didn't")
+    expect steps_of(ann, usa) == [(128, :bad), (130, :bad)]
+    wait(1s)
+    tab.click("Start again")
+    tab.click("Remove my steps")
+    click_when_offered(tab, 133, "It ran")
+    expect steps_of(ann, usa) == [(133, :good)]
   })
 }
 
@@ -178,7 +207,7 @@ test "a build that has come back is stopped too, since she may have tried the on
     get_confirmed(bo, usa, [(132, :good)], tester: tom)
     wait(1h)
     act_on(tom, report_on(usa, 132), :reopen)
-    answer(tab, 130, "It ran")
+    click_when_offered(tab, 130, "It ran")
     expect steps_of(ann, usa).is_empty() and is_stopped(tab, 136, 130)
   })
 }
@@ -193,10 +222,10 @@ test "a build that one screen offered is warned of on the next, and only once" {
     get_confirmed(bo, usa, [(132, :good)], tester: tom)
     first = each(0, 1)
     tab.visit(screens[first])
-    answer(tab, 136, report_button)
+    click_when_offered(tab, 136, report_button)
     expect is_stopped(tab, 130, 136) and warning(tab).split_text("130").list().size == 2
     tab.visit(screens[1 - first])
-    answer(tab, 136, report_button)
+    click_when_offered(tab, 136, report_button)
     expect tab.value("Build that you tried") == "136"
   })
 }
@@ -208,11 +237,11 @@ test "going Back to a screen that had the old build doesn't repeat the warning" 
     tab = ann.open_tab(address)
     tab.click(link)
     get_confirmed(bo, usa, [(132, :good)], tester: tom)
-    answer(tab, 136, report_button)
+    click_when_offered(tab, 136, report_button)
     expect is_stopped(tab, 130, 136)
     tab.back()
     wait(5s)
-    answer(tab, 136, report_button)
+    click_when_offered(tab, 136, report_button)
     expect tab.value("Build that you tried") == "136"
   })
 }
@@ -222,17 +251,17 @@ test "under Regressions she's told that her own build has moved, but not the oth
     Scene { usa, ann, bo, tom, .. } = moss_knight()
     tab = ann.open_tab("/regressions")
     tab.click("Moss Knight")
-    answer(tab, 130, "It didn't")
+    click_when_offered(tab, 130, "It didn't")
     get_confirmed(bo, usa, [(135, :bad)], tester: tom)
     wait(15s)
-    answer(tab, 125, "It ran")
+    click_when_offered(tab, 125, "It ran")
     expect steps_of(ann, usa) == [(125, :good), (130, :bad)]
 
     get_confirmed(bo, usa, [(127, :bad)], tester: tom)
     tab.click("Regressions")
-    answer(tab, 124, report_button)
+    click_when_offered(tab, 124, report_button)
     expect is_stopped(tab, 130, 124) and is_stopped(tab, 128, 126)
-    answer(tab, 124, report_button)
+    click_when_offered(tab, 124, report_button)
     expect tab.value("Build that you tried") == "124"
   })
 }
@@ -244,17 +273,17 @@ test "the warning outlasts signing in and out, and nobody is told of another's b
     tab.click(report_button)
     get_confirmed(bo, usa, [(132, :good)], tester: tom)
     sign_in_by_form(tab, "ann", "a-password")
-    answer(tab, 136, "It ran")
+    click_when_offered(tab, 136, "It ran")
     expect is_stopped(tab, 130, 136)
-    answer(tab, 136, "It ran")
+    click_when_offered(tab, 136, "It ran")
     expect tab.is_visible("Try build 138 next")
 
     switch_account(tab, "ann", "bo", address)
-    answer(tab, 136, "Can't test it")
+    click_when_offered(tab, 136, "Can't test it")
     expect steps_of(bo, usa) == [(136, :untestable)]
     get_confirmed(bo, usa, [(138, :bad)], tester: tom)
     switch_account(tab, "bo", "ann", address)
-    answer(tab, 137, "It ran")
+    click_when_offered(tab, 137, "It ran")
     expect is_stopped(tab, 138, 137)
   })
 }
@@ -305,7 +334,8 @@ fn let_happen(scene: Scene, tab: BrowserTab, event: Event) {
   listed = reports_on(usa)
   match event {
     :own(:report(build, outcome)) => if not listed.any(it => it.build == build) {
-      report_by_hand(tab, build, outcome)
+      fill_in_report(tab, build, outcome)
+      tab.click("Send report")
     }
     :own(:undo) => if tab.is_visible("Start again") {
       tab.click("Undo your step on build {steps_of(ann, usa)[0].0}")
@@ -362,7 +392,7 @@ test "whatever has happened, a click counts just when it's for the build that sh
 
       shown = offered(ann, usa) else continue
       steps = steps_of(ann, usa)
-      answer(tab, shown, label_of(said))
+      click_when_offered(tab, shown, label_of(said))
       if known.first_where(build => build != shown) is some(tried) {
         expect steps_of(ann, usa) == steps and is_stopped(tab, tried, shown)
       } else if said is some(given) {

@@ -179,7 +179,7 @@ type Changes = List<(Who, Change)> where it.size <= 16
 
 data Account { name: Text, role: Role, is_invited: Bool = true, is_disabled: Bool = false }
 
-// What a change does to one account, from the ticket's words.
+// What a change does to one account. This model shares no code with the server.
 fn changed(account: Account, change: Change) -> Account {
   match change {
     :invite(role) | :give(role) => Account { ..account, role }

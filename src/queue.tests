@@ -6,8 +6,9 @@ import ./main { play }
 import ./report { Outcome }
 import ./searches
 import ./step { Answer }
+import ./steps
 import ./helpers/accounts { invited, joined, signed_in }
-import ./helpers/own_searches { offered, search_to_127, sending_now, stepping }
+import ./helpers/own_searches { offered, search_to_127, sending_now }
 import ./helpers/results { act_on, get_confirmed, report_on, reported, reporting }
 import ./helpers/scenes { Scene, add_edition, moss_knight, star_courier }
 
@@ -223,7 +224,7 @@ test "when one end is rejected, her search goes on from her steps" with scenario
       == Regression { last_good: 125, first_bad: 127 }
     expect offered(ann, usa) == 126
 
-    _ = ann.send(stepping(usa, 126, :bad))
+    _ = ann.send(Server.steps.add(usa, 126, :bad))
     expect marks(tom) == [(127, :narrows_search)]
     ann.send(sending_now(ann, usa))
     expect marks(tom) == [(125, :names_culprit), (126, :names_culprit), (127, :narrows_search)]
@@ -236,7 +237,7 @@ test "no report names the culprit while a build is between them, or if they aren
     scene = moss_knight()
     (Scene { usa, ann, bo, tom, .. }, tidal) = (scene, scene.broken("Tidal Racer", 124))
     for (build, answer) in [(122, Answer.untestable), (123, :bad), (121, :good)] {
-      _ = ann.send(stepping(tidal, build, answer))
+      _ = ann.send(Server.steps.add(tidal, build, answer))
     }
 
     ann.send(sending_now(ann, tidal))

@@ -6,22 +6,17 @@ import ./reports
 import ./helpers/accounts { invited, joined, signed_in }
 import ./helpers/results { act_on, current, reported, reports_on }
 import ./helpers/scenes { star_courier }
+import ./helpers/tabs { fill_in_report }
 
 with scenarios, test_tabs
 
 fn headlines(tab: BrowserTab) -> List<Text> { tab.texts(css(".report h3, .report .standing")) }
 
-fn fill_in_report(tab: BrowserTab, build: Str, answer: Str) {
-  tab.click("Report a result")
-  tab.type("Build that you tried", build)
-  tab.click(answer)
-}
-
 test "a player reports, is told of a mistake, and withdraws the report" {
   play(() => {
     tab = joined("ann").open_tab("/editions/{star_courier()}")
     expect tab.is_visible("Nobody has reported on this edition yet.")
-    fill_in_report(tab, "7", "No, it didn't")
+    fill_in_report(tab, 7, :bad)
     tab.type("What happened", "Black screen")
     tab.click("Send report")
     expect tab.is_visible("The author hasn't listed build 7.")
@@ -53,7 +48,7 @@ test "a report is made once, whatever the network does" {
   play(() => {
     usa = star_courier()
     tab = joined("ann").open_tab("/editions/{usa}")
-    fill_in_report(tab, "1", "Yes, it ran")
+    fill_in_report(tab, 1, :good)
     tab.set_network(each(:lost_request(1), :lost_reply(1), :repeat(5s)))
     tab.click("Send report")
     wait(45s)

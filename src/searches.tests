@@ -7,11 +7,11 @@ import ./queue
 import ./report { Finding, Outcome, Report, Standing, Verdict }
 import ./step { Answer }
 import ./steps
-import ./helpers/own_searches { offered, search_to_127, stepping, steps_of }
+import ./helpers/own_searches { offered, search_to_127, steps_of }
 import ./helpers/results { act_on, get_confirmed, report_on, reporting }
 import ./helpers/scenes { Scene, add_build, delete_build, moss_knight }
 import ./helpers/states { record, with_builds }
-import ./helpers/tabs { answer, next_step, track }
+import ./helpers/tabs { click_when_offered, next_step, track }
 
 with scenarios, test_tabs
 
@@ -26,7 +26,7 @@ test "a player searches alone, and nobody else's suggestion moves" {
     expect summary(tab) == "Your range is 120 to 140. Both ends are confirmed."
     expect not tab.is_visible("Start again")
 
-    answer(tab, 130, "It didn't")
+    click_when_offered(tab, 130, "It didn't")
     expect next_step(tab)
       == ["Try build 125 next", "10 builds are suspects. The search takes at most 4 more tests."]
     expect summary(tab) == "Your range is 120 to 130. It rests on results that are unconfirmed."
@@ -34,7 +34,7 @@ test "a player searches alone, and nobody else's suggestion moves" {
     expect tab.count(css(".suspects li")) == 10
 
     for build in [125, 128, 127, 126] {
-      answer(tab, build, if build < 127 { "It ran" } else { "It didn't" })
+      click_when_offered(tab, build, if build < 127 { "It ran" } else { "It didn't" })
       expect offered(bo, usa) == 130 and offered(anonymous(), usa) == 130
       expect tom.send(Server.queue.list(1)).total == 0
     }
@@ -67,7 +67,7 @@ test "a build that she can't test is left out until she undoes that, and stays a
       Server.builds.update(131, calls.Edit.of(BuildDetails { changes: "" }, details))
     )
     tab = scene.ann.open_tab("/editions/{scene.usa}")
-    answer(tab, 130, "Can't test it")
+    click_when_offered(tab, 130, "Can't test it")
     expect next_step(tab)
       == ["Try build 131 next", "20 builds are suspects. The search takes at most 5 more tests."]
     expect tab.attribute("Download build 131", "href") == "https://emulator.example/131"
@@ -76,9 +76,9 @@ test "a build that she can't test is left out until she undoes that, and stays a
     expect tab.is_visible("Try build 130 next")
 
     tab.visit("/editions/{scene.broken("Tidal Racer", 124)}")
-    answer(tab, 122, "Can't test it")
-    answer(tab, 123, "It didn't")
-    answer(tab, 121, "It ran")
+    click_when_offered(tab, 122, "Can't test it")
+    click_when_offered(tab, 123, "It didn't")
+    click_when_offered(tab, 121, "It ran")
     expect next_step(tab) == ["2 suspects remain", "No build in between is left for you to try."]
   })
 }
@@ -86,15 +86,15 @@ test "a build that she can't test is left out until she undoes that, and stays a
 test "her range follows the verdicts, and a waiting report counts only for its player" {
   play(() => {
     Scene { usa, ann, bo, tom, .. } = moss_knight()
-    _ = ann.send(stepping(usa, 130, :bad))
-    _ = ann.send(stepping(usa, 125, :good))
+    _ = ann.send(Server.steps.add(usa, 130, :bad))
+    _ = ann.send(Server.steps.add(usa, 125, :good))
     expect offered(ann, usa) == 128
     get_confirmed(bo, usa, [(132, :good)], tester: tom)
     expect offered(ann, usa) == 136
     act_on(tom, report_on(usa, 132), :reopen)
     expect [ann, bo, anonymous()].map(it => offered(it, usa)) == [128, 136, 130]
 
-    _ = bo.send(stepping(usa, 132, :bad))
+    _ = bo.send(Server.steps.add(usa, 132, :bad))
     expect offered(bo, usa) == 136
   })
 }
@@ -105,7 +105,7 @@ test "starting again leaves her search on another edition" {
     (Scene { usa, ann, .. }, europe) = (scene, scene.broken("Moss Knight", 140))
     search_to_127(ann, usa)
     tab = ann.open_tab("/editions/{europe}")
-    answer(tab, 130, "It ran")
+    click_when_offered(tab, 130, "It ran")
     tab.visit("/editions/{usa}")
     tab.click("Start again")
     tab.click("Remove my steps")
@@ -117,7 +117,7 @@ test "starting again leaves her search on another edition" {
 test "her search follows the author's deleting a build, and listing it again" {
   play(() => {
     Scene { usa, ann, author, .. } = moss_knight()
-    _ = ann.send(stepping(usa, 130, :good))
+    _ = ann.send(Server.steps.add(usa, 130, :good))
     tab = ann.open_tab("/editions/{usa}")
     expect tab.is_visible("Try build 135 next")
     delete_build(author, 130)
@@ -125,40 +125,6 @@ test "her search follows the author's deleting a build, and listing it again" {
     expect next_step(tab)[1].starts_with("19 builds are suspects.") and tab.count(css(".step")) == 0
     add_build(author, 130)
     expect becomes_true(15s, () => tab.is_visible("Try build 130 next"))
-  })
-}
-
-test "an answer isn't saved for a build that a verdict has put in the place of the one she tried" {
-  play(() => {
-    Scene { usa, ann, bo, tom, .. } = moss_knight()
-    tab = ann.open_tab("/editions/{usa}")
-    get_confirmed(bo, usa, [(132, :good)], tester: tom)
-    answer(tab, 136, "It ran")
-    expect steps_of(ann, usa).is_empty() and tab.count(css("[role=alert]", showing: "changed")) == 1
-    answer(tab, 136, "It didn't")
-    expect steps_of(ann, usa) == [(136, :bad)]
-  })
-}
-
-test "her own undoing, reporting and starting again don't stop her next answer" {
-  play(() => {
-    Scene { usa, ann, .. } = moss_knight()
-    tab = ann.open_tab("/editions/{usa}")
-    answer(tab, 130, "It ran")
-    wait(1s)
-    tab.click("Undo your step on build 130")
-    answer(tab, 130, "It didn't")
-    wait(1s)
-    tab.click("Report on this build")
-    tab.click("Yes, it ran")
-    tab.click("Send report")
-    answer(tab, 128, "It didn't")
-    expect steps_of(ann, usa) == [(128, :bad), (130, :bad)]
-    wait(1s)
-    tab.click("Start again")
-    tab.click("Remove my steps")
-    answer(tab, 133, "It ran")
-    expect steps_of(ann, usa) == [(133, :good)]
   })
 }
 
@@ -176,8 +142,9 @@ test "one press saves one step, whatever the mouse or the network does" {
 test "each change of her own says where her next build was just before it, and where it is now" {
   play(() => {
     Scene { usa, ann, bo, tom, .. } = moss_knight()
-    expect ann.send(stepping(usa, 130, :bad)) is OwnMove { was: some(130), now: some(125), .. }
-    expect ann.send(stepping(usa, 121, :bad)) is OwnMove { was: some(125), now: none, .. }
+    expect ann.send(Server.steps.add(usa, 130, :bad))
+      is OwnMove { was: some(130), now: some(125), .. }
+    expect ann.send(Server.steps.add(usa, 121, :bad)) is OwnMove { was: some(125), now: none, .. }
     expect ann.send(Server.steps.undo(usa, 121)) is OwnMove { was: none, now: some(125), .. }
     get_confirmed(bo, usa, [(126, :good)], tester: tom)
     expect ann.send(reporting(usa, 160, :bad)) is OwnMove { was: some(128), now: some(128), .. }
@@ -233,7 +200,7 @@ fn state_with(slots: Slots, steps: [Said], reports: [Filed]) -> State {
   db
 }
 
-// What counts for Cy on a build, from the ticket's words.
+// What counts for Cy on a build: her waiting report, or else her latest step.
 fn plain_answer(steps: [Said], reports: [Filed], build: Int) -> Answer? {
   if reports.first_where(it => it.whose is :hers and it.build == build and not it.is_rejected)
       is some(waiting) {

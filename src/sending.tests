@@ -5,10 +5,10 @@ import ./main { play }
 import ./report { Outcome }
 import ./report_lists
 import ./steps
-import ./helpers/own_searches { offered, search_to_127, sending_now, stepping, steps_of }
+import ./helpers/own_searches { offered, search_to_127, sending_now, steps_of }
 import ./helpers/results { act_on, get_confirmed, report_on, reporting }
 import ./helpers/scenes { Scene, add_edition, moss_knight }
-import ./helpers/tabs { answer }
+import ./helpers/tabs { click_when_offered }
 
 with scenarios, test_tabs
 
@@ -24,7 +24,7 @@ test "a player follows the link to her search, and sends its two ends with one n
   play(() => {
     scene = moss_knight()
     Scene { usa, ann, bo, .. } = scene
-    _ = ann.send(stepping(scene.broken("Tidal Racer", 124), 122, :untestable))
+    _ = ann.send(Server.steps.add(scene.broken("Tidal Racer", 124), 122, :untestable))
     tab = ann.open_tab("/editions/{usa}")
     expect not tab.is_visible("Send to the testers")
     search_to_127(ann, usa)
@@ -55,7 +55,7 @@ test "sending stands out once her search has no build left, and not before" {
     (tab, prominent) = (scene.ann.open_tab("/editions/{scene.usa}"), css(".status-panel .primary"))
     for build in [130, 125, 128, 127, 126] {
       expect tab.count(prominent) == 0 and tab.is_visible("Send to the testers") == (build != 130)
-      answer(tab, build, if build < 127 { "It ran" } else { "It didn't" })
+      click_when_offered(tab, build, if build < 127 { "It ran" } else { "It didn't" })
     }
 
     expect tab.is_visible("Your search points to build 127")
@@ -63,8 +63,8 @@ test "sending stands out once her search has no build left, and not before" {
 
     // A search can also run out of builds with several suspects left.
     tab.visit("/editions/{scene.broken("Tidal Racer", 123)}")
-    answer(tab, 122, "Can't test it")
-    answer(tab, 121, "It ran")
+    click_when_offered(tab, 122, "Can't test it")
+    click_when_offered(tab, 121, "It ran")
     expect tab.is_visible("2 suspects remain") and tab.texts(prominent) == ["Send to the testers"]
     test_tabs.wait(1s)
     tab.click("Undo your step on build 122")
@@ -75,11 +75,11 @@ test "sending stands out once her search has no build left, and not before" {
 test "an end that's confirmed, or rests on a waiting report, isn't sent" {
   play(() => {
     Scene { usa, ann, .. } = moss_knight()
-    _ = ann.send(stepping(usa, 130, :bad))
+    _ = ann.send(Server.steps.add(usa, 130, :bad))
     ann.send(sending_now(ann, usa))
     expect waiting_on(ann, usa) == [(130, :bad)]
-    _ = ann.send(stepping(usa, 130, each(:good, :bad)))
-    _ = ann.send(stepping(usa, 125, :good))
+    _ = ann.send(Server.steps.add(usa, 130, each(:good, :bad)))
+    _ = ann.send(Server.steps.add(usa, 125, :good))
     ann.send(sending_now(ann, usa))
     expect waiting_on(ann, usa) == [(130, :bad), (125, :good)]
   })
@@ -88,8 +88,8 @@ test "an end that's confirmed, or rests on a waiting report, isn't sent" {
 test "once a verdict has passed her steps, she has nothing to send and can't send what she saw" {
   play(() => {
     Scene { usa, ann, bo, tom, .. } = moss_knight()
-    _ = ann.send(stepping(usa, 130, :bad))
-    _ = ann.send(stepping(usa, 125, :good))
+    _ = ann.send(Server.steps.add(usa, 130, :bad))
+    _ = ann.send(Server.steps.add(usa, 125, :good))
     as_shown = sending_now(ann, usa)
     get_confirmed(bo, usa, [(132, :good)], tester: tom)
     expect offered(ann, usa) == 136 and ann.send(Server.sending.ready()).is_empty()

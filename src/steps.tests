@@ -4,7 +4,7 @@ import server/scenarios { anonymous, kill, start }
 import ./games { EditionDetails }
 import ./main { play }
 import ./reports
-import ./helpers/own_searches { stepping, steps_of }
+import ./helpers/own_searches { steps_of }
 import ./helpers/results { act_on, current, get_confirmed, reported, reports_on }
 import ./helpers/scenes { Scene, add_build, add_edition, delete_build, moss_knight }
 
@@ -15,10 +15,10 @@ test "steps are saved, replaced and removed for one person on one edition" {
     scene = moss_knight()
     (Scene { usa, ann, bo, .. }, europe) = (scene, scene.broken("Moss Knight", 140))
     for (person, id) in [(ann, usa), (ann, europe), (bo, usa)] {
-      for build in [130, 121, 139] { _ = person.send(stepping(id, build, :bad)) }
+      for build in [130, 121, 139] { _ = person.send(Server.steps.add(id, build, :bad)) }
     }
 
-    _ = ann.send(stepping(usa, 130, :untestable))
+    _ = ann.send(Server.steps.add(usa, 130, :untestable))
     _ = ann.send(Server.steps.undo(usa, 139))
     kill()
     start([])
@@ -35,21 +35,21 @@ test "a step needs an account, a Regressed edition, and a listed build inside it
   play(() => {
     Scene { usa, ann, bo, author, .. } = moss_knight()
     for build in [120, 140] {
-      expect ann.send(stepping(usa, build, :good)) fails e
+      expect ann.send(Server.steps.add(usa, build, :good)) fails e
         and e.message == "Build {build} isn't between the confirmed builds, 120 and 140."
     }
 
     delete_build(author, 125)
     for build in [125, 161] {
-      expect ann.send(stepping(usa, build, :good)) fails e
+      expect ann.send(Server.steps.add(usa, build, :good)) fails e
         and e.message == "The author hasn't listed build {build}."
     }
 
-    expect anonymous().send(stepping(usa, 130, :good)) fails e and e.kind is :signed_out
-    expect ann.send(stepping("mars", 130, :good)) fails e and e.kind is :not_found
+    expect anonymous().send(Server.steps.add(usa, 130, :good)) fails e and e.kind is :signed_out
+    expect ann.send(Server.steps.add("mars", 130, :good)) fails e and e.kind is :not_found
     japan = add_edition(author, "Moss Knight", :japan)
     get_confirmed(bo, japan, [(105, :good)])
-    expect ann.send(stepping(japan, 130, :good)) fails e
+    expect ann.send(Server.steps.add(japan, 130, :good)) fails e
       and e.message == "This edition isn't Regressed, so there's nothing to search for."
     expect steps_of(ann, usa).is_empty()
   })
@@ -60,13 +60,13 @@ test "of three steps that a person takes at once with room for one, one is saved
     Scene { usa, ann, bo, author, .. } = moss_knight()
     wide = add_edition(author, "Tidal Racer")
     get_confirmed(bo, wide, [(100, :good), (160, :bad)])
-    for build in 101..=149 { _ = ann.send(stepping(wide, build, :untestable)) }
-    replies = tasks.map_index(3, i => ann.post_call(stepping(wide, 150 + i, :good)))
+    for build in 101..=149 { _ = ann.send(Server.steps.add(wide, build, :untestable)) }
+    replies = tasks.map_index(3, i => ann.post_call(Server.steps.add(wide, 150 + i, :good)))
     expect replies.count(reply => reply.contains("You have 50 steps on this edition.")) == 2
 
-    _ = ann.send(stepping(wide, 101, :good))
-    _ = ann.send(stepping(usa, 130, :good))
-    _ = bo.send(stepping(wide, 130, :good))
+    _ = ann.send(Server.steps.add(wide, 101, :good))
+    _ = ann.send(Server.steps.add(usa, 130, :good))
+    _ = bo.send(Server.steps.add(wide, 130, :good))
     expect steps_of(ann, wide).size == 50 and steps_of(ann, wide)[0] == (101, :good)
   })
 }
@@ -76,7 +76,7 @@ test "making a report removes just that person's step on that edition and build"
     scene = moss_knight()
     (Scene { usa, ann, bo, .. }, europe) = (scene, scene.broken("Moss Knight", 140))
     for (person, id) in [(ann, usa), (ann, europe), (bo, usa)] {
-      for build in [125, 130] { _ = person.send(stepping(id, build, :bad)) }
+      for build in [125, 130] { _ = person.send(Server.steps.add(id, build, :bad)) }
     }
 
     ann.send(Server.reports.withdraw(reported(ann, usa, 130, :good).id))
@@ -91,7 +91,7 @@ test "everyone's steps on a build go with it" {
     (Scene { usa, ann, bo, author, .. }, europe) = (scene, scene.broken("Moss Knight", 140))
     searches = [(ann, usa), (ann, europe), (bo, usa)]
     for (person, id) in searches {
-      for build in [125, 130] { _ = person.send(stepping(id, build, :good)) }
+      for build in [125, 130] { _ = person.send(Server.steps.add(id, build, :good)) }
     }
 
     delete_build(author, 130)
@@ -106,7 +106,7 @@ test "steps go when their edition is deleted or becomes another, and stay otherw
   play(() => {
     scene = moss_knight()
     (Scene { usa, ann, author, .. }, europe) = (scene, scene.broken("Moss Knight", 140))
-    for id in [usa, europe] { _ = ann.send(stepping(id, 130, :good)) }
+    for id in [usa, europe] { _ = ann.send(Server.steps.add(id, 130, :good)) }
     for listed in reports_on(usa) {
       act_on(author, listed, :reopen)
       act_on(author, current(listed), :reject)

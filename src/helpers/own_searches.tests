@@ -1,18 +1,13 @@
 // A person's own search, through the server's calls.
 import calls { Seen }
 import server/scenarios { TestClient }
-import ../builds { BuildNumber }
 import ../games
 import ../own_range { Unsent }
 import ../regressions
-import ../searches { OwnMove }
+import ../searches
 import ../sending { Offer }
 import ../step { Answer }
 import ../steps
-
-pub fn stepping(edition_id: Str, build: BuildNumber, answer: Answer) -> calls.ExportCall<OwnMove> {
-  Server.steps.add(edition_id, build, answer)
-}
 
 pub fn steps_of(person: TestClient, edition_id: Str) -> List<(Int, Answer)> {
   person.send(Server.steps.mine(edition_id)).map(it => (Int(it.build), it.answer))
@@ -29,7 +24,7 @@ pub fn offered(reader: TestClient, edition_id: Str) -> Int? {
 pub fn search_to_127(person: TestClient, edition_id: Str) {
   for build in [130, 125, 128, 127, 126] {
     expect offered(person, edition_id) == build
-    _ = person.send(stepping(edition_id, build, if build < 127 { :good } else { :bad }))
+    _ = person.send(Server.steps.add(edition_id, build, if build < 127 { :good } else { :bad }))
   }
 }
 

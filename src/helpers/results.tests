@@ -11,6 +11,7 @@ import ../searches { OwnMove }
 import ../verdicts { Reason, ReportVersion }
 import ./accounts { signed_in }
 
+// The call that the form for a report would make.
 pub fn reporting(
   edition_id: Str,
   build: BuildNumber,
@@ -33,6 +34,7 @@ pub fn reported(
   copy player.send(Server.report_lists.mine(1)).items[0]
 }
 
+// The first page of them, with the latest builds first.
 pub fn reports_on(edition_id: Str, reader: TestClient = anonymous()) -> List<ListedReport> {
   reader.send(Server.report_lists.on_edition(edition_id, 1)).items
 }
