@@ -1,16 +1,14 @@
 // Whether a click is stopped when the build that a person was offered has moved. Each scene starts
 // with Ann being offered 130.
-import calls
 import test_tabs { BrowserTab, css, open_tab }
-import server/scenarios { wait }
-import ./builds { BuildDetails }
+import server/scenarios { becomes_true, wait }
 import ./main { play }
 import ./report { Outcome }
 import ./step { Answer }
 import ./helpers/own_searches { offered, steps_of }
-import ./helpers/results { act_on, get_confirmed, report_on, reports_on }
-import ./helpers/scenes { Scene, moss_knight }
-import ./helpers/tabs { click_when_offered, fill_in_report, sign_in_by_form }
+import ./helpers/results { act_on, get_confirmed, report_on, reported, reports_on }
+import ./helpers/scenes { Scene, mark_unavailable, moss_knight }
+import ./helpers/tabs { click_when_offered, fill_in_report, next_step, sign_in_by_form }
 
 with scenarios, test_tabs
 
@@ -212,6 +210,63 @@ test "a build that has come back is stopped too, since she may have tried the on
   })
 }
 
+test "a step that she takes in one tab stops her next click in another" {
+  play(() => {
+    Scene { usa, ann, .. } = moss_knight()
+    (first, second) = (ann.open_tab("/editions/{usa}"), ann.open_tab("/editions/{usa}"))
+    click_when_offered(first, 130, "It didn't")
+    click_when_offered(second, 125, "It ran")
+    expect steps_of(ann, usa) == [(130, :bad)] and is_stopped(second, 130, 125)
+    click_when_offered(second, 125, "It ran")
+    expect second.texts(css(".step")) == ["Ran on 125", "Didn't run on 130"]
+    expect second.is_visible("Try build 128 next")
+  })
+}
+
+test "withdrawing her own report stops her next click" {
+  play(() => {
+    Scene { usa, ann, .. } = moss_knight()
+    tab = ann.open_tab("/editions/{usa}")
+    click_when_offered(tab, 130, report_button)
+    tab.click("No, it didn't")
+    tab.click("Send report")
+    click_when_offered(tab, 125, "Withdraw ann's report on build 130")
+    tab.click("Withdraw")
+    click_when_offered(tab, 130, "It ran")
+    expect steps_of(ann, usa).is_empty() and is_stopped(tab, 125, 130)
+  })
+}
+
+test "a tester's own verdict stops his next click" {
+  play(() => {
+    Scene { usa, bo, tom, .. } = moss_knight()
+    tab = tom.open_tab("/editions/{usa}")
+    _ = reported(bo, usa, 132, :good)
+    expect becomes_true(15s, () => tab.is_visible("Runs on build 132"))
+    click_when_offered(tab, 130, "Confirm bo's report on build 132")
+    tab.click("I got the same result")
+    click_when_offered(tab, 136, "It ran")
+    expect steps_of(tom, usa).is_empty() and is_stopped(tab, 130, 136)
+  })
+}
+
+test "her search is hidden while the edition is Working, and goes on unstopped once it's back" {
+  play(() => {
+    Scene { usa, ann, tom, .. } = moss_knight()
+    tab = ann.open_tab("/editions/{usa}")
+    click_when_offered(tab, 130, "It ran")
+    expect tab.is_visible("Try build 135 next")
+    act_on(tom, report_on(usa, 140), :reopen)
+    expect becomes_true(15s, () => tab.texts(css(".status-heading h2")) == ["Working"])
+    expect tab.count(css(".step")) == 0 and next_step(tab).is_empty()
+
+    act_on(tom, report_on(usa, 140), :confirm)
+    expect becomes_true(15s, () => tab.texts(css(".step")) == ["Ran on 130"])
+    click_when_offered(tab, 135, "It ran")
+    expect warning(tab) == "" and tab.is_visible("Try build 138 next")
+  })
+}
+
 // ## From one screen to another
 
 test "a build that one screen offered is warned of on the next, and only once" {
@@ -355,12 +410,7 @@ fn let_happen(scene: Scene, tab: BrowserTab, event: Event) {
     ) is some(found) {
       act_on(tom, found, :reject)
     }
-    :build_lost => if offered(ann, usa) is some(build) {
-      lost = BuildDetails { changes: "", is_available: false }
-      _ = author.send(
-        Server.builds.update(build, calls.Edit.of(BuildDetails { changes: "" }, lost))
-      )
-    }
+    :build_lost => if offered(ann, usa) is some(build) { mark_unavailable(author, build) }
     :look_at_builds | :look_at_regressions => {
       tab.click(if event is :look_at_builds { "Builds" } else { "Regressions" })
       tab.back()

@@ -4,7 +4,9 @@ import ./builds { BuildDetails }
 import ./main { play }
 import ./helpers/accounts { joined, signed_in }
 import ./helpers/results { act_on, get_confirmed, report_on, reported }
-import ./helpers/scenes { add_build, add_edition, star_courier }
+import ./helpers/scenes {
+  Scene, add_build, add_edition, mark_unavailable, moss_knight, star_courier,
+}
 import ./helpers/states { record, with_builds }
 import ./helpers/tabs { next_step, track }
 
@@ -74,6 +76,22 @@ test "an unavailable build stays a suspect, and one that's listed late is sugges
     expect track(tab) == "1 Last good 1 build 20 First bad"
     add_build(author, 15)
     expect becomes_true(15s, () => track(tab) == "1 Last good 1 build 15 Try next 20 First bad")
+  })
+}
+
+test "an unavailable build can still be reported on, and blamed" {
+  play(() => {
+    Scene { usa, ann, bo, tom, author } = moss_knight()
+    tab = ann.open_tab("/editions/{usa}")
+    mark_unavailable(author, 130)
+    expect becomes_true(15s, () => tab.is_visible("Try build 131 next"))
+    expect next_step(tab)[1].starts_with("20 builds are suspects.")
+
+    get_confirmed(bo, usa, [(130, :bad), (129, :good)], tester: tom)
+    expect becomes_true(15s, () => tab.is_visible("Build 130 broke it"))
+    tab.visit("/builds?search=130")
+    expect tab.texts(css("td .build-number, td .badge, .broken"))
+      == ["130", "Unavailable", "Moss Knight (USA)"]
   })
 }
 

@@ -1,6 +1,7 @@
 import tasks
 import test_tabs { css }
-import server/scenarios { TestClient, becomes_true, kill, start }
+import server/scenarios { TestClient, becomes_true, kill, start, wait }
+import ./games { EditionDetails }
 import ./main { play }
 import ./report { Outcome }
 import ./report_lists
@@ -66,7 +67,7 @@ test "sending stands out once her search has no build left, and not before" {
     click_when_offered(tab, 122, "Can't test it")
     click_when_offered(tab, 121, "It ran")
     expect tab.is_visible("2 suspects remain") and tab.texts(prominent) == ["Send to the testers"]
-    test_tabs.wait(1s)
+    wait(1s)
     tab.click("Undo your step on build 122")
     expect tab.count(prominent) == 0 and tab.is_visible("Send to the testers")
   })
@@ -113,9 +114,56 @@ test "an open form keeps its note when a verdict changes what it would send, and
     expect becomes_true(15s, () => tab.texts(css(".summary p")) == ["Doesn't run on build 127"])
     tab.click("Send")
     expect waiting_on(ann, usa).is_empty() and tab.value("Note, if any") == "It hangs."
-    test_tabs.wait(1s)
+    wait(1s)
     tab.click("Send")
     expect waiting_on(ann, usa) == [(127, :bad)]
+  })
+}
+
+const out_of_date =
+  "That wasn't saved, because this has changed since you opened it. Please check it and try again."
+
+test "an open form says so when a verdict leaves it nothing to send, and sends nothing" {
+  play(() => {
+    Scene { usa, ann, bo, tom, .. } = moss_knight()
+    tab = ann.open_tab("/editions/{usa}")
+    click_when_offered(tab, 130, "It didn't")
+    click_when_offered(tab, 125, "Send to the testers")
+    tab.type("Note, if any", "It hangs.")
+    get_confirmed(bo, usa, [(132, :good)], tester: tom)
+    expect becomes_true(15s, () => tab.is_visible("Your search no longer has anything to send."))
+    expect tab.value("Note, if any") == "It hangs."
+
+    tab.click("Send")
+    expect tab.is_visible(out_of_date)
+    wait(1s)
+    tab.click("Send")
+    expect tab.is_visible("Your search has nothing to send.")
+    expect ann.send(Server.report_lists.mine(1)).total == 0 and steps_of(ann, usa) == [(130, :bad)]
+  })
+}
+
+test "a change to the edition's serial stops one press of Send" {
+  play(() => {
+    Scene { usa, ann, author, .. } = moss_knight()
+    tab = ann.open_tab("/editions/{usa}")
+    click_when_offered(tab, 130, "It didn't")
+    click_when_offered(tab, 125, "Send to the testers")
+    was = EditionDetails { title: "Moss Knight" }
+    _ = author.send(Server.games.update(usa, calls.Edit.of(was, EditionDetails {
+      ..was,
+      serial: "MK-1",
+    })))
+
+    wait(15s)
+
+    tab.click("Send")
+    expect tab.is_visible(out_of_date)
+    expect waiting_on(ann, usa).is_empty() and steps_of(ann, usa) == [(130, :bad)]
+    wait(1s)
+    tab.click("Send")
+    expect waiting_on(ann, usa) == [(130, :bad)] and tab.is_visible("Doesn't run on build 130")
+    expect steps_of(ann, usa).is_empty()
   })
 }
 

@@ -1,5 +1,5 @@
 // The builds and games that a scene starts from.
-import calls { Seen }
+import calls { Edit, Seen }
 import server/scenarios { TestClient }
 import ../../share/editions { Region }
 import ../builds { BuildDetails, BuildNumber, Changes, ListedBuild }
@@ -36,6 +36,15 @@ pub fn Scene.broken(self, title: Str, first_bad: BuildNumber) -> Text {
 
 pub fn add_build(author: TestClient, number: BuildNumber, changes: Changes = "") {
   author.send(Server.builds.add(number, BuildDetails { changes }))
+}
+
+// This and the next are for a build that has no description, as in `moss_knight`.
+pub fn mark_unavailable(author: TestClient, number: BuildNumber) {
+  was = BuildDetails { changes: "" }
+  _ = author.send(Server.builds.update(number, Edit.of(was, BuildDetails {
+    ..was,
+    is_available: false,
+  })))
 }
 
 pub fn delete_build(author: TestClient, number: BuildNumber) {
