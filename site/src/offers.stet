@@ -17,30 +17,32 @@ pub fn Offer.build(self) -> Int? {
   if @own is some(own) { own.build } else { @public }
 }
 
-// ## The rules
+// ## The record
 
-// The builds on one edition that they may be away trying, oldest first. A screen only ever adds to
-// these. It takes a change of their own, or a warning, to remove one.
+// The builds on one edition that they may be away trying, oldest first, with `own` by person. A
+// screen only ever adds to these. It takes a change of their own, or a warning, to remove one.
 data Offered { public: List<Int> = [], own: Map<Text, List<Int>> = Map() }
 
 Offered is Json
 
-fn Offered.builds_for(edit self, offer: Offer) -> edit List<Int> {
-  own = offer.own else return @public
-
-  // They may have come from a list, or have just signed in, with a suggestion that has since moved.
-  moved = @public.filter(build => build != offer.public)
-  @own.get_or_insert(own.person_id, moved)
-}
-
-spec fn Offered.may_be_trying(self, offer: Offer) -> [Int] {
+// Someone with no record of their own may have come from a list, or have just signed in. So theirs
+// starts with any public suggestion that has since moved.
+fn Offered.builds_for(self, offer: Offer) -> List<Int> {
   own = offer.own else return @public
   @own.get(own.person_id) else @public.filter(build => build != offer.public)
 }
 
+fn Offered.set_builds(edit self, offer: Offer, take builds: List<Int>) {
+  if offer.own is some(own) { @own[own.person_id] = builds } else { @public = builds }
+}
+
+// From now on, what happens to the public record doesn't change theirs.
+fn Offered.start_own_record(edit self, offer: Offer) { @set_builds(offer, @builds_for(offer)) }
+
 fn Offered.add(edit self, offer: Offer) {
-  edit builds = @builds_for(offer)
+  var builds = @builds_for(offer)
   if offer.build() is some(build) and not builds.has(build) { builds.push(build) }
+  @set_builds(offer, builds)
 }
 
 // Any other build stays, since they still have to be told of whatever moved that.
@@ -52,33 +54,67 @@ fn Offered.follow(edit self, move: OwnMove) {
   }
 }
 
+// ## The warnings
+// A screen with the public suggestion doesn't show the person's own next build, but they may be
+// trying that. It's called `unshown` here, and is none on a screen that does show it.
+
+data Move { was: Int, now: Int }
+
+spec fn Offered.may_be_trying(self, offer: Offer) -> [Int] {
+  own = offer.own else return @public
+  @own.get(own.person_id) else @public.filter(build => build != offer.public)
+}
+
 // Returns what they have to be told before a click on this offer counts, and takes it as told.
-// Beside the public suggestion, that includes a move of their own next build, which is `elsewhere`.
-fn Offered.warn(edit self, offer: Offer, elsewhere: OwnOffer?) -> List<Text> {
+fn Offered.warn(edit self, offer: Offer, unshown: OwnOffer?) -> List<Text> {
   // A click only goes through if there's no other build that they may have tried.
   claim if result.is_empty() and offer.build() is some(shown) {
     every build in (old self).may_be_trying(offer) { build == shown }
   }
 
-  now = offer.build() else return []
-  earlier = replace(edit @builds_for(offer), [now]).filter(build => build != now)
-  var warnings = List<Text>()
-  if earlier.first() is some(was) {
-    warnings.push("The build to try has changed. It was {was}, and is now {now}.")
+  shown = offer.build() else return []
+  shown_move = @shown_move(offer, shown)
+  unshown_move = @unshown_move(unshown, shown)
 
-    // They aren't told the same again under Regressions.
-    if offer.public == now { @public = [now] } else { @public.retain(it => not earlier.has(it)) }
+  @keep_only_shown(offer, shown)
+  if unshown_move is not none and unshown is some(own) { @keep_only_unshown(own) }
+  warnings_of(shown_move, unshown_move)
+}
+
+fn Offered.shown_move(self, offer: Offer, shown: Int) -> Move? {
+  was = try @builds_for(offer).first_where(build => build != shown)
+  Move { was, now: shown }
+}
+
+// If their own search has no build left, the one that's shown has taken its place.
+fn Offered.unshown_move(self, unshown: OwnOffer?, shown: Int) -> Move? {
+  own = try unshown
+  builds = try @own.get(own.person_id)
+  was = try builds.first_where(build => build != own.build and build != shown)
+  Move { was, now: own.build else shown }
+}
+
+fn Offered.keep_only_shown(edit self, offer: Offer, shown: Int) {
+  told = @builds_for(offer).filter(build => build != shown)
+  @set_builds(offer, [shown])
+  if told.is_empty() { return }
+
+  // After a warning beside their own search, they aren't told the same again under Regressions.
+  if offer.public == shown { @public = [shown] } else { @public.retain(it => not told.has(it)) }
+}
+
+fn Offered.keep_only_unshown(edit self, own: OwnOffer) {
+  @own[own.person_id] = if own.build is some(build) { [build] } else { [] }
+}
+
+fn warnings_of(shown_move: Move?, unshown_move: Move?) -> List<Text> {
+  var warnings = List<Text>()
+  if shown_move is some(Move { was, now }) {
+    warnings.push("The build to try has changed. It was {was}, and is now {now}.")
   }
 
-  own = elsewhere else return warnings
-  if edit @own.get(own.person_id) is some(builds)
-      and builds.first_where(build => build != own.build and build != now) is some(was) {
-    next = own.build else now
-    if (earlier.first(), now) != (was, next) {
-      warnings.push("Your next build has changed. It was {was}, and is now {next}.")
-    }
-
-    builds = if own.build is none { [] } else { [next] }
+  if unshown_move != shown_move and unshown_move is some(Move { was, now }) {
+    warnings.push("Your next build has changed. It was {was}, and is now {now}.")
   }
 
   warnings
@@ -104,6 +140,8 @@ fn remember(edition_id: Str, offered: Offered) {
   }
 }
 
+// ## What the screens use
+
 // Draw this wherever a build is offered.
 pub view NoteOffer(offer: Offer) {
   task note {
@@ -113,7 +151,8 @@ pub view NoteOffer(offer: Offer) {
     // build for a moment after Back, and that's no new offer.
     var offered = recall(offer.edition_id)
     if not offered.builds_for(offer).is_empty() {
-      remember(offer.edition_id, offered)  // It may have just taken over the public ones.
+      offered.start_own_record(offer)
+      remember(offer.edition_id, offered)
       await sleep(2s)
       offered = recall(offer.edition_id)
     }
@@ -123,6 +162,7 @@ pub view NoteOffer(offer: Offer) {
   }
 }
 
+// Pass this what a person's own change returns, so that they aren't warned of it.
 pub fn follow(move: OwnMove) {
   var offered = recall(move.edition_id)
   offered.follow(move)
@@ -133,16 +173,9 @@ var last_warnings = List<Text>()
 
 // Fails with a warning, which the page shows, if this click may be meant for another build.
 pub fn check(offer: Offer, click: PointerEvent) {
-  // The second half of a double click comes too soon for them to have read the warning.
-  if click.click_count <= 1 or @last_warnings.is_empty() {
-    var elsewhere: OwnOffer? = none
-    if offer.own is none and not recall(offer.edition_id).own.is_empty() {
-      elsewhere = (await Server.searches.on_edition(offer.edition_id)).map(own_offer)
-    }
-
-    var offered = recall(offer.edition_id)
-    @last_warnings = offered.warn(offer, elsewhere)
-    remember(offer.edition_id, offered)
+  if not is_repeat_of_stopped_click(click) {
+    unshown = await fetch_unshown(offer)
+    @last_warnings = take_warnings(offer, unshown)
   }
 
   if not @last_warnings.is_empty() {
@@ -150,4 +183,22 @@ pub fn check(offer: Offer, click: PointerEvent) {
       "{@last_warnings.join(" ")} Nothing was saved, so check which build you tried."
     )
   }
+}
+
+// The second half of a double click comes too soon for them to have read the warning.
+fn is_repeat_of_stopped_click(click: PointerEvent) -> Bool {
+  click.click_count > 1 and not @last_warnings.is_empty()
+}
+
+// The server is only asked if this tab has shown someone's own search on that edition.
+fn fetch_unshown(offer: Offer) -> OwnOffer? {
+  if offer.own is not none or recall(offer.edition_id).own.is_empty() { return none }
+  (await Server.searches.on_edition(offer.edition_id)).map(own_offer)
+}
+
+fn take_warnings(offer: Offer, unshown: OwnOffer?) -> List<Text> {
+  var offered = recall(offer.edition_id)
+  warnings = offered.warn(offer, unshown)
+  remember(offer.edition_id, offered)
+  warnings
 }
