@@ -5,7 +5,7 @@ import ./main { play }
 import ./reports
 import ./helpers/accounts { invited, joined, signed_in }
 import ./helpers/results { act_on, current, reported, reports_on }
-import ./helpers/scenes { star_courier }
+import ./helpers/scenes { Scene, moss_knight, star_courier }
 import ./helpers/tabs { fill_in_report }
 
 with scenarios, test_tabs
@@ -100,6 +100,41 @@ test "a tester is told if another gave a verdict while they were typing theirs" 
     act_on(signed_in("author"), made, :confirm)
     expect becomes_true(15s, () => tab.is_visible("A tester has already confirmed this report."))
     expect current(made).verdicts.size == 1
+  })
+}
+
+// Each verdict's button, the one that sends its form, and what the tester is then told.
+table VerdictForm | opener: Str | field: Str     | sender: Str             | told: Str {
+  confirm         | "Confirm"   | "Note, if any" | "I got the same result" | "1 report was confirmed."
+  reject          | "Reject"    | "Reason"       | "Reject report"         | "The report is rejected."
+  reopen          | "Reopen"    | "Reason"       | "Reopen report"         | "The report is waiting again."
+}
+
+test "each form for a verdict stops one press if the report has had others since it opened" {
+  play(() => {
+    Scene { usa, ann, tom, author, .. } = moss_knight()
+    (form, made) = (each(VerdictForm.all), reported(ann, usa, 130, :good))
+    if form is :reopen { act_on(author, made, :confirm) }
+    tab = tom.open_tab("/editions/{usa}")
+    tab.click("{form.opener} ann's report on build 130")
+    tab.type(form.field, "I tried it.")
+    for action in if form is :reopen {
+      [ReportAction.reopen, :reject]
+    } else {
+      [ReportAction.reject, :reopen]
+    } {
+      act_on(author, current(made), action)
+    }
+
+    wait(15s)
+    before = current(made).verdicts
+    tab.click(form.sender)
+    expect tab.has_text(css("dialog"), "has changed since you opened it")
+    expect current(made).verdicts == before
+    wait(1s)
+    tab.click(form.sender)
+    expect tab.is_visible(form.told) and not tab.is_visible(form.sender)
+    expect current(made).verdicts[before.size..].map(it => it.note[..]) == ["I tried it."]
   })
 }
 
