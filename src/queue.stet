@@ -19,28 +19,12 @@ pub type Priority =
   | first_result
   | routine
 
-// What's confirmed about an edition, which is looked up once for all its waiting reports.
-data Evidence { assessment: Assessment, last_bad: BuildNumber? }
-
-spec fn is_evidence(db: State, edition_id: Str, evidence: Evidence) -> Bool {
-  bisect.is_assessment(db, edition_id, evidence.assessment) and match evidence.last_bad {
-    some(build) => bisect.is_last(db, edition_id, build, :bad)
-    none => bisect.is_never(db, edition_id, :bad)
-  }
-}
-
-fn evidence_for(db: State, edition_id: Str) -> Evidence {
-  claim is_evidence(db, edition_id, result)
-
-  Evidence {
-    assessment: bisect.assess(db, edition_id),
-    last_bad: bisect.confirmed_builds(db, edition_id, :bad).max(),
-  }
-}
-
-fn priority_of(finding: Finding, evidence: Evidence) -> Priority {
-  build = finding.build
-  match (evidence.assessment, finding.outcome, evidence.last_bad) {
+// `trial` is what the report says. The first arm that fits wins.
+fn priority_of(trial: Trial, evidence: Evidence) -> Priority {
+  Trial { build, outcome } = trial
+  match (evidence.edition.assessment, outcome, evidence.edition.last_bad) {
+    _ if evidence.is_contradicted => :dispute
+    _ if evidence.is_naming_culprit => :names_culprit
     (:untested, _, _) => :first_result
     (:working(last_good), :bad, _) if build > last_good => :possible_break
     (:regressed(found), _, _) if build <= found.last_good => :routine
@@ -50,6 +34,67 @@ fn priority_of(finding: Finding, evidence: Evidence) -> Priority {
     else => :routine
   }
 }
+
+// ## What a priority goes by
+
+// What the other reports say about one that's waiting.
+data Evidence {
+  edition: EditionEvidence,
+  is_contradicted: Bool = false,
+  is_naming_culprit: Bool = false,
+}
+
+// What's confirmed about an edition.
+data EditionEvidence { assessment: Assessment, last_bad: BuildNumber? }
+
+spec fn is_evidence(db: State, edition_id: Str, evidence: EditionEvidence) -> Bool {
+  bisect.is_assessment(db, edition_id, evidence.assessment) and match evidence.last_bad {
+    some(build) => bisect.is_last(db, edition_id, build, :bad)
+    none => bisect.is_never(db, edition_id, :bad)
+  }
+}
+
+fn evidence_on(db: State, edition_id: Str) -> EditionEvidence {
+  claim is_evidence(db, edition_id, result)
+
+  EditionEvidence {
+    assessment: bisect.assess(db, edition_id),
+    last_bad: bisect.confirmed_builds(db, edition_id, :bad).max(),
+  }
+}
+
+// Each of these is looked up once, for all the waiting reports that share it.
+data Cache {
+  editions: Map<Text, EditionEvidence> = Map(),
+  naming_culprit: Map<(Text, Text), List<Trial>> = Map(),  // by player and edition
+}
+
+spec fn Cache.is_right(self, db: State) -> Bool {
+  every edition_id, it in @editions { is_evidence(db, edition_id, it) }
+    and every search, it in @naming_culprit {
+      own_range.are_naming_culprit(db, search.0, search.1, it)
+    }
+}
+
+fn Cache.evidence_for(edit self, db: State, finding: Finding) -> Evidence {
+  proved require @is_right(db)
+  spec trial = Trial { build: finding.build, outcome: finding.outcome }
+  claim @is_right(db) and is_evidence(db, finding.edition_id, result.edition)
+  claim result.is_contradicted == db.contradicts(finding)
+  claim result.is_naming_culprit
+    == own_range.is_naming_culprit(db, finding.reporter_id, finding.edition_id, trial)
+
+  Finding { reporter_id, edition_id, build, outcome, .. } = finding
+  edition = @editions.get(edition_id) else evidence_on(db, edition_id)
+  ends = @naming_culprit.get((reporter_id, edition_id))
+    else own_range.naming_culprit(db, reporter_id, edition_id, edition.assessment)
+  is_naming_culprit = ends.has(Trial { build, outcome })
+  @editions[edition_id] = edition
+  @naming_culprit[(reporter_id, edition_id)] = ends
+  Evidence { edition, is_contradicted: db.contradicts(finding), is_naming_culprit }
+}
+
+// ## The queue
 
 pub data QueuedReport { report: ListedReport, priority: Priority, download: Text? }
 
@@ -84,34 +129,16 @@ fn ranked_for(db: State, user: User) -> List<(Priority, Text)> {
     }
   }
 
-  var known = Map<Text, Evidence>(), ranked = List<(Priority, Text)>()
-  var naming = Map<(Text, Text), List<Trial>>()  // by player and edition
+  var cache = Cache {}, ranked = List<(Priority, Text)>()
   for (id, saved) in access.reports_to_review(db, user) {
-    invariant every edition, it in known { is_evidence(db, edition, it) }
-    invariant every search, it in naming {
-      own_range.are_naming_culprit(db, search.0, search.1, it)
-    }
-
+    invariant cache.is_right(db)
     invariant every it in ranked { marks_just_a_fix(db, it.0, it.1) }
     invariant every it in ranked { marks_just_a_culprit(db, it.0, it.1) }
 
-    Finding { reporter_id, edition_id, build, outcome, .. } = saved.finding
-    evidence = known.get(edition_id) else evidence_for(db, edition_id)
-    ends = naming.get((reporter_id, edition_id))
-      else own_range.naming_culprit(db, reporter_id, edition_id, evidence.assessment)
-    priority = if db.contradicts(saved.finding) {
-      prove outcome is :bad or bisect.is_confirmed(db, edition_id, build, :bad)
-      Priority.dispute
-    } else if ends.has(Trial { build, outcome }) {
-      Priority.names_culprit
-    } else {
-      priority_of(saved.finding, evidence)
-    }
-
+    Finding { build, outcome, .. } = saved.finding
+    priority = priority_of(Trial { build, outcome }, cache.evidence_for(db, saved.finding))
     prove marks_just_a_fix(db, priority, id)
     ranked.push((priority, id))
-    known[edition_id] = evidence
-    naming[(reporter_id, edition_id)] = ends
   }
 
   ranked.sort_by(((priority, id)) => (Int(priority), id[..]))

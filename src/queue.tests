@@ -12,24 +12,20 @@ import ./helpers/own_searches { offered, search_to_127, sending_now }
 import ./helpers/results { act_on, get_confirmed, report_on, reported, reporting }
 import ./helpers/scenes { Scene, add_edition, moss_knight, star_courier }
 
-fn priority(evidence: Evidence, build: Int, outcome: Outcome) -> Priority {
-  at = Moment.epoch()
-  priority_of(
-    Finding { reporter_id: "ann", edition_id: "usa", build, outcome, note: "", at },
-    evidence,
-  )
+fn priority(edition: EditionEvidence, build: Int, outcome: Outcome) -> Priority {
+  priority_of(Trial { build, outcome }, Evidence { edition })
 }
 
 test "a report's priority goes by where it falls among the confirmed builds" {
-  working = Evidence { assessment: :working(5), last_bad: none }
+  working = EditionEvidence { assessment: :working(5), last_bad: none }
   expect priority(working, 6, :bad) is :possible_break
   expect priority(working, each(4, 5), :bad) is :routine
 
-  not_working = Evidence { assessment: :not_working(5), last_bad: 5 }
+  not_working = EditionEvidence { assessment: :not_working(5), last_bad: 5 }
   expect priority(not_working, 4, :good) is :possible_break
   expect priority(not_working, 6, :good) is :possible_fix
 
-  regressed = Evidence {
+  regressed = EditionEvidence {
     assessment: :regressed(Regression { last_good: 3, first_bad: 7 }),
     last_bad: 7,
   }
@@ -37,6 +33,11 @@ test "a report's priority goes by where it falls among the confirmed builds" {
   expect priority(regressed, each(4, 6), each(:good, :bad)) is :narrows_search
   expect priority(regressed, 8, :good) is :possible_fix
   expect priority(regressed, each(3, 7, 8), :bad) is :routine
+
+  disputed = Evidence { edition: regressed, is_contradicted: true }
+  expect priority_of(Trial { build: 3, outcome: :bad }, disputed) is :dispute
+  naming = Evidence { edition: regressed, is_naming_culprit: true }
+  expect priority_of(Trial { build: 4, outcome: :bad }, naming) is :names_culprit
 }
 
 fn queue(tab: BrowserTab) -> List<Text> {
