@@ -61,12 +61,14 @@ export mutation confirm(
   listed: List<ReportVersion>,
   note: Note,
 ) -> Int {
-  spec is_contradicted =
-    (old db).reports.row(seen.value.id) is some(it) and (old db).contradicts(it.finding)
+  spec chosen = (old db).reports.row(seen.value.id)?.finding
+  spec is_contradicted = chosen is some(finding) and (old db).contradicts(finding)
   claim succeeds == (is_open_to(old db, old tx, seen.value, :confirm) and not is_contradicted)
-  claim if succeeds and (old db).reports.row(seen.value.id) is some(chosen) {
+
+  // The chosen report and those that go with it each gain one verdict, and no other changes.
+  claim if succeeds and chosen is some(finding) {
     every id: Text {
-      if id == seen.value.id or goes_with(old db, old tx, chosen.finding, listed, id) {
+      if id == seen.value.id or goes_with(old db, old tx, finding, listed, id) {
         is_confirmed_once(old db, db, old tx, id, note)
       } else {
         db.reports.row(id) == (old db).reports.row(id)
@@ -80,22 +82,19 @@ export mutation confirm(
   }
 
   // Whatever is listed, the one repeated test adds its own result to what counts, and nothing else.
-  claim if succeeds and (old db).reports.row(seen.value.id) is some(chosen) {
-    Finding { edition_id, build, outcome, .. } = chosen.finding
+  claim if succeeds and chosen is some(Finding { edition_id, build, outcome, .. }) {
     bisect.gains_result(old db, db, edition_id, build, outcome)
   }
 
   // The reports that the queue calls possible fixes are just those that make a broken edition work.
-  claim if succeeds and (old db).reports.row(seen.value.id) is some(confirmed) {
-    Finding { edition_id, build, outcome, .. } = confirmed.finding
+  claim if succeeds and chosen is some(Finding { edition_id, build, outcome, .. }) {
     bisect.is_fix(old db, edition_id, build, outcome)
       == (bisect.is_broken(old db, edition_id) and bisect.has_status(db, edition_id, :working))
   }
 
   // Confirming a player's reports that name the culprit leaves one suspect, and none is refused.
   // That goes for each player whose report matches, and not just the chosen one's.
-  claim if (old db).reports.row(seen.value.id) is some(named) {
-    Finding { edition_id, build, outcome, .. } = named.finding
+  claim if chosen is some(Finding { edition_id, build, outcome, .. }) {
     trial = Trial { build, outcome }
     every player_id: Text {
       if own_range.is_naming_culprit(old db, player_id, edition_id, trial) {
@@ -108,13 +107,13 @@ export mutation confirm(
   }
 
   saved = report_as_seen(db, tx, seen, :confirm)
-  if db.contradicts(saved.finding) {
+  finding = saved.finding
+  if db.contradicts(finding) {
     fail calls.invalid(
       "A confirmed report on this build says the opposite. A tester has to reopen that one first."
     )
   }
 
-  finding = saved.finding
   add_verdict(edit db, tx, seen.value.id, saved, :confirmed, note)
   count = 1 + confirm_matches(edit db, tx, finding, listed, note)
   proof bisect.only_a_fix_mends(old db, db, finding.edition_id, finding.build, finding.outcome)
