@@ -1,70 +1,14 @@
 // Joining, signing in, and a user's own account.
 import calls { Edit }
-import error
 import server/backend { Password, Session, Tx, User }
 import ../share/joining { anyone_may_join }
 import ./access
 import ./account_mail
-import ./catalog { reading_of }
 import ./names
 import ./roles { Role }
-import ./state { author_name, database, State }
+import ./state { database, State }
 
 pub type UserName = state.UserName
-
-pub fn name_of(db: State, user_id: Str) -> Text { db.names.get(user_id) else "" }
-
-// `rank` is that of the person who's being named. They may respell their name even if an earlier
-// release or a startup gave it to someone else too.
-pub fn set_name(edit db: State, user_id: Str, rank: Int, name: UserName) {
-  spec is_respelled =
-    (old db).names.row(user_id) is some(was) and reading_of(was) == reading_of(name)
-  spec is_reserved = reading_of(name) == reading_of("The author") and rank < Role.author.rank()
-  claim succeeds
-    == (names.is_plain(name)
-      and not is_reserved
-      and (is_respelled or not (old db).is_name_taken(name, user_id)))
-  claim if succeeds { db.names.row(user_id) == some(name) }
-
-  // If two accounts' names read alike, they already did.
-  claim every id: Text {
-    every other_id: Text {
-      if id != other_id and read_alike(db.names.row(id), db.names.row(other_id)) {
-        read_alike((old db).names.row(id), (old db).names.row(other_id))
-      }
-    }
-  }
-
-  check_name(db, user_id, rank, name)
-  db.names.put(user_id, name)
-}
-
-spec fn read_alike(first: UserName?, second: UserName?) -> Bool {
-  first is some(name) and second is some(other) and reading_of(name) == reading_of(other)
-}
-
-fn check_name(db: State, user_id: Str, rank: Int, name: Str) {
-  reading = reading_of(name)
-  if reading == reading_of(author_name) and not access.may_be_called_author(rank) {
-    fail bad_name("Only an author can have that name.")
-  }
-
-  is_respelled = db.names.get(user_id) is some(was) and reading_of(was) == reading
-  if not is_respelled and db.is_name_taken(name, user_id) {
-    fail bad_name("Someone else has that name, or one that reads like it.")
-  }
-
-  if not names.is_plain(name) {
-    fail bad_name(
-      "A name can only have letters, digits, punctuation, keyboard symbols and ordinary spaces. This one has another character, which may be invisible."
-    )
-  }
-}
-
-// A sign-up can't fail with `calls.invalid`, but the page shows this in the same way.
-fn bad_name(take reason: error.Sentence) -> error.Error {
-  error.with_field(error.bad_request(reason), "name")
-}
 
 export query my_name(user: User, db: State) -> UserName {
   db.names.get(user.id) else panic("every account has a name")
@@ -72,7 +16,7 @@ export query my_name(user: User, db: State) -> UserName {
 
 export mutation rename(edit db: State, edit tx: Tx, change: Edit<UserName>) -> UserName {
   name = change.over(db.names.get(tx.user_id) else panic("every account has a name"))
-  set_name(edit db, tx.user_id, tx.role, name)
+  names.set_name(edit db, tx.user_id, tx.role, name)
   name
 }
 
@@ -87,7 +31,7 @@ pub data Viewer {
 export query viewer(user: User?, db: State) -> Viewer by anyone {
   member = user else return Viewer {}
   Viewer {
-    name: name_of(db, member.id),
+    name: names.name_of(db, member.id),
     role: roles.with_rank(member.role),
     may_curate: access.may_curate(member.role),
     reports_to_review: if access.may_review(member.role) {
@@ -113,10 +57,13 @@ export mutation join(
   if not anyone_may_join { fail calls.forbidden("You need an invitation to join.") }
   account_mail.check_can_send()
 
-  // No code is mailed for a name that would be refused. They have no id yet.
-  if code is none { check_name(database.state(), "", Role.player.rank(), name) }
+  // No code is mailed for a name that would be refused.
+  if code is none {
+    names.check_name(database.state(), none, Role.player.rank(), name)
+  }
+
   backend.sign_up_with_code(edit session, email, password, code, database, (draft, user) => {
-    set_name(edit draft.state, user.id, Role.player.rank(), name)
+    names.set_name(edit draft.state, user.id, Role.player.rank(), name)
   })
 }
 

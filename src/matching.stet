@@ -1,7 +1,7 @@
 // The reports that the form for confirming lists, since they'd be confirmed with the chosen one.
 import server/backend { User }
 import ./access
-import ./account
+import ./names
 import ./state { State }
 import ./verdicts { ReportVersion }
 
@@ -53,7 +53,7 @@ export query list(user: User, db: State, id: Text) -> List<MatchingReport> {
 
   found.map(((other_id, other)) => MatchingReport {
     version: ReportVersion { id: other_id, verdict_count: other.verdicts.size },
-    reporter: account.name_of(db, other.finding.reporter_id),
+    reporter: names.name_of(db, other.finding.reporter_id),
     note: other.finding.note,
   })
 }

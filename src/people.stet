@@ -8,7 +8,6 @@ import server/backend { After, Staff, Tx }
 import server/members
 import server/password_reset
 import ./access
-import ./account
 import ./account { UserName }
 import ./account_mail
 import ./names
@@ -58,7 +57,7 @@ export query list(staff: Staff) -> List<Person> {
     reports = db.reports.all_with_key(it => it.reporter, member.id).values()
     Person {
       id: member.id,
-      name: account.name_of(db, member.id),
+      name: names.name_of(db, member.id),
       email: member.name,
       role: roles.with_rank(member.role),
       is_invited: member.invited,
@@ -84,7 +83,7 @@ Invitation is backend.Change {
   fn save(self, staff: Staff, edit db: State, edit tx: Tx) {
     member = password_reset.invite(edit tx, @email, members.as_staff(staff), database)
     members.set_role(edit tx, member.id, @role.rank(), members.as_staff(staff), database)
-    account.set_name(edit db, member.id, @role.rank(), @name)
+    names.set_name(edit db, member.id, @role.rank(), @name)
   }
 }
 

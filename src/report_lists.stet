@@ -2,8 +2,8 @@
 import server/backend { User }
 import ../share/editions { edition_name }
 import ./access { ReportAction }
-import ./account
 import ./games
+import ./names
 import ./paging { Page }
 import ./report { Outcome, Report, Standing, Verdict }
 import ./state { State }
@@ -57,7 +57,7 @@ pub fn listed(db: State, user: User?, id: Str, saved: Report) -> ListedReport {
     build: finding.build,
     outcome: finding.outcome,
     note: finding.note,
-    reporter: account.name_of(db, finding.reporter_id),
+    reporter: names.name_of(db, finding.reporter_id),
     at: finding.at,
     standing: saved.standing(),
     verdicts: saved.verdicts.map(verdict => listed_verdict(db, verdict)),
@@ -68,5 +68,5 @@ pub fn listed(db: State, user: User?, id: Str, saved: Report) -> ListedReport {
 
 fn listed_verdict(db: State, verdict: Verdict) -> ListedVerdict {
   Verdict { tester_id, standing, note, at } = verdict
-  ListedVerdict { tester: account.name_of(db, tester_id), standing, note, at }
+  ListedVerdict { tester: names.name_of(db, tester_id), standing, note, at }
 }

@@ -209,8 +209,8 @@ pub State is saved_state.Stored {
 // ## Lookups
 // Each uses an index, and claims to give what reading every row would.
 
-// Whether any account but this user's has a name that reads like this one.
-pub fn State.is_name_taken(self, name: Str, user_id: Str) -> Bool {
+// Whether another account has a name that reads like this one. With no id, every account counts.
+pub fn State.is_name_taken(self, name: Str, user_id: Str?) -> Bool {
   claim result == any id: Text {
     id != user_id and @names.row(id) is some(other) and reading_of(other) == reading_of(name)
   }
