@@ -5,7 +5,7 @@ import extra/data_table { Query, ServerPage }
 import server/backend { Staff, User }
 import ./catalog { Build }
 import ./regressions { BrokenEdition }
-import ./searching
+import ./table_query
 import ./state { State }
 import ./steps
 import ./validity
@@ -46,11 +46,11 @@ export query list(_user: User?, db: State, query: Query) -> ServerPage<BuildRow>
     every row in result.rows { regressions.are_broken_by(db, row.build.number, row.broke) }
   }
 
-  words = searching.words_of(query)
+  words = table_query.words_of(query)
   var found = db.builds.all()
     .map(row => ListedBuild { number: row.key(), details: BuildDetails(row.value()) })
-  found.retain(build => searching.has_all("{build.number} {build.details.changes}", words))
-  if searching.order_of(query, "-number").is_descending { found.reverse() }
+  found.retain(build => table_query.has_all("{build.number} {build.details.changes}", words))
+  if table_query.order_of(query, "-number").is_descending { found.reverse() }
   page = query.page_of(found)
   rows = page.rows.map(build => BuildRow { build, broke: regressions.broken_by(db, build.number) })
   ServerPage { rows, total: page.total, query: page.query }

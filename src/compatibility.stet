@@ -8,7 +8,7 @@ import ../share/status { Status }
 import ./bisect { Assessment }
 import ./builds { BuildNumber }
 import ./games
-import ./searching
+import ./table_query
 import ./state { State }
 
 pub data EditionRow {
@@ -105,19 +105,19 @@ pub table status_of(assessment: Assessment) -> Status {
 fn keep_matching(edit rows: List<EditionRow>, query: Query) {
   claim every row in rows { (old rows).has(row) }
 
-  statuses = searching.checked_values(query, "status")
-  regions = searching.checked_values(query, "region")
-  words = searching.words_of(query)
+  statuses = table_query.checked_values(query, "status")
+  regions = table_query.checked_values(query, "region")
+  words = table_query.words_of(query)
   rows.retain(row => statuses.is_empty() or statuses.has(row.status.name))
   rows.retain(row => regions.is_empty() or regions.has(row.region.name))
-  rows.retain(row => searching.has_all("{row.title} {row.edition} {row.serial}", words))
+  rows.retain(row => table_query.has_all("{row.title} {row.edition} {row.serial}", words))
 }
 
 // Sorts are stable, so each of these breaks the ties of the next.
 fn put_in_order(edit rows: List<EditionRow>, query: Query) {
   claim every row in rows { (old rows).has(row) }
 
-  order = searching.order_of(query, "title")
+  order = table_query.order_of(query, "title")
   rows.sort_by(row => (Int(row.region), row.edition[..]))
   text_order.sort_by(edit rows, row => row.title.trim())
   match order.field {

@@ -14,7 +14,7 @@ import server/http
 import server/saved_state
 import ./people
 import ./routes
-import ./searching { max_query_bytes }
+import ./table_query { max_query_bytes }
 import ./state { database }
 
 // Anyone can send a table's query, and the library takes quadratic time to read each of its texts.

@@ -3,13 +3,13 @@ import icons { Icon }
 import widgets/dialog
 import ../../src/games { ListedEdition }
 import ../../src/searches { Search }
-import ../../src/sending { Offer }
+import ../../src/sending { Submission }
 import ../../src/step { Answer }
 import ../../src/steps { BuildNumber, ListedStep }
-import ./offers
+import ./offers { Offer }
 import ./send_form { SendButton }
 
-pub view AnswerButtons(offer: offers.Offer, build: BuildNumber) {
+pub view AnswerButtons(offer: Offer, build: BuildNumber) {
   <div class="row answers" role="group" aria-label="Your result on build {build}">
     for answer in Answer.all key answer {
       <button
@@ -69,7 +69,7 @@ pub view OwnSearch(edition: ListedEdition, search: Search) {
     }
     <div class="row">
       <SendButton
-        offer={Offer { edition, unsent: search.unsent }}
+        submission={Submission { edition, unsent: search.unsent }}
         is_next_step={search.hunt.suggestion is none}
       />
       if not @taken.is_empty() {

@@ -2,31 +2,35 @@
 import calls
 import widgets/toasts
 import ../../share/editions { edition_name }
-import ../../src/sending { Offer }
+import ../../src/sending { Submission }
 import ./parts { FormButtons, FormDialog }
 
 // This stays drawn when there's nothing to send, so that a form which is open stays too.
-pub view SendButton(offer: Offer, is_next_step: Bool) {
+pub view SendButton(submission: Submission, is_next_step: Bool) {
   var is_open = false
 
-  <button class.primary={is_next_step} hidden={is_empty(offer)} on.click={@is_open = true}>
+  <button class.primary={is_next_step} hidden={is_empty(submission)} on.click={@is_open = true}>
     "Send to the testers"
   </button>
-  if @is_open { <SendDialog offer={offer} on.close={@is_open = false}/> }
+  if @is_open {
+    <SendDialog submission={submission} on.close={@is_open = false}/>
+  }
 }
 
-fn is_empty(offer: Offer) -> Bool { offer.unsent.good is none and offer.unsent.bad is none }
+fn is_empty(submission: Submission) -> Bool {
+  submission.unsent.good is none and submission.unsent.bad is none
+}
 
-view SendDialog(offer: Offer, on.close) {
-  live details = offer.edition.details
-  live decision = calls.deciding_on(offer)
+view SendDialog(submission: Submission, on.close) {
+  live details = submission.edition.details
+  live decision = calls.deciding_on(submission)
 
   <FormDialog title="Send to the testers?" on.close={on.close()}>
     <div class="summary">
       <strong>"{@details.title} ({edition_name(@details.region, @details.revision)})"</strong>
-      if offer.unsent.good is some(build) { <p>"Runs on build {build}"</p> }
-      if offer.unsent.bad is some(build) { <p>"Doesn't run on build {build}"</p> }
-      if is_empty(offer) { <p>"Your search no longer has anything to send."</p> }
+      if submission.unsent.good is some(build) { <p>"Runs on build {build}"</p> }
+      if submission.unsent.bad is some(build) { <p>"Doesn't run on build {build}"</p> }
+      if is_empty(submission) { <p>"Your search no longer has anything to send."</p> }
     </div>
     <form
       on.submit={

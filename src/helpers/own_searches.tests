@@ -5,7 +5,7 @@ import ../games
 import ../own_range { Unsent }
 import ../regressions
 import ../searches
-import ../sending { Offer }
+import ../sending { Submission }
 import ../step { Answer }
 import ../steps
 
@@ -32,5 +32,5 @@ pub fn search_to_127(person: TestClient, edition_id: Str) {
 pub fn sending_now(person: TestClient, edition_id: Str) -> calls.ExportCall<()> {
   edition = person.send(Server.games.edition(edition_id)).this
   unsent = person.send(Server.searches.on_edition(edition_id))?.unsent else Unsent {}
-  Server.sending.send(Seen.of(Offer { edition, unsent }), "")
+  Server.sending.send(Seen.of(Submission { edition, unsent }), "")
 }

@@ -1,4 +1,4 @@
-// Reading a table's query, which anyone can send, and searching by it.
+// Reading a table's query: its search box, its filters and its sort order. Anyone can send one.
 import text_search
 import extra/data_table { Query, Sort }
 
