@@ -4,15 +4,16 @@ import ./catalog { BuildNumber }
 import ./report { Outcome }
 import ./state { State }
 
-pub data Regression { last_good: BuildNumber, first_bad: BuildNumber }
+// The builds that a break lies between. It's an edition's confirmed range, or a person's own.
+pub data BuildRange { last_good: BuildNumber, first_bad: BuildNumber }
 
-pub fn Regression.surrounds(self, build: Int) -> Bool { @last_good < build < @first_bad }
+pub fn BuildRange.surrounds(self, build: Int) -> Bool { @last_good < build < @first_bad }
 
 pub type Assessment =
   | untested
   | working(last_good: BuildNumber)
   | not_working(last_bad: BuildNumber)
-  | regressed(Regression)
+  | regressed(BuildRange)
 
 // ## The brief's words
 // These are only for the claims. They go by all the saved rows, and share no index with the code.
@@ -147,7 +148,7 @@ pub spec fn is_culprit(db: State, edition_id: Str, build: Int) -> Bool {
 }
 
 // Whether the first bad build is the only suspect, since no build is listed inside the range.
-pub spec fn has_one_suspect(db: State, range: Regression) -> Bool {
+pub spec fn has_one_suspect(db: State, range: BuildRange) -> Bool {
   every between: BuildNumber {
     if range.last_good < between < range.first_bad { db.builds.row(between) is none }
   }
@@ -156,7 +157,7 @@ pub spec fn has_one_suspect(db: State, range: Regression) -> Bool {
 // Like `is_suggestion`, for any range, and leaving some builds out.
 pub spec fn is_next(
   db: State,
-  range: Regression,
+  range: BuildRange,
   skipped: [BuildNumber],
   next: BuildNumber?,
 ) -> Bool {
@@ -183,7 +184,7 @@ pub fn assess(db: State, edition_id: Str) -> Assessment {
   }
 
   first_bad = bad_builds.filter(build => build > last_good).min() else return :working(last_good)
-  :regressed(Regression { last_good, first_bad })
+  :regressed(BuildRange { last_good, first_bad })
 }
 
 // `tries_left` is the most tests that the search can take, counting this one.
@@ -202,7 +203,7 @@ pub fn advise(db: State, edition_id: Str) -> Advice? {
   advise_within(db, found, [])
 }
 
-pub fn advise_within(db: State, range: Regression, skipped: [BuildNumber]) -> Advice? {
+pub fn advise_within(db: State, range: BuildRange, skipped: [BuildNumber]) -> Advice? {
   claim is_next(db, range, skipped, result?.next)
 
   candidates =
@@ -226,7 +227,7 @@ pub fn culprit(db: State, edition_id: Str) -> BuildNumber? {
   culprit_within(db, found)
 }
 
-pub fn culprit_within(db: State, range: Regression) -> BuildNumber? {
+pub fn culprit_within(db: State, range: BuildRange) -> BuildNumber? {
   claim result == if has_one_suspect(db, range) { some(range.first_bad) } else { none }
 
   if first_build_after(db, range.last_good) is some(next) and next < range.first_bad { return none }

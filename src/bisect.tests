@@ -18,7 +18,7 @@ fn regression(
   first_bad: BuildNumber,
   advice: Advice?,
 ) -> (Assessment, Advice?) {
-  (:regressed(Regression { last_good, first_bad }), advice)
+  (:regressed(BuildRange { last_good, first_bad }), advice)
 }
 
 fn answer(db: State) -> (Assessment, Advice?) { (assess(db, "usa"), advise(db, "usa")) }

@@ -1,5 +1,5 @@
 // Narrows an edition's confirmed range by what one person has found, and no tester has confirmed.
-import ./bisect { Assessment, Regression }
+import ./bisect { Assessment, BuildRange }
 import ./catalog { BuildNumber }
 import ./report { Outcome }
 import ./state { State }
@@ -45,8 +45,8 @@ pub spec fn has_stepped(db: State, person_id: Str, edition_id: Str, trial: Trial
 
 // Of the trials inside the confirmed range, the highest that ran is the last good build, and the
 // lowest after it that didn't is the first bad one.
-spec fn is_narrowed(confirmed: Regression, range: Regression, counts: fn(Trial) -> Bool) -> Bool {
-  Regression { last_good, first_bad } = range
+spec fn is_narrowed(confirmed: BuildRange, range: BuildRange, counts: fn(Trial) -> Bool) -> Bool {
+  BuildRange { last_good, first_bad } = range
   confirmed.last_good <= last_good < first_bad <= confirmed.first_bad
     and (last_good == confirmed.last_good or counts(Trial { build: last_good, outcome: :good }))
     and (first_bad == confirmed.first_bad or counts(Trial { build: first_bad, outcome: :bad }))
@@ -60,8 +60,8 @@ pub spec fn is_own_range(
   db: State,
   person_id: Str,
   edition_id: Str,
-  confirmed: Regression,
-  range: Regression,
+  confirmed: BuildRange,
+  range: BuildRange,
 ) -> Bool {
   is_narrowed(confirmed, range, trial => {
     has_waiting(db, person_id, edition_id, trial) or has_stepped(db, person_id, edition_id, trial)
@@ -69,14 +69,14 @@ pub spec fn is_own_range(
 }
 
 // Whether this trial moved an end of the range to where it is.
-spec fn is_moved_end(confirmed: Regression, range: Regression, trial: Trial) -> Bool {
+spec fn is_moved_end(confirmed: BuildRange, range: BuildRange, trial: Trial) -> Bool {
   confirmed.last_good < trial.build < confirmed.first_bad
     and trial.build == if trial.outcome is :good { range.last_good } else { range.first_bad }
 }
 
 spec fn is_end_on_step(db: State, person_id: Str, edition_id: Str, trial: Trial) -> Bool {
-  has_stepped(db, person_id, edition_id, trial) and any confirmed: Regression {
-    any range: Regression {
+  has_stepped(db, person_id, edition_id, trial) and any confirmed: BuildRange {
+    any range: BuildRange {
       bisect.is_assessment(db, edition_id, :regressed(confirmed))
         and is_own_range(db, person_id, edition_id, confirmed, range)
         and is_moved_end(confirmed, range, trial)
@@ -99,8 +99,8 @@ spec fn is_solved(
   db: State,
   person_id: Str,
   edition_id: Str,
-  confirmed: Regression,
-  range: Regression,
+  confirmed: BuildRange,
+  range: BuildRange,
 ) -> Bool {
   bisect.is_assessment(db, edition_id, :regressed(confirmed))
     and is_narrowed(confirmed, range, it => has_waiting(db, person_id, edition_id, it))
@@ -116,8 +116,8 @@ pub spec fn is_naming_culprit(db: State, person_id: Str, edition_id: Str, trial:
     } and not bisect.is_fix(db, edition_id, trial.build, trial.outcome)
   }
 
-  any confirmed: Regression {
-    any range: Regression {
+  any confirmed: BuildRange {
+    any range: BuildRange {
       is_solved(db, person_id, edition_id, confirmed, range)
         and is_moved_end(confirmed, range, trial)
     }
@@ -150,7 +150,7 @@ pub spec fn is_nearer_culprit(
 
 // ## The code
 
-pub fn of(db: State, person_id: Str, edition_id: Str, confirmed: Regression) -> Regression {
+pub fn of(db: State, person_id: Str, edition_id: Str, confirmed: BuildRange) -> BuildRange {
   proved require confirmed.last_good < confirmed.first_bad
   claim is_own_range(db, person_id, edition_id, confirmed, result)
 
@@ -171,7 +171,7 @@ pub fn unsent(db: State, person_id: Str, edition_id: Str) -> Unsent {
   claim if result.good is some(good) and result.bad is some(bad) { good < bad }
 
   :regressed(confirmed) = bisect.assess(db, edition_id) else return Unsent {}
-  Regression { last_good, first_bad } = of(db, person_id, edition_id, confirmed)
+  BuildRange { last_good, first_bad } = of(db, person_id, edition_id, confirmed)
   steps = stepped(db, person_id, edition_id).filter(it => confirmed.surrounds(it.build))
   prove every it in steps {
     not validity.has_active_report(db, person_id, edition_id, it.build)
@@ -204,7 +204,7 @@ pub fn naming_culprit(
   ].filter(end => confirmed.surrounds(end.build))
 }
 
-fn narrow(confirmed: Regression, trials: [Trial]) -> Regression {
+fn narrow(confirmed: BuildRange, trials: [Trial]) -> BuildRange {
   proved require confirmed.last_good < confirmed.first_bad
   claim is_narrowed(confirmed, result, trial => trials.has(trial))
 
@@ -212,7 +212,7 @@ fn narrow(confirmed: Regression, trials: [Trial]) -> Regression {
   good_builds = inside.filter(it => it.outcome is :good).map(it => it.build)
   last_good = good_builds.max() else confirmed.last_good
   bad_builds = inside.filter(it => it.outcome is :bad and it.build > last_good).map(it => it.build)
-  Regression { last_good, first_bad: bad_builds.min() else confirmed.first_bad }
+  BuildRange { last_good, first_bad: bad_builds.min() else confirmed.first_bad }
 }
 
 fn reported(db: State, person_id: Str, edition_id: Str) -> List<Trial> {
@@ -271,8 +271,8 @@ pub proof fn nothing_is_known_inside(
   db: State,
   person_id: Str,
   edition_id: Str,
-  confirmed: Regression,
-  range: Regression,
+  confirmed: BuildRange,
+  range: BuildRange,
   build: BuildNumber,
 ) {
   require bisect.is_assessment(db, edition_id, :regressed(confirmed))
@@ -296,7 +296,7 @@ proof fn is_unreported(
   db: State,
   person_id: Str,
   edition_id: Str,
-  confirmed: Regression,
+  confirmed: BuildRange,
   build: BuildNumber,
 ) {
   require bisect.is_assessment(db, edition_id, :regressed(confirmed)) and confirmed.surrounds(build)
@@ -338,8 +338,8 @@ pub proof fn confirming_gets_nearer(
     is_nearer_culprit(before, after, person_id, edition_id, settled)
   }
 
-  prove every confirmed: Regression {
-    every range: Regression {
+  prove every confirmed: BuildRange {
+    every range: BuildRange {
       if is_solved(before, person_id, edition_id, confirmed, range)
           and is_moved_end(confirmed, range, settled) {
         is_nearer_culprit(before, after, person_id, edition_id, settled)
@@ -356,8 +356,8 @@ proof fn confirming_an_end(
   person_id: Str,
   edition_id: Str,
   settled: Trial,
-  confirmed: Regression,
-  range: Regression,
+  confirmed: BuildRange,
+  range: BuildRange,
 ) {
   require has_settled(before, after, person_id, edition_id, settled)
   require is_solved(before, person_id, edition_id, confirmed, range)
@@ -370,8 +370,8 @@ proof fn confirming_an_end(
 
   // The confirmed range shrinks to that end, and the player's stays as it was.
   shrunk = match settled.outcome {
-    :good => Regression { ..confirmed, last_good: settled.build }
-    :bad => Regression { ..confirmed, first_bad: settled.build }
+    :good => BuildRange { ..confirmed, last_good: settled.build }
+    :bad => BuildRange { ..confirmed, first_bad: settled.build }
   }
 
   prove bisect.is_assessment(after, edition_id, :regressed(shrunk))

@@ -1,6 +1,6 @@
 import test_tabs { BrowserTab, css, open_tab }
 import server/scenarios { TestClient, anonymous }
-import ./bisect { Regression }
+import ./bisect { BuildRange }
 import ./builds { BuildDetails }
 import ./main { play }
 import ./report { Outcome }
@@ -26,7 +26,7 @@ test "a report's priority goes by where it falls among the confirmed builds" {
   expect priority(not_working, 6, :good) is :possible_fix
 
   regressed = EditionEvidence {
-    assessment: :regressed(Regression { last_good: 3, first_bad: 7 }),
+    assessment: :regressed(BuildRange { last_good: 3, first_bad: 7 }),
     last_bad: 7,
   }
 
@@ -221,8 +221,8 @@ test "when one end is rejected, her search goes on from her steps" with scenario
     ann.send(sending_now(ann, usa))
     act_on(tom, report_on(usa, 126), :reject)
     expect marks(tom) == [(127, :narrows_search)]
-    expect ann.send(Server.searches.on_edition(usa))?.hunt.regression
-      == Regression { last_good: 125, first_bad: 127 }
+    expect ann.send(Server.searches.on_edition(usa))?.hunt.range
+      == BuildRange { last_good: 125, first_bad: 127 }
     expect offered(ann, usa) == 126
 
     _ = ann.send(Server.steps.add(usa, 126, :bad))

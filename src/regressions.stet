@@ -1,6 +1,7 @@
 // How far the search for each break has come, in the form that the page shows.
+import json { Json }
 import server/backend { User }
-import ./bisect { Regression }
+import ./bisect { BuildRange }
 import ./builds { BuildNumber, ListedBuild }
 import ./compatibility { EditionRow }
 import ./games { ListedEdition }
@@ -20,18 +21,21 @@ pub data Suggestion {
 
 // If there are too many suspects to read, `suspects` is empty.
 pub data Hunt {
-  regression: Regression,
+  range: BuildRange,
   suspect_count: Size,
   suspects: List<ListedBuild>,
   suggestion: Suggestion?,
   culprit: BuildNumber?,
 }
 
+// Tabs that are already open, and scripts, know the range by this name.
+pub Hunt is Json { range as "regression" }
+
 // Whether this is the edition's own break, with the build to try or to blame, and just its
 // suspects.
 spec fn is_true_hunt(db: State, edition_id: Str, hunt: Hunt) -> Bool {
-  Regression { last_good, first_bad } = hunt.regression
-  bisect.is_assessment(db, edition_id, :regressed(hunt.regression))
+  BuildRange { last_good, first_bad } = hunt.range
+  bisect.is_assessment(db, edition_id, :regressed(hunt.range))
     and bisect.is_suggestion(db, edition_id, hunt.suggestion?.build.number)
     and every build: BuildNumber {
       (hunt.culprit == some(build)) == bisect.is_culprit(db, edition_id, build)
@@ -44,8 +48,8 @@ spec fn is_true_hunt(db: State, edition_id: Str, hunt: Hunt) -> Bool {
 
 // Whether it blames a build just when that's its range's only suspect, and lists no others.
 pub spec fn names_its_suspects(db: State, hunt: Hunt) -> Bool {
-  Regression { last_good, first_bad } = hunt.regression
-  blamed = if bisect.has_one_suspect(db, hunt.regression) { some(first_bad) } else { none }
+  BuildRange { last_good, first_bad } = hunt.range
+  blamed = if bisect.has_one_suspect(db, hunt.range) { some(first_bad) } else { none }
   hunt.culprit == blamed
     and (hunt.suspects.is_empty() or every build: BuildNumber {
       hunt.suspects.any(it => it.number == build)
@@ -55,37 +59,32 @@ pub spec fn names_its_suspects(db: State, hunt: Hunt) -> Bool {
 
 const max_suspects_listed = 32
 
-fn suspects_of(db: State, regression: Regression) -> List<BuildNumber> {
-  db.builds.all().after(regression.last_good).through(regression.first_bad).keys()
+fn suspects_of(db: State, range: BuildRange) -> List<BuildNumber> {
+  db.builds.all().after(range.last_good).through(range.first_bad).keys()
 }
 
-fn count_suspects(db: State, regression: Regression) -> Size {
-  db.builds.all().after(regression.last_good).through(regression.first_bad).count()
+fn count_suspects(db: State, range: BuildRange) -> Size {
+  db.builds.all().after(range.last_good).through(range.first_bad).count()
 }
 
-fn hunt_for(db: State, edition_id: Str, regression: Regression) -> Hunt {
-  proved require bisect.is_assessment(db, edition_id, :regressed(regression))
-  claim succeeds and result.regression == regression and is_true_hunt(db, edition_id, result)
+fn hunt_for(db: State, edition_id: Str, range: BuildRange) -> Hunt {
+  proved require bisect.is_assessment(db, edition_id, :regressed(range))
+  claim succeeds and result.range == range and is_true_hunt(db, edition_id, result)
 
-  hunt_within(db, edition_id, regression, [])
+  hunt_within(db, edition_id, range, [])
 }
 
 // The range may be a person's own. The skipped builds aren't suggested, but are still suspects.
-pub fn hunt_within(
-  db: State,
-  edition_id: Str,
-  regression: Regression,
-  skipped: [BuildNumber],
-) -> Hunt {
-  claim succeeds and result.regression == regression and names_its_suspects(db, result)
-  claim succeeds and bisect.is_next(db, regression, skipped, result.suggestion?.build.number)
+pub fn hunt_within(db: State, edition_id: Str, range: BuildRange, skipped: [BuildNumber]) -> Hunt {
+  claim succeeds and result.range == range and names_its_suspects(db, result)
+  claim succeeds and bisect.is_next(db, range, skipped, result.suggestion?.build.number)
 
-  numbers = suspects_of(db, regression)
-  suggestion = bisect.advise_within(db, regression, skipped).map(advice => Suggestion {
+  numbers = suspects_of(db, range)
+  suggestion = bisect.advise_within(db, range, skipped).map(advice => Suggestion {
     build: builds.listed(db, advice.next),
     tries_left: advice.tries_left,
     builds_before: numbers.count(other => other < advice.next),
-    builds_after: numbers.count(other => advice.next < other < regression.first_bad),
+    builds_after: numbers.count(other => advice.next < other < range.first_bad),
     is_reported: db.reports_on(edition_id)
       .any(saved => saved.finding.build == advice.next and saved.standing() is :waiting),
   })
@@ -96,8 +95,8 @@ pub fn hunt_within(
     []
   }
 
-  culprit = bisect.culprit_within(db, regression)
-  Hunt { regression, suspect_count: numbers.size, suspects, suggestion, culprit }
+  culprit = bisect.culprit_within(db, range)
+  Hunt { range, suspect_count: numbers.size, suspects, suggestion, culprit }
 }
 
 pub data ConfirmedResult { key build: Int, outcome: Outcome }
@@ -119,8 +118,8 @@ export query progress(_user: User?, db: State, edition_id: Text) -> Progress by 
   claim if succeeds { is_true_history(db, edition_id, result.history) }
 
   edition = compatibility.row_for(db, edition_id)
-  hunt = if edition.assessment is :regressed(regression) {
-    some(hunt_for(db, edition_id, regression))
+  hunt = if edition.assessment is :regressed(range) {
+    some(hunt_for(db, edition_id, range))
   } else {
     none
   }
@@ -164,33 +163,33 @@ export query list(_user: User?, db: State, page: Int) -> Page<Case> by anyone {
     and result.total == db.editions.all().keys().count(id => bisect.has_status(db, id, :regressed))
 
   var found = regressed_editions(db)
-  found.sort_by(((_, regression)) => (has_ended(db, regression), count_suspects(db, regression)))
-  paging.page_of(found, page, ((id, regression)) => Case {
+  found.sort_by(((_, range)) => (has_ended(db, range), count_suspects(db, range)))
+  paging.page_of(found, page, ((id, range)) => Case {
     edition: games.listed(db, id),
-    hunt: hunt_for(db, id, regression),
+    hunt: hunt_for(db, id, range),
   })
 }
 
-fn regressed_editions(db: State) -> List<(Text, Regression)> {
+fn regressed_editions(db: State) -> List<(Text, BuildRange)> {
   claim every it in result {
     db.editions.has(it.0) and bisect.is_assessment(db, it.0, :regressed(it.1))
   }
 
   claim result.size == db.editions.all().keys().count(id => bisect.has_status(db, id, :regressed))
 
-  var found = List<(Text, Regression)>()
+  var found = List<(Text, BuildRange)>()
   ids = db.editions.all().keys()
   for at, id in ids {
     invariant found.size == ids[..at].count(other => bisect.has_status(db, other, :regressed))
 
-    if bisect.assess(db, id) is :regressed(regression) { found.push((id, regression)) }
+    if bisect.assess(db, id) is :regressed(range) { found.push((id, range)) }
   }
 
   found
 }
 
-fn has_ended(db: State, regression: Regression) -> Bool {
-  for row in db.builds.all().after(regression.last_good).before(regression.first_bad) {
+fn has_ended(db: State, range: BuildRange) -> Bool {
+  for row in db.builds.all().after(range.last_good).before(range.first_bad) {
     if row.value().is_available { return false }
   }
 

@@ -213,8 +213,8 @@ test "a search's figures match a plain count of the builds between its ends" (sl
   var db = with_builds([1, 2] + listed + [first_bad, first_bad + 1], unavailable)
   record(edit db, 2, :good)
   record(edit db, first_bad, :bad)
-  :regressed(regression) = bisect.assess(db, "usa") else panic("it has regressed")
-  hunt = hunt_for(db, "usa", regression)
+  :regressed(range) = bisect.assess(db, "usa") else panic("it has regressed")
+  hunt = hunt_for(db, "usa", range)
   expect hunt.suspect_count == listed.size + 1
   expect hunt.suspects.map(it => it.number) == listed + [first_bad]
 

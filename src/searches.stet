@@ -1,6 +1,6 @@
 // A person's own search, in the form that the page shows.
 import server/backend { User }
-import ./bisect { Regression }
+import ./bisect { BuildRange }
 import ./builds { BuildNumber }
 import ./own_range { Unsent }
 import ./regressions { Hunt }
@@ -8,13 +8,13 @@ import ./state { State }
 import ./validity
 
 // `hunt` is for their own range, and may be the same as the public one.
-pub data Search { person_id: Text, confirmed: Regression, hunt: Hunt, unsent: Unsent }
+pub data Search { person_id: Text, confirmed: BuildRange, hunt: Hunt, unsent: Unsent }
 
 spec fn may_try(
   db: State,
   person_id: Str,
   edition_id: Str,
-  range: Regression,
+  range: BuildRange,
   build: BuildNumber,
 ) -> Bool {
   range.last_good < build < range.first_bad
@@ -23,15 +23,15 @@ spec fn may_try(
 }
 
 spec fn is_true_search(db: State, person_id: Str, edition_id: Str, search: Search) -> Bool {
-  range = search.hunt.regression
-  bisect.is_assessment(db, edition_id, :regressed(search.confirmed))
-    and own_range.is_own_range(db, person_id, edition_id, search.confirmed, range)
-    and own_range.is_unsent(db, person_id, edition_id, search.unsent)
-    and regressions.names_its_suspects(db, search.hunt)
-    and if search.hunt.suggestion is some(next) {
-      may_try(db, person_id, edition_id, range, next.build.number)
+  Search { confirmed, hunt, unsent, .. } = search
+  bisect.is_assessment(db, edition_id, :regressed(confirmed))
+    and own_range.is_own_range(db, person_id, edition_id, confirmed, hunt.range)
+    and own_range.is_unsent(db, person_id, edition_id, unsent)
+    and regressions.names_its_suspects(db, hunt)
+    and if hunt.suggestion is some(next) {
+      may_try(db, person_id, edition_id, hunt.range, next.build.number)
     } else {
-      every build: BuildNumber { not may_try(db, person_id, edition_id, range, build) }
+      every build: BuildNumber { not may_try(db, person_id, edition_id, hunt.range, build) }
     }
 }
 

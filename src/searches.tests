@@ -229,7 +229,7 @@ test "a person's search matches a plain model, whatever else is saved" (
   on_steps = inside.filter(build => plain_answer([], reports, build) is none)
   expect unsent.good == on_steps.first_where(build => build == good)
   expect unsent.bad == on_steps.first_where(build => build == bad)
-  expect (hunt.regression.last_good, hunt.regression.first_bad) == (good, bad)
+  expect (hunt.range.last_good, hunt.range.first_bad) == (good, bad)
   expect hunt.suspect_count == between.size + 1
   expect (hunt.culprit is not none) == between.is_empty()
   expect (hunt.suggestion is none) == to_try.is_empty()

@@ -1,6 +1,6 @@
 // The search for the build that broke an edition.
 import icons { Icon }
-import ../../src/bisect { Regression }
+import ../../src/bisect { BuildRange }
 import ../../src/games { ListedEdition }
 import ../../src/regressions { Hunt, Suggestion }
 import ../../src/searches { Search }
@@ -20,7 +20,7 @@ pub view HuntDetails(edition: ListedEdition, public_hunt: Hunt, search: Search? 
   }
 
   <NoteOffer offer={offer}/>
-  <Track hunt={hunt} confirmed={confirmed else hunt.regression}/>
+  <Track hunt={hunt} confirmed={confirmed else hunt.range}/>
   <div class="next-step">
     <div aria-live={if confirmed is not none { "polite" }}>
       <h3>{headline(hunt, confirmed)}</h3>
@@ -49,10 +49,10 @@ pub view HuntDetails(edition: ListedEdition, public_hunt: Hunt, search: Search? 
 
 fn suggested_build(hunt: Hunt) -> Int? { hunt.suggestion?.build.number }
 
-fn headline(hunt: Hunt, confirmed: Regression?) -> Text {
+fn headline(hunt: Hunt, confirmed: BuildRange?) -> Text {
   if suggested_build(hunt) is some(next) { return "Try build {next} next" }
   match (hunt.culprit, confirmed) {
-    (some(build), some(range)) if range != hunt.regression => "Your search points to build {build}"
+    (some(build), some(range)) if range != hunt.range => "Your search points to build {build}"
     (some(build), _) => "Build {build} broke it"
     (none, some(_)) => "{hunt.suspect_count.with_commas()} suspects remain"
     (none, none) => "One of {hunt.suspect_count} builds broke it"
@@ -75,9 +75,7 @@ fn advice(hunt: Hunt, is_own: Bool) -> Text {
 }
 
 // Draws the builds from the last good one to the first bad one, with the suggestion among them.
-view Track(hunt: Hunt, confirmed: Regression) {
-  live range = hunt.regression
-
+view Track(hunt: Hunt, confirmed: BuildRange) {
   <ol
     class="track"
     class.is-solved={hunt.culprit is not none}
@@ -86,8 +84,8 @@ view Track(hunt: Hunt, confirmed: Regression) {
     <Stop
       kind="good"
       label="Last good"
-      build={@range.last_good}
-      is_unconfirmed={@range.last_good != confirmed.last_good}
+      build={hunt.range.last_good}
+      is_unconfirmed={hunt.range.last_good != confirmed.last_good}
     >
       <Icon name={icons.check}/>
     </Stop>
@@ -101,8 +99,8 @@ view Track(hunt: Hunt, confirmed: Regression) {
     <Stop
       kind="bad"
       label="First bad"
-      build={@range.first_bad}
-      is_unconfirmed={@range.first_bad != confirmed.first_bad}
+      build={hunt.range.first_bad}
+      is_unconfirmed={hunt.range.first_bad != confirmed.first_bad}
     >
       <Icon name={icons.x}/>
     </Stop>

@@ -81,10 +81,10 @@ pub view OwnSearch(edition: ListedEdition, search: Search) {
 }
 
 fn summary(search: Search) -> Text {
-  range = search.hunt.regression
-  ends = "Your range is {range.last_good} to {range.first_bad}."
-  if range != search.confirmed { return "{ends} It rests on results that are unconfirmed." }
-  if search.hunt.culprit is some(build) {
+  Search { hunt, confirmed, .. } = search
+  ends = "Your range is {hunt.range.last_good} to {hunt.range.first_bad}."
+  if hunt.range != confirmed { return "{ends} It rests on results that are unconfirmed." }
+  if hunt.culprit is some(build) {
     "Your search points to build {build}, and the testers have confirmed it."
   } else {
     "{ends} Both ends are confirmed."
