@@ -14,3 +14,6 @@ pub table Region | label: Str {
 pub fn edition_name(region: Region, revision: Str) -> Text {
   if revision.is_blank() { region.label } else { "{region.label}, {revision.trim()}" }
 }
+
+// Gives a name such as "Moss Knight (USA)". `edition` is from `edition_name`.
+pub fn full_name(title: Str, edition: Str) -> Text { "{title} ({edition})" }

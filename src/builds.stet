@@ -4,7 +4,8 @@ import fields
 import extra/data_table { Query, ServerPage }
 import server/backend { Staff, User }
 import ./catalog { Build }
-import ./regressions { BrokenEdition }
+import ./games { NamedEdition }
+import ./regressions
 import ./table_query
 import ./state { State }
 import ./steps
@@ -19,7 +20,7 @@ pub data BuildDetails { changes: Changes, download: Link? = none, is_available: 
 
 pub data ListedBuild { key number: BuildNumber, details: BuildDetails }
 
-pub data BuildRow { build: ListedBuild, broke: List<BrokenEdition> }
+pub data BuildRow { build: ListedBuild, broke: List<NamedEdition> }
 
 pub BuildRow is fields.Fields
 

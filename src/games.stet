@@ -2,7 +2,7 @@
 import calls { Edit, Seen }
 import unicode
 import server/backend { Staff, Tx, User }
-import ../share/editions { Region, edition_name }
+import ../share/editions { Region, edition_name, full_name }
 import ./catalog { Edition, Game }
 import ./compatibility { EditionRow }
 import ./state { State }
@@ -29,6 +29,14 @@ pub fn listed(db: State, id: Str) -> ListedEdition {
     id,
     details: EditionDetails { title: title_of(db, edition), region, revision, serial },
   }
+}
+
+// What a link to an edition needs.
+pub data NamedEdition { key id: Text, name: Text }
+
+pub fn named(db: State, id: Str) -> NamedEdition {
+  EditionDetails { title, region, revision, .. } = listed(db, id).details
+  NamedEdition { id, name: full_name(title, edition_name(region, revision)) }
 }
 
 fn saved_edition(db: State, id: Str) -> Edition {

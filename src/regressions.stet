@@ -4,7 +4,7 @@ import server/backend { User }
 import ./bisect { BuildRange }
 import ./builds { BuildNumber, ListedBuild }
 import ./compatibility { EditionRow }
-import ./games { ListedEdition }
+import ./games { ListedEdition, NamedEdition }
 import ./paging { Page }
 import ./report { Outcome }
 import ./state { State }
@@ -196,20 +196,18 @@ fn has_ended(db: State, range: BuildRange) -> Bool {
   true
 }
 
-pub data BrokenEdition { key id: Text, name: Text }
-
-pub spec fn are_broken_by(db: State, build: BuildNumber, editions: [BrokenEdition]) -> Bool {
+pub spec fn are_broken_by(db: State, build: BuildNumber, editions: [NamedEdition]) -> Bool {
   every id: Text {
     editions.any(it => it.id == id) == bisect.is_culprit(db, id, build)
   }
 }
 
 // The editions that are broken now, and for which this build is the only suspect.
-pub fn broken_by(db: State, build: BuildNumber) -> List<BrokenEdition> {
+pub fn broken_by(db: State, build: BuildNumber) -> List<NamedEdition> {
   claim if succeeds { are_broken_by(db, build, result) }
   claim if validity.holds(db) { succeeds }
 
-  var broken = List<BrokenEdition>()
+  var broken = List<NamedEdition>()
   ids = Set.of(editions_confirmed_bad(db, build))
   for id in ids {
     invariant every done: Text {
@@ -217,10 +215,7 @@ pub fn broken_by(db: State, build: BuildNumber) -> List<BrokenEdition> {
         == (ids.has(done) and not _rest.has(done) and bisect.is_culprit(db, done, build))
     }
 
-    if bisect.culprit(db, id) == some(build) {
-      row = compatibility.row_for(db, id)
-      broken.push(BrokenEdition { id, name: "{row.title} ({row.edition})" })
-    }
+    if bisect.culprit(db, id) == some(build) { broken.push(games.named(db, id)) }
   }
 
   broken

@@ -1,8 +1,7 @@
 // Sending the ends of one's own range to the testers.
 import calls { Seen }
 import server/backend { Tx, User }
-import ../share/editions { edition_name }
-import ./games { ListedEdition }
+import ./games { ListedEdition, NamedEdition }
 import ./own_range { Trial, Unsent }
 import ./report { Report, max_waiting }
 import ./reports
@@ -85,16 +84,11 @@ export mutation send(edit db: State, edit tx: Tx, seen: Seen<Submission>, note: 
   }
 }
 
-pub data ReadyEdition { key id: Text, name: Text }
-
 // The editions on which they have something to send.
-export query ready(user: User, db: State) -> List<ReadyEdition> {
-  var found = List<ReadyEdition>()
+export query ready(user: User, db: State) -> List<NamedEdition> {
+  var found = List<NamedEdition>()
   for id in Set.of(db.steps.all().under(user.id).keys().map(key => key.1)) {
-    if own_range.unsent(db, user.id, id).count() == 0 { continue }
-    details = games.listed(db, id).details
-    name = "{details.title} ({edition_name(details.region, details.revision)})"
-    found.push(ReadyEdition { id, name })
+    if own_range.unsent(db, user.id, id).count() > 0 { found.push(games.named(db, id)) }
   }
 
   found

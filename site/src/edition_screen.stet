@@ -1,6 +1,6 @@
 // One edition of a game.
 import icons { Icon }
-import ../../share/editions { edition_name }
+import ../../share/editions { edition_name, full_name }
 import ../../src/account
 import ../../src/builds
 import ../../src/games { GameEditions }
@@ -24,7 +24,7 @@ view EditionScreen(id: Text, edit page: Int = 1) at "/editions/{id}" in Shell {
   live details = @game.this.details
   live name = edition_name(@details.region, @details.revision)
 
-  <title>"{@details.title} ({@name})"</title>
+  <title>{full_name(@details.title, @name)}</title>
   <header>
     <hgroup>
       <h1>{@details.title}</h1>

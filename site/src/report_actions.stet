@@ -1,6 +1,7 @@
 // A report's buttons, and the questions that they ask.
 import calls
 import widgets/dialog
+import ../../share/editions { full_name }
 import ../../src/access { ReportAction }
 import ../../src/matching { MatchingReport }
 import ../../src/report_lists { ListedReport }
@@ -20,8 +21,9 @@ table verb(action: ReportAction) -> Str {
 fn question(action: ReportAction) -> Text { "{verb(action)} this report?" }
 
 fn summary(report: ListedReport) -> Text {
+  game = full_name(report.title, report.edition)
   ran = if report.outcome is :good { "runs" } else { "doesn't run" }
-  "{report.reporter} says that {report.title} ({report.edition}) {ran} on build {report.build}."
+  "{report.reporter} says that {game} {ran} on build {report.build}."
 }
 
 // The actions that have a form. The matches don't follow other people's changes, or a report could

@@ -1,6 +1,7 @@
 // A list of reports, each with its verdicts and what this person may do about it.
 import icons { Icon }
 import widgets/relative_time { RelativeTime }
+import ../../share/editions { full_name }
 import ../../src/paging { Page }
 import ../../src/report { Standing }
 import ../../src/report_lists { ListedReport, ListedVerdict }
@@ -24,7 +25,9 @@ pub view ReportRow(report: ListedReport, names_game: Bool, children: view()) {
     </span>
     <div class="report-body">
       if names_game {
-        <a class="game" href="/editions/{report.edition_id}">"{report.title} ({report.edition})"</a>
+        <a class="game" href="/editions/{report.edition_id}">
+          {full_name(report.title, report.edition)}
+        </a>
       }
       <div class="row">
         <h3>

@@ -1,7 +1,7 @@
 // The form that sends the ends of a person's range to the testers.
 import calls
 import widgets/toasts
-import ../../share/editions { edition_name }
+import ../../share/editions { edition_name, full_name }
 import ../../src/sending { Submission }
 import ./parts { FormButtons, FormDialog }
 
@@ -27,7 +27,7 @@ view SendDialog(submission: Submission, on.close) {
 
   <FormDialog title="Send to the testers?" on.close={on.close()}>
     <div class="summary">
-      <strong>"{@details.title} ({edition_name(@details.region, @details.revision)})"</strong>
+      <strong>{full_name(@details.title, edition_name(@details.region, @details.revision))}</strong>
       if submission.unsent.good is some(build) { <p>"Runs on build {build}"</p> }
       if submission.unsent.bad is some(build) { <p>"Doesn't run on build {build}"</p> }
       if is_empty(submission) { <p>"Your search no longer has anything to send."</p> }
