@@ -1,11 +1,11 @@
 // Every build, newest first. The author adds and edits them here.
 import icons { Icon }
-import extra/data_table { Query }
+import extra/data_table
 import ../../src/account
 import ../../src/builds { BuildRow, ListedBuild }
 import ./build_forms { BuildEditor, NewBuildDialog }
 import ./layout { Shell }
-import ./parts { DownloadLink }
+import ./parts { DownloadLink, query_of }
 import ./paste_form { PasteButton }
 
 view BuildsScreen(
@@ -17,21 +17,10 @@ view BuildsScreen(
 ) at "/builds" in Shell {
   live viewer = await Server.account.viewer()
   live newest = await Server.builds.newest()
-  live found = await Server.builds.list(Query {
-    search: @search,
-    filter: @filter,
-    sort: @sort,
-    page: @page,
-    page_size: @page_size,
-  })
 
-  live query = Query {
-    search: @search,
-    filter: @filter,
-    sort: @sort,
-    page: @page,
-    page_size: @page_size,
-  }
+  // An awaited call runs before the view is drawn, so it can use the parameters but not `query`.
+  live found = await Server.builds.list(query_of(@search, @filter, @sort, @page, @page_size))
+  live query = query_of(@search, @filter, @sort, @page, @page_size)
 
   live columns = [
     data_table.column("number", "Build", width: 110, cell_class: "card-top"),

@@ -9,7 +9,7 @@ import ../../src/compatibility { EditionRow, StatusCount }
 import ./edition_forms { NewEditionDialog }
 import ./layout { Shell }
 import ./offers { NoteOffer, Offer }
-import ./parts { StatusBadge }
+import ./parts { StatusBadge, query_of }
 import ./paste_form { PasteButton }
 
 view GamesScreen(
@@ -20,21 +20,11 @@ view GamesScreen(
   edit page_size: Int = 25,
 ) at "/" in Shell {
   live viewer = await Server.account.viewer()
-  live listing = await Server.compatibility.list(Query {
-    search: @search,
-    filter: @filter,
-    sort: @sort,
-    page: @page,
-    page_size: @page_size,
-  })
 
-  live query = Query {
-    search: @search,
-    filter: @filter,
-    sort: @sort,
-    page: @page,
-    page_size: @page_size,
-  }
+  // An awaited call runs before the view is drawn, so it can use the parameters but not `query`.
+  live listing =
+    await Server.compatibility.list(query_of(@search, @filter, @sort, @page, @page_size))
+  live query = query_of(@search, @filter, @sort, @page, @page_size)
 
   live columns = [
     data_table.column("title", "Game", cell_class: "wrap"),

@@ -1,5 +1,6 @@
-// Small views that several screens use.
+// Small views and helpers that several screens use.
 import icons { Icon }
+import extra/data_table { Query }
 import extra/data_table/pagination { Pagination }
 import widgets/dialog
 import ../../share/status { Status }
@@ -18,6 +19,11 @@ pub view FormButtons(accept: Str, on.cancel, children: view()) {
     <button type="button" class="end" on.click={on.cancel()}>"Cancel"</button>
     <button class="primary">{accept}</button>
   </footer>
+}
+
+// A table's query, from the parameters that keep it in a screen's address.
+pub fn query_of(search: Str, filter: Str, sort: Str, page: Int, page_size: Int) -> Query {
+  Query { search, filter, sort, page, page_size }
 }
 
 pub view PageLinks(number: Size, count: Size, on.change: Int) {
