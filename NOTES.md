@@ -54,6 +54,7 @@ Who may do what. Each kind of person may also do all that's listed above them, a
 **Reports and verdicts**
 - A report says that a game runs or that it doesn't. How well it plays goes in its note.
 - Only a waiting report can be confirmed or rejected. Rejecting or reopening a report takes a reason. A reopened report waits for a verdict again.
+- Rejecting and reopening apply to one report at a time, so a result counts until each report that confirmed it is reopened.
 - A verdict stands if its tester later loses that role or is disabled.
 - The form for confirming lists the other waiting reports that match, including reopened ones, oldest first, each with its player's name and note. With none, it says nothing of them.
 - That list is read as the form opens, and doesn't change while it's open, so that nothing is confirmed unread. If the chosen report has just been withdrawn, confirmed or rejected, the tester is told so, and the form doesn't open.

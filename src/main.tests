@@ -1,12 +1,14 @@
 // Scenes run the real main on a simulated network, disk and clock.
 import test_tabs { BrowserTab, css }
-import server/scenarios { wait }
+import server/scenarios { becomes_true, wait }
 import ./games { EditionDetails }
+import ./report { Outcome }
 import ./step { Answer }
 import ./steps
 import ./helpers/accounts { joined, renamed, signed_in }
 import ./helpers/results { get_confirmed, reported, reporting }
 import ./helpers/scenes { Scene, add_build, add_edition, moss_knight, star_courier }
+import ./helpers/tabs { click_when_offered, fill_in_report, next_step }
 
 // Starts the server and runs a scene.
 pub fn play(scene: fn()) {
@@ -19,6 +21,45 @@ pub fn play(scene: fn()) {
   ]
 
   scenarios.run(main, settings: settings, scene)
+}
+
+test "README.md's example goes from an empty server to a build being blamed"
+    with scenarios, test_tabs {
+  play(() => {
+    office = signed_in("author").open_tab("/")
+    for (screen, lines) in [
+      ("Builds", "1 First release\n2 Faster sound\n3 New timer\n4 Save states\n5 Wide screen"),
+      ("Games", "Moss Knight | USA"),
+    ] {
+      office.click(screen)
+      office.click("Paste a list")
+      office.type("One on each line", lines)
+      office.click("Add them")
+    }
+
+    tab = joined("Ann").open_tab("/")
+    tab.click("Moss Knight")
+    for (build, outcome) in [(1, Outcome.good), (5, :bad)] {
+      fill_in_report(tab, build, outcome)
+      tab.click("Send report")
+    }
+
+    review_anns_reports(office, [1, 5])
+    click_when_offered(tab, 3, "It didn't")
+    click_when_offered(tab, 2, "It ran")
+    tab.click("Send to the testers")
+    tab.click("Send")
+    review_anns_reports(office, [2, 3])
+    expect becomes_true(15s, () => next_step(tab) == ["Build 3 broke it", "New timer"])
+  })
+}
+
+fn review_anns_reports(tab: BrowserTab, builds: [Int]) {
+  tab.visit("/review")
+  for build in builds {
+    tab.click("Confirm Ann's report on build {build}")
+    tab.click("I got the same result")
+  }
 }
 
 // Each form that opens with a value filled in, and the field that has it.
